@@ -1,0 +1,230 @@
+// Dates as hotels type them: "1 Jul - 31 Aug", "24, 25 & 31 Dec" or "Fri, Sat in Jul-Aug".
+import time
+import unicode
+import ./nights { Nights, Span }
+
+// Some ranges of dates, some days of the week, or those days within those ranges.
+pub type When { weekdays: List<Int>, ranges: List<Range> }
+
+// Both ends are included, and both have a month.
+type Range { from: End, to: End }
+
+// One end of a range, with whatever was typed of it.
+type End { day: Int? = none, month: Int? = none, year: Int? = none }
+
+type Token =
+  | number(Int)
+  | month(Int)
+  | weekday(Int)
+  | date(time.Date)
+  | through
+  | also
+  | during
+  | unknown
+
+const weekday_names = ["Monday", "Tuesday", "Wednesday", "Thursday", "Friday", "Saturday", "Sunday"]
+const iso_date_size = 10
+
+// Returns none unless all of the text is understood.
+pub fn When.read(text: Str) -> When? {
+  tokens = tokenize(text)
+  if tokens.first() is not some(:weekday(_)) {
+    return When { weekdays: [], ranges: try read_ranges(tokens) }
+  }
+
+  at = tokens.find(:during) else return When { weekdays: try read_weekdays(tokens), ranges: [] }
+  When { weekdays: try read_weekdays(tokens[..at]), ranges: try read_ranges(tokens[at + 1..]) }
+}
+
+// Says whether the text names a month, a day of the week or a whole date anywhere.
+pub fn mentions_date(text: Str) -> Bool {
+  tokenize(text).any(token => token is :month(_) | :weekday(_) | :date(_))
+}
+
+pub fn When.has_dates(self) -> Bool { not @ranges.is_empty() }
+
+pub fn When.needs_year(self) -> Bool { @ranges.any(range => not range.has_year()) }
+
+// Returns the nights, or none if a date doesn't exist. A range with no year begins in the twelve
+// months from `start`, and can't be placed if that's none.
+pub fn When.nights(self, start: time.Date?) -> Nights? {
+  var spans = List<Span>()
+  for range in @ranges { spans.push(try range.place(start)) }
+  @keep_weekdays(Nights.of(spans))
+}
+
+fn When.keep_weekdays(self, nights: Nights) -> Nights {
+  if @weekdays.is_empty() { nights } else { nights.on_weekdays(@weekdays) }
+}
+
+fn Range.has_year(self) -> Bool { @from.year is not none or @to.year is not none }
+
+// Says whether the range runs past New Year, as 20 Dec - 6 Jan does.
+fn Range.wraps(self) -> Bool { (@to.month else 0) < (@from.month else 0) }
+
+fn Range.place(self, start: time.Date?) -> Span? {
+  if @from.year is some(year) { return @beginning_in(year) }
+  if @to.year is some(year) {
+    return @beginning_in(if @wraps() { year - 1 } else { year })
+  }
+
+  first = try start
+  is_earlier = (try @from.month, @from.day else 1) < (Int(first.month), Int(first.day))
+  @beginning_in(if is_earlier { first.year + 1 } else { first.year })
+}
+
+fn Range.beginning_in(self, year: Int) -> Span? {
+  first = try time.Date.of(year, try @from.month, @from.day else 1)
+  last_year = @to.year else (if @wraps() { year + 1 } else { year })
+  last_month = try time.Date.of(last_year, try @to.month, @to.day else 1)
+  last = if @to.day is none { last_month.year_month().last_day() } else { last_month }
+  if last < first { return none }
+  Span { first: first.day_number(), last: last.day_number() }
+}
+
+fn read_weekdays(tokens: [Token]) -> List<Int>? {
+  var weekdays = List<Int>()
+  for item in tokens.split_where(token => token is :also) {
+    match item {
+      [:weekday(day)] => weekdays.push(day)
+      [:weekday(first), :through, :weekday(last)] => {
+        for offset in 0..=(last - first).floor_mod(7) {
+          weekdays.push((first - 1 + offset) % 7 + 1)
+        }
+      }
+      else => return none
+    }
+  }
+
+  weekdays
+}
+
+fn read_ranges(tokens: [Token]) -> List<Range>? {
+  var ranges = List<Range>()
+
+  // In "24, 25 & 31 Dec", the days that stand alone take their month from the item after them.
+  var lender = End {}
+  for item in reverse tokens.split_where(token => token is :also) {
+    var range = try read_range(item)
+    if range.from.month is none {
+      range = Range { from: try range.from.borrow(lender), to: try range.to.borrow(lender) }
+    }
+
+    if item.first() is some(:number(_)) { lender = range.from } else { lender = End {} }
+    ranges.push(range)
+  }
+
+  ranges.reversed()
+}
+
+fn read_range(tokens: [Token]) -> Range? {
+  at = tokens.find(:through) else {
+    only = try read_end(tokens)
+    return Range { from: only, to: only }
+  }
+
+  from = try read_end(tokens[..at])
+  to = try read_end(tokens[at + 1..])
+  match (from.month, to.month) {
+    (none, some(_)) => Range { from: try from.borrow(to), to }
+    (some(_), none) => Range { from, to: try to.borrow(from) }
+    else => Range { from, to }
+  }
+}
+
+// Completes a lone day, such as the 14 in "14-16 Jul".
+fn End.borrow(self, lender: End) -> End? {
+  if lender.day is none or lender.month is none { return none }
+  End { day: @day, month: lender.month, year: @year else lender.year }
+}
+
+fn read_end(tokens: [Token]) -> End? {
+  if tokens is [:date(date)] {
+    return End { day: date.day, month: date.month, year: date.year }
+  }
+
+  var end = End {}, rest = tokens
+  if tokens.last() is some(:number(year)) and is_year(year) {
+    end.year = year
+    rest = tokens[..tokens.size - 1]
+  }
+
+  match rest {
+    [:month(month)] => End { ..end, month }
+    [:number(day)] if day <= 31 => End { ..end, day }
+    [:number(day), :month(month)] | [:month(month), :number(day)] if day <= 31 => {
+      End { ..end, day, month }
+    }
+    else => none
+  }
+}
+
+fn is_year(number: Int) -> Bool { 1000 <= number <= 9999 }
+
+fn tokenize(text: Str) -> List<Token> {
+  var tokens = List<Token>(), rest = text
+  while rest.chars.first() is some(first) {
+    if first.is_space() or first == '.' {
+      rest = rest[first.utf8_size()..]
+      continue
+    }
+
+    (token, size) = next_token(rest, first)
+    rest = rest[size..]
+
+    // The comma in "Jul 14, 2027" doesn't begin another date.
+    if token is :number(year) and is_year(year) and tokens.last() is some(:also) {
+      _ = tokens.pop()
+    }
+
+    tokens.push(token)
+  }
+
+  tokens
+}
+
+// Returns the token at the start of the text, and its size.
+fn next_token(text: Str, first: Char) -> (Token, Int) {
+  if first.is_digit() { return number_token(text) }
+  if unicode.is_letter(first) {
+    (word, _) = unicode.split_prefix_where(text, c => unicode.is_letter(c))
+    return (word_token(word.lower_ascii()), word.size)
+  }
+
+  token: Token = match first {
+    '-' | '–' | '—' => :through
+    ',' | '&' => :also
+    else => :unknown
+  }
+
+  (token, first.utf8_size())
+}
+
+fn number_token(text: Str) -> (Token, Int) {
+  if time.Date.parse(text.first_bytes(iso_date_size)) is some(date) {
+    return (:date(date), iso_date_size)
+  }
+
+  (digits, rest) = unicode.split_prefix_where(text, c => c.is_digit())
+  number = digits.to_int() else return (:unknown, digits.size)
+  (suffix, _) = unicode.split_prefix_where(rest, c => unicode.is_letter(c))
+  is_ordinal = ["st", "nd", "rd", "th"].any(ending => suffix.equals_no_case_ascii(ending))
+  (:number(number), if is_ordinal { digits.size + suffix.size } else { digits.size })
+}
+
+fn word_token(word: Str) -> Token {
+  if find_name(time.month_names, word) is some(month) { return :month(month) }
+  if find_name(weekday_names, word.trim_suffix("s")) is some(day) { return :weekday(day) }
+  match word {
+    "to" | "through" => :through
+    "and" => :also
+    "in" | "during" | "from" => :during
+    else => :unknown
+  }
+}
+
+// Finds a name by at least its first three letters, and counts from 1.
+fn find_name(names: [Str], word: Str) -> Int? {
+  if word.size < 3 { return none }
+  (try names.find_where(name => name.lower_ascii().starts_with(word))) + 1
+}
