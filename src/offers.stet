@@ -1,0 +1,76 @@
+// Settles what a night costs, from all that the sheet says about it.
+import ./figures { Figure, Money }
+import ./nights { Nights }
+
+pub type Content =
+  | price(Figure)
+  | withheld(Text)  // The hotel says that there's no price, as in "closed".
+  | blank
+  | unclear(Text)  // This holds the reason.
+
+// What the sheet says, and where. `place` names the cell or the footnote, and any marks that
+// carried the content from there.
+pub data Source { content: Content, line: Int, place: Text }
+
+pub type Kind =
+  | cell(season: Int)
+  | footnote(marked_seasons: List<Int>)
+  | doubt  // A footnote that can't be followed, and so might override anything that it reaches.
+
+// One thing that the sheet says about some nights in one room. `rooms` has every room that the
+// same mark reaches.
+pub data Offer { source: Source, kind: Kind, nights: Nights, rooms: Frozen<Set<Int>> }
+
+pub table Problem | label: Str    | needs_query: Bool {
+  conflict        | "conflict"    | true
+  unclear         | "unclear"     | true
+  blank           | "blank"       | true
+  not_offered     | "not offered" | false
+  no_season       | "no season"   | false
+}
+
+pub type Rate = priced(Money) | unpriced(Problem)
+
+// `sources` has every mark that no other overrides.
+pub data Verdict { rate: Rate, sources: List<Source> }
+
+pub fn Source.amount(self) -> Money? {
+  if @content is :price(figure) { figure.amount } else { none }
+}
+
+fn Offer.is_within(self, other: Offer) -> Bool {
+  @nights.is_within(other.nights) and other.rooms.has_all(@rooms)
+}
+
+fn Offer.is_narrower(self, other: Offer) -> Bool { @is_within(other) and not other.is_within(self) }
+
+// Two offers are equally specific if neither overrides the other.
+fn Offer.overrides(self, other: Offer) -> Bool {
+  match (@kind, other.kind) {
+    (_, :doubt) | (:cell(_), :footnote(_)) => false
+    (:doubt, _) => true
+    (:footnote(marked), :cell(season)) => marked.has(season) or @nights.is_within(other.nights)
+    (:footnote(_), :footnote(_)) | (:cell(_), :cell(_)) => @is_narrower(other)
+  }
+}
+
+pub fn decide(offers: [Offer], night: Int) -> Verdict {
+  reaching = offers.filter(offer => offer.nights.has(night))
+  standing = reaching.filter(offer => not reaching.any(other => other.overrides(offer)))
+  sources = standing.map(offer => offer.source)
+  Verdict { rate: agreed_rate(sources), sources }
+}
+
+fn agreed_rate(sources: [Source]) -> Rate {
+  if sources.is_empty() { return :unpriced(:no_season) }
+  amounts = sources.filter_map(source => source.amount())
+  if amounts.first() is some(amount) {
+    if amounts.any(other => other != amount) { return :unpriced(:conflict) }
+    if sources.all(source => source.content is :price(_)) { return :priced(amount) }
+    if sources.any(source => source.content is :withheld(_)) { return :unpriced(:conflict) }
+  }
+
+  if sources.any(source => source.content is :unclear(_)) { return :unpriced(:unclear) }
+  if sources.any(source => source.content is :blank) { return :unpriced(:blank) }
+  :unpriced(:not_offered)
+}
