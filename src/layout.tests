@@ -1,0 +1,38 @@
+fn shown(rows: [Row]) -> List<Text> { rows.map(row => "{row.label}:{row.cells.join(",")}") }
+
+test "a table may have bars, a box or tabs" {
+  page = each(
+    "Title\n\nRoom | Low | High\n | Jan | Jul\n---+---+---\nSingle | 80 | \nTwin | | 95\n\nThe end",
+    "Title\n|Room|Low|High|\n||Jan|Jul|\n|:--|--:|--:|\n|Single|80||\n|Twin||95|\nThe end\n",
+    "Title\n┌─┬─┬─┐\n│Room│Low│High│\n││Jan│Jul│\n│Single│80││\n│Twin││95│\n└─┴─┴─┘\nThe end",
+    "\u{feff}Title\r\nRoom\tLow\tHigh\r\n\tJan\tJul\r\nSingle\t80\t\r\nTwin\t\t95\r\nThe end\r\n",
+  )
+
+  layout = Layout.read(page)
+  expect layout.above.map(line => line.text) == ["Title"]
+  expect shown(layout.header) == ["Room:Low,High", ":Jan,Jul"]
+  expect shown(layout.body) == ["Single:80,", "Twin:,95"]
+  expect layout.below.map(line => line.text) == ["The end"]
+}
+
+test "a labeled line of dates is part of the header" {
+  layout = Layout.read("Season | Low\nDates | 1-31 Jan\nSingle | 80\n\nTwin | 90")
+  expect shown(layout.header) == ["Season:Low", "Dates:1-31 Jan"]
+  expect layout.body.map(row => (row.line, row.follows_break)) == [(3, false), (5, true)]
+}
+
+test "a row that's short of a cell is refused, since its prices may have slid" {
+  expect Layout.read("Room | Jan | Jul\nSingle | 80") fails Fault {
+    line: 2,
+    message: "this row has 1 divider, but line 1 has 2",
+  }
+}
+
+test "a page has to have one whole table" {
+  expect Layout.read(each("", "Dear Sirs", "Room | Jan", "Room |\nSingle |")) fails Fault {
+    line: 1,
+    ..,
+  }
+
+  expect Layout.read("Room | Jan\nSingle | 80\nAnnex\nSingle | 70") fails Fault { line: 4, .. }
+}
