@@ -1,0 +1,95 @@
+// What the lines above the table say about the whole sheet: when it's valid, and its currency.
+import time
+import unicode
+import ./dates { When }
+import ./figures
+import ./layout { Fault, Line }
+import ./nights
+
+pub data Terms { start: time.Date? = none, end: time.Date? = none, currency: Text? = none }
+
+pub fn Terms.read(lines: [Line]) -> Terms {
+  var terms = Terms {}
+  for line in lines {
+    text = unicode.trim(line.text)
+    if value_of("currency", text) is some(name) and not name.is_empty() {
+      terms.note_currency(figures.read_currency(name) else name, line.number)
+    } else if value_of("year", text) is some(year) and year.to_int() is not none {
+      terms.note_validity("1 Jan {year}", line.number)
+    } else if value_of("valid", text) is some(period) and period.bytes.any(b => b.is_digit()) {
+      terms.note_validity(value_of("from", period) else period, line.number)
+    } else if currency_in_title(text) is some(name) {
+      terms.note_currency(name, line.number)
+    }
+  }
+
+  if terms.start is none and year_in_title(lines) is some(year) {
+    terms.start = time.Date.of(year, 1, 1)
+  }
+
+  terms
+}
+
+// Fails if the sheet has already named another currency, since a stay's total would mix them.
+pub fn Terms.note_currency(edit self, name: Str, line: Int) {
+  if @currency is some(known) and not can_mean(known, name) {
+    if can_mean(name, known) { return }
+    fail Fault { line, message: "this is in {name}, but the sheet is in {known}" }
+  }
+
+  @currency = name
+}
+
+fn can_mean(sign: Str, currency: Str) -> Bool {
+  sign == currency or match sign {
+    "$" => "ARS AUD CAD CLP COP FJD HKD MXN NZD SGD TWD USD".words().has(currency)
+    "¥" => currency == "JPY" or currency == "CNY"
+    else => false
+  }
+}
+
+fn Terms.note_validity(edit self, period: Str, line: Int) {
+  if @start is not none {
+    fail Fault { line, message: "the sheet's dates are given twice" }
+  }
+
+  valid = When.read(period)?.nights(none) else nights.Nights.empty()
+  [span] = valid.spans
+    else fail Fault { line, message: "expected dates such as \"Valid from 1 Nov 2027\"" }
+  @start = nights.date_of(span.first)
+  if span.last > span.first { @end = nights.date_of(span.last) }
+}
+
+// Returns what follows the key in "Key: value" or "Key value".
+fn value_of(key: Str, text: Str) -> Str? {
+  (word, rest) = unicode.split_prefix_where(text, c => unicode.is_letter(c))
+  if not word.equals_no_case_ascii(key) { return none }
+  unicode.trim(unicode.trim(rest).trim_prefix(":"))
+}
+
+// Finds the currency in "Net rates in EUR".
+fn currency_in_title(text: Str) -> Text? {
+  words = unicode.words(text)
+  for at in 1..words.size {
+    if not words[at - 1].equals_no_case_ascii("in") { continue }
+    if figures.read_currency(words[at].trim_chars(punctuation)) is some(name) { return name }
+  }
+
+  none
+}
+
+const punctuation = ascii_set("().,:;*")
+
+// Returns the year that the lines name, if there's just one. "2027/28" doesn't count, since it
+// doesn't say where the year turns.
+fn year_in_title(lines: [Line]) -> Int? {
+  words = lines.flat_map(line => unicode.words(line.text))
+  years = Set.of(words.filter_map(word => word.trim_chars(punctuation).parse_digits(10)))
+    .filter(number => 2000 <= number <= 2099)
+  if words.any(word => word.starts_with("20") and word.chars.any(c => c is '/' | '-' | '–')) {
+    return none
+  }
+
+  [year] = years.keys() else return none
+  Int(year)
+}

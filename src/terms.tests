@@ -1,0 +1,34 @@
+fn terms_of(page: Str) -> Terms {
+  Terms.read(page.lines().map(text => Line { number: 1, text }))
+}
+
+fn date(text: Str) -> time.Date? { time.Date.parse(text) }
+
+test "the sheet's year comes from a line of its own, or else from the title" {
+  page = each("Rates 2027", "Rates (2027)\nTel. 555 0100", "Issued 2026\nYear: 2027", "Year 2027")
+  expect terms_of(page) == Terms { start: date("2027-01-01") }
+  expect terms_of("Winter 2027/28\nValid from 1 Nov 2027") == Terms { start: date("2027-11-01") }
+  expect terms_of("Valid: 1 Apr - 31 Oct 2027")
+    == Terms { start: date("2027-04-01"), end: date("2027-10-31") }
+}
+
+test "a title that could mean two years gives none" {
+  page = each("Winter 2027/28", "Winter 2027 - 2028", "Issued 2026\nRates 2027-28", "Rates")
+  expect terms_of(page).start is none
+}
+
+test "dates of validity have to be readable, and given once" {
+  expect terms_of(
+    each("Valid until 31 Oct 2027", "Valid from 1 Nov", "Year: 2027\nYear: 2028")
+  ) fails Fault { .. }
+}
+
+test "a sheet has one currency" {
+  expect terms_of(each("Currency: EUR", "Currency: €", "Net rates in EUR.")).currency == "EUR"
+  expect terms_of(each("Rates in $\nCurrency: CAD", "Currency: CAD\nRates in $")).currency == "CAD"
+  expect terms_of("HOTEL DON RON").currency is none
+  expect terms_of("Currency: EUR\nRates in $") fails Fault {
+    message: "this is in $, but the sheet is in EUR",
+    ..,
+  }
+}
