@@ -1,0 +1,66 @@
+// Writes the results as tables for people.
+import unicode
+import ./nights { date_of }
+import ./offers { Rate, Source, Verdict }
+import ./sheet { Period, Sheet }
+
+pub data RateLine { room: Text, period: Period }
+
+pub fn rate_lines(unfolded: Sheet) -> List<RateLine> {
+  unfolded.rooms.flat_map(room => room.periods()
+    .map(period => RateLine { room: room.name, period }))
+}
+
+pub fn rates_table(unfolded: Sheet, lines: [RateLine]) -> Text {
+  var rows: List<List<Text>> = [
+    ["Room", "First night", "Last night", rate_heading(unfolded), "Source"],
+  ]
+  for line in lines {
+    Period { span, verdict } = line.period
+    rows.push([
+      line.room,
+      "{date_of(span.first)}",
+      "{date_of(span.last)}",
+      rate_text(verdict.rate),
+      explain(verdict),
+    ])
+  }
+
+  title(unfolded) + unicode.format_table(rows, [:left, :left, :left, :right])
+}
+
+// The title is repeated because it can change what a rate means, as "per person" does.
+fn title(unfolded: Sheet) -> Text {
+  if unfolded.title.is_empty() { return "" }
+  unicode.format_table(unfolded.title.map(line => [unicode.words(line).join(" ")]), []) + "\n"
+}
+
+fn rate_heading(unfolded: Sheet) -> Text {
+  if unfolded.currency is some(currency) { "Rate {currency}" } else { "Rate" }
+}
+
+fn rate_text(rate: Rate) -> Text {
+  match rate {
+    :priced(amount) => amount.text()
+    :unpriced(problem) => if problem.needs_query {
+      problem.label.upper_ascii()
+    } else {
+      problem.label
+    }
+  }
+}
+
+fn explain(verdict: Verdict) -> Text {
+  link = if verdict.rate is :priced(_) { "; also " } else { "; against " }
+  verdict.sources.map(source => cite(source)).join(link)
+}
+
+fn cite(source: Source) -> Text {
+  said: Str = match source.content {
+    :price(figure) => figure.printed
+    :withheld(words) | :unclear(words) => words
+    :blank => "no price"
+  }
+
+  "{said} on line {source.line} ({source.place})"
+}

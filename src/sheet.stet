@@ -1,0 +1,116 @@
+// Turns a typed page into rooms, each with all the offers that reach it.
+import unicode
+import ./cells { Cell }
+import ./layout { Fault, Layout, Line, Row }
+import ./nights { Span }
+import ./offers { Offer, Source, Verdict }
+import ./seasons
+import ./terms { Terms }
+
+pub data Sheet {
+  title: List<Text>,
+  currency: Text?,
+  rooms: List<Room>,
+  warnings: List<Fault>,  // What may bear on a price, but wasn't applied to any.
+}
+
+pub data Room { name: Text, offers: List<Offer> }
+
+pub data Period { span: Span, verdict: Verdict }
+
+pub fn Sheet.read(page: Str) -> Sheet {
+  parts = Layout.read(page)
+  var sheet_terms = Terms.read(parts.above)
+  all_seasons = seasons.read(parts.header, sheet_terms)
+  check_names(parts.body)
+
+  var rooms = List<Room>()
+  for index, row in parts.body {
+    var room = Room { name: row.label, offers: [] }
+    for column, season in all_seasons {
+      source = Source {
+        content: if Cell.read(row.cells[column]).entry is :stated(content) {
+          content
+        } else {
+          :blank
+        },
+        line: row.line,
+        place: "{row.label} / {season.name}",
+      }
+
+      room.offers.push(Offer {
+        source,
+        kind: :cell(column),
+        nights: season.nights,
+        rooms: Frozen.of(Set.of([index])),
+      })
+    }
+
+    rooms.push(room)
+  }
+
+  note_currencies(edit sheet_terms, rooms)
+  Sheet {
+    title: parts.above.map(line => Text(unicode.trim(line.text))),
+    currency: sheet_terms.currency,
+    rooms,
+    warnings: parts.below.filter_map(line => unread_warning(line)),
+  }
+}
+
+// Room names are compared without regard to case or spacing.
+pub fn name_key(name: Str) -> Text { unicode.name_key(unicode.words(name).join(" ")) }
+
+fn check_names(rows: [Row]) {
+  var first_lines = Map<Text, Int>()
+  for row in rows {
+    if row.label.is_empty() {
+      fail Fault { line: row.line, message: "this row names no room" }
+    }
+
+    first_line = first_lines.get_or_insert(name_key(row.label), row.line)
+    if first_line != row.line {
+      fail Fault { line: row.line, message: "\"{row.label}\" is also on line {first_line}" }
+    }
+  }
+}
+
+fn note_currencies(edit sheet_terms: Terms, rooms: [Room]) {
+  for room in rooms {
+    for offer in room.offers {
+      if offer.source.content is :price(figure) and figure.currency is some(currency) {
+        sheet_terms.note_currency(currency, offer.source.line)
+      }
+    }
+  }
+}
+
+fn unread_warning(line: Line) -> Fault? {
+  if not line.text.bytes.any(b => b.is_digit()) { return none }
+  Fault { line: line.number, message: "not applied to any rate: {unicode.trim(line.text)}" }
+}
+
+// Returns every night from the room's first offer to its last, in runs that have one verdict.
+pub fn Room.periods(self) -> List<Period> {
+  // A verdict can only change where an offer begins or ends.
+  var edges = List<Int>()
+  for offer in @offers {
+    for span in offer.nights.spans { edges.extend([Int(span.first), span.last + 1]) }
+  }
+
+  edges.sort()
+  edges.dedup()
+
+  var periods = List<Period>()
+  for at in 1..edges.size {
+    verdict = offers.decide(@offers, edges[at - 1])
+    last = edges[at] - 1
+    if edit periods.last() is some(previous) and previous.verdict == verdict {
+      previous.span = Span { first: previous.span.first, last }
+    } else {
+      periods.push(Period { span: Span { first: edges[at - 1], last }, verdict })
+    }
+  }
+
+  periods
+}
