@@ -22,7 +22,10 @@ type Token =
   | during
   | unknown
 
-const weekday_names = ["Monday", "Tuesday", "Wednesday", "Thursday", "Friday", "Saturday", "Sunday"]
+pub const weekday_names = [
+  "Monday", "Tuesday", "Wednesday", "Thursday", "Friday", "Saturday", "Sunday",
+]
+
 const iso_date_size = 10
 
 // Returns none unless all of the text is understood.

@@ -1,16 +1,31 @@
 import cli
 import io
 import system
+import time
 import ./layout { Fault }
 import ./report
 import ./sheet { Sheet }
+import ./stay { TotalTooLarge }
 
 // Turns the ditto marks, braces, arrows and footnotes of a typed hotel price sheet into explicit
 // nightly rates, each with its source.
 type Command =
-  | rates(sheet: cli.FileOrDash)  // list every room's rates
+  | rates(sheet: cli.FileOrDash)          // list every room's rates
+  | stay(sheet: cli.FileOrDash, Booking)  // price a stay, night by night
+
+data Booking {
+  room: Text,         // the room type, as the sheet names it
+  arrive: time.Date,  // the first night, as in 2027-07-12
+  depart: time.Date,  // the morning on which the guest leaves
+} where arrive < depart, "--depart has to be after --arrive"
 
 Command is cli.Cli
+
+Booking is cli.Cli {
+  room as "--room NAME", arrive as "--arrive DATE", depart as "--depart DATE"
+}
+
+type NoSuchRoom { name: Text, choices: List<Text> }
 
 table Outcome | exit_code: u8 {
   settled     | 0
@@ -44,9 +59,21 @@ fn list_rates(unfolded: Sheet) -> Answer {
   }
 }
 
+fn price_stay(unfolded: Sheet, booking: Booking) -> Answer {
+  room = unfolded.find_room(booking.room)
+    else fail NoSuchRoom { name: booking.room, choices: unfolded.rooms.map(each => each.name) }
+  quote = stay.quote(room.offers, booking.arrive.day_number(), booking.depart.day_number())
+  is_open = not unfolded.warnings.is_empty() or quote.total is none
+  Answer {
+    text: report.stay_table(unfolded, room.name, quote),
+    outcome: if is_open { :needs_query } else { :settled },
+  }
+}
+
 fn run(command: Command) -> Answer {
   match command {
     :rates(file) => list_rates(read_sheet(file))
+    :stay(file, booking) => price_stay(read_sheet(file), booking)
   }
 }
 
@@ -57,6 +84,8 @@ fn main() -> u8 {
   answer = run(command) catch e {
     complain(match e {
       Fault(fault) => "line {fault.line}: {fault.message}"
+      NoSuchRoom(room) => "there's no room \"{room.name}\", only {room.choices.join(", ")}"
+      TotalTooLarge(_) => "the total is too large to work out"
       io.Error(reason) => "{reason}"
     })
 

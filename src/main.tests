@@ -63,6 +63,50 @@ test "a sheet that can't be read is refused with its line" with scenarios {
   })
 }
 
+test "a stay is charged for each night up to the morning that it ends" with scenarios {
+  expected = """
+    Hotel Alba, 2027
+
+    Night           Rate EUR  Source
+    Mon 2027-08-30    120.50  120.50 on line 3 (Single / High)
+    Tue 2027-08-31    120.50  120.50 on line 3 (Single / High)
+    Total             241.00  2 nights in Single
+
+    """
+  with_tool(() => {
+    expect run_command("stay plain --room single --arrive 2027-08-30 --depart 2027-09-01")
+      == CommandResult { stdout: expected }
+  })
+}
+
+test "a stay with an unpriced night has no total" with scenarios {
+  expected = """
+    Hotel Alba, 2027
+
+    Night            Rate EUR  Source
+    Wed 2027-06-30  no season
+    Thu 2027-07-01     160.00  160 on line 4 (Twin / High)
+    Total                none  2 nights in Twin, with 1 left unpriced
+
+    """
+  with_tool(() => {
+    expect run_command("stay plain --room Twin --arrive 2027-06-30 --depart 2027-07-02")
+      == CommandResult { exit_code: 1, stdout: expected }
+  })
+}
+
+test "a stay needs a room, a night and a total that fits" with scenarios {
+  with_tool(() => {
+    expect run_command("stay plain --room Suite --arrive 2027-07-01 --depart 2027-07-02")
+      == refusal(`there's no room "Suite", only Single, Twin`)
+    no_nights = run_command("stay plain --room Twin --arrive 2027-07-01 --depart 2027-07-01")
+    expect no_nights.exit_code == 2 and no_nights.stderr.contains("has to be after --arrive")
+    huge = plain.replace("160", "90000000000000000")
+    expect run_command("stay - --room Twin --arrive 2027-07-01 --depart 2027-07-03", input: huge)
+      == refusal("the total is too large to work out")
+  })
+}
+
 test "a reader that goes away ends the tool with 141" with scenarios {
   with_tool(() => {
     process = start_command("rates plain")

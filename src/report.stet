@@ -1,8 +1,10 @@
 // Writes the results as tables for people.
 import unicode
+import ./dates
 import ./nights { date_of }
 import ./offers { Rate, Source, Verdict }
 import ./sheet { Period, Sheet }
+import ./stay { Quote }
 
 pub data RateLine { room: Text, period: Period }
 
@@ -63,4 +65,22 @@ fn cite(source: Source) -> Text {
   }
 
   "{said} on line {source.line} ({source.place})"
+}
+
+pub fn stay_table(unfolded: Sheet, room: Str, quote: Quote) -> Text {
+  var rows: List<List<Text>> = [["Night", rate_heading(unfolded), "Source"]]
+  for offset, verdict in quote.verdicts {
+    date = date_of(quote.arrival + offset)
+    weekday = dates.weekday_names[date.weekday() - 1][..3]
+    rows.push(["{weekday} {date}", rate_text(verdict.rate), explain(verdict)])
+  }
+
+  length = "{quote.verdicts.size.with_noun("night", "nights")} in {room}"
+  unpriced = quote.verdicts.count(verdict => verdict.rate is :unpriced(_))
+  rows.push(match quote.total {
+    some(total) => ["Total", total.text(), length]
+    none => ["Total", "none", "{length}, with {unpriced} left unpriced"]
+  })
+
+  title(unfolded) + unicode.format_table(rows, [:left, :right])
 }

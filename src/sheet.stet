@@ -59,7 +59,7 @@ pub fn Sheet.read(page: Str) -> Sheet {
 }
 
 // Room names are compared without regard to case or spacing.
-pub fn name_key(name: Str) -> Text { unicode.name_key(unicode.words(name).join(" ")) }
+fn name_key(name: Str) -> Text { unicode.name_key(unicode.words(name).join(" ")) }
 
 fn check_names(rows: [Row]) {
   var first_lines = Map<Text, Int>()
@@ -113,4 +113,9 @@ pub fn Room.periods(self) -> List<Period> {
   }
 
   periods
+}
+
+pub fn Sheet.find_room(self, name: Str) -> read Room? {
+  key = name_key(name)
+  @rooms.first_where(room => name_key(room.name) == key)
 }
