@@ -1,10 +1,10 @@
 // Turns a typed page into rooms, each with all the offers that reach it.
 import unicode
-import ./cells { Cell }
+import ./grid { Grid, Spot }
 import ./layout { Fault, Layout, Line, Row }
 import ./nights { Span }
-import ./offers { Offer, Source, Verdict }
-import ./seasons
+import ./offers { Content, Offer, Source, Verdict }
+import ./seasons { Season }
 import ./terms { Terms }
 
 pub data Sheet {
@@ -18,43 +18,60 @@ pub data Room { name: Text, offers: List<Offer> }
 
 pub data Period { span: Span, verdict: Verdict }
 
+type Table { rows: List<Row>, seasons: List<Season>, grid: Grid }
+
 pub fn Sheet.read(page: Str) -> Sheet {
   parts = Layout.read(page)
   var sheet_terms = Terms.read(parts.above)
   all_seasons = seasons.read(parts.header, sheet_terms)
   check_names(parts.body)
 
-  var rooms = List<Room>()
-  for index, row in parts.body {
-    var room = Room { name: row.label, offers: [] }
-    for column, season in all_seasons {
-      source = Source {
-        content: if Cell.read(row.cells[column]).entry is :stated(content) {
-          content
-        } else {
-          :blank
-        },
-        line: row.line,
-        place: "{row.label} / {season.name}",
-      }
-
-      room.offers.push(Offer {
-        source,
-        kind: :cell(column),
-        nights: season.nights,
-        rooms: Frozen.of(Set.of([index])),
-      })
-    }
-
-    rooms.push(room)
-  }
-
+  body = Table { rows: parts.body, seasons: all_seasons, grid: Grid.read(parts.body) }
+  var rooms = parts.body.map(row => Room { name: row.label, offers: [] })
+  body.add_cell_offers(edit rooms)
   note_currencies(edit sheet_terms, rooms)
   Sheet {
     title: parts.above.map(line => Text(unicode.trim(line.text))),
     currency: sheet_terms.currency,
     rooms,
     warnings: parts.below.filter_map(line => unread_warning(line)),
+  }
+}
+
+fn Table.add_cell_offers(self, edit rooms: List<Room>) {
+  var reached = Set<Spot>()
+  for origin in @grid.spots() {
+    :stated(content) = @grid.cell(origin).entry else continue
+    for arrival in @grid.reach(origin) {
+      source = @source(content, origin, grid.describe(arrival.route))
+      rooms[arrival.spot.row].offers.push(@cell_offer(source, arrival.spot))
+      reached.add(arrival.spot)
+    }
+  }
+
+  for spot in @grid.spots() {
+    if reached.has(spot) { continue }
+    content: Content = if @grid.cell(spot).is_blank() {
+      :blank
+    } else {
+      :unclear("a mark that leads to no price")
+    }
+
+    rooms[spot.row].offers.push(@cell_offer(@source(content, spot, ""), spot))
+  }
+}
+
+fn Table.source(self, content: Content, origin: Spot, route: Str) -> Source {
+  row = @rows[origin.row]
+  Source { content, line: row.line, place: "{row.label} / {@seasons[origin.column].name}{route}" }
+}
+
+fn Table.cell_offer(self, source: Source, spot: Spot) -> Offer {
+  Offer {
+    source,
+    kind: :cell(spot.column),
+    nights: @seasons[spot.column].nights,
+    rooms: Frozen.of(Set.of([spot.row])),
   }
 }
 
