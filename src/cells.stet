@@ -1,10 +1,17 @@
-// Reads what's typed in one cell of the table.
+// Reads what's typed in the cells of the table.
+import unicode
 import ./figures { Figure }
 import ./offers { Content }
 
 pub type Entry = empty | ditto | stated(Content)
 
-pub data Cell { entry: Entry }
+pub data Cell { entry: Entry, arrow: Arrow = Arrow {} }
+
+// The ways that a cell's arrows point. An arrow beside an entry carries it into the next cell, and
+// an arrow by itself carries the cell behind it into its own.
+pub data Arrow { left: Bool = false, right: Bool = false }
+
+const shortest_shaft = 3  // One dash or two mean that there's no price.
 
 const ditto_marks = [
   "\"",
@@ -26,9 +33,63 @@ const no_price_words = [
   "closed", "n/a", "na", "x", "on request", "request", "rq", "poa", "sold out",
 ]
 
-pub fn Cell.read(text: Str) -> Cell { Cell { entry: read_entry(text) } }
+pub fn read_row(texts: [Text]) -> List<Cell> {
+  var row = texts.map(text => read_cell(text))
+  join_shafts(edit row)
+  row
+}
 
-pub fn Cell.is_blank(self) -> Bool { @entry is :empty }
+fn read_cell(text: Str) -> Cell {
+  (lead, after_lead) = unicode.split_prefix_where(text, c => is_arrow_part(c))
+  before = read_arrow(lead)
+  rest = if before is none { text } else { unicode.trim(after_lead) }
+  (before_trail, trail) = unicode.split_suffix_where(rest, c => is_arrow_part(c))
+  after = read_arrow(trail)
+  body = if after is none { rest } else { unicode.trim(before_trail) }
+
+  (first, last) = (before else Arrow {}, after else Arrow {})
+  if not body.is_empty() {
+    return Cell { entry: read_entry(body), arrow: Arrow { left: first.left, right: last.right } }
+  }
+
+  arrow = Arrow { left: first.left or last.left, right: first.right or last.right }
+  Cell { entry: if arrow == Arrow {} { read_entry(text) } else { :empty }, arrow }
+}
+
+// Reads an arrow, or a stretch of shaft with no head. "-" and "<" by themselves are signs.
+fn read_arrow(text: Str) -> Arrow? {
+  shaft = text.trim_prefix("<").trim_suffix(">")
+  if shaft.is_empty() or shaft.has('<') or shaft.has('>') { return none }
+  arrow = Arrow {
+    left: text.chars.any(c => c is '<' | '←' | '⟵' | '↔'),
+    right: text.chars.any(c => c is '>' | '→' | '⟶' | '↔'),
+  }
+
+  if arrow == Arrow {} and shaft.char_count() < 2 { none } else { arrow }
+}
+
+// A cell of dashes is part of a long arrow if it leads to a head.
+fn join_shafts(edit row: List<Cell>) {
+  for at in reverse 1..row.size {
+    if row[at - 1].is_shaft() and row[at].entry is :empty and row[at].arrow.right {
+      row[at - 1] = Cell { ..row[at - 1], entry: :empty, arrow: Arrow { right: true } }
+    }
+  }
+
+  for at in 1..row.size {
+    if row[at].is_shaft() and row[at - 1].entry is :empty and row[at - 1].arrow.left {
+      row[at] = Cell { ..row[at], entry: :empty, arrow: Arrow { left: true } }
+    }
+  }
+}
+
+fn Cell.is_shaft(self) -> Bool {
+  @entry is :stated(:withheld(text))
+    and text.char_count() >= shortest_shaft
+    and text.chars.all(c => is_dash(c))
+}
+
+pub fn Cell.is_blank(self) -> Bool { @entry is :empty and @arrow == Arrow {} }
 
 // Returns what a price, or a word in place of one, says.
 pub fn read_statement(text: Str) -> Content? {
@@ -43,5 +104,7 @@ fn read_entry(text: Str) -> Entry {
   if text.chars.all(c => is_dash(c)) { return :stated(:withheld(text)) }
   :stated(read_statement(text) else :unclear("can't read \"{text}\""))
 }
+
+pub fn is_arrow_part(c: Char) -> Bool { is_dash(c) or c is '<' | '>' | '←' | '→' | '⟵' | '⟶' | '↔' }
 
 fn is_dash(c: Char) -> Bool { c is '-' | '–' | '—' | '─' }

@@ -6,6 +6,7 @@ pub data Spot { row: Int, column: Int }
 
 pub table Carrier | plural: Str {
   ditto           | "dittos"
+  arrow           | "arrows"
 }
 
 // Some marks of one kind in a row, such as three dittos.
@@ -19,8 +20,9 @@ type Link { to: Spot, carrier: Carrier }
 pub type Grid { cells: List<List<Cell>>, links: Map<Spot, List<Link>> }
 
 pub fn Grid.read(rows: [Row]) -> Grid {
-  var grid = Grid { cells: rows.map(row => row.cells.map(text => Cell.read(text))), links: Map() }
+  var grid = Grid { cells: rows.map(row => cells.read_row(row.cells)), links: Map() }
   grid.link_dittos()
+  grid.link_arrows()
   grid
 }
 
@@ -76,14 +78,34 @@ pub fn describe(route: [Leg]) -> Text {
   ", by {legs.join(" then ")}"
 }
 
+fn Grid.has(self, spot: Spot) -> Bool {
+  0 <= spot.row < @cells.size and 0 <= spot.column < @cells[spot.row].size
+}
+
+// Nothing is carried over the table's edge, or into a cell that has its own price.
 fn Grid.link(edit self, from: Spot, to: Spot, carrier: Carrier) {
+  if not @has(from) or not @has(to) or @cell(to).entry is :stated(_) { return }
   @links.get_or_insert(from, []).push(Link { to, carrier })
 }
 
 fn Grid.link_dittos(edit self) {
   for spot in @spots() {
-    if @cell(spot).entry is :ditto and spot.row > 0 {
-      @link(Spot { ..spot, row: spot.row - 1 }, spot, :ditto)
-    }
+    if @cell(spot).entry is :ditto { @link(Spot { ..spot, row: spot.row - 1 }, spot, :ditto) }
+  }
+}
+
+fn Grid.link_arrows(edit self) {
+  for spot in @spots() {
+    arrow = @cell(spot).arrow
+    if arrow.left { @link_arrow(spot, -1) }
+    if arrow.right { @link_arrow(spot, 1) }
+  }
+}
+
+fn Grid.link_arrow(edit self, spot: Spot, step: Int) {
+  if @cell(spot).entry is :empty {
+    @link(Spot { ..spot, column: spot.column - step }, spot, :arrow)
+  } else {
+    @link(spot, Spot { ..spot, column: spot.column + step }, :arrow)
   }
 }

@@ -55,3 +55,50 @@ test "a blank isn't a ditto, and a ditto can't reach past one" {
   expect unfolded_rows(body)
     == ["1 unclear 0 4", "blank unclear 0 not_offered", "unclear 2 blank not_offered"]
 }
+
+test "an arrow by itself carries a price into its own cell" {
+  (right, left) = each(("->", "<-"), ("----->", "<-----"), ("→", "←"), ("──>", "<──"))
+  expect unfolded_rows("A | 1 | {right} | {left} | 4") == ["1 1 4 4"]
+  expect unfolded_rows("A | 1 | {right} | {right} | ") == ["1 1 1 blank"]
+}
+
+test "an arrow beside a price carries it one cell, and no further" {
+  body = """
+    A | 1 --> |           |      | <-- 4
+    B |       | <-- 2 --> |      |
+    C | 1-->  | 2         | 3,-  | 4 -->
+    D | 1     | 2         | " -> |
+    """
+  expect unfolded_rows(body) == ["1 1 4 4", "2 2 2 blank", "1 2 3 4", "1 2 3 3"]
+  expect sources(body, "D", "2027-04-01") == ["4: C / Mar 2027, by ditto then arrow"]
+}
+
+test "dashes are a long arrow only if they lead to a head" {
+  body = """
+    A | 1 ---|------|------|---->
+    B | <----|------|--- 3 |
+    C | 1    | ---  | ---  | 4
+    D | 1    | --   | -->  | 4
+    """
+  expect unfolded_rows(body)
+    == ["1 1 1 1", "3 3 3 blank", "1 not_offered not_offered 4", "1 not_offered not_offered 4"]
+}
+
+test "marks that bring different prices to one cell conflict" {
+  body = """
+    A | 1 --> |     | <-- 3 | 4
+    B | 5     | <-> | 5     | 6
+    C | 7 --> | "   | 8 --> | "
+    D | 9     | --> | 1     | "
+    """
+  expect unfolded_rows(body)
+    == ["1 conflict 3 4", "5 5 5 6", "7 conflict 8 conflict", "9 9 1 conflict"]
+  expect sources(body, "A", "2027-02-01")
+    == ["2: A / Jan 2027, by arrow", "2: A / Mar 2027, by arrow"]
+}
+
+test "an arrow with no price behind it prices nothing" {
+  expect unfolded_rows("A | --> | <-- | --> | <--") == ["unclear unclear unclear unclear"]
+  expect unfolded_rows("A | | --> | 3 | <--") == ["blank unclear 3 unclear"]
+  expect unfolded_rows("A | <1 | -2 | 3> | 4-") == ["unclear unclear unclear unclear"]
+}
