@@ -1,11 +1,12 @@
 // Reads what's typed in the cells of the table.
 import unicode
+import ./braces { Piece }
 import ./figures { Figure }
 import ./offers { Content }
 
 pub type Entry = empty | ditto | stated(Content)
 
-pub data Cell { entry: Entry, arrow: Arrow = Arrow {} }
+pub data Cell { entry: Entry, arrow: Arrow = Arrow {}, brace: Piece? = none }
 
 // The ways that a cell's arrows point. An arrow beside an entry carries it into the next cell, and
 // an arrow by itself carries the cell behind it into its own.
@@ -40,6 +41,11 @@ pub fn read_row(texts: [Text]) -> List<Cell> {
 }
 
 fn read_cell(text: Str) -> Cell {
+  (brace, rest) = braces.strip(text)
+  Cell { ..read_with_arrows(rest), brace }
+}
+
+fn read_with_arrows(text: Str) -> Cell {
   (lead, after_lead) = unicode.split_prefix_where(text, c => is_arrow_part(c))
   before = read_arrow(lead)
   rest = if before is none { text } else { unicode.trim(after_lead) }
@@ -89,7 +95,10 @@ fn Cell.is_shaft(self) -> Bool {
     and text.chars.all(c => is_dash(c))
 }
 
-pub fn Cell.is_blank(self) -> Bool { @entry is :empty and @arrow == Arrow {} }
+// Says whether the cell has no entry or arrow of its own, though a brace may cover it.
+pub fn Cell.is_vacant(self) -> Bool { @entry is :empty and @arrow == Arrow {} }
+
+pub fn Cell.is_blank(self) -> Bool { @is_vacant() and @brace is none }
 
 // Returns what a price, or a word in place of one, says.
 pub fn read_statement(text: Str) -> Content? {

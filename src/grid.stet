@@ -1,12 +1,14 @@
 // Works out how far the marks in the table carry each cell.
+import ./braces { Brace }
 import ./cells { Cell }
-import ./layout { Row }
+import ./layout { Fault, Row }
 
 pub data Spot { row: Int, column: Int }
 
 pub table Carrier | plural: Str {
   ditto           | "dittos"
   arrow           | "arrows"
+  brace           | "braces"
 }
 
 // Some marks of one kind in a row, such as three dittos.
@@ -16,14 +18,32 @@ pub data Arrival { spot: Spot, route: List<Leg> }
 
 type Link { to: Spot, carrier: Carrier }
 
-// `links` has the cells that each cell is carried to, in one step.
-pub type Grid { cells: List<List<Cell>>, links: Map<Spot, List<Link>> }
+pub type Grid {
+  pub readonly names: List<Text>,  // A row with no name holds the middle of a brace.
+  cells: List<List<Cell>>,
+  links: Map<Spot, List<Link>> = Map(),  // The cells that each cell is carried to, in one step.
+  brace_tops: Map<Spot, Int> = Map(),    // The first row of the brace that covers a cell.
+}
 
 pub fn Grid.read(rows: [Row]) -> Grid {
-  var grid = Grid { cells: rows.map(row => cells.read_row(row.cells)), links: Map() }
+  var grid = Grid {
+    names: rows.map(row => Text(braces.strip(row.label).1)),
+    cells: rows.map(row => cells.read_row(row.cells)),
+  }
+
+  for index, row in rows { grid.check_row(index, row) }
+  grid.link_braces(rows)
   grid.link_dittos()
   grid.link_arrows()
   grid
+}
+
+fn Grid.check_row(self, index: Int, row: Row) {
+  if @names[index].is_empty()
+      and braces.strip(row.label).0 is none
+      and @cells[index].any(cell => not cell.is_blank() and cell.brace is none) {
+    fail Fault { line: row.line, message: "this row names no room" }
+  }
 }
 
 pub fn Grid.cell(self, spot: Spot) -> read Cell { @cells[spot.row][spot.column] }
@@ -88,10 +108,58 @@ fn Grid.link(edit self, from: Spot, to: Spot, carrier: Carrier) {
   @links.get_or_insert(from, []).push(Link { to, carrier })
 }
 
+// A brace beside the rooms' names covers every season.
+fn Grid.link_braces(edit self, rows: [Row]) {
+  follows_break = rows.map(row => row.follows_break)
+  beside_names = braces.find(rows.map(row => braces.strip(row.label).0), follows_break)
+  for column in 0..rows[0].cells.size {
+    in_column = braces.find(@cells.map(row => row[column].brace), follows_break)
+    for brace in in_column { @link_brace(brace, column) }
+    for brace in beside_names { @link_brace(brace, column) }
+  }
+}
+
+// Two prices in one run of pieces may be two braces that touch. Nothing shows where they meet, so
+// the rows between them get both.
+fn Grid.link_brace(edit self, brace: Brace, column: Int) {
+  var spots = List<Spot>()
+  for row in brace.start..brace.end {
+    spots.push(Spot { row, column })
+    _ = @brace_tops.get_or_insert(Spot { row, column }, brace.start)
+  }
+
+  // A brace with no price of its own shares out what a ditto or an arrow in it brings.
+  has_price = spots.any(spot => @cell(spot).entry is :stated(_))
+  for pass in [spots, spots.reversed()] {
+    var giver: Spot? = none
+    for spot in pass {
+      is_giver = if has_price {
+        @cell(spot).entry is :stated(_)
+      } else {
+        not @cell(spot).is_vacant()
+      }
+
+      if is_giver { giver = spot } else if giver is some(from) { @link(from, spot, :brace) }
+    }
+  }
+}
+
 fn Grid.link_dittos(edit self) {
   for spot in @spots() {
-    if @cell(spot).entry is :ditto { @link(Spot { ..spot, row: spot.row - 1 }, spot, :ditto) }
+    if @cell(spot).entry is :ditto { @link(@above(spot), spot, :ditto) }
   }
+}
+
+// Returns the cell that a ditto repeats. One in the middle of a brace stands for the whole brace.
+fn Grid.above(self, ditto: Spot) -> Spot {
+  top = @brace_tops.get(ditto) else ditto.row
+  var spot = Spot { ..ditto, row: ditto.row - 1 }
+  while @has(spot)
+      and (@names[spot.row].is_empty() or (spot.row >= top and @cell(spot).is_vacant())) {
+    spot.row -= 1
+  }
+
+  spot
 }
 
 fn Grid.link_arrows(edit self) {

@@ -24,11 +24,13 @@ pub fn Sheet.read(page: Str) -> Sheet {
   parts = Layout.read(page)
   var sheet_terms = Terms.read(parts.above)
   all_seasons = seasons.read(parts.header, sheet_terms)
-  check_names(parts.body)
 
   body = Table { rows: parts.body, seasons: all_seasons, grid: Grid.read(parts.body) }
-  var rooms = parts.body.map(row => Room { name: row.label, offers: [] })
+  body.check_names()
+
+  var rooms = body.grid.names.map(name => Room { name, offers: [] })
   body.add_cell_offers(edit rooms)
+  rooms.retain(room => not room.name.is_empty())
   note_currencies(edit sheet_terms, rooms)
   Sheet {
     title: parts.above.map(line => Text(unicode.trim(line.text))),
@@ -62,8 +64,10 @@ fn Table.add_cell_offers(self, edit rooms: List<Room>) {
 }
 
 fn Table.source(self, content: Content, origin: Spot, route: Str) -> Source {
-  row = @rows[origin.row]
-  Source { content, line: row.line, place: "{row.label} / {@seasons[origin.column].name}{route}" }
+  name = @grid.names[origin.row]
+  season = @seasons[origin.column].name
+  place = if name.is_empty() { season } else { "{name} / {season}" }
+  Source { content, line: @rows[origin.row].line, place: place + route }
 }
 
 fn Table.cell_offer(self, source: Source, spot: Spot) -> Offer {
@@ -78,16 +82,15 @@ fn Table.cell_offer(self, source: Source, spot: Spot) -> Offer {
 // Room names are compared without regard to case or spacing.
 fn name_key(name: Str) -> Text { unicode.name_key(unicode.words(name).join(" ")) }
 
-fn check_names(rows: [Row]) {
+fn Table.check_names(self) {
   var first_lines = Map<Text, Int>()
-  for row in rows {
-    if row.label.is_empty() {
-      fail Fault { line: row.line, message: "this row names no room" }
-    }
+  for index, row in @rows {
+    name = @grid.names[index]
+    if name.is_empty() { continue }
 
-    first_line = first_lines.get_or_insert(name_key(row.label), row.line)
+    first_line = first_lines.get_or_insert(name_key(name), row.line)
     if first_line != row.line {
-      fail Fault { line: row.line, message: "\"{row.label}\" is also on line {first_line}" }
+      fail Fault { line: row.line, message: "\"{name}\" is also on line {first_line}" }
     }
   }
 }

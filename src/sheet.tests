@@ -102,3 +102,57 @@ test "an arrow with no price behind it prices nothing" {
   expect unfolded_rows("A | | --> | 3 | <--") == ["blank unclear 3 unclear"]
   expect unfolded_rows("A | <1 | -2 | 3> | 4-") == ["unclear unclear unclear unclear"]
 }
+
+test "a brace gives its price to the rows that it covers, and to no others" {
+  body = """
+    A | } 1 | }   |     | 4 \{
+    B | }   | } 2 | }   |   \{
+    C | }   | }   | } 3 |
+    D |     | "   | }   | }
+    """
+  expect unfolded_rows(body) == ["1 2 blank 4", "1 2 3 4", "1 2 3 blank", "blank 2 3 unclear"]
+  expect sources(body, "D", "2027-02-01") == ["3: B / Feb 2027, by brace then ditto"]
+}
+
+test "braces that touch are told apart by hooks or a rule, or else they conflict" {
+  body = """
+    A | ⎫ 1 | }   | } 5 | } 7
+    B | ⎭   | } 3 | }   | }
+    C | ⎫   | }   | }   | }
+    D | ⎭ 2 | } 4 | } 5 | }
+    --+-----+-----+-----+----
+    E | 1   | 1   | } 6 | }
+    """
+  expect unfolded_rows(body) == ["1 3 5 7", "1 3 5 7", "2 conflict 5 7", "2 4 5 7", "1 1 6 unclear"]
+}
+
+test "a brace's price can stand on a line between its rooms" {
+  body = """
+    A | }   | 2 | 3 | 4
+      | } 1 |   |   |
+    B | }   | " |   | 5
+    """
+  expect unfolded_rows(body) == ["1 2 3 4", "1 2 blank 5"]
+  expect sources(body, "B", "2027-01-01") == ["3: Jan 2027, by brace"]
+}
+
+test "a brace beside the names covers every season" {
+  body = """
+    A   | 1 | 2   | 3 | 4
+    B } |   |     |   | 8
+    C } | 5 | --> | " |
+    D } |   |     |   | 9
+    E   |   |     |   |
+    """
+  expect unfolded_rows(body)
+    == ["1 2 3 4", "5 5 3 8", "5 5 3 conflict", "5 5 3 9", "blank blank blank blank"]
+}
+
+test "a brace and an arrow that disagree leave just that cell unpriced" {
+  body = """
+    A | 1 --> | }   | 3 | } 4
+    B | 1     | } 2 | 3 | } -->
+    C | 1     | }   | 3 | }
+    """
+  expect unfolded_rows(body) == ["1 conflict 3 4", "1 2 3 conflict", "1 2 3 4"]
+}
