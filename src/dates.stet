@@ -20,6 +20,7 @@ type Token =
   | through
   | also
   | during
+  | from
   | unknown
 
 pub const weekday_names = [
@@ -35,8 +36,9 @@ pub fn When.read(text: Str) -> When? {
     return When { weekdays: [], ranges: try read_ranges(tokens) }
   }
 
-  at = tokens.find(:during) else return When { weekdays: try read_weekdays(tokens), ranges: [] }
-  When { weekdays: try read_weekdays(tokens[..at]), ranges: try read_ranges(tokens[at + 1..]) }
+  at = tokens.find_where(token => token is :during | :from)
+    else return When { weekdays: try read_weekdays(tokens), ranges: [] }
+  When { weekdays: try read_weekdays(tokens[..at]), ranges: try read_ranges(tokens[at..]) }
 }
 
 // Says whether the text names a month, a day of the week or a whole date anywhere.
@@ -103,11 +105,14 @@ fn read_weekdays(tokens: [Token]) -> List<Int>? {
 }
 
 fn read_ranges(tokens: [Token]) -> List<Range>? {
+  // "From 14 Jul" has no end, and doesn't mean that one night.
+  if tokens.first() is some(:from) and not tokens.has(:through) { return none }
+  items = if tokens.first() is some(:during | :from) { tokens[1..] } else { tokens }
   var ranges = List<Range>()
 
   // In "24, 25 & 31 Dec", the days that stand alone take their month from the item after them.
   var lender = End {}
-  for item in reverse tokens.split_where(token => token is :also) {
+  for item in reverse items.split_where(token => token is :also) {
     var range = try read_range(item)
     if range.from.month is none {
       range = Range { from: try range.from.borrow(lender), to: try range.to.borrow(lender) }
@@ -221,7 +226,8 @@ fn word_token(word: Str) -> Token {
   match word {
     "to" | "through" => :through
     "and" => :also
-    "in" | "during" | "from" => :during
+    "in" | "during" => :during
+    "from" => :from
     else => :unknown
   }
 }

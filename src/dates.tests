@@ -12,7 +12,7 @@ test "a range is read however it's typed" {
   text = each(
     "14-16 Jul",
     "14 Jul - 16 Jul",
-    "14th to 16th July",
+    "from 14th to 16th July",
     "Jul 14–16",
     "Jul. 14 - Jul. 16, 2027",
     "14JUL-16JUL 2027",
@@ -56,8 +56,16 @@ test "what could be read in two ways isn't read" {
   text =
     each("", "01/04 - 02/05", "1.4.2027", "1 Jul 27", "weekends", "Sat 14 Aug", "14", "15 - Aug")
   expect placed(text) == "unreadable"
-  expect placed(each("1 Jul -", "1-2-3 Jul", "Jul 14, 16, Aug 3", "Jul except 14 Jul"))
-    == "unreadable"
+  expect placed(
+    each(
+      "1 Jul -",
+      "from 1 Jul",
+      "Fri from 1 Jul",
+      "1-2-3 Jul",
+      "Jul 14, 16, Aug 3",
+      "Jul except 14 Jul",
+    )
+  ) == "unreadable"
 }
 
 test "no text panics" (text: Text) { _ = placed(text) }

@@ -1,0 +1,99 @@
+// Reads the footnotes below the table.
+import unicode
+import ./cells
+import ./dates { When }
+import ./layout { Line }
+import ./offers { Content }
+import ./symbols
+
+// One line of a footnote, or one part of a line between semicolons.
+pub data Clause { line: Int, text: Text }
+
+pub data Footer {
+  footnotes: Map<Text, List<Clause>>,  // The key is the footnote's symbol.
+  other_lines: List<Line>,
+}
+
+// `when` is none if the clause's nights aren't known.
+pub data Meaning { when: When?, content: Content }
+
+// The beginnings of words that suggest that a footnote bears on the price, or on when it holds.
+const pricing_stems = "add appl avail charg christmas close cost discount double easter except "
+  + "extra fair fee free half higher holiday less lower midweek more not off only plus price rate "
+  + "reduc request sold suppl surcharg twice unavail valid weekday weekend xmas year"
+
+pub fn Footer.read(lines: [Line]) -> Footer {
+  var footer = Footer { footnotes: Map(), other_lines: [] }
+
+  // A footnote goes on for as long as the next line is indented further than its symbol.
+  var open: Text? = none, open_indent = 0, previous_number = 0
+  for line in lines {
+    indent = line.text.size - line.text.trim_start().size
+    if symbols.begins_footnote(line.text) is some((symbol, words)) {
+      footer.add(symbol, line.number, words)
+      (open, open_indent) = (symbol, indent)
+    } else if open is some(symbol) and indent > open_indent and line.number == previous_number + 1 {
+      footer.add(symbol, line.number, line.text)
+    } else {
+      footer.other_lines.push(line)
+      open = none
+    }
+
+    previous_number = line.number
+  }
+
+  footer
+}
+
+fn Footer.add(edit self, symbol: Str, line: Int, words: Str) {
+  for part in words.split(';') {
+    text = unicode.trim(part)
+    if not text.is_empty() {
+      @footnotes.get_or_insert(symbol, []).push(Clause { line, text })
+    }
+  }
+}
+
+// A person can vouch that a clause changes no price by beginning it with "Note:".
+pub fn Clause.is_declared_remark(self) -> Bool { @text.lower_ascii().starts_with("note:") }
+
+// Says whether the words have nothing in them to suggest a price or a date.
+pub fn is_plain_remark(text: Str) -> Bool {
+  words = unicode.split_where(text, c => not unicode.is_letter(c)).map(word => word.lower_ascii())
+  not text.chars.any(c => unicode.is_digit(c))
+    and not dates.mentions_date(text)
+    and not words.any(word => pricing_stems.words().any(stem => word.starts_with(stem)))
+}
+
+// Reads "14-16 Jul: 175" or "175 on 14-16 Jul".
+pub fn Clause.meaning(self) -> Meaning {
+  unclear: Content = :unclear("can't read \"{@text}\"")
+  (when, said) = split_clause(@text) else return Meaning { when: none, content: unclear }
+  price = said.trim_suffix(" per night").trim_suffix(" a night")
+  if cells.read_statement(price) is some(content) { return Meaning { when, content } }
+
+  // What wasn't understood may go on to name other nights, as in "24 Dec: 200, Easter 180".
+  may_go_on = dates.mentions_date(said)
+    or said.chars.any(c => c is ',' | ':' | '=' | '&' | '/')
+    or said.contains(" and ")
+  Meaning { when: if may_go_on { none } else { when }, content: unclear }
+}
+
+fn split_clause(clause: Str) -> (When, Str)? {
+  text = clause.trim_suffix(".")
+  for link in [":", "="] {
+    if text.cut_text(link) is (period, some(said)) {
+      return (try When.read(period), unicode.trim(said))
+    }
+  }
+
+  // "350 for 24-26 Dec" isn't read, since it may be the price of all three nights.
+  for link in [" on ", " in ", " from "] {
+    at = text.find_bytes(link) else continue
+    if When.read(text[at..].trim_prefix(" on ")) is some(when) {
+      return (when, unicode.trim(text[..at]))
+    }
+  }
+
+  none
+}
