@@ -1,7 +1,7 @@
 // Dates as hotels type them: "1 Jul - 31 Aug", "24, 25 & 31 Dec" or "Fri, Sat in Jul-Aug".
 import time
 import unicode
-import ./nights { Nights, Span }
+import ./nights { Nights, Span, date_of }
 
 // Some ranges of dates, some days of the week, or those days within those ranges.
 pub type When { weekdays: List<Int>, ranges: List<Range> }
@@ -56,6 +56,42 @@ pub fn When.nights(self, start: time.Date?) -> Nights? {
   var spans = List<Span>()
   for range in @ranges { spans.push(try range.place(start)) }
   @keep_weekdays(Nights.of(spans))
+}
+
+// Returns a footnote's nights, or none if a date doesn't exist. Days of the week by themselves are
+// picked from the `marked` nights.
+pub fn When.nights_near(self, marked: Nights, in_season: Nights, start: time.Date) -> Nights? {
+  if not @has_dates() { return @keep_weekdays(marked) }
+  var spans = List<Span>()
+  for range in @ranges {
+    found = range.nights_near(marked, in_season, start)
+    if found.is_empty() { return none }
+    spans.extend(found.spans)
+  }
+
+  @keep_weekdays(Nights.of(spans))
+}
+
+// A sheet can run for more than twelve months, so that "2 Jan" comes twice. Then it means whichever
+// is in a marked season, or both if that doesn't settle it.
+fn Range.nights_near(self, marked: Nights, in_season: Nights, start: time.Date) -> Nights {
+  var readings = List<Nights>()
+  if @place(start) is some(span) { readings.push(Nights.of([span])) }
+  if not @has_year()
+      and in_season.spans.first() is some(first)
+      and in_season.spans.last() is some(last) {
+    for year in date_of(first.first).year - 1..=date_of(last.last).year {
+      if @beginning_in(year) is some(span) {
+        readings.push(Nights.of([span]).intersection(in_season))
+      }
+    }
+  }
+
+  if readings.any(reading => reading.overlaps(marked)) {
+    readings.retain(reading => reading.overlaps(marked))
+  }
+
+  Nights.of(readings.flat_map(reading => reading.spans))
 }
 
 fn When.keep_weekdays(self, nights: Nights) -> Nights {

@@ -65,9 +65,11 @@ pub fn is_plain_remark(text: Str) -> Bool {
     and not words.any(word => pricing_stems.words().any(stem => word.starts_with(stem)))
 }
 
+pub fn Clause.unreadable(self) -> Content { :unclear("can't read \"{@text}\"") }
+
 // Reads "14-16 Jul: 175" or "175 on 14-16 Jul".
 pub fn Clause.meaning(self) -> Meaning {
-  unclear: Content = :unclear("can't read \"{@text}\"")
+  unclear = @unreadable()
   (when, said) = split_clause(@text) else return Meaning { when: none, content: unclear }
   price = said.trim_suffix(" per night").trim_suffix(" a night")
   if cells.read_statement(price) is some(content) { return Meaning { when, content } }

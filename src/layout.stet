@@ -1,6 +1,7 @@
 // Cuts a typed page into the lines above the table, the table's cells, and the lines below it.
 import unicode
 import ./dates
+import ./symbols
 
 pub data Line { number: Int, text: Text }
 
@@ -60,7 +61,14 @@ fn Style.has_columns(self, text: Str) -> Bool {
   if is_break(text) { return false }
   match self {
     :bars => text.chars.any(c => is_bar(c))
-    :tabs => text.trim_start().has('\t')
+    :tabs => text.trim_start().has('\t') and symbols.begins_footnote(text) is none
+  }
+}
+
+fn Style.is_row(self, text: Str) -> Bool {
+  match self {
+    :bars => @has_columns(text)
+    :tabs => text.has('\t') and symbols.begins_footnote(text) is none
   }
 }
 
@@ -74,7 +82,7 @@ fn Style.separates(self, c: Char) -> Bool {
 // Returns the position of the first line that's below the table.
 fn table_end(style: Style, lines: [Line], start: Int) -> Int {
   size = lines[start..].find_where(line => {
-    not is_break(line.text) and not line.text.chars.any(c => style.separates(c))
+    not is_break(line.text) and not style.is_row(line.text)
   }) else return lines.size
 
   // Rows that were silently left out could hold a price that contradicts the table's.

@@ -65,7 +65,7 @@ fn price_stay(unfolded: Sheet, booking: Booking) -> Answer {
   quote = stay.quote(room.offers, booking.arrive.day_number(), booking.depart.day_number())
   is_open = not unfolded.warnings.is_empty() or quote.total is none
   Answer {
-    text: report.stay_table(unfolded, room.name, quote),
+    text: report.stay_table(unfolded, room, quote),
     outcome: if is_open { :needs_query } else { :settled },
   }
 }

@@ -40,8 +40,6 @@ pub fn Nights.is_within(self, other: Nights) -> Bool {
   @spans.all(span => other.has_all(span.first, span.last))
 }
 
-pub fn Nights.union(self, other: Nights) -> Nights { Nights.of(@spans + other.spans) }
-
 pub fn Nights.intersection(self, other: Nights) -> Nights {
   var common = List<Span>()
   for span in @spans {
@@ -53,6 +51,8 @@ pub fn Nights.intersection(self, other: Nights) -> Nights {
 
   Nights.of(common)
 }
+
+pub fn Nights.overlaps(self, other: Nights) -> Bool { not @intersection(other).is_empty() }
 
 pub fn Nights.without(self, other: Nights) -> Nights {
   var kept = List<Span>()

@@ -19,7 +19,7 @@ test "sets of nights agree with a test of each night" (
   for night in -1..=21 {
     (in_left, in_right) = (listed(a, night), listed(b, night))
     expect left.has(night) == in_left
-    expect left.union(right).has(night) == (in_left or in_right)
+    expect Nights.of(left.spans + right.spans).has(night) == (in_left or in_right)
     expect left.intersection(right).has(night) == (in_left and in_right)
     expect left.without(right).has(night) == (in_left and not in_right)
     if in_left and not in_right { is_within = false }

@@ -3,7 +3,7 @@ import unicode
 import ./dates
 import ./nights { date_of }
 import ./offers { Rate, Source, Verdict }
-import ./sheet { Period, Sheet }
+import ./sheet { Period, Room, Sheet }
 import ./stay { Quote }
 
 pub data RateLine { room: Text, period: Period }
@@ -28,13 +28,24 @@ pub fn rates_table(unfolded: Sheet, lines: [RateLine]) -> Text {
     ])
   }
 
-  title(unfolded) + unicode.format_table(rows, [:left, :left, :left, :right])
+  title(unfolded)
+    + unicode.format_table(rows, [:left, :left, :left, :right])
+    + remarks(unfolded.rooms)
 }
 
 // The title is repeated because it can change what a rate means, as "per person" does.
 fn title(unfolded: Sheet) -> Text {
-  if unfolded.title.is_empty() { return "" }
-  unicode.format_table(unfolded.title.map(line => [unicode.words(line).join(" ")]), []) + "\n"
+  if unfolded.title.is_empty() { "" } else { paragraph(unfolded.title) + "\n" }
+}
+
+fn remarks(rooms: [Room]) -> Text {
+  lines = rooms.flat_map(room => room.remarks.map(remark => "{room.name} / {remark}"))
+  if lines.is_empty() { "" } else { "\n" + paragraph(lines) }
+}
+
+// A table of one column keeps the sheet's control characters away from the terminal.
+fn paragraph(lines: [Text]) -> Text {
+  unicode.format_table(lines.map(line => [unicode.words(line).join(" ")]), [])
 }
 
 fn rate_heading(unfolded: Sheet) -> Text {
@@ -67,7 +78,7 @@ fn cite(source: Source) -> Text {
   "{said} on line {source.line} ({source.place})"
 }
 
-pub fn stay_table(unfolded: Sheet, room: Str, quote: Quote) -> Text {
+pub fn stay_table(unfolded: Sheet, room: Room, quote: Quote) -> Text {
   var rows: List<List<Text>> = [["Night", rate_heading(unfolded), "Source"]]
   for offset, verdict in quote.verdicts {
     date = date_of(quote.arrival + offset)
@@ -75,12 +86,12 @@ pub fn stay_table(unfolded: Sheet, room: Str, quote: Quote) -> Text {
     rows.push(["{weekday} {date}", rate_text(verdict.rate), explain(verdict)])
   }
 
-  length = "{quote.verdicts.size.with_noun("night", "nights")} in {room}"
+  length = "{quote.verdicts.size.with_noun("night", "nights")} in {room.name}"
   unpriced = quote.verdicts.count(verdict => verdict.rate is :unpriced(_))
   rows.push(match quote.total {
     some(total) => ["Total", total.text(), length]
     none => ["Total", "none", "{length}, with {unpriced} left unpriced"]
   })
 
-  title(unfolded) + unicode.format_table(rows, [:left, :right])
+  title(unfolded) + unicode.format_table(rows, [:left, :right]) + remarks([room])
 }

@@ -61,6 +61,7 @@ fn read_season(lines: [Text], line: Int, terms: Terms) -> Season {
 
   covered = when.nights(terms.start)
     else fail Fault { line, message: "\"{period}\" runs backwards, or isn't in the calendar" }
+  if covered.is_empty() { fail Fault { line, message: "\"{period}\" has no nights" } }
   if terms.end is some(end) and covered.spans.any(span => span.last > end.day_number()) {
     fail Fault { line, message: "\"{period}\" goes past {end}, when the sheet ends" }
   }

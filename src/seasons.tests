@@ -36,7 +36,12 @@ test "a season that's named for days of the week has only those" {
 test "a season's dates are never guessed" {
   expect season_of("Room | High") fails Fault { message: "the season \"High\" has no dates", .. }
   expect season_of(
-    each("Room | Low 31 Feb - 31 Mar", "Room | Low 1/2 - 31/3", "Room | Fri-Sat")
+    each(
+      "Room | Low 31 Feb - 31 Mar",
+      "Room | Low 1/2 - 31/3",
+      "Room | Fri-Sat",
+      "Room | Mon in 1-2 Jul",
+    )
   ) fails Fault { line: 1, .. }
   expect season_of("Room | Jul", Terms {}) fails Fault { .. }
   expect season_of("Room | Jul 2028", Terms {}) == "Jul 2028: 2028-07-01/2028-07-31"

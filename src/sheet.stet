@@ -1,9 +1,12 @@
 // Turns a typed page into rooms, each with all the offers that reach it.
+import time
 import unicode
+import ./footnotes { Footer }
 import ./grid { Grid, Spot }
 import ./layout { Fault, Layout, Line, Row }
 import ./nights { Span }
 import ./offers { Content, Offer, Source, Verdict }
+import ./overrides
 import ./seasons { Season }
 import ./terms { Terms }
 
@@ -14,21 +17,34 @@ pub data Sheet {
   warnings: List<Fault>,  // What may bear on a price, but wasn't applied to any.
 }
 
-pub data Room { name: Text, offers: List<Offer> }
+pub data Room {
+  name: Text,
+  offers: List<Offer>,
+  remarks: List<Text>,  // The room's footnotes that change no price.
+}
 
 pub data Period { span: Span, verdict: Verdict }
 
 type Table { rows: List<Row>, seasons: List<Season>, grid: Grid }
 
 pub fn Sheet.read(page: Str) -> Sheet {
-  parts = Layout.read(page)
+  var parts = Layout.read(page)
+  footer = Footer.read(parts.below)
+  marks = overrides.take_marks(edit parts, footer)
   var sheet_terms = Terms.read(parts.above)
   all_seasons = seasons.read(parts.header, sheet_terms)
 
   body = Table { rows: parts.body, seasons: all_seasons, grid: Grid.read(parts.body) }
   body.check_names()
 
-  var rooms = body.grid.names.map(name => Room { name, offers: [] })
+  start = sheet_terms.start else first_night(all_seasons)
+  notes = overrides.Table { grid: body.grid, seasons: all_seasons, start }.overrides(marks, footer)
+
+  var rooms = List<Room>()
+  for row, name in body.grid.names {
+    rooms.push(Room { name, offers: notes.offers[row], remarks: notes.remarks[row] })
+  }
+
   body.add_cell_offers(edit rooms)
   rooms.retain(room => not room.name.is_empty())
   note_currencies(edit sheet_terms, rooms)
@@ -36,8 +52,13 @@ pub fn Sheet.read(page: Str) -> Sheet {
     title: parts.above.map(line => Text(unicode.trim(line.text))),
     currency: sheet_terms.currency,
     rooms,
-    warnings: parts.below.filter_map(line => unread_warning(line)),
+    warnings: notes.warnings + footer.other_lines.filter_map(line => unread_warning(line)),
   }
+}
+
+fn first_night(all_seasons: [Season]) -> time.Date {
+  firsts = all_seasons.flat_map(season => season.nights.spans).map(span => span.first)
+  nights.date_of(firsts.min() else panic("a season has nights"))
 }
 
 fn Table.add_cell_offers(self, edit rooms: List<Room>) {

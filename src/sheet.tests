@@ -156,3 +156,91 @@ test "a brace and an arrow that disagree leave just that cell unpriced" {
     """
   expect unfolded_rows(body) == ["1 conflict 3 4", "1 2 3 conflict", "1 2 3 4"]
 }
+
+test "a footnote overrides the cell that it marks, on its own dates" {
+  body = "A | 1 | 2* | 3 | 4\nB | 1 | 2 | 3 | 4\n* 1-3 Feb: 9"
+  expect unfolded_rows(body) == ["1 9 3 4", "1 2 3 4"]
+  expect shown(verdict_on(header + body, "A", "2027-02-03")) == "9"
+  expect shown(verdict_on(header + body, "A", "2027-02-04")) == "2"
+  expect sources(body, "A", "2027-02-01") == ["4: footnote *"]
+}
+
+test "a mark on a name, a season or the corner covers a row, a column or all" {
+  page = """
+    Room (c) | Jan 2027 | Feb 2027 (b)
+    A (a)    | 1        | 2
+    B (4)    | 3        | 4
+    (a) 1 Jan, 1 Feb, 1 Jun: 10
+    (b) 2 Feb: 20
+    (c) 3 Jan: 30
+    """
+  nights_tried = ["01-01", "02-01", "06-01", "02-02", "01-03"]
+  expect nights_tried.map(day => shown(verdict_on(page, "A", "2027-{day}")))
+    == ["10", "10", "10", "20", "30"]
+  expect nights_tried.map(day => shown(verdict_on(page, "B (4)", "2027-{day}")))
+    == ["3", "4", "no_season", "20", "30"]
+}
+
+test "a mark travels with its cell, but not with a room's name" {
+  body = """
+    A  | 1* | --> | } 3* | 4
+    B† | "  | 2   | }    | *
+    C  | "  | "   | 3    |
+    * 1 Jan, 1 Feb, 1 Mar, 1 Apr: 9
+    † 1 Feb: 8
+    """
+  expect unfolded_rows(body) == ["9 9 9 4", "9 8 9 9", "9 2 3 blank"]
+  expect shown(verdict_on(header + body, "B", "2027-04-02")) == "blank"
+}
+
+test "the narrower of two footnotes wins, and equals conflict" {
+  body = """
+    A | 1*† | 2*† | 3*† | 4*†
+    * 1-9 Jan: 10; 1-9 Feb: 20; 1-9 Mar: 30; 30 Mar - 1 Apr: 40
+    † 1-2 Jan: 11; 1-9 Feb: 21; 1-9 Mar: 30; 1-9 Apr: 41
+    """
+  expect unfolded_rows(body) == ["11 conflict 30 conflict"]
+}
+
+test "a footnote for days of the week keeps to the marked seasons" {
+  // 1 February and 1 March 2027 are both Mondays.
+  expect unfolded_rows("A | 1 | 2* | 3 | 4\n* Sun-Mon: 9") == ["1 9 3 4"]
+}
+
+test "a footnote's date with no year is the one in the marked season" {
+  page = "2027\nRoom | 1 Jan - 19 Dec | 20 Dec - 6 Jan\nA | 1 | 2*\nB† | 1 | 2\n* 2 Jan: 9\n† 30 Dec - 2 Jan: 8"
+  days = ["2026-12-31", "2027-01-02", "2028-01-02"]
+  expect days.map(day => shown(verdict_on(page, "A", day))) == ["no_season", "1", "9"]
+  expect days.map(day => shown(verdict_on(page, "B", day))) == ["no_season", "8", "8"]
+}
+
+test "a footnote that can't be followed leaves its nights unpriced" {
+  row = "A | 1 | 2* | 3 | 4\n"
+  unknown_nights =
+    each("", "*", "* half price", "* 30 Feb: 9", "* Easter: 9", "* 5 Feb: 9\n  on top")
+  expect unfolded_rows(row + unknown_nights) == ["1 unclear 3 4"]
+  expect unfolded_rows(row + "* 1 Feb: +30") == ["1 unclear 3 4"]
+  expect unfolded_rows(row + "* 2 Feb: +30") == ["1 2 3 4"]
+  expect unfolded_rows(row + "* 1 Feb: closed") == ["1 not_offered 3 4"]
+}
+
+test "a footnote's nights are unpriced where its marks and its dates disagree" {
+  expect unfolded_rows("A | 1 | 2* | 3 | 4\nB | 1 | 2 | 3 | 4\n* 1 Feb - 1 Mar: 9")
+    == ["1 9 unclear 4", "1 2 3 4"]
+  unmarked = "A | 1 | 2 | 3 | 4\n* 1 Mar: 9"
+  expect unfolded_rows(unmarked) == ["1 2 unclear 4"]
+  expect Sheet.read(header + unmarked).warnings.map(warning => warning.line) == [3]
+}
+
+test "a remark is passed on, and changes no price" {
+  body = "A | 1* | 2* | 3† | 4\n* With breakfast\n† Note: for 2 adults"
+  expect unfolded_rows(body) == ["1 2 3 4"]
+  expect Sheet.read(header + body).rooms[0].remarks == [
+    "Jan 2027, Feb 2027: With breakfast (footnote * on line 3)",
+    "Mar 2027: Note: for 2 adults (footnote † on line 4)",
+  ]
+}
+
+test "a footnote may follow a table of tabs" {
+  expect shown(verdict_on("Room\tJan 2027\nA\t1*\n*\t1 Jan: 9", "A", "2027-01-01")) == "9"
+}

@@ -1,0 +1,198 @@
+// Works out which rooms and nights each footnote reaches, and what it offers them.
+import time
+import ./dates { When }
+import ./footnotes { Clause, Footer, Meaning }
+import ./grid { Grid, Spot }
+import ./layout { Fault, Layout }
+import ./nights { Nights }
+import ./offers { Kind, Offer, Source }
+import ./seasons { Season }
+import ./symbols
+
+type Target = every_cell | room(Int) | season(Int) | cell(Spot)
+
+// One place where a footnote's symbol is typed.
+pub type Mark { target: Target, line: Int }
+
+// The lists have an item for each row of the table's body.
+pub data Overrides { offers: List<List<Offer>>, remarks: List<List<Text>>, warnings: List<Fault> }
+
+// What a symbol's marks reach in one room.
+type MarkedRoom { row: Int, seasons: List<Int>, nights: Nights, is_whole_row: Bool }
+
+// All that a symbol's marks reach.
+type Coverage { symbol: Text, rooms: List<MarkedRoom>, nights: Nights }
+
+// `start` is the first day of the sheet's twelve months.
+pub data Table { grid: read Grid, seasons: [Season], start: time.Date }
+
+// Takes the footnotes' symbols out of the table, and returns where each one was.
+pub fn take_marks(edit parts: Layout, footer: Footer) -> Map<Text, List<Mark>> {
+  var marks = Map<Text, List<Mark>>()
+  for edit row in parts.header {
+    take_from(edit row.label, Mark { target: :every_cell, line: row.line }, footer, edit marks)
+    for column, edit text in row.cells {
+      take_from(edit text, Mark { target: :season(column), line: row.line }, footer, edit marks)
+    }
+  }
+
+  for index, edit row in parts.body {
+    take_from(edit row.label, Mark { target: :room(index), line: row.line }, footer, edit marks)
+    for column, edit text in row.cells {
+      target: Target = :cell(Spot { row: index, column })
+      take_from(edit text, Mark { target, line: row.line }, footer, edit marks)
+    }
+  }
+
+  marks
+}
+
+fn take_from(edit text: Text, mark: Mark, footer: Footer, edit marks: Map<Text, List<Mark>>) {
+  found = symbols.extract(edit text, symbol => {
+    // With no such footnote, the number in "Family (4)" is part of the name.
+    mark.target is :cell(_)
+      or footer.footnotes.has(symbol)
+      or not symbol.bytes.any(b => b.is_digit())
+  })
+
+  for symbol in found { marks.get_or_insert(symbol, []).push(mark) }
+}
+
+pub fn Table.overrides(self, marks: Map<Text, List<Mark>>, footer: Footer) -> Overrides {
+  rows = @grid.names.size
+  var all = Overrides {
+    offers: List.filled(rows, []),
+    remarks: List.filled(rows, []),
+    warnings: [],
+  }
+
+  for symbol, its_marks in marks {
+    coverage = @coverage(symbol, its_marks)
+    if footer.footnotes.get(symbol) is some(clauses) {
+      @add_footnote(edit all, coverage, clauses)
+    } else {
+      source = Source {
+        content: :unclear("a mark with no footnote"),
+        line: its_marks[0].line,
+        place: symbol,
+      }
+
+      all.add(coverage, source, room => room.nights)
+    }
+  }
+
+  for symbol, clauses in footer.footnotes {
+    if not marks.has(symbol) { @add_unmarked(edit all, symbol, clauses) }
+  }
+
+  all
+}
+
+fn Table.coverage(self, symbol: Str, marks: [Mark]) -> Coverage {
+  var spots = Set<Spot>(), whole_rows = Set<Int>(), whole_columns = Set<Int>()
+  for mark in marks {
+    match mark.target {
+      :every_cell => for row in 0..@grid.names.size { whole_rows.add(row) }
+      :room(row) => whole_rows.add(row)
+      :season(column) => whole_columns.add(column)
+
+      // A mark in a cell goes wherever that cell is carried.
+      :cell(spot) => if not spots.has(spot) {
+        for arrival in @grid.reach(spot) { spots.add(arrival.spot) }
+      }
+    }
+  }
+
+  var rooms = List<MarkedRoom>()
+  for row, name in @grid.names {
+    is_whole_row = whole_rows.has(row)
+    var columns = List<Int>()
+    for column in 0..@seasons.size {
+      if is_whole_row or whole_columns.has(column) or spots.has(Spot { row, column }) {
+        columns.push(column)
+      }
+    }
+
+    if name.is_empty() or columns.is_empty() { continue }
+    marked = Nights.of(columns.flat_map(column => @seasons[column].nights.spans))
+    rooms.push(MarkedRoom { row, seasons: columns, nights: marked, is_whole_row })
+  }
+
+  Coverage { symbol, nights: Nights.of(rooms.flat_map(room => room.nights.spans)), rooms }
+}
+
+fn Table.add_footnote(self, edit all: Overrides, coverage: Coverage, clauses: [Clause]) {
+  // Plain words beside a price may qualify it, as in "14 Jul: 30; on top".
+  is_remark =
+    clauses.all(clause => clause.is_declared_remark() or footnotes.is_plain_remark(clause.text))
+  for clause in clauses {
+    if not is_remark and not clause.is_declared_remark() {
+      @add_clause(edit all, coverage, clause)
+      continue
+    }
+
+    for room in coverage.rooms {
+      names = room.seasons.map(column => @seasons[column].name).join(", ")
+      all.remarks[room.row].push(
+        "{names}: {clause.text} (footnote {coverage.symbol} on line {clause.line})"
+      )
+    }
+  }
+}
+
+fn Table.add_clause(self, edit all: Overrides, coverage: Coverage, clause: Clause) {
+  Meaning { when, content } = clause.meaning()
+  source = Source { content, line: clause.line, place: "footnote {coverage.symbol}" }
+  named = @named_nights(when, coverage) else {
+    unreadable = Source { ..source, content: clause.unreadable() }
+    all.add(coverage, unreadable, room => room.nights)
+    return
+  }
+
+  all.add(coverage, source, room => {
+    if room.is_whole_row { named } else { named.intersection(room.nights) }
+  })
+
+  // The footnote's dates say that these nights differ, and its marks say that they don't.
+  stray = named.without(coverage.nights)
+  outside = Source { ..source, content: :unclear("dates outside the marked seasons") }
+  all.add(coverage, outside, room => if room.is_whole_row { Nights.empty() } else { stray })
+}
+
+// A footnote that nothing points to may be meant for any room, so its nights are in doubt in all.
+fn Table.add_unmarked(self, edit all: Overrides, symbol: Str, clauses: [Clause]) {
+  coverage = @coverage(symbol, [Mark { target: :every_cell, line: clauses[0].line }])
+  for clause in clauses {
+    message = "nothing in the table is marked {symbol}, so this wasn't applied: {clause.text}"
+    all.warnings.push(Fault { line: clause.line, message })
+    named = @named_nights(clause.meaning().when, coverage) else continue
+    source = Source {
+      content: :unclear("a footnote with no mark"),
+      line: clause.line,
+      place: "footnote {symbol}",
+    }
+
+    all.add(coverage, source, _ => named)
+  }
+}
+
+fn Table.named_nights(self, when: When?, coverage: Coverage) -> Nights? {
+  in_season = Nights.of(@seasons.flat_map(season => season.nights.spans))
+  (try when).nights_near(coverage.nights, in_season, @start)
+}
+
+// Gives each room an offer for the nights that `reach` picks for it.
+fn Overrides.add(edit self, coverage: Coverage, source: Source, reach: fn(MarkedRoom) -> Nights) {
+  reached = coverage.rooms.map(room => reach(room))
+  var rows = Set<Int>()
+  for index, room in coverage.rooms {
+    if not reached[index].is_empty() { rows.add(room.row) }
+  }
+
+  rooms = Frozen.of(rows)
+  for index, room in coverage.rooms {
+    if not rooms.has(room.row) { continue }
+    kind: Kind = if source.content is :unclear(_) { :doubt } else { :footnote(room.seasons) }
+    @offers[room.row].push(Offer { source, kind, nights: reached[index], rooms })
+  }
+}
