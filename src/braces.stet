@@ -6,7 +6,7 @@ pub type Piece = top | middle | bottom
 // The rows from `start` up to `end`, which isn't included.
 pub data Brace { start: Int, end: Int }
 
-pub fn piece_of(c: Char) -> Piece? {
+fn piece_of(c: Char) -> Piece? {
   match c {
     '⎫' | '⎧' => :top
     '}' | '{' | '⎬' | '⎨' | '⎪' => :middle
@@ -14,6 +14,8 @@ pub fn piece_of(c: Char) -> Piece? {
     else => none
   }
 }
+
+pub fn points_left(piece: Str) -> Bool { piece.chars.any(c => c is '{' | '⎧' | '⎨' | '⎩') }
 
 // Takes a piece off either end of the text, and returns it with the rest.
 pub fn strip(text: Str) -> (Piece?, Str) {

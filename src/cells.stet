@@ -63,7 +63,7 @@ fn read_with_arrows(text: Str) -> Cell {
 }
 
 // Reads an arrow, or a stretch of shaft with no head. "-" and "<" by themselves are signs.
-fn read_arrow(text: Str) -> Arrow? {
+pub fn read_arrow(text: Str) -> Arrow? {
   shaft = text.trim_prefix("<").trim_suffix(">")
   if shaft.is_empty() or shaft.has('<') or shaft.has('>') { return none }
   arrow = Arrow {

@@ -28,7 +28,7 @@ pub fn Footer.read(lines: [Line]) -> Footer {
   // A footnote goes on for as long as the next line is indented further than its symbol.
   var open: Text? = none, open_indent = 0, previous_number = 0
   for line in lines {
-    indent = line.text.size - line.text.trim_start().size
+    indent = line.indent()
     if symbols.begins_footnote(line.text) is some((symbol, words)) {
       footer.add(symbol, line.number, words)
       (open, open_indent) = (symbol, indent)

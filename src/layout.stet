@@ -1,5 +1,7 @@
 // Cuts a typed page into the lines above the table, the table's cells, and the lines below it.
 import unicode
+import ./aligned
+import ./braces
 import ./dates
 import ./symbols
 
@@ -18,7 +20,7 @@ pub data Layout { above: List<Line>, header: List<Row>, body: List<Row>, below: 
 // Something wrong with the sheet, in words for its reader.
 pub data Fault { line: Int, message: Text }
 
-type Style = bars | tabs
+type Style = bars | tabs | spaces
 
 pub fn Layout.read(page: Str) -> Layout {
   var lines = List<Line>()
@@ -28,7 +30,7 @@ pub fn Layout.read(page: Str) -> Layout {
 
   style = Style.all.first_where(style => lines.any(line => style.has_columns(line.text)))
     else fail Fault { line: 1, message: "there's no table of rooms and seasons" }
-  start = lines.find_where(line => style.has_columns(line.text)) else panic("a line has columns")
+  start = table_start(style, lines)
   end = table_end(style, lines, start)
   rows = split_rows(style, lines[start..end])
   body_start = 1 + (rows[1..].find_where(row => not row.continues_header())
@@ -41,6 +43,8 @@ pub fn Layout.read(page: Str) -> Layout {
     below: written(lines[end..]),
   }
 }
+
+pub fn Line.indent(self) -> Int { @text.size - @text.trim_start().size }
 
 fn written(lines: [Line]) -> List<Line> { lines.filter(line => not is_break(line.text)) }
 
@@ -57,56 +61,96 @@ fn is_break(text: Str) -> Bool {
   )
 }
 
+fn is_footnote(text: Str) -> Bool { symbols.begins_footnote(text) is not none }
+
 fn Style.has_columns(self, text: Str) -> Bool {
   if is_break(text) { return false }
   match self {
     :bars => text.chars.any(c => is_bar(c))
-    :tabs => text.trim_start().has('\t') and symbols.begins_footnote(text) is none
+    :tabs => text.trim_start().has('\t') and not is_footnote(text)
+    :spaces => unicode.trim(text).contains("  ") and not is_footnote(text)
   }
 }
 
-fn Style.is_row(self, text: Str) -> Bool {
-  match self {
-    :bars => @has_columns(text)
-    :tabs => text.has('\t') and symbols.begins_footnote(text) is none
-  }
-}
+fn table_start(style: Style, lines: [Line]) -> Int {
+  first = lines.find_where(line => style.has_columns(line.text)) else panic("a line has columns")
+  if style is not :spaces { return first }
 
-fn Style.separates(self, c: Char) -> Bool {
-  match self {
-    :bars => is_bar(c)
-    :tabs => c == '\t'
+  // A letterhead has wide gaps too, so look for the corner, and any headings that stand above it.
+  corner = lines.find_where(
+    line => style.has_columns(line.text) and aligned.begins_with_corner(line.text)
+  ) else return first
+  var start: Int = corner
+  while start > 0
+      and style.has_columns(lines[start - 1].text)
+      and lines[start - 1].indent() > lines[corner].indent() {
+    start -= 1
   }
+
+  start
 }
 
 // Returns the position of the first line that's below the table.
 fn table_end(style: Style, lines: [Line], start: Int) -> Int {
-  size = lines[start..].find_where(line => {
-    not is_break(line.text) and not style.is_row(line.text)
-  }) else return lines.size
+  var end = start + 1
+  while end < lines.size and style.goes_on(lines, end) { end += 1 }
 
-  // Rows that were silently left out could hold a price that contradicts the table's.
-  if lines[start + size..].first_where(line => style.has_columns(line.text)) is some(stray) {
-    message = "this row is cut off from the table, which ends before line {start + size + 1}"
+  // Rows that were silently left out could hold a price that contradicts the table's. Gaps alone
+  // don't show that a line is a row, so such lines are warned of like any other.
+  if style is not :spaces
+      and lines[end..].first_where(line => style.has_columns(line.text)) is some(stray) {
+    message = "this row is cut off from the table, which ends before line {end + 1}"
     fail Fault { line: stray.number, message }
   }
 
-  start + size
+  end
+}
+
+// Says whether the table goes on through the line at this position.
+fn Style.goes_on(self, lines: [Line], at: Int) -> Bool {
+  text = lines[at].text
+  if is_break(text) or @has_columns(text) { return true }
+  if is_footnote(text) { return false }
+  match self {
+    :bars => false
+    :tabs => text.has('\t')
+
+    // A room whose cells are all blank has no gaps, and dropping it would let a ditto skip it.
+    :spaces => not is_break(lines[at - 1].text)
+      or braces.strip(unicode.trim(text)).0 is not none
+      or (lines[at + 1..].first_where(line => not is_break(line.text)) is some(next)
+        and @has_columns(next.text))
+  }
 }
 
 fn split_rows(style: Style, lines: [Line]) -> List<Row> {
+  match style {
+    :bars => rows_by(lines, line => split_where(line, c => is_bar(c)))
+    :tabs => rows_by(lines, line => split_where(line, c => c == '\t'))
+    :spaces => {
+      columns = aligned.Columns.find(written(lines))
+      rows_by(lines, line => columns.split(line))
+    }
+  }
+}
+
+fn split_where(line: Line, is_divider: fn(Char) -> Bool) -> List<Text> {
+  unicode.split_where(line.text, is_divider).map(part => Text(unicode.trim(part)))
+}
+
+fn rows_by(lines: [Line], split: fn(Line) -> List<Text> fails Fault) -> List<Row> {
   var rows = List<Row>(), follows_break = false
   for line in lines {
     if not is_break(line.text) {
-      parts = unicode.split_where(line.text, c => style.separates(c))
-      cells = parts[1..].map(part => Text(unicode.trim(part)))
+      var cells = split(line)
+      label = cells.remove(0)
       if rows.first() is some(first) and cells.size != first.cells.size {
         message = "this row has {cells.size.with_noun("divider", "dividers")}, "
           + "but line {first.line} has {first.cells.size}"
         fail Fault { line: line.number, message }
       }
 
-      rows.push(Row { line: line.number, label: unicode.trim(parts[0]), cells, follows_break })
+      rows.push(Row { line: line.number, label, cells, follows_break })
     }
 
     follows_break = is_break(line.text)

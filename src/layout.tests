@@ -36,3 +36,61 @@ test "a page has to have one whole table" {
 
   expect Layout.read("Room | Jan\nSingle | 80\nAnnex\nSingle | 70") fails Fault { line: 4, .. }
 }
+
+test "a table may be lined up with spaces, under a letterhead" {
+  page = """
+    Hotel Alba          Rates 2027
+
+                   Low           High
+    Room type      1 Jan-31 Mar  1 Jul-31 Aug
+    -----------------------------------------
+    Single               €  80
+    Chambre à deux              1,200*
+
+    Twin
+
+    Triple         "             on request
+
+    The end
+    * 14 Jul:  175
+    """
+  layout = Layout.read(page)
+  expect layout.above.map(line => line.number) == [1]
+  expect shown(layout.header) == [":Low,High", "Room type:1 Jan-31 Mar,1 Jul-31 Aug"]
+  expect shown(layout.body)
+    == ["Single:€ 80,", "Chambre à deux:,1,200*", "Twin:,", "Triple:\",on request"]
+  expect layout.below.map(line => line.number) == [13, 14]
+}
+
+test "with spaces, a long arrow is in each column that it passes under" {
+  page = """
+    Room   Jan     Feb     Mar
+    A      1 ------->
+    B       <----- 2 ------>
+    C      1   ->       <- 3
+    """
+  expect shown(Layout.read(page).body)
+    == ["A:1 ------->,------->,", "B:<-----,2 ------>,------>", "C:1 ->,,<- 3"]
+}
+
+test "with spaces, a brace belongs to the names or to the column that it points at" {
+  page = """
+    Room      Jan     Feb
+    A       } 1       2   \{
+    B       }             \{
+    C  }      3     }
+    D  }            } 4
+    """
+  expect shown(Layout.read(page).body) == ["A:} 1,2 \{", "B:},\{", "C }:3,}", "D }:,} 4"]
+}
+
+test "with spaces, what isn't under just one season is refused" {
+  row = each(
+    "A          80",
+    "A       1,200,000",
+    "Family 4",
+    "A      1            ->",
+    "A      80 and 120",
+  )
+  expect Layout.read("Room   Jan     Feb\n{row}") fails Fault { line: 2, .. }
+}
