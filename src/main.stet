@@ -2,6 +2,7 @@ import cli
 import io
 import system
 import time
+import ./export
 import ./layout { Fault }
 import ./report
 import ./sheet { Sheet }
@@ -9,6 +10,11 @@ import ./stay { TotalTooLarge }
 
 // Turns the ditto marks, braces, arrows and footnotes of a typed hotel price sheet into explicit
 // nightly rates, each with its source.
+data Options {
+  csv: Bool,  // write CSV in place of a table
+  command: Command,
+}
+
 type Command =
   | rates(sheet: cli.FileOrDash)          // list every room's rates
   | stay(sheet: cli.FileOrDash, Booking)  // price a stay, night by night
@@ -19,7 +25,7 @@ data Booking {
   depart: time.Date,  // the morning on which the guest leaves
 } where arrive < depart, "--depart has to be after --arrive"
 
-Command is cli.Cli
+Options is cli.Cli { command as "COMMAND" }
 
 Booking is cli.Cli {
   room as "--room NAME", arrive as "--arrive DATE", depart as "--depart DATE"
@@ -49,39 +55,43 @@ fn read_sheet(file: cli.FileOrDash) -> Sheet {
   unfolded
 }
 
-fn list_rates(unfolded: Sheet) -> Answer {
+fn list_rates(unfolded: Sheet, as_csv: Bool) -> Answer {
   lines = report.rate_lines(unfolded)
-  is_open = not unfolded.warnings.is_empty()
-    or lines.any(line => line.period.verdict.rate is :unpriced(problem) and problem.needs_query)
-  Answer {
-    text: report.rates_table(unfolded, lines),
-    outcome: if is_open { :needs_query } else { :settled },
-  }
+  has_gaps =
+    lines.any(line => line.period.verdict.rate is :unpriced(problem) and problem.needs_query)
+  text = if as_csv { export.rates(unfolded, lines) } else { report.rates_table(unfolded, lines) }
+  Answer { text, outcome: outcome(unfolded, has_gaps) }
 }
 
-fn price_stay(unfolded: Sheet, booking: Booking) -> Answer {
+fn price_stay(unfolded: Sheet, booking: Booking, as_csv: Bool) -> Answer {
   room = unfolded.find_room(booking.room)
-    else fail NoSuchRoom { name: booking.room, choices: unfolded.rooms.map(each => each.name) }
+    else fail NoSuchRoom { name: booking.room, choices: unfolded.rooms.map(other => other.name) }
   quote = stay.quote(room.offers, booking.arrive.day_number(), booking.depart.day_number())
-  is_open = not unfolded.warnings.is_empty() or quote.total is none
-  Answer {
-    text: report.stay_table(unfolded, room, quote),
-    outcome: if is_open { :needs_query } else { :settled },
+  text = if as_csv {
+    export.stay(unfolded, room, quote)
+  } else {
+    report.stay_table(unfolded, room, quote)
   }
+
+  Answer { text, outcome: outcome(unfolded, quote.total is none) }
 }
 
-fn run(command: Command) -> Answer {
-  match command {
-    :rates(file) => list_rates(read_sheet(file))
-    :stay(file, booking) => price_stay(read_sheet(file), booking)
+fn outcome(unfolded: Sheet, has_gaps: Bool) -> Outcome {
+  if has_gaps or not unfolded.warnings.is_empty() { :needs_query } else { :settled }
+}
+
+fn run(options: Options) -> Answer {
+  match options.command {
+    :rates(file) => list_rates(read_sheet(file), options.csv)
+    :stay(file, booking) => price_stay(read_sheet(file), booking, options.csv)
   }
 }
 
 fn complain(message: Str) { _ = io.report(0, "unfold: {system.unquoted_line(message)}") }
 
 fn main() -> u8 {
-  command = cli.read<Command>("unfold") catch e { return cli.report(e) }
-  answer = run(command) catch e {
+  options = cli.read<Options>("unfold") catch e { return cli.report(e) }
+  answer = run(options) catch e {
     complain(match e {
       Fault(fault) => "line {fault.line}: {fault.message}"
       NoSuchRoom(room) => "there's no room \"{room.name}\", only {room.choices.join(", ")}"

@@ -1,4 +1,5 @@
 // These tests run the real main on a simulated machine.
+import csv
 import server/scenarios { CommandResult, run_command, start_command }
 
 const plain = """
@@ -104,6 +105,43 @@ test "a stay needs a room, a night and a total that fits" with scenarios {
     huge = plain.replace("160", "90000000000000000")
     expect run_command("stay - --room Twin --arrive 2027-07-01 --depart 2027-07-03", input: huge)
       == refusal("the total is too large to work out")
+  })
+}
+
+test "CSV leaves an unpriced night's rate empty, and lets no formula through" with scenarios {
+  page = "Room | Jul 2027 | Aug 2027\n=Twin* | €80 |\n* Sea view"
+  headings = "room,first_night,last_night,status,rate,currency,source,remarks"
+  with_tool(() => {
+    listed = run_command("rates - --csv", input: page)
+    expect listed.exit_code == 1 and listed.stdout.starts_with(headings)
+    remark = "Jul 2027, Aug 2027: Sea view (footnote * on line 3)"
+    expect csv.rows(listed.stdout, ',')[1..] == [
+      [
+        "'=Twin",
+        "2027-07-01",
+        "2027-07-31",
+        "priced",
+        "80.00",
+        "EUR",
+        "€80 on line 2 (=Twin / Jul 2027)",
+        remark,
+      ],
+      [
+        "'=Twin",
+        "2027-08-01",
+        "2027-08-31",
+        "blank",
+        "",
+        "EUR",
+        "no price on line 2 (=Twin / Aug 2027)",
+        remark,
+      ],
+    ]
+
+    expect run_command(
+      "stay plain --csv --room Twin --arrive 2027-07-01 --depart 2027-07-02"
+    ).stdout
+      == "{headings}\nTwin,2027-07-01,2027-07-01,priced,160.00,EUR,160 on line 4 (Twin / High),\n"
   })
 }
 

@@ -6,11 +6,10 @@ import ./offers { Rate, Source, Verdict }
 import ./sheet { Period, Room, Sheet }
 import ./stay { Quote }
 
-pub data RateLine { room: Text, period: Period }
+pub data RateLine { room: read Room, period: Period }
 
 pub fn rate_lines(unfolded: Sheet) -> List<RateLine> {
-  unfolded.rooms.flat_map(room => room.periods()
-    .map(period => RateLine { room: room.name, period }))
+  unfolded.rooms.flat_map(room => room.periods().map(period => RateLine { room, period }))
 }
 
 pub fn rates_table(unfolded: Sheet, lines: [RateLine]) -> Text {
@@ -20,7 +19,7 @@ pub fn rates_table(unfolded: Sheet, lines: [RateLine]) -> Text {
   for line in lines {
     Period { span, verdict } = line.period
     rows.push([
-      line.room,
+      line.room.name,
       "{date_of(span.first)}",
       "{date_of(span.last)}",
       rate_text(verdict.rate),
@@ -63,7 +62,7 @@ fn rate_text(rate: Rate) -> Text {
   }
 }
 
-fn explain(verdict: Verdict) -> Text {
+pub fn explain(verdict: Verdict) -> Text {
   link = if verdict.rate is :priced(_) { "; also " } else { "; against " }
   verdict.sources.map(source => cite(source)).join(link)
 }
