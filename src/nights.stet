@@ -8,6 +8,13 @@ pub data Span { first: Night, last: Night } where first <= last
 
 // The spans are in order and never touch, so equal sets have equal spans.
 pub type Nights { pub readonly spans: List<Span> = [] }
+  claim is_apart(@spans)
+
+spec fn is_apart(spans: [Span]) -> Bool {
+  every i in 0..spans.size {
+    every j in i + 1..spans.size { spans[i].last + 1 < spans[j].first }
+  }
+}
 
 // The spans may come in any order, and may overlap.
 pub fn Nights.of(spans: [Span]) -> Nights {
@@ -34,9 +41,19 @@ fn Nights.has_all(self, first: Int, last: Int) -> Bool {
   @spans.get(@position(first)) is some(span) and span.first <= first and last <= span.last
 }
 
-pub fn Nights.has(self, night: Int) -> Bool { @has_all(night, night) }
+pub fn Nights.has(self, night: Int) -> Bool {
+  claim result == any span in @spans { span.first <= night <= span.last }
+
+  @has_all(night, night)
+}
 
 pub fn Nights.is_within(self, other: Nights) -> Bool {
+  claim if result {
+    every night: Int {
+      if @has(night) { other.has(night) }
+    }
+  }
+
   @spans.all(span => other.has_all(span.first, span.last))
 }
 

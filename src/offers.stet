@@ -54,7 +54,61 @@ fn Offer.overrides(self, other: Offer) -> Bool {
   }
 }
 
+// The order in which marks are typed never breaks a tie, since two offers can't both win.
+pub proof fn one_winner(a: Offer, b: Offer) { claim not (a.overrides(b) and b.overrides(a)) }
+
+// Says whether the offer reaches the night, and nothing that reaches the night overrides it.
+spec fn stands(offer: Offer, offers: [Offer], night: Int) -> Bool {
+  offer.nights.has(night)
+    and every other in offers { not (other.nights.has(night) and other.overrides(offer)) }
+}
+
+spec fn prints(source: Source, amount: Money) -> Bool {
+  source.content is :price(figure) and figure.amount == amount
+}
+
 pub fn decide(offers: [Offer], night: Int) -> Verdict {
+  // The sources are the offers that stand, and no others.
+  claim every offer in offers {
+    if stands(offer, offers, night) { result.sources.has(offer.source) }
+  }
+
+  claim every source in result.sources {
+    any offer in offers { stands(offer, offers, night) and offer.source == source }
+  }
+
+  // A rate has a source, and is the number that each of its sources prints.
+  claim if result.rate is :priced(amount) {
+    result.sources.size > 0 and every source in result.sources { prints(source, amount) }
+  }
+
+  // A blank, or anything else that isn't a price, is never priced.
+  claim every offer in offers {
+    if stands(offer, offers, night) and offer.source.content is not :price(_) {
+      result.rate is :unpriced(_)
+    }
+  }
+
+  // Equally specific marks that differ are reported as a conflict.
+  claim every a in offers {
+    every b in offers {
+      if stands(a, offers, night)
+          and stands(b, offers, night)
+          and a.source.content is :price(x)
+          and b.source.content is :price(y)
+          and x.amount != y.amount {
+        result.rate == :unpriced(:conflict)
+      }
+    }
+  }
+
+  // A night whose sources agree on a price gets it.
+  claim every amount: Money {
+    if result.sources.size > 0 and every source in result.sources { prints(source, amount) } {
+      result.rate == :priced(amount)
+    }
+  }
+
   reaching = offers.filter(offer => offer.nights.has(night))
   standing = reaching.filter(offer => not reaching.any(other => other.overrides(offer)))
   sources = standing.map(offer => offer.source)
