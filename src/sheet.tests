@@ -1,5 +1,7 @@
 import time
+import ./figures { Money }
 
+const sample: [u8] = embed "../examples/miramar.txt"
 const header = "Room | Jan 2027 | Feb 2027 | Mar 2027 | Apr 2027\n"
 
 fn verdict_on(page: Str, room: Str, date: Str) -> Verdict {
@@ -243,4 +245,57 @@ test "a remark is passed on, and changes no price" {
 
 test "a footnote may follow a table of tabs" {
   expect shown(verdict_on("Room\tJan 2027\nA\t1*\n*\t1 Jan: 9", "A", "2027-01-01")) == "9"
+}
+
+type Slip = insert(Piece) | overwrite(Piece) | remove | cut_off
+type Piece = Int where 0 <= it < pieces.size
+
+const pieces = [
+  " ", "\n", "\t", "|", "\"", "}", "⎫", "-", ">", "<--", "*", "(a)", "0", "9", ".", ",", ":", "é",
+]
+
+test "however a sheet is damaged, each rate is printed on the line that's cited" (
+  slips: List<(u16, Slip)>,
+  has_bars: Bool,
+) {
+  barred =
+    header + "A | 10* | --> | } 30 | €40\nB† | \" | 20 | } | closed\n* 5-9 Jan: 15\n† Sat: 25"
+  var chars = (if has_bars { barred } else { sample.utf8_lossy() }).char_list()
+  for (position, slip) in slips.first_items(4) {
+    if chars.is_empty() { break }
+    at = Int(position) * 37 % chars.size  // Generated numbers lean toward the small.
+    match slip {
+      :insert(piece) => chars = chars[..at] + pieces[piece].char_list() + chars[at..]
+      :overwrite(piece) => chars = chars[..at] + pieces[piece].char_list() + chars[at + 1..]
+      :remove => _ = chars.remove(at)
+      :cut_off => chars.truncate(at)
+    }
+  }
+
+  var page = ""
+  for c in chars { page.push_char(c) }
+  lines = page.lines()
+  unfolded = Sheet.read(page) catch fault {
+    expect 1 <= fault.line <= max(lines.size, 1)
+    return
+  }
+
+  for room in unfolded.rooms {
+    for period in room.periods() {
+      :priced(amount) = period.verdict.rate else continue
+      for source in period.verdict.sources {
+        expect numbers_in(lines[source.line - 1]).has(amount.units)
+      }
+    }
+  }
+}
+
+// Returns the cents that each run of digits could stand for, with a point or a comma read either
+// way.
+fn numbers_in(line: Str) -> List<Int> {
+  runs = unicode.split_where(line, c => not c.is_digit() and c != '.' and c != ',')
+  runs.flat_map(run => {
+    digits = run.trim_chars(ascii_set(".,"))
+    [digits.replace(",", ""), digits.replace(",", ".")].filter_map(text => Money.read(text)?.units)
+  })
 }
