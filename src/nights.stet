@@ -7,7 +7,7 @@ pub type Night = time.DayNumber
 pub data Span { first: Night, last: Night } where first <= last
 
 // The spans are in order and never touch, so equal sets have equal spans.
-pub type Nights { pub readonly spans: List<Span> = [] }
+pub type Nights { pub readonly spans: List<Span> = [], pub readonly size: Int = 0 }
   claim is_apart(@spans)
 
 spec fn is_apart(spans: [Span]) -> Bool {
@@ -27,7 +27,7 @@ pub fn Nights.of(spans: [Span]) -> Nights {
     }
   }
 
-  Nights { spans: merged }
+  Nights { size: merged.sum(span => span.last - span.first + 1), spans: merged }
 }
 
 pub fn Nights.empty() -> Nights { Nights {} }

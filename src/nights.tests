@@ -15,17 +15,19 @@ test "sets of nights agree with a test of each night" (
 ) {
   left = build(a)
   right = build(b)
-  var is_within = true, is_same = true
+  var is_within = true, is_same = true, size = 0
   for night in -1..=21 {
     (in_left, in_right) = (listed(a, night), listed(b, night))
     expect left.has(night) == in_left
     expect Nights.of(left.spans + right.spans).has(night) == (in_left or in_right)
     expect left.intersection(right).has(night) == (in_left and in_right)
     expect left.without(right).has(night) == (in_left and not in_right)
+    if in_left { size += 1 }
     if in_left and not in_right { is_within = false }
     if in_left != in_right { is_same = false }
   }
 
+  expect left.size == size
   expect left.is_within(right) == is_within
   expect (left == right) == is_same
 }

@@ -19,7 +19,7 @@ pub type Kind =
 
 // One thing that the sheet says about some nights in one room. `rooms` has every room that the
 // same mark reaches.
-pub data Offer { source: Source, kind: Kind, nights: Nights, rooms: Frozen<Set<Int>> }
+pub data Offer { source: Source, kind: Kind, nights: Frozen<Nights>, rooms: Frozen<Set<Int>> }
 
 pub table Problem | label: Str    | needs_query: Bool {
   conflict        | "conflict"    | true
@@ -38,11 +38,12 @@ pub fn Source.amount(self) -> Money? {
   if @content is :price(figure) { figure.amount } else { none }
 }
 
-fn Offer.is_within(self, other: Offer) -> Bool {
-  @nights.is_within(other.nights) and other.rooms.has_all(@rooms)
+// The sizes are compared first because that's quick, and settles an offer against itself.
+fn Offer.is_narrower(self, other: Offer) -> Bool {
+  (@rooms.size, @nights.size) < (other.rooms.size, other.nights.size)
+    and other.rooms.has_all(@rooms)
+    and @nights.is_within(other.nights)
 }
-
-fn Offer.is_narrower(self, other: Offer) -> Bool { @is_within(other) and not other.is_within(self) }
 
 // Two offers are equally specific if neither overrides the other.
 fn Offer.overrides(self, other: Offer) -> Bool {

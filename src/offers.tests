@@ -10,7 +10,7 @@ fn offer(kind: Kind, printed: Str, first: Int, last: Int, rooms: [Int] = [0]) ->
   Offer {
     source: Source { content, line: 1, place: "" },
     kind,
-    nights: Nights.of([Span { first, last }]),
+    nights: Frozen.of(Nights.of([Span { first, last }])),
     rooms: Frozen.of(Set.of(rooms)),
   }
 }

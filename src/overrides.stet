@@ -193,6 +193,6 @@ fn Overrides.add(edit self, coverage: Coverage, source: Source, reach: fn(Marked
   for index, room in coverage.rooms {
     if not rooms.has(room.row) { continue }
     kind: Kind = if source.content is :unclear(_) { :doubt } else { :footnote(room.seasons) }
-    @offers[room.row].push(Offer { source, kind, nights: reached[index], rooms })
+    @offers[room.row].push(Offer { source, kind, nights: Frozen.of(reached[index]), rooms })
   }
 }

@@ -95,7 +95,7 @@ fn Table.cell_offer(self, source: Source, spot: Spot) -> Offer {
   Offer {
     source,
     kind: :cell(spot.column),
-    nights: @seasons[spot.column].nights,
+    nights: Frozen.of(@seasons[spot.column].nights),
     rooms: Frozen.of(Set.of([spot.row])),
   }
 }

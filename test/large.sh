@@ -1,0 +1,22 @@
+#!/bin/sh
+# Runs sheets and stays that are far larger than any hotel's through the built program.
+set -eu
+
+# 5,000 rooms by 12 seasons. One number is carried to every cell, and two footnotes go with it.
+{
+  echo 'Year: 2027'
+  echo 'Room | Jan | Feb | Mar | Apr | May | Jun | Jul | Aug | Sep | Oct | Nov | Dec'
+  echo 'R1 | 100*(a) | -> | -> | -> | -> | -> | -> | -> | -> | -> | -> | ->'
+  seq 2 5000 | sed 's/.*/R& | " | " | " | " | " | " | " | " | " | " | " | "/'
+  echo '* 1-20 Jul: 150'
+  echo '(a) 14 Jul: 175'
+} > tall
+"$PROGRAM" rates tall --csv > out
+[ "$(grep -c ',priced,' out)" = 75000 ]
+tail -n 1 out | grep -qF '100 on line 3 (R1 / Jan, by 11 arrows then 4999 dittos)'
+
+# A season that never ends, with a footnote on every Saturday, and a stay of 400 years.
+printf 'Room | 2027-01-01 - 9999-12-31\nTwin | 1*\n* Sat: 2\n' > endless
+"$PROGRAM" rates endless | tail -n 1 | grep -q '9999-12-26 *9999-12-31 *1.00'
+"$PROGRAM" stay endless --room Twin --arrive 2027-01-01 --depart 2427-01-01 > out
+tail -n 1 out | grep -q '166968.00  146,097 nights'
