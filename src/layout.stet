@@ -36,11 +36,26 @@ pub fn Layout.read(page: Str) -> Layout {
   body_start = 1 + (rows[1..].find_where(row => not row.continues_header())
     else fail Fault { line: rows[0].line, message: "the table has no rooms" })
 
+  check_one_header(rows[0], rows[body_start..])
   Layout {
     above: written(lines[..start]),
     header: rows[..body_start],
     body: rows[body_start..],
     below: written(lines[end..]),
+  }
+}
+
+// The rows under a second header would be priced by the first one's seasons.
+fn check_one_header(header: Row, body: [Row]) {
+  for row in body {
+    headings = row.cells.filter(cell => not cell.is_empty())
+    is_dated = not headings.is_empty() and headings.all(cell => dates.mentions_date(cell))
+    if is_dated or (not row.label.is_empty() and row.label == header.label) {
+      fail Fault {
+        line: row.line,
+        message: "this looks like a second table, which needs a file of its own",
+      }
+    }
   }
 }
 

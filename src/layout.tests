@@ -94,3 +94,11 @@ test "with spaces, what isn't under just one season is refused" {
   )
   expect Layout.read("Room   Jan     Feb\n{row}") fails Fault { line: 2, .. }
 }
+
+test "a second header is refused" {
+  second = each("Annex | Sep | Oct", "Room | High | Low")
+  expect Layout.read("Room | Jan | Feb\nSingle | 1 | 2\n\n{second}\nTwin | 3 | 4") fails Fault {
+    line: 4,
+    ..,
+  }
+}
