@@ -21,6 +21,7 @@ type Token =
   | also
   | during
   | from
+  | nights
   | unknown
 
 pub const weekday_names = [
@@ -216,6 +217,9 @@ fn tokenize(text: Str) -> List<Token> {
     (token, size) = next_token(rest, first)
     rest = rest[size..]
 
+    // "Friday nights" are Fridays, but "3 nights" isn't the 3rd.
+    if token is :nights and tokens.last() is some(:weekday(_)) { continue }
+
     // The comma in "Jul 14, 2027" doesn't begin another date.
     if token is :number(year) and is_year(year) and tokens.last() is some(:also) {
       _ = tokens.pop()
@@ -264,6 +268,7 @@ fn word_token(word: Str) -> Token {
     "and" => :also
     "in" | "during" => :during
     "from" => :from
+    "night" | "nights" => :nights
     else => :unknown
   }
 }

@@ -41,8 +41,12 @@ test "a date with no year falls in the sheet's twelve months" {
 }
 
 test "days of the week pick nights out of a range" {
-  text =
-    each("Fri, Sat in 1-10 Jul", "Fridays and Saturdays from 1 to 10 Jul", "Fri-Sat in 1-10 Jul")
+  text = each(
+    "Fri, Sat in 1-10 Jul",
+    "Fridays and Saturdays from 1 to 10 Jul",
+    "Fri-Sat in 1-10 Jul",
+    "Fri & Sat nights in 1-10 Jul",
+  )
   expect placed(text) == "2027-07-02/2027-07-03 2027-07-09/2027-07-10"
   expect placed("Sun-Tues in 1-10 Jul") == "2027-07-04/2027-07-06"
 }
@@ -53,8 +57,17 @@ test "a date that doesn't exist, or a range that runs backwards, has no nights" 
 }
 
 test "what could be read in two ways isn't read" {
-  text =
-    each("", "01/04 - 02/05", "1.4.2027", "1 Jul 27", "weekends", "Sat 14 Aug", "14", "15 - Aug")
+  text = each(
+    "",
+    "01/04 - 02/05",
+    "1.4.2027",
+    "1 Jul 27",
+    "weekends",
+    "3 nights Jul",
+    "Sat 14 Aug",
+    "14",
+    "15 - Aug",
+  )
   expect placed(text) == "unreadable"
   expect placed(
     each(

@@ -89,6 +89,12 @@ fn split_clause(clause: Str) -> (When, Str)? {
     }
   }
 
+  if text.cut(' ') is (word, some(period))
+      and word.equals_no_case_ascii("closed")
+      and When.read(period) is some(when) {
+    return (when, word)
+  }
+
   // "350 for 24-26 Dec" isn't read, since it may be the price of all three nights.
   for link in [" on ", " in ", " from "] {
     at = text.find_bytes(link) else continue

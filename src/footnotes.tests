@@ -23,7 +23,8 @@ test "a clause gives its dates and its price in either order" {
   meaning = meaning_of(text)
   expect meaning.when == When.read("14-16 Jul")
   expect meaning.content is :price(figure) and figure.amount == 175
-  expect meaning_of("closed from 14 to 16 Jul").content == :withheld("closed")
+  expect meaning_of(each("closed from 14 to 16 Jul", "closed 14-16 Jul")).content
+    == :withheld("closed")
 }
 
 test "a supplement isn't a rate, but its nights are known" {
