@@ -54,6 +54,18 @@ fn Footer.add(edit self, symbol: Str, line: Int, words: Str) {
   }
 }
 
+// Returns a line that isn't among the footnotes as a clause, if it reads just like one.
+pub fn loose_clause(line: Line) -> Clause? {
+  text = if symbols.begins_footnote(line.text) is some((_, words)) {
+    words
+  } else {
+    unicode.trim(line.text)
+  }
+
+  clause = Clause { line: line.number, text }
+  if clause.meaning().content is :unclear(_) { none } else { clause }
+}
+
 // A person can vouch that a clause changes no price by beginning it with "Note:".
 pub fn Clause.is_declared_remark(self) -> Bool { @text.lower_ascii().starts_with("note:") }
 

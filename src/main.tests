@@ -45,7 +45,8 @@ test "a blank, a misprint or a line that wasn't applied ends with 1" with scenar
       and misprint.stdout.contains(`UNCLEAR  can't read "16O" on line 4`)
     unread = run_command("rates -", input: plain + "\nNo dogs.\nShut 1-9 Jan")
     expect unread.exit_code == 1
-    expect unread.stderr == "unfold: line 6: not applied to any rate: Shut 1-9 Jan\n"
+    expect unread.stderr
+      == "unfold: line 6: no mark points to this, so it sets no rate: Shut 1-9 Jan\n"
   })
 }
 

@@ -1,11 +1,12 @@
 // Works out which rooms and nights each footnote reaches, and what it offers them.
 import time
+import unicode
 import ./dates { When }
 import ./footnotes { Clause, Footer, Meaning }
 import ./grid { Grid, Spot }
-import ./layout { Fault, Layout }
+import ./layout { Fault, Layout, Line }
 import ./nights { Nights }
-import ./offers { Kind, Offer, Source }
+import ./offers { Content, Kind, Offer, Source }
 import ./seasons { Season }
 import ./symbols
 
@@ -58,7 +59,12 @@ fn take_from(edit text: Text, mark: Mark, footer: Footer, edit marks: Map<Text, 
   for symbol in found { marks.get_or_insert(symbol, []).push(mark) }
 }
 
-pub fn Table.overrides(self, marks: Map<Text, List<Mark>>, footer: Footer) -> Overrides {
+pub fn Table.overrides(
+  self,
+  marks: Map<Text, List<Mark>>,
+  above: [Line],
+  footer: Footer,
+) -> Overrides {
   rows = @grid.names.size
   var all = Overrides {
     offers: List.filled(rows, []),
@@ -66,8 +72,10 @@ pub fn Table.overrides(self, marks: Map<Text, List<Mark>>, footer: Footer) -> Ov
     warnings: [],
   }
 
+  var used = Set<Text>()
   for symbol, its_marks in marks {
     coverage = @coverage(symbol, its_marks)
+    if not coverage.rooms.is_empty() { used.add(symbol) }
     if footer.footnotes.get(symbol) is some(clauses) {
       @add_footnote(edit all, coverage, clauses)
     } else {
@@ -82,9 +90,25 @@ pub fn Table.overrides(self, marks: Map<Text, List<Mark>>, footer: Footer) -> Ov
   }
 
   for symbol, clauses in footer.footnotes {
-    if not marks.has(symbol) { @add_unmarked(edit all, symbol, clauses) }
+    if used.has(symbol) { continue }
+    for clause in clauses { @add_unmarked(edit all, clause, "footnote {symbol}") }
   }
 
+  for line in above {
+    if footnotes.loose_clause(line) is some(clause) {
+      @add_unmarked(edit all, clause, "above the table")
+    }
+  }
+
+  for line in footer.other_lines {
+    if footnotes.loose_clause(line) is some(clause) {
+      @add_unmarked(edit all, clause, "below the table")
+    } else if line.text.bytes.any(b => b.is_digit()) {
+      all.warn(line.number, line.text)
+    }
+  }
+
+  all.warnings.sort_by(warning => warning.line)
   all
 }
 
@@ -159,21 +183,21 @@ fn Table.add_clause(self, edit all: Overrides, coverage: Coverage, clause: Claus
   all.add(coverage, outside, room => if room.is_whole_row { Nights.empty() } else { stray })
 }
 
-// A footnote that nothing points to may be meant for any room, so its nights are in doubt in all.
-fn Table.add_unmarked(self, edit all: Overrides, symbol: Str, clauses: [Clause]) {
-  coverage = @coverage(symbol, [Mark { target: :every_cell, line: clauses[0].line }])
-  for clause in clauses {
-    message = "nothing in the table is marked {symbol}, so this wasn't applied: {clause.text}"
-    all.warnings.push(Fault { line: clause.line, message })
-    named = @named_nights(clause.meaning().when, coverage) else continue
-    source = Source {
-      content: :unclear("a footnote with no mark"),
-      line: clause.line,
-      place: "footnote {symbol}",
-    }
+// A clause that nothing points to may be meant for any room, so its nights are in doubt in all.
+fn Table.add_unmarked(self, edit all: Overrides, clause: Clause, place: Str) {
+  all.warn(clause.line, clause.text)
+  when = clause.meaning().when else return
+  coverage = @coverage(place, [Mark { target: :every_cell, line: clause.line }])
+  named = @named_nights(when, coverage) else return
+  content: Content = :unclear("nothing points to \"{clause.text}\"")
+  all.add(coverage, Source { content, line: clause.line, place }, _ => named)
+}
 
-    all.add(coverage, source, _ => named)
-  }
+fn Overrides.warn(edit self, line: Int, text: Str) {
+  @warnings.push(Fault {
+    line,
+    message: "no mark points to this, so it sets no rate: {unicode.trim(text)}",
+  })
 }
 
 fn Table.named_nights(self, when: When?, coverage: Coverage) -> Nights? {

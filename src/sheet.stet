@@ -3,7 +3,7 @@ import time
 import unicode
 import ./footnotes { Footer }
 import ./grid { Grid, Spot }
-import ./layout { Fault, Layout, Line, Row }
+import ./layout { Fault, Layout, Row }
 import ./nights { Span }
 import ./offers { Content, Offer, Source, Verdict }
 import ./overrides
@@ -38,7 +38,9 @@ pub fn Sheet.read(page: Str) -> Sheet {
   body.check_names()
 
   start = sheet_terms.start else first_night(all_seasons)
-  notes = overrides.Table { grid: body.grid, seasons: all_seasons, start }.overrides(marks, footer)
+  notes = overrides.Table { grid: body.grid, seasons: all_seasons, start }.overrides(
+    marks, parts.above, footer,
+  )
 
   var rooms = List<Room>()
   for row, name in body.grid.names {
@@ -52,7 +54,7 @@ pub fn Sheet.read(page: Str) -> Sheet {
     title: parts.above.map(line => Text(unicode.trim(line.text))),
     currency: sheet_terms.currency,
     rooms,
-    warnings: notes.warnings + footer.other_lines.filter_map(line => unread_warning(line)),
+    warnings: notes.warnings,
   }
 }
 
@@ -124,11 +126,6 @@ fn note_currencies(edit sheet_terms: Terms, rooms: [Room]) {
       }
     }
   }
-}
-
-fn unread_warning(line: Line) -> Fault? {
-  if not line.text.bytes.any(b => b.is_digit()) { return none }
-  Fault { line: line.number, message: "not applied to any rate: {unicode.trim(line.text)}" }
 }
 
 // Returns every night from the room's first offer to its last, in runs that have one verdict.

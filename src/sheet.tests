@@ -234,6 +234,20 @@ test "a footnote's nights are unpriced where its marks and its dates disagree" {
   expect Sheet.read(header + unmarked).warnings.map(warning => warning.line) == [3]
 }
 
+test "a price or a closure outside the footnotes puts its nights in doubt" {
+  row = "A | 1 | 2 | 3 | 4\n"
+  page = each(
+    "1 Mar: 9\n" + header + row,
+    "* 1 Mar: 9\n" + header + row,
+    header + row + "Closed 1 Mar",
+    header + row + " | * | | |\n* 1 Mar: 9",
+  )
+  expect shown(verdict_on(page, "A", "2027-03-01")) == "unclear"
+  expect shown(verdict_on(page, "A", "2027-03-02")) == "3"
+  expect Sheet.read(page).warnings.size == 1
+  expect Sheet.read("Valid from 1 Jan to 30 Apr 2027\n" + header + row).warnings.is_empty()
+}
+
 test "a remark is passed on, and changes no price" {
   body = "A | 1* | 2* | 3† | 4\n* With breakfast\n† Note: for 2 adults"
   expect unfolded_rows(body) == ["1 2 3 4"]
