@@ -19,3 +19,31 @@ SPEC.md doesn't settle these. Each has the answer that the program gives today.
 4. A mark changes only the rooms and nights that it reaches, and there the most specific one wins.
 5. What the program can't read is reported, and never guessed.
 6. A stay lists each night once, and has a total only if every night has a price.
+
+## Other rules
+- A date with no year falls in the twelve months from 1 January of the sheet's year, or from its
+  `Valid` date. A title with two years, such as 2027/28, gives no year.
+- If a footnote's date comes twice on a sheet, it means the one in a marked season, or else both.
+- A footnote on a cell or a season keeps to that season. If it also names nights that are in no
+  marked season, those are unclear for the marked rooms. One on a room or the corner can price
+  nights that are in no season.
+- A footnote doesn't beat a second, overlapping season that it isn't marked on, unless its nights lie
+  inside that season.
+- A footnote that's missing or can't be read makes all its marked nights unclear, or just its own
+  dates if those are plain. No other mark overrides that.
+- A footnote that nothing points to, or a loose line that reads like one, gets a warning, and its
+  nights are unclear in every room. Any other line below the table that has a number gets a warning.
+- A symbol in the title isn't a footnote mark, since it may be the hotel's stars.
+- A blank in a narrower or an overlapping season leaves the night unpriced.
+- A price that ties with `closed` is a conflict. A printed 0 is a price.
+- A ditto or an arrow that leads to a blank gives nothing. A ditto does reach across a rule.
+- If one run of `}` has two prices, the rows between them get both.
+- A cell of three or more dashes is part of an arrow if it leads to a head.
+- `1.200`, `01/04`, `weekends`, `from 14 Jul` and `350 for 24-26 Dec` each have two readings, and
+  aren't read. A price has at most two decimal places.
+- A sheet is refused if it has two currencies, two tables or two rooms of one name, if a season's
+  dates can't be read or pass its `Valid` dates, or if a row's cells can't be matched to the seasons.
+- In a table that's lined up with spaces, the top left cell has to begin with Room, Season, Category,
+  Type or Accommodation if a line above the table has wide gaps.
+- Room names match without regard to case or spacing.
+- A stay's CSV has no row for the total.

@@ -9,6 +9,8 @@ const plain = """
   Twin   | closed      | 160
   """
 
+const sample: [u8] = embed "../examples/miramar.txt"
+
 fn with_tool(scene: fn()) {
   scenarios.run(main, autostart: false, files: [("plain", plain)], scene)
 }
@@ -143,6 +145,25 @@ test "CSV leaves an unpriced night's rate empty, and lets no formula through" wi
       "stay plain --csv --room Twin --arrive 2027-07-01 --depart 2027-07-02"
     ).stdout
       == "{headings}\nTwin,2027-07-01,2027-07-01,priced,160.00,EUR,160 on line 4 (Twin / High),\n"
+  })
+}
+
+test "the README's sheet has two faults, and its stay is priced" with scenarios {
+  with_tool(() => {
+    listed = run_command("rates -", input: sample)
+    faults = listed.stdout.lines().filter(
+      line => line.contains("CONFLICT") or line.contains("BLANK") or line.contains("UNCLEAR")
+    )
+    expect listed.exit_code == 1 and listed.stderr == ""
+    expect faults.map(line => line.words().list().join(" ")) == [
+      "Family 2027-07-15 2027-07-15 CONFLICT 190 on line 15 (footnote *); against 250 on line 16 (footnote †)",
+      "Family 2027-12-20 2028-01-06 BLANK no price on line 11 (Family / New Year)",
+    ]
+
+    expect listed.stdout.ends_with("New Year: Breakfast included (footnote (a) on line 17)\n")
+    priced =
+      run_command("stay - --room Twin --arrive 2027-12-30 --depart 2028-01-02", input: sample)
+    expect priced.exit_code == 0 and priced.stdout.ends_with("580.00  3 nights in Twin\n")
   })
 }
 
