@@ -19,6 +19,10 @@ fn refusal(message: Str) -> CommandResult {
   CommandResult { exit_code: 2, stderr: "unfold: {message}\n" }
 }
 
+fn warning(line: Int, text: Str) -> Text {
+  "unfold: line {line}: no mark points to this, so it sets no rate: {text}\n"
+}
+
 test "rates lists every night, with its source" with scenarios {
   expected = """
     Hotel Alba, 2027
@@ -47,8 +51,79 @@ test "a blank, a misprint or a line that wasn't applied ends with 1" with scenar
       and misprint.stdout.contains(`UNCLEAR  can't read "16O" on line 4`)
     unread = run_command("rates -", input: plain + "\nNo dogs.\nShut 1-9 Jan")
     expect unread.exit_code == 1
-    expect unread.stderr
-      == "unfold: line 6: no mark points to this, so it sets no rate: Shut 1-9 Jan\n"
+    expect unread.stderr == warning(5, "No dogs.") + warning(6, "Shut 1-9 Jan")
+  })
+}
+
+const two_seasons = "Rates 2027\nRoom | Jan-Jun | Jul-Dec\nSingle | 80 | 90"
+const november_stay = "stay - --room Single --arrive 2027-11-15 --depart 2027-11-16"
+const csv_headings = "room,first_night,last_night,status,rate,currency,source,remarks\n"
+
+const two_seasons_listed = """
+  Rates 2027
+
+  Room    First night  Last night   Rate  Source
+  Single  2027-01-01   2027-06-30  80.00  80 on line 3 (Single / Jan-Jun)
+  Single  2027-07-01   2027-12-31  90.00  90 on line 3 (Single / Jul-Dec)
+
+  """
+
+test "a condition below the table is warned of, and the stay keeps its price" with scenarios {
+  stdout = """
+    Rates 2027
+
+    Night            Rate  Source
+    Mon 2027-11-15  90.00  90 on line 3 (Single / Jul-Dec)
+    Total           90.00  1 night in Single
+
+    """
+  with_tool(() => {
+    expect run_command(november_stay, input: "{two_seasons}\n\nHotel closed in November\n")
+      == CommandResult { exit_code: 1, stdout, stderr: warning(5, "Hotel closed in November") }
+  })
+}
+
+test "each line below the table is warned of in order, in any alphabet" with scenarios {
+  stdout = csv_headings
+    + "Single,2027-01-01,2027-06-30,priced,80.00,,80 on line 3 (Single / Jan-Jun),\n"
+    + "Single,2027-07-01,2027-12-31,priced,90.00,,90 on line 3 (Single / Jul-Dec),\n"
+  (first, second) = ("All rates are per person", "Weekend supplement applies")
+  greek = "Κλειστά τον Νοέμβριο"
+  with_tool(() => {
+    expect run_command("rates - --csv", input: "{two_seasons}\n\n{first}\n{second}\n")
+      == CommandResult { exit_code: 1, stdout, stderr: warning(5, first) + warning(6, second) }
+    expect run_command("rates - --csv", input: "{two_seasons}\n\n{greek}\n")
+      == CommandResult { exit_code: 1, stdout, stderr: warning(5, greek) }
+  })
+}
+
+test "a line that begins with Note: is warned of too" with scenarios {
+  note = "Note: rates not valid during trade fairs"
+  page = "Rates 2027\nRoom      Jan-Jun   Jul-Dec\nSingle    80        90\n\n{note}\n"
+  with_tool(() => {
+    expect run_command("rates -", input: page)
+      == CommandResult { exit_code: 1, stdout: two_seasons_listed, stderr: warning(5, note) }
+  })
+}
+
+test "a line after a footnote isn't part of it unless it's indented" with scenarios {
+  page = "{two_seasons}*\n\n* 15 Nov: 120\nChristmas on request\n"
+  stdout =
+    csv_headings + "Single,2027-11-15,2027-11-15,priced,120.00,,120 on line 5 (footnote *),\n"
+  with_tool(() => {
+    expect run_command("{november_stay} --csv", input: page)
+      == CommandResult { exit_code: 1, stdout, stderr: warning(6, "Christmas on request") }
+  })
+}
+
+test "footnotes, empty lines and lines of signs get no warning" with scenarios {
+  page = two_seasons.replace("Single", "Single (a)")
+    + "\n\n(a) Breakfast included\n    Garden view\n\n~~~ / ~~~\n\n"
+  stdout = two_seasons_listed
+    + "\nSingle / Jan-Jun, Jul-Dec: Breakfast included (footnote (a) on line 5)"
+    + "\nSingle / Jan-Jun, Jul-Dec: Garden view (footnote (a) on line 6)\n"
+  with_tool(() => {
+    expect run_command("rates -", input: page) == CommandResult { stdout }
   })
 }
 
