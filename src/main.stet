@@ -90,6 +90,9 @@ fn run(options: Options) -> Answer {
 fn complain(message: Str) { _ = io.report(0, "unfold: {system.unquoted_line(message)}") }
 
 fn main() -> u8 {
+  // A run that gives a warning never ends with 0.
+  claim if result == 0 { complain never called }
+
   options = cli.read<Options>("unfold") catch e { return cli.report(e) }
   answer = run(options) catch e {
     complain(match e {

@@ -127,6 +127,88 @@ test "footnotes, empty lines and lines of signs get no warning" with scenarios {
   })
 }
 
+// A line below the table. Its first piece is apart from the rest so that it always has one.
+type Below = empty | rule | footnote | closure | loose(Piece, List<Piece>)
+type Piece = Int where 0 <= it < words.size + signs.size
+
+const words = [
+  "Hotel closed in November",
+  "per person",
+  "Thanks",
+  "Note:",
+  "x",
+  "7",
+  "é",
+  "Κλειστά",
+  "закрыто",
+  "休業",
+  "مغلق",
+  "٣",
+  "７",
+]
+
+const signs = ["~~~", "/", "…", "€", "!", "—", "★"]
+
+fn Below.text(self) -> Text {
+  match self {
+    :empty => ""
+    :rule => "-----"
+    :footnote => "* Sea view"
+    :closure => "Closed 1 Mar"
+    :loose(first, rest) => ([first] + rest)
+      .map(piece => if piece < words.size { words[piece] } else { signs[piece - words.size] })
+      .join(" ")
+  }
+}
+
+fn Below.has_words(self) -> Bool {
+  match self {
+    :empty | :rule => false
+    :footnote | :closure => true
+    :loose(first, rest) => first < words.size or rest.any(piece => piece < words.size)
+  }
+}
+
+test "each line of words below the table is in a footnote, or else gets one warning" (
+  drawn: List<(Below, Bool)>,
+  is_stay: Bool,
+  as_csv: Bool,
+) with scenarios {
+  lines = drawn.first_items(8)
+  divider = each(" | ", "\t", "     ")
+  room = if lines.any(((line, _)) => line is :footnote) { "Twin*" } else { "Twin " }
+  rows = [["Room ", "Jan-Jun", "Jul-Dec"], [room, "     80", "     90"]]
+
+  // `bare` is the same sheet, with only those lines below the table that may change its rates.
+  var page = "Rates 2027\n{rows[0].join(divider)}\n{rows[1].join(divider)}\n\n"
+  var bare = copy page, warnings = "", footnote_indent: Int? = none
+  for index, (line, is_indented) in lines {
+    indent = if is_indented { 2 } else { 0 }
+    goes_on = line is :closure | :loose(_, _) and footnote_indent is some(open) and indent > open
+    if not goes_on {
+      footnote_indent = if line is :footnote { indent } else { none }
+    }
+
+    is_in_footnote = footnote_indent is not none
+
+    typed = " ".repeat(indent) + line.text() + "\n"
+    page.add(typed)
+    bare.add(if is_in_footnote or line is :closure { typed } else { "\n" })
+    if line.has_words() and not is_in_footnote { warnings.add(warning(index + 5, line.text())) }
+  }
+
+  command = (if is_stay { november_stay.replace("Single", "Twin") } else { "rates -" })
+    + (if as_csv { " --csv" } else { "" })
+  with_tool(() => {
+    without = run_command(command, input: bare)
+    expect run_command(command, input: page) == CommandResult {
+      exit_code: if warnings.is_empty() { without.exit_code } else { 1 },
+      stdout: without.stdout,
+      stderr: warnings,
+    }
+  })
+}
+
 test "a sheet that can't be read is refused with its line" with scenarios {
   with_tool(() => {
     expect run_command("rates x") == refusal(`"x": no such file or folder`)
