@@ -3,6 +3,10 @@
 ## Open questions
 SPEC.md doesn't settle these. Each has the answer that the program gives today.
 
+- **Where does a table that's lined up with spaces end?** A line that touches its last row, has a
+  wide gap, or comes just before a line with one, is read as a row, since a room may have only blank
+  cells. So a short condition there, such as `No dogs`, gets no warning: `rates` lists it as a blank
+  room, and a stay in another room doesn't mention it. One that doesn't fit the columns is refused.
 - **What makes one mark more specific than another?** A footnote beats the cell that it's marked
   on. A number in a cell beats one that's carried there. Dittos, braces and arrows are equals.
   Between two footnotes, or two seasons, one wins only if its reach lies wholly inside the other's.
@@ -19,6 +23,8 @@ SPEC.md doesn't settle these. Each has the answer that the program gives today.
 4. A mark changes only the rooms and nights that it reaches, and there the most specific one wins.
 5. What the program can't read is reported, and never guessed.
 6. A stay lists each night once, and has a total only if every night has a price.
+7. No words below the table are lost: each line is either part of a footnote or gets a warning.
+8. A run that gives a warning never ends with exit code 0.
 
 ## Other rules
 - A date with no year falls in the twelve months from 1 January of the sheet's year, or from its
@@ -32,7 +38,9 @@ SPEC.md doesn't settle these. Each has the answer that the program gives today.
 - A footnote that's missing or can't be read makes all its marked nights unclear, or just its own
   dates if those are plain. No other mark overrides that.
 - A footnote that nothing points to, or a loose line that reads like one, gets a warning, and its
-  nights are unclear in every room. Any other line below the table that has a number gets a warning.
+  nights are unclear in every room.
+- Below the table, a digit is 0 to 9 in any script, so `½` or `①` by itself is a sign. A line that's
+  only a footnote's symbol, such as `(a)`, is a footnote with no words. Neither gets a warning.
 - A symbol in the title isn't a footnote mark, since it may be the hotel's stars.
 - A blank in a narrower or an overlapping season leaves the night unpriced.
 - A price that ties with `closed` is a conflict. A printed 0 is a price.

@@ -71,6 +71,22 @@ A footnote beats the cell that it marks, and a number in a cell beats one that's
 Dittos, braces and arrows are equally specific. Of two footnotes, or two seasons, one wins only if
 its rooms and nights lie inside the other's. NOTES.md has the finer points.
 
+## Other lines on the sheet
+Every line below the table that has a letter or a digit, in any alphabet, and isn't part of a
+footnote, gets one warning on standard error, in line order, and the exit code is 1:
+
+    unfold: line 5: no mark points to this, so it sets no rate: Hotel closed in November
+
+That includes a harmless line, and one that begins with `Note:`. Empty lines, and lines of nothing
+but dashes or other signs, get none. The rule has limits:
+- **A warning alone unprices nothing.** November keeps its rates above, so read the warnings before
+  you sell. Only a line that's just dates with a price or a closure, such as `Closed 10-20 Nov`,
+  also makes its nights unclear.
+- **A condition above the table may only be repeated with the title, which CSV leaves out.** It gets
+  a warning only if it's just dates with a price or a closure.
+- **A line that's typed like a row is read as one,** and not as a line below the table. Under a table
+  that's lined up with spaces, leave an empty line, and put no wide gaps in the lines after it.
+
 ## What's proved, and what's tested
 These are proved, given the list of what each mark offers a room, and which offer overrides which:
 - A night's sources are exactly the offers that reach it and aren't overridden.
@@ -80,7 +96,10 @@ These are proved, given the list of what each mark offers a room, and which offe
 - A stay has each of its nights once, in order. It has a total just when they're all priced, and the
   total is their sum. (One too large to hold is refused.)
 
+It's also proved that a run that gives a warning never ends with exit code 0.
+
 The rest is only tested: reading the page, its dates and its numbers, how far each mark reaches,
-which mark is the more specific, joining nights into runs for `rates`, and printing. Besides
-examples, the tests compare generated sheets in all three layouts with a separate model, and check
-that each rate from a randomly damaged sheet is a number on the line that it cites.
+which mark is the more specific, which lines get a warning, joining nights into runs for `rates`, and
+printing. Besides examples, the tests compare generated sheets in all three layouts with a separate
+model, check the warnings for generated lines below the table, and check that each rate from a
+randomly damaged sheet is a number on the line that it cites.

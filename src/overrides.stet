@@ -103,7 +103,8 @@ pub fn Table.overrides(
   for line in footer.other_lines {
     if footnotes.loose_clause(line) is some(clause) {
       @add_unmarked(edit all, clause, "below the table")
-    } else if line.text.bytes.any(b => b.is_digit()) {
+    } else if line.text.chars.any(c => unicode.is_letter(c) or unicode.is_digit(c)) {
+      // Its words alone can't show whether it matters, so even a harmless line is warned of.
       all.warn(line.number, line.text)
     }
   }

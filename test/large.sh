@@ -20,3 +20,14 @@ printf 'Room | 2027-01-01 - 9999-12-31\nTwin | 1*\n* Sat: 2\n' > endless
 "$PROGRAM" rates endless | tail -n 1 | grep -q '9999-12-26 *9999-12-31 *1.00'
 "$PROGRAM" stay endless --room Twin --arrive 2027-01-01 --depart 2427-01-01 > out
 tail -n 1 out | grep -q '166968.00  146,097 nights'
+
+# 100,000 lines below the table, each of which gets its warning.
+{
+  printf 'Room | Jul 2027\nTwin | 1\n'
+  seq 100000 | sed 's/.*/Hotel closed in November/'
+} > wordy
+code=0
+"$PROGRAM" rates wordy > out 2> err || code=$?
+[ "$code" = 1 ]
+[ "$(grep -c 'sets no rate: Hotel closed in November$' err)" = 100000 ]
+tail -n 1 err | grep -qF 'line 100002:'
