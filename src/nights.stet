@@ -3,12 +3,16 @@ import time
 
 pub type Night = time.DayNumber
 
+const first_night = -719_528
+const last_night = 2_932_896
+
 // Consecutive nights, with both ends included.
 pub data Span { first: Night, last: Night } where first <= last
 
 // The spans are in order and never touch, so equal sets have equal spans.
 pub type Nights { pub readonly spans: List<Span> = [], pub readonly size: Int = 0 }
   claim is_apart(@spans)
+  claim @size == @spans.sum(span => span.last - span.first + 1)
 
 spec fn is_apart(spans: [Span]) -> Bool {
   every i in 0..spans.size {
@@ -97,6 +101,42 @@ pub fn Nights.is_within(self, other: Nights) -> Bool {
   }
 
   @spans.all(span => other.has_all(span.first, span.last))
+}
+
+// Counts the nights before `end`.
+spec fn count_before(spans: [Span], end: Int) -> Int {
+  spans.sum(span => max(min(span.last + 1, end) - span.first, 0))
+}
+
+proof fn count_one_more(spans: [Span], night: Int) {
+  require is_apart(spans)
+  claim count_before(spans, night + 1)
+    == count_before(spans, night) + (if covers(spans, night) { 1 } else { 0 })
+
+  if spans.size > 0 { count_one_more(spans[..spans.size - 1], night) }
+}
+
+proof fn compare_counts(inner: Nights, outer: Nights, end: Int) {
+  require is_subset(inner, outer), first_night <= end <= last_night + 1
+  decreases end - first_night
+  claim count_before(inner.spans, end) <= count_before(outer.spans, end)
+  claim (count_before(inner.spans, end) == count_before(outer.spans, end))
+    == every night in first_night..end { covers(inner.spans, night) == covers(outer.spans, night) }
+
+  if end > first_night {
+    compare_counts(inner, outer, end - 1)
+    count_one_more(inner.spans, end - 1)
+    count_one_more(outer.spans, end - 1)
+  }
+}
+
+// A set that's within another is smaller, unless they have the same nights.
+pub proof fn compare_sizes(inner: Nights, outer: Nights) {
+  require is_subset(inner, outer)
+  claim inner.size <= outer.size
+  claim (inner.size == outer.size) == is_subset(outer, inner)
+
+  compare_counts(inner, outer, last_night + 1)
 }
 
 pub fn Nights.intersection(self, other: Nights) -> Nights {

@@ -1,6 +1,6 @@
 // Settles what a night costs, from all that the sheet says about it.
 import ./figures { Figure, Money }
-import ./nights { Nights }
+import ./nights { Nights, is_subset }
 
 pub type Content =
   | price(Figure)
@@ -20,6 +20,7 @@ pub type Kind =
 // One thing that the sheet says about some nights in one room. `rooms` has every room that the
 // same mark reaches.
 pub data Offer { source: Source, kind: Kind, nights: Frozen<Nights>, rooms: Frozen<Set<Int>> }
+  where kind is not :doubt or source.content is :unclear(_)
 
 pub table Problem | label: Str    | needs_query: Bool {
   conflict        | "conflict"    | true
@@ -38,8 +39,44 @@ pub fn Source.amount(self) -> Money? {
   if @content is :price(figure) { figure.amount } else { none }
 }
 
+spec fn lies_inside(inner: Offer, outer: Offer) -> Bool {
+  is_subset(inner.nights, outer.nights) and every room in inner.rooms { outer.rooms.has(room) }
+}
+
+// The rule in README.md and NOTES.md, in terms of which rooms and nights each offer reaches.
+spec fn is_more_specific(a: Offer, b: Offer) -> Bool {
+  opaque
+  match b.kind {
+    :doubt => false
+    :footnote(_) =>
+      a.kind is :doubt or (a.kind is :footnote(_) and lies_inside(a, b) and not lies_inside(b, a))
+    :cell(season) => a.kind is :doubt
+      or (a.kind is :footnote(marked) and (marked.has(season) or is_subset(a.nights, b.nights)))
+      or (a.kind is :cell(_) and lies_inside(a, b) and not lies_inside(b, a))
+  }
+}
+
+proof fn compare_sizes(inner: Offer, outer: Offer) {
+  require lies_inside(inner, outer)
+  claim inner.rooms.size <= outer.rooms.size and inner.nights.size <= outer.nights.size
+  claim (inner.rooms.size == outer.rooms.size and inner.nights.size == outer.nights.size)
+    == lies_inside(outer, inner)
+
+  nights.compare_sizes(inner.nights, outer.nights)
+  pigeonhole(inner.rooms.keys(), room => room, outer.rooms.keys())
+  if lies_inside(outer, inner) {
+    pigeonhole(outer.rooms.keys(), room => room, inner.rooms.keys())
+  }
+}
+
 // The sizes are compared first because that's quick, and settles an offer against itself.
 fn Offer.is_narrower(self, other: Offer) -> Bool {
+  claim result == (lies_inside(self, other) and not lies_inside(other, self))
+
+  proof {
+    if lies_inside(self, other) { compare_sizes(self, other) }
+  }
+
   (@rooms.size, @nights.size) < (other.rooms.size, other.nights.size)
     and other.rooms.has_all(@rooms)
     and @nights.is_within(other.nights)
@@ -47,6 +84,8 @@ fn Offer.is_narrower(self, other: Offer) -> Bool {
 
 // Two offers are equally specific if neither overrides the other.
 fn Offer.overrides(self, other: Offer) -> Bool {
+  claim result == is_more_specific(self, other)
+
   match (@kind, other.kind) {
     (_, :doubt) | (:cell(_), :footnote(_)) => false
     (:doubt, _) => true
@@ -60,8 +99,39 @@ pub proof fn one_winner(a: Offer, b: Offer) { claim not (a.overrides(b) and b.ov
 
 // Says whether the offer reaches the night, and nothing that reaches the night overrides it.
 spec fn stands(offer: Offer, offers: [Offer], night: Int) -> Bool {
-  offer.nights.has(night)
-    and every other in offers { not (other.nights.has(night) and other.overrides(offer)) }
+  offer.nights.has(night) and every other in offers {
+    not (other.nights.has(night) and is_more_specific(other, offer))
+  }
+}
+
+// An offer only overrides one of a later rank, so overriding can't go round in a circle.
+spec fn rank(offer: Offer) -> (Int, Int, Int) {
+  level = match offer.kind {
+    :doubt => 0
+    :footnote(_) => 1
+    :cell(_) => 2
+  }
+
+  (level, offer.rooms.size, offer.nights.size)
+}
+
+proof fn winner_ranks_first(a: Offer, b: Offer) {
+  require is_more_specific(a, b)
+  claim rank(a) < rank(b)
+
+  if lies_inside(a, b) { compare_sizes(a, b) }
+}
+
+proof fn one_stands(offers: [Offer], night: Int, offer: Offer) {
+  require offers.has(offer), offer.nights.has(night)
+  decreases (rank(offer).0, rank(offer).1, rank(offer).2)
+  claim any winner in offers { stands(winner, offers, night) }
+
+  if offers.find_where(other => other.nights.has(night) and is_more_specific(other, offer))
+      is some(at) {
+    winner_ranks_first(offers[at], offer)
+    one_stands(offers, night, offers[at])
+  }
 }
 
 spec fn prints(source: Source, amount: Money) -> Bool {
@@ -103,6 +173,11 @@ pub fn decide(offers: [Offer], night: Int) -> Verdict {
     }
   }
 
+  // Only a night that the hotel plainly withholds passes as "not offered", which needs no query.
+  claim (result.rate == :unpriced(:not_offered))
+    == (result.sources.size > 0
+      and every source in result.sources { source.content is :withheld(_) })
+
   // A night whose sources agree on a price gets it.
   claim every amount: Money {
     if result.sources.size > 0 and every source in result.sources { prints(source, amount) } {
@@ -110,10 +185,62 @@ pub fn decide(offers: [Offer], night: Int) -> Verdict {
     }
   }
 
+  // Offers can't all override each other, so a night that any of them reaches isn't lost.
+  claim (result.rate == :unpriced(:no_season))
+    == every offer in offers { not offer.nights.has(night) }
+
+  // No price gets past a footnote that can't be followed.
+  claim every offer in offers {
+    if offer.kind is :doubt and offer.nights.has(night) { result.rate == :unpriced(:unclear) }
+  }
+
+  proof {
+    if offers.find_where(offer => offer.nights.has(night)) is some(at) {
+      one_stands(offers, night, offers[at])
+    }
+  }
+
   reaching = offers.filter(offer => offer.nights.has(night))
   standing = reaching.filter(offer => not reaching.any(other => other.overrides(offer)))
+  prove every offer in standing { offers.has(offer) and stands(offer, offers, night) }
   sources = standing.map(offer => offer.source)
   Verdict { rate: agreed_rate(sources), sources }
+}
+
+// An offer that's more specific than all the others on a night sets its rate.
+pub proof fn most_specific_wins(offers: [Offer], night: Int, at: Size) {
+  require at < offers.size, offers[at].nights.has(night)
+  require every i in 0..offers.size {
+    if i != at and offers[i].nights.has(night) { is_more_specific(offers[at], offers[i]) }
+  }
+
+  claim if offers[at].source.content is :price(figure) {
+    decide(offers, night).rate == :priced(figure.amount)
+  }
+
+  prove every other in offers {
+    not (is_more_specific(other, offers[at]) and is_more_specific(offers[at], other))
+  }
+
+  prove stands(offers[at], offers, night)
+  prove every i in 0..offers.size {
+    if stands(offers[i], offers, night) { i == at }
+  }
+
+  verdict = decide(offers, night)
+  prove verdict.sources.has(offers[at].source)
+  prove every source in verdict.sources { source == offers[at].source }
+}
+
+// Taking an offer away changes nothing on a night that it doesn't reach.
+pub proof fn other_nights_are_unchanged(offers: [Offer], at: Size, night: Int) {
+  require at < offers.size <= Size.max_items(), not offers[at].nights.has(night)
+  claim decide(offers.without(at), night) == decide(offers, night)
+
+  prove identical(
+    offers.without(at).filter(offer => offer.nights.has(night)),
+    offers.filter(offer => offer.nights.has(night)),
+  )
 }
 
 fn agreed_rate(sources: [Source]) -> Rate {
