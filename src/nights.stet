@@ -20,7 +20,7 @@ spec fn is_apart(spans: [Span]) -> Bool {
   }
 }
 
-spec fn Span.holds(self, night: Int) -> Bool { @first <= night <= @last }
+pub spec fn Span.holds(self, night: Int) -> Bool { @first <= night <= @last }
 
 pub spec fn covers(spans: [Span], night: Int) -> Bool {
   any span in spans { span.holds(night) }

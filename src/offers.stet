@@ -243,6 +243,18 @@ pub proof fn other_nights_are_unchanged(offers: [Offer], at: Size, night: Int) {
   )
 }
 
+// Two nights that the same offers reach have one verdict.
+pub proof fn same_verdict(offers: [Offer], a: Int, b: Int) {
+  require offers.size <= Size.max_items(),
+    every offer in offers { offer.nights.has(a) == offer.nights.has(b) }
+  claim decide(offers, a) == decide(offers, b)
+
+  prove identical(
+    offers.filter(offer => offer.nights.has(a)),
+    offers.filter(offer => offer.nights.has(b)),
+  )
+}
+
 fn agreed_rate(sources: [Source]) -> Rate {
   if sources.is_empty() { return :unpriced(:no_season) }
   amounts = sources.filter_map(source => source.amount())

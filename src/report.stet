@@ -9,6 +9,22 @@ import ./stay { Quote }
 pub data RateLine { room: read Room, period: Period }
 
 pub fn rate_lines(unfolded: Sheet) -> List<RateLine> {
+  // The runs are in the rooms' order, and none comes twice.
+  claim result.map(line => line.period) == unfolded.rooms.flat_map(room => room.periods())
+
+  // Each line is a run of its own room's, and no room's run is left out.
+  claim every line in result {
+    any room in unfolded.rooms {
+      identical(room, line.room) and room.periods().has(line.period)
+    }
+  }
+
+  claim every room in unfolded.rooms {
+    every period in room.periods() {
+      any line in result { identical(line.room, room) and line.period == period }
+    }
+  }
+
   unfolded.rooms.flat_map(room => room.periods().map(period => RateLine { room, period }))
 }
 

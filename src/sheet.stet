@@ -4,7 +4,7 @@ import unicode
 import ./footnotes { Footer }
 import ./grid { Grid, Spot }
 import ./layout { Fault, Layout, Row }
-import ./nights { Span }
+import ./nights { Night, Span, covers }
 import ./offers { Content, Offer, Source, Verdict }
 import ./overrides
 import ./seasons { Season }
@@ -130,19 +130,43 @@ fn note_currencies(edit sheet_terms: Terms, rooms: [Room]) {
 
 // Returns every night from the room's first offer to its last, in runs that have one verdict.
 pub fn Room.periods(self) -> List<Period> {
-  // A verdict can only change where an offer begins or ends.
-  var edges = List<Int>()
-  for offer in @offers {
-    for span in offer.nights.spans { edges.extend([Int(span.first), span.last + 1]) }
+  // Each night in a run has the verdict that a stay would give it.
+  claim every period in result { @agrees_with(period) }
+
+  // No night is skipped or listed twice, and a run only ends where the verdict changes.
+  claim is_chain(result)
+
+  // Every night that the sheet says anything about is listed.
+  claim every night: Night {
+    if @is_reached(night) {
+      any period in result { period.span.holds(night) }
+    }
   }
 
-  edges.sort()
-  edges.dedup()
+  // The list goes no further than those nights.
+  claim result.is_empty()
+    or (@is_reached(result[0].span.first) and @is_reached(result[result.size - 1].span.last))
 
+  edges = @edges()
+  proof last_edge_ends_an_offer(self, edges)
   var periods = List<Period>()
   for at in 1..edges.size {
+    invariant every period in periods { @agrees_with(period) }
+    invariant is_chain(periods)
+    invariant periods.is_empty() == (at == 1)
+    invariant at == 1
+      or (periods[0].span.first == edges[0]
+        and periods[periods.size - 1].span.last == edges[at - 1] - 1)
+    invariant at == 1 or every night in edges[0]..edges[at - 1] {
+      any period in periods { period.span.holds(night) }
+    }
+
     verdict = offers.decide(@offers, edges[at - 1])
     last = edges[at] - 1
+    prove every night in edges[at - 1]..=last { offers.decide(@offers, night) == verdict } by {
+      nothing_changes_between_edges(self, edges, at, night)
+    }
+
     if edit periods.last() is some(previous) and previous.verdict == verdict {
       previous.span = Span { first: previous.span.first, last }
     } else {
@@ -151,6 +175,61 @@ pub fn Room.periods(self) -> List<Period> {
   }
 
   periods
+}
+
+pub spec fn Room.is_reached(self, night: Int) -> Bool {
+  any offer in @offers { covers(offer.nights.spans, night) }
+}
+
+pub spec fn Room.agrees_with(self, period: Period) -> Bool {
+  every night in period.span.first..=period.span.last {
+    period.verdict == offers.decide(@offers, night)
+  }
+}
+
+spec fn is_chain(periods: [Period]) -> Bool {
+  every at in 1..periods.size {
+    periods[at].span.first == periods[at - 1].span.last + 1
+      and periods[at].verdict != periods[at - 1].verdict
+  }
+}
+
+// A verdict can only change where an offer begins or ends. Returns those nights, in order.
+fn Room.edges(self) -> List<Int> {
+  claim every i in 0..result.size {
+    every j in i + 1..result.size { result[i] < result[j] }
+  }
+
+  claim every offer in @offers {
+    every span in offer.nights.spans { result.has(span.first) and result.has(span.last + 1) }
+  }
+
+  claim every edge in result {
+    any offer in @offers {
+      any span in offer.nights.spans { edge == span.first or edge == span.last + 1 }
+    }
+  }
+
+  var edges = List<Int>()
+  for offer in @offers {
+    for span in offer.nights.spans { edges.extend([Int(span.first), span.last + 1]) }
+  }
+
+  edges.sort()
+  edges.dedup()
+  edges
+}
+
+proof fn nothing_changes_between_edges(room: Room, edges: [Int], at: Int, night: Int) {
+  require edges == room.edges(), 1 <= at < edges.size, edges[at - 1] <= night < edges[at]
+  claim offers.decide(room.offers, night) == offers.decide(room.offers, edges[at - 1])
+
+  offers.same_verdict(room.offers, night, edges[at - 1])
+}
+
+proof fn last_edge_ends_an_offer(room: Room, edges: [Int]) {
+  require edges == room.edges()
+  claim if edges.last() is some(end) { room.is_reached(end - 1) }
 }
 
 pub fn Sheet.find_room(self, name: Str) -> read Room? {
