@@ -4,6 +4,8 @@ import system
 import time
 import ./export
 import ./layout { Fault }
+import ./nights { Night }
+import ./offers { Rate }
 import ./report
 import ./sheet { Sheet }
 import ./stay { TotalTooLarge }
@@ -55,15 +57,61 @@ fn read_sheet(file: cli.FileOrDash) -> Sheet {
   unfolded
 }
 
+spec fn is_fault(rate: Rate) -> Bool { rate is :unpriced(:conflict | :blank | :unclear) }
+
+// What README.md promises of exit code 0, for each command.
+spec fn are_rates_settled(unfolded: Sheet) -> Bool {
+  unfolded.warnings.is_empty() and every room in unfolded.rooms {
+    every night: Night {
+      not (room.is_reached(night) and is_fault(offers.decide(room.offers, night).rate))
+    }
+  }
+}
+
+spec fn is_stay_settled(unfolded: Sheet, booking: Booking) -> Bool {
+  unfolded.warnings.is_empty()
+    and unfolded.find_room(booking.room) is some(room)
+    and every night in booking.arrive.day_number()..booking.depart.day_number() {
+      offers.decide(room.offers, night).rate is :priced(_)
+    }
+}
+
+spec fn is_settled(command: Command, unfolded: Sheet) -> Bool {
+  match command {
+    :rates(_) => are_rates_settled(unfolded)
+    :stay(_, booking) => is_stay_settled(unfolded, booking)
+  }
+}
+
 fn list_rates(unfolded: Sheet, as_csv: Bool) -> Answer {
+  claim result.outcome == if are_rates_settled(unfolded) { :settled } else { :needs_query }
+
   lines = report.rate_lines(unfolded)
   has_gaps =
     lines.any(line => line.period.verdict.rate is :unpriced(problem) and problem.needs_query)
+  prove has_gaps == any line in lines { is_fault(line.period.verdict.rate) }
+  prove every line in lines { line.room.agrees_with(line.period) }
+  prove every line in lines {
+    line.period.verdict == offers.decide(line.room.offers, line.period.span.first)
+  }
+
+  prove every room in unfolded.rooms {
+    every night: Night {
+      if room.is_reached(night) {
+        any line in lines { line.period.verdict == offers.decide(room.offers, night) }
+      }
+    }
+  }
+
   text = if as_csv { export.rates(unfolded, lines) } else { report.rates_table(unfolded, lines) }
   Answer { text, outcome: outcome(unfolded, has_gaps) }
 }
 
 fn price_stay(unfolded: Sheet, booking: Booking, as_csv: Bool) -> Answer {
+  claim if succeeds {
+    result.outcome == if is_stay_settled(unfolded, booking) { :settled } else { :needs_query }
+  }
+
   room = unfolded.find_room(booking.room)
     else fail NoSuchRoom { name: booking.room, choices: unfolded.rooms.map(other => other.name) }
   quote = stay.quote(room.offers, booking.arrive.day_number(), booking.depart.day_number())
@@ -92,6 +140,13 @@ fn complain(message: Str) { _ = io.report(0, "unfold: {system.unquoted_line(mess
 fn main() -> u8 {
   // A run that gives a warning never ends with 0.
   claim if result == 0 { complain never called }
+
+  // A run ends with 0 only if it has read a sheet and all is settled, and with 1 only if it isn't.
+  claim after cli.read<Options>(_, _, _, _, _) returned options {
+    if result <= 1 {
+      any Sheet.read(_) returned unfolded { (result == 0) == is_settled(options.command, unfolded) }
+    }
+  }
 
   options = cli.read<Options>("unfold") catch e { return cli.report(e) }
   answer = run(options) catch e {
