@@ -2,13 +2,16 @@
 // The model shares no code with the program.
 import time
 import ./figures { Money }
-import ./offers { Rate }
+import ./offers { Rate, Verdict }
 import ./sheet { Sheet }
 import ./stay
 
-// There are three seasons of three nights each, which are 1 to 9 January.
+// Every date is one of 1 to 9 January 2027, so that seasons and footnotes often overlap.
 const room_count = 4
 const season_count = 3
+const rooms = [0, 1, 2, 3]
+const seasons = [0, 1, 2]
+const days = [1, 2, 3, 4, 5, 6, 7, 8, 9]
 
 type Price = Int where 0 <= it <= 3
 type Day = Int where 1 <= it <= 9
@@ -26,8 +29,16 @@ type Typed =
   | brace_with(Price)
 
 data Square { typed: Typed, marks: [Bool; 2] }
-data Note { ends: (Day, Day), price: Price }
-data Draft { rows: [[Square; season_count]; room_count], notes: [Note; 2] }
+data Run { ends: (Day, Day) }
+data Season { run: Run, also: Run? = none }
+data Note { run: Run, price: Price }
+
+data Draft {
+  drawn_seasons: [Season; season_count]?,  // If it's none, they follow each other with no gaps.
+  rows: [[Square; season_count]; room_count],
+  notes: [Note; 2],
+}
+
 type Style = bars | tabs | spaces
 
 const note_symbols = ["*", "†"]
@@ -53,26 +64,51 @@ fn Square.text(self) -> Text {
   text
 }
 
-fn Draft.page(self, style: Style) -> Text {
-  var lines: List<List<Text>> = [["Room", "1-3 Jan 2027", "4-6 Jan 2027", "7-9 Jan 2027"]]
-  for room, row in @rows { lines.push(["R{room}"] + row.map(square => square.text())) }
-  var page = lines
-    .map(line => match style {
-      :bars => line.join(" | ")
-      :tabs => line.join("\t")
-      :spaces => line.map(cell => cell + " ".repeat(15 - cell.char_count())).join("")
-    })
-    .join("\n")
+fn Run.first(self) -> Int { min(@ends.0, @ends.1) }
+fn Run.last(self) -> Int { max(@ends.0, @ends.1) }
+fn Run.has(self, day: Int) -> Bool { @first() <= day <= @last() }
+fn Run.text(self) -> Text { "{@first()}-{@last()}" }
 
-  for index, note in @notes {
-    page.add("\n{note_symbols[index]} {note.first()}-{note.last()} Jan: {note.price}")
-  }
-
-  page
+fn Draft.season(self, season: Int) -> Season {
+  if @drawn_seasons is some(drawn) { return drawn[season] }
+  Season { run: Run { ends: (3 * season + 1, 3 * season + 3) } }
 }
 
-fn Note.first(self) -> Int { min(@ends.0, @ends.1) }
-fn Note.last(self) -> Int { max(@ends.0, @ends.1) }
+fn Season.has(self, day: Int) -> Bool { @run.has(day) or (@also is some(run) and run.has(day)) }
+
+fn Season.text(self) -> Text {
+  if @also is some(run) { "{@run.text()}, {run.text()} Jan 2027" } else { "{@run.text()} Jan 2027" }
+}
+
+// With no title, the sheet's twelve months would begin with its first season.
+fn Draft.title(self) -> List<Text> {
+  if @drawn_seasons is none { [] } else { ["Rates 2027"] }
+}
+
+fn Draft.page(self, style: Style) -> Text {
+  var lines = @title()
+  lines.push(style.line(["Room"] + seasons.map(season => @season(season).text())))
+  for room, row in @rows {
+    lines.push(style.line(["R{room}"] + row.map(square => square.text())))
+  }
+
+  for index, note in @notes {
+    lines.push("{note_symbols[index]} {note.run.text()} Jan: {note.price}")
+  }
+
+  lines.join("\n")
+}
+
+fn Style.line(self, cells: [Text]) -> Text {
+  match self {
+    :bars => cells.join(" | ")
+    :tabs => cells.join("\t")
+    :spaces => cells.map(cell => cell + " ".repeat(22 - cell.char_count())).join("")
+  }
+}
+
+fn Draft.room_line(self, room: Int) -> Int { @title().size + 2 + room }
+fn Draft.note_line(self, index: Int) -> Int { @room_line(room_count) + index }
 
 fn Typed.price(self) -> Int? {
   match self {
@@ -113,36 +149,70 @@ fn Draft.givers(self, room: Int, season: Int) -> List<(Int, Int)> {
 }
 
 // Returns the square, and all that it copies at any remove.
-fn Draft.ancestry(self, room: Int, season: Int) -> List<Square> {
+fn Draft.ancestry(self, room: Int, season: Int) -> List<(Int, Int)> {
   var found: List<(Int, Int)> = [(room, season)], next = 0
   while next < found.size {
     for giver in @givers(found[next].0, found[next].1) { found.push_unique(giver) }
     next += 1
   }
 
-  found.map(((r, s)) => @rows[r][s])
+  found
 }
 
-fn season_of(day: Int) -> Int { (day - 1) / 3 }
+type Value = price(Int) | closed | blank | unclear
 
-// What a footnote does, as pairs of a room and a day.
-data Effect { price: Int, priced: Set<(Int, Int)>, doubted: Set<(Int, Int)> }
+// What the sheet says, on which line, and in which cell or footnote.
+data Citation { value: Value, line: Int, origin: Text }
 
-fn Draft.effect(self, index: Int) -> Effect {
+fn Typed.value(self) -> Value? {
+  if @price() is some(price) { :price(price) } else if self is :closed { :closed } else { none }
+}
+
+fn Draft.cite_square(self, value: Value, room: Int, season: Int) -> Citation {
+  Citation { value, line: @room_line(room), origin: "R{room} / {@season(season).text()}" }
+}
+
+// Returns all that's typed in a square or carried to it.
+fn Draft.cite_cell(self, room: Int, season: Int) -> List<Citation> {
+  found = @ancestry(room, season)
+    .filter_map(((r, s)) => @rows[r][s].typed.value().map(value => @cite_square(value, r, s)))
+  if not found.is_empty() { return found }
+  [@cite_square(if @rows[room][season].typed is :blank { :blank } else { :unclear }, room, season)]
+}
+
+// What a footnote does. `marked` has pairs of a room and a season, and the other sets have pairs of
+// a room and a day.
+data Effect {
+  citation: Citation,
+  marked: Set<(Int, Int)>,
+  priced: Set<(Int, Int)> = Set(),
+  doubted: Set<(Int, Int)> = Set(),
+}
+
+fn Draft.marked(self, index: Int) -> Set<(Int, Int)> {
   var marked = Set<(Int, Int)>()
-  for room in 0..room_count {
-    for season in 0..season_count {
-      if @ancestry(room, season).any(square => square.marks[index]) { marked.add((room, season)) }
+  for room in rooms {
+    for season in seasons {
+      if @ancestry(room, season).any(((r, s)) => @rows[r][s].marks[index]) {
+        marked.add((room, season))
+      }
     }
   }
 
+  marked
+}
+
+fn Draft.effect(self, index: Int) -> Effect {
   note = @notes[index]
-  var effect = Effect { price: note.price, priced: Set(), doubted: Set() }
-  for room in 0..room_count {
-    for day in note.first()..=note.last() {
-      is_stray =
-        marked.any(((r, _)) => r == room) and not marked.any(((_, s)) => s == season_of(day))
-      if marked.has((room, season_of(day))) { effect.priced.add((room, day)) }
+  marked = @marked(index)
+  origin = "footnote {note_symbols[index]}"
+  citation = Citation { value: :price(note.price), line: @note_line(index), origin }
+  var effect = Effect { citation, marked }
+  for day in days.filter(day => note.run.has(day)) {
+    marked_today = marked.filter(((_, season)) => @season(season).has(day))
+    for room in rooms {
+      is_stray = marked.any(((r, _)) => r == room) and marked_today.is_empty()
+      if marked_today.any(((r, _)) => r == room) { effect.priced.add((room, day)) }
       if marked.is_empty() or is_stray { effect.doubted.add((room, day)) }
     }
   }
@@ -158,29 +228,81 @@ fn Effect.is_inside(self, other: Effect, room: Int) -> Bool {
   )
 }
 
-fn priced(price: Int) -> Rate { :priced(Money.units(price * 100)) }
+fn Season.is_inside(self, other: Season) -> Bool {
+  days.all(day => other.has(day) or not @has(day))
+}
 
-fn Draft.rate(self, effects: [Effect], room: Int, day: Int) -> Rate {
-  if effects.any(effect => effect.doubted.has((room, day))) { return :unpriced(:unclear) }
-  match effects.filter(effect => effect.priced.has((room, day))) {
-    [only] => return priced(only.price)
-    [a, b] => {
-      (a_inside, b_inside) = (a.is_inside(b, room), b.is_inside(a, room))
-      if a.price == b.price or (a_inside and not b_inside) { return priced(a.price) }
-      return if b_inside and not a_inside { priced(b.price) } else { :unpriced(:conflict) }
+// Returns the marks that settle a night.
+fn Draft.winners(self, effects: [Effect], room: Int, day: Int) -> List<Citation> {
+  doubts = effects.filter(effect => effect.doubted.has((room, day)))
+  if not doubts.is_empty() {
+    return doubts.map(effect => Citation { ..effect.citation, value: :unclear })
+  }
+
+  notes = effects.filter(effect => effect.priced.has((room, day)))
+  var winners = notes
+    .filter(
+      note => not notes.any(
+        other => other.is_inside(note, room) and not note.is_inside(other, room)
+      )
+    )
+    .map(note => note.citation)
+
+  today = seasons.filter(season => @season(season).has(day))
+  for season in today {
+    own = @season(season)
+    has_narrower =
+      today.any(other => @season(other).is_inside(own) and not own.is_inside(@season(other)))
+    has_footnote = notes.any(
+      note => note.marked.has((room, season))
+        or note.priced.all(((r, d)) => r != room or own.has(d))
+    )
+    if not has_narrower and not has_footnote { winners.extend(@cite_cell(room, season)) }
+  }
+
+  winners
+}
+
+fn rate_of(winners: [Citation]) -> Rate {
+  values = Set.of(winners.map(winner => winner.value))
+  prices = values.keys().count(value => value is :price(_))
+  if prices > 1 or (prices == 1 and values.has(:closed)) { return :unpriced(:conflict) }
+  if values.has(:unclear) { return :unpriced(:unclear) }
+  if values.has(:blank) { return :unpriced(:blank) }
+  match values.keys() {
+    [] => :unpriced(:no_season)
+    [:price(price)] => :priced(Money.units(price * 100))
+    else => :unpriced(:not_offered)
+  }
+}
+
+// One night in one room. The order of its citations doesn't matter, so they're sorted.
+data Outcome { rate: Rate, citations: List<Citation> }
+
+fn Outcome.new(rate: Rate, citations: [Citation]) -> Outcome {
+  Outcome { rate, citations: citations.sorted_by(citation => "{citation}") }
+}
+
+// Returns the outcome on each of the nine days, for each room.
+fn Draft.outcomes(self) -> List<List<Outcome>> {
+  effects = [@effect(0), @effect(1)]
+  rooms.map(room => days.map(day => {
+    winners = @winners(effects, room, day)
+    Outcome(rate_of(winners), winners)
+  }))
+}
+
+fn outcome_of(verdict: Verdict) -> Outcome {
+  Outcome(verdict.rate, verdict.sources.map(source => {
+    value: Value = match source.content {
+      :price(figure) => :price(figure.printed.to_int() else panic("prices are whole"))
+      :withheld(_) => :closed
+      :blank => :blank
+      :unclear(_) => :unclear
     }
 
-    else => {}
-  }
-
-  ancestry = @ancestry(room, season_of(day))
-  is_closed = ancestry.any(square => square.typed is :closed)
-  match Set.of(ancestry.filter_map(square => square.typed.price())).keys() {
-    [] if is_closed => :unpriced(:not_offered)
-    [] => :unpriced(if ancestry[0].typed is :blank { :blank } else { :unclear })
-    [price] if not is_closed => priced(price)
-    else => :unpriced(:conflict)
-  }
+    Citation { value, line: source.line, origin: source.place.cut_text(", by ").0 }
+  }))
 }
 
 fn night_of(day: Int) -> Int {
@@ -189,19 +311,23 @@ fn night_of(day: Int) -> Int {
 
 fn check(draft: Draft, style: Style) {
   unfolded = Sheet.read(draft.page(style))
-  effects = [draft.effect(0), draft.effect(1)]
   expect unfolded.rooms.size == room_count
-  for index, room in unfolded.rooms {
-    var expected = List<Rate>(), listed = List<Rate>()
-    for day in 1..=9 { expected.push(draft.rate(effects, index, day)) }
+  for index, expected in draft.outcomes() {
+    room = unfolded.rooms[index]
+    quote = stay.quote(room.offers, night_of(1), night_of(10))
+    expect quote.verdicts.map(verdict => outcome_of(verdict)) == expected
+
+    // The list runs from the first night that the sheet says anything about, to the last.
+    first = expected.find_where(day => not day.citations.is_empty()) else panic("it has seasons")
+    last =
+      expected.find_last_where(day => not day.citations.is_empty()) else panic("it has seasons")
+    var listed = List<Outcome>()
     for period in room.periods() {
-      expect period.span.first == night_of(1) + listed.size
-      for _ in period.span.first..=period.span.last { listed.push(period.verdict.rate) }
+      expect period.span.first == night_of(1) + first + listed.size
+      for _ in period.span.first..=period.span.last { listed.push(outcome_of(period.verdict)) }
     }
 
-    expect listed == expected
-    expect stay.quote(room.offers, night_of(1), night_of(10)).verdicts.map(verdict => verdict.rate)
-      == expected
+    expect listed == expected[first..last + 1]
   }
 }
 
