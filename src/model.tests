@@ -14,6 +14,8 @@ const seasons = [0, 1, 2]
 const days = [1, 2, 3, 4, 5, 6, 7, 8, 9]
 
 type Price = Int where 0 <= it <= 3
+type RoomIndex = Int where 0 <= it < room_count
+type SeasonIndex = Int where 0 <= it < season_count
 type Day = Int where 1 <= it <= 9
 
 type Typed =
@@ -31,7 +33,24 @@ type Typed =
 data Square { typed: Typed, marks: [Bool; 2] }
 data Run { ends: (Day, Day) }
 data Season { run: Run, also: Run? = none }
-data Note { run: Run, price: Price }
+
+// The places outside the cells where a footnote can be marked.
+type Heading = corner | room(RoomIndex) | season(SeasonIndex)
+
+type Weekday = fri | sat | sun | mon | tue | wed | thu  // 1 January 2027 is a Friday.
+type Dates = run(Run) | weekdays(Weekday, Weekday) | weekdays_in(Weekday, Weekday, Run)
+type Saying = price(Price) | closed | supplement
+data Clause { dates: Dates, saying: Saying }
+
+type Words =
+  | clause(Clause)
+  | one_line(Clause, Clause)
+  | two_lines(Clause, Clause)
+  | remark
+  | unreadable
+  | missing
+
+data Note { headings: [Heading?; 2], words: Words }
 
 data Draft {
   drawn_seasons: [Season; season_count]?,  // If it's none, they follow each other with no gaps.
@@ -85,17 +104,57 @@ fn Draft.title(self) -> List<Text> {
   if @drawn_seasons is none { [] } else { ["Rates 2027"] }
 }
 
+fn Dates.has(self, day: Int) -> Bool {
+  weekday = Weekday.all[(day - 1) % 7]
+  match self {
+    :run(run) => run.has(day)
+    :weekdays(a, b) => weekday == a or weekday == b
+    :weekdays_in(a, b, run) => (weekday == a or weekday == b) and run.has(day)
+  }
+}
+
+fn Clause.text(self) -> Text {
+  when: Text = match @dates {
+    :run(run) => "{run.text()} Jan"
+    :weekdays(a, b) => "{a.name}, {b.name}"
+    :weekdays_in(a, b, run) => "{a.name} & {b.name} in {run.text()} Jan"
+  }
+
+  match @saying {
+    :price(price) => "{when}: {price}"
+    :closed => "{when}: closed"
+    :supplement => "{when}: +3"
+  }
+}
+
+fn Words.lines(self, symbol: Str) -> List<Text> {
+  match self {
+    :clause(only) => ["{symbol} {only.text()}"]
+    :one_line(a, b) => ["{symbol} {a.text()}; {b.text()}"]
+    :two_lines(a, b) => ["{symbol} {a.text()}", "  {b.text()}"]
+    :remark => ["{symbol} Sea view"]
+    :unreadable => ["{symbol} Half price"]
+    :missing => []
+  }
+}
+
+fn Draft.symbols_on(self, heading: Heading) -> Text {
+  [0, 1]
+    .filter(index => @notes[index].headings.has(heading))
+    .map(index => note_symbols[index])
+    .join("")
+}
+
 fn Draft.page(self, style: Style) -> Text {
   var lines = @title()
-  lines.push(style.line(["Room"] + seasons.map(season => @season(season).text())))
+  headings = seasons.map(season => @season(season).text() + @symbols_on(:season(season)))
+  lines.push(style.line(["Room{@symbols_on(:corner)}"] + headings))
   for room, row in @rows {
-    lines.push(style.line(["R{room}"] + row.map(square => square.text())))
+    name = "R{room}{@symbols_on(:room(room))}"
+    lines.push(style.line([name] + row.map(square => square.text())))
   }
 
-  for index, note in @notes {
-    lines.push("{note_symbols[index]} {note.run.text()} Jan: {note.price}")
-  }
-
+  for index, note in @notes { lines.extend(note.words.lines(note_symbols[index])) }
   lines.join("\n")
 }
 
@@ -107,8 +166,23 @@ fn Style.line(self, cells: [Text]) -> Text {
   }
 }
 
-fn Draft.room_line(self, room: Int) -> Int { @title().size + 2 + room }
-fn Draft.note_line(self, index: Int) -> Int { @room_line(room_count) + index }
+fn Draft.header_line(self) -> Int { @title().size + 1 }
+fn Draft.room_line(self, room: Int) -> Int { @header_line() + 1 + room }
+
+fn Draft.note_line(self, index: Int) -> Int {
+  @room_line(room_count - 1) + 1 + @notes[..index].sum(note => note.words.lines("").size)
+}
+
+// Returns the first line on which a footnote's symbol is typed in the table.
+fn Draft.mark_line(self, index: Int) -> Int? {
+  headings = @notes[index].headings
+  if headings.any(heading => heading is some(:corner | :season(_))) { return @header_line() }
+  @room_line(
+    try rooms.find_where(
+      room => headings.has(:room(room)) or @rows[room].any(square => square.marks[index])
+    )
+  )
+}
 
 fn Typed.price(self) -> Int? {
   match self {
@@ -180,8 +254,8 @@ fn Draft.cite_cell(self, room: Int, season: Int) -> List<Citation> {
   [@cite_square(if @rows[room][season].typed is :blank { :blank } else { :unclear }, room, season)]
 }
 
-// What a footnote does. `marked` has pairs of a room and a season, and the other sets have pairs of
-// a room and a day.
+// What a footnote's clause does. `marked` has pairs of a room and a season, and the other sets have
+// pairs of a room and a day.
 data Effect {
   citation: Citation,
   marked: Set<(Int, Int)>,
@@ -193,7 +267,9 @@ fn Draft.marked(self, index: Int) -> Set<(Int, Int)> {
   var marked = Set<(Int, Int)>()
   for room in rooms {
     for season in seasons {
-      if @ancestry(room, season).any(((r, s)) => @rows[r][s].marks[index]) {
+      if @marks_row(index, room)
+          or @notes[index].headings.has(:season(season))
+          or @ancestry(room, season).any(((r, s)) => @rows[r][s].marks[index]) {
         marked.add((room, season))
       }
     }
@@ -202,22 +278,83 @@ fn Draft.marked(self, index: Int) -> Set<(Int, Int)> {
   marked
 }
 
-fn Draft.effect(self, index: Int) -> Effect {
-  note = @notes[index]
+fn Draft.marks_row(self, index: Int, room: Int) -> Bool {
+  @notes[index].headings.has(:corner) or @notes[index].headings.has(:room(room))
+}
+
+fn Draft.effects(self, index: Int) -> List<Effect> {
+  line = @note_line(index)
+  symbol = note_symbols[index]
+  match @notes[index].words {
+    :clause(only) => [@effect(index, only, line)]
+    :one_line(a, b) => [@effect(index, a, line), @effect(index, b, line)]
+    :two_lines(a, b) => [@effect(index, a, line), @effect(index, b, line + 1)]
+    :remark => []
+    :unreadable => [@doubt(index, line, "footnote {symbol}")]
+    :missing => if @mark_line(index) is some(marked) { [@doubt(index, marked, symbol)] } else { [] }
+  }
+}
+
+// A footnote that's missing or can't be read puts all its marked nights in doubt.
+fn Draft.doubt(self, index: Int, line: Int, origin: Str) -> Effect {
+  var effect = Effect {
+    citation: Citation { value: :unclear, line, origin },
+    marked: @marked(index),
+  }
+
+  for (room, season) in effect.marked.keys() {
+    for day in days.filter(day => @season(season).has(day)) { effect.doubted.add((room, day)) }
+  }
+
+  effect
+}
+
+fn Draft.effect(self, index: Int, clause: Clause, line: Int) -> Effect {
+  value: Value = match clause.saying {
+    :price(price) => :price(price)
+    :closed => :closed
+    :supplement => :unclear
+  }
+
   marked = @marked(index)
-  origin = "footnote {note_symbols[index]}"
-  citation = Citation { value: :price(note.price), line: @note_line(index), origin }
+  citation = Citation { value, line, origin: "footnote {note_symbols[index]}" }
   var effect = Effect { citation, marked }
-  for day in days.filter(day => note.run.has(day)) {
+  for day in days.filter(day => clause.dates.has(day)) {
     marked_today = marked.filter(((_, season)) => @season(season).has(day))
+
+    // Days of the week by themselves are picked from the marked seasons, or else from them all.
+    is_picked = if marked.is_empty() {
+      seasons.any(season => @season(season).has(day))
+    } else {
+      not marked_today.is_empty()
+    }
+
+    if clause.dates is :weekdays(_, _) and not is_picked { continue }
     for room in rooms {
+      is_reached = @marks_row(index, room) or marked_today.any(((r, _)) => r == room)
       is_stray = marked.any(((r, _)) => r == room) and marked_today.is_empty()
-      if marked_today.any(((r, _)) => r == room) { effect.priced.add((room, day)) }
-      if marked.is_empty() or is_stray { effect.doubted.add((room, day)) }
+      if is_reached and value is not :unclear {
+        effect.priced.add((room, day))
+      } else if is_reached or is_stray or marked.is_empty() {
+        effect.doubted.add((room, day))
+      }
     }
   }
 
   effect
+}
+
+// Returns the line of each clause that no mark points to.
+fn Draft.warned_lines(self) -> List<Int> {
+  [0, 1].filter(index => @marked(index).is_empty()).flat_map(index => {
+    line = @note_line(index)
+    match @notes[index].words {
+      :clause(_) | :remark | :unreadable => [line]
+      :one_line(_, _) => [line, line]
+      :two_lines(_, _) => [line, line + 1]
+      :missing => List<Int>()
+    }
+  })
 }
 
 // Says whether one footnote has no more rooms than another, and no more days in this room.
@@ -285,7 +422,7 @@ fn Outcome.new(rate: Rate, citations: [Citation]) -> Outcome {
 
 // Returns the outcome on each of the nine days, for each room.
 fn Draft.outcomes(self) -> List<List<Outcome>> {
-  effects = [@effect(0), @effect(1)]
+  effects = @effects(0) + @effects(1)
   rooms.map(room => days.map(day => {
     winners = @winners(effects, room, day)
     Outcome(rate_of(winners), winners)
@@ -311,7 +448,8 @@ fn night_of(day: Int) -> Int {
 
 fn check(draft: Draft, style: Style) {
   unfolded = Sheet.read(draft.page(style))
-  expect unfolded.rooms.size == room_count
+  expect unfolded.rooms.map(room => room.name) == rooms.map(room => "R{room}")
+  expect unfolded.warnings.map(warning => warning.line) == draft.warned_lines()
   for index, expected in draft.outcomes() {
     room = unfolded.rooms[index]
     quote = stay.quote(room.offers, night_of(1), night_of(10))
@@ -333,15 +471,29 @@ fn check(draft: Draft, style: Style) {
 
 test "every night agrees with the model" (draft: Draft) { check(draft, each(Style.all)) }
 
-// Generated marks are so dense that the footnotes would hide most of the table.
-test "every night agrees with the model when marks are few" (dense: Draft, kept: (u8, u8)) {
-  var draft = dense
-  for room in 0..room_count {
-    for season in 0..season_count {
+// Generated marks are so dense that the footnotes would hide most of the table. This leaves each
+// symbol in one cell at most.
+fn Draft.thinned(self, kept: (u8, u8)) -> Draft {
+  var draft = copy self
+  for room in rooms {
+    for season in seasons {
       position = room * season_count + season
-      draft.rows[room][season].marks = [kept.0 % 12 == position, kept.1 % 12 == position]
+      draft.rows[room][season].marks = [kept.0 % 16 == position, kept.1 % 16 == position]
     }
   }
 
+  draft
+}
+
+test "every night agrees with the model when marks are few" (dense: Draft, kept: (u8, u8)) {
+  check(dense.thinned(kept), each(Style.all))
+}
+
+test "every night agrees with the model when only cells are marked" (
+  dense: Draft,
+  kept: (u8, u8)?,
+) {
+  var draft = if kept is some(positions) { dense.thinned(positions) } else { copy dense }
+  for edit note in draft.notes { note.headings = [none, none] }
   check(draft, each(Style.all))
 }
