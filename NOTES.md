@@ -46,6 +46,8 @@ SPEC.md doesn't settle these. Each has the answer that the program gives today.
 - A price that ties with `closed` is a conflict. A printed 0 is a price.
 - A ditto or an arrow that leads to a blank gives nothing. A ditto does reach across a rule.
 - If one run of `}` has two prices, the rows between them get both.
+- A brace with no price of its own shares out what a ditto or an arrow in it brings. A ditto in a
+  brace looks up past the brace's empty cells.
 - A cell of three or more dashes is part of an arrow if it leads to a head.
 - `1.200`, `01/04`, `weekends`, `from 14 Jul` and `350 for 24-26 Dec` each have two readings, and
   aren't read. A price has at most two decimal places.

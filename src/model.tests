@@ -29,6 +29,14 @@ type Typed =
   | sends_right(Price)
   | brace
   | brace_with(Price)
+  | brace_with_ditto
+  | brace_with_arrow
+  | misprint
+
+// How a row's braces are parted from those of the row above or below.
+type Parting = rule_above | top_hook | bottom_hook
+
+data Margin { has_brace: Bool, parting: Parting? }
 
 data Square { typed: Typed, marks: [Bool; 2] }
 data Run { ends: (Day, Day) }
@@ -55,6 +63,7 @@ data Note { headings: [Heading?; 2], words: Words }
 data Draft {
   drawn_seasons: [Season; season_count]?,  // If it's none, they follow each other with no gaps.
   rows: [[Square; season_count]; room_count],
+  margins: [Margin; room_count]?,  // If it's none, no name has a brace beside it.
   notes: [Note; 2],
 }
 
@@ -62,7 +71,7 @@ type Style = bars | tabs | spaces
 
 const note_symbols = ["*", "†"]
 
-fn Square.text(self) -> Text {
+fn Square.text(self, piece: Str) -> Text {
   var text: Text = match @typed {
     :blank => ""
     :number(price) => "{price}"
@@ -72,8 +81,11 @@ fn Square.text(self) -> Text {
     :from_right => "<--"
     :sends_left(price) => "<-- {price}"
     :sends_right(price) => "{price} -->"
-    :brace => "}"
-    :brace_with(price) => "} {price}"
+    :brace => piece
+    :brace_with(price) => "{piece} {price}"
+    :brace_with_ditto => "{piece} \""
+    :brace_with_arrow => "{piece} -->"
+    :misprint => "1O"
   }
 
   for note in 0..2 {
@@ -145,13 +157,31 @@ fn Draft.symbols_on(self, heading: Heading) -> Text {
     .join("")
 }
 
+fn Draft.margin(self, room: Int) -> Margin {
+  if @margins is some(drawn) { drawn[room] } else { Margin { has_brace: false, parting: none } }
+}
+
+// When the table is lined up with spaces, a name by itself under a rule may be below the table.
+fn Draft.has_rule_above(self, room: Int) -> Bool {
+  @margin(room).parting is some(:rule_above)
+    and @rows[room].any(square => square.typed is not :blank)
+}
+
 fn Draft.page(self, style: Style) -> Text {
   var lines = @title()
   headings = seasons.map(season => @season(season).text() + @symbols_on(:season(season)))
   lines.push(style.line(["Room{@symbols_on(:corner)}"] + headings))
   for room, row in @rows {
-    name = "R{room}{@symbols_on(:room(room))}"
-    lines.push(style.line([name] + row.map(square => square.text())))
+    if @has_rule_above(room) { lines.push("-----") }
+    piece = match @margin(room).parting {
+      some(:top_hook) => "⎫"
+      some(:bottom_hook) => "⎭"
+      else => "}"
+    }
+
+    var name = "R{room}{@symbols_on(:room(room))}"
+    if @margin(room).has_brace { name.add(" {piece}") }
+    lines.push(style.line([name] + row.map(square => square.text(piece))))
   }
 
   for index, note in @notes { lines.extend(note.words.lines(note_symbols[index])) }
@@ -167,7 +197,10 @@ fn Style.line(self, cells: [Text]) -> Text {
 }
 
 fn Draft.header_line(self) -> Int { @title().size + 1 }
-fn Draft.room_line(self, room: Int) -> Int { @header_line() + 1 + room }
+
+fn Draft.room_line(self, room: Int) -> Int {
+  @header_line() + 1 + room + rooms[..room + 1].count(other => @has_rule_above(other))
+}
 
 fn Draft.note_line(self, index: Int) -> Int {
   @room_line(room_count - 1) + 1 + @notes[..index].sum(note => note.words.lines("").size)
@@ -184,9 +217,13 @@ fn Draft.mark_line(self, index: Int) -> Int? {
   )
 }
 
-fn Typed.price(self) -> Int? {
+type Value = price(Int) | closed | blank | unclear
+
+fn Typed.value(self) -> Value? {
   match self {
-    :number(price) | :sends_left(price) | :sends_right(price) | :brace_with(price) => price
+    :number(price) | :sends_left(price) | :sends_right(price) | :brace_with(price) => :price(price)
+    :closed => :closed
+    :misprint => :unclear
     else => none
   }
 }
@@ -199,13 +236,49 @@ fn Draft.at(self, room: Int, season: Int) -> Typed? {
   }
 }
 
+fn Typed.is_vacant(self) -> Bool { self is :blank | :brace }
+
+// Returns the rooms that share a brace with this one: a brace in the season's column, or one beside
+// the names if that's none.
+fn Draft.braced(self, room: Int, season: Int?) -> List<Int> {
+  has_piece = rooms.map(other => match season {
+    some(column) =>
+      @rows[other][column].typed is :brace | :brace_with(_) | :brace_with_ditto | :brace_with_arrow
+    none => @margin(other).has_brace
+  })
+
+  is_parted_above = rooms.map(
+    other => @has_rule_above(other)
+      or @margin(other).parting is some(:top_hook)
+      or (other > 0 and @margin(other - 1).parting is some(:bottom_hook))
+  )
+
+  rooms.filter(other => {
+    (top, bottom) = (min(room, other), max(room, other))
+    not has_piece[top..bottom + 1].has(false) and not is_parted_above[top + 1..bottom + 1].has(true)
+  })
+}
+
 // Returns the squares that one square copies directly.
 fn Draft.givers(self, room: Int, season: Int) -> List<(Int, Int)> {
   typed = @rows[room][season].typed
   var givers = List<(Int, Int)>()
-  if typed.price() is not none or typed is :closed { return givers }
-  if typed is :ditto { givers.push((room - 1, season)) }
-  if typed is :from_left or @at(room, season - 1) is some(:sends_right(_)) {
+  if typed.value() is not none { return givers }
+
+  braces = [@braced(room, season), @braced(room, none)].filter(brace => not brace.is_empty())
+  if typed is :ditto | :brace_with_ditto {
+    // A ditto in a brace stands for the whole brace, so it looks past the brace's empty cells.
+    var above = room - 1
+    while braces.first() is some(brace)
+        and brace.has(above)
+        and @rows[above][season].typed.is_vacant() {
+      above -= 1
+    }
+
+    givers.push((above, season))
+  }
+
+  if typed is :from_left | :brace_with_arrow or @at(room, season - 1) is some(:sends_right(_)) {
     givers.push((room, season - 1))
   }
 
@@ -213,10 +286,16 @@ fn Draft.givers(self, room: Int, season: Int) -> List<(Int, Int)> {
     givers.push((room, season + 1))
   }
 
-  for step in [-1, 1] {
-    var other = room
-    while @at(other, season) is some(:brace) { other += step }
-    if @at(other, season) is some(:brace_with(_)) { givers.push((other, season)) }
+  // A brace shares out its prices, or if it has none, what its dittos and arrows bring.
+  for brace in braces {
+    var sharers = brace.filter(other => @rows[other][season].typed.value() is not none)
+    if sharers.is_empty() {
+      sharers = brace.filter(other => not @rows[other][season].typed.is_vacant())
+    }
+
+    if sharers.has(room) { continue }
+    if sharers.last_where(other => other < room) is some(above) { givers.push((above, season)) }
+    if sharers.first_where(other => other > room) is some(below) { givers.push((below, season)) }
   }
 
   givers.filter(((r, s)) => @at(r, s) is not none)
@@ -233,14 +312,8 @@ fn Draft.ancestry(self, room: Int, season: Int) -> List<(Int, Int)> {
   found
 }
 
-type Value = price(Int) | closed | blank | unclear
-
 // What the sheet says, on which line, and in which cell or footnote.
 data Citation { value: Value, line: Int, origin: Text }
-
-fn Typed.value(self) -> Value? {
-  if @price() is some(price) { :price(price) } else if self is :closed { :closed } else { none }
-}
 
 fn Draft.cite_square(self, value: Value, room: Int, season: Int) -> Citation {
   Citation { value, line: @room_line(room), origin: "R{room} / {@season(season).text()}" }
