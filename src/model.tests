@@ -13,12 +13,12 @@ const rooms = [0, 1, 2, 3]
 const seasons = [0, 1, 2]
 const days = [1, 2, 3, 4, 5, 6, 7, 8, 9]
 
-type Price = Int where 0 <= it <= 3
-type RoomIndex = Int where 0 <= it < room_count
-type SeasonIndex = Int where 0 <= it < season_count
-type Day = Int where 1 <= it <= 9
+pub type Price = Int where 0 <= it <= 3
+pub type RoomIndex = Int where 0 <= it < room_count
+pub type SeasonIndex = Int where 0 <= it < season_count
+pub type Day = Int where 1 <= it <= 9
 
-type Typed =
+pub type Typed =
   | blank
   | number(Price)
   | closed
@@ -34,23 +34,23 @@ type Typed =
   | misprint
 
 // How a row's braces are parted from those of the row above or below.
-type Parting = rule_above | top_hook | bottom_hook
+pub type Parting = rule_above | top_hook | bottom_hook
 
-data Margin { has_brace: Bool, parting: Parting? }
+pub data Margin { has_brace: Bool, parting: Parting? }
 
-data Square { typed: Typed, marks: [Bool; 2] }
-data Run { ends: (Day, Day) }
-data Season { run: Run, also: Run? = none }
+pub data Square { typed: Typed, marks: [Bool; 2] }
+pub data Run { ends: (Day, Day) }
+pub data Season { run: Run, also: Run? = none }
 
 // The places outside the cells where a footnote can be marked.
-type Heading = corner | room(RoomIndex) | season(SeasonIndex)
+pub type Heading = corner | room(RoomIndex) | season(SeasonIndex)
 
-type Weekday = fri | sat | sun | mon | tue | wed | thu  // 1 January 2027 is a Friday.
-type Dates = run(Run) | weekdays(Weekday, Weekday) | weekdays_in(Weekday, Weekday, Run)
-type Saying = price(Price) | closed | supplement
-data Clause { dates: Dates, saying: Saying }
+pub type Weekday = fri | sat | sun | mon | tue | wed | thu  // 1 January 2027 is a Friday.
+pub type Dates = run(Run) | weekdays(Weekday, Weekday) | weekdays_in(Weekday, Weekday, Run)
+pub type Saying = price(Price) | closed | supplement
+pub data Clause { dates: Dates, saying: Saying }
 
-type Words =
+pub type Words =
   | clause(Clause)
   | one_line(Clause, Clause)
   | two_lines(Clause, Clause)
@@ -58,16 +58,16 @@ type Words =
   | unreadable
   | missing
 
-data Note { headings: [Heading?; 2], words: Words }
+pub data Note { headings: [Heading?; 2], words: Words }
 
-data Draft {
+pub data Draft {
   drawn_seasons: [Season; season_count]?,  // If it's none, they follow each other with no gaps.
   rows: [[Square; season_count]; room_count],
   margins: [Margin; room_count]?,  // If it's none, no name has a brace beside it.
   notes: [Note; 2],
 }
 
-type Style = bars | tabs | spaces
+pub type Style = bars | tabs | spaces
 
 const note_symbols = ["*", "†"]
 
@@ -167,7 +167,7 @@ fn Draft.has_rule_above(self, room: Int) -> Bool {
     and @rows[room].any(square => square.typed is not :blank)
 }
 
-fn Draft.page(self, style: Style) -> Text {
+pub fn Draft.page(self, style: Style) -> Text {
   var lines = @title()
   headings = seasons.map(season => @season(season).text() + @symbols_on(:season(season)))
   lines.push(style.line(["Room{@symbols_on(:corner)}"] + headings))
@@ -217,7 +217,7 @@ fn Draft.mark_line(self, index: Int) -> Int? {
   )
 }
 
-type Value = price(Int) | closed | blank | unclear
+pub type Value = price(Int) | closed | blank | unclear
 
 fn Typed.value(self) -> Value? {
   match self {
@@ -313,7 +313,7 @@ fn Draft.ancestry(self, room: Int, season: Int) -> List<(Int, Int)> {
 }
 
 // What the sheet says, on which line, and in which cell or footnote.
-data Citation { value: Value, line: Int, origin: Text }
+pub data Citation { value: Value, line: Int, origin: Text }
 
 fn Draft.cite_square(self, value: Value, room: Int, season: Int) -> Citation {
   Citation { value, line: @room_line(room), origin: "R{room} / {@season(season).text()}" }
@@ -418,7 +418,7 @@ fn Draft.effect(self, index: Int, clause: Clause, line: Int) -> Effect {
 }
 
 // Returns the line of each clause that no mark points to.
-fn Draft.warned_lines(self) -> List<Int> {
+pub fn Draft.warned_lines(self) -> List<Int> {
   [0, 1].filter(index => @marked(index).is_empty()).flat_map(index => {
     line = @note_line(index)
     match @notes[index].words {
@@ -487,14 +487,14 @@ fn rate_of(winners: [Citation]) -> Rate {
 }
 
 // One night in one room. The order of its citations doesn't matter, so they're sorted.
-data Outcome { rate: Rate, citations: List<Citation> }
+pub data Outcome { rate: Rate, citations: List<Citation> }
 
-fn Outcome.new(rate: Rate, citations: [Citation]) -> Outcome {
+pub fn Outcome.new(rate: Rate, citations: [Citation]) -> Outcome {
   Outcome { rate, citations: citations.sorted_by(citation => "{citation}") }
 }
 
 // Returns the outcome on each of the nine days, for each room.
-fn Draft.outcomes(self) -> List<List<Outcome>> {
+pub fn Draft.outcomes(self) -> List<List<Outcome>> {
   effects = @effects(0) + @effects(1)
   rooms.map(room => days.map(day => {
     winners = @winners(effects, room, day)
@@ -546,7 +546,7 @@ test "every night agrees with the model" (draft: Draft) { check(draft, each(Styl
 
 // Generated marks are so dense that the footnotes would hide most of the table. This leaves each
 // symbol in one cell at most.
-fn Draft.thinned(self, kept: (u8, u8)) -> Draft {
+pub fn Draft.thinned(self, kept: (u8, u8)) -> Draft {
   var draft = copy self
   for room in rooms {
     for season in seasons {
