@@ -28,7 +28,8 @@ SPEC.md doesn't settle these. Each has the answer that the program gives today.
 
 ## Other rules
 - A date with no year falls in the twelve months from 1 January of the sheet's year, or from its
-  `Valid` date. A title with two years, such as 2027/28, gives no year.
+  `Valid` date. A title with two years, such as 2027/28, gives no year. If only the seasons give a
+  year, the twelve months begin with the first season.
 - If a footnote's date comes twice on a sheet, it means the one in a marked season, or else both.
 - A footnote on a cell or a season keeps to that season. If it also names nights that are in no
   marked season, those are unclear for the marked rooms. One on a room or the corner can price
@@ -39,6 +40,8 @@ SPEC.md doesn't settle these. Each has the answer that the program gives today.
   dates if those are plain. No other mark overrides that.
 - A footnote that nothing points to, or a loose line that reads like one, gets a warning, and its
   nights are unclear in every room.
+- A mark on a row with no name gets a warning, unless it's carried to a room or its footnote gets
+  one. It unprices nothing. A price there counts only where it's carried to.
 - Below the table, a digit is 0 to 9 in any script, so `½` or `①` by itself is a sign. A line that's
   only a footnote's symbol, such as `(a)`, is a footnote with no words. Neither gets a warning.
 - A symbol in the title isn't a footnote mark, since it may be the hotel's stars.

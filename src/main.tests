@@ -129,6 +129,29 @@ test "footnotes, empty lines and lines of signs get no warning" with scenarios {
   })
 }
 
+test "a mark on a line between rooms is warned of if it reaches no room" with scenarios {
+  (between, footnote) = each(
+    ("A } |\n  }* | 100\nB } |", ""),
+    ("A } |\n  }* | 100\nB } |", "C* | 70\n* 5 Jan: 150"),
+    ("A | } 100\n  | }*\nB | }", ""),
+    ("A | 100\n  | *\nB | 100", "C | 70*\n* Sea view"),
+  )
+
+  with_tool(() => {
+    ran = run_command("rates -", input: "Room | Jan 2027\n{between}\n{footnote}")
+    expect ran.exit_code == 1
+    expect ran.stderr == "unfold: line 3: the mark * reaches no room, so it sets no rate\n"
+  })
+}
+
+test "a mark on a brace's price reaches its rooms from the line between them" with scenarios {
+  page = "Room | Jan 2027\nA | }\n  | } 100*\nB | }\n* 1-31 Jan: 150"
+  with_tool(() => {
+    ran = run_command("rates - --csv", input: page)
+    expect ran.exit_code == 0 and ran.stderr == "" and ran.stdout.count(",priced,150.00,") == 2
+  })
+}
+
 // A line below the table. Its first piece is apart from the rest so that it always has one.
 type Below = empty | rule | footnote | closure | loose(Piece, List<Piece>)
 type Piece = Int where 0 <= it < words.size + signs.size

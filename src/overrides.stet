@@ -76,6 +76,16 @@ pub fn Table.overrides(
   for symbol, its_marks in marks {
     coverage = @coverage(symbol, its_marks)
     if not coverage.rooms.is_empty() { used.add(symbol) }
+
+    // If none of its marks reaches a room, the footnote itself gets the warning.
+    if used.has(symbol) or not footer.footnotes.has(symbol) {
+      for mark in its_marks {
+        if @reaches_a_room(mark) { continue }
+        message = "the mark {symbol} reaches no room, so it sets no rate"
+        all.warnings.push(Fault { line: mark.line, message })
+      }
+    }
+
     if footer.footnotes.get(symbol) is some(clauses) {
       @add_footnote(edit all, coverage, clauses)
     } else {
@@ -111,6 +121,16 @@ pub fn Table.overrides(
 
   all.warnings.sort_by(warning => warning.line)
   all
+}
+
+// A mark may be on a row that has no name, such as the middle of a brace.
+fn Table.reaches_a_room(self, mark: Mark) -> Bool {
+  match mark.target {
+    :every_cell | :season(_) => @grid.names.any(name => not name.is_empty())
+    :room(row) => not @grid.names[row].is_empty()
+    :cell(spot) => not @grid.names[spot.row].is_empty()
+      or @grid.reach(spot).any(arrival => not @grid.names[arrival.spot.row].is_empty())
+  }
 }
 
 fn Table.coverage(self, symbol: Str, marks: [Mark]) -> Coverage {
