@@ -25,6 +25,7 @@ test "a range is read however it's typed" {
 
 test "whole months, and lists of ranges" {
   expect placed("Jul-Aug") == "2027-07-01/2027-08-31"
+  expect placed("Jul 24-31") == "2027-07-24/2027-07-31"
   expect placed("Feb 2028") == "2028-02-01/2028-02-29"
   expect placed("1-30 Nov, 7 Jan - 31 Mar") == "2027-01-07/2027-03-31 2027-11-01/2027-11-30"
 }

@@ -22,6 +22,7 @@ test "what isn't plainly one price isn't read" {
   expect read(each("+30", "-30", "10%", "30 OFF", "ADD 30", "1O0", "1e3", ".5", "95 pp", "€95 USD"))
     == "none"
   expect read(each("1.2345", "1,200.505", "99999999999999999999")) == "none"
+  expect read(each("1.200.50", "1,200,50", "1,2O0,000", "1,2e3.50")) == "none"
 }
 
 test "any amount reads back as it's printed" (cents: u32) {

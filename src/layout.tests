@@ -62,6 +62,35 @@ test "a table may be lined up with spaces, under a letterhead" {
   expect layout.below.map(line => line.number) == [13, 14]
 }
 
+test "with spaces, a letterhead just above the corner isn't a heading" {
+  layout = Layout.read("Hotel Alba      Rates 2027\nRoom    Jan     Feb\nA       1       2")
+  expect layout.above.size == 1 and shown(layout.header) == ["Room:Jan,Feb"]
+  titled = Layout.read("    Rates 2027\nRoom    Jan     Feb\nA       1       2")
+  expect titled.above.size == 1 and shown(titled.header) == ["Room:Jan,Feb"]
+}
+
+test "with spaces, the corner needs no special word, and may be indented" {
+  header = each("Zimmer  Jan     Feb", " Room   Jan     Feb")
+  expect shown(Layout.read("{header}\nA       1       2").body) == ["A:1,2"]
+}
+
+test "with spaces, a column is as wide as all the lines of its heading" {
+  second = each("        Season one   Season two", "Dates   1 - 31 Jan   see below")
+  page = "Room    Jan          Feb\n{second}\nA              100   200"
+  expect shown(Layout.read(page).body) == ["A:100,200"]
+}
+
+test "with spaces, a price may begin just before its heading, or end just before the next" {
+  page = """
+    Room     Jan     Feb
+    Twin   1,200     2
+           } 1       2
+           1,200     2
+    Suite    1,200.00
+    """
+  expect shown(Layout.read(page).body) == ["Twin:1,200,2", ":} 1,2", ":1,200,2", "Suite:1,200.00,"]
+}
+
 test "with spaces, a long arrow is in each column that it passes under" {
   page = """
     Room   Jan     Feb     Mar
@@ -91,8 +120,14 @@ test "with spaces, what isn't under just one season is refused" {
     "Family 4",
     "A      1            ->",
     "A      80 and 120",
+    "A      1       2     }",
   )
   expect Layout.read("Room   Jan     Feb\n{row}") fails Fault { line: 2, .. }
+}
+
+test "a date in one cell of a row doesn't make it a header" {
+  layout = Layout.read("Room | Jan | Feb\nSingle | 1 | 2\nTwin | 3 | from 5 Feb")
+  expect shown(layout.body) == ["Single:1,2", "Twin:3,from 5 Feb"]
 }
 
 test "a second header is refused" {

@@ -4,7 +4,8 @@ import ./layout { Layout }
 const year_2027 = Terms { start: time.Date.of(2027, 1, 1) }
 
 fn season_of(header: Str, terms: Terms = year_2027) -> Text {
-  season = read(Layout.read("{header}\nSingle | 80").header, terms)[0]
+  prices = " | 80".repeat(header.lines()[0].count("|"))
+  season = read(Layout.read("{header}\nSingle{prices}").header, terms)[0]
   spans =
     season.nights.spans.map(span => "{nights.date_of(span.first)}/{nights.date_of(span.last)}")
   "{season.name}: {spans.join(" ")}"
@@ -21,6 +22,29 @@ test "a heading has a name and dates, on one line or several" {
     "Season | High\nFrom | 1 Jul\nTo | 31 Aug",
   )
   expect season_of(header) == "High: 2027-07-01/2027-08-31"
+}
+
+test "no line of a heading's dates is lost" {
+  header = each(
+    "Room | 1-31 Jul\n | 1-30 Sep",
+    "Room | High\n | 1-31 Jul\nAlso | 1-30 Sep",
+    "Room | High\n | 1 Jul -\n | 31 Jul\n | 1-30 Sep",
+    "Season | High\nFrom | 1 Jul\nTo | 31 Jul\nFrom | 1 Sep\nTo | 30 Sep",
+    "Room | | Low\n | 1-31 Jul | 1-31 Jan\n | 1-30 Sep |",
+    "Room | High | Low\nDates | 1-31 Jul | 1-31 Jan\nAlso | 1-30 Sep |",
+  )
+  expect season_of(header).ends_with(": 2027-07-01/2027-07-31 2027-09-01/2027-09-30")
+}
+
+test "a year at one end of a range is enough, but not for another range" {
+  expect season_of(
+    each("Room | Xmas 20 Dec 2027 - 6 Jan", "Room | Xmas 20 Dec - 6 Jan 2028"),
+    Terms {},
+  ) == "Xmas: 2027-12-20/2028-01-06"
+  expect season_of("Room | Jul 2027, Sep", Terms {}) fails Fault {
+    line: 1,
+    message: `"Jul 2027, Sep" has no year: add a line such as "Year: 2027" above the table`,
+  }
 }
 
 test "a name may be missing, or look like a date" {
@@ -43,6 +67,7 @@ test "a season's dates are never guessed" {
       "Room | Mon in 1-2 Jul",
     )
   ) fails Fault { line: 1, .. }
+  expect season_of("Room | | Jul") fails Fault { message: "a column has no heading", .. }
   expect season_of("Room | Jul", Terms {}) fails Fault { .. }
   expect season_of("Room | Jul 2028", Terms {}) == "Jul 2028: 2028-07-01/2028-07-31"
 }
@@ -50,4 +75,6 @@ test "a season's dates are never guessed" {
 test "a season has to end while the sheet is valid" {
   summer = Terms { start: time.Date.of(2027, 4, 1), end: time.Date.of(2027, 10, 31) }
   expect season_of("Room | 1 Jan - 30 Apr", summer) fails Fault { .. }
+  expect season_of("Room | 1-30 Apr, 1 Oct - 1 Nov", summer) fails Fault { .. }
+  expect season_of("Room | Oct", summer) == "Oct: 2027-10-01/2027-10-31"
 }

@@ -86,6 +86,16 @@ test "dashes are a long arrow only if they lead to a head" {
     == ["1 1 1 1", "3 3 3 blank", "1 not_offered not_offered 4", "1 not_offered not_offered 4"]
 }
 
+test "three dashes make a shaft, two may trail a price, and a shaft keeps its brace" {
+  body = """
+    A | 1    | ---   | --> | 4
+    B | 1 -- | ----> | 3   | 4
+    C | 1    | } --- | --> | 4
+    D | 2    | }     | 3   | 4
+    """
+  expect unfolded_rows(body) == ["1 1 1 4", "1 1 3 4", "1 1 1 4", "2 1 3 4"]
+}
+
 test "marks that bring different prices to one cell conflict" {
   body = """
     A | 1 --> |     | <-- 3 | 4
@@ -138,6 +148,13 @@ test "a brace's price can stand on a line between its rooms" {
   expect sources(body, "B", "2027-01-01") == ["3: Jan 2027, by brace"]
 }
 
+test "rows with no name can't hide a price, or a room that's there twice" {
+  braced = "A | } | 2 | 3 | 4\n | } 1 | | |\nB | } | 2 | 3 | 4\n"
+  expect unfolded_rows(braced + "\n" + braced.replace("A", "C").replace("B", "D")).size == 4
+  expect Sheet.read(header + braced + "a | 1 | 2 | 3 | 4") fails Fault { line: 5, .. }
+  expect Sheet.read(header + braced + " | | 9 | |") fails Fault { line: 5, .. }
+}
+
 test "a brace beside the names covers every season" {
   body = """
     A   | 1 | 2   | 3 | 4
@@ -181,6 +198,19 @@ test "a mark on a name, a season or the corner covers a row, a column or all" {
     == ["10", "10", "10", "20", "30"]
   expect nights_tried.map(day => shown(verdict_on(page, "B (4)", "2027-{day}")))
     == ["3", "4", "no_season", "20", "30"]
+}
+
+test "a numbered mark counts on a name or a season if it has a footnote, and in a cell always" {
+  page = """
+    Room   | Jan 2027 | Feb 2027 (12)
+    A (1)  | 1        | 2
+    B      | 3 (2)    | 4
+    (1) 1 Jan: 10
+    (12) 1 Feb: 20
+    """
+  expect ["01", "02"].map(month => shown(verdict_on(page, "A", "2027-{month}-01"))) == ["10", "20"]
+  expect ["01", "02"].map(month => shown(verdict_on(page, "B", "2027-{month}-01")))
+    == ["unclear", "20"]
 }
 
 test "a mark travels with its cell, but not with a room's name" {

@@ -26,6 +26,9 @@ test "dates of validity have to be readable, and given once" {
 test "a sheet has one currency" {
   expect terms_of(each("Currency: EUR", "Currency: €", "Net rates in EUR.")).currency == "EUR"
   expect terms_of(each("Rates in $\nCurrency: CAD", "Currency: CAD\nRates in $")).currency == "CAD"
+  expect terms_of("Rates in ¥\nCurrency: {each("JPY", "CNY")}").currency is some(code)
+    and code != "¥"
+  expect terms_of("Rates in ¥\nCurrency: EUR") fails Fault { .. }
   expect terms_of("HOTEL DON RON").currency is none
   expect terms_of("Currency: EUR\nRates in $") fails Fault {
     message: "this is in $, but the sheet is in EUR",
