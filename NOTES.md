@@ -10,6 +10,10 @@ SPEC.md doesn't settle these. Each has the answer that the program gives today.
 - **What makes one mark more specific than another?** A footnote beats the cell that it's marked
   on. A number in a cell beats one that's carried there. Dittos, braces and arrows are equals.
   Between two footnotes, or two seasons, one wins only if its reach lies wholly inside the other's.
+  Two footnotes' nights are compared in the room that's being priced, and not in their other rooms.
+- **Does a season that's named `Weekend` hold only at weekends?** No. Above a line of dates, that's
+  only a name, so its price is given to every one of those nights, with no warning. `Fri-Sat` does
+  pick out its days.
 - **Does a footnote mark travel with its price?** Yes: a ditto under `120*` repeats the `*` too.
 - **Are supplements and discounts worked out?** No, since the answer isn't printed on the sheet.
   The nights of a footnote such as `+30` or `10% off` are reported and left unpriced.

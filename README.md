@@ -66,6 +66,7 @@ headings with gaps of two spaces or more. Each heading has dates, and may have a
   corner, and written below as `* 14-16 Jul: 175`, `* 175 on Fri, Sat` or `* 1-9 Jan: closed`. Further
   clauses follow a `;` or go on indented lines. A remark such as `* Breakfast included` is passed
   on. If it has a number, a date or talk of prices, begin it with `Note:`, or its nights are unclear.
+  A symbol that reaches no room, as on a line between two rooms, gets a warning.
 
 A footnote beats the cell that it marks, and a number in a cell beats one that's carried there.
 Dittos, braces and arrows are equally specific. Of two footnotes, or two seasons, one wins only if
@@ -88,18 +89,39 @@ but dashes or other signs, get none. The rule has limits:
   that's lined up with spaces, leave an empty line, and put no wide gaps in the lines after it.
 
 ## What's proved, and what's tested
-These are proved, given the list of what each mark offers a room, and which offer overrides which:
-- A night's sources are exactly the offers that reach it and aren't overridden.
+The program first turns a sheet into *offers*: what each mark says to a room, and which rooms and
+nights it reaches. That part is only tested. Given the offers, these are proved:
+- One offer overrides another just when it's the more specific, by the rules above and in NOTES.md.
+  Two never override each other, and one that's more specific than all the rest on a night gives the
+  night its price, if it has one.
+- A night's sources are exactly the offers that reach it and aren't overridden. If any offer reaches
+  it, at least one stands, and otherwise it's in `no season`. An offer changes no other night.
 - A night is priced just when it has sources and they all give one price, and that's its rate. So a
-  blank that isn't overridden is never priced.
+  blank that isn't overridden is never priced. It's `not offered` just when all its sources say so.
 - If two of those sources give different prices, the night is a conflict.
+- An offer from a footnote that can't be followed leaves every night that it reaches unclear. (That
+  such an offer carries no price is checked as each one is made.)
+- The list for `rates` has each room's nights once, in order, from the first that an offer reaches
+  to the last. Each has the rate and the sources that a stay would give it, and a run ends only where
+  those change.
 - A stay has each of its nights once, in order. It has a total just when they're all priced, and the
   total is their sum. (One too large to hold is refused.)
+- A run that reads a sheet, and ends with 0 or 1, ends with 0 just when the sheet has no warnings and
+  all is settled. For `rates`, that means that no night in any room is a conflict, blank or unclear.
+  For `stay`, it means that every night has a price. A run that gives a warning never ends with 0.
 
-It's also proved that a run that gives a warning never ends with exit code 0.
+It's also proved that joining sets of nights, taking one from another, finding what they share and
+picking days of the week give exactly the right nights.
 
 The rest is only tested: reading the page, its dates and its numbers, how far each mark reaches,
-which mark is the more specific, which lines get a warning, joining nights into runs for `rates`, and
-printing. Besides examples, the tests compare generated sheets in all three layouts with a separate
-model, check the warnings for generated lines below the table, and check that each rate from a
-randomly damaged sheet is a number on the line that it cites.
+which line a source cites, which lines get a warning, which sheets are refused, finding a stay's
+room by its name, and printing. Besides examples, there are three kinds of generated test:
+- **Sheets in all three layouts are compared with a separate model,** for each night's rate and the
+  lines that it cites, and for the warnings, both commands' tables and CSV, and the exit code. They
+  have overlapping seasons, dittos, arrows, braces in cells and beside names, marks in every kind of
+  place, and footnotes by date and by weekday, some of them missing or unreadable. They always have
+  four named rooms and three seasons, within nine nights, so rows with no name and dates that cross
+  New Year have only examples. So does the route in a source, such as `by 2 dittos`.
+- **Sheets are damaged at random.** Each rate has to be a number on the line that it cites, and
+  retyping a number on that line has to change it.
+- **Lines below the table** have to be in a footnote, or get one warning each.
