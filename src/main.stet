@@ -142,6 +142,7 @@ fn main() -> u8 {
   claim if result == 0 { complain never called }
 
   // A run ends with 0 only if it has read a sheet and all is settled, and with 1 only if it isn't.
+  claim cli.read<Options> called
   claim after cli.read<Options>(_, _, _, _, _) returned options {
     if result <= 1 {
       any Sheet.read(_) returned unfolded { (result == 0) == is_settled(options.command, unfolded) }
