@@ -256,6 +256,18 @@ test "a footnote that can't be followed leaves its nights unpriced" {
   expect unfolded_rows(row + "* 1 Feb: closed") == ["1 not_offered 3 4"]
 }
 
+test "a footnote that can't be read may be about the nights that it doesn't name" {
+  // 1 February 2027 is a Monday.
+  words = each(
+    "Only on Fri, Sat",
+    "Closed except on Fri, Sat",
+    "Valid from 10 to 20 Feb",
+    "Closed at Carnival and on 20 Feb",
+    "20 Feb: 9 otherwise 8",
+  )
+  expect unfolded_rows("A | 1 | 2* | 3 | 4\n* {words}") == ["1 unclear 3 4"]
+}
+
 test "a footnote's nights are unpriced where its marks and its dates disagree" {
   expect unfolded_rows("A | 1 | 2* | 3 | 4\nB | 1 | 2 | 3 | 4\n* 1 Feb - 1 Mar: 9")
     == ["1 9 unclear 4", "1 2 3 4"]
