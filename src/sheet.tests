@@ -268,6 +268,36 @@ test "a footnote that can't be read may be about the nights that it doesn't name
   expect unfolded_rows("A | 1 | 2* | 3 | 4\n* {words}") == ["1 unclear 3 4"]
 }
 
+type Letter = u8 where 'a' <= it <= 'z'
+type ChangeWord = Int where 0 <= it < change_words.size
+
+const change_words = ["+30", "10% off", "supplement", "half price", "€9 per person", "free"]
+
+test "a footnote's dates are all its nights only if each of its other words is known" (
+  known: (ChangeWord, ChangeWord?),
+  letters: List<Letter>,
+) {
+  var words: List<Text> = [change_words[known.0]]
+  if known.1 is some(second) { words.push(change_words[second]) }
+
+  // No English word begins with "zq", so this one could mean anything, such as "except".
+  var strange = "zq"
+  for letter in letters.first_items(8) { strange.push(letter) }
+  (before, after) = each(("20 Feb: ", ""), ("", " on 20 Feb"), ("", " from 20 to 21 Feb"))
+  for at in 0..=words.size {
+    mixed = words[..at] + [strange] + words[at..]
+    expect rates_around("{before}{mixed.join(" ")}{after}") == ["1", "unclear", "unclear"]
+  }
+
+  expect rates_around("{before}{words.join(" ")}{after}") == ["1", "2", "unclear"]
+}
+
+// Returns the rate before a marked February, on its first night and on its twentieth.
+fn rates_around(footnote: Str) -> List<Text> {
+  page = "{header}A | 1 | 2* | 3 | 4\n* {footnote}"
+  ["01-31", "02-01", "02-20"].map(day => shown(verdict_on(page, "A", "2027-{day}")))
+}
+
 test "a footnote's nights are unpriced where its marks and its dates disagree" {
   expect unfolded_rows("A | 1 | 2* | 3 | 4\nB | 1 | 2 | 3 | 4\n* 1 Feb - 1 Mar: 9")
     == ["1 9 unclear 4", "1 2 3 4"]
