@@ -40,8 +40,9 @@ SPEC.md doesn't settle these. Each has the answer that the program gives today.
   nights that are in no season.
 - A footnote doesn't beat a second, overlapping season that it isn't marked on, unless its nights lie
   inside that season.
-- A footnote that's missing or can't be read makes all its marked nights unclear, or just its own
-  dates if those are plain. No other mark overrides that.
+- A footnote that's missing or can't be read makes all its marked nights unclear, as well as any
+  dates that it names. It keeps to its dates only if the rest is plainly a supplement, a discount or
+  a closure, such as `+30` or `10% off`. No other mark overrides that.
 - A footnote that nothing points to, or a loose line that reads like one, gets a warning, and its
   nights are unclear in every room.
 - A mark on a row with no name gets a warning, unless it's carried to a room or its footnote gets

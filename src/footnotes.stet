@@ -2,6 +2,7 @@
 import unicode
 import ./cells
 import ./dates { When }
+import ./figures
 import ./layout { Line }
 import ./offers { Content }
 import ./symbols
@@ -14,13 +15,23 @@ pub data Footer {
   other_lines: List<Line>,
 }
 
-// `when` is none if the clause's nights aren't known.
-pub data Meaning { when: When?, content: Content }
+pub data Meaning {
+  when: When?,  // The nights that the clause names, if they can be read.
+  content: Content,
+  may_go_on: Bool = false,  // Its words may be about other nights too.
+}
 
 // The beginnings of words that suggest that a footnote bears on the price, or on when it holds.
 const pricing_stems = "add appl avail charg christmas close cost discount double easter except "
   + "extra fair fee free half higher holiday less lower midweek more not off only plus price rate "
   + "reduc request sold suppl surcharg twice unavail valid weekday weekend xmas year"
+
+// The words that a supplement, a discount or a closure is made of. None of them can point to other
+// nights, as "only", "except" and "Easter" do.
+const change_words =
+  "add closed discount extra free half less off plus reduction supplement surcharge"
+
+const filler_words = "a breakfast dinner gala hotel night of per person pp price rate room"
 
 pub fn Footer.read(lines: [Line]) -> Footer {
   var footer = Footer { footnotes: Map(), other_lines: [] }
@@ -85,12 +96,18 @@ pub fn Clause.meaning(self) -> Meaning {
   (when, said) = split_clause(@text) else return Meaning { when: none, content: unclear }
   price = said.trim_suffix(" per night").trim_suffix(" a night")
   if cells.read_statement(price) is some(content) { return Meaning { when, content } }
+  Meaning { when, content: unclear, may_go_on: not is_just_a_change(said) }
+}
 
-  // What wasn't understood may go on to name other nights, as in "24 Dec: 200, Easter 180".
-  may_go_on = dates.mentions_date(said)
-    or said.chars.any(c => c is ',' | ':' | '=' | '&' | '/')
-    or said.contains(" and ")
-  Meaning { when: if may_go_on { none } else { when }, content: unclear }
+// Says whether the text is one change of price, such as "+30" or "10% off", and nothing more.
+fn is_just_a_change(text: Str) -> Bool {
+  words = unicode
+    .split_where(text, c => not unicode.is_letter(c))
+    .filter(word => not word.is_empty() and figures.read_currency(word) is none)
+    .map(word => word.lower_ascii())
+  (text.chars.any(c => c.is_digit()) or words.any(word => change_words.words().has(word)))
+    and words.all(word => change_words.words().has(word) or filler_words.words().has(word))
+    and not text.chars.any(c => c is ',' | ':' | '=' | '&' | '/')
 }
 
 fn split_clause(clause: Str) -> (When, Str)? {

@@ -31,6 +31,7 @@ test "a supplement isn't a rate, but its nights are known" {
   meaning =
     meaning_of(each("24 Dec: +30", "24 Dec: 10% off", "supplement of 30 on 24 Dec", "24 Dec: free"))
   expect meaning.when == When.read("24 Dec") and meaning.content is :unclear(_)
+  expect not meaning.may_go_on
 }
 
 test "a clause that may name other nights has unknown nights" {
@@ -38,13 +39,14 @@ test "a clause that may name other nights has unknown nights" {
     "24 Dec: 200, Easter 180",
     "24 Dec: 200 31 Dec 300",
     "Easter: 180",
+    "Rate in Jul",
     "175 from 14 Jul",
     "350 for 24-26 Dec",
     "150",
     "on request",
   )
   meaning = meaning_of(text)
-  expect meaning.when is none and meaning.content is :unclear(_)
+  expect (meaning.when is none or meaning.may_go_on) and meaning.content is :unclear(_)
 }
 
 test "a remark has no number, date or talk of prices" {

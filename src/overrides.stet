@@ -186,7 +186,7 @@ fn Table.add_footnote(self, edit all: Overrides, coverage: Coverage, clauses: [C
 }
 
 fn Table.add_clause(self, edit all: Overrides, coverage: Coverage, clause: Clause) {
-  Meaning { when, content } = clause.meaning()
+  Meaning { when, content, may_go_on } = clause.meaning()
   source = Source { content, line: clause.line, place: "footnote {coverage.symbol}" }
   named = @named_nights(when, coverage) else {
     unreadable = Source { ..source, content: clause.unreadable() }
@@ -195,7 +195,8 @@ fn Table.add_clause(self, edit all: Overrides, coverage: Coverage, clause: Claus
   }
 
   all.add(coverage, source, room => {
-    if room.is_whole_row { named } else { named.intersection(room.nights) }
+    own = if room.is_whole_row { named } else { named.intersection(room.nights) }
+    if may_go_on { Nights.of(own.spans + room.nights.spans) } else { own }
   })
 
   // The footnote's dates say that these nights differ, and its marks say that they don't.
