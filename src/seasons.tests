@@ -72,6 +72,34 @@ test "a season's dates are never guessed" {
   expect season_of("Room | Jul 2028", Terms {}) == "Jul 2028: 2028-07-01/2028-07-31"
 }
 
+test "whole months on a heading's first line are dates, and not its name" {
+  header = each("Room | Jan-Mar\n | Nov-Dec", "Room | Low Jan-Mar\n | 1 Nov - 31 Dec")
+  expect season_of(header).ends_with(": 2027-01-01/2027-03-31 2027-11-01/2027-12-31")
+}
+
+test "words that change what a heading's dates mean aren't taken for its name" {
+  header = each(
+    "Room | Weekend\n | Jul-Aug",
+    "Room | High (Fri-Sat)\n | Jul-Aug",
+    "Room | All year except Jul",
+    "Room | From 1 Jul",
+    "Room | Low until 30 Jun",
+    "Room | Jul-Aug\n | 1-31 Jul",
+  )
+  expect season_of(header) fails Fault { line: 1, .. }
+}
+
+test "the label of a line of dates isn't ignored" {
+  header = each(
+    "Room | 1 Jan - 30 Jun\nClosed | 10-20 Nov",
+    "Room | Low\nFrom | 1 Jul\nUntil | 31 Aug",
+    "Room | Low\nFrom | 1 Jul",
+    "Room | Low\nTo | 30 Jun",
+    "Room | Low\nWeekends | Jul-Aug",
+  )
+  expect season_of(header) fails Fault { .. }
+}
+
 test "a season has to end while the sheet is valid" {
   summer = Terms { start: time.Date.of(2027, 4, 1), end: time.Date.of(2027, 10, 31) }
   expect season_of("Room | 1 Jan - 30 Apr", summer) fails Fault { .. }
