@@ -100,6 +100,48 @@ test "the label of a line of dates isn't ignored" {
   expect season_of(header) fails Fault { .. }
 }
 
+type Month = Int where 1 <= it <= 12
+
+// What the words before a heading's dates do to them.
+type Lead = names_them | opens_an_end | excludes_them | picks_days
+
+fn Lead.words(self) -> Text {
+  match self {
+    :names_them => each("Low", "Back to school", "After Easter", "Dates")
+    :opens_an_end => each("From", "Low until", "Up to", "Before", "After", "Starting", "Ends")
+    :excludes_them => each("Except", "Low, not", "All year excl.", "Outside")
+    :picks_days => each("Weekends", "Mid-week", "Weekday rate", "High (Fri-Sat)", "Sundays only")
+  }
+}
+
+test "a heading is refused, or has just the nights that all its lines and labels give" (
+  lead: Lead,
+  first: Month,
+  more: List<Month>,
+) {
+  months = Set.of([first] + more.first_items(2)).keys()
+  lines = months.map(month => Text(time.month_names[month - 1]))
+  (words, below) = (lead.words(), lines[1..].map(line => "\n | {line}").join(""))
+  header = each(
+    "Room | {words} {lines[0]}{below}",
+    "Room | {words}\n | {lines[0]}{below}",
+    "Room | Low\n{words} | {lines[0]}{below}",
+  )
+
+  if lead is :names_them {
+    season = read(Layout.read("{header}\nSingle | 80").header, year_2027)[0]
+    for day in 0..365 {
+      night = (time.Date.of(2027, 1, 1) else panic("a date")).day_number() + day
+      expect season.nights.has(night) == months.has(nights.date_of(night).month)
+    }
+  } else {
+    expect season_of(header) fails Fault { .. }
+  }
+
+  // A label that isn't known may take these dates out of the season, or end a range with them.
+  expect season_of("Room | 1-9 Jan\nZq{words} | {lines[0]}") fails Fault { line: 2, .. }
+}
+
 test "a season has to end while the sheet is valid" {
   summer = Terms { start: time.Date.of(2027, 4, 1), end: time.Date.of(2027, 10, 31) }
   expect season_of("Room | 1 Jan - 30 Apr", summer) fails Fault { .. }
