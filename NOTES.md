@@ -11,9 +11,8 @@ SPEC.md doesn't settle these. Each has the answer that the program gives today.
   on. A number in a cell beats one that's carried there. Dittos, braces and arrows are equals.
   Between two footnotes, or two seasons, one wins only if its reach lies wholly inside the other's.
   Two footnotes' nights are compared in the room that's being priced, and not in their other rooms.
-- **Does a season that's named `Weekend` hold only at weekends?** No. Above a line of dates, that's
-  only a name, so its price is given to every one of those nights, with no warning. `Fri-Sat` does
-  pick out its days.
+- **Which nights does a season that's named `Weekend` have?** The sheet is refused until its dates
+  say, as in `Fri-Sat in Jul-Aug`, unless they run for at most four nights at a time.
 - **Does a footnote mark travel with its price?** Yes: a ditto under `120*` repeats the `*` too.
 - **Are supplements and discounts worked out?** No, since the answer isn't printed on the sheet.
   The nights of a footnote such as `+30` or `10% off` are reported and left unpriced.
@@ -61,6 +60,11 @@ SPEC.md doesn't settle these. Each has the answer that the program gives today.
   aren't read. A price has at most two decimal places.
 - A sheet is refused if it has two currencies, two tables or two rooms of one name, if a season's
   dates can't be read or pass its `Valid` dates, or if a row's cells can't be matched to the seasons.
+- A sheet is also refused if a heading's name or label changes what its dates mean, as in `Until
+  30 Jun` or `All year except Jul`, or if a further line of dates has a label other than `From`, `To`,
+  `Also`, `Dates` or the like.
+- Months on a heading's first line are its name if the dates below name them too, and are more dates
+  if they name none of them. Otherwise the sheet is refused.
 - In a table that's lined up with spaces, the top left cell has to begin with Room, Season, Category,
   Type or Accommodation if a line above the table has wide gaps.
 - Room names match without regard to case or spacing.

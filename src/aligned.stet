@@ -15,7 +15,7 @@ type Phrase { text: Text, extent: Extent, kind: Kind }
 
 pub type Columns { extents: List<Extent> }
 
-const corner_words = ["room", "rooms", "season", "seasons", "category", "type", "accommodation"]
+pub const corner_words = ["room", "rooms", "season", "seasons", "category", "type", "accommodation"]
 const tab_stop = 8
 const brace_overhang = 2  // In "} 100", the price is what lines up with the heading.
 

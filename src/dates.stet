@@ -6,8 +6,8 @@ import ./nights { Nights, Span, date_of }
 // Some ranges of dates, some days of the week, or those days within those ranges.
 pub type When { weekdays: List<Int>, ranges: List<Range> }
 
-// Both ends are included, and both have a month.
-type Range { from: End, to: End }
+// Both ends are included, and both have a month. A lone day or month is both its ends.
+type Range { from: End, to: End, is_lone: Bool = false }
 
 // One end of a range, with whatever was typed of it.
 type End { day: Int? = none, month: Int? = none, year: Int? = none }
@@ -47,7 +47,27 @@ pub fn mentions_date(text: Str) -> Bool {
   tokenize(text).any(token => token is :month(_) | :weekday(_) | :date(_))
 }
 
+// Returns the months that the text names, where 1 is January.
+pub fn months_in(text: Str) -> List<Int> {
+  tokenize(text).filter_map(token => match token {
+    :month(month) => month
+    :date(date) => Int(date.month)
+    else => none
+  })
+}
+
+// Says whether the text speaks of some days of the week, by name or as in "weekend".
+pub fn mentions_weekdays(text: Str) -> Bool {
+  letters = unicode.split_where(text, c => not unicode.is_letter(c)).join("").lower_ascii()
+  ["weekend", "weekday", "weeknight", "midweek"].any(word => letters.contains(word))
+    or tokenize(text).any(token => token is :weekday(_))
+}
+
 pub fn When.has_dates(self) -> Bool { not @ranges.is_empty() }
+
+pub fn When.has_weekdays(self) -> Bool { not @weekdays.is_empty() }
+
+pub fn When.has_lone_date(self) -> Bool { @ranges.any(range => range.is_lone) }
 
 pub fn When.needs_year(self) -> Bool { @ranges.any(range => not range.has_year()) }
 
@@ -152,7 +172,11 @@ fn read_ranges(tokens: [Token]) -> List<Range>? {
   for item in reverse items.split_where(token => token is :also) {
     var range = try read_range(item)
     if range.from.month is none {
-      range = Range { from: try range.from.borrow(lender), to: try range.to.borrow(lender) }
+      range = Range {
+        ..range,
+        from: try range.from.borrow(lender),
+        to: try range.to.borrow(lender),
+      }
     }
 
     if item.first() is some(:number(_)) { lender = range.from } else { lender = End {} }
@@ -165,7 +189,7 @@ fn read_ranges(tokens: [Token]) -> List<Range>? {
 fn read_range(tokens: [Token]) -> Range? {
   at = tokens.find(:through) else {
     only = try read_end(tokens)
-    return Range { from: only, to: only }
+    return Range { from: only, to: only, is_lone: true }
   }
 
   from = try read_end(tokens[..at])

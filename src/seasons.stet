@@ -1,5 +1,6 @@
 // Reads the seasons from the table's header.
 import unicode
+import ./aligned
 import ./dates { When }
 import ./layout { Fault, Row }
 import ./nights { Nights }
@@ -7,11 +8,20 @@ import ./terms { Terms }
 
 pub data Season { name: Text, nights: Nights }
 
+// The labels of a line whose dates add to those above it.
+const adding_labels = "also and date dates from period to valid validity"
+
+// Words that make the date after them one end of a range, and words that take it out of the season.
+const end_words =
+  "after before between end ends from since start starting starts through till to until"
+
+const excluding_words = "but except excl excluding not outside"
+
+const longest_weekend = 4  // In nights, as at Easter.
+
 pub fn read(header: [Row], terms: Terms) -> List<Season> {
   var seasons = List<Season>()
-  for column in 0..header[0].cells.size {
-    seasons.push(read_season(heading_lines(header, column), header[0].line, terms))
-  }
+  for column in 0..header[0].cells.size { seasons.push(read_season(header, column, terms)) }
 
   seasons
 }
@@ -22,6 +32,11 @@ fn heading_lines(header: [Row], column: Int) -> List<Text> {
   for row in header {
     text = row.cells[column]
     if text.is_empty() { continue }
+    if lines.any(line => not dates.months_in(line).is_empty()) and not adds_dates(row.label) {
+      message = "can't tell what \"{row.label}\" does to the dates above it"
+      fail Fault { line: row.line, message }
+    }
+
     if edit lines.last() is some(previous) {
       if row.label.trim_suffix(":").equals_no_case_ascii("to") {
         previous.add(" - {text}")
@@ -42,9 +57,21 @@ fn heading_lines(header: [Row], column: Int) -> List<Text> {
   lines
 }
 
-fn read_season(lines: [Text], line: Int, terms: Terms) -> Season {
+fn words_of(text: Str) -> List<Text> {
+  unicode
+    .split_where(text, c => not unicode.is_letter(c))
+    .filter(word => not word.is_empty())
+    .map(word => word.lower_ascii())
+}
+
+fn adds_dates(label: Str) -> Bool {
+  words_of(label).all(word => adding_labels.words().has(word) or aligned.corner_words.has(word))
+}
+
+fn read_season(header: [Row], column: Int, terms: Terms) -> Season {
+  (lines, line) = (heading_lines(header, column), header[0].line)
   if lines.is_empty() { fail Fault { line, message: "a column has no heading" } }
-  (name, period) = split_heading(lines)
+  (name, period) = split_heading(lines, line)
   if period.is_empty() {
     fail Fault { line, message: "the season \"{name}\" has no dates" }
   }
@@ -66,15 +93,42 @@ fn read_season(lines: [Text], line: Int, terms: Terms) -> Season {
     fail Fault { line, message: "\"{period}\" goes past {end}, when the sheet ends" }
   }
 
+  check_lead(name, line, when, covered)
+  for row in header {
+    if not row.cells[column].is_empty() { check_lead(row.label, row.line, when, covered) }
+  }
+
   Season { name: if name.is_empty() { period } else { name }, nights: covered }
+}
+
+// A season's name and the labels of its lines aren't read, so they mustn't change what its dates
+// mean.
+fn check_lead(lead: Str, line: Int, when: When, covered: Nights) {
+  words = words_of(lead)
+  last = words.last() else return
+  if words.has("except") or excluding_words.words().has(last) {
+    fail Fault { line, message: "can't read \"{lead}\": list the dates that are in the season" }
+  }
+
+  if end_words.words().has(last) and when.has_lone_date() {
+    fail Fault { line, message: "can't read \"{lead}\": give both ends, as in \"1 Jul - 31 Aug\"" }
+  }
+
+  if dates.mentions_weekdays(lead)
+      and not when.has_weekdays()
+      and covered.spans.any(span => span.last - span.first >= longest_weekend) {
+    fail Fault {
+      line,
+      message: "can't read \"{lead}\": give its days, as in \"Fri-Sat in Jul-Aug\"",
+    }
+  }
 }
 
 // Returns a heading's name and its dates. The name is either a line of its own, such as
 // "Season 1" or "May Day", or the words before the dates.
-fn split_heading(lines: [Text]) -> (Text, Text) {
-  is_dated = dates.mentions_date(lines[0]) and lines[0].bytes.any(b => b.is_digit())
-  if lines.size > 1 and not is_dated {
-    below = without_brackets(lines[1..].join(", "))
+fn split_heading(lines: [Text], line: Int) -> (Text, Text) {
+  below = without_brackets(lines[1..].join(", "))
+  if lines.size > 1 and is_name(lines[0], below, line) {
     is_weekdays = When.read(lines[0]) is some(when) and not when.has_dates()
     return (lines[0], if is_weekdays { "{lines[0]} in {below}" } else { below })
   }
@@ -85,6 +139,18 @@ fn split_heading(lines: [Text]) -> (Text, Text) {
   name = words[..at].join(" ")
   period = ([words[at..].join(" ")] + lines[1..]).join(", ")
   (name.trim_suffix(":"), without_brackets(period))
+}
+
+// A month is only a name if the dates below it are in that month too.
+fn is_name(first: Str, below: Str, line: Int) -> Bool {
+  if dates.mentions_date(first) and first.bytes.any(b => b.is_digit()) { return false }
+  (named, dated) = (dates.months_in(first), dates.months_in(below))
+  if named.all(month => dated.has(month)) { return true }
+  if named.any(month => dated.has(month)) {
+    fail Fault { line, message: "can't tell whether \"{first}\" is a name or more dates" }
+  }
+
+  false
 }
 
 fn without_brackets(text: Str) -> Text { text.replace("(", "").replace(")", "") }

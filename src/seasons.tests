@@ -57,6 +57,15 @@ test "a season that's named for days of the week has only those" {
   expect season_of("Room | Fri-Sat\n | 1-8 Jul") == "Fri-Sat: 2027-07-02/2027-07-03"
 }
 
+test "a name may have such words if its dates leave no doubt" {
+  expect season_of("Room | Easter weekend\n | 26-29 Mar") == "Easter weekend: 2027-03-26/2027-03-29"
+  expect season_of("Room | Weekend\n | 26-30 Mar") fails Fault { .. }
+  expect season_of("Room | Weekdays\n | Mon-Sat in 1-6 Mar") == "Weekdays: 2027-03-01/2027-03-06"
+  expect season_of("Room | Year end 27-31 Dec") == "Year end: 2027-12-27/2027-12-31"
+  expect season_of("Room | High from 1 to 9 Jul").ends_with(": 2027-07-01/2027-07-09")
+  expect season_of("Room | Fair\nFrom | 1 Jul\nTo | 1 Jul") == "Fair: 2027-07-01/2027-07-01"
+}
+
 test "a season's dates are never guessed" {
   expect season_of("Room | High") fails Fault { message: "the season \"High\" has no dates", .. }
   expect season_of(
@@ -92,6 +101,7 @@ test "words that change what a heading's dates mean aren't taken for its name" {
 test "the label of a line of dates isn't ignored" {
   header = each(
     "Room | 1 Jan - 30 Jun\nClosed | 10-20 Nov",
+    "Room | 1 Jan - 30 Jun\nRooms closed | 10-20 Nov",
     "Room | Low\nFrom | 1 Jul\nUntil | 31 Aug",
     "Room | Low\nFrom | 1 Jul",
     "Room | Low\nTo | 30 Jun",
