@@ -213,6 +213,19 @@ test "a numbered mark counts on a name or a season if it has a footnote, and in 
     == ["unclear", "20"]
 }
 
+test "a raised number on a name is a mark, unless it squares a unit" {
+  others = "B² | 1 | 2 | 3 | 4\n² 1 Jan: 9"
+  expect unfolded_rows("Double room² | 1 | 2 | 3 | 4\n{others}")[0] == "9 2 3 4"
+  expect unfolded_rows("Loft 400 ft² | 1 | 2 | 3 | 4\n{others}")[0] == "1 2 3 4"
+}
+
+test "a numbered mark on a name isn't lost with its footnote, or in a list" {
+  others = "B (1)(2) | 1 | 2 | 3 | 4\n(1) 1 Jan: 9\n(2) 1 Feb: 8"
+  expect unfolded_rows("{each("A³", "A [3]", "A¹²")} | 1 | 2 | 3 | 4\n{others}")[0]
+    == "unclear unclear unclear unclear"
+  expect unfolded_rows("{each("A (1,2)", "A [1, 2]")} | 1 | 2 | 3 | 4\n{others}")[0] == "9 8 3 4"
+}
+
 test "a mark travels with its cell, but not with a room's name" {
   body = """
     A  | 1* | --> | } 3* | 4
