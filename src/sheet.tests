@@ -226,6 +226,43 @@ test "a numbered mark on a name isn't lost with its footnote, or in a list" {
   expect unfolded_rows("{each("A (1,2)", "A [1, 2]")} | 1 | 2 | 3 | 4\n{others}")[0] == "9 8 3 4"
 }
 
+type Label = Int where 1 <= it <= 3
+
+test "a mark means the same however it's spelled, and whatever it follows" (
+  letters: List<Letter>,
+  labels: (Label, Label?),
+  has_third_footnote: Bool,
+) {
+  var name = "The"
+  for letter in letters.first_items(3) { name.push(letter) }
+  if letters.size > 3 { name.add(each("m", "ft")) }
+  numbers = Set.of([labels.0, labels.1 else labels.0]).keys()
+  raised = numbers.map(number => ["¹", "²", "³"][number - 1])
+  digits = numbers.map(number => "{number}")
+  mark = each(raised.join(","), raised.join(" "), "[{digits.join(", ")}]", "[{digits.join("][")}]")
+
+  // Room B uses each footnote too, so that a lost mark leaves no warning behind.
+  notes = "B (1)(2) | 1 | 2\n(1) 1 Jan: 11\n(2) 2 Jan: 12"
+    + (if has_third_footnote { "\n(3) 3 Jan: 13" } else { "" })
+  page = each(
+    "Room | Jan 2027 | Feb 2027\n{name}{mark} | 1 | 2\n{notes}",
+    "Room | {name}{mark} Jan 2027 | Feb 2027\n{name} | 1 | 2\n{notes}",
+    "Room | Jan 2027 | Feb 2027\n{name} | 1{mark} | 2\n{notes}",
+  )
+
+  for day in 1..=2 {
+    expected: Text = if numbers.has(3) and not has_third_footnote {
+      "unclear"
+    } else if numbers.has(day) {
+      "1{day}"
+    } else {
+      "1"
+    }
+
+    expect shown(verdict_on(page, name, "2027-01-0{day}")) == expected
+  }
+}
+
 test "a mark travels with its cell, but not with a room's name" {
   body = """
     A  | 1* | --> | } 3* | 4
