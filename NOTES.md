@@ -48,6 +48,8 @@ SPEC.md doesn't settle these. Each has the answer that the program gives today.
   one. It unprices nothing. A price there counts only where it's carried to.
 - Below the table, a digit is 0 to 9 in any script, so `½` or `①` by itself is a sign. A line that's
   only a footnote's symbol, such as `(a)`, is a footnote with no words. Neither gets a warning.
+- Outside a cell, a number in round brackets, as in `Family (4)`, is a mark only if it has a footnote.
+  A raised number is always one, except in an area such as `40 m²` or `400 ft²`.
 - A symbol in the title isn't a footnote mark, since it may be the hotel's stars.
 - A blank in a narrower or an overlapping season leaves the night unpriced.
 - A price that ties with `closed` is a conflict. A printed 0 is a price.

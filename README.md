@@ -62,9 +62,10 @@ headings with gaps of two spaces or more. Each heading has dates, and may have a
   rooms' names, it covers every season. Part two braces by a rule, an empty line or hooks (`⎫ ⎬ ⎭`).
 - **An arrow** (`-->`, `<--`, `→`) carries a price the way that it points, into each cell that it's
   drawn in. If it's only in the price's own cell, it carries the price into the next one.
-- **A footnote** (`*`, `**`, `†`, `(a)`, `[1]`) is marked on a cell, a room, a season or the table's
-  corner, and written below as `* 14-16 Jul: 175`, `* 175 on Fri, Sat` or `* 1-9 Jan: closed`. Further
-  clauses follow a `;` or go on indented lines. A remark such as `* Breakfast included` is passed
+- **A footnote** (`*`, `**`, `†`, `(a)`, `[1]`, `²`) is marked on a cell, a room, a season or the
+  table's corner, and `(a,b)` marks two. It's written below as `* 14-16 Jul: 175`,
+  `* 175 on Fri, Sat` or `* 1-9 Jan: closed`. Further clauses follow a `;` or go on indented lines.
+  A remark such as `* Breakfast included` is passed
   on. If it has a number, a date or talk of prices, begin it with `Note:`, or its nights are unclear.
   A symbol that reaches no room, as on a line between two rooms, gets a warning.
 

@@ -49,13 +49,9 @@ pub fn take_marks(edit parts: Layout, footer: Footer) -> Map<Text, List<Mark>> {
 }
 
 fn take_from(edit text: Text, mark: Mark, footer: Footer, edit marks: Map<Text, List<Mark>>) {
-  found = symbols.extract(edit text, symbol => {
-    // With no such footnote, the number in "Family (4)" is part of the name.
-    mark.target is :cell(_)
-      or footer.footnotes.has(symbol)
-      or not symbol.bytes.any(b => b.is_digit())
-  })
-
+  // With no such footnote, the number in "Family (4)" is part of the name.
+  found =
+    symbols.extract(edit text, symbol => mark.target is :cell(_) or footer.footnotes.has(symbol))
   for symbol in found { marks.get_or_insert(symbol, []).push(mark) }
 }
 

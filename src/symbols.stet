@@ -6,6 +6,8 @@ pub data Symbol { name: Text, size: Size }
 
 const raised_digits = "\u{2070}\u{b9}\u{b2}\u{b3}\u{2074}\u{2075}\u{2076}\u{2077}\u{2078}\u{2079}"
 
+fn is_raised(c: Char) -> Bool { raised_digits.chars.has(c) }
+
 fn at_start(text: Str) -> Symbol? {
   first = try text.chars.first()
   if first is '*' | '†' | '‡' | '§' {
@@ -18,7 +20,7 @@ fn at_start(text: Str) -> Symbol? {
     return Symbol { name: "({inner})", size: inner.size + 2 }
   }
 
-  (raised, _) = unicode.split_prefix_where(text, c => raised_digits.chars.has(c))
+  (raised, _) = unicode.split_prefix_where(text, c => is_raised(c))
   if raised.is_empty() { return none }
   Symbol { name: "({unicode.nfkc(raised)})", size: raised.size }
 }
@@ -42,14 +44,46 @@ pub fn begins_footnote(line: Str) -> (Text, Str)? {
   (symbol.name, unicode.trim(words))
 }
 
-// Takes the symbols that are wanted out of the text, and returns their names.
-pub fn extract(edit text: Text, is_wanted: fn(Str) -> Bool) -> List<Text> {
+// One symbol as it's typed in the table, or a list such as (a,b).
+type Group { names: List<Text>, size: Int }
+
+fn group_at_start(text: Str) -> Group? {
+  first = try text.chars.first()
+  if is_raised(first) {
+    run = unicode.split_prefix_where(text, c => is_raised(c) or c == ',').0.trim_suffix(",")
+    return Group { names: run.split(',').filter_map(part => at_start(part)?.name), size: run.size }
+  }
+
+  if at_start(text) is some(symbol) { return Group { names: [symbol.name], size: symbol.size } }
+  if first is not ('(' | '[') { return none }
+  (inner, rest) = unicode.split_prefix_where(
+    text[1..],
+    c => unicode.is_letter(c) or c.is_digit() or c is ',' | ' ',
+  )
+  if not rest.starts_with(if first == '(' { ")" } else { "]" }) { return none }
+  var names = List<Text>()
+  for part in inner.split(',') { names.push((try at_start("({part.trim()})")).name) }
+  Group { names, size: inner.size + 2 }
+}
+
+// Says whether the text ends as "40 m" does, so that a raised 2 would make it an area.
+fn ends_with_length(text: Str) -> Bool {
+  (before, unit) = unicode.split_suffix_where(text, c => unicode.is_letter(c))
+  ["m", "sqm", "ft"].any(known => unit.equals_no_case_ascii(known))
+    and before.trim_end().bytes.last() is some(last)
+    and last.is_digit()
+}
+
+// Takes the symbols out of the text, and returns their names. A number in round brackets may be
+// part of a name, as in "Family (4)", so `is_symbol` is asked about those.
+pub fn extract(edit text: Text, is_symbol: fn(Str) -> Bool) -> List<Text> {
   var names = List<Text>(), kept = "", at = 0
   while text[at..].chars.first() is some(next) {
-    is_square_meters = next == '\u{b2}' and kept.ends_with("m")
-    if at_start(text[at..]) is some(symbol) and is_wanted(symbol.name) and not is_square_meters {
-      at += symbol.size
-      names.push(symbol.name)
+    if group_at_start(text[at..]) is some(group)
+        and not (next == '\u{b2}' and ends_with_length(kept))
+        and (next != '(' or group.names.any(name => not name[1].is_digit() or is_symbol(name))) {
+      at += group.size
+      names.extend(group.names)
       kept.push(' ')  // So that "1*5" can't become 15.
     } else {
       at += next.utf8_size()
