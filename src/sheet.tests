@@ -109,6 +109,16 @@ test "marks that bring different prices to one cell conflict" {
     == ["2: A / Jan 2027, by arrow", "2: A / Mar 2027, by arrow"]
 }
 
+test "an arrow counts even if its head is in a cell that has an entry" {
+  body = """
+    A | 1     | 2     | 3     | 4
+    B | 5     | --> " | " <-- | 6
+    C | 7     | ----- | --> 8 | 9
+    D | 1 <-- | ----- | ----- | 2
+    """
+  expect unfolded_rows(body) == ["1 2 3 4", "5 conflict conflict 6", "7 7 8 9", "1 2 2 2"]
+}
+
 test "an arrow with no price behind it prices nothing" {
   expect unfolded_rows("A | --> | <-- | --> | <--") == ["unclear unclear unclear unclear"]
   expect unfolded_rows("A | | --> | 3 | <--") == ["blank unclear 3 unclear"]
