@@ -25,6 +25,10 @@ pub type Typed =
   | ditto
   | from_left
   | from_right
+  | ditto_from_left
+  | ditto_from_right
+  | number_from_left(Price)
+  | number_from_right(Price)
   | sends_left(Price)
   | sends_right(Price)
   | brace
@@ -79,6 +83,10 @@ fn Square.text(self, piece: Str) -> Text {
     :ditto => "\""
     :from_left => "-->"
     :from_right => "<--"
+    :ditto_from_left => "--> \""
+    :ditto_from_right => "\" <--"
+    :number_from_left(price) => "--> {price}"
+    :number_from_right(price) => "{price} <--"
     :sends_left(price) => "<-- {price}"
     :sends_right(price) => "{price} -->"
     :brace => piece
@@ -222,6 +230,7 @@ pub type Value = price(Int) | closed | blank | unclear
 fn Typed.value(self) -> Value? {
   match self {
     :number(price) | :sends_left(price) | :sends_right(price) | :brace_with(price) => :price(price)
+    :number_from_left(price) | :number_from_right(price) => :price(price)
     :closed => :closed
     :misprint => :unclear
     else => none
@@ -266,7 +275,7 @@ fn Draft.givers(self, room: Int, season: Int) -> List<(Int, Int)> {
   if typed.value() is not none { return givers }
 
   braces = [@braced(room, season), @braced(room, none)].filter(brace => not brace.is_empty())
-  if typed is :ditto | :brace_with_ditto {
+  if typed is :ditto | :ditto_from_left | :ditto_from_right | :brace_with_ditto {
     // A ditto in a brace stands for the whole brace, so it looks past the brace's empty cells.
     var above = room - 1
     while braces.first() is some(brace)
@@ -278,11 +287,12 @@ fn Draft.givers(self, room: Int, season: Int) -> List<(Int, Int)> {
     givers.push((above, season))
   }
 
-  if typed is :from_left | :brace_with_arrow or @at(room, season - 1) is some(:sends_right(_)) {
+  if typed is :from_left | :ditto_from_left | :brace_with_arrow
+      or @at(room, season - 1) is some(:sends_right(_)) {
     givers.push((room, season - 1))
   }
 
-  if typed is :from_right or @at(room, season + 1) is some(:sends_left(_)) {
+  if typed is :from_right | :ditto_from_right or @at(room, season + 1) is some(:sends_left(_)) {
     givers.push((room, season + 1))
   }
 
