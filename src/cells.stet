@@ -6,10 +6,15 @@ import ./offers { Content }
 
 pub type Entry = empty | ditto | stated(Content)
 
-pub data Cell { entry: Entry, arrow: Arrow = Arrow {}, brace: Piece? = none }
+pub data Cell {
+  entry: Entry,
+  // These stand alone or point at the entry, and bring the cell behind.
+  incoming: Arrow = Arrow {},
+  outgoing: Arrow = Arrow {},  // These point away from the entry, and carry it into the next cell.
+  brace: Piece? = none,
+}
 
-// The ways that a cell's arrows point. An arrow beside an entry carries it into the next cell, and
-// an arrow by itself carries the cell behind it into its own.
+// The ways that some arrows point.
 pub data Arrow { left: Bool = false, right: Bool = false }
 
 const shortest_shaft = 3  // One dash or two mean that there's no price.
@@ -55,11 +60,15 @@ fn read_with_arrows(text: Str) -> Cell {
 
   (first, last) = (before else Arrow {}, after else Arrow {})
   if not body.is_empty() {
-    return Cell { entry: read_entry(body), arrow: Arrow { left: first.left, right: last.right } }
+    return Cell {
+      entry: read_entry(body),
+      incoming: Arrow { left: last.left, right: first.right },
+      outgoing: Arrow { left: first.left, right: last.right },
+    }
   }
 
-  arrow = Arrow { left: first.left or last.left, right: first.right or last.right }
-  Cell { entry: if arrow == Arrow {} { read_entry(text) } else { :empty }, arrow }
+  incoming = Arrow { left: first.left or last.left, right: first.right or last.right }
+  Cell { entry: if incoming == Arrow {} { read_entry(text) } else { :empty }, incoming }
 }
 
 // Reads an arrow, or a stretch of shaft with no head. "-" and "<" by themselves are signs.
@@ -77,14 +86,14 @@ pub fn read_arrow(text: Str) -> Arrow? {
 // A cell of dashes is part of a long arrow if it leads to a head.
 fn join_shafts(edit row: List<Cell>) {
   for at in reverse 1..row.size {
-    if row[at - 1].is_shaft() and row[at].entry is :empty and row[at].arrow.right {
-      row[at - 1] = Cell { ..row[at - 1], entry: :empty, arrow: Arrow { right: true } }
+    if row[at - 1].is_shaft() and row[at].incoming.right {
+      row[at - 1] = Cell { ..row[at - 1], entry: :empty, incoming: Arrow { right: true } }
     }
   }
 
   for at in 1..row.size {
-    if row[at].is_shaft() and row[at - 1].entry is :empty and row[at - 1].arrow.left {
-      row[at] = Cell { ..row[at], entry: :empty, arrow: Arrow { left: true } }
+    if row[at].is_shaft() and row[at - 1].incoming.left {
+      row[at] = Cell { ..row[at], entry: :empty, incoming: Arrow { left: true } }
     }
   }
 }
@@ -96,7 +105,7 @@ fn Cell.is_shaft(self) -> Bool {
 }
 
 // Says whether the cell has no entry or arrow of its own, though a brace may cover it.
-pub fn Cell.is_vacant(self) -> Bool { @entry is :empty and @arrow == Arrow {} }
+pub fn Cell.is_vacant(self) -> Bool { @entry is :empty and @incoming == Arrow {} }
 
 pub fn Cell.is_blank(self) -> Bool { @is_vacant() and @brace is none }
 

@@ -164,16 +164,12 @@ fn Grid.above(self, ditto: Spot) -> Spot {
 
 fn Grid.link_arrows(edit self) {
   for spot in @spots() {
-    arrow = @cell(spot).arrow
-    if arrow.left { @link_arrow(spot, -1) }
-    if arrow.right { @link_arrow(spot, 1) }
-  }
-}
-
-fn Grid.link_arrow(edit self, spot: Spot, step: Int) {
-  if @cell(spot).entry is :empty {
-    @link(Spot { ..spot, column: spot.column - step }, spot, :arrow)
-  } else {
-    @link(spot, Spot { ..spot, column: spot.column + step }, :arrow)
+    (incoming, outgoing) = (@cell(spot).incoming, @cell(spot).outgoing)
+    left = Spot { ..spot, column: spot.column - 1 }
+    right = Spot { ..spot, column: spot.column + 1 }
+    if incoming.left { @link(right, spot, :arrow) }
+    if incoming.right { @link(left, spot, :arrow) }
+    if outgoing.left { @link(spot, left, :arrow) }
+    if outgoing.right { @link(spot, right, :arrow) }
   }
 }
