@@ -129,6 +129,39 @@ test "footnotes, empty lines and lines of signs get no warning" with scenarios {
   })
 }
 
+test "a condition is warned of even where it could be a room with no prices" with scenarios {
+  page = each(
+    "Rates 2027\nRoom type          Jan-Jun   Jul-Dec\nSingle             80        90\nClosed 10-20 Nov",
+    "Rates 2027\nRoom\tJan-Jun\tJul-Dec\nSingle\t80\t90\nClosed 10-20 Nov\t\t",
+  )
+  with_tool(() => {
+    ran = run_command(november_stay, input: page)
+    expect ran.exit_code == 1 and ran.stderr == warning(4, "Closed 10-20 Nov")
+    expect ran.stdout.contains("UNCLEAR")
+  })
+}
+
+test "a price on a line between rooms is warned of if it reaches no room" with scenarios {
+  page = each("A | 100\n  | } 120\nB | \"", "A | } 100\n  | } 120\nB | } 100")
+  with_tool(() => {
+    ran = run_command("rates -", input: "Room | Jan 2027\n{page}")
+    expect ran.exit_code == 1
+    expect ran.stderr == "unfold: line 3: \"} 120\" reaches no room, so it sets no rate\n"
+  })
+}
+
+test "dates just above the headings are warned of" with scenarios {
+  page = each(
+    "Rates 2027\n                  Fri-Sat\nRoom    Jan-Jun   Jul-Dec\nSingle  80        90",
+    "Rates 2027\n\t\tFri-Sat\nRoom\tJan-Jun\tJul-Dec\nSingle\t80\t90",
+  )
+  with_tool(() => {
+    ran = run_command(november_stay, input: page)
+    expect ran.exit_code == 1
+    expect ran.stderr == "unfold: line 2: this is read as a title, and not as a heading: Fri-Sat\n"
+  })
+}
+
 test "a mark on a line between rooms is warned of if it reaches no room" with scenarios {
   (between, footnote) = each(
     ("A } |\n  }* | 100\nB } |", ""),
