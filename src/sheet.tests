@@ -393,6 +393,70 @@ test "a footnote may follow a table of tabs" {
   expect shown(verdict_on("Room\tJan 2027\nA\t1*\n*\t1 Jan: 9", "A", "2027-01-01")) == "9"
 }
 
+fn warned_lines(unfolded: Sheet) -> List<Int> { unfolded.warnings.map(warning => warning.line) }
+
+test "each line after the last price is warned of, however near it is to the table" (
+  drawn: List<(List<Letter>, Bool)>,
+) {
+  (divider, padding) = each(("\t", "\t"), ("\t", ""), ("        ", ""))
+  var page = "Room{divider}Jan 2027\nTwin{divider}80", expected = List<Int>()
+  for (letters, follows_gap) in drawn.first_items(4) {
+    page.add(if follows_gap { "\n{padding}\nNo " } else { "\nNo " })
+    for letter in letters.first_items(5) { page.push(letter) }
+
+    // The number keeps two lines from being one room twice.
+    expected.push(page.lines().size)
+    page.add("{expected.size}{padding}")
+  }
+
+  expect warned_lines(Sheet.read(page)) == expected
+}
+
+test "each line of a heading is in its season, or else there's a warning" (
+  heights: (Label, Label),
+) {
+  months = [["Jan", "Mar", "May"], ["Jul", "Sep", "Nov"]]
+  (has_tabs, line_count) = (each(true, false), max(heights.0, heights.1))
+  var page = "Rates 2027\n"
+  for line in reverse 0..line_count {
+    low = if line < heights.0 { "1-9 {months[0][line]}" } else { "" }
+    high = if line < heights.1 { "1-9 {months[1][line]}" } else { "" }
+    cells = [if line == 0 { "Room" } else { "" }, low, high]
+    page.add(if has_tabs { cells.join("\t") } else { cells.map(cell => cell.pad_end(12)).join("") })
+    page.add("\n")
+  }
+
+  unfolded = Sheet.read(page + (if has_tabs { "A\t1\t2" } else { "A           1           2" }))
+  has_all =
+    unfolded.rooms[0].offers.map(offer => offer.nights.size) == [9 * heights.0, 9 * heights.1]
+  expect has_all == unfolded.warnings.is_empty()
+}
+
+type InBrace = piece | price | ditto
+
+test "each price is offered to a room, or else its line is warned of" (
+  drawn: List<(Bool, InBrace, Bool)>,
+) {
+  rows = drawn.first_items(6)
+  var page = "Room | Jan 2027\nFirst | 2"
+  for index, (has_name, typed, follows_rule) in rows {
+    if follows_rule { page.add("\n---") }
+    entry: Text = match typed {
+      :piece => ""
+      :price => "{page.lines().size + 1}"  // Each price is its own line's number.
+      :ditto => "\""
+    }
+
+    page.add("\n{if has_name { "R{index}" } else { "" }} | } {entry}")
+  }
+
+  unfolded = Sheet.read(page)
+  offered = unfolded.rooms.flat_map(room => room.offers).filter_map(offer => offer.source.amount())
+  printed = page.lines()[1..].filter_map(line => line.words().last()?.to_int())
+  expect warned_lines(unfolded)
+    == printed.filter(price => not offered.has(Money.units(100 * price)))
+}
+
 type Slip = insert(Piece) | overwrite(Piece) | remove | cut_off
 type Piece = Int where 0 <= it < pieces.size
 
