@@ -5,8 +5,9 @@ SPEC.md doesn't settle these. Each has the answer that the program gives today.
 
 - **Where does a table that's lined up with spaces end?** A line that touches its last row, has a
   wide gap, or comes just before a line with one, is read as a row, since a room may have only blank
-  cells. So a short condition there, such as `No dogs`, gets no warning: `rates` lists it as a blank
-  room, and a stay in another room doesn't mention it. One that doesn't fit the columns is refused.
+  cells. One that doesn't fit the columns is refused. Lines after the last cell that has anything in
+  it, there or in a table of tabs, are both blank rooms and lines below the table, so `No dogs` gets
+  its warning, and so does a last room with no prices.
 - **What makes one mark more specific than another?** A footnote beats the cell that it's marked
   on. A number in a cell beats one that's carried there. Dittos, braces and arrows are equals.
   Between two footnotes, or two seasons, one wins only if its reach lies wholly inside the other's.

@@ -86,8 +86,9 @@ but dashes or other signs, get none. The rule has limits:
   also makes its nights unclear.
 - **A condition above the table may only be repeated with the title, which CSV leaves out.** It gets
   a warning only if it's just dates with a price or a closure.
-- **A line that's typed like a row is read as one,** and not as a line below the table. Under a table
-  that's lined up with spaces, leave an empty line, and put no wide gaps in the lines after it.
+- **A line that's typed like a row is read as one.** If it has bars, or it or a later row has
+  anything under a season, it gets no warning. Under a table that's lined up with spaces, leave an
+  empty line, and put no wide gaps in the lines after it.
 
 ## What's proved, and what's tested
 The program first turns a sheet into *offers*: what each mark says to a room, and which rooms and

@@ -14,7 +14,8 @@ pub data Row {
   follows_break: Bool = false,  // A rule or an empty line comes before it.
 }
 
-// Every row of the header and the body has the same number of cells.
+// Every row of the header and the body has the same number of cells. A line that may be either a
+// last room or a condition is in both `body` and `below`.
 pub data Layout { above: List<Line>, header: List<Row>, body: List<Row>, below: List<Line> }
 
 // Something wrong with the sheet, in words for its reader.
@@ -31,8 +32,7 @@ pub fn Layout.read(page: Str) -> Layout {
   style = Style.all.first_where(style => lines.any(line => style.has_columns(line.text)))
     else fail Fault { line: 1, message: "there's no table of rooms and seasons" }
   start = table_start(style, lines)
-  end = table_end(style, lines, start)
-  rows = split_rows(style, lines[start..end])
+  rows = split_rows(style, lines[start..table_end(style, lines, start)])
   body_start = 1 + (rows[1..].find_where(row => not row.continues_header())
     else fail Fault { line: rows[0].line, message: "the table has no rooms" })
 
@@ -41,8 +41,18 @@ pub fn Layout.read(page: Str) -> Layout {
     above: written(lines[..start]),
     header: rows[..body_start],
     body: rows[body_start..],
-    below: written(lines[end..]),
+    below: written(lines[last_sure_line(style, rows)..]),
   }
+}
+
+// Without bars, a room with nothing in its cells looks just like a line of words below the table.
+fn last_sure_line(style: Style, rows: [Row]) -> Int {
+  last = rows.last_where(
+    row => style is :bars
+      or row.cells.any(cell => not cell.is_empty())
+      or braces.strip(row.label).0 is not none
+  )
+  (last else rows[0]).line
 }
 
 // The rows under a second header would be priced by the first one's seasons.

@@ -490,7 +490,7 @@ test "what rates prints, and its exit code, agree with the model" (
   })
 
   has_fault = expected.any(night => night.outcome.rate is :unpriced(:conflict | :unclear | :blank))
-  exit_code = if has_fault or not draft.warned_lines().is_empty() { 1 } else { 0 }
+  exit_code = if has_fault or not draft.warned_lines(style).is_empty() { 1 } else { 0 }
   with_tool(() => {
     as_table = run_command("rates -", input: draft.page(style))
     as_csv = run_command("rates - --csv", input: draft.page(style))
@@ -503,7 +503,7 @@ test "what rates prints, and its exit code, agree with the model" (
     })
 
     for ran in [as_table, as_csv] {
-      expect ran.exit_code == exit_code and warned_lines(ran.stderr) == draft.warned_lines()
+      expect ran.exit_code == exit_code and warned_lines(ran.stderr) == draft.warned_lines(style)
     }
   })
 }
@@ -525,7 +525,7 @@ test "what stay prints, and its exit code, agree with the model" (
   })
 
   has_total = cents.size == expected.size
-  exit_code = if has_total and draft.warned_lines().is_empty() { 0 } else { 1 }
+  exit_code = if has_total and draft.warned_lines(style).is_empty() { 0 } else { 1 }
   command =
     "stay - --room R{room} --arrive 2027-01-0{first} --depart 2027-01-{(last + 1).zero_pad(2)}"
   with_tool(() => {
@@ -547,7 +547,7 @@ test "what stay prints, and its exit code, agree with the model" (
     })
 
     for ran in [as_table, as_csv] {
-      expect ran.exit_code == exit_code and warned_lines(ran.stderr) == draft.warned_lines()
+      expect ran.exit_code == exit_code and warned_lines(ran.stderr) == draft.warned_lines(style)
     }
   })
 }

@@ -427,8 +427,19 @@ fn Draft.effect(self, index: Int, clause: Clause, line: Int) -> Effect {
   effect
 }
 
-// Returns the line of each clause that no mark points to.
-pub fn Draft.warned_lines(self) -> List<Int> {
+fn Draft.is_only_a_name(self, room: Int) -> Bool {
+  not @margin(room).has_brace and @rows[room].all(square => square.text("}").is_empty())
+}
+
+// Returns the line of each room that might be below the table, and of each clause that no mark
+// points to.
+pub fn Draft.warned_lines(self, style: Style) -> List<Int> {
+  last_rooms =
+    rooms.filter(room => style is not :bars and rooms[room..].all(r => @is_only_a_name(r)))
+  last_rooms.map(room => @room_line(room)) + @unmarked_lines()
+}
+
+fn Draft.unmarked_lines(self) -> List<Int> {
   [0, 1].filter(index => @marked(index).is_empty()).flat_map(index => {
     line = @note_line(index)
     match @notes[index].words {
@@ -532,7 +543,7 @@ fn night_of(day: Int) -> Int {
 fn check(draft: Draft, style: Style) {
   unfolded = Sheet.read(draft.page(style))
   expect unfolded.rooms.map(room => room.name) == rooms.map(room => "R{room}")
-  expect unfolded.warnings.map(warning => warning.line) == draft.warned_lines()
+  expect unfolded.warnings.map(warning => warning.line) == draft.warned_lines(style)
   for index, expected in draft.outcomes() {
     room = unfolded.rooms[index]
     quote = stay.quote(room.offers, night_of(1), night_of(10))
