@@ -46,7 +46,7 @@ SPEC.md doesn't settle these. Each has the answer that the program gives today.
 - A footnote that nothing points to, or a loose line that reads like one, gets a warning, and its
   nights are unclear in every room.
 - A mark on a row with no name gets a warning, unless it's carried to a room or its footnote gets
-  one. It unprices nothing. A price there counts only where it's carried to.
+  one. So does a price there that's carried to no room. Neither unprices anything.
 - Below the table, a digit is 0 to 9 in any script, so `½` or `①` by itself is a sign. A line that's
   only a footnote's symbol, such as `(a)`, is a footnote with no words. Neither gets a warning.
 - Outside a cell, a number in round brackets, as in `Family (4)`, is a mark only if it has a footnote.

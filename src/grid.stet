@@ -76,6 +76,11 @@ pub fn Grid.reach(self, start: Spot) -> List<Arrival> {
   arrivals
 }
 
+pub fn Grid.reaches_a_room(self, spot: Spot) -> Bool {
+  not @names[spot.row].is_empty()
+    or @reach(spot).any(arrival => not @names[arrival.spot.row].is_empty())
+}
+
 fn extended(take route: List<Leg>, carrier: Carrier) -> List<Leg> {
   if edit route.last() is some(leg) and leg.carrier == carrier {
     leg.count += 1

@@ -115,7 +115,6 @@ pub fn Table.overrides(
     }
   }
 
-  all.warnings.sort_by(warning => warning.line)
   all
 }
 
@@ -124,8 +123,7 @@ fn Table.reaches_a_room(self, mark: Mark) -> Bool {
   match mark.target {
     :every_cell | :season(_) => @grid.names.any(name => not name.is_empty())
     :room(row) => not @grid.names[row].is_empty()
-    :cell(spot) => not @grid.names[spot.row].is_empty()
-      or @grid.reach(spot).any(arrival => not @grid.names[arrival.spot.row].is_empty())
+    :cell(spot) => @grid.reaches_a_room(spot)
   }
 }
 

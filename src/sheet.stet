@@ -50,11 +50,12 @@ pub fn Sheet.read(page: Str) -> Sheet {
   body.add_cell_offers(edit rooms)
   rooms.retain(room => not room.name.is_empty())
   note_currencies(edit sheet_terms, rooms)
+  warnings = body.unused_entries() + notes.warnings
   Sheet {
     title: parts.above.map(line => Text(unicode.trim(line.text))),
     currency: sheet_terms.currency,
     rooms,
-    warnings: notes.warnings,
+    warnings: warnings.sorted_by(warning => warning.line),
   }
 }
 
@@ -84,6 +85,16 @@ fn Table.add_cell_offers(self, edit rooms: List<Room>) {
 
     rooms[spot.row].offers.push(@cell_offer(@source(content, spot, ""), spot))
   }
+}
+
+// On a row with no name, an entry only counts where it's carried to.
+fn Table.unused_entries(self) -> List<Fault> {
+  @grid.spots()
+    .filter(spot => @grid.cell(spot).entry is :stated(_) and not @grid.reaches_a_room(spot))
+    .map(spot => Fault {
+      line: @rows[spot.row].line,
+      message: "\"{@rows[spot.row].cells[spot.column]}\" reaches no room, so it sets no rate",
+    })
 }
 
 fn Table.source(self, content: Content, origin: Spot, route: Str) -> Source {
