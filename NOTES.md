@@ -70,5 +70,7 @@ SPEC.md doesn't settle these. Each has the answer that the program gives today.
   if they name none of them. Otherwise the sheet is refused.
 - In a table that's lined up with spaces, the top left cell has to begin with Room, Season, Category,
   Type or Accommodation if a line above the table has wide gaps.
+- Without bars, a heading's top line needs words in two columns, or else it's part of the title. It
+  gets a warning if it's indented, touches the table, and is dates or speaks of days of the week.
 - Room names match without regard to case or spacing.
 - A stay's CSV has no row for the total.

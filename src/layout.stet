@@ -16,7 +16,13 @@ pub data Row {
 
 // Every row of the header and the body has the same number of cells. A line that may be either a
 // last room or a condition is in both `body` and `below`.
-pub data Layout { above: List<Line>, header: List<Row>, body: List<Row>, below: List<Line> }
+pub data Layout {
+  above: List<Line>,
+  header: List<Row>,
+  body: List<Row>,
+  below: List<Line>,
+  warnings: List<Fault>,
+}
 
 // Something wrong with the sheet, in words for its reader.
 pub data Fault { line: Int, message: Text }
@@ -42,7 +48,17 @@ pub fn Layout.read(page: Str) -> Layout {
     header: rows[..body_start],
     body: rows[body_start..],
     below: written(lines[last_sure_line(style, rows)..]),
+    warnings: check_title(style, lines[..start]),
   }
+}
+
+// Without bars, a top line that only one heading has looks just like a centered title.
+fn check_title(style: Style, above: [Line]) -> List<Fault> {
+  last = above.last() else return []
+  text = unicode.trim(last.text)
+  is_dated = dates.When.read(text) is not none or dates.mentions_weekdays(text)
+  if style is :bars or last.indent() == 0 or not is_dated { return [] }
+  [Fault { line: last.number, message: "this is read as a title, and not as a heading: {text}" }]
 }
 
 // Without bars, a room with nothing in its cells looks just like a line of words below the table.

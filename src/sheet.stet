@@ -50,7 +50,7 @@ pub fn Sheet.read(page: Str) -> Sheet {
   body.add_cell_offers(edit rooms)
   rooms.retain(room => not room.name.is_empty())
   note_currencies(edit sheet_terms, rooms)
-  warnings = body.unused_entries() + notes.warnings
+  warnings = parts.warnings + body.unused_entries() + notes.warnings
   Sheet {
     title: parts.above.map(line => Text(unicode.trim(line.text))),
     currency: sheet_terms.currency,
