@@ -389,6 +389,15 @@ test "a remark is passed on, and changes no price" {
   ]
 }
 
+test "a second currency is noticed outside the prices too" {
+  page = each(
+    "Room | Low (EUR) Jan 2027 | High (USD) Feb 2027\nA | 80 | 90",
+    "Rates 2027 (EUR)\nRoom | Jan | Feb\nA | 80 | $90",
+  )
+  expect Sheet.read(page) fails Fault { .. }
+  expect unfolded_rows("A | €1 | 2* | 3 | 4\n* In USD") == ["1 unclear 3 4"]
+}
+
 test "a footnote may follow a table of tabs" {
   expect shown(verdict_on("Room\tJan 2027\nA\t1*\n*\t1 Jan: 9", "A", "2027-01-01")) == "9"
 }
