@@ -398,6 +398,32 @@ test "a second currency is noticed outside the prices too" {
   expect unfolded_rows("A | €1 | 2* | 3 | 4\n* In USD") == ["1 unclear 3 4"]
 }
 
+type CurrencyPlace = title | corner | season | room | cell | footnote
+
+test "a sheet is refused just when it names two currencies, wherever they stand" (
+  euros: CurrencyPlace,
+  other: CurrencyPlace,
+) {
+  if euros == other { return }
+  (second, is_same) = each(("EUR", true), ("€", true), ("USD", false), ("£", false))
+  names = CurrencyPlace.all.map(place => {
+    name = if place == euros { "EUR" } else if place == other { second } else { "" }
+    if name.is_empty() or place is :cell | :footnote { Text(name) } else { "({name})" }
+  })
+
+  page = """
+    Rates 2027 {names[0]}
+    Room {names[1]} | Low {names[2]} Jan
+    Twin* {names[3]} | 80 {names[4]}
+    * 5 Jan: 90 {names[5]}
+    """
+  if is_same {
+    expect Sheet.read(page).warnings.is_empty()
+  } else {
+    expect Sheet.read(page) fails Fault { .. }
+  }
+}
+
 test "a footnote may follow a table of tabs" {
   expect shown(verdict_on("Room\tJan 2027\nA\t1*\n*\t1 Jan: 9", "A", "2027-01-01")) == "9"
 }
