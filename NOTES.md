@@ -72,5 +72,7 @@ SPEC.md doesn't settle these. Each has the answer that the program gives today.
   Type or Accommodation if a line above the table has wide gaps.
 - Without bars, a heading's top line needs words in two columns, or else it's part of the title. It
   gets a warning if it's indented, touches the table, and is dates or speaks of days of the week.
+- A currency in a heading, in a room's name or in brackets in the title counts toward the two that
+  get a sheet refused, but isn't printed as the sheet's.
 - Room names match without regard to case or spacing.
 - A stay's CSV has no row for the total.

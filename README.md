@@ -66,7 +66,7 @@ headings with gaps of two spaces or more. Each heading has dates, and may have a
   table's corner, and `(a,b)` marks two. It's written below as `* 14-16 Jul: 175`,
   `* 175 on Fri, Sat` or `* 1-9 Jan: closed`. Further clauses follow a `;` or go on indented lines.
   A remark such as `* Breakfast included` is passed
-  on. If it has a number, a date or talk of prices, begin it with `Note:`, or its nights are unclear.
+  on. If it has a number, a date, a currency or talk of prices, begin it with `Note:`, or its nights are unclear.
   A symbol or a price that reaches no room, as on a line between two rooms, gets a warning.
 
 A footnote beats the cell that it marks, and a number in a cell beats one that's carried there.

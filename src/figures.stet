@@ -41,6 +41,13 @@ pub fn read_currency(text: Str) -> Text? {
   }
 }
 
+// Returns the currencies that stand among some words, as in "High season (EUR)".
+pub fn currencies_in(text: Str) -> List<Text> {
+  unicode
+    .split_where(text, c => c.is_space() or c is '(' | ')' | '.' | ',' | ':' | '/')
+    .filter_map(word => read_currency(word))
+}
+
 // Reads "1200", "1,200.50" or "1.200,50". "1.200" could be either of two amounts, so it's none.
 fn read_amount(text: Str) -> Money? {
   (front, last_digits) = unicode.split_suffix_where(text, c => c.is_digit())

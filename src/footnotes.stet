@@ -85,6 +85,7 @@ pub fn is_plain_remark(text: Str) -> Bool {
   words = unicode.split_where(text, c => not unicode.is_letter(c)).map(word => word.lower_ascii())
   not text.chars.any(c => unicode.is_digit(c))
     and not dates.mentions_date(text)
+    and figures.currencies_in(text).is_empty()
     and not words.any(word => pricing_stems.words().any(stem => word.starts_with(stem)))
 }
 

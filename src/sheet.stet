@@ -1,6 +1,7 @@
 // Turns a typed page into rooms, each with all the offers that reach it.
 import time
 import unicode
+import ./figures
 import ./footnotes { Footer }
 import ./grid { Grid, Spot }
 import ./layout { Fault, Layout, Row }
@@ -50,6 +51,7 @@ pub fn Sheet.read(page: Str) -> Sheet {
   body.add_cell_offers(edit rooms)
   rooms.retain(room => not room.name.is_empty())
   note_currencies(edit sheet_terms, rooms)
+  check_named_currencies(sheet_terms, parts)
   warnings = parts.warnings + body.unused_entries() + notes.warnings
   Sheet {
     title: parts.above.map(line => Text(unicode.trim(line.text))),
@@ -136,6 +138,26 @@ fn note_currencies(edit sheet_terms: Terms, rooms: [Room]) {
         sheet_terms.note_currency(currency, offer.source.line)
       }
     }
+  }
+}
+
+// A currency in a name may hold for only part of the table, so it has to agree with the others, but
+// doesn't become the sheet's. In a title, only one in brackets counts, since "RON" may be a name.
+fn check_named_currencies(take named: Terms, parts: Layout) {
+  for line in parts.above {
+    bracketed = unicode.words(line.text).filter(word => word.starts_with("(") and word.has(')'))
+    for name in figures.currencies_in(bracketed.join(" ")) {
+      named.note_currency(name, line.number)
+    }
+  }
+
+  for row in parts.header {
+    text = "{row.label} {row.cells.join(" ")}"
+    for name in figures.currencies_in(text) { named.note_currency(name, row.line) }
+  }
+
+  for row in parts.body {
+    for name in figures.currencies_in(row.label) { named.note_currency(name, row.line) }
   }
 }
 
