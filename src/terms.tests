@@ -17,6 +17,10 @@ test "a title that could mean two years gives none" {
   expect terms_of(page).start is none
 }
 
+test "two years with spaces between them give none" {
+  expect terms_of("Winter 2027 / 28").start is none
+}
+
 test "dates of validity have to be readable, and given once" {
   expect terms_of(
     each("Valid until 31 Oct 2027", "Valid from 1 Nov", "Year: 2027\nYear: 2028")
