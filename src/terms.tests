@@ -21,6 +21,15 @@ test "two years with spaces between them give none" {
   expect terms_of("Winter 2027 / 28").start is none
 }
 
+type Year = Int where 2000 <= it <= 2098
+
+test "a title gives its year just when the next year isn't joined to it" (year: Year) {
+  link = "{each("", " ")}{each("/", "-", "–", "—")}{each("", " ")}"
+  short = ((year + 1) % 100).zero_pad(2)
+  expect terms_of("Winter {year}{link}{each("{year + 1}", short, "'{short}")}").start is none
+  expect terms_of("Rates {year} {each("-", "/")} Hotel Alba").start == time.Date.of(year, 1, 1)
+}
+
 test "dates of validity have to be readable, and given once" {
   expect terms_of(
     each("Valid until 31 Oct 2027", "Valid from 1 Nov", "Year: 2027\nYear: 2028")
