@@ -86,10 +86,19 @@ fn year_in_title(lines: [Line]) -> Int? {
   words = lines.flat_map(line => unicode.words(line.text))
   years = Set.of(words.filter_map(word => word.trim_chars(punctuation).parse_digits(10)))
     .filter(number => 2000 <= number <= 2099)
-  if words.any(word => word.starts_with("20") and word.chars.any(c => c is '/' | '-' | '–')) {
-    return none
-  }
+  if words.any(word => word.starts_with("20") and word.chars.any(c => is_link(c))) { return none }
 
   [year] = years.keys() else return none
+  next = "{year + 1}"
+  parts = unicode.split_where(words.join("").replace("'", ""), c => is_link(c))
+  for at in 1..parts.size {
+    if parts[at - 1].ends_with("{year}")
+        and (parts[at].starts_with(next) or parts[at].starts_with(next[2..])) {
+      return none
+    }
+  }
+
   Int(year)
 }
+
+fn is_link(c: Char) -> Bool { c is '/' | '-' | '–' | '—' }
