@@ -104,7 +104,7 @@ fn read_season(header: [Row], column: Int, terms: Terms) -> Season {
 // A season's name and the labels of its lines aren't read, so they mustn't change what its dates
 // mean.
 fn check_lead(lead: Str, line: Int, when: When, covered: Nights) {
-  words = words_of(lead)
+  words = words_of(lead).filter(word => word != "date")
   last = words.last() else return
   if words.has("except") or excluding_words.words().has(last) {
     fail Fault { line, message: "can't read \"{lead}\": list the dates that are in the season" }

@@ -105,6 +105,7 @@ test "the label of a line of dates isn't ignored" {
     "Room | Low\nFrom | 1 Jul\nUntil | 31 Aug",
     "Room | Low\nFrom | 1 Jul",
     "Room | Low\nTo | 30 Jun",
+    "Room | Low\nFrom date | 1 Jul\nTo date | 31 Aug",
     "Room | Low\nWeekends | Jul-Aug",
   )
   expect season_of(header) fails Fault { .. }
@@ -118,7 +119,8 @@ type Lead = names_them | opens_an_end | excludes_them | picks_days
 fn Lead.words(self) -> Text {
   match self {
     :names_them => each("Low", "Back to school", "After Easter", "Dates")
-    :opens_an_end => each("From", "Low until", "Up to", "Before", "After", "Starting", "Ends")
+    :opens_an_end =>
+      each("From", "Low until", "Up to", "Before", "After", "Starting", "Start date", "Ends")
     :excludes_them => each("Except", "Low, not", "All year excl.", "Outside")
     :picks_days => each("Weekends", "Mid-week", "Weekday rate", "High (Fri-Sat)", "Sundays only")
   }
