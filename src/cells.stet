@@ -6,11 +6,12 @@ import ./offers { Content }
 
 pub type Entry = empty | ditto | stated(Content)
 
+// An incoming arrow stands alone or points at the entry, and carries the cell behind it into this
+// one. An outgoing arrow points away from the entry, and carries it into the next cell.
 pub data Cell {
   entry: Entry,
-  // These stand alone or point at the entry, and bring the cell behind.
   incoming: Arrow = Arrow {},
-  outgoing: Arrow = Arrow {},  // These point away from the entry, and carry it into the next cell.
+  outgoing: Arrow = Arrow {},
   brace: Piece? = none,
 }
 
