@@ -14,6 +14,27 @@ SPEC.md doesn't settle these. Each has the answer that the program gives today.
   Two footnotes' nights are compared in the room that's being priced, and not in their other rooms.
 - **Which nights does a season that's named `Weekend` have?** The sheet is refused until its dates
   say, as in `Fri-Sat in Jul-Aug`, unless they run for at most four nights at a time.
+- **Should a condition above the table get a warning?** `Hotel closed in July` or `Closed: 1-9 Jul`
+  there gets none, so July is priced, the run ends with 0, and CSV doesn't show the line. Words in
+  the corner cell, such as `Room (per person)`, aren't printed at all, and nor is a title that a
+  spreadsheet has padded with tabs.
+- **Should a remark that isn't known to be harmless unprice its nights?** `* Stop sale`,
+  `* Per person`, `* Geschlossen` and `* Note: 5 Jul: 200` are printed beside the cell's price, and
+  the run ends with 0. Under `* Note: gala dinner`, a further line `31 Dec: 30` is that night's
+  rate.
+- **Can a footnote open a closed season?** Yes: `* Sat: 100` on a room's name prices its Saturdays
+  even where its cell says `closed`, or is blank.
+- **Should a date that may be in the wrong year be refused?** It's placed by the rule below, with no
+  warning. So under `Valid from 15 Nov 2027`, `Nov-Dec` is in 2028. `Rates valid from 1 Nov 2027` is
+  only a title, so its `Jan-Mar` is in 2027. If the only year is that of a season `Jul 2027`, a
+  footnote's `30 Jun` is in 2028. A season may begin before the `Valid` date, and a footnote on a
+  room may price nights after the last one.
+- **Is a number beside a month always a day?** Yes, unless it has four digits. So `Jan 27 - Mar 27`
+  begins on 27 January, and `Season 2 Jul-Aug` on 2 July.
+- **Are two prices in one hooked brace a conflict?** Only between them. In `⎫ 100`, `⎬ 120`, `⎭`,
+  the last room gets 120.
+- **Should a footnote that names no nights be reported?** `* Sat in 14-16 Jul: 175` changes nothing
+  and gets no warning if none of those is a Saturday.
 - **Does a footnote mark travel with its price?** Yes: a ditto under `120*` repeats the `*` too.
 - **Are supplements and discounts worked out?** No, since the answer isn't printed on the sheet.
   The nights of a footnote such as `+30` or `10% off` are reported and left unpriced.
@@ -38,8 +59,8 @@ SPEC.md doesn't settle these. Each has the answer that the program gives today.
 - A footnote on a cell or a season keeps to that season. If it also names nights that are in no
   marked season, those are unclear for the marked rooms. One on a room or the corner can price
   nights that are in no season.
-- A footnote doesn't beat a second, overlapping season that it isn't marked on, unless its nights lie
-  inside that season.
+- A footnote doesn't beat a second, overlapping season that it isn't marked on, unless its nights
+  lie inside that season.
 - A footnote that's missing or can't be read makes all its marked nights unclear, as well as any
   dates that it names. It keeps to its dates only if the rest is plainly a supplement, a discount or
   a closure, such as `+30` or `10% off`. No other mark overrides that.
@@ -49,8 +70,8 @@ SPEC.md doesn't settle these. Each has the answer that the program gives today.
   one. So does a price there that's carried to no room. Neither unprices anything.
 - Below the table, a digit is 0 to 9 in any script, so `½` or `①` by itself is a sign. A line that's
   only a footnote's symbol, such as `(a)`, is a footnote with no words. Neither gets a warning.
-- Outside a cell, a number in round brackets, as in `Family (4)`, is a mark only if it has a footnote.
-  A raised number is always one, except in an area such as `40 m²` or `400 ft²`.
+- Outside a cell, a number in round brackets, as in `Family (4)`, is a mark only if it has a
+  footnote. A raised number is always one, except in an area such as `40 m²` or `400 ft²`.
 - A symbol in the title isn't a footnote mark, since it may be the hotel's stars.
 - A blank in a narrower or an overlapping season leaves the night unpriced.
 - A price that ties with `closed` is a conflict. A printed 0 is a price.
@@ -62,14 +83,15 @@ SPEC.md doesn't settle these. Each has the answer that the program gives today.
 - `1.200`, `01/04`, `weekends`, `from 14 Jul` and `350 for 24-26 Dec` each have two readings, and
   aren't read. A price has at most two decimal places.
 - A sheet is refused if it has two currencies, two tables or two rooms of one name, if a season's
-  dates can't be read or pass its `Valid` dates, or if a row's cells can't be matched to the seasons.
-- A sheet is also refused if a heading's name or label changes what its dates mean, as in `Until
-  30 Jun` or `All year except Jul`, or if a further line of dates has a label other than `From`, `To`,
-  `Also`, `Dates` or the like.
+  dates can't be read or pass its last `Valid` date, or if a row's cells can't be matched to the
+  seasons.
+- A sheet is also refused if a heading's name or label changes what its dates mean, as in
+  `Until 30 Jun` or `All year except Jul`, or if a further line of dates has a label other than
+  `From`, `To`, `Also`, `Dates` or the like.
 - Months on a heading's first line are its name if the dates below name them too, and are more dates
   if they name none of them. Otherwise the sheet is refused.
-- In a table that's lined up with spaces, the top left cell has to begin with Room, Season, Category,
-  Type or Accommodation if a line above the table has wide gaps.
+- In a table that's lined up with spaces, the top left cell has to begin with Room, Season,
+  Category, Type or Accommodation if a line above the table has wide gaps.
 - Without bars, a heading's top line needs words in two columns, or else it's part of the title. It
   gets a warning if it's indented, touches the table, and is dates or speaks of days of the week.
 - A currency in a heading, in a room's name or in brackets in the title counts toward the two that

@@ -50,7 +50,8 @@ footnotes are in `CONFLICT` on 15 July. Other unpriced nights are `UNCLEAR`, `no
 
 ## What a sheet looks like
 It's UTF-8 text with one table. Columns are divided by `|` or tabs, or are lined up under their
-headings with gaps of two spaces or more. Each heading has dates, and may have a name.
+headings with gaps of two spaces or more. Each heading has dates, and may have a name. The dates
+have to give all its nights: `Weekend Jul-Aug` is refused, and `Weekend Fri-Sat in Jul-Aug` is read.
 
 - **Dates** name their month: `1 Jul - 31 Aug`, `Jul 14-16`, `24, 25 & 31 Dec`, `Jul-Aug`,
   `2027-07-14`, `Fri, Sat in Jul-Aug`. The year comes from the title, or from a line above the table
@@ -65,13 +66,14 @@ headings with gaps of two spaces or more. Each heading has dates, and may have a
 - **A footnote** (`*`, `**`, `†`, `(a)`, `[1]`, `²`) is marked on a cell, a room, a season or the
   table's corner, and `(a,b)` marks two. It's written below as `* 14-16 Jul: 175`,
   `* 175 on Fri, Sat` or `* 1-9 Jan: closed`. Further clauses follow a `;` or go on indented lines.
-  A remark such as `* Breakfast included` is passed
-  on. If it has a number, a date, a currency or talk of prices, begin it with `Note:`, or its nights are unclear.
-  A symbol or a price that reaches no room, as on a line between two rooms, gets a warning.
+  A remark such as `* Breakfast included` is passed on. If it has a number, a date, a currency or
+  talk of prices, begin it with `Note:`, or its nights are unclear. A symbol or a price that reaches
+  no room, as on a line between two rooms, gets a warning.
 
 A footnote beats the cell that it marks, and a number in a cell beats one that's carried there.
 Dittos, braces and arrows are equally specific. Of two footnotes, or two seasons, one wins only if
-its rooms and nights lie inside the other's. NOTES.md has the finer points.
+its rooms, and its nights in the room that's being priced, lie inside the other's. NOTES.md has the
+finer points.
 
 ## Other lines on the sheet
 Every line below the table that has a letter or a digit, in any alphabet, and isn't part of a
@@ -104,26 +106,30 @@ nights it reaches. That part is only tested. Given the offers, these are proved:
 - An offer from a footnote that can't be followed leaves every night that it reaches unclear. (That
   such an offer carries no price is checked as each one is made.)
 - The list for `rates` has each room's nights once, in order, from the first that an offer reaches
-  to the last. Each has the rate and the sources that a stay would give it, and a run ends only where
-  those change.
+  to the last. Each has the rate and the sources that a stay would give it, and a run ends only
+  where those change.
 - A stay has each of its nights once, in order. It has a total just when they're all priced, and the
   total is their sum. (One too large to hold is refused.)
-- A run that reads a sheet, and ends with 0 or 1, ends with 0 just when the sheet has no warnings and
-  all is settled. For `rates`, that means that no night in any room is a conflict, blank or unclear.
-  For `stay`, it means that every night has a price. A run that gives a warning never ends with 0.
+- A run that reads a sheet, and ends with 0 or 1, ends with 0 just when the sheet has no warnings
+  and all is settled. For `rates`, that means that no night in any room is a conflict, blank or
+  unclear. For `stay`, it means that every night has a price. A run that gives a warning never ends
+  with 0.
 
 It's also proved that joining sets of nights, taking one from another, finding what they share and
 picking days of the week give exactly the right nights.
 
 The rest is only tested: reading the page, its dates and its numbers, how far each mark reaches,
-which line a source cites, which lines get a warning, which sheets are refused, finding a stay's
-room by its name, and printing. Besides examples, there are three kinds of generated test:
+which line a source cites, which lines get a warning, which sheets and stays are refused, finding a
+stay's room by its name, and printing. Besides examples, there are four kinds of generated test:
 - **Sheets in all three layouts are compared with a separate model,** for each night's rate and the
   lines that it cites, and for the warnings, both commands' tables and CSV, and the exit code. They
   have overlapping seasons, dittos, arrows, braces in cells and beside names, marks in every kind of
   place, and footnotes by date and by weekday, some of them missing or unreadable. They always have
-  four named rooms and three seasons, within nine nights, so rows with no name and dates that cross
-  New Year have only examples. So does the route in a source, such as `by 2 dittos`.
+  four named rooms and three seasons, within nine nights, so dates that cross New Year have only
+  examples. So does the route in a source, such as `by 2 dittos`.
 - **Sheets are damaged at random.** Each rate has to be a number on the line that it cites, and
   retyping a number on that line has to change it.
 - **Lines below the table** have to be in a footnote, or get one warning each.
+- **Single parts of a sheet are typed in many ways:** a heading's lines and labels, numbered marks,
+  unknown words in a footnote, rows with no name, currencies and a title's years. Each has to be
+  followed exactly, or else be reported.
