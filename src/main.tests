@@ -185,6 +185,40 @@ test "a mark on a brace's price reaches its rooms from the line between them" wi
   })
 }
 
+test "a footnote opens a closed cell only if it's marked on that cell" with scenarios {
+  page = """
+    Rates 2027
+    Room | 1-7 Jun | 8-14 Jun†
+    Single* | closed | 90
+    Suite | closed (a) | closed
+
+    * Sat: 100
+    † 14 Jun: 150
+    (a) 5 Jun: 300
+    """
+  stdout = """
+    Rates 2027
+
+    Room    First night  Last night         Rate  Source
+    Single  2027-06-01   2027-06-04  not offered  closed on line 3 (Single / 1-7 Jun)
+    Single  2027-06-05   2027-06-05     CONFLICT  100 on line 6 (footnote *); against closed on line 3 (Single / 1-7 Jun)
+    Single  2027-06-06   2027-06-07  not offered  closed on line 3 (Single / 1-7 Jun)
+    Single  2027-06-08   2027-06-11        90.00  90 on line 3 (Single / 8-14 Jun)
+    Single  2027-06-12   2027-06-12       100.00  100 on line 6 (footnote *)
+    Single  2027-06-13   2027-06-13        90.00  90 on line 3 (Single / 8-14 Jun)
+    Single  2027-06-14   2027-06-14       150.00  150 on line 7 (footnote †)
+    Suite   2027-06-01   2027-06-04  not offered  closed on line 4 (Suite / 1-7 Jun)
+    Suite   2027-06-05   2027-06-05       300.00  300 on line 8 (footnote (a))
+    Suite   2027-06-06   2027-06-07  not offered  closed on line 4 (Suite / 1-7 Jun)
+    Suite   2027-06-08   2027-06-13  not offered  closed on line 4 (Suite / 8-14 Jun)
+    Suite   2027-06-14   2027-06-14     CONFLICT  150 on line 7 (footnote †); against closed on line 4 (Suite / 8-14 Jun)
+
+    """
+  with_tool(() => {
+    expect run_command("rates -", input: page) == CommandResult { exit_code: 1, stdout }
+  })
+}
+
 // A line below the table. Its first piece is apart from the rest so that it always has one.
 type Below = empty | rule | footnote | closure | loose(Piece, List<Piece>)
 type Piece = Int where 0 <= it < words.size + signs.size

@@ -285,6 +285,26 @@ test "a mark travels with its cell, but not with a room's name" {
   expect shown(verdict_on(header + body, "B", "2027-04-02")) == "blank"
 }
 
+test "a closed cell is opened by a mark that's carried to it, and not by its room's" {
+  body = """
+    A  | closed* | n/a | -      | 4
+    B  | "       | 2   | closed | 4
+    C† | 1       |     | "      | on request
+    * 1 Jan: 9
+    † 1 Feb, 1 Mar, 1 Apr: 8
+    """
+  expect unfolded_rows(body)
+    == ["9 not_offered not_offered 4", "9 2 not_offered 4", "1 8 conflict conflict"]
+}
+
+test "a footnote that repeats a closed cell doesn't let a narrower one open it" {
+  row = each("A*† | closed | 2 | 3 | 4", "A* | closed† | 2 | 3 | 4")
+  body = "{row}\n* 1 Jan: 9\n† 1-9 Jan: closed"
+  expect unfolded_rows(body) == ["conflict 2 3 4"]
+  expect sources(body, "A", "2027-01-01") == ["3: footnote *", "2: A / Jan 2027"]
+  expect sources(body, "A", "2027-01-02") == ["4: footnote †"]
+}
+
 test "the narrower of two footnotes wins, and equals conflict" {
   body = """
     A | 1*† | 2*† | 3*† | 4*†
