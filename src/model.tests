@@ -340,6 +340,7 @@ fn Draft.cite_cell(self, room: Int, season: Int) -> List<Citation> {
 // What a footnote's clause does. `marked` has pairs of a room and a season, and the other sets have
 // pairs of a room and a day.
 data Effect {
+  note: Int,
   citation: Citation,
   marked: Set<(Int, Int)>,
   priced: Set<(Int, Int)> = Set(),
@@ -352,13 +353,17 @@ fn Draft.marked(self, index: Int) -> Set<(Int, Int)> {
     for season in seasons {
       if @marks_row(index, room)
           or @notes[index].headings.has(:season(season))
-          or @ancestry(room, season).any(((r, s)) => @rows[r][s].marks[index]) {
+          or @marks_cell(index, room, season) {
         marked.add((room, season))
       }
     }
   }
 
   marked
+}
+
+fn Draft.marks_cell(self, index: Int, room: Int, season: Int) -> Bool {
+  @ancestry(room, season).any(((r, s)) => @rows[r][s].marks[index])
 }
 
 fn Draft.marks_row(self, index: Int, room: Int) -> Bool {
@@ -381,6 +386,7 @@ fn Draft.effects(self, index: Int) -> List<Effect> {
 // A footnote that's missing or can't be read puts all its marked nights in doubt.
 fn Draft.doubt(self, index: Int, line: Int, origin: Str) -> Effect {
   var effect = Effect {
+    note: index,
     citation: Citation { value: :unclear, line, origin },
     marked: @marked(index),
   }
@@ -401,7 +407,7 @@ fn Draft.effect(self, index: Int, clause: Clause, line: Int) -> Effect {
 
   marked = @marked(index)
   citation = Citation { value, line, origin: "footnote {note_symbols[index]}" }
-  var effect = Effect { citation, marked }
+  var effect = Effect { note: index, citation, marked }
   for day in days.filter(day => clause.dates.has(day)) {
     marked_today = marked.filter(((_, season)) => @season(season).has(day))
 
@@ -479,16 +485,28 @@ fn Draft.winners(self, effects: [Effect], room: Int, day: Int) -> List<Citation>
     )
     .map(note => note.citation)
 
+  is_sold = winners.any(winner => winner.value is :price(_))
   today = seasons.filter(season => @season(season).has(day))
   for season in today {
     own = @season(season)
     has_narrower =
       today.any(other => @season(other).is_inside(own) and not own.is_inside(@season(other)))
-    has_footnote = notes.any(
+    if has_narrower { continue }
+    over = notes.filter(
       note => note.marked.has((room, season))
         or note.priced.all(((r, d)) => r != room or own.has(d))
     )
-    if not has_narrower and not has_footnote { winners.extend(@cite_cell(room, season)) }
+
+    // Only the cell's own footnote opens it. One that closes it too is cited in its place, unless
+    // the night would then be sold.
+    is_opened =
+      over.any(note => note.citation.value is :price(_) and @marks_cell(note.note, room, season))
+    is_repeated = not is_sold and over.any(note => note.citation.value is :closed)
+    winners.extend(@cite_cell(room, season).filter(cell => if cell.value is :closed {
+      not is_opened and not is_repeated
+    } else {
+      over.is_empty()
+    }))
   }
 
   winners
@@ -590,4 +608,27 @@ test "every night agrees with the model when only cells are marked" (
   var draft = if kept is some(positions) { dense.thinned(positions) } else { copy dense }
   for edit note in draft.notes { note.headings = [none, none] }
   check(draft, each(Style.all))
+}
+
+// Few generated cells are closed, and most generated footnotes leave their nights unclear.
+test "every night agrees with the model when footnotes meet closed cells" (
+  dense: Draft,
+  kept: (u8, u8),
+  clauses: [(Run, Price?); 2],
+) {
+  var draft = dense.thinned(kept)
+  for edit row in draft.rows {
+    for edit square in row {
+      if square.typed is :misprint or square.typed.value() is some(:price(0 | 1)) {
+        square.typed = :closed
+      }
+    }
+  }
+
+  for index, (run, price) in clauses {
+    saying: Saying = if price is some(amount) { :price(amount) } else { :closed }
+    draft.notes[index].words = :clause(Clause { dates: :run(run), saying })
+  }
+
+  check(draft, :bars)
 }

@@ -12,9 +12,13 @@ pub type Content =
 // carried the content from there.
 pub data Source { content: Content, line: Int, place: Text }
 
+// The seasons that a footnote's marks reach in one room. `cells` has just those where the mark is
+// on the room's cell, or is carried there.
+pub data Marked { seasons: List<Int>, cells: List<Int> = [] }
+
 pub type Kind =
   | cell(season: Int)
-  | footnote(marked_seasons: List<Int>)
+  | footnote(Marked)
   | doubt  // A footnote that can't be followed, and so might override anything that it reaches.
 
 // One thing that the sheet says about some nights in one room. `rooms` has every room that the
@@ -51,7 +55,7 @@ spec fn is_more_specific(a: Offer, b: Offer) -> Bool {
     :footnote(_) =>
       a.kind is :doubt or (a.kind is :footnote(_) and lies_inside(a, b) and not lies_inside(b, a))
     :cell(season) => a.kind is :doubt
-      or (a.kind is :footnote(marked) and (marked.has(season) or is_subset(a.nights, b.nights)))
+      or (a.kind is :footnote(marked) and (marked.seasons.has(season) or is_subset(a.nights, b.nights)))
       or (a.kind is :cell(_) and lies_inside(a, b) and not lies_inside(b, a))
   }
 }
@@ -89,7 +93,7 @@ fn Offer.overrides(self, other: Offer) -> Bool {
   match (@kind, other.kind) {
     (_, :doubt) | (:cell(_), :footnote(_)) => false
     (:doubt, _) => true
-    (:footnote(marked), :cell(season)) => marked.has(season) or @nights.is_within(other.nights)
+    (:footnote(marked), :cell(season)) => marked.seasons.has(season) or @nights.is_within(other.nights)
     (:footnote(_), :footnote(_)) | (:cell(_), :cell(_)) => @is_narrower(other)
   }
 }
@@ -138,6 +142,15 @@ spec fn prints(source: Source, amount: Money) -> Bool {
   source.content is :price(figure) and figure.amount == amount
 }
 
+// The only two things that may put a price on a night that the cell doesn't offer.
+spec fn may_open(offer: Offer, cell: Offer) -> Bool {
+  cell.kind is :cell(season) and match offer.kind {
+    :footnote(marked) => marked.cells.has(season) and offer.source.content is :price(_)
+    :cell(_) => is_subset(offer.nights, cell.nights) and not is_subset(cell.nights, offer.nights)
+    :doubt => false
+  }
+}
+
 pub fn decide(offers: [Offer], night: Int) -> Verdict {
   // The sources are the offers that stand, and no others.
   claim every offer in offers {
@@ -157,6 +170,16 @@ pub fn decide(offers: [Offer], night: Int) -> Verdict {
   claim every offer in offers {
     if stands(offer, offers, night) and offer.source.content is not :price(_) {
       result.rate is :unpriced(_)
+    }
+  }
+
+  // A closed room isn't sold, whatever else is marked on it.
+  claim every cell in offers {
+    if cell.kind is :cell(_)
+        and cell.source.content is :withheld(_)
+        and cell.nights.has(night)
+        and result.rate is :priced(_) {
+      any other in offers { other.nights.has(night) and may_open(other, cell) }
     }
   }
 

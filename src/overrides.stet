@@ -6,7 +6,7 @@ import ./footnotes { Clause, Footer, Meaning }
 import ./grid { Grid, Spot }
 import ./layout { Fault, Layout, Line }
 import ./nights { Nights }
-import ./offers { Content, Kind, Offer, Source }
+import ./offers { Content, Kind, Marked, Offer, Source }
 import ./seasons { Season }
 import ./symbols
 
@@ -19,7 +19,7 @@ pub type Mark { target: Target, line: Int }
 pub data Overrides { offers: List<List<Offer>>, remarks: List<List<Text>>, warnings: List<Fault> }
 
 // What a symbol's marks reach in one room.
-type MarkedRoom { row: Int, seasons: List<Int>, nights: Nights, is_whole_row: Bool }
+type MarkedRoom { row: Int, marked: Marked, nights: Nights, is_whole_row: Bool }
 
 // All that a symbol's marks reach.
 type Coverage { symbol: Text, rooms: List<MarkedRoom>, nights: Nights }
@@ -153,8 +153,10 @@ fn Table.coverage(self, symbol: Str, marks: [Mark]) -> Coverage {
     }
 
     if name.is_empty() or columns.is_empty() { continue }
-    marked = Nights.of(columns.flat_map(column => @seasons[column].nights.spans))
-    rooms.push(MarkedRoom { row, seasons: columns, nights: marked, is_whole_row })
+    in_seasons = Nights.of(columns.flat_map(column => @seasons[column].nights.spans))
+    cells = columns.filter(column => spots.has(Spot { row, column }))
+    marked = Marked { seasons: columns, cells }
+    rooms.push(MarkedRoom { row, marked, nights: in_seasons, is_whole_row })
   }
 
   Coverage { symbol, nights: Nights.of(rooms.flat_map(room => room.nights.spans)), rooms }
@@ -171,7 +173,7 @@ fn Table.add_footnote(self, edit all: Overrides, coverage: Coverage, clauses: [C
     }
 
     for room in coverage.rooms {
-      names = room.seasons.map(column => @seasons[column].name).join(", ")
+      names = room.marked.seasons.map(column => @seasons[column].name).join(", ")
       all.remarks[room.row].push(
         "{names}: {clause.text} (footnote {coverage.symbol} on line {clause.line})"
       )
@@ -232,7 +234,7 @@ fn Overrides.add(edit self, coverage: Coverage, source: Source, reach: fn(Marked
   rooms = Frozen.of(rows)
   for index, room in coverage.rooms {
     if not rooms.has(room.row) { continue }
-    kind: Kind = if source.content is :unclear(_) { :doubt } else { :footnote(room.seasons) }
+    kind: Kind = if source.content is :unclear(_) { :doubt } else { :footnote(room.marked) }
     @offers[room.row].push(Offer { source, kind, nights: Frozen.of(reached[index]), rooms })
   }
 }
