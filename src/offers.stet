@@ -55,7 +55,12 @@ spec fn is_more_specific(a: Offer, b: Offer) -> Bool {
     :footnote(_) =>
       a.kind is :doubt or (a.kind is :footnote(_) and lies_inside(a, b) and not lies_inside(b, a))
     :cell(season) => a.kind is :doubt
-      or (a.kind is :footnote(marked) and (marked.seasons.has(season) or is_subset(a.nights, b.nights)))
+      or (a.kind is :footnote(marked)
+        and if a.source.content is :price(_) and b.source.content is :withheld(_) {
+          marked.cells.has(season)
+        } else {
+          marked.seasons.has(season) or is_subset(a.nights, b.nights)
+        })
       or (a.kind is :cell(_) and lies_inside(a, b) and not lies_inside(b, a))
   }
 }
@@ -86,6 +91,10 @@ fn Offer.is_narrower(self, other: Offer) -> Bool {
     and @nights.is_within(other.nights)
 }
 
+fn Offer.is_footnote_price(self) -> Bool { @kind is :footnote(_) and @source.content is :price(_) }
+
+fn Offer.is_closed_cell(self) -> Bool { @kind is :cell(_) and @source.content is :withheld(_) }
+
 // Two offers are equally specific if neither overrides the other.
 fn Offer.overrides(self, other: Offer) -> Bool {
   claim result == is_more_specific(self, other)
@@ -93,7 +102,11 @@ fn Offer.overrides(self, other: Offer) -> Bool {
   match (@kind, other.kind) {
     (_, :doubt) | (:cell(_), :footnote(_)) => false
     (:doubt, _) => true
-    (:footnote(marked), :cell(season)) => marked.seasons.has(season) or @nights.is_within(other.nights)
+    (:footnote(marked), :cell(season)) => if @is_footnote_price() and other.is_closed_cell() {
+      marked.cells.has(season)
+    } else {
+      marked.seasons.has(season) or @nights.is_within(other.nights)
+    }
     (:footnote(_), :footnote(_)) | (:cell(_), :cell(_)) => @is_narrower(other)
   }
 }
@@ -102,10 +115,58 @@ fn Offer.overrides(self, other: Offer) -> Bool {
 pub proof fn one_winner(a: Offer, b: Offer) { claim not (a.overrides(b) and b.overrides(a)) }
 
 // Says whether the offer reaches the night, and nothing that reaches the night overrides it.
-spec fn stands(offer: Offer, offers: [Offer], night: Int) -> Bool {
+spec fn is_unbeaten(offer: Offer, offers: [Offer], night: Int) -> Bool {
   offer.nights.has(night) and every other in offers {
     not (other.nights.has(night) and is_more_specific(other, offer))
   }
+}
+
+spec fn footnote_sells(offers: [Offer], night: Int) -> Bool {
+  opaque
+  any offer in offers {
+    offer.kind is :footnote(_)
+      and offer.source.content is :price(_)
+      and is_unbeaten(offer, offers, night)
+  }
+}
+
+// Says whether `a` is a footnote with no price, and `b` is a cell that isn't offered either.
+spec fn repeats(a: Offer, b: Offer) -> Bool {
+  a.kind is :footnote(_)
+    and a.source.content is not :price(_)
+    and b.kind is :cell(_)
+    and b.source.content is :withheld(_)
+}
+
+// Says whether the offer has a say in the night's rate. Against a footnote's price, a closed cell
+// has one even if another footnote repeats it.
+spec fn stands(offer: Offer, offers: [Offer], night: Int) -> Bool {
+  offer.nights.has(night) and every other in offers {
+    if other.nights.has(night) and is_more_specific(other, offer) {
+      repeats(other, offer) and footnote_sells(offers, night)
+    }
+  }
+}
+
+// Says whether any footnote's price is left, once those that are overridden are set aside.
+fn has_footnote_price(reaching: [Offer]) -> Bool {
+  reaching.any(
+    offer => offer.is_footnote_price() and not reaching.any(other => other.overrides(offer))
+  )
+}
+
+proof fn sold_by_footnote(offers: [Offer], night: Int) {
+  require offers.size <= Size.max_items()
+  claim has_footnote_price(offers.filter(offer => offer.nights.has(night)))
+    == footnote_sells(offers, night)
+}
+
+// A footnote that repeats a closed cell may itself be overridden, and that mustn't open the cell.
+fn Offer.silences(self, other: Offer, is_sold: Bool) -> Bool {
+  claim result == (is_more_specific(self, other) and not (repeats(self, other) and is_sold))
+
+  is_closure = @kind is :footnote(_) and not @is_footnote_price()
+  @overrides(other) and not (is_sold and is_closure and other.is_closed_cell())
 }
 
 // An offer only overrides one of a later rank, so overriding can't go round in a circle.
@@ -129,7 +190,9 @@ proof fn winner_ranks_first(a: Offer, b: Offer) {
 proof fn one_stands(offers: [Offer], night: Int, offer: Offer) {
   require offers.has(offer), offer.nights.has(night)
   decreases (rank(offer).0, rank(offer).1, rank(offer).2)
-  claim any winner in offers { stands(winner, offers, night) }
+  claim any winner in offers {
+    is_unbeaten(winner, offers, night) and rank(winner).0 <= rank(offer).0
+  }
 
   if offers.find_where(other => other.nights.has(night) and is_more_specific(other, offer))
       is some(at) {
@@ -140,15 +203,6 @@ proof fn one_stands(offers: [Offer], night: Int, offer: Offer) {
 
 spec fn prints(source: Source, amount: Money) -> Bool {
   source.content is :price(figure) and figure.amount == amount
-}
-
-// The only two things that may put a price on a night that the cell doesn't offer.
-spec fn may_open(offer: Offer, cell: Offer) -> Bool {
-  cell.kind is :cell(season) and match offer.kind {
-    :footnote(marked) => marked.cells.has(season) and offer.source.content is :price(_)
-    :cell(_) => is_subset(offer.nights, cell.nights) and not is_subset(cell.nights, offer.nights)
-    :doubt => false
-  }
 }
 
 pub fn decide(offers: [Offer], night: Int) -> Verdict {
@@ -170,16 +224,6 @@ pub fn decide(offers: [Offer], night: Int) -> Verdict {
   claim every offer in offers {
     if stands(offer, offers, night) and offer.source.content is not :price(_) {
       result.rate is :unpriced(_)
-    }
-  }
-
-  // A closed room isn't sold, whatever else is marked on it.
-  claim every cell in offers {
-    if cell.kind is :cell(_)
-        and cell.source.content is :withheld(_)
-        and cell.nights.has(night)
-        and result.rate is :priced(_) {
-      any other in offers { other.nights.has(night) and may_open(other, cell) }
     }
   }
 
@@ -224,9 +268,34 @@ pub fn decide(offers: [Offer], night: Int) -> Verdict {
   }
 
   reaching = offers.filter(offer => offer.nights.has(night))
-  standing = reaching.filter(offer => not reaching.any(other => other.overrides(offer)))
+  is_sold = has_footnote_price(reaching)
+  proof sold_by_footnote(offers, night)
+  standing = reaching.filter(offer => not reaching.any(other => other.silences(offer, is_sold)))
   prove every offer in standing { offers.has(offer) and stands(offer, offers, night) }
   sources = standing.map(offer => offer.source)
+  prove every offer in offers {
+    if stands(offer, offers, night) { sources.has(offer.source) }
+  }
+
+  prove every at in 0..sources.size { sources[at] == standing[at].source }
+  prove every source in sources {
+    any offer in offers { stands(offer, offers, night) and offer.source == source }
+  }
+
+  prove every doubt in offers {
+    if doubt.kind is :doubt and doubt.nights.has(night) {
+      every offer in offers {
+        if stands(offer, offers, night) { offer.kind is :doubt }
+      }
+    }
+  }
+
+  prove every doubt in offers {
+    if doubt.kind is :doubt and doubt.nights.has(night) {
+      every source in sources { source.content is :unclear(_) }
+    }
+  }
+
   Verdict { rate: agreed_rate(sources), sources }
 }
 
@@ -255,6 +324,40 @@ pub proof fn most_specific_wins(offers: [Offer], night: Int, at: Size) {
   prove every source in verdict.sources { source == offers[at].source }
 }
 
+// The only two things that may put a price on a night that the cell doesn't offer.
+spec fn may_open(offer: Offer, cell: Offer) -> Bool {
+  cell.kind is :cell(season) and match offer.kind {
+    :footnote(marked) => marked.cells.has(season) and offer.source.content is :price(_)
+    :cell(_) => lies_inside(offer, cell) and not lies_inside(cell, offer)
+    :doubt => false
+  }
+}
+
+// A closed room isn't sold, whatever else is marked on it.
+pub proof fn closed_stays_closed(offers: [Offer], night: Int, at: Size) {
+  require at < offers.size, offers[at].nights.has(night)
+  require offers[at].kind is :cell(_), offers[at].source.content is :withheld(_)
+  claim if decide(offers, night).rate is :priced(_) {
+    any other in offers { other.nights.has(night) and may_open(other, offers[at]) }
+  }
+
+  if decide(offers, night).rate is :priced(_) {
+    prove not stands(offers[at], offers, night)
+    prove every other in offers { not (other.nights.has(night) and other.kind is :doubt) }
+    if offers.find_where(other => other.nights.has(night) and other.kind is :footnote(_))
+        is some(note) {
+      one_stands(offers, night, offers[note])
+      prove footnote_sells(offers, night)
+    }
+
+    prove any other in offers {
+      other.nights.has(night)
+        and is_more_specific(other, offers[at])
+        and not repeats(other, offers[at])
+    }
+  }
+}
+
 // Taking an offer away changes nothing on a night that it doesn't reach.
 pub proof fn other_nights_are_unchanged(offers: [Offer], at: Size, night: Int) {
   require at < offers.size <= Size.max_items(), not offers[at].nights.has(night)
@@ -279,6 +382,26 @@ pub proof fn same_verdict(offers: [Offer], a: Int, b: Int) {
 }
 
 fn agreed_rate(sources: [Source]) -> Rate {
+  claim (result == :unpriced(:no_season)) == sources.is_empty()
+  claim every amount: Money {
+    (result == :priced(amount))
+      == (sources.size > 0 and every source in sources { prints(source, amount) })
+  }
+
+  claim (result == :unpriced(:not_offered))
+    == (sources.size > 0 and every source in sources { source.content is :withheld(_) })
+  claim if sources.size > 0 and every source in sources { source.content is :unclear(_) } {
+    result == :unpriced(:unclear)
+  }
+
+  claim every a in sources {
+    every b in sources {
+      if a.content is :price(x) and b.content is :price(y) and x.amount != y.amount {
+        result == :unpriced(:conflict)
+      }
+    }
+  }
+
   if sources.is_empty() { return :unpriced(:no_season) }
   amounts = sources.filter_map(source => source.amount())
   if amounts.first() is some(amount) {
