@@ -219,6 +219,39 @@ test "a footnote opens a closed cell only if it's marked on that cell" with scen
   })
 }
 
+test "\"valid from\" gives the year from the middle of a title" with scenarios {
+  page = """
+    Rates valid from 1 Nov 2027
+    Room | Nov-Dec | Jan-Mar
+    Single | 80 | 90
+    """
+  stdout = """
+    Rates valid from 1 Nov 2027
+
+    Room    First night  Last night   Rate  Source
+    Single  2027-11-01   2027-12-31  80.00  80 on line 3 (Single / Nov-Dec)
+    Single  2028-01-01   2028-03-31  90.00  90 on line 3 (Single / Jan-Mar)
+
+    """
+  with_tool(() => {
+    expect run_command("rates -", input: page) == CommandResult { stdout }
+  })
+}
+
+test "a season whose year is in doubt gets the sheet refused" with scenarios {
+  straddling = "Valid from 15 Nov 2027\nRoom | Nov-Dec | Jan-Mar\nSingle | 80 | 90\n"
+  winter = "Winter rates 2027\nRoom | Dec | Jan-Mar\nSingle | 80 | 90\n"
+  with_tool(() => {
+    expect run_command("rates -", input: straddling) == refusal(
+      `line 2: "Nov-Dec" includes both the Valid day and the day before it: give its year`
+    )
+    expect run_command("rates -", input: winter) == refusal(
+      `line 2: can't tell which year each of this winter's seasons is in: `
+        + `add a line such as "Valid from 1 Nov 2027" above the table`
+    )
+  })
+}
+
 // A line below the table. Its first piece is apart from the rest so that it always has one.
 type Below = empty | rule | footnote | closure | loose(Piece, List<Piece>)
 type Piece = Int where 0 <= it < words.size + signs.size
