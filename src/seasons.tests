@@ -160,3 +160,56 @@ test "a season has to end while the sheet is valid" {
   expect season_of("Room | 1-30 Apr, 1 Oct - 1 Nov", summer) fails Fault { .. }
   expect season_of("Room | Oct", summer) == "Oct: 2027-10-01/2027-10-31"
 }
+
+type Day = Int where 0 <= it < 365
+type Length = Int where 1 <= it <= 300
+
+fn day_and_month(night: Int) -> Text {
+  date = nights.date_of(night)
+  "{date.day} {time.month_names[date.month - 1]}"
+}
+
+// The hotel has some real nights in mind, and leaves out their year.
+test "a season that runs on the Valid day is placed there, or else refused" (
+  valid: Day,
+  length: Length,
+  nights_before: Day,
+) {
+  start = (time.Date.of(2027, 3, 1) else panic("a date")).day_number() + valid
+  first = start - each(0, nights_before % length)
+  last = first + length - 1
+  period = "{day_and_month(first)} - {day_and_month(last)}"
+  from = Terms { start: nights.date_of(start) }
+  if first == start {
+    expect season_of("Room | Low {period}", from)
+      == "Low: {nights.date_of(first)}/{nights.date_of(last)}"
+  } else if day_and_month(start) != "1 January" {
+    expect season_of("Room | Low {period}", from) fails Fault { message, .. }
+      and message.ends_with("give its year")
+  }
+
+  // With a year at either end, there's no doubt.
+  expect season_of("Room | Low {period} {nights.date_of(last).year}", from)
+    == "Low: {nights.date_of(first)}/{nights.date_of(last)}"
+}
+
+test "a winter's spring is never put before its autumn" (first: Month, more: List<Month>) {
+  months = Set.of([first] + more.first_items(2)).keys()
+  names = months.map(month => Text(time.month_names[month - 1]))
+  headings = each(names.join(" | "), names.join(", "))
+  parts = Layout.read("Room | {headings}\nSingle{" | 80".repeat(headings.count("|") + 1)}")
+  (title, is_winter) = each(
+    ("Winter rates 2027", true),
+    ("Rates 2027\n(WINTER)", true),
+    ("Hotel Winterthur 2027", false),
+    ("Winter\nYear: 2027", false),
+    ("Winter rates valid from 1 Jan 2027", false),
+  )
+
+  given = Terms.read(title.lines().map(text => layout.Line { number: 1, text }))
+  if is_winter and months.any(month => month <= 6) and months.any(month => month >= 7) {
+    expect read(parts.header, given) fails Fault { message, .. } and message.contains("Valid from")
+  } else {
+    expect read(parts.header, given) == read(parts.header, year_2027)
+  }
+}

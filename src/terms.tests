@@ -36,6 +36,31 @@ test "dates of validity have to be readable, and given once" {
   ) fails Fault { .. }
 }
 
+type Offset = Int where 0 <= it <= 800
+
+fn typed(day: time.Date) -> Text {
+  month = time.month_names[day.month - 1]
+  each("{day.day} {month[..3]} {day.year}", "{month} {day.day}, {day.year}", "{day}")
+}
+
+test "\"valid from\" gives the same dates whatever words are around it" (
+  offset: Offset,
+  length: Offset?,
+) {
+  first = nights.date_of((date("2027-01-01") else panic("a date")).day_number() + offset)
+  end = length.map(days => nights.date_of(first.day_number() + days + 1))
+  period = typed(first) + (if end is some(last) { " {each("-", "until")} {last}" } else { "" })
+  (lead, trail) = each(
+    ("Valid from", " for groups"),
+    ("Rates valid from", ""),
+    ("WINTER 2026/27 (VALID FROM:", ")"),
+    ("Prices are valid from", " and may change"),
+    ("Valid for 2 adults, valid from", " - 4 star hotel"),
+    ("Rates, Valid From", ", issued 5 Oct 2026"),
+  )
+  expect terms_of("{lead} {period}{trail}") == Terms { start: first, end }
+}
+
 test "a sheet has one currency" {
   expect terms_of(each("Currency: EUR", "Currency: €", "Net rates in EUR.")).currency == "EUR"
   expect terms_of(each("Rates in $\nCurrency: CAD", "Currency: CAD\nRates in $")).currency == "CAD"
