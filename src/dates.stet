@@ -29,6 +29,7 @@ pub const weekday_names = [
 ]
 
 const iso_date_size = 10
+const longest_range = 7  // In tokens, as in "1 Nov 2027 - 31 Mar 2028".
 
 // Returns none unless all of the text is understood.
 pub fn When.read(text: Str) -> When? {
@@ -40,6 +41,45 @@ pub fn When.read(text: Str) -> When? {
   at = tokens.find_where(token => token is :during | :from)
     else return When { weekdays: try read_weekdays(tokens), ranges: [] }
   When { weekdays: try read_weekdays(tokens[..at]), ranges: try read_ranges(tokens[at..]) }
+}
+
+// Reads the dates that begin the text, if they have a year. Other words may follow them.
+pub fn When.read_leading(text: Str) -> When? {
+  if When.read(text) is some(all) and all.has_dates() and not all.needs_year() { return all }
+  tokens = tokenize(text)
+  for size in reverse 1..=min(tokens.size, longest_range) {
+    (own, rest) = (tokens[..size], tokens[size..])
+    range = read_range(own) else continue
+
+    // The 4 in "1 Nov 2027 - 4 star hotel" isn't a day.
+    last_end = own[(own.find(:through) else 0)..]
+    if not range.has_year() or not last_end.any(token => token is :month(_) | :date(_)) { continue }
+
+    // And "to 31 Mrz 2028" isn't other words, but more dates that can't be read.
+    if rest is [:through | :also, :number(_) | :month(_) | :date(_), ..]
+        and has_date_with_year(rest.first_items(longest_range)) {
+      return none
+    }
+
+    return When { weekdays: [], ranges: [range] }
+  }
+
+  none
+}
+
+// Says whether the text has what looks like a date with a year, even one such as "01/11/2027".
+pub fn mentions_date_with_year(text: Str) -> Bool { has_date_with_year(tokenize(text)) }
+
+fn has_date_with_year(tokens: [Token]) -> Bool {
+  for at, token in tokens {
+    if token is :date(_) { return true }
+    if token is :number(2000..=2099)
+        and tokens[..at].last_items(2).any(before => before is :month(_) | :number(1..=31)) {
+      return true
+    }
+  }
+
+  false
 }
 
 // Says whether the text names a month, a day of the week or a whole date anywhere.

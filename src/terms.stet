@@ -12,12 +12,16 @@ pub fn Terms.read(lines: [Line]) -> Terms {
   var terms = Terms {}
   for line in lines {
     text = unicode.trim(line.text)
+    periods = periods_valid_from(text)
+    for period in periods { terms.note_validity(When.read_leading(period), line.number) }
     if value_of("currency", text) is some(name) and not name.is_empty() {
       terms.note_currency(figures.read_currency(name) else name, line.number)
     } else if value_of("year", text) is some(year) and year.to_int() is not none {
-      terms.note_validity("1 Jan {year}", line.number)
-    } else if value_of("valid", text) is some(period) and period.bytes.any(b => b.is_digit()) {
-      terms.note_validity(value_of("from", period) else period, line.number)
+      terms.note_validity(When.read("1 Jan {year}"), line.number)
+    } else if periods.is_empty()
+        and value_of("valid", text) is some(period)
+        and period.bytes.any(b => b.is_digit()) {
+      terms.note_validity(When.read(value_of("from", period) else period), line.number)
     } else if currency_in_title(text) is some(name) {
       terms.note_currency(name, line.number)
     }
@@ -48,16 +52,34 @@ fn can_mean(sign: Str, currency: Str) -> Bool {
   }
 }
 
-fn Terms.note_validity(edit self, period: Str, line: Int) {
+fn Terms.note_validity(edit self, period: When?, line: Int) {
   if @start is not none {
     fail Fault { line, message: "the sheet's dates are given twice" }
   }
 
-  valid = When.read(period)?.nights(none) else nights.Nights.empty()
+  valid = period?.nights(none) else nights.Nights.empty()
   [span] = valid.spans
     else fail Fault { line, message: "expected dates such as \"Valid from 1 Nov 2027\"" }
   @start = nights.date_of(span.first)
   if span.last > span.first { @end = nights.date_of(span.last) }
+}
+
+// Returns what follows each "valid from" in a line, if it has a date with a year.
+fn periods_valid_from(text: Str) -> List<Text> {
+  lower = unicode.words(text.lower_ascii()).join(" ")
+  parts = lower.split_text("valid")
+  var periods = List<Text>()
+  for at in 1..parts.size {
+    // "Invalid from" and "not valid from" don't say when the sheet begins.
+    before = parts[at - 1]
+    if before.ends_with("in") or before.ends_with("not ") { continue }
+    period = value_of("from", parts[at].trim_chars(ascii_set(": "))) else continue
+    if dates.mentions_date_with_year(period) {
+      periods.push(period.replace(" until ", " to ").replace(" till ", " to "))
+    }
+  }
+
+  periods
 }
 
 // Returns what follows the key in "Key: value" or "Key value".

@@ -36,6 +36,34 @@ test "dates of validity have to be readable, and given once" {
   ) fails Fault { .. }
 }
 
+test "a line with \"valid from\" may give the currency too" {
+  page = each("Rates in EUR valid from 1 Nov 2027", "Valid from 1 Nov 2027, in EUR")
+  expect terms_of(page) == Terms { start: date("2027-11-01"), currency: "EUR" }
+}
+
+test "inside a line, \"valid from\" needs a date with a year, and no denial" {
+  words = each(
+    "Offer valid from 2 nights",
+    "Prices valid from 1 Nov",
+    "Prices valid from Easter 2027",
+    "Not valid from 24 Dec 2027",
+    "Invalid from 24 Dec 2027",
+  )
+  expect terms_of("Rates 2027\n{words}") == Terms { start: date("2027-01-01") }
+}
+
+test "inside a line, dates of validity still have to be readable, and given once" {
+  period = each(
+    "01/11/2027",
+    "31 Nov 2027 for groups",
+    "1 Nov 2027 to 31 Mrz 2028",
+    "1 Apr - 30 Jun 2027 and 1 Sep - 31 Oct 2027 only",
+    "1 Nov 2027, and valid from 1 Dec 2027",
+    "1 Nov 2027\nYear: 2027",
+  )
+  expect terms_of("Rates valid from {period}") fails Fault { .. }
+}
+
 type Offset = Int where 0 <= it <= 800
 
 fn typed(day: time.Date) -> Text {
