@@ -111,6 +111,16 @@ pub fn When.has_lone_date(self) -> Bool { @ranges.any(range => range.is_lone) }
 
 pub fn When.needs_year(self) -> Bool { @ranges.any(range => not range.has_year()) }
 
+// Says whether a range with no year includes both this day of the year and the day before it.
+pub fn When.straddles(self, date: time.Date) -> Bool {
+  day = (Int(date.month), Int(date.day))
+  @ranges.filter(range => not range.has_year()).any(range => {
+    begins_before = (range.from.month else 0, range.from.day else 1) < day
+    reaches = day <= (range.to.month else 0, range.to.day else 31)
+    if range.wraps() { begins_before or reaches } else { begins_before and reaches }
+  })
+}
+
 // Returns the nights, or none if a date doesn't exist. A range with no year begins in the twelve
 // months from `start`, and can't be placed if that's none.
 pub fn When.nights(self, start: time.Date?) -> Nights? {

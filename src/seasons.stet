@@ -86,6 +86,12 @@ fn read_season(header: [Row], column: Int, terms: Terms) -> Season {
     fail Fault { line, message }
   }
 
+  // It would be put a year late. From 1 January, though, "20 Dec - 6 Jan" ends the sheet's year.
+  if terms.start is some(start) and (start.month > 1 or start.day > 1) and when.straddles(start) {
+    message = "\"{period}\" includes both the Valid day and the day before it: give its year"
+    fail Fault { line, message }
+  }
+
   covered = when.nights(terms.start)
     else fail Fault { line, message: "\"{period}\" runs backwards, or isn't in the calendar" }
   if covered.is_empty() { fail Fault { line, message: "\"{period}\" has no nights" } }

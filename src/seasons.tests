@@ -161,6 +161,14 @@ test "a season has to end while the sheet is valid" {
   expect season_of("Room | Oct", summer) == "Oct: 2027-10-01/2027-10-31"
 }
 
+test "a season may fill the twelve months from the Valid day, or cross a Valid 1 January" {
+  november = Terms { start: time.Date.of(2027, 11, 1) }
+  expect season_of("Room | All Nov-Oct", november) == "All: 2027-11-01/2028-10-31"
+  expect season_of("Room | Xmas 20 Dec - 6 Jan") == "Xmas: 2027-12-20/2028-01-06"
+  expect season_of("Room | Jan, 1 Oct - 1 Nov", november) fails Fault { .. }
+  expect season_of("Room | Feb", Terms { start: time.Date.of(2028, 2, 29) }) fails Fault { .. }
+}
+
 type Day = Int where 0 <= it < 365
 type Length = Int where 1 <= it <= 300
 
