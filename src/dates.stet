@@ -111,6 +111,11 @@ pub fn When.has_lone_date(self) -> Bool { @ranges.any(range => range.is_lone) }
 
 pub fn When.needs_year(self) -> Bool { @ranges.any(range => not range.has_year()) }
 
+// Returns the month in which each range with no year begins.
+pub fn When.yearless_months(self) -> List<Int> {
+  @ranges.filter(range => not range.has_year()).filter_map(range => range.from.month)
+}
+
 // Says whether a range with no year includes both this day of the year and the day before it.
 pub fn When.straddles(self, date: time.Date) -> Bool {
   day = (Int(date.month), Int(date.day))

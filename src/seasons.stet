@@ -5,6 +5,7 @@ import ./dates { When }
 import ./layout { Fault, Row }
 import ./nights { Nights }
 import ./terms { Terms }
+import ./words { words_of }
 
 pub data Season { name: Text, nights: Nights }
 
@@ -18,10 +19,24 @@ const end_words =
 const excluding_words = "but except excl excluding not outside"
 
 const longest_weekend = 4  // In nights, as at Easter.
+const july = 7
 
 pub fn read(header: [Row], terms: Terms) -> List<Season> {
-  var seasons = List<Season>()
-  for column in 0..header[0].cells.size { seasons.push(read_season(header, column, terms)) }
+  var seasons = List<Season>(), yearless_months = List<Int>()
+  for column in 0..header[0].cells.size {
+    (season, when) = read_season(header, column, terms)
+    seasons.push(season)
+    yearless_months.extend(when.yearless_months())
+  }
+
+  // "Winter 2027" may begin in 2027, or end in it.
+  if terms.is_winter_year
+      and yearless_months.any(month => month < july)
+      and yearless_months.any(month => month >= july) {
+    message = "can't tell which year each of this winter's seasons is in: "
+      + "add a line such as \"Valid from 1 Nov 2027\" above the table"
+    fail Fault { line: header[0].line, message }
+  }
 
   seasons
 }
@@ -57,18 +72,11 @@ fn heading_lines(header: [Row], column: Int) -> List<Text> {
   lines
 }
 
-fn words_of(text: Str) -> List<Text> {
-  unicode
-    .split_where(text, c => not unicode.is_letter(c))
-    .filter(word => not word.is_empty())
-    .map(word => word.lower_ascii())
-}
-
 fn adds_dates(label: Str) -> Bool {
   words_of(label).all(word => adding_labels.words().has(word) or aligned.corner_words.has(word))
 }
 
-fn read_season(header: [Row], column: Int, terms: Terms) -> Season {
+fn read_season(header: [Row], column: Int, terms: Terms) -> (Season, When) {
   (lines, line) = (heading_lines(header, column), header[0].line)
   if lines.is_empty() { fail Fault { line, message: "a column has no heading" } }
   (name, period) = split_heading(lines, line)
@@ -104,7 +112,7 @@ fn read_season(header: [Row], column: Int, terms: Terms) -> Season {
     if not row.cells[column].is_empty() { check_lead(row.label, row.line, when, covered) }
   }
 
-  Season { name: if name.is_empty() { period } else { name }, nights: covered }
+  (Season { name: if name.is_empty() { period } else { name }, nights: covered }, when)
 }
 
 // A season's name and the labels of its lines aren't read, so they mustn't change what its dates

@@ -5,8 +5,14 @@ import ./dates { When }
 import ./figures
 import ./layout { Fault, Line }
 import ./nights
+import ./words { words_of }
 
-pub data Terms { start: time.Date? = none, end: time.Date? = none, currency: Text? = none }
+pub data Terms {
+  start: time.Date? = none,
+  end: time.Date? = none,
+  currency: Text? = none,
+  is_winter_year: Bool = false,  // The year comes only from a title with the word "winter".
+}
 
 pub fn Terms.read(lines: [Line]) -> Terms {
   var terms = Terms {}
@@ -29,6 +35,7 @@ pub fn Terms.read(lines: [Line]) -> Terms {
 
   if terms.start is none and year_in_title(lines) is some(year) {
     terms.start = time.Date.of(year, 1, 1)
+    terms.is_winter_year = lines.any(line => words_of(line.text).has("winter"))
   }
 
   terms
