@@ -409,6 +409,16 @@ test "a remark is passed on, and changes no price" {
   ]
 }
 
+test "a stop sale isn't a remark" {
+  body = "A | 1* | 2† | stop sale | 4\n* Stop sale\n† Stop sale 1-9 Feb"
+  expect unfolded_rows(body) == ["unclear not_offered not_offered 4"]
+}
+
+test "a bus stop, or a sale of something else, is a remark" {
+  remark = each("By the bus stop", "Wine for sale", "Bus stop, sale of tickets")
+  expect unfolded_rows("A | 1* | 2 | 3 | 4\n* {remark}") == ["1 2 3 4"]
+}
+
 test "a second currency is noticed outside the prices too" {
   page = each(
     "Room | Low (EUR) Jan 2027 | High (USD) Feb 2027\nA | 80 | 90",
