@@ -419,6 +419,60 @@ test "a bus stop, or a sale of something else, is a remark" {
   expect unfolded_rows("A | 1* | 2 | 3 | 4\n* {remark}") == ["1 2 3 4"]
 }
 
+// Returns all that a sheet comes to, apart from the words that it quotes.
+fn effect_of(page: Str) -> List<Text> {
+  unfolded = Sheet.read(page) catch fault { return ["refused at line {fault.line}"] }
+  runs = unfolded.rooms.flat_map(room => room.periods().map(period => {
+    lines = period.verdict.sources.map(source => source.line)
+    "{room.name} {period.span} {shown(period.verdict)} {lines} {room.remarks.size}"
+  }))
+
+  runs + ["warned of {warned_lines(unfolded)}"]
+}
+
+type Wording = Int where 0 <= it < wordings.size
+
+// The words before and after a closure.
+const wordings = [
+  ("", ""),
+  ("Hotel ", ""),
+  ("", " for works"),
+  ("", " 5-9 Jan"),
+  ("", ": 5-9 Jan"),
+  ("", " on Sat"),
+  ("", " in Jan"),
+  ("", " from 5 to 9 Jan."),
+  ("", " except on Sat"),
+  ("5-9 Jan: ", ""),
+  ("5-9 Jan: hotel ", ""),
+  ("5 Jan: 9; ", " 6 Jan"),
+  ("Note: ", ""),
+]
+
+test "\"stop sale\" does what \"closed\" does, in any place, wording and case" (
+  wording: Wording,
+  capitals: [Bool; 9],
+) {
+  var typed = ""
+  for at, letter in each("stop sale", "stop-sale").bytes {
+    typed.push_char(Char(if capitals[at] { letter.upper_ascii() } else { letter }))
+  }
+
+  page = each(
+    "@\n{header}A | 1 | 2 | 3 | 4",
+    "@ | Jan 2027\nA | 1",
+    "Room | Jan 2027\n@ | Feb 2027\nA | 1",
+    "{header}A† | @ | --> | 3 | 4\nB | \" | 2 | 3 | 4\n† Sat: 9",
+    "{header}A | 1* | 2 | 3 | 4\n* @",
+    "{header}A* | 1 | 2 | 3 | 4\n* Sea view\n  @",
+    "{header}A | 1 | 2 | 3 | 4\n* @",
+    "{header}A | 1 | 2 | 3 | 4\n@",
+  )
+  (before, after) = wordings[wording]
+  expect effect_of(page.replace("@", before + typed + after))
+    == effect_of(page.replace("@", before + "closed" + after))
+}
+
 test "a second currency is noticed outside the prices too" {
   page = each(
     "Room | Low (EUR) Jan 2027 | High (USD) Feb 2027\nA | 80 | 90",
