@@ -3,6 +3,7 @@ import unicode
 import ./braces { Piece }
 import ./figures { Figure }
 import ./offers { Content }
+import ./words { is_closure }
 
 pub type Entry = empty | ditto | stated(Content)
 
@@ -36,9 +37,7 @@ const ditto_marks = [
   "ditto",
 ]
 
-const no_price_words = [
-  "closed", "n/a", "na", "x", "on request", "request", "rq", "poa", "sold out",
-]
+const no_price_words = ["n/a", "na", "x", "on request", "request", "rq", "poa", "sold out"]
 
 pub fn read_row(texts: [Text]) -> List<Cell> {
   var row = texts.map(text => read_cell(text))
@@ -113,7 +112,10 @@ pub fn Cell.is_blank(self) -> Bool { @is_vacant() and @brace is none }
 // Returns what a price, or a word in place of one, says.
 pub fn read_statement(text: Str) -> Content? {
   if Figure.read(text) is some(figure) { return :price(figure) }
-  if no_price_words.any(word => text.equals_no_case_ascii(word)) { return :withheld(text) }
+  if is_closure(text) or no_price_words.any(word => text.equals_no_case_ascii(word)) {
+    return :withheld(text)
+  }
+
   none
 }
 

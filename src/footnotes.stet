@@ -6,6 +6,7 @@ import ./figures
 import ./layout { Line }
 import ./offers { Content }
 import ./symbols
+import ./words { is_closure, words_of }
 
 // One line of a footnote, or one part of a line between semicolons.
 pub data Clause { line: Int, text: Text }
@@ -82,11 +83,10 @@ pub fn Clause.is_declared_remark(self) -> Bool { @text.lower_ascii().starts_with
 
 // Says whether the words have nothing in them to suggest a price or a date.
 pub fn is_plain_remark(text: Str) -> Bool {
-  words = unicode.split_where(text, c => not unicode.is_letter(c)).map(word => word.lower_ascii())
   not text.chars.any(c => unicode.is_digit(c))
     and not dates.mentions_date(text)
     and figures.currencies_in(text).is_empty()
-    and not words.any(word => pricing_stems.words().any(stem => word.starts_with(stem)))
+    and not words_of(text).any(word => pricing_stems.words().any(stem => word.starts_with(stem)))
 }
 
 pub fn Clause.unreadable(self) -> Content { :unclear("can't read \"{@text}\"") }
@@ -102,16 +102,14 @@ pub fn Clause.meaning(self) -> Meaning {
 
 // Says whether the text is one change of price, such as "+30" or "10% off", and nothing more.
 fn is_just_a_change(text: Str) -> Bool {
-  words = unicode
-    .split_where(text, c => not unicode.is_letter(c))
-    .filter(word => not word.is_empty() and figures.read_currency(word) is none)
-    .map(word => word.lower_ascii())
+  typed = unicode.split_where(text, c => not unicode.is_letter(c))
+  words = words_of(typed.filter(word => figures.read_currency(word) is none).join(" "))
   (text.chars.any(c => c.is_digit()) or words.any(word => change_words.words().has(word)))
     and words.all(word => change_words.words().has(word) or filler_words.words().has(word))
     and not text.chars.any(c => c is ',' | ':' | '=' | '&' | '/')
 }
 
-fn split_clause(clause: Str) -> (When, Str)? {
+fn split_clause(clause: Str) -> (When, Text)? {
   text = clause.trim_suffix(".")
   for link in [":", "="] {
     if text.cut_text(link) is (period, some(said)) {
@@ -119,10 +117,11 @@ fn split_clause(clause: Str) -> (When, Str)? {
     }
   }
 
-  if text.cut(' ') is (word, some(period))
-      and word.equals_no_case_ascii("closed")
-      and When.read(period) is some(when) {
-    return (when, word)
+  // A closure, of one word or two, needs no link before its dates.
+  words = unicode.words(text)
+  for size in 1..min(words.size, 3) {
+    said = words[..size].join(" ")
+    if is_closure(said) and When.read(words[size..].join(" ")) is some(when) { return (when, said) }
   }
 
   // "350 for 24-26 Dec" isn't read, since it may be the price of all three nights.

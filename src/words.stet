@@ -1,10 +1,18 @@
-// Finds the words in a text, whatever their case.
+// Finds the words in a text, whatever their case. "Stop sale" is just another way to say "closed".
 import unicode
+
+// Returns the text in lower case, with single spaces and one spelling for a closure.
+fn plain(text: Str) -> Text {
+  spaced = unicode.words(text.lower_ascii()).join(" ")
+  spaced.replace("stop sale", "closed").replace("stop-sale", "closed")
+}
 
 // Returns the runs of letters, in lower case.
 pub fn words_of(text: Str) -> List<Text> {
   unicode
-    .split_where(text, c => not unicode.is_letter(c))
+    .split_where(plain(text), c => not unicode.is_letter(c))
     .filter(word => not word.is_empty())
-    .map(word => word.lower_ascii())
+    .map(word => Text(word))
 }
+
+pub fn is_closure(text: Str) -> Bool { plain(text) == "closed" }
