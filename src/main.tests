@@ -252,6 +252,39 @@ test "a season whose year is in doubt gets the sheet refused" with scenarios {
   })
 }
 
+test "neither a stop sale nor a dinner's price is sold" with scenarios {
+  page = """
+    Rates 2027
+    Room | Jul-Dec
+    Single | 90*
+    Double | 120†
+    Twin | 125 (a)
+    Suite | stop sale
+
+    * Stop sale
+    † Stop sale 1-9 Jul
+    (a) Note: gala dinner
+        31 Dec: 30
+    """
+  stdout = """
+    Rates 2027
+
+    Room    First night  Last night         Rate  Source
+    Single  2027-07-01   2027-12-31      UNCLEAR  can't read "Stop sale" on line 8 (footnote *)
+    Double  2027-07-01   2027-07-09  not offered  Stop sale on line 9 (footnote †)
+    Double  2027-07-10   2027-12-31       120.00  120 on line 4 (Double / Jul-Dec)
+    Twin    2027-07-01   2027-12-30       125.00  125 on line 5 (Twin / Jul-Dec)
+    Twin    2027-12-31   2027-12-31      UNCLEAR  can't read "31 Dec: 30" on line 11 (footnote (a))
+    Suite   2027-07-01   2027-12-31  not offered  stop sale on line 6 (Suite / Jul-Dec)
+
+    Twin / Jul-Dec: Note: gala dinner (footnote (a) on line 10)
+
+    """
+  with_tool(() => {
+    expect run_command("rates -", input: page) == CommandResult { exit_code: 1, stdout }
+  })
+}
+
 // A line below the table. Its first piece is apart from the rest so that it always has one.
 type Below = empty | rule | footnote | closure | loose(Piece, List<Piece>)
 type Piece = Int where 0 <= it < words.size + signs.size

@@ -409,6 +409,15 @@ test "a remark is passed on, and changes no price" {
   ]
 }
 
+test "a price straight after Note: leaves its nights unclear, and is still passed on" {
+  note = each("Note: 20 Feb: 9", "NOTE:€9 on 20 Feb.")
+  expect rates_around(note) == ["1", "2", "unclear"]
+  expect Sheet.read("{header}A | 1 | 2* | 3 | 4\n* {note}").rooms[0].remarks
+    == ["Feb 2027: {note} (footnote * on line 3)"]
+  expect rates_around("Note: 30 Feb: 9") == ["1", "unclear", "unclear"]
+  expect rates_around("Note: dinner on 20 Feb costs 9") == ["1", "2", "2"]
+}
+
 test "a stop sale isn't a remark" {
   body = "A | 1* | 2† | stop sale | 4\n* Stop sale\n† Stop sale 1-9 Feb"
   expect unfolded_rows(body) == ["unclear not_offered not_offered 4"]
