@@ -58,6 +58,8 @@ pub type Words =
   | clause(Clause)
   | one_line(Clause, Clause)
   | two_lines(Clause, Clause)
+  | in_note(Clause)
+  | around_note(Clause, Clause)
   | remark
   | unreadable
   | missing
@@ -152,6 +154,8 @@ fn Words.lines(self, symbol: Str) -> List<Text> {
     :clause(only) => ["{symbol} {only.text()}"]
     :one_line(a, b) => ["{symbol} {a.text()}; {b.text()}"]
     :two_lines(a, b) => ["{symbol} {a.text()}", "  {b.text()}"]
+    :in_note(only) => ["{symbol} Note: {only.text()}"]
+    :around_note(a, b) => ["{symbol} {a.text()}; Note: gala dinner", "  {b.text()}"]
     :remark => ["{symbol} Sea view"]
     :unreadable => ["{symbol} Half price"]
     :missing => []
@@ -370,6 +374,11 @@ fn Draft.marks_row(self, index: Int, room: Int) -> Bool {
   @notes[index].headings.has(:corner) or @notes[index].headings.has(:room(room))
 }
 
+// After "Note:", a price is like a supplement.
+fn Clause.noted(self) -> Clause {
+  Clause { ..self, saying: if @saying is :price(_) { :supplement } else { @saying } }
+}
+
 fn Draft.effects(self, index: Int) -> List<Effect> {
   line = @note_line(index)
   symbol = note_symbols[index]
@@ -377,7 +386,9 @@ fn Draft.effects(self, index: Int) -> List<Effect> {
     :clause(only) => [@effect(index, only, line)]
     :one_line(a, b) => [@effect(index, a, line), @effect(index, b, line)]
     :two_lines(a, b) => [@effect(index, a, line), @effect(index, b, line + 1)]
-    :remark => []
+    :in_note(only) if only.saying is :price(_) => [@effect(index, only.noted(), line)]
+    :around_note(a, b) => [@effect(index, a, line), @effect(index, b.noted(), line + 1)]
+    :in_note(_) | :remark => []
     :unreadable => [@doubt(index, line, "footnote {symbol}")]
     :missing => if @mark_line(index) is some(marked) { [@doubt(index, marked, symbol)] } else { [] }
   }
@@ -449,9 +460,10 @@ fn Draft.unmarked_lines(self) -> List<Int> {
   [0, 1].filter(index => @marked(index).is_empty()).flat_map(index => {
     line = @note_line(index)
     match @notes[index].words {
-      :clause(_) | :remark | :unreadable => [line]
+      :clause(_) | :in_note(_) | :remark | :unreadable => [line]
       :one_line(_, _) => [line, line]
       :two_lines(_, _) => [line, line + 1]
+      :around_note(_, _) => [line, line, line + 1]
       :missing => List<Int>()
     }
   })
