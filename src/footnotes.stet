@@ -9,7 +9,11 @@ import ./symbols
 import ./words { is_closure, words_of }
 
 // One line of a footnote, or one part of a line between semicolons.
-pub data Clause { line: Int, text: Text }
+pub data Clause {
+  line: Int,
+  text: Text,
+  is_in_note: Bool = false,  // "Note:" begins it, or an earlier clause of its footnote.
+}
 
 pub data Footer {
   footnotes: Map<Text, List<Clause>>,  // The key is the footnote's symbol.
@@ -60,9 +64,11 @@ pub fn Footer.read(lines: [Line]) -> Footer {
 fn Footer.add(edit self, symbol: Str, line: Int, words: Str) {
   for part in words.split(';') {
     text = unicode.trim(part)
-    if not text.is_empty() {
-      @footnotes.get_or_insert(symbol, []).push(Clause { line, text })
-    }
+    if text.is_empty() { continue }
+    edit clauses = @footnotes.get_or_insert(symbol, [])
+    is_in_note =
+      after_note(text) is not none or (clauses.last() is some(previous) and previous.is_in_note)
+    clauses.push(Clause { line, text, is_in_note })
   }
 }
 
@@ -78,8 +84,13 @@ pub fn loose_clause(line: Line) -> Clause? {
   if clause.meaning().content is :unclear(_) { none } else { clause }
 }
 
-// A person can vouch that a clause changes no price by beginning it with "Note:".
-pub fn Clause.is_declared_remark(self) -> Bool { @text.lower_ascii().starts_with("note:") }
+// A person can vouch that a clause is a remark by beginning it with "Note:".
+pub fn Clause.is_declared_remark(self) -> Bool { after_note(@text) is not none }
+
+fn after_note(text: Str) -> Str? {
+  (word, rest) = text.cut(':')
+  if word.equals_no_case_ascii("note") { unicode.trim(try rest) } else { none }
+}
 
 // Says whether the words have nothing in them to suggest a price or a date.
 pub fn is_plain_remark(text: Str) -> Bool {
@@ -94,9 +105,14 @@ pub fn Clause.unreadable(self) -> Content { :unclear("can't read \"{@text}\"") }
 // Reads "14-16 Jul: 175" or "175 on 14-16 Jul".
 pub fn Clause.meaning(self) -> Meaning {
   unclear = @unreadable()
-  (when, said) = split_clause(@text) else return Meaning { when: none, content: unclear }
-  price = said.trim_suffix(" per night").trim_suffix(" a night")
-  if cells.read_statement(price) is some(content) { return Meaning { when, content } }
+  no_nights = Meaning { when: none, content: unclear }
+  (when, said) = split_clause(after_note(@text) else @text) else return no_nights
+  stated = cells.read_statement(said.trim_suffix(" per night").trim_suffix(" a night"))
+
+  // A price in a note may be the room's, or that of something else, such as a dinner.
+  if @is_in_note and stated is some(:price(_)) { return Meaning { when, content: unclear } }
+  if @is_declared_remark() { return no_nights }
+  if stated is some(content) { return Meaning { when, content } }
   Meaning { when, content: unclear, may_go_on: not is_just_a_change(said) }
 }
 

@@ -172,6 +172,8 @@ fn Table.add_footnote(self, edit all: Overrides, coverage: Coverage, clauses: [C
       continue
     }
 
+    // "Note: 5 Jul: 200" is passed on, but its nights are in doubt too.
+    if clause.meaning().when is not none { @add_clause(edit all, coverage, clause) }
     for room in coverage.rooms {
       names = room.marked.seasons.map(column => @seasons[column].name).join(", ")
       all.remarks[room.row].push(
