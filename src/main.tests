@@ -285,6 +285,39 @@ test "neither a stop sale nor a dinner's price is sold" with scenarios {
   })
 }
 
+test "a condition above the table reaches whoever reads the CSV" with scenarios {
+  with_tool(() => {
+    expect run_command("rates - --csv", input: "Hotel closed in July\n{two_seasons}")
+      == CommandResult {
+        exit_code: 1,
+        stdout: csv_headings
+          + "Single,2027-01-01,2027-06-30,priced,80.00,,80 on line 4 (Single / Jan-Jun),\n"
+          + "Single,2027-07-01,2027-12-31,priced,90.00,,90 on line 4 (Single / Jul-Dec),\n",
+        stderr: warning(1, "Hotel closed in July"),
+      }
+  })
+}
+
+test "a condition in the corner is warned of, and the stay keeps its price" with scenarios {
+  page = """
+    Rates 2027
+    Room (per person) | Jan-Jun | Jul-Dec
+    Double | 80 | 90
+    """
+  stdout = """
+    Rates 2027
+
+    Night            Rate  Source
+    Mon 2027-11-15  90.00  90 on line 3 (Double / Jul-Dec)
+    Total           90.00  1 night in Double
+
+    """
+  with_tool(() => {
+    expect run_command(november_stay.replace("Single", "Double"), input: page)
+      == CommandResult { exit_code: 1, stdout, stderr: warning(2, "Room (per person)") }
+  })
+}
+
 // A line below the table. Its first piece is apart from the rest so that it always has one.
 type Below = empty | rule | footnote | closure | loose(Piece, List<Piece>)
 type Piece = Int where 0 <= it < words.size + signs.size
