@@ -400,6 +400,58 @@ test "each line of words below the table is in a footnote, or else gets one warn
   })
 }
 
+type Condition = closed | stop_sale | per_person
+type Place = first_line | last_line | centered | corner | lower_corner
+
+test "a line or a corner gets one warning just when it states a condition" (
+  condition: Condition,
+  place: Place,
+  style: Style,
+  is_shouted: Bool,
+  is_stay: Bool,
+  as_csv: Bool,
+) with scenarios {
+  said = condition.name.replace("_", " ")
+  (phrase, is_stated) = each(
+    ("Room ({said})", true),
+    ("Rooms: {said} in July", true),
+    ("Room {said} at weekends", true),
+    ("Room en{said}", false),
+    ("Room {said}nel", false),
+  )
+
+  text = if is_shouted { phrase.upper_ascii() } else { phrase }
+  (page, line): (Text, Int) = match place {
+    :first_line => ("{text}\nRates 2027\n{small_table(style)}", 1)
+    :last_line => ("Rates 2027\n{text}\n{small_table(style)}", 2)
+    :centered => ("Rates 2027\n   {text}\n{small_table(style)}", 2)
+    :corner => ("Rates 2027\n\n{small_table(style, text)}", 3)
+    :lower_corner => ("Rates 2027\n{style.row(["", "Low", "High"])}\n{small_table(style, text)}", 3)
+  }
+
+  with_tool(() => {
+    command =
+      (if is_stay { november_stay } else { "rates -" }) + (if as_csv { " --csv" } else { "" })
+    ran = run_command(command, input: page)
+    expect ran.stdout.contains("90.00")
+    expect ran.stderr == if is_stated { warning(line, text) } else { "" }
+    expect ran.exit_code == if is_stated { 1 } else { 0 }
+  })
+}
+
+fn Style.row(self, cells: [Str]) -> Text {
+  match self {
+    :bars => cells.join(" | ")
+    :tabs => cells.join("\t")
+    :spaces => cells.map(cell => cell.pad_end(36)).join("")
+  }
+}
+
+// Its seasons are too short for "weekends" in the corner to get it refused.
+fn small_table(style: Style, corner: Str = "Room") -> Text {
+  "{style.row([corner, "1-3 Jul", "14-16 Nov"])}\n{style.row(["Single", "80", "90"])}"
+}
+
 test "a sheet that can't be read is refused with its line" with scenarios {
   with_tool(() => {
     expect run_command("rates x") == refusal(`"x": no such file or folder`)
