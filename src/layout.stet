@@ -4,6 +4,7 @@ import ./aligned
 import ./braces
 import ./dates
 import ./symbols
+import ./words { states_condition }
 
 pub data Line { number: Int, text: Text }
 
@@ -27,6 +28,11 @@ pub data Layout {
 // Something wrong with the sheet, in words for its reader.
 pub data Fault { line: Int, message: Text }
 
+// The warning for words that may bear on a price, but that nothing ties to a room.
+pub fn unapplied(line: Int, text: Str) -> Fault {
+  Fault { line, message: "no mark points to this, so it sets no rate: {unicode.trim(text)}" }
+}
+
 type Style = bars | tabs | spaces
 
 pub fn Layout.read(page: Str) -> Layout {
@@ -48,7 +54,7 @@ pub fn Layout.read(page: Str) -> Layout {
     header: rows[..body_start],
     body: rows[body_start..],
     below: written(lines[last_sure_line(style, rows)..]),
-    warnings: check_title(style, lines[..start]),
+    warnings: check_title(style, lines[..start]) + check_corner(rows[..body_start]),
   }
 }
 
@@ -58,7 +64,12 @@ fn check_title(style: Style, above: [Line]) -> List<Fault> {
   text = unicode.trim(last.text)
   is_dated = dates.When.read(text) is not none or dates.mentions_weekdays(text)
   if style is :bars or last.indent() == 0 or not is_dated { return [] }
+  if states_condition(text) { return [] }  // It gets a condition's warning instead.
   [Fault { line: last.number, message: "this is read as a title, and not as a heading: {text}" }]
+}
+
+fn check_corner(header: [Row]) -> List<Fault> {
+  header.filter(row => states_condition(row.label)).map(row => unapplied(row.line, row.label))
 }
 
 // Without bars, a room with nothing in its cells looks just like a line of words below the table.

@@ -4,11 +4,12 @@ import unicode
 import ./dates { When }
 import ./footnotes { Clause, Footer, Meaning }
 import ./grid { Grid, Spot }
-import ./layout { Fault, Layout, Line }
+import ./layout { Fault, Layout, Line, unapplied }
 import ./nights { Nights }
 import ./offers { Content, Kind, Marked, Offer, Source }
 import ./seasons { Season }
 import ./symbols
+import ./words { states_condition }
 
 type Target = every_cell | room(Int) | season(Int) | cell(Spot)
 
@@ -103,6 +104,8 @@ pub fn Table.overrides(
   for line in above {
     if footnotes.loose_clause(line) is some(clause) {
       @add_unmarked(edit all, clause, "above the table")
+    } else if states_condition(line.text) {
+      all.warnings.push(unapplied(line.number, line.text))
     }
   }
 
@@ -111,7 +114,7 @@ pub fn Table.overrides(
       @add_unmarked(edit all, clause, "below the table")
     } else if line.text.chars.any(c => unicode.is_letter(c) or unicode.is_digit(c)) {
       // Its words alone can't show whether it matters, so even a harmless line is warned of.
-      all.warn(line.number, line.text)
+      all.warnings.push(unapplied(line.number, line.text))
     }
   }
 
@@ -205,19 +208,12 @@ fn Table.add_clause(self, edit all: Overrides, coverage: Coverage, clause: Claus
 
 // A clause that nothing points to may be meant for any room, so its nights are in doubt in all.
 fn Table.add_unmarked(self, edit all: Overrides, clause: Clause, place: Str) {
-  all.warn(clause.line, clause.text)
+  all.warnings.push(unapplied(clause.line, clause.text))
   when = clause.meaning().when else return
   coverage = @coverage(place, [Mark { target: :every_cell, line: clause.line }])
   named = @named_nights(when, coverage) else return
   content: Content = :unclear("nothing points to \"{clause.text}\"")
   all.add(coverage, Source { content, line: clause.line, place }, _ => named)
-}
-
-fn Overrides.warn(edit self, line: Int, text: Str) {
-  @warnings.push(Fault {
-    line,
-    message: "no mark points to this, so it sets no rate: {unicode.trim(text)}",
-  })
 }
 
 fn Table.named_nights(self, when: When?, coverage: Coverage) -> Nights? {

@@ -391,6 +391,7 @@ test "a price or a closure outside the footnotes puts its nights in doubt" {
   page = each(
     "1 Mar: 9\n" + header + row,
     "* 1 Mar: 9\n" + header + row,
+    "Stop sale 1 Mar\n" + header + row,
     header + row + "Closed 1 Mar",
     header + row + " | * | | |\n* 1 Mar: 9",
   )

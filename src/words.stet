@@ -16,3 +16,9 @@ pub fn words_of(text: Str) -> List<Text> {
 }
 
 pub fn is_closure(text: Str) -> Bool { plain(text) == "closed" }
+
+// Says whether the text says "closed", "stop sale" or "per person".
+pub fn states_condition(text: Str) -> Bool {
+  spaced = " {words_of(text).join(" ")} "
+  spaced.contains(" closed ") or spaced.contains(" per person ")
+}
