@@ -318,6 +318,25 @@ test "a condition in the corner is warned of, and the stay keeps its price" with
   })
 }
 
+test "a spreadsheet's title is read and printed without its tabs" with scenarios {
+  page = "Hotel Sol\t\t\nRates 2027 in EUR\t\t\nHotel closed in July\t\t\n\t\t\n"
+    + "Room\tJan-Jun\tJul-Dec\nSingle\t80\t90\n"
+  stdout = """
+    Hotel Sol
+    Rates 2027 in EUR
+    Hotel closed in July
+
+    Room    First night  Last night  Rate EUR  Source
+    Single  2027-01-01   2027-06-30     80.00  80 on line 6 (Single / Jan-Jun)
+    Single  2027-07-01   2027-12-31     90.00  90 on line 6 (Single / Jul-Dec)
+
+    """
+  with_tool(() => {
+    expect run_command("rates -", input: page)
+      == CommandResult { exit_code: 1, stdout, stderr: warning(3, "Hotel closed in July") }
+  })
+}
+
 // A line below the table. Its first piece is apart from the rest so that it always has one.
 type Below = empty | rule | footnote | closure | loose(Piece, List<Piece>)
 type Piece = Int where 0 <= it < words.size + signs.size
