@@ -458,6 +458,37 @@ test "a line or a corner gets one warning just when it states a condition" (
   })
 }
 
+type Title = Int where 0 <= it < titles.size
+type Padding = Int where 0 <= it <= 3
+
+const titles = [
+  "",
+  "Alba",
+  "   Room rates",
+  "\tHotel del Mar",
+  "\tSummer 2027",
+  "Currency: EUR",
+  "\tAll in USD",
+  "Valid from 1 Aug 2027",
+  "\tClosed 1 Jul",
+  "   Fri-Sat",
+  "-----",
+]
+
+test "tabs after the lines above the table change nothing" (
+  drawn: List<(Title, Padding)>,
+  style: Style,
+) with scenarios {
+  lines = [(Text("Rates 2027"), each(0, 2))]
+    + drawn.first_items(3).map(((title, tabs)) => (Text(titles[title]), Int(tabs)))
+  bare = lines.map(((text, _)) => "{text}\n").join("")
+  padded = lines.map(((text, tabs)) => "{text}{"\t".repeat(tabs)}\n").join("")
+  with_tool(() => {
+    expect run_command("rates -", input: padded + small_table(style))
+      == run_command("rates -", input: bare + small_table(style))
+  })
+}
+
 fn Style.row(self, cells: [Str]) -> Text {
   match self {
     :bars => cells.join(" | ")
