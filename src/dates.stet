@@ -67,6 +67,10 @@ pub fn When.read_leading(text: Str) -> When? {
   none
 }
 
+pub fn mentions_year(text: Str) -> Bool {
+  tokenize(text).any(token => token is :number(2000..=2099) | :date(_))
+}
+
 // Says whether the text has what looks like a date with a year, even one such as "01/11/2027".
 pub fn mentions_date_with_year(text: Str) -> Bool { has_date_with_year(tokenize(text)) }
 

@@ -3,8 +3,9 @@ import unicode
 import ./aligned
 import ./braces
 import ./dates
+import ./figures
 import ./symbols
-import ./words { states_condition }
+import ./words { states_condition, words_of }
 
 pub data Line { number: Int, text: Text }
 
@@ -35,13 +36,15 @@ pub fn unapplied(line: Int, text: Str) -> Fault {
 
 type Style = bars | tabs | spaces
 
+const title_words = "hotel prices rates tariff"
+
 pub fn Layout.read(page: Str) -> Layout {
   var lines = List<Line>()
   for index, text in page.trim_prefix("\u{feff}").lines() {
     lines.push(Line { number: index + 1, text })
   }
 
-  style = Style.all.first_where(style => lines.any(line => style.has_columns(line.text)))
+  style = Style.all.first_where(style => lines.any(line => style.can_begin(line.text)))
     else fail Fault { line: 1, message: "there's no table of rooms and seasons" }
   start = table_start(style, lines)
   rows = split_rows(style, lines[start..table_end(style, lines, start)])
@@ -124,9 +127,13 @@ fn Style.has_columns(self, text: Str) -> Bool {
   }
 }
 
+// Says whether a table can begin with this line. A spreadsheet puts tabs after its title too.
+fn Style.can_begin(self, text: Str) -> Bool { @has_columns(unicode.trim(text)) }
+
 fn table_start(style: Style, lines: [Line]) -> Int {
-  first = lines.find_where(line => style.has_columns(line.text)) else panic("a line has columns")
-  if style is not :spaces { return first }
+  first = lines.find_where(line => style.can_begin(line.text)) else panic("a line has columns")
+  if style is :bars { return first }
+  if style is :tabs { return top_of_headings(lines, first) }
 
   // A letterhead has wide gaps too, so look for the corner, and any headings that stand above it.
   corner = lines.find_where(
@@ -140,6 +147,31 @@ fn table_start(style: Style, lines: [Line]) -> Int {
   }
 
   start
+}
+
+// In a spreadsheet, one season's heading may be taller than the rest. Its top line is a whole row,
+// with words in just that season's column.
+fn top_of_headings(lines: [Line], first: Int) -> Int {
+  rows = lines[first..].filter(line => Style.tabs.can_begin(line.text))
+  margin = rows.map(line => line.empty_cells()).min() else panic("a line has columns")
+  above = lines[..first].find_last_where(
+    line => not Style.tabs.has_columns(line.text)
+      or line.text.count("\t") != lines[first].text.count("\t")
+      or line.empty_cells() <= margin
+      or reads_like_title(line.text)
+  )
+  if above is some(at) { at + 1 } else { 0 }
+}
+
+// Counts the cells before the first that has anything in it, in a table of tabs.
+fn Line.empty_cells(self) -> Int { @text[..@indent()].count("\t") }
+
+fn reads_like_title(text: Str) -> Bool {
+  dates.When.read(text) is none
+    and (dates.mentions_year(text)
+      or not figures.currencies_in(text).is_empty()
+      or states_condition(text)
+      or words_of(text).any(word => title_words.words().has(word)))
 }
 
 // Returns the position of the first line that's below the table.

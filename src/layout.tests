@@ -15,6 +15,19 @@ test "a table may have bars, a box or tabs" {
   expect layout.below.map(line => line.text) == ["The end"]
 }
 
+test "with tabs, a padded line is a heading only if it stands on a season's heading" {
+  table = "Room\tMar\tJul\nSingle\t80\t90"
+  top = each("Low", "Fri-Sat", "1 Jan -", "Jan 2027")
+  expect shown(Layout.read("Alba\t\t\n\t{top}\t\n{table}").header) == [":{top},", "Room:Mar,Jul"]
+  title = each("Alba\t\t", "\tAlba\t\t", "\tAlba\t\n\t\t", "\tRates 2027\t")
+  expect shown(Layout.read("{title}\n{table}").header) == ["Room:Mar,Jul"]
+}
+
+test "with tabs, a title may stand over the rooms' column where that isn't the first" {
+  layout = Layout.read("\tAlba\t\n\tRoom\tMar\n\tSingle\t80")
+  expect layout.above.size == 1 and shown(layout.header) == ["Room:Mar"]
+}
+
 test "a labeled line of dates is part of the header" {
   layout = Layout.read("Season | Low\nDates | 1-31 Jan\nSingle | 80\n\nTwin | 90")
   expect shown(layout.header) == ["Season:Low", "Dates:1-31 Jan"]
