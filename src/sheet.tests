@@ -148,6 +148,17 @@ test "braces that touch are told apart by hooks or a rule, or else they conflict
   expect unfolded_rows(body) == ["1 3 5 7", "1 3 5 7", "2 conflict 5 7", "2 4 5 7", "1 1 6 unclear"]
 }
 
+test "a hooked brace gives a row all its prices, and a plain one just the nearest" {
+  body = """
+    A | ⎫ 1 | } 1 | ⎫   | ⎫ 1
+    B | ⎬ 2 | } 2 | ⎬ 1 | ⎬ 1
+    C | ⎭   | }   | ⎭ 2 | ⎭
+    """
+  expect unfolded_rows(body) == ["1 1 conflict 1", "2 2 1 1", "conflict 2 2 1"]
+  expect sources(body, "C", "2027-01-01")
+    == ["2: A / Jan 2027, by brace", "3: B / Jan 2027, by brace"]
+}
+
 test "a brace's price can stand on a line between its rooms" {
   body = """
     A | }   | 2 | 3 | 4
