@@ -308,6 +308,11 @@ fn Draft.givers(self, room: Int, season: Int) -> List<(Int, Int)> {
     }
 
     if sharers.has(room) { continue }
+    if brace.any(other => @margin(other).parting is some(:top_hook | :bottom_hook)) {
+      givers.extend(sharers.map(other => (other, season)))
+      continue
+    }
+
     if sharers.last_where(other => other < room) is some(above) { givers.push((above, season)) }
     if sharers.first_where(other => other > room) is some(below) { givers.push((below, season)) }
   }

@@ -159,6 +159,40 @@ test "a hooked brace gives a row all its prices, and a plain one just the neares
     == ["2: A / Jan 2027, by brace", "3: B / Jan 2027, by brace"]
 }
 
+test "a hooked brace prices a row with no entry only if all its prices agree" (
+  first: Label,
+  more: List<Label?>,
+  shift: u8,
+) {
+  // A price may be typed in the brace, or be brought there by an arrow.
+  is_brought = each(false, true)
+  (top, middle, bottom) =
+    each(("⎫", "⎬", "⎭"), ("⎧", "⎪", "⎩"), ("⎫", "}", "}"), ("}", "}", "⎭"), ("⎬", "⎬", "⎬"))
+  is_beside_names = each(false, true)
+  var prices: List<Label?> = copy more.first_items(5)
+  prices.push(none)
+  prices.insert(Int(shift) % (prices.size + 1), first)
+
+  var body = "", cited = List<Int>()
+  for row, price in prices {
+    piece = if row == 0 { top } else if row == prices.size - 1 { bottom } else { middle }
+    entry: Text = if price is some(own) { if is_brought { "-->" } else { "{own}" } } else { "" }
+    (by_name, in_cell) = if is_beside_names { (piece, "") } else { ("", piece) }
+    body.add("R{row} {by_name} | {price else 9} | {in_cell} {entry} | 9 | 9\n")
+    if price is not none { cited.push(row + 2) }
+  }
+
+  agreed = if prices.all(price => (price else first) == first) { "{first}" } else { "conflict" }
+  for row, price in prices {
+    verdict = verdict_on(header + body, "R{row}", "2027-02-01")
+    if price is some(own) {
+      expect shown(verdict) == "{own}"
+    } else {
+      expect shown(verdict) == agreed and verdict.sources.map(source => source.line) == cited
+    }
+  }
+}
+
 test "a brace's price can stand on a line between its rooms" {
   body = """
     A | }   | 2 | 3 | 4
