@@ -1,15 +1,17 @@
 // A tall brace is typed as one piece on each line that it covers.
 import unicode
 
-pub type Piece = top | middle | bottom
+pub type Piece = plain | top | middle | bottom
 
-// The rows from `start` up to `end`, which isn't included.
-pub data Brace { start: Int, end: Int }
+// The rows from `start` up to `end`, which isn't included. It's hooked unless all its pieces are
+// plain.
+pub data Brace { start: Int, end: Int, is_hooked: Bool }
 
 fn piece_of(c: Char) -> Piece? {
   match c {
+    '}' | '{' => :plain
     '⎫' | '⎧' => :top
-    '}' | '{' | '⎬' | '⎨' | '⎪' => :middle
+    '⎬' | '⎨' | '⎪' => :middle
     '⎭' | '⎩' => :bottom
     else => none
   }
@@ -41,8 +43,9 @@ pub fn find(pieces: [Piece?], follows_break: [Bool]) -> List<Brace> {
         and piece != :top
         and pieces[row - 1] != :bottom {
       open.end += 1
+      if piece != :plain { open.is_hooked = true }
     } else {
-      braces.push(Brace { start: row, end: row + 1 })
+      braces.push(Brace { start: row, end: row + 1, is_hooked: piece != :plain })
     }
   }
 

@@ -124,8 +124,8 @@ fn Grid.link_braces(edit self, rows: [Row]) {
   }
 }
 
-// Two prices in one run of pieces may be two braces that touch. Nothing shows where they meet, so
-// the rows between them get both.
+// A hooked brace is one brace, so its rows get all its prices. Two prices in a plain run may be two
+// braces that touch. Nothing shows where they meet, so the rows between them get both.
 fn Grid.link_brace(edit self, brace: Brace, column: Int) {
   var spots = List<Spot>()
   for row in brace.start..brace.end {
@@ -136,7 +136,7 @@ fn Grid.link_brace(edit self, brace: Brace, column: Int) {
   // A brace with no price of its own shares out what a ditto or an arrow in it brings.
   has_price = spots.any(spot => @cell(spot).entry is :stated(_))
   for pass in [spots, spots.reversed()] {
-    var giver: Spot? = none
+    var givers = List<Spot>()
     for spot in pass {
       is_giver = if has_price {
         @cell(spot).entry is :stated(_)
@@ -144,7 +144,12 @@ fn Grid.link_brace(edit self, brace: Brace, column: Int) {
         not @cell(spot).is_vacant()
       }
 
-      if is_giver { giver = spot } else if giver is some(from) { @link(from, spot, :brace) }
+      if is_giver {
+        if not brace.is_hooked { givers.clear() }
+        givers.push(spot)
+      } else {
+        for from in givers { @link(from, spot, :brace) }
+      }
     }
   }
 }

@@ -176,7 +176,12 @@ test "a hooked brace prices a row with no entry only if all its prices agree" (
   var body = "", cited = List<Int>()
   for row, price in prices {
     piece = if row == 0 { top } else if row == prices.size - 1 { bottom } else { middle }
-    entry: Text = if price is some(own) { if is_brought { "-->" } else { "{own}" } } else { "" }
+    entry: Text = if price is some(own) {
+      if is_brought { "-->" } else { "{own}" }
+    } else {
+      ""
+    }
+
     (by_name, in_cell) = if is_beside_names { (piece, "") } else { ("", piece) }
     body.add("R{row} {by_name} | {price else 9} | {in_cell} {entry} | 9 | 9\n")
     if price is not none { cited.push(row + 2) }
