@@ -337,6 +337,33 @@ test "a spreadsheet's title is read and printed without its tabs" with scenarios
   })
 }
 
+test "a brace's two prices and a footnote with no nights are both reported" with scenarios {
+  page = """
+    Rates 2027
+    Room | Jul-Aug
+    Single | ⎫ 100
+    Double | ⎬ 120
+    Twin | ⎭
+    Suite | 200*
+
+    * Sat in 14-16 Jul: 175
+    """
+  stdout = """
+    Rates 2027
+
+    Room    First night  Last night      Rate  Source
+    Single  2027-07-01   2027-08-31    100.00  100 on line 3 (Single / Jul-Aug)
+    Double  2027-07-01   2027-08-31    120.00  120 on line 4 (Double / Jul-Aug)
+    Twin    2027-07-01   2027-08-31  CONFLICT  100 on line 3 (Single / Jul-Aug, by brace); against 120 on line 4 (Double / Jul-Aug, by brace)
+    Suite   2027-07-01   2027-08-31    200.00  200 on line 6 (Suite / Jul-Aug)
+
+    """
+  stderr = "unfold: line 8: this names no nights, so it sets no rate: Sat in 14-16 Jul: 175\n"
+  with_tool(() => {
+    expect run_command("rates -", input: page) == CommandResult { exit_code: 1, stdout, stderr }
+  })
+}
+
 // A line below the table. Its first piece is apart from the rest so that it always has one.
 type Below = empty | rule | footnote | closure | loose(Piece, List<Piece>)
 type Piece = Int where 0 <= it < words.size + signs.size
