@@ -354,6 +354,7 @@ data Effect {
   marked: Set<(Int, Int)>,
   priced: Set<(Int, Int)> = Set(),
   doubted: Set<(Int, Int)> = Set(),
+  names_no_nights: Bool = false,
 }
 
 fn Draft.marked(self, index: Int) -> Set<(Int, Int)> {
@@ -423,7 +424,7 @@ fn Draft.effect(self, index: Int, clause: Clause, line: Int) -> Effect {
 
   marked = @marked(index)
   citation = Citation { value, line, origin: "footnote {note_symbols[index]}" }
-  var effect = Effect { note: index, citation, marked }
+  var effect = Effect { note: index, citation, marked, names_no_nights: true }
   for day in days.filter(day => clause.dates.has(day)) {
     marked_today = marked.filter(((_, season)) => @season(season).has(day))
 
@@ -435,6 +436,7 @@ fn Draft.effect(self, index: Int, clause: Clause, line: Int) -> Effect {
     }
 
     if clause.dates is :weekdays(_, _) and not is_picked { continue }
+    effect.names_no_nights = false
     for room in rooms {
       is_reached = @marks_row(index, room) or marked_today.any(((r, _)) => r == room)
       is_stray = marked.any(((r, _)) => r == room) and marked_today.is_empty()
@@ -453,12 +455,16 @@ fn Draft.is_only_a_name(self, room: Int) -> Bool {
   not @margin(room).has_brace and @rows[room].all(square => square.text("}").is_empty())
 }
 
-// Returns the line of each room that might be below the table, and of each clause that no mark
-// points to.
+// Returns the line of each room that might be below the table, of each clause that no mark points
+// to, and of each that names no nights.
 pub fn Draft.warned_lines(self, style: Style) -> List<Int> {
   last_rooms =
     rooms.filter(room => style is not :bars and rooms[room..].all(r => @is_only_a_name(r)))
-  last_rooms.map(room => @room_line(room)) + @unmarked_lines()
+  nightless = (@effects(0) + @effects(1)).filter(effect => effect.names_no_nights)
+  lines = last_rooms.map(room => @room_line(room))
+    + @unmarked_lines()
+    + nightless.map(effect => effect.citation.line)
+  lines.sorted()
 }
 
 fn Draft.unmarked_lines(self) -> List<Int> {
