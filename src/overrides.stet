@@ -98,7 +98,9 @@ pub fn Table.overrides(
 
   for symbol, clauses in footer.footnotes {
     if used.has(symbol) { continue }
-    for clause in clauses { @add_unmarked(edit all, clause, "footnote {symbol}") }
+    for clause in clauses {
+      @add_unmarked(edit all, clause, "footnote {symbol}", is_footnote: true)
+    }
   }
 
   for line in above {
@@ -195,6 +197,7 @@ fn Table.add_clause(self, edit all: Overrides, coverage: Coverage, clause: Claus
     return
   }
 
+  if named.is_empty() { all.warnings.push(no_nights(clause)) }
   all.add(coverage, source, room => {
     own = if room.is_whole_row { named } else { named.intersection(room.nights) }
     if may_go_on { Nights.of(own.spans + room.nights.spans) } else { own }
@@ -207,13 +210,24 @@ fn Table.add_clause(self, edit all: Overrides, coverage: Coverage, clause: Claus
 }
 
 // A clause that nothing points to may be meant for any room, so its nights are in doubt in all.
-fn Table.add_unmarked(self, edit all: Overrides, clause: Clause, place: Str) {
+fn Table.add_unmarked(
+  self,
+  edit all: Overrides,
+  clause: Clause,
+  place: Str,
+  is_footnote: Bool = false,
+) {
   all.warnings.push(unapplied(clause.line, clause.text))
   when = clause.meaning().when else return
   coverage = @coverage(place, [Mark { target: :every_cell, line: clause.line }])
   named = @named_nights(when, coverage) else return
+  if is_footnote and named.is_empty() { all.warnings.push(no_nights(clause)) }
   content: Content = :unclear("nothing points to \"{clause.text}\"")
   all.add(coverage, Source { content, line: clause.line, place }, _ => named)
+}
+
+fn no_nights(clause: Clause) -> Fault {
+  Fault { line: clause.line, message: "this names no nights, so it sets no rate: {clause.text}" }
 }
 
 fn Table.named_nights(self, when: When?, coverage: Coverage) -> Nights? {
