@@ -31,3 +31,13 @@ code=0
 [ "$code" = 1 ]
 [ "$(grep -c 'sets no rate: Hotel closed in November$' err)" = 100000 ]
 tail -n 1 err | grep -qF 'line 100002:'
+
+# A hooked brace of 600 rows, where every other row gets all 300 of its prices.
+{
+  echo 'Room | Jul 2027'
+  seq 300 | sed 's/.*/R& | ⎬ &\nS& | ⎬/'
+} > hooked
+code=0
+"$PROGRAM" rates hooked --csv > out || code=$?
+[ "$code" = 1 ]
+[ "$(grep -c ',conflict,,,"1 on line 2 .*against 300 on line 600 ' out)" = 300 ]
