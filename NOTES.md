@@ -3,43 +3,16 @@
 ## Open questions
 SPEC.md doesn't settle these. Each has the answer that the program gives today.
 
-- **Where does a table that's lined up with spaces end?** A line that touches its last row, has a
-  wide gap, or comes just before a line with one, is read as a row, since a room may have only blank
-  cells. One that doesn't fit the columns is refused. Lines after the last cell that has anything in
-  it, there or in a table of tabs, are both blank rooms and lines below the table, so `No dogs` gets
-  its warning, and so does a last room with no prices.
-- **What makes one mark more specific than another?** A footnote beats the cell that it's marked
-  on. A number in a cell beats one that's carried there. Dittos, braces and arrows are equals.
-  Between two footnotes, or two seasons, one wins only if its reach lies wholly inside the other's.
-  Two footnotes' nights are compared in the room that's being priced, and not in their other rooms.
-- **Which nights does a season that's named `Weekend` have?** The sheet is refused until its dates
-  say, as in `Fri-Sat in Jul-Aug`, unless they run for at most four nights at a time.
-- **Should a condition above the table get a warning?** `Hotel closed in July` or `Closed: 1-9 Jul`
-  there gets none, so July is priced, the run ends with 0, and CSV doesn't show the line. Words in
-  the corner cell, such as `Room (per person)`, aren't printed at all, and nor is a title that a
-  spreadsheet has padded with tabs.
-- **Should a remark that isn't known to be harmless unprice its nights?** `* Stop sale`,
-  `* Per person`, `* Geschlossen` and `* Note: 5 Jul: 200` are printed beside the cell's price, and
-  the run ends with 0. Under `* Note: gala dinner`, a further line `31 Dec: 30` is that night's
-  rate.
-- **Can a footnote open a closed season?** Yes: `* Sat: 100` on a room's name prices its Saturdays
-  even where its cell says `closed`, or is blank.
-- **Should a date that may be in the wrong year be refused?** It's placed by the rule below, with no
-  warning. So under `Valid from 15 Nov 2027`, `Nov-Dec` is in 2028. `Rates valid from 1 Nov 2027` is
-  only a title, so its `Jan-Mar` is in 2027. If the only year is that of a season `Jul 2027`, a
-  footnote's `30 Jun` is in 2028. A season may begin before the `Valid` date, and a footnote on a
-  room may price nights after the last one.
-- **Is a number beside a month always a day?** Yes, unless it has four digits. So `Jan 27 - Mar 27`
-  begins on 27 January, and `Season 2 Jul-Aug` on 2 July.
-- **Are two prices in one hooked brace a conflict?** Only between them. In `⎫ 100`, `⎬ 120`, `⎭`,
-  the last room gets 120.
-- **Should a footnote that names no nights be reported?** `* Sat in 14-16 Jul: 175` changes nothing
-  and gets no warning if none of those is a Saturday.
-- **Does a footnote mark travel with its price?** Yes: a ditto under `120*` repeats the `*` too.
-- **Are supplements and discounts worked out?** No, since the answer isn't printed on the sheet.
-  The nights of a footnote such as `+30` or `10% off` are reported and left unpriced.
-- **Is the last date of `1 Jul - 31 Aug` a night at that rate?** Yes, it's the night that begins on
-  31 August.
+- **Should a closure straight after `Note:` unprice its nights?** `* Note: closed 1-9 Jul` and
+  `* Note: 5 Jul: +30` are only remarks, and the run ends with 0. The same words later in the
+  footnote do count.
+- **Should a winter be refused if only some of its seasons have a year?** Under `Winter rates 2027`,
+  `Dec 2027` beside `Jan-Mar` is read, and `Jan-Mar` is in 2027.
+- **Does `not valid from 24 Dec 2027` say when the sheet begins?** No. It's only a title, and gets no
+  warning.
+- **Is a padded line in one season's column a title or a heading?** In a table of tabs, it's that
+  heading's top line if it touches the headings and has as many tabs. It's a title if it's more than
+  just dates, and has a year, a currency, a condition, or `hotel`, `prices`, `rates` or `tariff`.
 
 ## Rules that must always hold
 1. Every rate is a number that's printed on the sheet, and I'm told where.
@@ -50,11 +23,36 @@ SPEC.md doesn't settle these. Each has the answer that the program gives today.
 6. A stay lists each night once, and has a total only if every night has a price.
 7. No words below the table are lost: each line is either part of a footnote or gets a warning.
 8. A run that gives a warning never ends with exit code 0.
+9. A night that a cell says isn't offered is never priced, unless that cell's own footnote or a
+   narrower season overrides it.
+10. A hooked brace with two different prices never prices a row that has no entry of its own, unless
+    a more specific mark does.
 
 ## Other rules
+- The last date of `1 Jul - 31 Aug` is a night at that rate: the one that begins on 31 August.
+- A number beside a month is a day, unless it has four digits. So `Jan 27 - Mar 27` begins on
+  27 January, and `Season 2 Jul-Aug` on 2 July.
 - A date with no year falls in the twelve months from 1 January of the sheet's year, or from its
   `Valid` date. A title with two years, such as 2027/28, gives no year. If only the seasons give a
-  year, the twelve months begin with the first season.
+  year, the twelve months begin with the first season. So if the only year is that of a season
+  `Jul 2027`, a footnote's `30 Jun` is in 2028, with no warning.
+- A season with a year may begin before the `Valid` date, and a footnote on a room may price nights
+  after the last one.
+- Inside a line, `valid from` is refused as it is at the start: if a date with a year can't be read,
+  or the sheet's dates are given twice. `until` and `till` give its last day, as `to` does, and
+  `valid from Nov 2027` is that month alone.
+- For a winter's title, `winter` may be on any line above the table, and each range of a season
+  counts as a beginning. So the one season `Dec, Jan-Mar` is refused.
+- A season that's named `Weekend` is refused until its dates say which nights it has, unless they
+  run for at most four nights at a time.
+- A footnote's mark travels with its price: a ditto under `120*` repeats the `*` too.
+- Supplements and discounts aren't worked out, since the answer isn't printed on the sheet. The
+  nights of a footnote such as `+30` or `10% off` are reported and left unpriced.
+- A footnote that closes a cell again doesn't open it to a narrower footnote's price. Once the
+  cell's own footnote has priced a night, a narrower footnote may change that price.
+- A note that has a price is still passed on as a remark. Lines that begin with the same symbol are
+  one footnote, so a `Note:` on one covers those after it.
+- Each clause that names no nights gets its own warning, even if nothing points to its footnote.
 - If a footnote's date comes twice on a sheet, it means the one in a marked season, or else both.
 - A footnote on a cell or a season keeps to that season. If it also names nights that are in no
   marked season, those are unclear for the marked rooms. One on a room or the corner can price
@@ -76,7 +74,8 @@ SPEC.md doesn't settle these. Each has the answer that the program gives today.
 - A blank in a narrower or an overlapping season leaves the night unpriced.
 - A price that ties with `closed` is a conflict. A printed 0 is a price.
 - A ditto or an arrow that leads to a blank gives nothing. A ditto does reach across a rule.
-- If one run of `}` has two prices, the rows between them get both.
+- If one run of plain `}` has two prices, the rows between them get both. A brace is hooked if any
+  of its pieces isn't a plain `}` or `{`.
 - A brace with no price of its own shares out what a ditto or an arrow in it brings. A ditto in a
   brace looks up past the brace's empty cells.
 - A cell of three or more dashes is part of an arrow if it leads to a head.
@@ -90,10 +89,16 @@ SPEC.md doesn't settle these. Each has the answer that the program gives today.
   `From`, `To`, `Also`, `Dates` or the like.
 - Months on a heading's first line are its name if the dates below name them too, and are more dates
   if they name none of them. Otherwise the sheet is refused.
+- In a table that's lined up with spaces, a line is a row if it touches the last row, has a wide
+  gap, or comes just before a line with one, since a room may have only blank cells. One that doesn't
+  fit the columns is refused.
+- Without bars, lines after the last cell that has anything in it are both blank rooms and lines
+  below the table. So `No dogs` gets its warning, and so does a last room with no prices.
 - In a table that's lined up with spaces, the top left cell has to begin with Room, Season,
   Category, Type or Accommodation if a line above the table has wide gaps.
-- Without bars, a heading's top line needs words in two columns, or else it's part of the title. It
-  gets a warning if it's indented, touches the table, and is dates or speaks of days of the week.
+- Without bars, a heading's top line needs words in two columns, or tabs after them as above, or
+  else it's part of the title. It gets a warning if it's indented, touches the table, and is dates or
+  speaks of days of the week.
 - A currency in a heading, in a room's name or in brackets in the title counts toward the two that
   get a sheet refused, but isn't printed as the sheet's.
 - Room names match without regard to case or spacing.

@@ -52,28 +52,40 @@ footnotes are in `CONFLICT` on 15 July. Other unpriced nights are `UNCLEAR`, `no
 It's UTF-8 text with one table. Columns are divided by `|` or tabs, or are lined up under their
 headings with gaps of two spaces or more. Each heading has dates, and may have a name. The dates
 have to give all its nights: `Weekend Jul-Aug` is refused, and `Weekend Fri-Sat in Jul-Aug` is read.
+The tabs that a spreadsheet puts after a title, or on an empty line, are ignored.
 
 - **Dates** name their month: `1 Jul - 31 Aug`, `Jul 14-16`, `24, 25 & 31 Dec`, `Jul-Aug`,
   `2027-07-14`, `Fri, Sat in Jul-Aug`. The year comes from the title, or from a line above the table
-  such as `Year: 2027` or `Valid from 1 Nov 2027`.
+  such as `Year: 2027` or `Valid from 1 Nov 2027`. With a year, `valid from` and its dates count
+  anywhere in such a line.
+- **A season whose year is in doubt** gets the sheet refused. A range with no year can't include
+  both the `Valid` day and the day before it, unless that day is 1 January. If the year comes only
+  from a title with the word `winter`, seasons with no year can't begin both before July and after
+  June.
 - **Prices** are like `120`, `€120`, `1,200.50` or `1.200,50 EUR`. `closed`, `n/a`, `on request` or
-  a dash means that the room isn't offered.
+  a dash means that the room isn't offered. `stop sale` means `closed`, wherever it stands.
 - **A ditto** (`"`, `''`, `do.`) repeats the cell above.
 - **A brace** is a `}` on each row that it covers, with the price on any one of them. Beside the
   rooms' names, it covers every season. Part two braces by a rule, an empty line or hooks (`⎫ ⎬ ⎭`).
+  In a hooked brace, a row with no entry gets all the brace's prices, so differing ones conflict.
 - **An arrow** (`-->`, `<--`, `→`) carries a price the way that it points, into each cell that it's
   drawn in. If it's only in the price's own cell, it carries the price into the next one.
 - **A footnote** (`*`, `**`, `†`, `(a)`, `[1]`, `²`) is marked on a cell, a room, a season or the
   table's corner, and `(a,b)` marks two. It's written below as `* 14-16 Jul: 175`,
   `* 175 on Fri, Sat` or `* 1-9 Jan: closed`. Further clauses follow a `;` or go on indented lines.
   A remark such as `* Breakfast included` is passed on. If it has a number, a date, a currency or
-  talk of prices, begin it with `Note:`, or its nights are unclear. A symbol or a price that reaches
-  no room, as on a line between two rooms, gets a warning.
+  talk of prices, begin it with `Note:`, or its nights are unclear. A clause that's just dates and a
+  price, straight after `Note:` or later in that footnote, makes those nights unclear. A symbol or a
+  price that reaches no room, as on a line between two rooms, gets a warning, and so does a footnote
+  that names no nights.
 
 A footnote beats the cell that it marks, and a number in a cell beats one that's carried there.
 Dittos, braces and arrows are equally specific. Of two footnotes, or two seasons, one wins only if
-its rooms, and its nights in the room that's being priced, lie inside the other's. NOTES.md has the
-finer points.
+its rooms, and its nights in the room that's being priced, lie inside the other's.
+
+A footnote's price opens a cell that isn't offered only if its mark is on that cell, or is carried
+there. If it's marked only elsewhere, as on the room or the season, those nights are a conflict. It
+does price a blank cell. NOTES.md has the finer points.
 
 ## Other lines on the sheet
 Every line below the table that has a letter or a digit, in any alphabet, and isn't part of a
@@ -86,11 +98,30 @@ but dashes or other signs, get none. The rule has limits:
 - **A warning alone unprices nothing.** November keeps its rates above, so read the warnings before
   you sell. Only a line that's just dates with a price or a closure, such as `Closed 10-20 Nov`,
   also makes its nights unclear.
-- **A condition above the table may only be repeated with the title, which CSV leaves out.** It gets
-  a warning only if it's just dates with a price or a closure.
+- **Above the table, only some conditions get that warning:** a line that says `closed`, `stop sale`
+  or `per person`, or is just dates with a price or a closure. The corner cell gets it if it says one
+  of those three. Any other line is only repeated with the title, which CSV leaves out, and other
+  words in the corner aren't printed.
 - **A line that's typed like a row is read as one.** If it has bars, or it or a later row has
   anything under a season, it gets no warning. Under a table that's lined up with spaces, leave an
   empty line, and put no wide gaps in the lines after it.
+
+## The limits of the word lists
+The program knows only short lists of English words. Those below match in any case. Other words for
+the same thing aren't noticed, and the run can end with 0, so read the title and the remarks.
+- **Conditions above the table or in the corner** are the whole words `closed`, `stop sale` (or
+  `stop-sale`) and `per person`. `Shut in July`, `Stop sales`, `Geschlossen` and `Rates pp` get no
+  warning, and `Never closed` gets one.
+- **A cell isn't offered** if all that it says is `closed`, `stop sale`, `n/a`, `na`, `x`,
+  `on request`, `request`, `rq`, `poa`, `sold out` or dashes. Other words make it unclear, and then
+  any footnote that reaches it can price it.
+- **A footnote is a remark** unless it has a number, a date, a currency, or a word that begins like
+  one of about forty, such as `closed`, `stop sale`, `only`, `extra` or `rate`. So `* Per person` and
+  `* Geschlossen` are printed beside the cell's price. So is anything straight after `Note:` that
+  isn't just dates and a price, such as `Note: closed 1-9 Jul`.
+- **A sheet's twelve months** are moved only by `Valid` at the start of a line, or `valid from`.
+  `Effective 1 Nov 2027` gives just its year, and `Rates valid from 1 Nov` gives nothing. Only
+  `winter` puts a title's year in doubt, and not `Ski season` or `Hiver`.
 
 ## What's proved, and what's tested
 The program first turns a sheet into *offers*: what each mark says to a room, and which rooms and
@@ -98,8 +129,12 @@ nights it reaches. That part is only tested. Given the offers, these are proved:
 - One offer overrides another just when it's the more specific, by the rules above and in NOTES.md.
   Two never override each other, and one that's more specific than all the rest on a night gives the
   night its price, if it has one.
-- A night's sources are exactly the offers that reach it and aren't overridden. If any offer reaches
-  it, at least one stands, and otherwise it's in `no season`. An offer changes no other night.
+- A night's sources are exactly the offers that reach it and aren't overridden, except that where a
+  footnote's price is one of them, a cell that isn't offered isn't overridden by a footnote that says
+  the same. If any offer reaches it, at least one stands, and otherwise it's in `no season`. An offer
+  changes no other night.
+- A night that a cell says isn't offered is priced only if a narrower season reaches it, or a price
+  from that cell's own footnote. Finding which footnotes are a cell's own is only tested.
 - A night is priced just when it has sources and they all give one price, and that's its rate. So a
   blank that isn't overridden is never priced. It's `not offered` just when all its sources say so.
 - If two of those sources give different prices, the night is a conflict.
@@ -124,12 +159,13 @@ stay's room by its name, and printing. Besides examples, there are four kinds of
 - **Sheets in all three layouts are compared with a separate model,** for each night's rate and the
   lines that it cites, and for the warnings, both commands' tables and CSV, and the exit code. They
   have overlapping seasons, dittos, arrows, braces in cells and beside names, marks in every kind of
-  place, and footnotes by date and by weekday, some of them missing or unreadable. They always have
-  four named rooms and three seasons, within nine nights, so dates that cross New Year have only
-  examples. So does the route in a source, such as `by 2 dittos`.
+  place, and footnotes by date and by weekday, some of them missing, unreadable or in a note. They
+  always have four named rooms and three seasons, within nine nights, so a footnote that crosses New
+  Year has only examples. So does the route in a source, such as `by 2 dittos`.
 - **Sheets are damaged at random.** Each rate has to be a number on the line that it cites, and
   retyping a number on that line has to change it.
 - **Lines below the table** have to be in a footnote, or get one warning each.
 - **Single parts of a sheet are typed in many ways:** a heading's lines and labels, numbered marks,
-  unknown words in a footnote, rows with no name, currencies and a title's years. Each has to be
-  followed exactly, or else be reported.
+  unknown words in a footnote, rows with no name, currencies, a title's years, `valid from`, seasons
+  with no year, `stop sale`, conditions above the table, padded titles and hooked braces. Each has to
+  be followed exactly, or else be reported.
