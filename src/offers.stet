@@ -341,20 +341,10 @@ pub proof fn closed_stays_closed(offers: [Offer], night: Int, at: Size) {
     any other in offers { other.nights.has(night) and may_open(other, offers[at]) }
   }
 
-  if decide(offers, night).rate is :priced(_) {
-    prove not stands(offers[at], offers, night)
-    prove every other in offers { not (other.nights.has(night) and other.kind is :doubt) }
-    if offers.find_where(other => other.nights.has(night) and other.kind is :footnote(_))
-        is some(note) {
-      one_stands(offers, night, offers[note])
-      prove footnote_sells(offers, night)
-    }
-
-    prove any other in offers {
-      other.nights.has(night)
-        and is_more_specific(other, offers[at])
-        and not repeats(other, offers[at])
-    }
+  // If any footnote reaches the night, then one is unbeaten, and a priced night has its price.
+  if offers.find_where(other => other.nights.has(night) and other.kind is :footnote(_))
+      is some(note) {
+    one_stands(offers, night, offers[note])
   }
 }
 
