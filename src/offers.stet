@@ -121,13 +121,17 @@ spec fn is_unbeaten(offer: Offer, offers: [Offer], night: Int) -> Bool {
   }
 }
 
-spec fn footnote_sells(offers: [Offer], night: Int) -> Bool {
+// Says whether a cell doesn't offer the night, and an unbeaten footnote prices it.
+spec fn is_closure_contested(offers: [Offer], night: Int) -> Bool {
   opaque
-  any offer in offers {
-    offer.kind is :footnote(_)
-      and offer.source.content is :price(_)
-      and is_unbeaten(offer, offers, night)
-  }
+  (any cell in offers {
+    cell.kind is :cell(_) and cell.source.content is :withheld(_) and cell.nights.has(night)
+  })
+    and any offer in offers {
+      offer.kind is :footnote(_)
+        and offer.source.content is :price(_)
+        and is_unbeaten(offer, offers, night)
+    }
 }
 
 // Says whether `a` is a footnote with no price, and `b` is a cell that isn't offered either.
@@ -143,30 +147,37 @@ spec fn repeats(a: Offer, b: Offer) -> Bool {
 spec fn stands(offer: Offer, offers: [Offer], night: Int) -> Bool {
   offer.nights.has(night) and every other in offers {
     if other.nights.has(night) and is_more_specific(other, offer) {
-      repeats(other, offer) and footnote_sells(offers, night)
+      repeats(other, offer) and is_closure_contested(offers, night)
     }
   }
 }
 
-// Says whether any footnote's price is left, once those that are overridden are set aside.
-fn has_footnote_price(reaching: [Offer]) -> Bool {
-  reaching.any(
-    offer => offer.is_footnote_price() and not reaching.any(other => other.overrides(offer))
-  )
+// Says whether there's a closed cell, and a footnote's price that nothing overrides. Looking for
+// the cell is quick, so it comes first.
+fn contests_closure(reaching: [Offer]) -> Bool {
+  reaching.any(offer => offer.is_closed_cell())
+    and reaching.any(
+      offer => offer.is_footnote_price() and not reaching.any(other => other.overrides(offer))
+    )
 }
 
-proof fn sold_by_footnote(offers: [Offer], night: Int) {
+proof fn contest_is_found(offers: [Offer], night: Int) {
   require offers.size <= Size.max_items()
-  claim has_footnote_price(offers.filter(offer => offer.nights.has(night)))
-    == footnote_sells(offers, night)
+
+  spec reaching = offers.filter(offer => offer.nights.has(night))
+  claim contests_closure(reaching) == is_closure_contested(offers, night)
+
+  prove every offer in reaching {
+    reaching.any(other => other.overrides(offer)) != is_unbeaten(offer, offers, night)
+  }
 }
 
 // A footnote that repeats a closed cell may itself be overridden, and that mustn't open the cell.
-fn Offer.silences(self, other: Offer, is_sold: Bool) -> Bool {
-  claim result == (is_more_specific(self, other) and not (repeats(self, other) and is_sold))
+fn Offer.silences(self, other: Offer, is_contested: Bool) -> Bool {
+  claim result == (is_more_specific(self, other) and not (repeats(self, other) and is_contested))
 
   is_closure = @kind is :footnote(_) and not @is_footnote_price()
-  @overrides(other) and not (is_sold and is_closure and other.is_closed_cell())
+  @overrides(other) and not (is_contested and is_closure and other.is_closed_cell())
 }
 
 // An offer only overrides one of a later rank, so overriding can't go round in a circle.
@@ -268,9 +279,21 @@ pub fn decide(offers: [Offer], night: Int) -> Verdict {
   }
 
   reaching = offers.filter(offer => offer.nights.has(night))
-  is_sold = has_footnote_price(reaching)
-  proof sold_by_footnote(offers, night)
-  standing = reaching.filter(offer => not reaching.any(other => other.silences(offer, is_sold)))
+  is_contested = contests_closure(reaching)
+  proof contest_is_found(offers, night)
+  prove is_contested == is_closure_contested(offers, night)
+  prove every offer in reaching {
+    reaching.any(other => other.silences(offer, is_contested)) != stands(offer, offers, night)
+  }
+
+  standing =
+    reaching.filter(offer => not reaching.any(other => other.silences(offer, is_contested)))
+  prove every offer in offers {
+    if stands(offer, offers, night) {
+      any kept in standing { identical(kept, offer) }
+    }
+  }
+
   prove every offer in standing { offers.has(offer) and stands(offer, offers, night) }
   sources = standing.map(offer => offer.source)
   prove every offer in offers {
