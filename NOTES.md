@@ -8,8 +8,8 @@ SPEC.md doesn't settle these. Each has the answer that the program gives today.
   footnote do count.
 - **Should a winter be refused if only some of its seasons have a year?** Under `Winter rates 2027`,
   `Dec 2027` beside `Jan-Mar` is read, and `Jan-Mar` is in 2027.
-- **Does `not valid from 24 Dec 2027` say when the sheet begins?** No. It's only a title, and gets no
-  warning.
+- **Does `not valid from 24 Dec 2027` say when the sheet begins?** No. It's only a title, and gets
+  no warning.
 - **Is a padded line in one season's column a title or a heading?** In a table of tabs, it's that
   heading's top line if it touches the headings and has as many tabs. It's a title if it's more than
   just dates, and has a year, a currency, a condition, or `hotel`, `prices`, `rates` or `tariff`.
@@ -90,15 +90,15 @@ SPEC.md doesn't settle these. Each has the answer that the program gives today.
 - Months on a heading's first line are its name if the dates below name them too, and are more dates
   if they name none of them. Otherwise the sheet is refused.
 - In a table that's lined up with spaces, a line is a row if it touches the last row, has a wide
-  gap, or comes just before a line with one, since a room may have only blank cells. One that doesn't
-  fit the columns is refused.
+  gap, or comes just before a line with one, since a room may have only blank cells. One that
+  doesn't fit the columns is refused.
 - Without bars, lines after the last cell that has anything in it are both blank rooms and lines
   below the table. So `No dogs` gets its warning, and so does a last room with no prices.
 - In a table that's lined up with spaces, the top left cell has to begin with Room, Season,
   Category, Type or Accommodation if a line above the table has wide gaps.
 - Without bars, a heading's top line needs words in two columns, or tabs after them as above, or
-  else it's part of the title. It gets a warning if it's indented, touches the table, and is dates or
-  speaks of days of the week.
+  else it's part of the title. It gets a warning if it's indented, touches the table, and is dates
+  or speaks of days of the week.
 - A currency in a heading, in a room's name or in brackets in the title counts toward the two that
   get a sheet refused, but isn't printed as the sheet's.
 - Room names match without regard to case or spacing.

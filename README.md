@@ -99,9 +99,9 @@ but dashes or other signs, get none. The rule has limits:
   you sell. Only a line that's just dates with a price or a closure, such as `Closed 10-20 Nov`,
   also makes its nights unclear.
 - **Above the table, only some conditions get that warning:** a line that says `closed`, `stop sale`
-  or `per person`, or is just dates with a price or a closure. The corner cell gets it if it says one
-  of those three. Any other line is only repeated with the title, which CSV leaves out, and other
-  words in the corner aren't printed.
+  or `per person`, or is just dates with a price or a closure. The corner cell gets it if it says
+  one of those three. Any other line is only repeated with the title, which CSV leaves out, and
+  other words in the corner aren't printed.
 - **A line that's typed like a row is read as one.** If it has bars, or it or a later row has
   anything under a season, it gets no warning. Under a table that's lined up with spaces, leave an
   empty line, and put no wide gaps in the lines after it.
@@ -116,9 +116,9 @@ the same thing aren't noticed, and the run can end with 0, so read the title and
   `on request`, `request`, `rq`, `poa`, `sold out` or dashes. Other words make it unclear, and then
   any footnote that reaches it can price it.
 - **A footnote is a remark** unless it has a number, a date, a currency, or a word that begins like
-  one of about forty, such as `closed`, `stop sale`, `only`, `extra` or `rate`. So `* Per person` and
-  `* Geschlossen` are printed beside the cell's price. So is anything straight after `Note:` that
-  isn't just dates and a price, such as `Note: closed 1-9 Jul`.
+  one of about forty, such as `closed`, `stop sale`, `only`, `extra` or `rate`. So `* Per person`
+  and `* Geschlossen` are printed beside the cell's price. So is anything straight after `Note:`
+  that isn't just dates and a price, such as `Note: closed 1-9 Jul`.
 - **A sheet's twelve months** are moved only by `Valid` at the start of a line, or `valid from`.
   `Effective 1 Nov 2027` gives just its year, and `Rates valid from 1 Nov` gives nothing. Only
   `winter` puts a title's year in doubt, and not `Ski season` or `Hiver`.
@@ -130,9 +130,9 @@ nights it reaches. That part is only tested. Given the offers, these are proved:
   Two never override each other, and one that's more specific than all the rest on a night gives the
   night its price, if it has one.
 - A night's sources are exactly the offers that reach it and aren't overridden, except that where a
-  footnote's price is one of them, a cell that isn't offered isn't overridden by a footnote that says
-  the same. If any offer reaches it, at least one stands, and otherwise it's in `no season`. An offer
-  changes no other night.
+  footnote's price is one of them, a cell that isn't offered isn't overridden by a footnote that
+  says the same. If any offer reaches it, at least one stands, and otherwise it's in `no season`. An
+  offer changes no other night.
 - A night that a cell says isn't offered is priced only if a narrower season reaches it, or a price
   from that cell's own footnote. Finding which footnotes are a cell's own is only tested.
 - A night is priced just when it has sources and they all give one price, and that's its rate. So a
@@ -167,5 +167,5 @@ stay's room by its name, and printing. Besides examples, there are four kinds of
 - **Lines below the table** have to be in a footnote, or get one warning each.
 - **Single parts of a sheet are typed in many ways:** a heading's lines and labels, numbered marks,
   unknown words in a footnote, rows with no name, currencies, a title's years, `valid from`, seasons
-  with no year, `stop sale`, conditions above the table, padded titles and hooked braces. Each has to
-  be followed exactly, or else be reported.
+  with no year, `stop sale`, conditions above the table, padded titles and hooked braces. Each has
+  to be followed exactly, or else be reported.
