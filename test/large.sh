@@ -40,4 +40,4 @@ tail -n 1 err | grep -qF 'line 100002:'
 code=0
 "$PROGRAM" rates hooked --csv > out || code=$?
 [ "$code" = 1 ]
-[ "$(grep -c ',conflict,,,"1 on line 2 .*against 300 on line 600 ' out)" = 300 ]
+[ "$(grep -c '"conflict","","","1 on line 2 .*against 300 on line 600 ' out)" = 300 ]
