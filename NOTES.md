@@ -3,22 +3,18 @@
 ## Open questions
 SPEC.md doesn't settle these. Each has the answer that the program gives today.
 
-- **Should a closure straight after `Note:` unprice its nights?** `* Note: closed 1-9 Jul` and
-  `* Note: 5 Jul: +30` are only remarks, and the run ends with 0. The same words later in the
-  footnote do count.
-- **Should a winter be refused if only some of its seasons have a year?** Under `Winter rates 2027`,
-  `Dec 2027` beside `Jan-Mar` is read, and `Jan-Mar` is in 2027.
-- **Does `not valid from 24 Dec 2027` say when the sheet begins?** No. It's only a title, and gets
-  no warning.
-- **Is a padded line in one season's column a title or a heading?** In a table of tabs, it's that
-  heading's top line if it touches the headings and has as many tabs. It's a title if it's more than
-  just dates, and has a year, a currency, a condition, or `hotel`, `prices`, `rates` or `tariff`.
+- **Should a discount straight after `Note:` unprice its nights?** It's only a remark, and so is a
+  closure or a supplement with words that the program doesn't know. So `* Note: 5 Jul: 10% off` and
+  `* Note: 5 Jul: closed for works` let the run end with 0, as `* Note: 5 Jul: pool closed` does.
+- **Does a supplement add to a price in its own footnote?** No. With `--terms`, `* 3 Jul: 95; +20`
+  makes 3 July a conflict, as any other footnote's price would.
 
 ## Rules that must always hold
 1. Every rate is a number that's printed on the sheet, and I'm told where.
 2. A blank is never taken as free, or as the same as its neighbor.
 3. If two equally specific marks give a night different prices, I'm told, and it isn't priced.
-4. A mark changes only the rooms and nights that it reaches, and there the most specific one wins.
+4. A mark changes only the rooms and nights that it reaches, and there the most specific one wins,
+   except that two supplements always conflict.
 5. What the program can't read is reported, and never guessed.
 6. A stay lists each night once, and has a total only if every night has a price.
 7. No words below the table are lost: each line is either part of a footnote or gets a warning.
@@ -27,6 +23,10 @@ SPEC.md doesn't settle these. Each has the answer that the program gives today.
    narrower season overrides it.
 10. A hooked brace with two different prices never prices a row that has no entry of its own, unless
     a more specific mark does.
+11. With `--terms`, a stay has a total only if it meets every night's minimum, and the total is just
+    its printed rates and supplements, added up.
+12. A term never changes a night's rate to another number, or prices a night that the sheet's other
+    marks leave unpriced.
 
 ## Other rules
 - The last date of `1 Jul - 31 Aug` is a night at that rate: the one that begins on 31 August.
@@ -43,15 +43,27 @@ SPEC.md doesn't settle these. Each has the answer that the program gives today.
   `valid from Nov 2027` is that month alone.
 - For a winter's title, `winter` may be on any line above the table, and each range of a season
   counts as a beginning. So the one season `Dec, Jan-Mar` is refused.
+- A winter isn't refused if only some of its seasons have a year. Under `Winter rates 2027`,
+  `Dec 2027` beside `Jan-Mar` is read, and `Jan-Mar` is in 2027.
+- `Not valid from 24 Dec 2027` is only a title, and gets no warning.
 - A season that's named `Weekend` is refused until its dates say which nights it has, unless they
   run for at most four nights at a time.
 - A footnote's mark travels with its price: a ditto under `120*` repeats the `*` too.
-- Supplements and discounts aren't worked out, since the answer isn't printed on the sheet. The
-  nights of a footnote such as `+30` or `10% off` are reported and left unpriced.
+- Discounts and percentages aren't worked out, and nor are supplements without `--terms`. The nights
+  of such a footnote are reported and left unpriced.
+- A term may end with a full stop, and have a space after its `+`. Other wordings, such as
+  `+25 a night` and `Minimum stay: 3 nights`, aren't terms.
+- A supplement's currency counts as a price's does: it may become the sheet's, or get it refused.
+- A night whose supplements conflict is unpriced, so it has no minimum. A minimum holds on each
+  priced night that it reaches, whichever season or footnote gives the price.
+- A term on nights that are in no season doesn't make the list for `rates` any longer.
+- A run that would print a cost too large to hold is refused, as one with such a total is.
 - A footnote that closes a cell again doesn't open it to a narrower footnote's price. Once the
   cell's own footnote has priced a night, a narrower footnote may change that price.
-- A note that has a price is still passed on as a remark. Lines that begin with the same symbol are
-  one footnote, so a `Note:` on one covers those after it.
+- A dated price, closure or supplement straight after `Note:` counts as it does later in that
+  footnote, and is still passed on as a remark. On a line that's in no footnote, it only gets the
+  line's warning. Lines that begin with the same symbol are one footnote, so a `Note:` on one covers
+  those after it.
 - Each clause that names no nights gets its own warning, even if nothing points to its footnote.
 - If a footnote's date comes twice on a sheet, it means the one in a marked season, or else both.
 - A footnote on a cell or a season keeps to that season. If it also names nights that are in no
@@ -99,6 +111,9 @@ SPEC.md doesn't settle these. Each has the answer that the program gives today.
 - Without bars, a heading's top line needs words in two columns, or tabs after them as above, or
   else it's part of the title. It gets a warning if it's indented, touches the table, and is dates
   or speaks of days of the week.
+- In a table of tabs, a padded line in one season's column is that heading's top line if it touches
+  the headings and has as many tabs. It's a title if it's more than just dates, and has a year, a
+  currency, a condition, or `hotel`, `prices`, `rates` or `tariff`.
 - A currency in a heading, in a room's name or in brackets in the title counts toward the two that
   get a sheet refused, but isn't printed as the sheet's.
 - Room names match without regard to case or spacing.
