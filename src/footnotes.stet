@@ -2,7 +2,7 @@
 import unicode
 import ./cells
 import ./dates { When }
-import ./figures
+import ./figures { Figure }
 import ./layout { Line }
 import ./offers { Content }
 import ./symbols
@@ -35,6 +35,9 @@ const pricing_stems = "add appl avail charg christmas close cost discount double
 // nights, as "only", "except" and "Easter" do.
 const change_words =
   "add closed discount extra free half less off plus reduction supplement surcharge"
+
+// Those of them that make a night dearer, or close it.
+const adverse_words = "add closed extra plus supplement surcharge"
 
 const filler_words = "a breakfast dinner gala hotel night of per person pp price rate room"
 
@@ -111,7 +114,13 @@ pub fn Clause.meaning(self) -> Meaning {
 
   // A price in a note may be the room's, or that of something else, such as a dinner.
   if @is_in_note and stated is some(:price(_)) { return Meaning { when, content: unclear } }
-  if @is_declared_remark() { return no_nights }
+
+  // "Note:" doesn't excuse a footnote's closure or supplement.
+  if @is_declared_remark()
+      and not (@is_in_note and (stated is some(:withheld(_)) or is_adverse_change(said))) {
+    return no_nights
+  }
+
   if stated is some(content) { return Meaning { when, content } }
   Meaning { when, content: unclear, may_go_on: not is_just_a_change(said) }
 }
@@ -123,6 +132,24 @@ fn is_just_a_change(text: Str) -> Bool {
   (text.chars.any(c => c.is_digit()) or words.any(word => change_words.words().has(word)))
     and words.all(word => change_words.words().has(word) or filler_words.words().has(word))
     and not text.chars.any(c => c is ',' | ':' | '=' | '&' | '/')
+}
+
+// Says whether the text is plainly a supplement or a closure, such as "+10%" or "hotel closed".
+fn is_adverse_change(text: Str) -> Bool {
+  read_supplement(text) is not none
+    or (is_just_a_change(text)
+      and (text.has('+') or words_of(text).any(word => adverse_words.words().has(word))))
+}
+
+// Reads "+25" or "supplement 25", perhaps with "per night".
+fn read_supplement(text: Str) -> Figure? {
+  spaced = unicode.words(text).join(" ")
+  lower = spaced.lower_ascii()
+  lead = try ["+", "supplement "].first_where(each => lower.starts_with(each))
+  amount = lower[lead.size..].trim_suffix(" per night")
+
+  // The amount keeps its case, since "EUR" is a currency and "eur" isn't.
+  Figure.read(spaced[lead.size..lead.size + amount.size].trim())
 }
 
 fn split_clause(clause: Str) -> (When, Text)? {

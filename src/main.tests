@@ -364,6 +364,38 @@ test "a brace's two prices and a footnote with no nights are both reported" with
   })
 }
 
+test "a closure in a note counts, and terms are unclear unless they're asked for" with scenarios {
+  page = """
+    Rates 2027 in EUR
+    Room   | 1-9 Jul
+    Single | 80*
+    Double | 120†
+    Suite  | 200‡
+
+    * Note: closed 3-4 Jul
+    † 5 Jul: +25
+    ‡ Minimum stay 3 nights
+    """
+  stdout = """
+    Rates 2027 in EUR
+
+    Room    First night  Last night     Rate EUR  Source
+    Single  2027-07-01   2027-07-02        80.00  80 on line 3 (Single / 1-9 Jul)
+    Single  2027-07-03   2027-07-04  not offered  closed on line 7 (footnote *)
+    Single  2027-07-05   2027-07-09        80.00  80 on line 3 (Single / 1-9 Jul)
+    Double  2027-07-01   2027-07-04       120.00  120 on line 4 (Double / 1-9 Jul)
+    Double  2027-07-05   2027-07-05      UNCLEAR  can't read "5 Jul: +25" on line 8 (footnote †)
+    Double  2027-07-06   2027-07-09       120.00  120 on line 4 (Double / 1-9 Jul)
+    Suite   2027-07-01   2027-07-09      UNCLEAR  can't read "Minimum stay 3 nights" on line 9 (footnote ‡)
+
+    Single / 1-9 Jul: Note: closed 3-4 Jul (footnote * on line 7)
+
+    """
+  with_tool(() => {
+    expect run_command("rates -", input: page) == CommandResult { exit_code: 1, stdout }
+  })
+}
+
 // A line below the table. Its first piece is apart from the rest so that it always has one.
 type Below = empty | rule | footnote | closure | loose(Piece, List<Piece>)
 type Piece = Int where 0 <= it < words.size + signs.size

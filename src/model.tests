@@ -392,9 +392,9 @@ fn Draft.effects(self, index: Int) -> List<Effect> {
     :clause(only) => [@effect(index, only, line)]
     :one_line(a, b) => [@effect(index, a, line), @effect(index, b, line)]
     :two_lines(a, b) => [@effect(index, a, line), @effect(index, b, line + 1)]
-    :in_note(only) if only.saying is :price(_) => [@effect(index, only.noted(), line)]
+    :in_note(only) => [@effect(index, only.noted(), line)]
     :around_note(a, b) => [@effect(index, a, line), @effect(index, b.noted(), line + 1)]
-    :in_note(_) | :remark => []
+    :remark => []
     :unreadable => [@doubt(index, line, "footnote {symbol}")]
     :missing => if @mark_line(index) is some(marked) { [@doubt(index, marked, symbol)] } else { [] }
   }

@@ -469,6 +469,42 @@ test "a price straight after Note: leaves its nights unclear, and is still passe
   expect rates_around("Note: dinner on 20 Feb costs 9") == ["1", "2", "2"]
 }
 
+test "a closure or a supplement straight after Note: counts as it does later, and is a remark" {
+  (words, rates) = each(
+    ("closed 20 Feb", "1 2 not_offered"),
+    ("20 Feb: on request", "1 2 not_offered"),
+    ("20 Feb: hotel closed", "1 2 unclear"),
+    ("20 Feb: +30", "1 2 unclear"),
+    ("+10% on 20 Feb", "1 2 unclear"),
+    ("Surcharge of €30 per person on 20 Feb.", "1 2 unclear"),
+    ("20 Feb: +20,50", "1 unclear unclear"),
+    ("closed 30 Feb", "1 unclear unclear"),
+    ("closed 31 Jan", "unclear 2 2"),
+  )
+  expect rates_around("Note: {words}").join(" ") == rates
+  expect rates_around("Note: sea view; {words}").join(" ") == rates
+  expect Sheet.read("{header}A | 1 | 2* | 3 | 4\n* Note: {words}").rooms[0].remarks
+    == ["Feb 2027: Note: {words} (footnote * on line 3)"]
+}
+
+test "anything else straight after Note: is only a remark" {
+  words = each(
+    "closed",
+    "+30",
+    "20 Feb: pool closed",
+    "20 Feb: gala dinner",
+    "20 Feb: 10% off",
+    "20 Feb: min 3 nights",
+  )
+  expect rates_around("Note: {words}") == ["1", "2", "2"]
+}
+
+test "a closure after Note: that's in no footnote only gets a warning" {
+  (note, table) = ("Note: closed 1 Mar\n", header + "A | 1 | 2 | 3 | 4\n")
+  page = each(note + table, table + note)
+  expect shown(verdict_on(page, "A", "2027-03-01")) == "3" and Sheet.read(page).warnings.size == 1
+}
+
 test "a stop sale isn't a remark" {
   body = "A | 1* | 2† | stop sale | 4\n* Stop sale\n† Stop sale 1-9 Feb"
   expect unfolded_rows(body) == ["unclear not_offered not_offered 4"]
