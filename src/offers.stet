@@ -26,6 +26,9 @@ pub type Kind =
 pub data Offer { source: Source, kind: Kind, nights: Frozen<Nights>, rooms: Frozen<Set<Int>> }
   where kind is not :doubt or source.content is :unclear(_)
 
+// The nights that a mark reaches in one room, and every room that it reaches.
+pub data Reach { nights: read Nights, rooms: read Set<Int> }
+
 pub table Problem | label: Str    | needs_query: Bool {
   conflict        | "conflict"    | true
   unclear         | "unclear"     | true
@@ -43,8 +46,14 @@ pub fn Source.amount(self) -> Money? {
   if @content is :price(figure) { figure.amount } else { none }
 }
 
-spec fn lies_inside(inner: Offer, outer: Offer) -> Bool {
+fn Offer.reach(self) -> Reach { Reach { nights: @nights, rooms: @rooms } }
+
+spec fn lies_inside(inner: Reach, outer: Reach) -> Bool {
   is_subset(inner.nights, outer.nights) and every room in inner.rooms { outer.rooms.has(room) }
+}
+
+pub spec fn lies_strictly_inside(inner: Reach, outer: Reach) -> Bool {
+  lies_inside(inner, outer) and not lies_inside(outer, inner)
 }
 
 // The rule in README.md and NOTES.md, in terms of which rooms and nights each offer reaches.
@@ -53,7 +62,7 @@ spec fn is_more_specific(a: Offer, b: Offer) -> Bool {
   match b.kind {
     :doubt => false
     :footnote(_) =>
-      a.kind is :doubt or (a.kind is :footnote(_) and lies_inside(a, b) and not lies_inside(b, a))
+      a.kind is :doubt or (a.kind is :footnote(_) and lies_strictly_inside(a.reach(), b.reach()))
     :cell(season) => a.kind is :doubt
       or (a.kind is :footnote(marked)
         and if a.source.content is :price(_) and b.source.content is :withheld(_) {
@@ -61,11 +70,11 @@ spec fn is_more_specific(a: Offer, b: Offer) -> Bool {
         } else {
           marked.seasons.has(season) or is_subset(a.nights, b.nights)
         })
-      or (a.kind is :cell(_) and lies_inside(a, b) and not lies_inside(b, a))
+      or (a.kind is :cell(_) and lies_strictly_inside(a.reach(), b.reach()))
   }
 }
 
-proof fn compare_sizes(inner: Offer, outer: Offer) {
+proof fn compare_sizes(inner: Reach, outer: Reach) {
   require lies_inside(inner, outer)
   claim inner.rooms.size <= outer.rooms.size and inner.nights.size <= outer.nights.size
   claim (inner.rooms.size == outer.rooms.size and inner.nights.size == outer.nights.size)
@@ -78,9 +87,9 @@ proof fn compare_sizes(inner: Offer, outer: Offer) {
   }
 }
 
-// The sizes are compared first because that's quick, and settles an offer against itself.
-fn Offer.is_narrower(self, other: Offer) -> Bool {
-  claim result == (lies_inside(self, other) and not lies_inside(other, self))
+// The sizes are compared first because that's quick, and settles a mark against itself.
+pub fn Reach.is_narrower(self, other: Reach) -> Bool {
+  claim result == lies_strictly_inside(self, other)
 
   proof {
     if lies_inside(self, other) { compare_sizes(self, other) }
@@ -107,7 +116,7 @@ fn Offer.overrides(self, other: Offer) -> Bool {
     } else {
       marked.seasons.has(season) or @nights.is_within(other.nights)
     }
-    (:footnote(_), :footnote(_)) | (:cell(_), :cell(_)) => @is_narrower(other)
+    (:footnote(_), :footnote(_)) | (:cell(_), :cell(_)) => @reach().is_narrower(other.reach())
   }
 }
 
@@ -144,7 +153,7 @@ spec fn repeats(a: Offer, b: Offer) -> Bool {
 
 // Says whether the offer has a say in the night's rate. Against a footnote's price, a closed cell
 // has one even if another footnote repeats it.
-spec fn stands(offer: Offer, offers: [Offer], night: Int) -> Bool {
+pub spec fn stands(offer: Offer, offers: [Offer], night: Int) -> Bool {
   offer.nights.has(night) and every other in offers {
     if other.nights.has(night) and is_more_specific(other, offer) {
       repeats(other, offer) and is_closure_contested(offers, night)
@@ -195,7 +204,7 @@ proof fn winner_ranks_first(a: Offer, b: Offer) {
   require is_more_specific(a, b)
   claim rank(a) < rank(b)
 
-  if lies_inside(a, b) { compare_sizes(a, b) }
+  if lies_inside(a.reach(), b.reach()) { compare_sizes(a.reach(), b.reach()) }
 }
 
 proof fn one_stands(offers: [Offer], night: Int, offer: Offer) {
@@ -214,6 +223,29 @@ proof fn one_stands(offers: [Offer], night: Int, offer: Offer) {
 
 spec fn prints(source: Source, amount: Money) -> Bool {
   source.content is :price(figure) and figure.amount == amount
+}
+
+// Returns the offers that have a say in the night's rate.
+pub fn standing_offers(offers: [Offer], night: Int) -> List<Offer> {
+  claim every offer in offers {
+    if stands(offer, offers, night) {
+      any kept in result { identical(kept, offer) }
+    }
+  }
+
+  claim every kept in result {
+    any offer in offers { identical(kept, offer) and stands(offer, offers, night) }
+  }
+
+  reaching = offers.filter(offer => offer.nights.has(night))
+  is_contested = contests_closure(reaching)
+  proof contest_is_found(offers, night)
+  prove is_contested == is_closure_contested(offers, night)
+  prove every offer in reaching {
+    reaching.any(other => other.silences(offer, is_contested)) != stands(offer, offers, night)
+  }
+
+  reaching.filter(offer => not reaching.any(other => other.silences(offer, is_contested)))
 }
 
 pub fn decide(offers: [Offer], night: Int) -> Verdict {
@@ -278,23 +310,7 @@ pub fn decide(offers: [Offer], night: Int) -> Verdict {
     }
   }
 
-  reaching = offers.filter(offer => offer.nights.has(night))
-  is_contested = contests_closure(reaching)
-  proof contest_is_found(offers, night)
-  prove is_contested == is_closure_contested(offers, night)
-  prove every offer in reaching {
-    reaching.any(other => other.silences(offer, is_contested)) != stands(offer, offers, night)
-  }
-
-  standing =
-    reaching.filter(offer => not reaching.any(other => other.silences(offer, is_contested)))
-  prove every offer in offers {
-    if stands(offer, offers, night) {
-      any kept in standing { identical(kept, offer) }
-    }
-  }
-
-  prove every offer in standing { offers.has(offer) and stands(offer, offers, night) }
+  standing = standing_offers(offers, night)
   sources = standing.map(offer => offer.source)
   prove every offer in offers {
     if stands(offer, offers, night) { sources.has(offer.source) }
@@ -351,7 +367,7 @@ pub proof fn most_specific_wins(offers: [Offer], night: Int, at: Size) {
 spec fn may_open(offer: Offer, cell: Offer) -> Bool {
   cell.kind is :cell(season) and match offer.kind {
     :footnote(marked) => marked.cells.has(season) and offer.source.content is :price(_)
-    :cell(_) => lies_inside(offer, cell) and not lies_inside(cell, offer)
+    :cell(_) => lies_strictly_inside(offer.reach(), cell.reach())
     :doubt => false
   }
 }
