@@ -39,8 +39,20 @@ pub table Problem | label: Str    | needs_query: Bool {
 
 pub type Rate = priced(Money) | unpriced(Problem)
 
-// `sources` has every mark that no other overrides.
-pub data Verdict { rate: Rate, sources: List<Source> }
+pub type StayLength = Int where it >= 1
+
+pub type Demand = supplement(Figure) | minimum(StayLength)
+
+// What a footnote asks of a guest besides the rate, and where.
+pub data Term { demand: Demand, line: Int, place: Text }
+
+// `sources` has every mark that no other overrides. On a priced night, `terms` has its supplement
+// and then its minimum. Otherwise it has only the supplements that made the night a conflict.
+pub data Verdict { rate: Rate, sources: List<Source>, terms: List<Term> = [] }
+
+pub fn Term.minimum(self) -> StayLength? {
+  if @demand is :minimum(length) { length } else { none }
+}
 
 pub fn Source.amount(self) -> Money? {
   if @content is :price(figure) { figure.amount } else { none }
