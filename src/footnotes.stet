@@ -4,7 +4,7 @@ import ./cells
 import ./dates { When }
 import ./figures { Figure }
 import ./layout { Line }
-import ./offers { Content }
+import ./offers { Content, Demand, StayLength }
 import ./symbols
 import ./words { is_closure, words_of }
 
@@ -141,6 +141,30 @@ fn is_adverse_change(text: Str) -> Bool {
       and (text.has('+') or words_of(text).any(word => adverse_words.words().has(word))))
 }
 
+// Reads a supplement or a minimum stay, and its dates if it has any.
+pub fn Clause.term(self) -> (When?, Demand)? {
+  if @is_in_note { return none }
+  (when, said) =
+    split_in_any_case(@text) else return (none, try read_demand(@text.trim_suffix(".")))
+  (when, try read_demand(said))
+}
+
+fn read_demand(text: Str) -> Demand? {
+  if read_supplement(text) is some(figure) { return :supplement(figure) }
+  :minimum(try read_minimum(text))
+}
+
+// Reads "minimum stay 3 nights" or "min. 3 nights".
+fn read_minimum(text: Str) -> StayLength? {
+  lower = text.lower_ascii()
+  match unicode.words(lower) {
+    ["minimum" | "min" | "min.", number, "night" | "nights"]
+      | ["minimum" | "min" | "min.", "stay", number, "night" | "nights"] =>
+        StayLength.of(try number.parse_digits(10))
+    else => none
+  }
+}
+
 // Reads "+25" or "supplement 25", perhaps with "per night".
 fn read_supplement(text: Str) -> Figure? {
   spaced = unicode.words(text).join(" ")
@@ -150,6 +174,16 @@ fn read_supplement(text: Str) -> Figure? {
 
   // The amount keeps its case, since "EUR" is a currency and "eur" isn't.
   Figure.read(spaced[lead.size..lead.size + amount.size].trim())
+}
+
+// Splits "+25 EUR ON FRI" too, and returns what's said as it was typed.
+fn split_in_any_case(clause: Str) -> (When, Text)? {
+  lower = clause.lower_ascii()
+  (when, said) = try split_clause(lower)
+
+  // A closure of two words comes back with a single space, however it was typed.
+  at = lower.find_bytes(said) else return (when, said)
+  (when, clause[at..at + said.size])
 }
 
 fn split_clause(clause: Str) -> (When, Text)? {

@@ -55,3 +55,66 @@ test "a remark has no number, date or talk of prices" {
     each("half price", "Closed at Easter", "not on Sundays", "max 2 adults")
   )
 }
+
+// Returns a term's dates, and what it asks for.
+fn term_of(text: Str) -> (When?, Text)? {
+  (when, demand) = try Clause { line: 1, text }.term()
+  match demand {
+    :supplement(figure) => (when, "+{figure.printed}")
+    :minimum(length) => (when, "min {length}")
+  }
+}
+
+test "a term is read in any case, with or without dates" {
+  (words, expected) = each(
+    ("+25", "+25"),
+    ("+ 25 per night", "+25"),
+    ("+€1.200,50", "+€1.200,50"),
+    ("Supplement 20.50", "+20.50"),
+    ("supplement  25 EUR Per Night", "+25 EUR"),
+    ("+0", "+0"),
+    ("Minimum stay 3 nights", "min 3"),
+    ("minimum 14 nights", "min 14"),
+    ("min. stay 1 night", "min 1"),
+    ("Min 2 night", "min 2"),
+  )
+  (typed, dates) = each(
+    (Text(words), ""),
+    ("{words}.", ""),
+    ("13-16 Aug: {words}", "13-16 Aug"),
+    ("Sat = {words}.", "Sat"),
+    ("{words} on Fri, Sat in Jul", "Fri, Sat in Jul"),
+    ("{words} in Jul", "Jul"),
+    ("{words} from 1 to 9 Jul", "1-9 Jul"),
+  )
+  when = if dates.is_empty() { none } else { When.read(dates) }
+  expect term_of(each(typed, typed.upper_ascii())) == (when, expected)
+}
+
+test "nothing else is a term" {
+  words = each(
+    "25",
+    "+",
+    "+10%",
+    "-10",
+    "+25 per person",
+    "+25 a night",
+    "+25 eur",
+    "+1.200",
+    "++25",
+    "supplement per night",
+    "supplement of 25",
+    "min 0 nights",
+    "min -2 nights",
+    "min 2.5 nights",
+    "min 99999999999999999999 nights",
+    "min 3",
+    "min 3 nights only",
+    "max 3 nights",
+    "Minimum stay: 3 nights",
+    "+25 from 14 Jul",
+    "+25 on Easter",
+  )
+  expect term_of(each(Text(words), "5 Jul: {words}", "{words} on 5 Jul")) is none
+  expect Clause { line: 1, text: "5 Jul: +25", is_in_note: true }.term() is none
+}
