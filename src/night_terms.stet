@@ -82,6 +82,16 @@ pub fn settle(room_offers: [Offer], terms: [RoomTerm], night: Int) -> Verdict {
   Verdict { ..verdict, terms: cited }
 }
 
+// Two nights that the same offers and terms reach have one verdict.
+pub proof fn same_verdict(room_offers: [Offer], terms: [RoomTerm], a: Int, b: Int) {
+  require room_offers.size <= Size.max_items(), terms.size <= Size.max_items()
+  require every offer in room_offers { offer.nights.has(a) == offer.nights.has(b) }
+  require every each in terms { each.nights.has(a) == each.nights.has(b) }
+  claim settle(room_offers, terms, a) == settle(room_offers, terms, b)
+
+  offers.same_verdict(room_offers, a, b)
+}
+
 // One supplement may be charged, and only on top of the cells that it's marked on.
 fn adds_up(supplements: [RoomTerm], room_offers: [Offer], night: Int) -> Bool {
   [only] = supplements else return supplements.is_empty()

@@ -5,8 +5,9 @@ import ./dates { When }
 import ./footnotes { Clause, Footer, Meaning }
 import ./grid { Grid, Spot }
 import ./layout { Fault, Layout, Line, unapplied }
+import ./night_terms { RoomTerm }
 import ./nights { Nights }
-import ./offers { Content, Kind, Marked, Offer, Source }
+import ./offers { Content, Demand, Kind, Marked, Offer, Source, Term }
 import ./seasons { Season }
 import ./symbols
 import ./words { states_condition }
@@ -16,8 +17,13 @@ type Target = every_cell | room(Int) | season(Int) | cell(Spot)
 // One place where a footnote's symbol is typed.
 pub type Mark { target: Target, line: Int }
 
-// The lists have an item for each row of the table's body.
-pub data Overrides { offers: List<List<Offer>>, remarks: List<List<Text>>, warnings: List<Fault> }
+// The lists of lists have an item for each row of the table's body.
+pub data Overrides {
+  offers: List<List<Offer>>,
+  terms: List<List<RoomTerm>>,
+  remarks: List<List<Text>>,
+  warnings: List<Fault>,
+}
 
 // What a symbol's marks reach in one room.
 type MarkedRoom { row: Int, marked: Marked, nights: Nights, is_whole_row: Bool }
@@ -26,7 +32,7 @@ type MarkedRoom { row: Int, marked: Marked, nights: Nights, is_whole_row: Bool }
 type Coverage { symbol: Text, rooms: List<MarkedRoom>, nights: Nights }
 
 // `start` is the first day of the sheet's twelve months.
-pub data Table { grid: read Grid, seasons: [Season], start: time.Date }
+pub data Table { grid: read Grid, seasons: [Season], start: time.Date, reads_terms: Bool }
 
 // Takes the footnotes' symbols out of the table, and returns where each one was.
 pub fn take_marks(edit parts: Layout, footer: Footer) -> Map<Text, List<Mark>> {
@@ -65,6 +71,7 @@ pub fn Table.overrides(
   rows = @grid.names.size
   var all = Overrides {
     offers: List.filled(rows, []),
+    terms: List.filled(rows, []),
     remarks: List.filled(rows, []),
     warnings: [],
   }
@@ -120,6 +127,9 @@ pub fn Table.overrides(
     }
   }
 
+  // A line is in one footnote, whose clauses were added in order.
+  for edit room_terms in all.terms { room_terms.sort_by(each => each.term.line) }
+
   all
 }
 
@@ -172,6 +182,11 @@ fn Table.add_footnote(self, edit all: Overrides, coverage: Coverage, clauses: [C
   is_remark =
     clauses.all(clause => clause.is_declared_remark() or footnotes.is_plain_remark(clause.text))
   for clause in clauses {
+    if @reads_terms and clause.term() is some((when, demand)) {
+      @add_term(edit all, coverage, clause, when, demand)
+      continue
+    }
+
     if not is_remark and not clause.is_declared_remark() {
       @add_clause(edit all, coverage, clause)
       continue
@@ -190,23 +205,71 @@ fn Table.add_footnote(self, edit all: Overrides, coverage: Coverage, clauses: [C
 
 fn Table.add_clause(self, edit all: Overrides, coverage: Coverage, clause: Clause) {
   Meaning { when, content, may_go_on } = clause.meaning()
-  source = Source { content, line: clause.line, place: "footnote {coverage.symbol}" }
+  named = @check_dates(edit all, coverage, clause, when) else return
+  all.add(coverage, coverage.source(clause, content), room => {
+    own = room.share_of(named)
+    if may_go_on { Nights.of(own.spans + room.nights.spans) } else { own }
+  })
+}
+
+fn Table.add_term(
+  self,
+  edit all: Overrides,
+  coverage: Coverage,
+  clause: Clause,
+  when: When?,
+  demand: Demand,
+) {
+  named: Nights? = if when is none {
+    none
+  } else {
+    @check_dates(edit all, coverage, clause, when) else return
+  }
+
+  term = Term { demand, line: clause.line, place: coverage.place() }
+  coverage.spread(
+    room => if named is some(dated) { room.share_of(dated) } else { room.nights },
+    (room, reached, rooms) => {
+      all.terms[room.row].push(RoomTerm {
+        term,
+        seasons: room.marked.seasons,
+        nights: reached,
+        rooms,
+      })
+    },
+  )
+}
+
+// Returns the nights that a clause names, if they can be read, and reports what's wrong with them.
+fn Table.check_dates(
+  self,
+  edit all: Overrides,
+  coverage: Coverage,
+  clause: Clause,
+  when: When?,
+) -> Nights? {
   named = @named_nights(when, coverage) else {
-    unreadable = Source { ..source, content: clause.unreadable() }
-    all.add(coverage, unreadable, room => room.nights)
-    return
+    all.add(coverage, coverage.source(clause, clause.unreadable()), room => room.nights)
+    return none
   }
 
   if named.is_empty() { all.warnings.push(no_nights(clause)) }
-  all.add(coverage, source, room => {
-    own = if room.is_whole_row { named } else { named.intersection(room.nights) }
-    if may_go_on { Nights.of(own.spans + room.nights.spans) } else { own }
-  })
 
   // The footnote's dates say that these nights differ, and its marks say that they don't.
   stray = named.without(coverage.nights)
-  outside = Source { ..source, content: :unclear("dates outside the marked seasons") }
+  outside = coverage.source(clause, :unclear("dates outside the marked seasons"))
   all.add(coverage, outside, room => if room.is_whole_row { Nights.empty() } else { stray })
+  named
+}
+
+fn MarkedRoom.share_of(self, named: Nights) -> Nights {
+  if @is_whole_row { named } else { named.intersection(@nights) }
+}
+
+fn Coverage.place(self) -> Text { "footnote {@symbol}" }
+
+fn Coverage.source(self, clause: Clause, content: Content) -> Source {
+  Source { content, line: clause.line, place: @place() }
 }
 
 // A clause that nothing points to may be meant for any room, so its nights are in doubt in all.
@@ -237,16 +300,26 @@ fn Table.named_nights(self, when: When?, coverage: Coverage) -> Nights? {
 
 // Gives each room an offer for the nights that `reach` picks for it.
 fn Overrides.add(edit self, coverage: Coverage, source: Source, reach: fn(MarkedRoom) -> Nights) {
-  reached = coverage.rooms.map(room => reach(room))
+  coverage.spread(reach, (room, reached, rooms) => {
+    kind: Kind = if source.content is :unclear(_) { :doubt } else { :footnote(room.marked) }
+    @offers[room.row].push(Offer { source, kind, nights: reached, rooms })
+  })
+}
+
+// Calls `give` for each room that `reach` picks nights for, with those nights and all such rooms.
+fn Coverage.spread(
+  self,
+  reach: fn(MarkedRoom) -> Nights,
+  give: fn(MarkedRoom, Frozen<Nights>, Frozen<Set<Int>>),
+) {
+  reached = @rooms.map(room => reach(room))
   var rows = Set<Int>()
-  for index, room in coverage.rooms {
+  for index, room in @rooms {
     if not reached[index].is_empty() { rows.add(room.row) }
   }
 
   rooms = Frozen.of(rows)
-  for index, room in coverage.rooms {
-    if not rooms.has(room.row) { continue }
-    kind: Kind = if source.content is :unclear(_) { :doubt } else { :footnote(room.marked) }
-    @offers[room.row].push(Offer { source, kind, nights: Frozen.of(reached[index]), rooms })
+  for index, room in @rooms {
+    if rooms.has(room.row) { give(room, Frozen.of(reached[index]), rooms) }
   }
 }

@@ -5,6 +5,7 @@ import ./figures
 import ./footnotes { Footer }
 import ./grid { Grid, Spot }
 import ./layout { Fault, Layout, Row }
+import ./night_terms { RoomTerm }
 import ./nights { Night, Span, covers }
 import ./offers { Content, Offer, Source, Verdict }
 import ./overrides
@@ -21,14 +22,16 @@ pub data Sheet {
 pub data Room {
   name: Text,
   offers: List<Offer>,
-  remarks: List<Text>,  // The room's footnotes that change no price.
+  terms: List<RoomTerm>,  // In the order typed.
+  remarks: List<Text>,    // The room's footnotes that change no price.
 }
 
 pub data Period { span: Span, verdict: Verdict }
 
 type Table { rows: List<Row>, seasons: List<Season>, grid: Grid }
 
-pub fn Sheet.read(page: Str) -> Sheet {
+// Unless `reads_terms` is true, a supplement or a minimum stay leaves its nights unclear.
+pub fn Sheet.read(page: Str, reads_terms: Bool = false) -> Sheet {
   var parts = Layout.read(page)
   footer = Footer.read(parts.below)
   marks = overrides.take_marks(edit parts, footer)
@@ -39,13 +42,18 @@ pub fn Sheet.read(page: Str) -> Sheet {
   body.check_names()
 
   start = sheet_terms.start else first_night(all_seasons)
-  notes = overrides.Table { grid: body.grid, seasons: all_seasons, start }.overrides(
+  notes = overrides.Table { grid: body.grid, seasons: all_seasons, start, reads_terms }.overrides(
     marks, parts.above, footer,
   )
 
   var rooms = List<Room>()
   for row, name in body.grid.names {
-    rooms.push(Room { name, offers: notes.offers[row], remarks: notes.remarks[row] })
+    rooms.push(Room {
+      name,
+      offers: notes.offers[row],
+      terms: notes.terms[row],
+      remarks: notes.remarks[row],
+    })
   }
 
   body.add_cell_offers(edit rooms)
@@ -138,6 +146,12 @@ fn note_currencies(edit sheet_terms: Terms, rooms: [Room]) {
         sheet_terms.note_currency(currency, offer.source.line)
       }
     }
+
+    for each in room.terms {
+      if each.term.demand is :supplement(figure) and figure.currency is some(currency) {
+        sheet_terms.note_currency(currency, each.term.line)
+      }
+    }
   }
 }
 
@@ -160,6 +174,8 @@ fn check_named_currencies(take named: Terms, parts: Layout) {
     for name in figures.currencies_in(row.label) { named.note_currency(name, row.line) }
   }
 }
+
+pub fn Room.verdict(self, night: Int) -> Verdict { night_terms.settle(@offers, @terms, night) }
 
 // Returns every night from the room's first offer to its last, in runs that have one verdict.
 pub fn Room.periods(self) -> List<Period> {
@@ -194,9 +210,9 @@ pub fn Room.periods(self) -> List<Period> {
       any period in periods { period.span.holds(night) }
     }
 
-    verdict = offers.decide(@offers, edges[at - 1])
+    verdict = @verdict(edges[at - 1])
     last = edges[at] - 1
-    prove every night in edges[at - 1]..=last { offers.decide(@offers, night) == verdict } by {
+    prove every night in edges[at - 1]..=last { @verdict(night) == verdict } by {
       nothing_changes_between_edges(self, edges, at, night)
     }
 
@@ -215,9 +231,7 @@ pub spec fn Room.is_reached(self, night: Int) -> Bool {
 }
 
 pub spec fn Room.agrees_with(self, period: Period) -> Bool {
-  every night in period.span.first..=period.span.last {
-    period.verdict == offers.decide(@offers, night)
-  }
+  every night in period.span.first..=period.span.last { period.verdict == @verdict(night) }
 }
 
 spec fn is_chain(periods: [Period]) -> Bool {
@@ -227,7 +241,8 @@ spec fn is_chain(periods: [Period]) -> Bool {
   }
 }
 
-// A verdict can only change where an offer begins or ends. Returns those nights, in order.
+// A verdict can only change where an offer or a term begins or ends. Returns those nights in order,
+// as far as the offers go.
 fn Room.edges(self) -> List<Int> {
   claim every i in 0..result.size {
     every j in i + 1..result.size { result[i] < result[j] }
@@ -237,15 +252,25 @@ fn Room.edges(self) -> List<Int> {
     every span in offer.nights.spans { result.has(span.first) and result.has(span.last + 1) }
   }
 
-  claim every edge in result {
-    any offer in @offers {
-      any span in offer.nights.spans { edge == span.first or edge == span.last + 1 }
+  claim every each in @terms {
+    every span in each.nights.spans {
+      is_split_at(result, span.first) and is_split_at(result, span.last + 1)
     }
   }
+
+  claim result.is_empty() or (@is_offer_edge(result[0]) and @is_offer_edge(result[result.size - 1]))
 
   var edges = List<Int>()
   for offer in @offers {
     for span in offer.nights.spans { edges.extend([Int(span.first), span.last + 1]) }
+  }
+
+  (some(start), some(end)) = (edges.min(), edges.max()) else return edges
+  for each in @terms {
+    for span in each.nights.spans {
+      if start < span.first < end { edges.push(span.first) }
+      if start < span.last + 1 < end { edges.push(span.last + 1) }
+    }
   }
 
   edges.sort()
@@ -253,11 +278,21 @@ fn Room.edges(self) -> List<Int> {
   edges
 }
 
+spec fn is_split_at(edges: [Int], night: Int) -> Bool {
+  edges.is_empty() or night <= edges[0] or night >= edges[edges.size - 1] or edges.has(night)
+}
+
+spec fn Room.is_offer_edge(self, edge: Int) -> Bool {
+  any offer in @offers {
+    any span in offer.nights.spans { edge == span.first or edge == span.last + 1 }
+  }
+}
+
 proof fn nothing_changes_between_edges(room: Room, edges: [Int], at: Int, night: Int) {
   require edges == room.edges(), 1 <= at < edges.size, edges[at - 1] <= night < edges[at]
-  claim offers.decide(room.offers, night) == offers.decide(room.offers, edges[at - 1])
+  claim room.verdict(night) == room.verdict(edges[at - 1])
 
-  offers.same_verdict(room.offers, night, edges[at - 1])
+  night_terms.same_verdict(room.offers, room.terms, night, edges[at - 1])
 }
 
 proof fn last_edge_ends_an_offer(room: Room, edges: [Int]) {

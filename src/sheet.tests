@@ -604,6 +604,61 @@ test "a sheet is refused just when it names two currencies, wherever they stand"
   }
 }
 
+// Returns each run in the first room, with its first night, its rate and the lines of its terms.
+fn runs_with_terms(body: Str) -> List<Text> {
+  Sheet.read(header + body, reads_terms: true).rooms[0].periods().map(period => {
+    lines = period.verdict.terms.map(term => term.line)
+    "{nights.date_of(period.span.first)} {shown(period.verdict)} {lines}".trim_prefix("2027-")
+  })
+}
+
+test "a term reaches its dates, or else all of its marked seasons" {
+  expect runs_with_terms("A | 1 | 2* | 3 | 4\n* Min 3 nights\n  10-12 Feb: +9")
+    == ["01-01 1 []", "02-01 2 [3]", "02-10 2 [4, 3]", "02-13 2 [3]", "03-01 3 []", "04-01 4 []"]
+}
+
+test "a term's dates are reported as a price's are" {
+  row = "A | 1 | 2* | 3 | 4\n"
+  term = each("+9", "min 3 nights")
+  expect runs_with_terms("{row}* 28 Feb - 1 Mar: {term}")
+    == ["01-01 1 []", "02-01 2 []", "02-28 2 [3]", "03-01 unclear []", "03-02 3 []", "04-01 4 []"]
+  expect runs_with_terms("{row}* 30 Feb: {term}")[1] == "02-01 unclear []"
+  expect warned_lines(Sheet.read("{header}{row}* Sat in 1-3 Feb: {term}", reads_terms: true)) == [3]
+}
+
+test "a term on nights in no season doesn't lengthen the list" {
+  expect runs_with_terms("A* | 1 | 2 | 3 | 4\n* 1 Dec 2026 - 2 Jan 2027, 30 Apr - 9 May: +9")
+    == ["01-01 1 [3]", "01-03 1 []", "02-01 2 []", "03-01 3 []", "04-01 4 []", "04-30 4 [3]"]
+}
+
+test "supplements are cited in the order typed, whatever the order of their marks" {
+  expect runs_with_terms("A† | 1* | 2 | 3 | 4\n* +7\n† +8\n* +9")[0] == "01-01 conflict [3, 4, 5]"
+}
+
+test "what isn't a term is read as it is without terms" {
+  page = header + each(
+    "A | 1 | 2* | 3 | 4\n* 5 Feb: +10%; 6 Feb: -10; 7 Feb: +25 per person",
+    "A | 1 | 2* | 3 | 4\n* +9; on top",
+    "A | 1 | 2* | 3 | 4\n* Note: 5 Feb: +9",
+    "A | 1 | 2* | 3 | 4\n* Note: dinner; min 3 nights",
+    "A | 1 | 2 | 3 | 4\n* 5 Feb: +€9; min 3 nights",
+    "A | 1 | 2 | 3 | 4\n | * | | |\n* 5 Feb: +€9; min 3 nights",
+    "A | 1 | 2 | 3 | 4\n5 Feb: +9",
+  )
+  (with_terms, without) = (Sheet.read(page, reads_terms: true), Sheet.read(page))
+  expect with_terms.warnings == without.warnings and with_terms.currency is none
+  expect with_terms.rooms[0].remarks == without.rooms[0].remarks
+  expect with_terms.rooms[0].periods().all(period => period.verdict.terms.is_empty())
+  expect with_terms.rooms[0].periods().map(period => (period.span, period.verdict.rate))
+    == without.rooms[0].periods().map(period => (period.span, period.verdict.rate))
+}
+
+test "a supplement's currency counts as a price's does" {
+  page = "{header}A | 1 | 2* | 3 | 4\n* +€9"
+  expect Sheet.read(page, reads_terms: true).currency == "EUR"
+  expect Sheet.read("Rates in USD\n{page}", reads_terms: true) fails Fault { line: 4, .. }
+}
+
 test "a footnote may follow a table of tabs" {
   expect shown(verdict_on("Room\tJan 2027\nA\t1*\n*\t1 Jan: 9", "A", "2027-01-01")) == "9"
 }
