@@ -8,7 +8,7 @@ import ./nights { Night }
 import ./offers { Rate }
 import ./report
 import ./sheet { Sheet }
-import ./stay { TotalTooLarge }
+import ./stay { CostTooLarge, TotalTooLarge }
 
 // Turns the ditto marks, braces, arrows and footnotes of a typed hotel price sheet into explicit
 // nightly rates, each with its source.
@@ -63,7 +63,7 @@ spec fn is_fault(rate: Rate) -> Bool { rate is :unpriced(:conflict | :blank | :u
 spec fn are_rates_settled(unfolded: Sheet) -> Bool {
   unfolded.warnings.is_empty() and every room in unfolded.rooms {
     every night: Night {
-      not (room.is_reached(night) and is_fault(offers.decide(room.offers, night).rate))
+      not (room.is_reached(night) and is_fault(room.verdict(night).rate))
     }
   }
 }
@@ -72,7 +72,10 @@ spec fn is_stay_settled(unfolded: Sheet, booking: Booking) -> Bool {
   unfolded.warnings.is_empty()
     and unfolded.find_room(booking.room) is some(room)
     and every night in booking.arrive.day_number()..booking.depart.day_number() {
-      offers.decide(room.offers, night).rate is :priced(_)
+      stay.can_be_sold(
+        room.verdict(night),
+        booking.depart.day_number() - booking.arrive.day_number(),
+      )
     }
 }
 
@@ -92,13 +95,13 @@ fn list_rates(unfolded: Sheet, as_csv: Bool) -> Answer {
   prove has_gaps == any line in lines { is_fault(line.period.verdict.rate) }
   prove every line in lines { line.room.agrees_with(line.period) }
   prove every line in lines {
-    line.period.verdict == offers.decide(line.room.offers, line.period.span.first)
+    line.period.verdict == line.room.verdict(line.period.span.first)
   }
 
   prove every room in unfolded.rooms {
     every night: Night {
       if room.is_reached(night) {
-        any line in lines { line.period.verdict == offers.decide(room.offers, night) }
+        any line in lines { line.period.verdict == room.verdict(night) }
       }
     }
   }
@@ -114,7 +117,7 @@ fn price_stay(unfolded: Sheet, booking: Booking, as_csv: Bool) -> Answer {
 
   room = unfolded.find_room(booking.room)
     else fail NoSuchRoom { name: booking.room, choices: unfolded.rooms.map(other => other.name) }
-  quote = stay.quote(room.offers, booking.arrive.day_number(), booking.depart.day_number())
+  quote = stay.quote(room, booking.arrive.day_number(), booking.depart.day_number())
   text = if as_csv {
     export.stay(unfolded, room, quote)
   } else {
@@ -155,6 +158,7 @@ fn main() -> u8 {
       Fault(fault) => "line {fault.line}: {fault.message}"
       NoSuchRoom(room) => "there's no room \"{room.name}\", only {room.choices.join(", ")}"
       TotalTooLarge(_) => "the total is too large to work out"
+      CostTooLarge(_) => "a night's cost is too large to work out"
       io.Error(reason) => "{reason}"
     })
 

@@ -587,7 +587,7 @@ fn check(draft: Draft, style: Style) {
   expect unfolded.warnings.map(warning => warning.line) == draft.warned_lines(style)
   for index, expected in draft.outcomes() {
     room = unfolded.rooms[index]
-    quote = stay.quote(room.offers, night_of(1), night_of(10))
+    quote = stay.quote(room, night_of(1), night_of(10))
     expect quote.verdicts.map(verdict => outcome_of(verdict)) == expected
 
     // The list runs from the first night that the sheet says anything about, to the last.
