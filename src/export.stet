@@ -11,8 +11,10 @@ const headings: List<Text> = [
   "room", "first_night", "last_night", "status", "rate", "currency", "source", "remarks",
 ]
 
+const term_headings: List<Text> = ["supplement", "cost", "min_stay"]
+
 pub fn rates(unfolded: Sheet, lines: [RateLine]) -> Text {
-  var writer = new_writer()
+  var writer = new_writer(unfolded)
   for line in lines {
     writer.write_row(row(unfolded, line.room, line.period.span, line.period.verdict))
   }
@@ -22,7 +24,7 @@ pub fn rates(unfolded: Sheet, lines: [RateLine]) -> Text {
 
 // There's a row for each night, and none for the total, so that the column can be added up.
 pub fn stay(unfolded: Sheet, room: Room, quote: Quote) -> Text {
-  var writer = new_writer()
+  var writer = new_writer(unfolded)
   for offset, verdict in quote.verdicts {
     night = quote.arrival + offset
     writer.write_row(row(unfolded, room, Span { first: night, last: night }, verdict))
@@ -32,9 +34,9 @@ pub fn stay(unfolded: Sheet, room: Room, quote: Quote) -> Text {
 }
 
 // The hotel wrote some of the cells, so none may run as a formula.
-fn new_writer() -> csv.Writer {
+fn new_writer(unfolded: Sheet) -> csv.Writer {
   var writer = csv.Writer.for_people(',', line_ending: :lf)
-  writer.write_row(headings)
+  writer.write_row(if unfolded.reads_terms { headings + term_headings } else { headings })
   writer
 }
 
@@ -55,5 +57,5 @@ fn row(unfolded: Sheet, room: Room, span: Span, verdict: Verdict) -> List<Text> 
     room.remarks.join("; "),
   ]
 
-  cells.map(cell => printf.replace_control_chars(cell))
+  cells.map(cell => printf.replace_control_chars(cell)) + report.term_cells(unfolded, verdict)
 }

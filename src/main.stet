@@ -13,7 +13,8 @@ import ./stay { CostTooLarge, TotalTooLarge }
 // Turns the ditto marks, braces, arrows and footnotes of a typed hotel price sheet into explicit
 // nightly rates, each with its source.
 data Options {
-  csv: Bool,  // write CSV in place of a table
+  csv: Bool,    // write CSV in place of a table
+  terms: Bool,  // read the footnotes' supplements and minimum stays
   command: Command,
 }
 
@@ -44,7 +45,7 @@ table Outcome | exit_code: u8 {
 
 data Answer { text: Text, outcome: Outcome }
 
-fn read_sheet(file: cli.FileOrDash) -> Sheet {
+fn read_sheet(file: cli.FileOrDash, reads_terms: Bool) -> Sheet {
   bytes = io.reader_or_stdin(file.path()).read_all()
   page = bytes.utf8() else {
     line = bytes.split('\n').list().find_where(text => text.utf8() is none)
@@ -52,7 +53,7 @@ fn read_sheet(file: cli.FileOrDash) -> Sheet {
     fail Fault { line: line + 1, message: "this isn't UTF-8 text" }
   }
 
-  unfolded = Sheet.read(page)
+  unfolded = Sheet.read(page, reads_terms)
   for warning in unfolded.warnings { complain("line {warning.line}: {warning.message}") }
   unfolded
 }
@@ -87,7 +88,9 @@ spec fn is_settled(command: Command, unfolded: Sheet) -> Bool {
 }
 
 fn list_rates(unfolded: Sheet, as_csv: Bool) -> Answer {
-  claim result.outcome == if are_rates_settled(unfolded) { :settled } else { :needs_query }
+  claim if succeeds {
+    result.outcome == if are_rates_settled(unfolded) { :settled } else { :needs_query }
+  }
 
   lines = report.rate_lines(unfolded)
   has_gaps =
@@ -124,6 +127,13 @@ fn price_stay(unfolded: Sheet, booking: Booking, as_csv: Bool) -> Answer {
     report.stay_table(unfolded, room, quote)
   }
 
+  if quote.shortfall is some(short) {
+    length = quote.verdicts.size
+    complain(
+      "line {short.line}: the minimum stay is {short.minimum} nights, and this stay has {length}"
+    )
+  }
+
   Answer { text, outcome: outcome(unfolded, quote.total is none) }
 }
 
@@ -133,8 +143,8 @@ fn outcome(unfolded: Sheet, has_gaps: Bool) -> Outcome {
 
 fn run(options: Options) -> Answer {
   match options.command {
-    :rates(file) => list_rates(read_sheet(file), options.csv)
-    :stay(file, booking) => price_stay(read_sheet(file), booking, options.csv)
+    :rates(file) => list_rates(read_sheet(file, options.terms), options.csv)
+    :stay(file, booking) => price_stay(read_sheet(file, options.terms), booking, options.csv)
   }
 }
 
@@ -148,7 +158,9 @@ fn main() -> u8 {
   claim cli.read<Options> called
   claim after cli.read<Options>(_, _, _, _, _) returned options {
     if result <= 1 {
-      any Sheet.read(_) returned unfolded { (result == 0) == is_settled(options.command, unfolded) }
+      any Sheet.read(_, _) returned unfolded {
+        (result == 0) == is_settled(options.command, unfolded)
+      }
     }
   }
 

@@ -2,7 +2,7 @@
 import unicode
 import ./dates
 import ./nights { date_of }
-import ./offers { Rate, Source, Verdict }
+import ./offers { Rate, Source, Term, Verdict }
 import ./sheet { Period, Room, Sheet }
 import ./stay { Quote }
 
@@ -29,23 +29,50 @@ pub fn rate_lines(unfolded: Sheet) -> List<RateLine> {
 }
 
 pub fn rates_table(unfolded: Sheet, lines: [RateLine]) -> Text {
-  var rows: List<List<Text>> = [
-    ["Room", "First night", "Last night", rate_heading(unfolded), "Source"],
-  ]
+  var rows: List<List<Text>> = [headings(unfolded, ["Room", "First night", "Last night"])]
   for line in lines {
     Period { span, verdict } = line.period
-    rows.push([
-      line.room.name,
-      "{date_of(span.first)}",
-      "{date_of(span.last)}",
-      rate_text(verdict.rate),
-      explain(verdict),
-    ])
+    rows.push(
+      row(unfolded, [line.room.name, "{date_of(span.first)}", "{date_of(span.last)}"], verdict)
+    )
   }
 
-  title(unfolded)
-    + unicode.format_table(rows, [:left, :left, :left, :right])
-    + remarks(unfolded.rooms)
+  title(unfolded) + aligned(rows, label_count: 3) + remarks(unfolded.rooms)
+}
+
+// Both tables have some columns of labels, then the figures, and then the source.
+fn headings(unfolded: Sheet, take cells: List<Text>) -> List<Text> {
+  cells.push(rate_heading(unfolded))
+  if unfolded.reads_terms { cells.extend(["Supplement", "Cost", "Min stay"]) }
+  cells.push("Source")
+  cells
+}
+
+fn row(unfolded: Sheet, labels: [Text], verdict: Verdict) -> List<Text> {
+  labels + [rate_text(verdict.rate)] + term_cells(unfolded, verdict) + [explain(verdict)]
+}
+
+fn aligned(rows: [List<Text>], label_count: Size) -> Text {
+  figure_count = rows[0].size - label_count - 1
+  unicode.format_table(
+    rows,
+    List.filled(label_count, unicode.Align.left) + List.filled(figure_count, unicode.Align.right),
+  )
+}
+
+// Returns a night's supplement, cost and minimum stay, if terms were asked for.
+pub fn term_cells(unfolded: Sheet, verdict: Verdict) -> List<Text> {
+  if not unfolded.reads_terms { return [] }
+  cost = stay.cost_of(verdict) else return ["", "", ""]
+  var supplement = "", minimum = ""
+  for term in verdict.terms {
+    match term.demand {
+      :supplement(figure) => supplement = figure.amount.text()
+      :minimum(length) => minimum = "{length}"
+    }
+  }
+
+  [supplement, cost.text(), minimum]
 }
 
 // The title is repeated because it can change what a rate means, as "per person" does.
@@ -79,8 +106,15 @@ fn rate_text(rate: Rate) -> Text {
 }
 
 pub fn explain(verdict: Verdict) -> Text {
-  link = if verdict.rate is :priced(_) { "; also " } else { "; against " }
-  verdict.sources.map(source => cite(source)).join(link)
+  (link, term_link) = if verdict.rate is :priced(_) {
+    ("; also ", "; and ")
+  } else {
+    ("; against ", "; against ")
+  }
+
+  var text = verdict.sources.map(source => cite(source)).join(link)
+  for term in verdict.terms { text.add("{term_link}{cite_term(term)}") }
+  text
 }
 
 fn cite(source: Source) -> Text {
@@ -93,20 +127,39 @@ fn cite(source: Source) -> Text {
   "{said} on line {source.line} ({source.place})"
 }
 
+fn cite_term(term: Term) -> Text {
+  said: Text = match term.demand {
+    :supplement(figure) => "+{figure.printed}"
+    :minimum(length) => "minimum {length}"
+  }
+
+  "{said} on line {term.line} ({term.place})"
+}
+
 pub fn stay_table(unfolded: Sheet, room: Room, quote: Quote) -> Text {
-  var rows: List<List<Text>> = [["Night", rate_heading(unfolded), "Source"]]
+  var rows: List<List<Text>> = [headings(unfolded, ["Night"])]
   for offset, verdict in quote.verdicts {
     date = date_of(quote.arrival + offset)
     weekday = dates.weekday_names[date.weekday() - 1][..3]
-    rows.push(["{weekday} {date}", rate_text(verdict.rate), explain(verdict)])
+    rows.push(row(unfolded, ["{weekday} {date}"], verdict))
   }
 
-  length = "{quote.verdicts.size.with_noun("night", "nights")} in {room.name}"
+  var summary = "{quote.verdicts.size.with_noun("night", "nights")} in {room.name}"
   unpriced = quote.verdicts.count(verdict => verdict.rate is :unpriced(_))
-  rows.push(match quote.total {
-    some(total) => ["Total", total.text(), length]
-    none => ["Total", "none", "{length}, with {unpriced} left unpriced"]
-  })
+  if unpriced > 0 {
+    summary.add(", with {unpriced} left unpriced")
+  } else if quote.shortfall is some(short) {
+    summary.add(", under the minimum of {short.minimum}")
+  }
 
-  title(unfolded) + unicode.format_table(rows, [:left, :right]) + remarks([room])
+  total: Text = if quote.total is some(sum) { sum.text() } else { "none" }
+  rows.push(
+    if unfolded.reads_terms {
+      ["Total", "", "", total, "", summary]
+    } else {
+      ["Total", total, summary]
+    }
+  )
+
+  title(unfolded) + aligned(rows, label_count: 1) + remarks([room])
 }

@@ -16,6 +16,7 @@ pub data Sheet {
   title: List<Text>,
   currency: Text?,
   rooms: List<Room>,
+  reads_terms: Bool,
   warnings: List<Fault>,  // What may bear on a price, but wasn't applied to any.
 }
 
@@ -65,6 +66,7 @@ pub fn Sheet.read(page: Str, reads_terms: Bool = false) -> Sheet {
     title: parts.above.map(line => Text(unicode.trim(line.text))),
     currency: sheet_terms.currency,
     rooms,
+    reads_terms,
     warnings: warnings.sorted_by(warning => warning.line),
   }
 }
