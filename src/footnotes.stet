@@ -90,6 +90,14 @@ pub fn loose_clause(line: Line) -> Clause? {
 // A person can vouch that a clause is a remark by beginning it with "Note:".
 pub fn Clause.is_declared_remark(self) -> Bool { after_note(@text) is not none }
 
+// But that doesn't excuse a footnote's dated closure or supplement.
+pub fn Clause.is_binding_note(self) -> Bool {
+  @is_in_note
+    and after_note(@text) is some(rest)
+    and split_in_any_case(rest) is some((_, said))
+    and (read_stated(said) is some(:withheld(_)) or is_adverse_change(said))
+}
+
 fn after_note(text: Str) -> Str? {
   (word, rest) = text.cut(':')
   if word.equals_no_case_ascii("note") { unicode.trim(try rest) } else { none }
@@ -110,19 +118,17 @@ pub fn Clause.meaning(self) -> Meaning {
   unclear = @unreadable()
   no_nights = Meaning { when: none, content: unclear }
   (when, said) = split_clause(after_note(@text) else @text) else return no_nights
-  stated = cells.read_statement(said.trim_suffix(" per night").trim_suffix(" a night"))
+  stated = read_stated(said)
 
   // A price in a note may be the room's, or that of something else, such as a dinner.
   if @is_in_note and stated is some(:price(_)) { return Meaning { when, content: unclear } }
-
-  // "Note:" doesn't excuse a footnote's closure or supplement.
-  if @is_declared_remark()
-      and not (@is_in_note and (stated is some(:withheld(_)) or is_adverse_change(said))) {
-    return no_nights
-  }
-
+  if @is_declared_remark() and not @is_binding_note() { return no_nights }
   if stated is some(content) { return Meaning { when, content } }
   Meaning { when, content: unclear, may_go_on: not is_just_a_change(said) }
+}
+
+fn read_stated(text: Str) -> Content? {
+  cells.read_statement(text.trim_suffix(" per night").trim_suffix(" a night"))
 }
 
 // Says whether the text is one change of price, such as "+30" or "10% off", and nothing more.

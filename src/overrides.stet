@@ -193,7 +193,10 @@ fn Table.add_footnote(self, edit all: Overrides, coverage: Coverage, clauses: [C
     }
 
     // "Note: 5 Jul: 200" and "Note: closed 5 Jul" are passed on, but bear on their nights too.
-    if clause.meaning().when is not none { @add_clause(edit all, coverage, clause) }
+    if clause.is_binding_note() or clause.meaning().when is not none {
+      @add_clause(edit all, coverage, clause)
+    }
+
     for room in coverage.rooms {
       names = room.marked.seasons.map(column => @seasons[column].name).join(", ")
       all.remarks[room.row].push(

@@ -478,6 +478,8 @@ test "a closure or a supplement straight after Note: counts as it does later, an
     ("+10% on 20 Feb", "1 2 unclear"),
     ("Surcharge of €30 per person on 20 Feb.", "1 2 unclear"),
     ("20 Feb: +20,50", "1 unclear unclear"),
+    ("CLOSED ON 20 FEB", "1 unclear unclear"),
+    ("+30 ON 20 FEB", "1 unclear unclear"),
     ("closed 30 Feb", "1 unclear unclear"),
     ("closed 31 Jan", "unclear 2 2"),
   )
