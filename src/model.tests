@@ -16,6 +16,7 @@ const days = [1, 2, 3, 4, 5, 6, 7, 8, 9]
 pub type Price = Int where 0 <= it <= 3
 pub type RoomIndex = Int where 0 <= it < room_count
 pub type SeasonIndex = Int where 0 <= it < season_count
+pub type Length = Int where 1 <= it <= 4
 pub type Day = Int where 1 <= it <= 9
 
 pub type Typed =
@@ -51,8 +52,8 @@ pub type Heading = corner | room(RoomIndex) | season(SeasonIndex)
 
 pub type Weekday = fri | sat | sun | mon | tue | wed | thu  // 1 January 2027 is a Friday.
 pub type Dates = run(Run) | weekdays(Weekday, Weekday) | weekdays_in(Weekday, Weekday, Run)
-pub type Saying = price(Price) | closed | supplement
-pub data Clause { dates: Dates, saying: Saying }
+pub type Saying = price(Price) | closed | supplement(Price) | minimum(Length)
+pub data Clause { dates: Dates?, saying: Saying }
 
 pub type Words =
   | clause(Clause)
@@ -71,6 +72,7 @@ pub data Draft {
   rows: [[Square; season_count]; room_count],
   margins: [Margin; room_count]?,  // If it's none, no name has a brace beside it.
   notes: [Note; 2],
+  reads_terms: Bool,
 }
 
 pub type Style = bars | tabs | spaces
@@ -136,16 +138,18 @@ fn Dates.has(self, day: Int) -> Bool {
 }
 
 fn Clause.text(self) -> Text {
-  when: Text = match @dates {
-    :run(run) => "{run.text()} Jan"
-    :weekdays(a, b) => "{a.name}, {b.name}"
-    :weekdays_in(a, b, run) => "{a.name} & {b.name} in {run.text()} Jan"
+  said: Text = match @saying {
+    :price(price) => "{price}"
+    :closed => "closed"
+    :supplement(amount) => "+{amount}"
+    :minimum(length) => "min {length} nights"
   }
 
-  match @saying {
-    :price(price) => "{when}: {price}"
-    :closed => "{when}: closed"
-    :supplement => "{when}: +3"
+  match @dates {
+    some(:run(run)) => "{run.text()} Jan: {said}"
+    some(:weekdays(a, b)) => "{a.name}, {b.name}: {said}"
+    some(:weekdays_in(a, b, run)) => "{a.name} & {b.name} in {run.text()} Jan: {said}"
+    none => said
   }
 }
 
@@ -229,7 +233,9 @@ fn Draft.mark_line(self, index: Int) -> Int? {
   )
 }
 
-pub type Value = price(Int) | closed | blank | unclear
+pub type Value = price(Int) | closed | blank | unclear | supplement(Int) | minimum(Int)
+
+pub fn Value.is_term(self) -> Bool { self is :supplement(_) | :minimum(_) }
 
 fn Typed.value(self) -> Value? {
   match self {
@@ -352,7 +358,7 @@ data Effect {
   note: Int,
   citation: Citation,
   marked: Set<(Int, Int)>,
-  priced: Set<(Int, Int)> = Set(),
+  reached: Set<(Int, Int)> = Set(),
   doubted: Set<(Int, Int)> = Set(),
   names_no_nights: Bool = false,
 }
@@ -380,9 +386,14 @@ fn Draft.marks_row(self, index: Int, room: Int) -> Bool {
   @notes[index].headings.has(:corner) or @notes[index].headings.has(:room(room))
 }
 
-// After "Note:", a price is like a supplement.
-fn Clause.noted(self) -> Clause {
-  Clause { ..self, saying: if @saying is :price(_) { :supplement } else { @saying } }
+fn Draft.value_of(self, saying: Saying, is_in_note: Bool) -> Value {
+  is_term = @reads_terms and not is_in_note
+  match saying {
+    :price(price) => if is_in_note { :unclear } else { :price(price) }
+    :closed => :closed
+    :supplement(amount) => if is_term { :supplement(amount) } else { :unclear }
+    :minimum(length) => if is_term { :minimum(length) } else { :unclear }
+  }
 }
 
 fn Draft.effects(self, index: Int) -> List<Effect> {
@@ -392,9 +403,11 @@ fn Draft.effects(self, index: Int) -> List<Effect> {
     :clause(only) => [@effect(index, only, line)]
     :one_line(a, b) => [@effect(index, a, line), @effect(index, b, line)]
     :two_lines(a, b) => [@effect(index, a, line), @effect(index, b, line + 1)]
-    :in_note(only) => [@effect(index, only.noted(), line)]
-    :around_note(a, b) => [@effect(index, a, line), @effect(index, b.noted(), line + 1)]
-    :remark => []
+    :in_note(only) if only.dates is not none and only.saying is not :minimum(_) => [
+      @effect(index, only, line, is_in_note: true),
+    ]
+    :around_note(a, b) => [@effect(index, a, line), @effect(index, b, line + 1, is_in_note: true)]
+    :in_note(_) | :remark => []
     :unreadable => [@doubt(index, line, "footnote {symbol}")]
     :missing => if @mark_line(index) is some(marked) { [@doubt(index, marked, symbol)] } else { [] }
   }
@@ -415,17 +428,23 @@ fn Draft.doubt(self, index: Int, line: Int, origin: Str) -> Effect {
   effect
 }
 
-fn Draft.effect(self, index: Int, clause: Clause, line: Int) -> Effect {
-  value: Value = match clause.saying {
-    :price(price) => :price(price)
-    :closed => :closed
-    :supplement => :unclear
-  }
-
+fn Draft.effect(self, index: Int, clause: Clause, line: Int, is_in_note: Bool = false) -> Effect {
+  value = @value_of(clause.saying, is_in_note)
   marked = @marked(index)
   citation = Citation { value, line, origin: "footnote {note_symbols[index]}" }
+  unread = @doubt(index, line, citation.origin)
+
+  // With no dates, a term reaches all its marked nights, and anything else can't be read.
+  dates = clause.dates else {
+    if not value.is_term() { return unread }
+    return Effect { note: index, citation, marked, reached: unread.doubted }
+  }
+
   var effect = Effect { note: index, citation, marked, names_no_nights: true }
-  for day in days.filter(day => clause.dates.has(day)) {
+
+  // A minimum that isn't read as one has unknown words, which may be about other nights too.
+  if clause.saying is :minimum(_) and not value.is_term() { effect.doubted = unread.doubted }
+  for day in days.filter(day => dates.has(day)) {
     marked_today = marked.filter(((_, season)) => @season(season).has(day))
 
     // Days of the week by themselves are picked from the marked seasons, or else from them all.
@@ -435,13 +454,13 @@ fn Draft.effect(self, index: Int, clause: Clause, line: Int) -> Effect {
       not marked_today.is_empty()
     }
 
-    if clause.dates is :weekdays(_, _) and not is_picked { continue }
+    if dates is :weekdays(_, _) and not is_picked { continue }
     effect.names_no_nights = false
     for room in rooms {
       is_reached = @marks_row(index, room) or marked_today.any(((r, _)) => r == room)
       is_stray = marked.any(((r, _)) => r == room) and marked_today.is_empty()
       if is_reached and value is not :unclear {
-        effect.priced.add((room, day))
+        effect.reached.add((room, day))
       } else if is_reached or is_stray or marked.is_empty() {
         effect.doubted.add((room, day))
       }
@@ -482,9 +501,9 @@ fn Draft.unmarked_lines(self) -> List<Int> {
 
 // Says whether one footnote has no more rooms than another, and no more days in this room.
 fn Effect.is_inside(self, other: Effect, room: Int) -> Bool {
-  @priced.all(
-    ((r, day)) => other.priced.any(((their_room, _)) => their_room == r)
-      and (r != room or other.priced.has((r, day)))
+  @reached.all(
+    ((r, day)) => other.reached.any(((their_room, _)) => their_room == r)
+      and (r != room or other.reached.has((r, day)))
   )
 }
 
@@ -492,23 +511,31 @@ fn Season.is_inside(self, other: Season) -> Bool {
   days.all(day => other.has(day) or not @has(day))
 }
 
-// Returns the marks that settle a night.
-fn Draft.winners(self, effects: [Effect], room: Int, day: Int) -> List<Citation> {
+// Returns the effects that no other lies inside.
+fn narrowest(effects: [Effect], room: Int) -> List<Effect> {
+  effects.filter(
+    effect => not effects.any(
+      other => other.is_inside(effect, room) and not effect.is_inside(other, room)
+    )
+  )
+}
+
+// A mark that settles a night. It has a season if it's a cell.
+data Winner { citation: Citation, season: Int? = none }
+
+fn Draft.winners(self, effects: [Effect], room: Int, day: Int) -> List<Winner> {
   doubts = effects.filter(effect => effect.doubted.has((room, day)))
   if not doubts.is_empty() {
-    return doubts.map(effect => Citation { ..effect.citation, value: :unclear })
+    return doubts.map(effect => Winner {
+      citation: Citation { ..effect.citation, value: :unclear },
+    })
   }
 
-  notes = effects.filter(effect => effect.priced.has((room, day)))
-  var winners = notes
-    .filter(
-      note => not notes.any(
-        other => other.is_inside(note, room) and not note.is_inside(other, room)
-      )
-    )
-    .map(note => note.citation)
-
-  is_sold = winners.any(winner => winner.value is :price(_))
+  notes = effects.filter(
+    effect => effect.reached.has((room, day)) and not effect.citation.value.is_term()
+  )
+  var winners = narrowest(notes, room).map(note => Winner { citation: note.citation })
+  is_sold = winners.any(winner => winner.citation.value is :price(_))
   today = seasons.filter(season => @season(season).has(day))
   for season in today {
     own = @season(season)
@@ -517,7 +544,7 @@ fn Draft.winners(self, effects: [Effect], room: Int, day: Int) -> List<Citation>
     if has_narrower { continue }
     over = notes.filter(
       note => note.marked.has((room, season))
-        or note.priced.all(((r, d)) => r != room or own.has(d))
+        or note.reached.all(((r, d)) => r != room or own.has(d))
     )
 
     // Only the cell's own footnote opens it. One that closes it too is cited in its place, unless
@@ -525,11 +552,15 @@ fn Draft.winners(self, effects: [Effect], room: Int, day: Int) -> List<Citation>
     is_opened =
       over.any(note => note.citation.value is :price(_) and @marks_cell(note.note, room, season))
     is_repeated = not is_sold and over.any(note => note.citation.value is :closed)
-    winners.extend(@cite_cell(room, season).filter(cell => if cell.value is :closed {
-      not is_opened and not is_repeated
-    } else {
-      over.is_empty()
-    }))
+    for citation in @cite_cell(room, season) {
+      stands = if citation.value is :closed {
+        not is_opened and not is_repeated
+      } else {
+        over.is_empty()
+      }
+
+      if stands { winners.push(Winner { citation, season }) }
+    }
   }
 
   winners
@@ -548,24 +579,61 @@ fn rate_of(winners: [Citation]) -> Rate {
   }
 }
 
-// One night in one room. The order of its citations doesn't matter, so they're sorted.
-pub data Outcome { rate: Rate, citations: List<Citation> }
+// One night in one room. The order of its citations doesn't matter, so they're sorted. That of its
+// terms does.
+pub data Outcome { rate: Rate, citations: List<Citation>, terms: List<Citation> }
 
-pub fn Outcome.new(rate: Rate, citations: [Citation]) -> Outcome {
-  Outcome { rate, citations: citations.sorted_by(citation => "{citation}") }
+pub fn Outcome.new(rate: Rate, citations: [Citation], terms: [Citation] = []) -> Outcome {
+  Outcome { rate, citations: citations.sorted_by(citation => "{citation}"), terms }
+}
+
+pub fn Outcome.supplement(self) -> Int? {
+  @terms.filter_map(term => if term.value is :supplement(amount) { amount } else { none }).first()
+}
+
+// Returns the night's minimum stay, and its line.
+pub fn Outcome.minimum(self) -> (Int, Int)? {
+  @terms
+    .filter_map(term => if term.value is :minimum(length) { (length, term.line) } else { none })
+    .first()
+}
+
+// The rate is settled first, and then the terms. `effects` are in the order typed.
+fn Draft.outcome(self, effects: [Effect], room: Int, day: Int) -> Outcome {
+  winners = @winners(effects, room, day)
+  citations = winners.map(winner => winner.citation)
+  rate = rate_of(citations)
+  if rate is :unpriced(_) { return Outcome(rate, citations) }
+
+  tonight = effects.filter(effect => effect.reached.has((room, day)))
+  supplements = tonight.filter(effect => effect.citation.value is :supplement(_))
+  var terms = supplements.map(effect => effect.citation)
+  is_foreign = supplements.any(
+    effect => winners.any(
+      winner => not (winner.season is some(season) and effect.marked.has((room, season)))
+    )
+  )
+  if supplements.size >= 2 or is_foreign { return Outcome(:unpriced(:conflict), citations, terms) }
+
+  var holding: Citation? = none, longest = 0
+  for effect in narrowest(tonight.filter(effect => effect.citation.value is :minimum(_)), room) {
+    if effect.citation.value is :minimum(length) and length > longest {
+      (holding, longest) = (effect.citation, length)
+    }
+  }
+
+  if holding is some(minimum) { terms.push(minimum) }
+  Outcome(rate, citations, terms)
 }
 
 // Returns the outcome on each of the nine days, for each room.
 pub fn Draft.outcomes(self) -> List<List<Outcome>> {
   effects = @effects(0) + @effects(1)
-  rooms.map(room => days.map(day => {
-    winners = @winners(effects, room, day)
-    Outcome(rate_of(winners), winners)
-  }))
+  rooms.map(room => days.map(day => @outcome(effects, room, day)))
 }
 
 fn outcome_of(verdict: Verdict) -> Outcome {
-  Outcome(verdict.rate, verdict.sources.map(source => {
+  citations = verdict.sources.map(source => {
     value: Value = match source.content {
       :price(figure) => :price(figure.printed.to_int() else panic("prices are whole"))
       :withheld(_) => :closed
@@ -574,6 +642,15 @@ fn outcome_of(verdict: Verdict) -> Outcome {
     }
 
     Citation { value, line: source.line, origin: source.place.cut_text(", by ").0 }
+  })
+
+  Outcome(verdict.rate, citations, verdict.terms.map(term => {
+    value: Value = match term.demand {
+      :supplement(figure) => :supplement(figure.printed.to_int() else panic("amounts are whole"))
+      :minimum(length) => :minimum(length)
+    }
+
+    Citation { value, line: term.line, origin: term.place }
   }))
 }
 
@@ -582,7 +659,7 @@ fn night_of(day: Int) -> Int {
 }
 
 fn check(draft: Draft, style: Style) {
-  unfolded = Sheet.read(draft.page(style))
+  unfolded = Sheet.read(draft.page(style), draft.reads_terms)
   expect unfolded.rooms.map(room => room.name) == rooms.map(room => "R{room}")
   expect unfolded.warnings.map(warning => warning.line) == draft.warned_lines(style)
   for index, expected in draft.outcomes() {
@@ -650,8 +727,38 @@ test "every night agrees with the model when footnotes meet closed cells" (
 
   for index, (run, price) in clauses {
     saying: Saying = if price is some(amount) { :price(amount) } else { :closed }
-    draft.notes[index].words = :clause(Clause { dates: :run(run), saying })
+    draft.notes[index].words = :clause(Clause { dates: Dates.run(run), saying })
   }
 
   check(draft, :bars)
+}
+
+// Few generated nights are priced, and fewer have several terms. This gives most cells a price, and
+// each footnote two clauses, of which most are terms.
+pub fn Draft.with_terms(self, clauses: [Clause; 4]) -> Draft {
+  var draft = Draft { ..self, reads_terms: true }
+  for edit row in draft.rows {
+    for edit square in row {
+      if square.typed.value() is none and square.typed is not :ditto { square.typed = :number(2) }
+    }
+  }
+
+  terms = clauses.map(clause => match clause.saying {
+    :closed => Clause { ..clause, saying: :minimum(2) }
+    :price(amount) if clause.dates is none => Clause { ..clause, saying: :minimum(amount + 1) }
+    else => clause
+  })
+
+  draft.notes[0].words = :one_line(terms[0], terms[1])
+  draft.notes[1].words = :two_lines(terms[2], terms[3])
+  draft
+}
+
+test "every night agrees with the model when terms are many" (
+  dense: Draft,
+  kept: (u8, u8)?,
+  clauses: [Clause; 4],
+) {
+  draft = if kept is some(positions) { dense.thinned(positions) } else { copy dense }
+  check(draft.with_terms(clauses), :bars)
 }
