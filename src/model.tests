@@ -762,3 +762,22 @@ test "every night agrees with the model when terms are many" (
   draft = if kept is some(positions) { dense.thinned(positions) } else { copy dense }
   check(draft.with_terms(clauses), :bars)
 }
+
+test "adding a term to a footnote never changes a rate, or prices a night" (
+  dense: Draft,
+  kept: (u8, u8),
+  clauses: [Clause; 4],
+  dates: Dates?,
+) {
+  var draft = each(dense, dense.with_terms(clauses)).thinned(kept)
+  if draft.notes[0].words is :missing { draft.notes[0].words = :remark }
+  page = draft.page(:bars)
+  added = Clause { dates, saying: each(Saying.supplement(1), Saying.minimum(2)) }
+  before = Sheet.read(page, reads_terms: true)
+  for index, room in Sheet.read("{page}\n* {added.text()}", reads_terms: true).rooms {
+    for night in days.map(day => night_of(day)) {
+      rate = room.verdict(night).rate
+      expect rate is :unpriced(_) or rate == before.rooms[index].verdict(night).rate
+    }
+  }
+}
