@@ -41,3 +41,19 @@ code=0
 "$PROGRAM" rates hooked --csv > out || code=$?
 [ "$code" = 1 ]
 [ "$(grep -c '"conflict","","","1 on line 2 .*against 300 on line 600 ' out)" = 300 ]
+
+# The tall sheet, where a supplement and a minimum go with the number too.
+printf '* Aug: +5\n(a) Min 3 nights\n' >> tall
+"$PROGRAM" rates tall --terms --csv > out
+[ "$(grep -c 'priced.*"3"$' out)" = 75000 ]
+[ "$(grep -c '"5.00","105.00","3"$' out)" = 5000 ]
+
+# The endless season with terms, and a stay of 400 years that's one night too short.
+printf 'Room | 2027-01-01 - 9999-12-31\nTwin | 1*\n* Sat: +1; min 146098 nights\n' > endless
+"$PROGRAM" rates endless --terms | tail -n 1 | grep -q '9999-12-26 *9999-12-31 *1.00 *1.00 *146098'
+"$PROGRAM" stay endless --terms --room Twin --arrive 2027-01-01 --depart 2427-01-02 > out
+tail -n 1 out | grep -q '166969.00 *146,098 nights'
+code=0
+"$PROGRAM" stay endless --terms --room Twin --arrive 2027-01-01 --depart 2427-01-01 > out 2> err || code=$?
+[ "$code" = 1 ]
+grep -qF 'line 3: the minimum stay is 146098 nights, and this stay has 146097' err
