@@ -70,7 +70,7 @@ pub fn settle(room_offers: [Offer], terms: [RoomTerm], night: Int) -> Verdict {
   }
 
   verdict = offers.decide(room_offers, night)
-  if verdict.rate is :unpriced(_) { return verdict }
+  if terms.is_empty() or verdict.rate is :unpriced(_) { return verdict }
 
   supplements = terms.filter(each => each.nights.has(night) and each.term.demand is :supplement(_))
   var cited = supplements.map(each => each.term)

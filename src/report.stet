@@ -48,8 +48,13 @@ fn headings(unfolded: Sheet, take cells: List<Text>) -> List<Text> {
   cells
 }
 
-fn row(unfolded: Sheet, labels: [Text], verdict: Verdict) -> List<Text> {
-  labels + [rate_text(verdict.rate)] + term_cells(unfolded, verdict) + [explain(verdict)]
+fn row(unfolded: Sheet, take cells: List<Text>, verdict: Verdict) -> List<Text> {
+  terms = term_cells(unfolded, verdict)
+  cells.reserve(terms.size + 2)
+  cells.push(rate_text(verdict.rate))
+  cells.append(terms)
+  cells.push(explain(verdict))
+  cells
 }
 
 fn aligned(rows: [List<Text>], label_count: Size) -> Text {
