@@ -158,8 +158,8 @@ fn main() -> u8 {
   claim cli.read<Options> called
   claim after cli.read<Options>(_, _, _, _, _) returned options {
     if result <= 1 {
-      any Sheet.read(_, _) returned unfolded {
-        (result == 0) == is_settled(options.command, unfolded)
+      any Sheet.read(_, reads_terms) returned unfolded {
+        reads_terms == options.terms and (result == 0) == is_settled(options.command, unfolded)
       }
     }
   }

@@ -111,7 +111,22 @@ fn minimum_on(terms: [RoomTerm], night: Int) -> Term? {
 
   minimums = terms.filter(each => each.nights.has(night) and each.term.demand is :minimum(_))
   left = minimums.filter(each => not minimums.any(other => other.reach().is_narrower(each.reach())))
-  longest_minimum(left.map(each => each.term))
+  prove every each in minimums {
+    minimums.any(other => other.reach().is_narrower(each.reach())) != is_left(each, terms, night)
+  }
+
+  prove every each in left { is_left(each, terms, night) }
+  candidates = left.map(each => each.term)
+  prove every each in terms {
+    if is_left(each, terms, night) { candidates.has(each.term) }
+  }
+
+  prove every at in 0..candidates.size { candidates[at] == left[at].term }
+  prove every term in candidates {
+    any each in terms { is_left(each, terms, night) and each.term == term }
+  }
+
+  longest_minimum(candidates)
 }
 
 // Returns the first typed if they tie.

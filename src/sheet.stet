@@ -6,7 +6,7 @@ import ./footnotes { Footer }
 import ./grid { Grid, Spot }
 import ./layout { Fault, Layout, Row }
 import ./night_terms { RoomTerm }
-import ./nights { Night, Span, covers }
+import ./nights { Night, Nights, Span, covers }
 import ./offers { Content, Offer, Source, Verdict }
 import ./overrides
 import ./seasons { Season }
@@ -262,21 +262,41 @@ fn Room.edges(self) -> List<Int> {
 
   claim result.is_empty() or (@is_offer_edge(result[0]) and @is_offer_edge(result[result.size - 1]))
 
-  var edges = List<Int>()
-  for offer in @offers {
-    for span in offer.nights.spans { edges.extend([Int(span.first), span.last + 1]) }
+  var edges = span_edges(@offers.map(offer => offer.nights))
+  (some(start), some(end)) = (edges.min(), edges.max()) else return edges
+  prove @is_offer_edge(start) and @is_offer_edge(end)
+  term_edges = span_edges(@terms.map(each => each.nights))
+  prove every each in @terms {
+    every span in each.nights.spans { term_edges.has(span.first) and term_edges.has(span.last + 1) }
   }
 
-  (some(start), some(end)) = (edges.min(), edges.max()) else return edges
-  for each in @terms {
-    for span in each.nights.spans {
-      if start < span.first < end { edges.push(span.first) }
-      if start < span.last + 1 < end { edges.push(span.last + 1) }
+  edges.append(term_edges.filter(edge => start < edge < end))
+  edges.sort()
+  edges.dedup()
+  prove edges.has(start) and edges.has(end)
+  prove every edge in edges { start <= edge <= end }
+  prove edges[0] == start and edges[edges.size - 1] == end
+  prove every edge in term_edges { is_split_at(edges, edge) }
+  edges
+}
+
+// Returns each span's first night, and the night after its last.
+fn span_edges(sets: [Frozen<Nights>]) -> List<Int> {
+  claim every set in sets {
+    every span in set.spans { result.has(span.first) and result.has(span.last + 1) }
+  }
+
+  claim every edge in result {
+    any set in sets {
+      any span in set.spans { edge == span.first or edge == span.last + 1 }
     }
   }
 
-  edges.sort()
-  edges.dedup()
+  var edges = List<Int>()
+  for set in sets {
+    for span in set.spans { edges.extend([Int(span.first), span.last + 1]) }
+  }
+
   edges
 }
 
