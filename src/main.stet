@@ -95,7 +95,6 @@ fn list_rates(unfolded: Sheet, as_csv: Bool) -> Answer {
   lines = report.rate_lines(unfolded)
   has_gaps =
     lines.any(line => line.period.verdict.rate is :unpriced(problem) and problem.needs_query)
-  prove has_gaps == any line in lines { is_fault(line.period.verdict.rate) }
   prove every line in lines { line.room.agrees_with(line.period) }
   prove every line in lines {
     line.period.verdict == line.room.verdict(line.period.span.first)

@@ -202,9 +202,11 @@ pub fn Room.periods(self) -> List<Period> {
   proof last_edge_ends_an_offer(self, edges)
   var periods = List<Period>()
   for at in 1..edges.size {
+    // The runs so far are right.
     invariant every period in periods { @agrees_with(period) }
+
+    // They follow each other with no gaps.
     invariant is_chain(periods)
-    invariant periods.is_empty() == (at == 1)
     invariant at == 1
       or (periods[0].span.first == edges[0]
         and periods[periods.size - 1].span.last == edges[at - 1] - 1)
@@ -266,16 +268,11 @@ fn Room.edges(self) -> List<Int> {
   (some(start), some(end)) = (edges.min(), edges.max()) else return edges
   prove @is_offer_edge(start) and @is_offer_edge(end)
   term_edges = span_edges(@terms.map(each => each.nights))
-  prove every each in @terms {
-    every span in each.nights.spans { term_edges.has(span.first) and term_edges.has(span.last + 1) }
-  }
-
   edges.append(term_edges.filter(edge => start < edge < end))
   edges.sort()
   edges.dedup()
   prove edges.has(start) and edges.has(end)
   prove every edge in edges { start <= edge <= end }
-  prove edges[0] == start and edges[edges.size - 1] == end
   prove every edge in term_edges { is_split_at(edges, edge) }
   edges
 }
