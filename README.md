@@ -75,9 +75,9 @@ The tabs that a spreadsheet puts after a title, or on an empty line, are ignored
   `* 175 on Fri, Sat` or `* 1-9 Jan: closed`. Further clauses follow a `;` or go on indented lines.
   A remark such as `* Breakfast included` is passed on. If it has a number, a date, a currency or
   talk of prices, begin it with `Note:`, or its nights are unclear. A clause that's just dates and a
-  price, straight after `Note:` or later in that footnote, makes those nights unclear. A symbol or a
-  price that reaches no room, as on a line between two rooms, gets a warning, and so does a footnote
-  that names no nights.
+  price or a supplement, straight after `Note:` or later in that footnote, makes those nights
+  unclear, and a dated closure there closes them. A symbol or a price that reaches no room, as on a
+  line between two rooms, gets a warning, and so does a footnote that names no nights.
 
 A footnote beats the cell that it marks, and a number in a cell beats one that's carried there.
 Dittos, braces and arrows are equally specific. Of two footnotes, or two seasons, one wins only if
@@ -86,6 +86,36 @@ its rooms, and its nights in the room that's being priced, lie inside the other'
 A footnote's price opens a cell that isn't offered only if its mark is on that cell, or is carried
 there. If it's marked only elsewhere, as on the room or the season, those nights are a conflict. It
 does price a blank cell. NOTES.md has the finer points.
+
+## Supplements and minimum stays
+These are *terms*, and they leave their nights unclear unless either command is given `--terms`. A
+term is a footnote's clause, in any case:
+- **A supplement** for each night is `+25` or `supplement 25`, perhaps with `per night`. Its amount
+  and currency are typed as a price's are.
+- **A minimum** is `minimum`, `min` or `min.`, perhaps `stay`, a whole number from 1 up, and `night`
+  or `nights`.
+
+It may have dates, as a price does: `13-16 Aug: +25` or `+25 on Fri, Sat`. With none, it reaches
+every night of its marked seasons. All else is read as it is without the option, including `+10%`,
+`-10`, `+25 per person`, plain words beside a term, a clause in a note, and one that no mark points
+to.
+
+A night's rate is settled first, and an unpriced night has no terms. One supplement is charged on
+top of a cell's price. The night is a conflict if two reach it, or if one does and any source of the
+price is a footnote, or is a season that the supplement isn't marked on. Of two minimums the
+narrower wins, then the longer, and then the first typed.
+
+The tables get three more columns, and CSV gets `supplement,cost,min_stay` at its end:
+
+    Night           Rate EUR  Supplement    Cost  Min stay  Source
+    Thu 2027-08-12    150.00              150.00            150 on line 5 (Double / High)
+    Fri 2027-08-13    150.00       25.00  175.00            150 on line 5 (Double / High); and +25 on line 9 (footnote *)
+    Total                                 325.00            2 nights in Double
+
+The whole stay has to be at least as long as the minimum of each of its nights. If it's shorter, it
+has no total, the exit code is 1, and a warning gives the longest minimum:
+
+    unfold: line 10: the minimum stay is 3 nights, and this stay has 2
 
 ## Other lines on the sheet
 Every line below the table that has a letter or a digit, in any alphabet, and isn't part of a
@@ -118,14 +148,16 @@ the same thing aren't noticed, and the run can end with 0, so read the title and
 - **A footnote is a remark** unless it has a number, a date, a currency, or a word that begins like
   one of about forty, such as `closed`, `stop sale`, `only`, `extra` or `rate`. So `* Per person`
   and `* Geschlossen` are printed beside the cell's price. So is anything straight after `Note:`
-  that isn't just dates and a price, such as `Note: closed 1-9 Jul`.
+  that isn't just dates with a price, a closure or a supplement, such as `Note: 5 Jul: 10% off` or
+  `Note: 5 Jul: closed for works`.
 - **A sheet's twelve months** are moved only by `Valid` at the start of a line, or `valid from`.
   `Effective 1 Nov 2027` gives just its year, and `Rates valid from 1 Nov` gives nothing. Only
   `winter` puts a title's year in doubt, and not `Ski season` or `Hiver`.
 
 ## What's proved, and what's tested
-The program first turns a sheet into *offers*: what each mark says to a room, and which rooms and
-nights it reaches. That part is only tested. Given the offers, these are proved:
+The program first turns a sheet into *offers* and terms: what each mark says to a room, and which
+rooms and nights it reaches. That part is only tested. Given the offers, these are proved of a
+night's rate before any terms:
 - One offer overrides another just when it's the more specific, by the rules above and in NOTES.md.
   Two never override each other, and one that's more specific than all the rest on a night gives the
   night its price, if it has one.
@@ -140,15 +172,24 @@ nights it reaches. That part is only tested. Given the offers, these are proved:
 - If two of those sources give different prices, the night is a conflict.
 - An offer from a footnote that can't be followed leaves every night that it reaches unclear. (That
   such an offer carries no price is checked as each one is made.)
+
+Given the terms too, these are proved:
+- A term never changes a night's rate to another number, or its sources. A night that the offers
+  leave unpriced stays as it is, and has no terms.
+- A priced night becomes a conflict just when its supplements don't add up, by the rule above. It
+  cites each supplement that reaches it. If it stays priced, it has the minimum that holds by the
+  rule above. Putting the supplements in the order typed is only tested.
 - The list for `rates` has each room's nights once, in order, from the first that an offer reaches
-  to the last. Each has the rate and the sources that a stay would give it, and a run ends only
-  where those change.
-- A stay has each of its nights once, in order. It has a total just when they're all priced, and the
-  total is their sum. (One too large to hold is refused.)
+  to the last. Each has the rate, the sources and the terms that a stay would give it, and a run
+  ends only where those change.
+- A stay has each of its nights once, in order. It has a total just when they're all priced and it
+  meets each one's minimum, and the total is the sum of their rates and supplements. (A total or a
+  cost that's too large to hold is refused.) If it's too short, the minimum that's picked for its
+  warning is the longest, and the first typed if they tie.
 - A run that reads a sheet, and ends with 0 or 1, ends with 0 just when the sheet has no warnings
   and all is settled. For `rates`, that means that no night in any room is a conflict, blank or
-  unclear. For `stay`, it means that every night has a price. A run that gives a warning never ends
-  with 0.
+  unclear. For `stay`, it means that every night has a price and its minimum is met. A run that
+  gives a warning never ends with 0.
 
 It's also proved that joining sets of nights, taking one from another, finding what they share and
 picking days of the week give exactly the right nights.
@@ -160,8 +201,10 @@ stay's room by its name, and printing. Besides examples, there are four kinds of
   lines that it cites, and for the warnings, both commands' tables and CSV, and the exit code. They
   have overlapping seasons, dittos, arrows, braces in cells and beside names, marks in every kind of
   place, and footnotes by date and by weekday, some of them missing, unreadable or in a note. They
-  always have four named rooms and three seasons, within nine nights, so a footnote that crosses New
-  Year has only examples. So does the route in a source, such as `by 2 dittos`.
+  have supplements and minimums, and are read with and without `--terms`. Adding a term to one
+  mustn't change a rate or price a night. They always have four named rooms and three seasons,
+  within nine nights, so a footnote that crosses New Year has only examples. So do the route in a
+  source, such as `by 2 dittos`, and the other ways to word a term.
 - **Sheets are damaged at random.** Each rate has to be a number on the line that it cites, and
   retyping a number on that line has to change it.
 - **Lines below the table** have to be in a footnote, or get one warning each.
