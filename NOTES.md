@@ -3,11 +3,10 @@
 ## Open questions
 SPEC.md doesn't settle these. Each has the answer that the program gives today.
 
-- **Should a discount straight after `Note:` unprice its nights?** It's only a remark, and so is a
-  closure or a supplement with words that the program doesn't know. So `* Note: 5 Jul: 10% off` and
-  `* Note: 5 Jul: closed for works` let the run end with 0, as `* Note: 5 Jul: pool closed` does.
-- **Does a supplement add to a price in its own footnote?** No. With `--terms`, `* 3 Jul: 95; +20`
-  makes 3 July a conflict, as any other footnote's price would.
+- **Should a list price a room that its footnote isn't marked on?** The ticket gives every room in a
+  list its entry, but rule 4 says that a mark changes only the rooms and nights that it reaches, and
+  the rule is kept. If only Single has the `*`, then `* 12 Apr: Single 190, Suite 400` leaves the
+  Suite at its cell's price, with a warning, and the run ends with 1.
 
 ## Rules that must always hold
 1. Every rate is a number that's printed on the sheet, and I'm told where.
@@ -27,6 +26,8 @@ SPEC.md doesn't settle these. Each has the answer that the program gives today.
     its printed rates and supplements, added up.
 12. A term never changes a night's rate to another number, or prices a night that the sheet's other
     marks leave unpriced.
+13. A rate that comes from a list is the number printed after that room's own name.
+14. A sheet with no list gets the same answers as it did before lists were read.
 
 ## Other rules
 - The last date of `1 Jul - 31 Aug` is a night at that rate: the one that begins on 31 August.
@@ -51,6 +52,9 @@ SPEC.md doesn't settle these. Each has the answer that the program gives today.
 - A footnote's mark travels with its price: a ditto under `120*` repeats the `*` too.
 - Discounts and percentages aren't worked out, and nor are supplements without `--terms`. The nights
   of such a footnote are reported and left unpriced.
+- A discount straight after `Note:` is only a remark, and so is a closure or a supplement there with
+  words that the program doesn't know. The run can end with 0.
+- A supplement conflicts with a price in its own footnote too, as in `* 3 Jul: 95; +20`.
 - A term may end with a full stop, and have a space after its `+`. Other wordings, such as
   `+25 a night` and `Minimum stay: 3 nights`, aren't terms.
 - A supplement's currency counts as a price's does: it may become the sheet's, or get it refused.
@@ -58,6 +62,18 @@ SPEC.md doesn't settle these. Each has the answer that the program gives today.
   priced night that it reaches, whichever season or footnote gives the price.
 - A term on nights that are in no season doesn't make the list for `rates` any longer.
 - A run that would print a cost too large to hold is refused, as one with such a total is.
+- A list's entry keeps to the seasons that are marked in its own room. It gets a warning if that
+  leaves it none of the list's nights, unless the room is unclear on some for being outside the
+  marked seasons. It opens a closed cell only as any footnote's price does.
+- An entry may end with `per night`, and say `stop sale`, `n/a` or the like for `closed`. A space
+  comes after its name, and the name may have commas of its own. A room that's listed twice gets
+  both entries, so different ones conflict.
+- An entry with two readings isn't read. That's `Suite 2` if the sheet has both a Suite and a
+  Suite 2, and `Twin EUR 90` if it has both a Twin and a Twin EUR.
+- A clause that reads as a list is one, even if a room's name makes it look like a price or a term,
+  as `5 Jul: Supplement 25` does on a sheet with a row named Supplement.
+- A list is read only in a footnote that a mark points to. On a line that's in no footnote, it
+  doesn't make its nights unclear, as a plain price there does.
 - A footnote that closes a cell again doesn't open it to a narrower footnote's price. Once the
   cell's own footnote has priced a night, a narrower footnote may change that price.
 - A dated price, closure or supplement straight after `Note:` counts as it does later in that
