@@ -127,7 +127,8 @@ pub fn Clause.meaning(self) -> Meaning {
   Meaning { when, content: unclear, may_go_on: not is_just_a_change(said) }
 }
 
-fn read_stated(text: Str) -> Content? {
+// Reads a price or a closure.
+pub fn read_stated(text: Str) -> Content? {
   cells.read_statement(text.trim_suffix(" per night").trim_suffix(" a night"))
 }
 

@@ -9,6 +9,7 @@ import ./night_terms { RoomTerm }
 import ./nights { Night, Nights, Span, covers }
 import ./offers { Content, Offer, Source, Verdict }
 import ./overrides
+import ./room_names { name_key }
 import ./seasons { Season }
 import ./terms { Terms }
 
@@ -124,9 +125,6 @@ fn Table.cell_offer(self, source: Source, spot: Spot) -> Offer {
     rooms: Frozen.of(Set.of([spot.row])),
   }
 }
-
-// Room names are compared without regard to case or spacing.
-fn name_key(name: Str) -> Text { unicode.name_key(unicode.words(name).join(" ")) }
 
 fn Table.check_names(self) {
   var first_lines = Map<Text, Int>()

@@ -1,0 +1,57 @@
+// Reads a footnote's clause that has an entry for each room: "12-16 Apr: Single 190, Double 240".
+import unicode
+import ./dates { When }
+import ./footnotes { Clause, read_stated }
+import ./offers { Content }
+import ./room_names { RoomNames }
+
+pub data RoomList { when: When, entries: List<Entry> }
+
+// A room's price or closure. `text` is the whole entry, as it was typed.
+pub data Entry { row: Int, content: Content, text: Text }
+
+// Returns none unless every entry can be read.
+pub fn RoomList.read(clause: Clause, names: RoomNames) -> RoomList? {
+  if clause.is_in_note { return none }
+  (period, some(listed)) = clause.text.trim_suffix(".").cut(':') else return none
+  when = try When.read(period)
+  var entries = List<Entry>(), text = ""
+  for part in listed.split_text(", ") {
+    text.add(part)
+    if names.has_comma_after(text) {
+      text.add(", ")
+    } else {
+      entries.push(try Entry.read(unicode.trim(text), names))
+      text.clear()
+    }
+  }
+
+  if text.is_empty() { RoomList { when, entries } } else { none }
+}
+
+// A name may end with a number or a currency, so the entry has to have just one reading.
+fn Entry.read(text: Str, names: RoomNames) -> Entry? {
+  // "Suite 2" may be that room with its price missing, and not the Suite's price.
+  if names.row_of(text) is not none { return none }
+  readings =
+    word_ends(text).first_items(names.most_words).filter_map(at => Entry.split(text, at, names))
+  [only] = readings else return none
+  only
+}
+
+fn Entry.split(text: Str, at: Int, names: RoomNames) -> Entry? {
+  row = try names.row_of(text[..at])
+  Entry { row, content: try read_stated(unicode.trim(text[at..])), text }
+}
+
+// Returns where each word but the last ends.
+fn word_ends(text: Str) -> List<Int> {
+  var ends = List<Int>(), at = 0, is_in_word = false
+  for c in text.chars {
+    if is_in_word and c.is_space() { ends.push(at) }
+    is_in_word = not c.is_space()
+    at += c.utf8_size()
+  }
+
+  ends
+}
