@@ -6,8 +6,10 @@ import ./footnotes { Clause, Footer, Meaning }
 import ./grid { Grid, Spot }
 import ./layout { Fault, Layout, Line, unapplied }
 import ./night_terms { RoomTerm }
-import ./nights { Nights }
+import ./nights { Nights, Span }
 import ./offers { Content, Demand, Kind, Marked, Offer, Source, Term }
+import ./room_lists { RoomList }
+import ./room_names { RoomNames }
 import ./seasons { Season }
 import ./symbols
 import ./words { states_condition }
@@ -32,7 +34,13 @@ type MarkedRoom { row: Int, marked: Marked, nights: Nights, is_whole_row: Bool }
 type Coverage { symbol: Text, rooms: List<MarkedRoom>, nights: Nights }
 
 // `start` is the first day of the sheet's twelve months.
-pub data Table { grid: read Grid, seasons: [Season], start: time.Date, reads_terms: Bool }
+pub data Table {
+  grid: read Grid,
+  names: RoomNames,
+  seasons: [Season],
+  start: time.Date,
+  reads_terms: Bool,
+}
 
 // Takes the footnotes' symbols out of the table, and returns where each one was.
 pub fn take_marks(edit parts: Layout, footer: Footer) -> Map<Text, List<Mark>> {
@@ -181,7 +189,14 @@ fn Table.add_footnote(self, edit all: Overrides, coverage: Coverage, clauses: [C
   // Plain words beside a price may qualify it, as in "14 Jul: 30; on top".
   is_remark =
     clauses.all(clause => clause.is_declared_remark() or footnotes.is_plain_remark(clause.text))
-  for clause in clauses {
+  lists = clauses.map(clause => RoomList.read(clause, @names))
+  stated = @stated_nights(coverage, clauses, lists)
+  for index, clause in clauses {
+    if lists[index] is some(list) {
+      @add_list(edit all, coverage, clause, list, stated)
+      continue
+    }
+
     if @reads_terms and clause.term() is some((when, demand)) {
       @add_term(edit all, coverage, clause, when, demand)
       continue
@@ -213,6 +228,52 @@ fn Table.add_clause(self, edit all: Overrides, coverage: Coverage, clause: Claus
     own = room.share_of(named)
     if may_go_on { Nights.of(own.spans + room.nights.spans) } else { own }
   })
+}
+
+// `stated` has the nights on which the list's footnote prices or closes each row.
+fn Table.add_list(
+  self,
+  edit all: Overrides,
+  coverage: Coverage,
+  clause: Clause,
+  list: RoomList,
+  stated: [Nights],
+) {
+  named = @check_dates(edit all, coverage, clause, list.when) else return
+  for entry in list.entries {
+    source = coverage.source(clause, entry.content)
+    all.add(coverage.only(entry.row), source, room => room.share_of(named))
+  }
+
+  // The hotel may have forgotten a room that it left out.
+  left_out = coverage.source(clause, :unclear("no price for this room"))
+  all.add(coverage, left_out, room => room.share_of(named).without(stated[room.row]))
+}
+
+// Returns the nights for which a footnote gives each row a price or a closure. Only a list needs
+// them, so there are no rows if it has none.
+fn Table.stated_nights(
+  self,
+  coverage: Coverage,
+  clauses: [Clause],
+  lists: [RoomList?],
+) -> List<Nights> {
+  if lists.all(list => list is none) { return [] }
+  var for_all = List<Span>(), by_row = List.filled(@grid.names.size, List<Span>())
+  for index, clause in clauses {
+    if lists[index] is some(list) {
+      named = @named_nights(list.when, coverage) else continue
+      for entry in list.entries { by_row[entry.row].extend(named.spans) }
+    } else {
+      meaning = clause.meaning()
+      if meaning.content is :unclear(_) { continue }
+      named = @named_nights(meaning.when, coverage) else continue
+      for_all.extend(named.spans)
+    }
+  }
+
+  for edit own in by_row { own.extend(for_all) }
+  by_row.map(own => Nights.of(own))
 }
 
 fn Table.add_term(
@@ -267,6 +328,12 @@ fn Table.check_dates(
 
 fn MarkedRoom.share_of(self, named: Nights) -> Nights {
   if @is_whole_row { named } else { named.intersection(@nights) }
+}
+
+// Returns what the marks reach in one row, which may be nothing.
+fn Coverage.only(self, row: Int) -> Coverage {
+  rooms = @rooms.filter(room => room.row == row)
+  Coverage { symbol: @symbol, nights: Nights.of(rooms.flat_map(room => room.nights.spans)), rooms }
 }
 
 fn Coverage.place(self) -> Text { "footnote {@symbol}" }

@@ -9,7 +9,7 @@ import ./night_terms { RoomTerm }
 import ./nights { Night, Nights, Span, covers }
 import ./offers { Content, Offer, Source, Verdict }
 import ./overrides
-import ./room_names { name_key }
+import ./room_names { RoomNames, name_key }
 import ./seasons { Season }
 import ./terms { Terms }
 
@@ -44,9 +44,14 @@ pub fn Sheet.read(page: Str, reads_terms: Bool = false) -> Sheet {
   body.check_names()
 
   start = sheet_terms.start else first_night(all_seasons)
-  notes = overrides.Table { grid: body.grid, seasons: all_seasons, start, reads_terms }.overrides(
-    marks, parts.above, footer,
-  )
+  names = RoomNames.of(body.grid.names)
+  notes = overrides.Table {
+    grid: body.grid,
+    names,
+    seasons: all_seasons,
+    start,
+    reads_terms,
+  }.overrides(marks, parts.above, footer)
 
   var rooms = List<Room>()
   for row, name in body.grid.names {

@@ -661,6 +661,70 @@ test "a supplement's currency counts as a price's does" {
   expect Sheet.read("Rates in USD\n{page}", reads_terms: true) fails Fault { line: 4, .. }
 }
 
+const three_rooms = "A* | 1 | 2 | 3 | 4\nB* | 1 | 2 | 3 | 4\nC | 1 | 2 | 3 | 4\n"
+
+// Returns each room's rate on 1 February, when the three rooms have these footnotes.
+fn february_rates(footer: Str) -> Text {
+  unfolded_rows(three_rooms + footer).map(row => Text(row.words().list()[1])).join(" ")
+}
+
+test "a room that's left out is unclear unless the same footnote prices or closes it" {
+  (other, expected) = each(
+    ("* 1 Feb: 8", "9 8 2"),
+    ("* Feb: closed", "9 not_offered 2"),
+    ("* Mon: B 8", "9 8 2"),
+    ("* Note: closed 1 Feb", "9 not_offered 2"),
+    ("* 2 Feb: 8", "9 unclear 2"),
+    ("* 2 Feb: B 8", "9 unclear 2"),
+    ("* 1 Feb: A 9", "9 unclear 2"),
+  )
+  expect february_rates("* 1 Feb: A 9\n{other}") == expected
+  expect february_rates("* 1 Feb: B 8\n* 1 Feb: A 9") == "9 8 2"
+}
+
+test "a room that's left out isn't priced by another footnote, or by a term" {
+  page = "{header}A* | 1 | 2 | 3 | 4\nB*† | 1 | 2 | 3 | 4\n* 1-2 Feb: A 9; min 2 nights\n† 1 Feb: 8"
+  periods = Sheet.read(page, reads_terms: true).rooms[1].periods()
+  expect periods[1].span.last == periods[1].span.first + 1
+  expect periods[1].verdict.sources.map(source => source.content)
+    == [:unclear("no price for this room")]
+}
+
+test "an entry ties with another for its room, and with a price for all on fewer nights" {
+  expect february_rates("* 1 Feb: A 9, B 8, A 7") == "conflict 8 2"
+  expect february_rates("* 1 Feb: A 9, B 8, A 9") == "9 8 2"
+  expect february_rates("* 1-2 Feb: A 9, B 8; 1 Feb: 7") == "conflict conflict 2"
+}
+
+test "an entry opens a closed cell only if the mark is on that cell" {
+  body = "A | 1 | closed* | 3 | 4\nB* | 1 | closed | 3 | 4\n* 1 Feb: A 9, B 8"
+  expect unfolded_rows(body) == ["1 9 3 4", "1 conflict 3 4"]
+}
+
+test "an entry changes no room or season that its footnote isn't marked on" {
+  expect february_rates("* 1 Feb: A 9, B 8, C 7") == "9 8 2"
+  body = "A | 1* | 2 | 3 | 4\nB | 1* | 2* | 3 | 4\n* Jan-Mar: A 9, B 8"
+  expect unfolded_rows(body) == ["9 2 unclear 4", "8 8 unclear 4"]
+}
+
+test "a list in a note, with a date that doesn't exist, or with no mark, prices nothing" {
+  expect february_rates("* Note: 1 Feb: A 9, B 8") == "2 2 2"
+  expect february_rates("* Note: fair; 1 Mar: A 9, B 8") == "unclear unclear 2"
+  expect february_rates("* 30 Feb: A 9, B 8") == "unclear unclear 2"
+  expect february_rates("* Sea view\n† 1 Feb: A 9, B 8") == "unclear unclear unclear"
+}
+
+test "an entry's currency counts as any price's does" {
+  expect Sheet.read("{header}{three_rooms}* 1 Feb: A 9, B €8").currency == "EUR"
+  expect Sheet.read("{header}{three_rooms}* 1 Feb: A 9 USD, B €8") fails Fault { line: 5, .. }
+}
+
+test "a clause that reads as a list isn't a term" {
+  page = "{header}A* | 1 | 2 | 3 | 4\nSupplement* | 5 | 6 | 7 | 8\n* 1 Feb: Supplement 9"
+  unfolded = Sheet.read(page, reads_terms: each(true, false))
+  expect unfolded.rooms.map(room => shown(room.periods()[1].verdict)) == ["unclear", "9"]
+}
+
 test "a footnote may follow a table of tabs" {
   expect shown(verdict_on("Room\tJan 2027\nA\t1*\n*\t1 Jan: 9", "A", "2027-01-01")) == "9"
 }
