@@ -713,6 +713,24 @@ test "a stay is priced from a list" with scenarios {
   })
 }
 
+test "a listed room that has no mark keeps its price, and gets a warning" with scenarios {
+  stdout = """
+    Hotel Messe 2027, rates in EUR
+
+    Night           Rate EUR  Source
+    Thu 2027-04-15    300.00  300 on line 6 (Suite / 1-30 Apr)
+    Total             300.00  1 night in Suite
+
+    """
+  stderr =
+    "unfold: line 8: no mark reaches this room on these dates, so it sets no rate: Suite 400\n"
+  command = "stay - --room Suite --arrive 2027-04-15 --depart 2027-04-16"
+  with_tool(() => {
+    expect run_command(command, input: "{messe}, Suite 400")
+      == CommandResult { exit_code: 1, stdout, stderr }
+  })
+}
+
 test "an entry counts as a footnote for its one room" with scenarios {
   page = """
     Hotel Messe 2027, rates in EUR

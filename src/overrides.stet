@@ -8,7 +8,7 @@ import ./layout { Fault, Layout, Line, unapplied }
 import ./night_terms { RoomTerm }
 import ./nights { Nights, Span }
 import ./offers { Content, Demand, Kind, Marked, Offer, Source, Term }
-import ./room_lists { RoomList }
+import ./room_lists { Entry, RoomList }
 import ./room_names { RoomNames }
 import ./seasons { Season }
 import ./symbols
@@ -240,9 +240,15 @@ fn Table.add_list(
   stated: [Nights],
 ) {
   named = @check_dates(edit all, coverage, clause, list.when) else return
+  are_dates_sound = not named.is_empty() and named.is_within(coverage.nights)
   for entry in list.entries {
-    source = coverage.source(clause, entry.content)
-    all.add(coverage.only(entry.row), source, room => room.share_of(named))
+    own = coverage.only(entry.row)
+    all.add(own, coverage.source(clause, entry.content), room => room.share_of(named))
+
+    // If the dates themselves are at fault, a marked room has been told already.
+    if own.rooms.all(room => are_dates_sound and room.share_of(named).is_empty()) {
+      all.warnings.push(unreached(clause, entry))
+    }
   }
 
   // The hotel may have forgotten a room that it left out.
@@ -361,6 +367,13 @@ fn Table.add_unmarked(
 
 fn no_nights(clause: Clause) -> Fault {
   Fault { line: clause.line, message: "this names no nights, so it sets no rate: {clause.text}" }
+}
+
+fn unreached(clause: Clause, entry: Entry) -> Fault {
+  Fault {
+    line: clause.line,
+    message: "no mark reaches this room on these dates, so it sets no rate: {entry.text}",
+  }
 }
 
 fn Table.named_nights(self, when: When?, coverage: Coverage) -> Nights? {

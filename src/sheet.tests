@@ -707,6 +707,20 @@ test "an entry changes no room or season that its footnote isn't marked on" {
   expect unfolded_rows(body) == ["9 2 unclear 4", "8 8 unclear 4"]
 }
 
+test "an entry that changes none of its room's nights gets a warning" {
+  body = "A | 1* | 2 | 3 | 4\nB | 1* | 2* | 3 | 4\nC | 1 | 2 | 3 | 4"
+  (list, expected): (Str, List<Str>) = each(
+    ("1 Jan: A 9, B 8", []),
+    ("1 Jan: A 9, C 7, B 8", ["C 7"]),
+    ("1 Feb: A 9, B 8, C closed", ["A 9", "C closed"]),
+    ("31 Jan - 1 Feb: A 9, B 8", []),
+    ("1 Mar: A 9, B 8, C 7", ["C 7"]),
+    ("Sat in 3-5 Jan: A 9, B 8", ["Sat in 3-5 Jan: A 9, B 8"]),
+  )
+  warnings = Sheet.read("{header}{body}\n* {list}").warnings
+  expect warnings.map(warning => warning.message.cut(':').1?.trim() else "") == expected
+}
+
 test "a list in a note, with a date that doesn't exist, or with no mark, prices nothing" {
   expect february_rates("* Note: 1 Feb: A 9, B 8") == "2 2 2"
   expect february_rates("* Note: fair; 1 Mar: A 9, B 8") == "unclear unclear 2"
