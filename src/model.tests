@@ -52,7 +52,18 @@ pub type Heading = corner | room(RoomIndex) | season(SeasonIndex)
 
 pub type Weekday = fri | sat | sun | mon | tue | wed | thu  // 1 January 2027 is a Friday.
 pub type Dates = run(Run) | weekdays(Weekday, Weekday) | weekdays_in(Weekday, Weekday, Run)
-pub type Saying = price(Price) | closed | supplement(Price) | minimum(Length)
+
+// An entry with no price says "closed".
+pub data Listed { room: RoomIndex, price: Price? }
+
+pub type Saying =
+  | price(Price)
+  | closed
+  | supplement(Price)
+  | minimum(Length)
+  | list(Listed, [Listed?; 2])
+  | misspelled_list(Listed)
+
 pub data Clause { dates: Dates?, saying: Saying }
 
 pub type Words =
@@ -137,12 +148,22 @@ fn Dates.has(self, day: Int) -> Bool {
   }
 }
 
+fn Listed.text(self) -> Text {
+  if @price is some(price) { "R{@room} {price}" } else { "R{@room} closed" }
+}
+
+fn Saying.entries(self) -> List<Listed> {
+  if self is :list(first, more) { [first] + more.filter_map(entry => entry) } else { [] }
+}
+
 fn Clause.text(self) -> Text {
   said: Text = match @saying {
     :price(price) => "{price}"
     :closed => "closed"
     :supplement(amount) => "+{amount}"
     :minimum(length) => "min {length} nights"
+    :list(_, _) => @saying.entries().map(entry => entry.text()).join(", ")
+    :misspelled_list(first) => "{first.text()}, R9 1"
   }
 
   match @dates {
@@ -361,6 +382,8 @@ data Effect {
   reached: Set<(Int, Int)> = Set(),
   doubted: Set<(Int, Int)> = Set(),
   names_no_nights: Bool = false,
+  is_idle_entry: Bool = false,
+  is_omission: Bool = false,  // It doubts the rooms that a list leaves out.
 }
 
 fn Draft.marked(self, index: Int) -> Set<(Int, Int)> {
@@ -393,24 +416,66 @@ fn Draft.value_of(self, saying: Saying, is_in_note: Bool) -> Value {
     :closed => :closed
     :supplement(amount) => if is_term { :supplement(amount) } else { :unclear }
     :minimum(length) => if is_term { :minimum(length) } else { :unclear }
+    :list(_, _) | :misspelled_list(_) => :unclear
   }
 }
 
 fn Draft.effects(self, index: Int) -> List<Effect> {
   line = @note_line(index)
   symbol = note_symbols[index]
-  match @notes[index].words {
-    :clause(only) => [@effect(index, only, line)]
-    :one_line(a, b) => [@effect(index, a, line), @effect(index, b, line)]
-    :two_lines(a, b) => [@effect(index, a, line), @effect(index, b, line + 1)]
-    :in_note(only) if only.dates is not none and only.saying is not :minimum(_) => [
+  var all: List<Effect> = match @notes[index].words {
+    :clause(only) => @clause_effects(index, only, line)
+    :one_line(a, b) => @clause_effects(index, a, line) + @clause_effects(index, b, line)
+    :two_lines(a, b) => @clause_effects(index, a, line) + @clause_effects(index, b, line + 1)
+    :in_note(only) if only.dates is not none and not only.saying.has_unknown_words() => [
       @effect(index, only, line, is_in_note: true),
     ]
-    :around_note(a, b) => [@effect(index, a, line), @effect(index, b, line + 1, is_in_note: true)]
+    :around_note(a, b) =>
+      @clause_effects(index, a, line) + [@effect(index, b, line + 1, is_in_note: true)]
     :in_note(_) | :remark => []
     :unreadable => [@doubt(index, line, "footnote {symbol}")]
     :missing => if @mark_line(index) is some(marked) { [@doubt(index, marked, symbol)] } else { [] }
   }
+
+  // A room isn't left out on a night when another clause of the footnote prices or closes it.
+  stated = all
+    .filter(effect => effect.citation.value is :price(_) | :closed)
+    .flat_map(effect => effect.reached.keys())
+  for edit effect in all {
+    if effect.is_omission { effect.doubted.retain(night => not stated.has(night)) }
+  }
+
+  all
+}
+
+fn Saying.has_unknown_words(self) -> Bool {
+  self is :minimum(_) | :list(_, _) | :misspelled_list(_)
+}
+
+// A list's dates reach what any clause's would, and each entry takes its own room's part of that.
+fn Draft.clause_effects(self, index: Int, clause: Clause, line: Int) -> List<Effect> {
+  entries = clause.saying.entries()
+  if entries.is_empty() or clause.dates is none or @marked(index).is_empty() {
+    return [@effect(index, clause, line)]
+  }
+
+  whole = @effect(index, Clause { ..clause, saying: :closed }, line)
+  bare = Effect { note: index, citation: whole.citation, marked: whole.marked }
+  left_out = whole.reached.filter(((room, _)) => not entries.any(entry => entry.room == room))
+  entry_effects = entries.map(entry => {
+    value: Value = if entry.price is some(price) { :price(price) } else { :closed }
+    is_marked = whole.marked.any(((room, _)) => room == entry.room)
+    is_changed = whole.reached.union(whole.doubted).any(((room, _)) => room == entry.room)
+    Effect {
+      ..bare,
+      citation: Citation { ..whole.citation, value },
+      reached: whole.reached.filter(((room, _)) => room == entry.room),
+      is_idle_entry: not is_marked or not (is_changed or whole.names_no_nights),
+    }
+  })
+
+  [Effect { ..whole, reached: Set() }, Effect { ..bare, doubted: left_out, is_omission: true }]
+    + entry_effects
 }
 
 // A footnote that's missing or can't be read puts all its marked nights in doubt.
@@ -442,8 +507,8 @@ fn Draft.effect(self, index: Int, clause: Clause, line: Int, is_in_note: Bool = 
 
   var effect = Effect { note: index, citation, marked, names_no_nights: true }
 
-  // A minimum that isn't read as one has unknown words, which may be about other nights too.
-  if clause.saying is :minimum(_) and not value.is_term() { effect.doubted = unread.doubted }
+  // A minimum or a list that isn't read as one may be about other nights too.
+  if clause.saying.has_unknown_words() and not value.is_term() { effect.doubted = unread.doubted }
   for day in days.filter(day => dates.has(day)) {
     marked_today = marked.filter(((_, season)) => @season(season).has(day))
 
@@ -475,11 +540,12 @@ fn Draft.is_only_a_name(self, room: Int) -> Bool {
 }
 
 // Returns the line of each room that might be below the table, of each clause that no mark points
-// to, and of each that names no nights.
+// to, of each that names no nights, and of each entry that changes none.
 pub fn Draft.warned_lines(self, style: Style) -> List<Int> {
   last_rooms =
     rooms.filter(room => style is not :bars and rooms[room..].all(r => @is_only_a_name(r)))
-  nightless = (@effects(0) + @effects(1)).filter(effect => effect.names_no_nights)
+  nightless =
+    (@effects(0) + @effects(1)).filter(effect => effect.names_no_nights or effect.is_idle_entry)
   lines = last_rooms.map(room => @room_line(room))
     + @unmarked_lines()
     + nightless.map(effect => effect.citation.line)
@@ -761,6 +827,21 @@ test "every night agrees with the model when terms are many" (
 ) {
   draft = if kept is some(positions) { dense.thinned(positions) } else { copy dense }
   check(draft.with_terms(clauses), :bars)
+}
+
+// Few generated footnotes have a list that can be read. This gives each one, beside another clause.
+test "every night agrees with the model when lists are many" (
+  dense: Draft,
+  kept: (u8, u8)?,
+  lists: [(Dates, Listed, [Listed?; 2]); 2],
+  others: [(Dates, Saying); 2],
+) {
+  var draft = if kept is some(positions) { dense.thinned(positions) } else { copy dense }
+  listed = lists.map(((dates, first, more)) => Clause { dates, saying: :list(first, more) })
+  beside = others.map(((dates, saying)) => Clause { dates, saying })
+  draft.notes[0].words = :one_line(listed[0], beside[0])
+  draft.notes[1].words = each(Words.two_lines(beside[1], listed[1]), dense.notes[1].words)
+  check(draft, :bars)
 }
 
 test "adding a term to a footnote never changes a rate, or prices a night" (
