@@ -739,6 +739,50 @@ test "a clause that reads as a list isn't a term" {
   expect unfolded.rooms.map(room => shown(room.periods()[1].verdict)) == ["unclear", "9"]
 }
 
+// Names that begin, end or contain each other, or that could pass for part of a price.
+const tangled_names = [
+  "Suite", "Suite 2", "Suite 2 2", "2", "Sea", "Suite sea", "Suite, sea", "Suite 2, sea", "Suite X",
+]
+
+type Tangled = Int where 0 <= it < tangled_names.size
+
+test "a rate from a list is the number after its room's own name, however alike the names are" (
+  drawn: List<Tangled>,
+  is_shouted: Bool,
+) {
+  listed = Set.of(drawn + [0]).keys()
+  entries = listed.map(row => "{tangled_names[row]} {100 + row}").join(", ")
+  typed = if is_shouted { entries.upper_ascii().replace(" ", "  ") } else { entries }
+  rows = tangled_names.map(name => "{name} | 1").join("\n")
+  for row, room in Sheet.read("Room | Jan 2027*\n{rows}\n* 1 Jan: {typed}").rooms {
+    expect shown(room.periods()[0].verdict)
+      == if listed.has(row) { "{100 + row}" } else { "unclear" }
+    expect shown(room.periods()[1].verdict) == "1"
+  }
+}
+
+type ListPiece = Int where 0 <= it < list_pieces.size
+
+const list_pieces = [
+  "Suite", "2", "sea", "X", "7", "8,50", "closed", "Suite 7,", "2 9,", "sea 6,", "Suite,", "2,",
+]
+
+test "whatever words follow a footnote's dates, a room only gets a price that follows its name" (
+  drawn: List<ListPiece>,
+) {
+  words = drawn.first_items(each(2, 3, 4, 6)).map(piece => list_pieces[piece]).join(" ")
+  entries = "Suite X 5, {words.trim_suffix(",")}"
+  rows = tangled_names.map(name => "{name} | 1").join("\n")
+  for room in Sheet.read("Room | Jan 2027*\n{rows}\n* 1 Jan: {entries}").rooms {
+    for offer in room.offers {
+      if offer.kind is :footnote(_) and offer.source.content is :price(figure) {
+        expect ", {entries}, ".lower_ascii()
+          .contains(", {room.name.lower_ascii()} {figure.printed}, ")
+      }
+    }
+  }
+}
+
 test "a footnote may follow a table of tabs" {
   expect shown(verdict_on("Room\tJan 2027\nA\t1*\n*\t1 Jan: 9", "A", "2027-01-01")) == "9"
 }
