@@ -256,7 +256,7 @@ fn Table.add_list(
   all.add(coverage, left_out, room => room.share_of(named).without(stated[room.row]))
 }
 
-// Returns the nights for which a footnote gives each row a price or a closure. Only a list needs
+// Returns the nights for which a footnote prices or closes each marked row. Only a list needs
 // them, so there are no rows if it has none.
 fn Table.stated_nights(
   self,
@@ -278,7 +278,7 @@ fn Table.stated_nights(
     }
   }
 
-  for edit own in by_row { own.extend(for_all) }
+  for room in coverage.rooms { by_row[room.row].extend(for_all) }
   by_row.map(own => Nights.of(own))
 }
 

@@ -57,3 +57,26 @@ code=0
 "$PROGRAM" stay endless --terms --room Twin --arrive 2027-01-01 --depart 2427-01-01 > out 2> err || code=$?
 [ "$code" = 1 ]
 grep -qF 'line 3: the minimum stay is 146098 nights, and this stay has 146097' err
+
+# 5,000 rooms, of which one list prices all but the last.
+{
+  echo 'Room | Jul 2027*'
+  seq 5000 | sed 's/.*/Room, no & | 1/'
+  printf '* 14 Jul: '
+  seq 4999 | sed 's/.*/room, no & &/' | paste -s -d ';' | sed 's/;/, /g'
+} > listed
+code=0
+"$PROGRAM" rates listed --csv > out || code=$?
+[ "$code" = 1 ]
+[ "$(grep -c 'no \([0-9]*\)",.*,\1 on line 5002 (footnote \*),' out)" = 4999 ]
+grep 'no price for this room on line 5002' out | grep -qF 'no 5000"'
+
+# An entry of 200,000 words isn't tried as a name at each of them.
+{
+  printf 'Room | Jul 2027*\nTwin | 1\n* 14 Jul: '
+  seq 200000 | sed 's/.*/Twin/' | paste -s -d ' '
+} > rambling
+code=0
+"$PROGRAM" rates rambling --csv > out || code=$?
+[ "$code" = 1 ]
+[ "$(grep -c "unclear.*can't read" out)" = 1 ]
