@@ -230,6 +230,15 @@ fn Table.add_clause(self, edit all: Overrides, coverage: Coverage, clause: Claus
   })
 }
 
+spec fn Coverage.has_row(self, row: Int) -> Bool {
+  any room in @rooms { room.row == row }
+}
+
+spec fn is_own_or_unclear(source: Source, row: Int, list: RoomList) -> Bool {
+  source.content is :unclear(_)
+    or any entry in list.entries { entry.row == row and entry.content == source.content }
+}
+
 // `stated` has the nights on which the list's footnote prices or closes each row.
 fn Table.add_list(
   self,
@@ -239,9 +248,26 @@ fn Table.add_list(
   list: RoomList,
   stated: [Nights],
 ) {
+  // A list only gives a room its own entry's price, and gives nothing to a room that isn't marked.
+  claim all.offers.size == (old all).offers.size
+  claim every row in 0..all.offers.size {
+    every offer in all.offers[row] {
+      (old all).offers[row].has(offer)
+        or (coverage.has_row(row) and is_own_or_unclear(offer.source, row, list))
+    }
+  }
+
   named = @check_dates(edit all, coverage, clause, list.when) else return
   are_dates_sound = not named.is_empty() and named.is_within(coverage.nights)
   for entry in list.entries {
+    invariant all.offers.size == (old all).offers.size
+    invariant every row in 0..all.offers.size {
+      every offer in all.offers[row] {
+        (old all).offers[row].has(offer)
+          or (coverage.has_row(row) and is_own_or_unclear(offer.source, row, list))
+      }
+    }
+
     own = coverage.only(entry.row)
     all.add(own, coverage.source(clause, entry.content), room => room.share_of(named))
 
@@ -338,6 +364,8 @@ fn MarkedRoom.share_of(self, named: Nights) -> Nights {
 
 // Returns what the marks reach in one row, which may be nothing.
 fn Coverage.only(self, row: Int) -> Coverage {
+  claim every room in result.rooms { room.row == row and @has_row(row) }
+
   rooms = @rooms.filter(room => room.row == row)
   Coverage { symbol: @symbol, nights: Nights.of(rooms.flat_map(room => room.nights.spans)), rooms }
 }
@@ -383,6 +411,13 @@ fn Table.named_nights(self, when: When?, coverage: Coverage) -> Nights? {
 
 // Gives each room an offer for the nights that `reach` picks for it.
 fn Overrides.add(edit self, coverage: Coverage, source: Source, reach: fn(MarkedRoom) -> Nights) {
+  claim @offers.size == (old @offers).size
+  claim every row in 0..@offers.size {
+    every offer in @offers[row] {
+      (old @offers)[row].has(offer) or (coverage.has_row(row) and offer.source == source)
+    }
+  }
+
   coverage.spread(reach, (room, reached, rooms) => {
     kind: Kind = if source.content is :unclear(_) { :doubt } else { :footnote(room.marked) }
     @offers[room.row].push(Offer { source, kind, nights: reached, rooms })

@@ -10,8 +10,22 @@ pub data RoomList { when: When, entries: List<Entry> }
 // A room's price or closure. `text` is the whole entry, as it was typed.
 pub data Entry { row: Int, content: Content, text: Text }
 
+// Says whether the entry's text is its own room's name, and then just its price or its closure.
+spec fn Entry.is_as_typed(self, names: RoomNames) -> Bool {
+  any at in 0..=@text.size {
+    @text.slice(0, at) is some(name)
+      and @text.slice(at, @text.size) is some(rest)
+      and names.row_of(name) == @row
+      and read_stated(unicode.trim(rest)) == @content
+  }
+}
+
 // Returns none unless every entry can be read.
 pub fn RoomList.read(clause: Clause, names: RoomNames) -> RoomList? {
+  claim if result is some(list) {
+    every entry in list.entries { entry.is_as_typed(names) }
+  }
+
   if clause.is_in_note { return none }
   (period, some(listed)) = clause.text.trim_suffix(".").cut(':') else return none
   when = try When.read(period)
@@ -31,6 +45,8 @@ pub fn RoomList.read(clause: Clause, names: RoomNames) -> RoomList? {
 
 // A name may end with a number or a currency, so the entry has to have just one reading.
 fn Entry.read(text: Str, names: RoomNames) -> Entry? {
+  claim if result is some(entry) { entry.text == text and entry.is_as_typed(names) }
+
   // "Suite 2" may be that room with its price missing, and not the Suite's price.
   if names.row_of(text) is not none { return none }
   readings =
@@ -40,6 +56,8 @@ fn Entry.read(text: Str, names: RoomNames) -> Entry? {
 }
 
 fn Entry.split(text: Str, at: Int, names: RoomNames) -> Entry? {
+  claim if result is some(entry) { entry.text == text and entry.is_as_typed(names) }
+
   row = try names.row_of(text[..at])
   Entry { row, content: try read_stated(unicode.trim(text[at..])), text }
 }

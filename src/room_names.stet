@@ -11,6 +11,9 @@ pub type RoomNames {
 
 // `names` has an item for each row of the table's body, which is empty if the row is no room.
 pub fn RoomNames.of(names: [Text]) -> RoomNames {
+  // A name only leads to a row that has that name.
+  claim every key, row in result.rows { 0 <= row < names.size and name_key(names[row]) == key }
+
   var all = RoomNames {}
   for row, name in names {
     if name.is_empty() { continue }
