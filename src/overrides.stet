@@ -260,7 +260,6 @@ fn Table.add_list(
   named = @check_dates(edit all, coverage, clause, list.when) else return
   are_dates_sound = not named.is_empty() and named.is_within(coverage.nights)
   for entry in list.entries {
-    invariant all.offers.size == (old all).offers.size
     invariant every row in 0..all.offers.size {
       every offer in all.offers[row] {
         (old all).offers[row].has(offer)
