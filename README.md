@@ -87,6 +87,22 @@ A footnote's price opens a cell that isn't offered only if its mark is on that c
 there. If it's marked only elsewhere, as on the room or the season, those nights are a conflict. It
 does price a blank cell. NOTES.md has the finer points.
 
+## A price for each room
+A footnote's clause may be a *list*, with or without `--terms`:
+
+    * 12-16 Apr: Single 190, Double sea view €240, Suite closed
+
+That's dates, a colon, and entries that are parted by a comma and a space. An entry is a room's
+whole name, in any case and spacing, and then a price or `closed`.
+- **Each entry counts as a footnote for its one room.** So it beats a price for all rooms on the
+  same dates.
+- **A marked room that's left out is unclear on those dates,** with the source `no price for this
+  room`, except on a night when another clause of the same footnote prices or closes it.
+- **A listed room needs the footnote's mark,** as it does for any price. Without one it keeps its
+  rates, and its entry gets a warning.
+- **If any entry can't be read, or names no room,** the clause can't be read, and all its marked
+  nights are unclear. A list with no dates isn't read either, and nor is one in a note.
+
 ## Supplements and minimum stays
 These are *terms*, and they leave their nights unclear unless either command is given `--terms`. A
 term is a footnote's clause, in any case:
@@ -156,8 +172,14 @@ the same thing aren't noticed, and the run can end with 0, so read the title and
 
 ## What's proved, and what's tested
 The program first turns a sheet into *offers* and terms: what each mark says to a room, and which
-rooms and nights it reaches. That part is only tested. Given the offers, these are proved of a
-night's rate before any terms:
+rooms and nights it reaches. That part is only tested, apart from two things about lists:
+- An entry that's read is its own room's name, and then just its price or its closure. Parting the
+  list into entries, folding a name's case and spacing, and which lists are read are only tested.
+- A list offers a room no price or closure but that of the room's own entry, and offers nothing to a
+  room that its footnote's marks don't reach. That each entry does arrive, on which nights, and
+  which rooms are left out are only tested.
+
+Given the offers, these are proved of a night's rate before any terms:
 - One offer overrides another just when it's the more specific, by the rules above and in NOTES.md.
   Two never override each other, and one that's more specific than all the rest on a night gives the
   night its price, if it has one.
@@ -201,14 +223,14 @@ stay's room by its name, and printing. Besides examples, there are four kinds of
   lines that it cites, and for the warnings, both commands' tables and CSV, and the exit code. They
   have overlapping seasons, dittos, arrows, braces in cells and beside names, marks in every kind of
   place, and footnotes by date and by weekday, some of them missing, unreadable or in a note. They
-  have supplements and minimums, and are read with and without `--terms`. Adding a term to one
-  mustn't change a rate or price a night. They always have four named rooms and three seasons,
+  have lists, supplements and minimums, and are read with and without `--terms`. Adding a term to
+  one mustn't change a rate or price a night. They always have four named rooms and three seasons,
   within nine nights, so a footnote that crosses New Year has only examples. So do the route in a
-  source, such as `by 2 dittos`, and the other ways to word a term.
+  source, such as `by 2 dittos`, and the other ways to word a term or an entry.
 - **Sheets are damaged at random.** Each rate has to be a number on the line that it cites, and
   retyping a number on that line has to change it.
 - **Lines below the table** have to be in a footnote, or get one warning each.
 - **Single parts of a sheet are typed in many ways:** a heading's lines and labels, numbered marks,
   unknown words in a footnote, rows with no name, currencies, a title's years, `valid from`, seasons
-  with no year, `stop sale`, conditions above the table, padded titles and hooked braces. Each has
-  to be followed exactly, or else be reported.
+  with no year, `stop sale`, conditions above the table, padded titles, hooked braces, and lists of
+  rooms whose names are alike. Each has to be followed exactly, or else be reported.
