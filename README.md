@@ -171,47 +171,57 @@ the same thing aren't noticed, and the run can end with 0, so read the title and
   `winter` puts a title's year in doubt, and not `Ski season` or `Hiver`.
 
 ## What's proved, and what's tested
-The program first turns a sheet into *offers* and terms: what each mark says to a room, and which
-rooms and nights it reaches. That part is only tested, apart from two things about lists:
-- An entry that's read is its own room's name, and then just its price or its closure. Parting the
-  list into entries, folding a name's case and spacing, and which lists are read are only tested.
-- A list offers a room no price or closure but that of the room's own entry, and offers nothing to a
-  room that its footnote's marks don't reach. That each entry does arrive, on which nights, and
-  which rooms are left out are only tested.
+The program first turns a sheet into *offers* and terms. An offer is what one cell or footnote says
+to one room on some nights: a price, a closure, a blank or something unclear. That step is only
+tested, and the proofs start from its result. So a sheet that's misread can get a wrong rate, and
+still end with 0.
 
-Given the offers, these are proved of a night's rate before any terms:
-- One offer overrides another just when it's the more specific, by the rules above and in NOTES.md.
-  Two never override each other, and one that's more specific than all the rest on a night gives the
-  night its price, if it has one.
-- A night's sources are exactly the offers that reach it and aren't overridden, except that where a
-  footnote's price is one of them, a cell that isn't offered isn't overridden by a footnote that
-  says the same. If any offer reaches it, at least one stands, and otherwise it's in `no season`. An
-  offer changes no other night.
+Two things in that step are proved, and both are about lists:
+- An entry that's read is its own room's name, followed by just its price or its closure.
+- A list gives a room no price or closure but that of the room's own entry. It gives nothing to a
+  room that its footnote's marks don't reach.
+
+All else about lists is only tested: which ones are read, parting them into entries, matching a name
+in any case and spacing, which nights an entry reaches, and which rooms are left out.
+
+These are proved of a night's rate, before any terms:
+- One offer overrides another just when it's the more specific, by the rules above and in NOTES.md
+  for footnotes and seasons. Two never override each other. It's only tested that a number in a cell
+  beats one that's carried there, and that a list's entry counts as a footnote for one room.
+- A price that's more specific than every other offer for a night is that night's rate.
+- A night's *sources* are the offers that reach it and aren't overridden. There's one exception: if
+  a footnote's price is a source, a footnote that only closes a closed cell again doesn't override
+  that cell.
+- A night is in `no season` just when no offer reaches it. An offer changes only the nights that it
+  reaches.
+- A night is priced just when it has sources and they all give one price, which is its rate. So a
+  blank that isn't overridden is never priced.
+- A night is a conflict if two of its sources give different prices. It's `not offered` just when
+  it has sources and they all say so.
 - A night that a cell says isn't offered is priced only if a narrower season reaches it, or a price
   from that cell's own footnote. Finding which footnotes are a cell's own is only tested.
-- A night is priced just when it has sources and they all give one price, and that's its rate. So a
-  blank that isn't overridden is never priced. It's `not offered` just when all its sources say so.
-- If two of those sources give different prices, the night is a conflict.
-- An offer from a footnote that can't be followed leaves every night that it reaches unclear. (That
-  such an offer carries no price is checked as each one is made.)
+- A footnote that's found to be missing or unreadable leaves every night that it reaches unclear.
+  (That it carries no price is checked on every run.)
 
-Given the terms too, these are proved:
-- A term never changes a night's rate to another number, or its sources. A night that the offers
-  leave unpriced stays as it is, and has no terms.
-- A priced night becomes a conflict just when its supplements don't add up, by the rule above. It
-  cites each supplement that reaches it. If it stays priced, it has the minimum that holds by the
-  rule above. Putting the supplements in the order typed is only tested.
-- The list for `rates` has each room's nights once, in order, from the first that an offer reaches
-  to the last. Each has the rate, the sources and the terms that a stay would give it, and a run
-  ends only where those change.
+These are proved with the terms too:
+- A term never changes a night's rate to another number, and never changes its sources. An unpriced
+  night stays as it is, and has no terms.
+- A priced night cites each supplement that reaches it, and becomes a conflict just when the rule
+  for supplements says so. Otherwise it has the minimum that the rule for minimums picks. That
+  supplements are cited in the order typed is only tested.
+- `rates` lists each room's nights once, in order, from the first that an offer reaches to the last.
+  Each night has the rate, the sources and the terms that `stay` would give it, and a new row begins
+  only where those change.
 - A stay has each of its nights once, in order. It has a total just when they're all priced and it
-  meets each one's minimum, and the total is the sum of their rates and supplements. (A total or a
-  cost that's too large to hold is refused.) If it's too short, the minimum that's picked for its
-  warning is the longest, and the first typed if they tie.
-- A run that reads a sheet, and ends with 0 or 1, ends with 0 just when the sheet has no warnings
-  and all is settled. For `rates`, that means that no night in any room is a conflict, blank or
-  unclear. For `stay`, it means that every night has a price and its minimum is met. A run that
-  gives a warning never ends with 0.
+  meets each one's minimum. The total is the sum of their rates and supplements. (A total or a cost
+  that's too large to hold is refused.)
+- The minimum that's picked for a short stay's warning is the longest, and the first typed if they
+  tie.
+- Unless it ends with 2 or 3, a run that reads a sheet ends with 0 just when the sheet has no
+  warnings and all is settled. For `rates`, settled means that no night in any room is a conflict,
+  blank or unclear, so nights may still be `not offered` or in `no season`. For `stay`, it means
+  that every night has a price and its minimum is met.
+- A run that gives a warning never ends with 0.
 
 It's also proved that joining sets of nights, taking one from another, finding what they share and
 picking days of the week give exactly the right nights.
