@@ -115,3 +115,154 @@ They end with 0 unless I say otherwise.
   `Jul`, with `* 1-2 Aug: 150` and `† min 3 nights`, `--terms` gives a total for 1 August alone.
 - **A line of other charges becomes a room.** Under a table that's lined up with spaces,
   `City tax   2.50` is listed as a room at 2.50, even after an empty line.
+
+## 2027-01-07, at 5b162d0
+The code is as it was for the review above, so I looked where that one didn't: where the table
+begins, sheets from a spreadsheet, words in a heading, capitals, terms, and odd characters. I read
+all of the program but its sets of nights, and ran about a hundred hand-made sheets through the build.
+
+1,500 random sheets gave the same CSV with bars, tabs, spaces and Windows line ends. 200 rooms with a
+column for each of 730 nights took 0.6 s with `--terms`, and every cost was right. Wide characters,
+29 February, the years 0 and 9999, a total that's too large, and formulas in CSV all held.
+
+### Bugs, worst first
+Each of these ends with 0 and gives no warning, unless I say otherwise. A stay is given by its dates,
+as in `unfold stay SHEET --room Twin --arrive 2027-11-15 --depart 2027-11-17`. Otherwise the command
+is `unfold rates`.
+
+**7. A spreadsheet's line above the table becomes dates of the first season, so a closed hotel is
+sold.** Each `⇥` is a tab.
+
+    Rates 2027⇥⇥
+    Note:⇥Hotel closed in November⇥
+    ⇥⇥
+    Room⇥Jan-Jun⇥Jul-Oct
+    Twin⇥100⇥300
+
+Stay from 2027-11-15 to 2027-11-17.
+- Right: no total, and a warning, as when the note is in one cell. No season has November, and
+  README.md says that a line above the table that says `closed` gets a warning.
+- Got: 200.00, each night from `100 on line 5 (Twin / Hotel closed in)`. The note isn't in the title.
+- Likewise, `Valid:⇥1 Apr 2027 - 31 Oct 2027⇥` above the seasons `Apr-May` and `Jul-Aug` sells June,
+  September and October at the first season's price. `Basis:⇥per person⇥` gets no warning.
+
+**8. Nights that a heading closes or leaves out are the ones that it prices.**
+
+    Year: 2027
+    Room | Summer  | Winter (closed Nov)
+         | Apr-Oct | Dec-Mar
+    Twin | 200     | 100
+
+- Right: November has no price, or the sheet is refused. NOTES.md refuses a heading whose name
+  changes what its dates mean, as in `All year except Jul`.
+- Got: `2027-11-01  2028-03-31  100.00  100 on line 4 (Twin / Winter (closed)`.
+- Likewise, `All year apart from Jul-Aug` prices July and August, and nothing else. Over `Oct-Dec`,
+  `Low excluding Dec` prices December, and `Low, not in Nov` prices November.
+
+**9. The first of two tables is taken for a title, and its prices are lost.**
+
+    Rates 2027
+    Events    24-26 Dec
+    Twin      300
+
+    Room      Jan-Dec
+    Twin      100
+
+Stay from 2027-12-24 to 2027-12-26.
+- Right: a refusal, as with the tables the other way round, or with bars. NOTES.md says that a sheet
+  is refused if it has two tables. Or else 600.
+- Got: 200.00. The first table is repeated as the title, which CSV leaves out.
+- Likewise, with a table of `Villas` above one of `Rooms`, `rates --csv` has no villa in it.
+
+**10. In a table that's lined up with spaces, a heading's top line is lost if it has a label or is
+underlined.**
+
+    Year: 2027
+    Nights  Mon-Sun  Fri-Sat
+    Room    Jan-Dec  Jul-Aug
+    Twin    100      300
+
+Stay from 2027-07-12, a Monday, to 2027-07-14.
+- Right: 200, as it is with bars or with `Nights` rubbed out, or else a refusal. NOTES.md asks only
+  that a top line have words in two columns.
+- Got: 600.00, at the weekend's price. The line is repeated as the title.
+- It's the same with no label, and a rule under `Mon-Sun  Fri-Sat`. A top line of dates that's
+  labeled `Dates` is lost too.
+
+**11. A month with its year, as a season's name, stretches the season to the whole month.**
+
+    Year: 2027
+    Room | Base    | December 2027
+         | Jan-Dec | 24-26 Dec
+    Twin | 100     | 300
+
+Stay from 2027-12-01 to 2027-12-03.
+- Right: 200, as it is with just `December`. NOTES.md says that months on a heading's first line are
+  its name if the dates below name them too.
+- Got: 600.00. All of December is 300.
+- Likewise, the one-line heading `Last week of Dec` prices all of December, and `Late Jun - Aug`
+  begins on 1 June. Those names change what their dates mean, so NOTES.md has them refused.
+
+**12. The first of two currencies on a line becomes the sheet's.**
+
+    Rates 2027
+    Deposits in USD, rates in EUR
+    Room | Jul
+    Twin | 100
+
+- Right: EUR, or a refusal, as when the two are on lines of their own. NOTES.md refuses a sheet that
+  has two currencies.
+- Got: 100.00 under `Rate USD`.
+- Also, the line `Currency exchange at reception` puts `exchange at reception` in CSV's `currency`.
+
+**13. A dated price after `Note:` is sold through if it's in capitals.**
+
+    Year: 2027
+    Room | Jul
+    Twin | 100*
+    * NOTE: 200 ON 5 JUL
+
+- Right: 5 July is `UNCLEAR`, and the run ends with 1, as with `* Note: 200 on 5 Jul`. README.md says
+  that just dates and a price, straight after `Note:`, make those nights unclear.
+- Got: 100 on 5 July, and the footnote is only a remark. `NOTE: 5 JUL: 200 PER NIGHT` does the same.
+- Likewise, above the table, `5 JUL: 200 PER NIGHT` and `N/A ON 5 JUL` get no warning and unprice
+  nothing, though they do both in lower case.
+
+**14. A line of stars below the table is read as a footnote.**
+
+    Year: 2027
+    Room | Jul
+    Twin | 100*
+
+    * 5 Jul: 200
+
+    * * *
+
+- Right: 200 on 5 July, and 100 on the other nights. README.md lets a line of nothing but signs pass.
+- Got: all of July is `UNCLEAR`, with `can't read "* *"`, and the run ends with 1. On a sheet with no
+  marks, the line gets a warning, which README.md says that it doesn't.
+- With the real footnote missing, the stars stand in for it. July is sold at 100, and the run ends
+  with 0, though a missing footnote should make its nights unclear.
+
+### For the owner to decide
+README.md or NOTES.md allows each of these, or doesn't rule it out, and the review above doesn't list
+them. Each could sell a night wrongly, and ends with 0.
+- **A weekend price reopens a closed hotel.** With `† 1-14 Nov: closed` on the season, and
+  `* Sat: 150` on one room, that room is sold on both Saturdays, since its footnote is the narrower.
+  A cell that says `closed` would make them a conflict.
+- **`valid from` about something else moves the whole sheet.** Under `Rates 2027`,
+  `Cancellation policy valid from 1 Jan 2026` puts the seasons in 2026, and
+  `New city tax valid from 1 Jul 2027` puts `Jan-Jun` in 2028.
+- **Dates in the corner cell count for nothing, and aren't printed.** Under `Rates 2027`, with
+  `Valid from 1 Nov 2027` in the corner, `Jan-Mar` is in early 2027. Under `Printed 2026`, with
+  `Rates 2027` in the corner, July is in 2026.
+- **Plain closures after `Note:` are only remarks,** unless they're worded just so:
+  `Note: 5-9 Jul closed`, `Note: Closed: 5-9 Jul` and `Note: hotel closed 5-9 Jul` are all sold
+  through. So are the footnotes `* n/a` and `* POA`, and the room `Twin (closed 5-9 Jul)`.
+- **`--terms` misses some minimums.** One night gets a total under `* Minimum stay three nights`, or
+  in a season that's named `Min 7 nights`.
+- **`Room (per week)` in the corner isn't printed or warned of,** so 700 is charged for each night.
+- **A mark on one line of a heading reaches all its lines.** With `1-10 Apr` over `1-10 Sep*`,
+  `* Sat: 150` prices April's Saturdays too.
+- **Without bars, a top line that only one heading has is lost if it has a name before its dates.**
+  `High: 1 Jul - 31 Aug` over `20-31 Dec` is only a title, so summer is sold at the all-year price.
