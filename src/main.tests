@@ -810,6 +810,53 @@ test "a room may have its price in another list of the footnote" with scenarios 
   })
 }
 
+test "a spreadsheet's labeled lines above the table are its title" with scenarios {
+  page = "Rates 2027\t\t\nValid:\t1 Apr 2027 - 30 Nov 2027\t\nCurrency:\tEUR\t\n"
+    + "Note:\tHotel closed in November\t\n\t\t\nRoom\tApr-May\tJul-Oct\nTwin\t100\t300\n"
+  stdout = """
+    Rates 2027
+    Valid: 1 Apr 2027 - 30 Nov 2027
+    Currency: EUR
+    Note: Hotel closed in November
+
+    Room  First night  Last night   Rate EUR  Source
+    Twin  2027-04-01   2027-05-31     100.00  100 on line 7 (Twin / Apr-May)
+    Twin  2027-06-01   2027-06-30  no season
+    Twin  2027-07-01   2027-10-31     300.00  300 on line 7 (Twin / Jul-Oct)
+
+    """
+  with_tool(() => {
+    expect run_command("rates -", input: page) == CommandResult {
+      exit_code: 1,
+      stdout,
+      stderr: warning(4, "Note: Hotel closed in November"),
+    }
+  })
+}
+
+test "a spreadsheet's note doesn't sell the month that it closes" with scenarios {
+  page = "Rates 2027\t\t\nNote:\tHotel closed in November\t\n\t\t\n"
+    + "Room\tJan-Jun\tJul-Oct\nTwin\t100\t300\n"
+  stdout = """
+    Rates 2027
+    Note: Hotel closed in November
+
+    Night                Rate  Source
+    Sun 2027-10-31     300.00  300 on line 5 (Twin / Jul-Oct)
+    Mon 2027-11-01  no season
+    Total                none  2 nights in Twin, with 1 left unpriced
+
+    """
+  with_tool(() => {
+    expect run_command("stay - --room Twin --arrive 2027-10-31 --depart 2027-11-02", input: page)
+      == CommandResult {
+        exit_code: 1,
+        stdout,
+        stderr: warning(2, "Note: Hotel closed in November"),
+      }
+  })
+}
+
 // A line below the table. Its first piece is apart from the rest so that it always has one.
 type Below = empty | rule | footnote | closure | loose(Piece, List<Piece>)
 type Piece = Int where 0 <= it < words.size + signs.size
