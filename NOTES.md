@@ -28,6 +28,7 @@ SPEC.md doesn't settle these. Each has the answer that the program gives today.
     marks leave unpriced.
 13. A rate that comes from a list is the number printed after that room's own name.
 14. A sheet with no list gets the same answers as it did before lists were read.
+15. A line of the title never gives a season more nights.
 
 ## Other rules
 - The last date of `1 Jul - 31 Aug` is a night at that rate: the one that begins on 31 August.
@@ -130,6 +131,15 @@ SPEC.md doesn't settle these. Each has the answer that the program gives today.
 - In a table of tabs, a padded line in one season's column is that heading's top line if it touches
   the headings and has as many tabs. It's a title if it's more than just dates, and has a year, a
   currency, a condition, or `hotel`, `prices`, `rates` or `tariff`.
+- A label and one more cell are a title if an empty line or a line of the title parts them from the
+  headings. With a heading's label and dates, the sheet is refused instead.
+- If they touch the headings, a title's label with just days of the week is refused, and so is an
+  unknown label with any dates. Over one season's heading that has no label, an unknown label is
+  the corner, and a title's label with just dates is refused.
+- In any layout, a header's first line of dates is refused if the seasons have their dates further
+  down, and it looks like a title in two of four ways: an empty line after it, a label that isn't a
+  heading's, a colon after its label, or a label and a year. One way is enough if it stands above
+  the corner, or has a cell for only one of several seasons.
 - A currency in a heading, in a room's name or in brackets in the title counts toward the two that
   get a sheet refused, but isn't printed as the sheet's.
 - Room names match without regard to case or spacing.

@@ -52,7 +52,10 @@ footnotes are in `CONFLICT` on 15 July. Other unpriced nights are `UNCLEAR`, `no
 It's UTF-8 text with one table. Columns are divided by `|` or tabs, or are lined up under their
 headings with gaps of two spaces or more. Each heading has dates, and may have a name. The dates
 have to give all its nights: `Weekend Jul-Aug` is refused, and `Weekend Fri-Sat in Jul-Aug` is read.
-The tabs that a spreadsheet puts after a title, or on an empty line, are ignored.
+The tabs that a spreadsheet puts after a title, or on an empty line, are ignored. With tabs or
+bars, a line above the headings that's just a label and one more cell, such as `Note:` and
+`Hotel closed in November`, is read as one cell of the title. A line that may be either a title or a
+heading gets the sheet refused.
 
 - **Dates** name their month: `1 Jul - 31 Aug`, `Jul 14-16`, `24, 25 & 31 Dec`, `Jul-Aug`,
   `2027-07-14`, `Fri, Sat in Jul-Aug`. The year comes from the title, or from a line above the table
@@ -158,6 +161,12 @@ the same thing aren't noticed, and the run can end with 0, so read the title and
 - **Conditions above the table or in the corner** are the whole words `closed`, `stop sale` (or
   `stop-sale`) and `per person`. `Shut in July`, `Stop sales`, `Geschlossen` and `Rates pp` get no
   warning, and `Never closed` gets one.
+- **A label is a heading's** if it's made of words such as `Season`, `Dates`, `From`, `To`, `Period`
+  and `Nights`, or begins as a corner does, with `Room` or the like, and has no colon. Otherwise it's
+  a title's if it ends with a colon, states one of those conditions, or begins with `Note`, `Valid`,
+  `Validity`, `Year`, `Currency`, `Basis` or `Hotel`. So `Period` and `1-30 Nov`, straight above the
+  headings, are more dates of a season. So are dates there with no label, and dates over every
+  season in a line that stands where the corner would. An empty line under the title prevents that.
 - **A cell isn't offered** if all that it says is `closed`, `stop sale`, `n/a`, `na`, `x`,
   `on request`, `request`, `rq`, `poa`, `sold out` or dashes. Other words make it unclear, and then
   any footnote that reaches it can price it.

@@ -5,6 +5,7 @@ import ./braces
 import ./dates
 import ./figures
 import ./symbols
+import ./titles { Cut }
 import ./words { states_condition, words_of }
 
 pub data Line { number: Int, text: Text }
@@ -44,14 +45,16 @@ pub fn Layout.read(page: Str) -> Layout {
     lines.push(Line { number: index + 1, text })
   }
 
-  style = Style.all.first_where(style => lines.any(line => style.can_begin(line.text)))
-    else fail Fault { line: 1, message: "there's no table of rooms and seasons" }
+  join_title_cells(edit lines)
+  style = style_of(lines)
   start = table_start(style, lines)
   rows = split_rows(style, lines[start..table_end(style, lines, start)])
   body_start = 1 + (rows[1..].find_where(row => not row.continues_header())
     else fail Fault { line: rows[0].line, message: "the table has no rooms" })
 
   check_one_header(rows[0], rows[body_start..])
+  empty_lines = lines[start..rows[body_start].line].filter(line => is_empty(line.text))
+  titles.check_first_dates(rows[..body_start], empty_lines.map(line => line.number))
   Layout {
     above: written(lines[..start]),
     header: rows[..body_start],
@@ -59,6 +62,32 @@ pub fn Layout.read(page: Str) -> Layout {
     below: written(lines[last_sure_line(style, rows)..]),
     warnings: check_title(style, lines[..start]) + check_corner(rows[..body_start]),
   }
+}
+
+fn style_of(lines: [Line]) -> Style {
+  Style.all.first_where(style => lines.any(line => style.can_begin(line.text)))
+    else fail Fault { line: 1, message: "there's no table of rooms and seasons" }
+}
+
+// A line of the title may be a label and one more cell. With those joined, it can't begin the
+// table.
+fn join_title_cells(edit lines: List<Line>) {
+  style = style_of(lines)
+  if style is :spaces { return }
+  cuts = lines.filter_map(line => style.cut(line))
+  last = titles.last_labeled_line(cuts) else return
+  for cut in cuts {
+    if cut.line <= last { lines[cut.line - 1].text = cut.filled.join(" ") }
+  }
+}
+
+// Returns none for a rule, which may run through the headings.
+fn Style.cut(self, line: Line) -> Cut? {
+  if is_break(line.text) and not is_empty(line.text) { return none }
+  is_whole = self is :tabs and is_footnote(line.text)
+  cells = split_where(line, c => @divides_at(c) and not is_whole)
+  indent = cells.find_where(cell => not cell.is_empty()) else 0
+  Cut { line: line.number, indent, filled: cells.filter(cell => not cell.is_empty()) }
 }
 
 // Without bars, a top line that only one heading has looks just like a centered title.
@@ -108,6 +137,12 @@ fn Row.continues_header(self) -> Bool {
 }
 
 fn is_bar(c: Char) -> Bool { c is '|' | '│' | '┃' | '║' }
+
+fn Style.divides_at(self, c: Char) -> Bool {
+  if self is :bars { is_bar(c) } else { c == '\t' }
+}
+
+fn is_empty(text: Str) -> Bool { text.chars.all(c => c.is_space() or is_bar(c)) }
 
 // Says whether the line is empty, or is only a rule.
 fn is_break(text: Str) -> Bool {
@@ -209,8 +244,7 @@ fn Style.goes_on(self, lines: [Line], at: Int) -> Bool {
 
 fn split_rows(style: Style, lines: [Line]) -> List<Row> {
   match style {
-    :bars => rows_by(lines, line => split_where(line, c => is_bar(c)))
-    :tabs => rows_by(lines, line => split_where(line, c => c == '\t'))
+    :bars | :tabs => rows_by(lines, line => split_where(line, c => style.divides_at(c)))
     :spaces => {
       columns = aligned.Columns.find(written(lines))
       rows_by(lines, line => columns.split(line))

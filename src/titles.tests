@@ -154,6 +154,11 @@ test "a line that may be either a title or a heading gets the sheet refused" {
     and message.contains("title or")
 }
 
+test "with spaces, a title's dates don't become seasons" {
+  page = Typing.spaces.rows(2, "Season:|1 Mar 2027|30 Nov 2027/Room|Jul/Twin|100")
+  expect Sheet.read("Rates 2027\n{page}") fails Fault { line: 2, .. }
+}
+
 test "a table of one season isn't taken for the title of another" {
   rows = "Events|24-26 Dec/Twin|{each("300", "€300*", "closed")}//{tables[each(0, 5)]}"
   expect Sheet.read("Rates 2027\n" + each(Typing.tabs, Typing.bars).rows(2, rows)) fails Fault {

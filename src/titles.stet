@@ -1,0 +1,153 @@
+// Tells the title's lines from the headings', where a spreadsheet has cut both into cells.
+import ./aligned
+import ./cells
+import ./dates { When }
+import ./layout { Fault, Row }
+import ./symbols
+import ./words { states_condition, words_of }
+
+// A line's cells that have anything in them. `indent` counts the empty ones before the first.
+pub data Cut { line: Int, indent: Int, filled: List<Text> }
+
+// Whose line a label belongs on.
+type Owner = heading | title | unknown
+
+// Where a line stands above the headings.
+type Place =
+  | apart  // An empty line, or a line of the title, comes between.
+  | touching
+  | corner  // It touches one season's heading, which has no label of its own.
+
+const heading_words = "also and date dates day days end from month months name night nights of "
+  + "period periods start stay to until week weekday weekdays weekend weekends"
+
+const title_words = "basis currency hotel note notes valid validity year"
+
+fn owner_of(take label: Text) -> Owner {
+  _ = symbols.extract(edit label, _ => true)
+  words = words_of(label)
+  first = words.first() else return :unknown
+  if is_corner(label)
+      or words.all(word => heading_words.words().has(word) or aligned.corner_words.has(word)) {
+    return :heading
+  }
+
+  if label.ends_with(":") or title_words.words().has(first) or states_condition(label) {
+    :title
+  } else {
+    :unknown
+  }
+}
+
+fn is_corner(label: Str) -> Bool {
+  aligned.begins_with_corner(label) and not label.ends_with(":")
+}
+
+fn doubt(line: Int) -> Fault {
+  Fault {
+    line,
+    message: "can't tell whether this is a title or a heading: type a title in one cell",
+  }
+}
+
+// Returns the number of the title's last line that's a label and one more cell, if there is one.
+pub fn last_labeled_line(cuts: [Cut]) -> Int? {
+  margin = try cuts.filter_map(cut => if cut.filled.size > 1 { cut.indent } else { none }).min()
+  top = try find_heading(cuts, margin)
+  var place: Place = if cuts[top].filled.size == 1 { :corner } else { :touching }
+  var last: Int? = none
+  for cut in reverse cuts[..top] {
+    if not cut.is_pair(margin) {
+      if cut.filled.is_empty() or cut.indent <= margin { place = :apart }
+    } else if cut.is_title(place) {
+      (last, place) = (last else cut.line, :apart)
+    } else {
+      place = :touching
+    }
+  }
+
+  last
+}
+
+// Says whether the line is just a label and one more cell.
+fn Cut.is_pair(self, margin: Int) -> Bool {
+  @filled is [label, cell]
+    and (@indent <= margin or (label.ends_with(":") and not cell.ends_with(":")))
+}
+
+// Finds a line that's surely a heading. That's the first with cells for two seasons, but every line
+// of a table with one season is a pair. There it's the corner, or else the last line of dates.
+fn find_heading(cuts: [Cut], margin: Int) -> Int? {
+  var corner: Int? = none, found: Int? = none
+  for at, cut in cuts {
+    is_pair = cut.is_pair(margin)
+    if cut.filled.size > 1 and not is_pair { return at }
+    if is_pair and found is not none and cut.is_room() { break }
+    if is_pair and is_corner(cut.filled[0]) { corner = at }
+    if (is_pair or cut.indent > margin)
+        and cut.filled.last() is some(cell)
+        and dates.mentions_date(cell) {
+      found = corner else at
+    }
+  }
+
+  found
+}
+
+// Says whether a pair is a room and its price.
+fn Cut.is_room(self) -> Bool {
+  var text = copy @filled[1]
+  _ = symbols.extract(edit text, _ => true)
+  not @filled[0].ends_with(":")
+    and owner_of(@filled[0]) is not :title
+    and cells.read_row([text])[0].entry is :stated(:price(_) | :withheld(_))
+}
+
+// Says whether a pair is in the title. Fails if it may be either, and that could change the nights.
+fn Cut.is_title(self, place: Place) -> Bool {
+  cell = @filled[1]
+  is_dated = dates.mentions_date(cell) or dates.mentions_weekdays(cell)
+  match (owner_of(@filled[0]), place) {
+    (:heading, :apart) | (:unknown, :touching | :corner) if is_dated => fail doubt(@line)
+    (_, :apart) | (:unknown, :touching) => true
+    (:heading, _) | (:unknown, :corner) => false
+    (:title, _) => {
+      if When.read(cell) is some(when) and (when.has_weekdays() or place is :corner) {
+        fail doubt(@line)
+      }
+
+      true
+    }
+  }
+}
+
+// If the seasons have their dates further down, the header's first dates only add nights, so they
+// mustn't look like a title's. `empty_lines` has the numbers of the header's empty lines.
+pub fn check_first_dates(header: [Row], empty_lines: [Int]) {
+  at = header.find_where(row => row.cells.any(cell => names_month(cell))) else return
+  (first, rest) = (header[at], header[at + 1..])
+  column = first.cells.find_where(cell => names_month(cell)) else panic("the row has dates")
+  main = rest.last_where(
+    row => row.cells.all(cell => names_month(cell))
+      or (is_corner(row.label) and names_month(row.cells[column]))
+  ) else return
+
+  is_apart = empty_lines.any(line => first.line < line < main.line)
+  is_above_corner = rest.any(row => aligned.begins_with_corner(row.label))
+  if header[..at].any(row => is_corner(row.label)) and not (is_apart or is_above_corner) { return }
+
+  is_labeled = not first.label.is_empty()
+  signs_of_title = [
+    is_apart,
+    is_labeled and owner_of(first.label) is not :heading,
+    is_labeled and has_year(first) and not has_year(main),
+    first.label.ends_with(":") and not main.label.ends_with(":"),
+  ].count(sign => sign)
+
+  is_lone = first.cells.size > 1 and first.cells.count(cell => not cell.is_empty()) == 1
+  if signs_of_title >= (if is_above_corner or is_lone { 1 } else { 2 }) { fail doubt(first.line) }
+}
+
+fn names_month(text: Str) -> Bool { not dates.months_in(text).is_empty() }
+
+fn has_year(row: Row) -> Bool { row.cells.any(cell => dates.mentions_year(cell)) }
