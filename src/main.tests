@@ -857,6 +857,19 @@ test "a spreadsheet's note doesn't sell the month that it closes" with scenarios
   })
 }
 
+test "a heading that closes some nights doesn't sell them" with scenarios {
+  page = """
+    Year: 2027
+    Room | Summer  | Winter (closed Nov)
+         | Apr-Oct | Dec-Mar
+    Twin | 200     | 100
+    """
+  with_tool(() => {
+    expect run_command("rates -", input: page)
+      == refusal(`line 2: can't read "Winter (closed Nov)": list the dates that are in the season`)
+  })
+}
+
 // A line below the table. Its first piece is apart from the rest so that it always has one.
 type Below = empty | rule | footnote | closure | loose(Piece, List<Piece>)
 type Piece = Int where 0 <= it < words.size + signs.size
