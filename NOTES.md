@@ -116,6 +116,9 @@ SPEC.md doesn't settle these. Each has the answer that the program gives today.
 - A sheet is also refused if a heading's name or label changes what its dates mean, as in
   `Until 30 Jun` or `All year except Jul`, or if a further line of dates has a label other than
   `From`, `To`, `Also`, `Dates` or the like.
+- For dates that a heading leaves out, a label counts as the start of its line, unless it's the
+  header's first or begins as a corner does. A line that ends with `apart from` leaves out the next.
+  A closure that's carried to a cell counts toward a column that offers no room, and a blank doesn't.
 - Months on a heading's first line are its name if the dates below name them too, and are more dates
   if they name none of them. Otherwise the sheet is refused.
 - In a table that's lined up with spaces, a line is a row if it touches the last row, has a wide

@@ -167,6 +167,11 @@ the same thing aren't noticed, and the run can end with 0, so read the title and
   `Validity`, `Year`, `Currency`, `Basis` or `Hotel`. So `Period` and `1-30 Nov`, straight above the
   headings, are more dates of a season. So are dates there with no label, and dates over every
   season in a line that stands where the corner would. An empty line under the title prevents that.
+- **A heading leaves out dates,** and gets the sheet refused, if one of its lines has dates anywhere
+  after the whole words `closed`, `stop sale`, `not`, `excluding` or `apart from`. Those dates are a
+  month, a day of the week, or numbers like `24/12`. So `Not refundable Jul-Aug` is refused, but
+  `Winter (shut Nov)` sells November, and so does `Closed` on a line above `Nov`. A column whose
+  cells all say that the room isn't offered is exempt.
 - **A cell isn't offered** if all that it says is `closed`, `stop sale`, `n/a`, `na`, `x`,
   `on request`, `request`, `rq`, `poa`, `sold out` or dashes. Other words make it unclear, and then
   any footnote that reaches it can price it.

@@ -91,6 +91,13 @@ pub fn mentions_date(text: Str) -> Bool {
   tokenize(text).any(token => token is :month(_) | :weekday(_) | :date(_))
 }
 
+// Says whether the text has what may be dates in numbers alone, such as "24/12" or "24-26".
+pub fn mentions_numeric_date(text: Str) -> Bool {
+  unicode
+    .split_where(text, c => not c.is_digit() and c is not ('/' | '-' | '–'))
+    .any(run => tokenize(run) is [:number(1..=31), _, :number(1..=31), ..])
+}
+
 // Returns the months that the text names, where 1 is January.
 pub fn months_in(text: Str) -> List<Int> {
   tokenize(text).filter_map(token => match token {

@@ -81,6 +81,22 @@ pub fn Grid.reaches_a_room(self, spot: Spot) -> Bool {
     or @reach(spot).any(arrival => not @names[arrival.spot.row].is_empty())
 }
 
+// Returns the columns in which every room's cell says that it isn't offered, or is given that.
+pub fn Grid.withheld_columns(self) -> Set<Int> {
+  var withheld = Set<Spot>()
+  for origin in @spots() {
+    if @cell(origin).entry is not :stated(:withheld(_)) { continue }
+    for arrival in @reach(origin) { withheld.add(arrival.spot) }
+  }
+
+  var columns = Set.of(withheld.map(spot => spot.column))
+  for row, name in @names {
+    if not name.is_empty() { columns.retain(column => withheld.has(Spot { row, column })) }
+  }
+
+  columns
+}
+
 fn extended(take route: List<Leg>, carrier: Carrier) -> List<Leg> {
   if edit route.last() is some(leg) and leg.carrier == carrier {
     leg.count += 1

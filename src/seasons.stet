@@ -5,7 +5,7 @@ import ./dates { When }
 import ./layout { Fault, Row }
 import ./nights { Nights }
 import ./terms { Terms }
-import ./words { words_of }
+import ./words { after_phrase, words_of }
 
 pub data Season { name: Text, nights: Nights }
 
@@ -18,12 +18,17 @@ const end_words =
 
 const excluding_words = "but except excl excluding not outside"
 
+// These take out any dates that come later in their line. "Stop sale" is read as "closed".
+const excluding_phrases = ["apart from", "closed", "excluding", "not"]
+
 const longest_weekend = 4  // In nights, as at Easter.
 const july = 7
 
-pub fn read(header: [Row], terms: Terms) -> List<Season> {
+// No room is offered in the `withheld` columns, so their headings may say so.
+pub fn read(header: [Row], terms: Terms, withheld: Set<Int> = Set()) -> List<Season> {
   var seasons = List<Season>(), yearless_months = List<Int>()
   for column in 0..header[0].cells.size {
+    if not withheld.has(column) { check_exclusions(header, column) }
     (season, when) = read_season(header, column, terms)
     seasons.push(season)
     yearless_months.extend(when.yearless_months())
@@ -76,6 +81,36 @@ fn adds_dates(label: Str) -> Bool {
   words_of(label).all(word => adding_labels.words().has(word) or aligned.corner_words.has(word))
 }
 
+// All of a heading's dates are taken to be in its season, so it mustn't name any that aren't.
+fn check_exclusions(header: [Row], column: Int) {
+  var lines = heading_lines(header, column)
+
+  // The first label is the corner, which is about the whole sheet.
+  for index, row in header.filter(row => not row.label.is_empty()) {
+    if index > 0
+        and not aligned.begins_with_corner(row.label)
+        and not row.cells[column].is_empty() {
+      lines.push("{row.label} {row.cells[column]}")
+    }
+  }
+
+  if lines.first_where(text => leaves_out_dates(text)) is some(text) {
+    fail excludes_dates(text, header[0].line)
+  }
+}
+
+fn leaves_out_dates(text: Str) -> Bool {
+  words_of(text) is [.., "apart", "from"]
+    or excluding_phrases.any(
+      phrase => after_phrase(text, phrase) is some(rest)
+        and (dates.mentions_date(rest) or dates.mentions_numeric_date(rest))
+    )
+}
+
+fn excludes_dates(text: Str, line: Int) -> Fault {
+  Fault { line, message: "can't read \"{text}\": list the dates that are in the season" }
+}
+
 fn read_season(header: [Row], column: Int, terms: Terms) -> (Season, When) {
   (lines, line) = (heading_lines(header, column), header[0].line)
   if lines.is_empty() { fail Fault { line, message: "a column has no heading" } }
@@ -120,9 +155,7 @@ fn read_season(header: [Row], column: Int, terms: Terms) -> (Season, When) {
 fn check_lead(lead: Str, line: Int, when: When, covered: Nights) {
   words = words_of(lead).filter(word => word != "date")
   last = words.last() else return
-  if words.has("except") or excluding_words.words().has(last) {
-    fail Fault { line, message: "can't read \"{lead}\": list the dates that are in the season" }
-  }
+  if words.has("except") or excluding_words.words().has(last) { fail excludes_dates(lead, line) }
 
   if end_words.words().has(last) and when.has_lone_date() {
     fail Fault { line, message: "can't read \"{lead}\": give both ends, as in \"1 Jul - 31 Aug\"" }

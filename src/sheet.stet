@@ -38,9 +38,10 @@ pub fn Sheet.read(page: Str, reads_terms: Bool = false) -> Sheet {
   footer = Footer.read(parts.below)
   marks = overrides.take_marks(edit parts, footer)
   var sheet_terms = Terms.read(parts.above)
-  all_seasons = seasons.read(parts.header, sheet_terms)
+  cells = Grid.read(parts.body)
+  all_seasons = seasons.read(parts.header, sheet_terms, cells.withheld_columns())
 
-  body = Table { rows: parts.body, seasons: all_seasons, grid: Grid.read(parts.body) }
+  body = Table { rows: parts.body, seasons: all_seasons, grid: cells }
   body.check_names()
 
   start = sheet_terms.start else first_night(all_seasons)

@@ -22,3 +22,17 @@ pub fn states_condition(text: Str) -> Bool {
   spaced = " {words_of(text).join(" ")} "
   spaced.contains(" closed ") or spaced.contains(" per person ")
 }
+
+// Returns what follows some whole words, in lower case, or none if the text doesn't have them.
+pub fn after_phrase(text: Str, phrase: Str) -> Text? {
+  lower = plain(text)
+  parts = lower.split_text(phrase)
+  for at in 1..parts.size {
+    neighbors = [parts[at - 1].chars.last(), parts[at].chars.first()]
+    if not neighbors.any(c => c is some(next) and unicode.is_letter(next)) {
+      return parts[at..].join(phrase)
+    }
+  }
+
+  none
+}
