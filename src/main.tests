@@ -870,6 +870,15 @@ test "a heading that closes some nights doesn't sell them" with scenarios {
   })
 }
 
+test "a title's euros aren't added to a footnote's dollars" with scenarios {
+  title = each("Rates 2027 (EUR per night)", "Rates 2027 EUR", "Rates 2027 in €/night")
+  page = "{title}\nRoom | Jul\nTwin | 100*\n\n* 5 Jul: USD 200\n"
+  with_tool(() => {
+    expect run_command("stay - --room Twin --arrive 2027-07-04 --depart 2027-07-06", input: page)
+      == refusal("line 1: this is in EUR, but the sheet is in USD")
+  })
+}
+
 // A line below the table. Its first piece is apart from the rest so that it always has one.
 type Below = empty | rule | footnote | closure | loose(Piece, List<Piece>)
 type Piece = Int where 0 <= it < words.size + signs.size
