@@ -606,6 +606,64 @@ test "a sheet is refused just when it names two currencies, wherever they stand"
   }
 }
 
+// The ways to name each currency. Only the first two of each can stand beside a price.
+const spellings = [
+  ["EUR", "€", "€"],
+  ["USD", "US$", "$"],
+  ["BRL", "BRL", "R$"],
+  ["INR", "INR", "₹"],
+]
+
+const neighbors = ["", " ", "(", ")", "[", "/", "-", ";", "*", "'", "=", "5", "\u{a0}", "é "]
+
+type Currency = Int where 0 <= it < spellings.size
+type Neighbor = Int where 0 <= it < neighbors.size
+
+test "a title's currency counts however it's typed, against a price wherever that stands" (
+  titled: Currency,
+  priced: Currency,
+  around: (Neighbor, Neighbor),
+  forms: (Label, Bool),
+) {
+  name = "{neighbors[around.0]}{spellings[titled][forms.0 - 1]}{neighbors[around.1]}"
+  price = "{spellings[priced][if forms.1 { 1 } else { 0 }]} 9"
+  rest = each(
+    "A | {price}",
+    "A | 1*\n* 5 Jul: {price}",
+    "A | 1*\n* 5 Jul: A {price}",
+    "A | 1*\nB | 1\n* 5 Jul: A 2, B {price}",
+    "A | 1*\n* Sat in 5-6 Jul: {price}",
+    "A | 1*\n* Note: {price} on 5 Jul",
+    "A | 1\n* 5 Jul: {price}",
+    "A | 1\n5 Jul: {price}",
+    "A | 1\n | } {price}",
+  )
+
+  table = "Year: 2027\nRoom | Jul\n{rest}"
+  page = "Rates {name} per night\n{table}"
+  if titled == priced {
+    expect Sheet.read(page).currency == Sheet.read(table).currency
+  } else {
+    expect Sheet.read(page) fails Fault { message, .. } and message.contains("but the sheet is in")
+  }
+}
+
+test "a title can't have two currencies by itself" {
+  title = each("Deposits in USD, rates in EUR", "Currency: EUR/USD", "EUR\n£", "Rates A$, US$")
+  expect Sheet.read("{title}\nRoom | Jul 2027\nA | 1") fails Fault { .. }
+}
+
+test "a title with one currency keeps the sheet's, even if that's in words" {
+  (title, currency) = each(
+    ("Rates EUR", ""),
+    ("EUROPA HOTEL, AUDIO TOURS\nCurrency: USD", "USD"),
+    ("Currency: EUR per night", "EUR per night"),
+    ("Rates €\nCurrency: Euro", "Euro"),
+    ("Rates C$\nCurrency: $", "$"),
+  )
+  expect (Sheet.read("{title}\nRoom | Jul 2027\nA | 1").currency else "") == currency
+}
+
 // Returns each run in the first room, with its first night, its rate and the lines of its terms.
 fn runs_with_terms(body: Str) -> List<Text> {
   Sheet.read(header + body, reads_terms: true).rooms[0].periods().map(period => {
