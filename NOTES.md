@@ -29,6 +29,7 @@ SPEC.md doesn't settle these. Each has the answer that the program gives today.
 13. A rate that comes from a list is the number printed after that room's own name.
 14. A sheet with no list gets the same answers as it did before lists were read.
 15. A line of the title never gives a season more nights.
+16. If a sheet's title and prices have the codes or signs of two currencies, I get no rates.
 
 ## Other rules
 - The last date of `1 Jul - 31 Aug` is a night at that rate: the one that begins on 31 August.
@@ -143,7 +144,11 @@ SPEC.md doesn't settle these. Each has the answer that the program gives today.
   down, and it looks like a title in two of four ways: an empty line after it, a label that isn't a
   heading's, a colon after its label, or a label and a year. One way is enough if it stands above
   the corner, or has a cell for only one of several seasons.
-- A currency in a heading, in a room's name or in brackets in the title counts toward the two that
-  get a sheet refused, but isn't printed as the sheet's.
+- A currency in a heading, in a room's name or anywhere in the title counts toward the two that get
+  a sheet refused, and so does that of a price that sets no rate. The title's is printed as the
+  sheet's only after `in` or `Currency`.
+- A currency that's given in words, as in `Currency: Euro`, differs from any code or sign on a
+  price, in a heading or a room's name, or by itself in brackets in the title. It isn't compared
+  with the rest of the title.
 - Room names match without regard to case or spacing.
 - A stay's CSV has no row for the total.

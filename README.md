@@ -156,7 +156,8 @@ but dashes or other signs, get none. The rule has limits:
   empty line, and put no wide gaps in the lines after it.
 
 ## The limits of the word lists
-The program knows only short lists of English words. Those below match in any case. Other words for
+The program knows only short lists of English words. Those below match in any case, but for
+currency codes. Other words for
 the same thing aren't noticed, and the run can end with 0, so read the title and the remarks.
 - **Conditions above the table or in the corner** are the whole words `closed`, `stop sale` (or
   `stop-sale`) and `per person`. `Shut in July`, `Stop sales`, `Geschlossen` and `Rates pp` get no
@@ -172,6 +173,10 @@ the same thing aren't noticed, and the run can end with 0, so read the title and
   month, a day of the week, or numbers like `24/12`. So `Not refundable Jul-Aug` is refused, but
   `Winter (shut Nov)` sells November, and so does `Closed` on a line above `Nov`. A column whose
   cells all say that the room isn't offered is exempt.
+- **Two currencies** get a sheet refused, wherever they stand in the title. A currency is one of
+  about forty codes, as a whole word in capitals, or a common sign such as `€`, `£`, `$`, `R$` or
+  `₹`. So `euros` and `eur` don't count, and `HOTEL DON RON` does. A bare `$` or `¥` agrees with
+  any one currency that uses it. A price that can't be read doesn't count, and nor does a remark.
 - **A cell isn't offered** if all that it says is `closed`, `stop sale`, `n/a`, `na`, `x`,
   `on request`, `request`, `rq`, `poa`, `sold out` or dashes. Other words make it unclear, and then
   any footnote that reaches it can price it.

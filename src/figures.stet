@@ -10,6 +10,8 @@ pub type Figure {
   pub readonly currency: Text?,
 }
 
+const code_size = 3
+
 // Any three capitals won't do, or "30 OFF" and "ADD 30" would be prices.
 const currency_codes = "AED ARS AUD BGN BRL CAD CHF CLP CNY COP CZK DKK EGP EUR FJD GBP HKD HUF "
   + "IDR ILS INR ISK JPY KES KRW LKR MAD MUR MXN MYR NOK NZD PEN PHP PLN QAR RON SAR SEK SGD THB "
@@ -41,11 +43,51 @@ pub fn read_currency(text: Str) -> Text? {
   }
 }
 
-// Returns the currencies that stand among some words, as in "High season (EUR)".
+// Returns the currencies anywhere in a text, as in "High season (EUR)" or "from €90/night". A code
+// has to be a whole word.
 pub fn currencies_in(text: Str) -> List<Text> {
-  unicode
-    .split_where(text, c => c.is_space() or c is '(' | ')' | '.' | ',' | ':' | '/')
-    .filter_map(word => read_currency(word))
+  var names = List<Text>(), rest = text
+  while not rest.is_empty() {
+    (word, after) = unicode.split_prefix_where(rest, c => unicode.is_letter(c))
+    sign = after[..after.chars.first()?.utf8_size() else 0]
+    if word.size == code_size and read_currency(word) is some(code) { names.push(code) }
+    if (read_sign(rest[..word.size + sign.size]) else read_sign(sign)) is some(name) {
+      names.push(name)
+    }
+
+    rest = after[sign.size..]
+  }
+
+  names
+}
+
+// Knows more signs than a price may have, so that they can't pass for another currency's.
+pub fn read_sign(text: Str) -> Text? {
+  match text {
+    "€" | "£" | "US$" | "$" | "¥" => read_currency(text)
+    "A$" | "AU$" => "AUD"
+    "C$" | "CA$" => "CAD"
+    "HK$" => "HKD"
+    "NZ$" => "NZD"
+    "R$" => "BRL"
+    "S$" => "SGD"
+    "E£" => "EGP"
+    "₹" => "INR"
+    "฿" => "THB"
+    "₩" => "KRW"
+    "₪" => "ILS"
+    "₫" => "VND"
+    "₱" => "PHP"
+    "₺" => "TRY"
+    "₽" => "RUB"
+    else => none
+  }
+}
+
+// Says whether a currency's name is a code or a sign, and not words such as "Swiss francs".
+pub fn is_code_or_sign(name: Str) -> Bool {
+  read_currency(name) is not none
+    or (name.size == code_size and name.bytes.all(b => b is 'A'..='Z'))
 }
 
 // Reads "1200", "1,200.50" or "1.200,50". "1.200" could be either of two amounts, so it's none.

@@ -127,6 +127,12 @@ pub fn Clause.meaning(self) -> Meaning {
   Meaning { when, content: unclear, may_go_on: not is_just_a_change(said) }
 }
 
+// Says whether the clause is dates and a price, even if it's in a note.
+pub fn Clause.states_price(self) -> Bool {
+  split_clause(after_note(@text) else @text) is some((_, said))
+    and read_stated(said) is some(:price(_))
+}
+
 // Reads a price or a closure.
 pub fn read_stated(text: Str) -> Content? {
   cells.read_statement(text.trim_suffix(" per night").trim_suffix(" a night"))

@@ -2,13 +2,14 @@
 import time
 import unicode
 import ./figures
-import ./footnotes { Footer }
+import ./footnotes { Clause, Footer }
 import ./grid { Grid, Spot }
-import ./layout { Fault, Layout, Row }
+import ./layout { Fault, Layout, Line, Row }
 import ./night_terms { RoomTerm }
 import ./nights { Night, Nights, Span, covers }
 import ./offers { Content, Offer, Source, Verdict }
 import ./overrides
+import ./room_lists { RoomList }
 import ./room_names { RoomNames, name_key }
 import ./seasons { Season }
 import ./terms { Terms }
@@ -67,7 +68,7 @@ pub fn Sheet.read(page: Str, reads_terms: Bool = false) -> Sheet {
   body.add_cell_offers(edit rooms)
   rooms.retain(room => not room.name.is_empty())
   note_currencies(edit sheet_terms, rooms)
-  check_named_currencies(sheet_terms, parts)
+  check_named_currencies(sheet_terms, parts, body.priced_lines(footer, names))
   warnings = parts.warnings + body.unused_entries() + notes.warnings
   Sheet {
     title: parts.above.map(line => Text(unicode.trim(line.text))),
@@ -161,9 +162,35 @@ fn note_currencies(edit sheet_terms: Terms, rooms: [Room]) {
   }
 }
 
-// A currency in a name may hold for only part of the table, so it has to agree with the others, but
-// doesn't become the sheet's. In a title, only one in brackets counts, since "RON" may be a name.
-fn check_named_currencies(take named: Terms, parts: Layout) {
+// Returns the prices in a currency that may be in no offer: those below the table, and those on a
+// row with no name.
+fn Table.priced_lines(self, footer: Footer, names: RoomNames) -> List<Line> {
+  var lines = List<Line>()
+  for row, name in @grid.names {
+    if not name.is_empty() { continue }
+    for column in 0..@seasons.size {
+      if @grid.cell(Spot { row, column }).entry is :stated(:price(figure)) {
+        lines.push(Line { number: @rows[row].line, text: figure.printed })
+      }
+    }
+  }
+
+  loose =
+    footer.other_lines.map(line => Clause { line: line.number, text: unicode.trim(line.text) })
+  for clause in footer.footnotes.values().join([]) + loose {
+    if not figures.currencies_in(clause.text).is_empty()
+        and (clause.states_price() or RoomList.read(clause, names) is not none) {
+      lines.push(Line { number: clause.line, text: clause.text })
+    }
+  }
+
+  lines
+}
+
+// A currency in a name or the title may hold for only part of the table, so it has to agree with
+// the others, but doesn't become the sheet's. Nor does that of a price that sets no rate.
+fn check_named_currencies(take named: Terms, parts: Layout, priced_lines: [Line]) {
+  named.currency = named.currency.map(name => figures.read_sign(name) else name)
   for line in parts.above {
     bracketed = unicode.words(line.text).filter(word => word.starts_with("(") and word.has(')'))
     for name in figures.currencies_in(bracketed.join(" ")) {
@@ -178,6 +205,12 @@ fn check_named_currencies(take named: Terms, parts: Layout) {
 
   for row in parts.body {
     for name in figures.currencies_in(row.label) { named.note_currency(name, row.line) }
+  }
+
+  // "Currency: Euro" isn't a second currency beside "Rates EUR".
+  if named.currency is some(name) and not figures.is_code_or_sign(name) { named.currency = none }
+  for line in parts.above + priced_lines {
+    for name in figures.currencies_in(line.text) { named.note_currency(name, line.number) }
   }
 }
 

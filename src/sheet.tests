@@ -614,7 +614,7 @@ const spellings = [
   ["INR", "INR", "₹"],
 ]
 
-const neighbors = ["", " ", "(", ")", "[", "/", "-", ";", "*", "'", "=", "5", "\u{a0}", "é "]
+const neighbors = ["", " ", "(", ")", "[", "/", "-", ";", "*", "'", "=", "5", "\u{a0}", " é "]
 
 type Currency = Int where 0 <= it < spellings.size
 type Neighbor = Int where 0 <= it < neighbors.size
@@ -659,6 +659,7 @@ test "a title with one currency keeps the sheet's, even if that's in words" {
     ("EUROPA HOTEL, AUDIO TOURS\nCurrency: USD", "USD"),
     ("Currency: EUR per night", "EUR per night"),
     ("Rates €\nCurrency: Euro", "Euro"),
+    ("Rates (₹)\nCurrency: ₹", "₹"),
     ("Rates C$\nCurrency: $", "$"),
   )
   expect (Sheet.read("{title}\nRoom | Jul 2027\nA | 1").currency else "") == currency
