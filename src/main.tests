@@ -879,6 +879,19 @@ test "a title's euros aren't added to a footnote's dollars" with scenarios {
   })
 }
 
+test "a season isn't priced in another year than its name gives" with scenarios {
+  page = """
+    Rates 2027
+    Room | Summer 2027 | Early 2028
+         | Apr-Dec     | Jan-Mar
+    Twin | 100         | 300
+    """
+  with_tool(() => {
+    expect run_command("rates -", input: page)
+      == refusal(`line 2: "Early 2028" has no night in 2028: give its year`)
+  })
+}
+
 // A line below the table. Its first piece is apart from the rest so that it always has one.
 type Below = empty | rule | footnote | closure | loose(Piece, List<Piece>)
 type Piece = Int where 0 <= it < words.size + signs.size
