@@ -221,3 +221,35 @@ test "a winter's spring is never put before its autumn" (first: Month, more: Lis
     expect read(parts.header, given) == read(parts.header, year_2027)
   }
 }
+
+type NamedYear = Int where 2026 <= it <= 2029
+
+test "a season has a night in its name's one year, or else is refused" (
+  year: NamedYear,
+  months: (Month, Month),
+  valid: Month,
+) {
+  terms = Terms { start: time.Date.of(2027, each(1, valid), 1) }
+  period = "{time.month_names[months.0 - 1]} - {time.month_names[months.1 - 1]}"
+  unnamed = season_of("Room | Low\n | {period}", terms) catch _ { return }
+
+  next = year + 1
+  (name, has_one_year) = each(
+    ("{year}", true),
+    ("Early {year}", true),
+    ("Fair ({year}), week 2", true),
+    ("{year}-early, FY{year}", true),
+    ("Winter {year}/{next % 100}", false),
+    ("{year} - '{next % 100}", false),
+    ("{year} and {next}", false),
+    ("Tariff 1{year}", false),
+  )
+
+  header = "Room | {name}\n | {period}"
+  if has_one_year and not unnamed.contains("{year}-") {
+    expect season_of(header, terms) fails Fault { message, .. }
+      and message.ends_with("give its year")
+  } else {
+    expect season_of(header, terms) == unnamed.replace("Low", name)
+  }
+}
