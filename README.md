@@ -64,7 +64,7 @@ heading gets the sheet refused.
 - **A season whose year is in doubt** gets the sheet refused. A range with no year can't include
   both the `Valid` day and the day before it, unless that day is 1 January. If the year comes only
   from a title with the word `winter`, seasons with no year can't begin both before July and after
-  June.
+  June. A season whose name has just one year, as `Early 2028` does, needs a night in that year.
 - **Prices** are like `120`, `€120`, `1,200.50` or `1.200,50 EUR`. `closed`, `n/a`, `on request` or
   a dash means that the room isn't offered. `stop sale` means `closed`, wherever it stands.
 - **A ditto** (`"`, `''`, `do.`) repeats the cell above.
@@ -188,6 +188,9 @@ the same thing aren't noticed, and the run can end with 0, so read the title and
 - **A sheet's twelve months** are moved only by `Valid` at the start of a line, or `valid from`.
   `Effective 1 Nov 2027` gives just its year, and `Rates valid from 1 Nov` gives nothing. Only
   `winter` puts a title's year in doubt, and not `Ski season` or `Hiver`.
+- **A year in a season's name** is a number from 2000 to 2099. It never moves the season, and one
+  night in that year is enough. `Early '28` has none, and `Winter 2027/28` has two, so neither is
+  checked.
 
 ## What's proved, and what's tested
 The program first turns a sheet into *offers* and terms. An offer is what one cell or footnote says

@@ -4,7 +4,7 @@ import ./aligned
 import ./dates { When }
 import ./layout { Fault, Row }
 import ./nights { Nights }
-import ./terms { Terms }
+import ./terms { Terms, year_in_name }
 import ./words { after_phrase, words_of }
 
 pub data Season { name: Text, nights: Nights }
@@ -142,12 +142,22 @@ fn read_season(header: [Row], column: Int, terms: Terms) -> (Season, When) {
     fail Fault { line, message: "\"{period}\" goes past {end}, when the sheet ends" }
   }
 
+  if year_in_name(name) is some(year) and not has_night_in(covered, year) {
+    fail Fault { line, message: "\"{name}\" has no night in {year}: give its year" }
+  }
+
   check_lead(name, line, when, covered)
   for row in header {
     if not row.cells[column].is_empty() { check_lead(row.label, row.line, when, covered) }
   }
 
   (Season { name: if name.is_empty() { period } else { name }, nights: covered }, when)
+}
+
+fn has_night_in(covered: Nights, year: Int) -> Bool {
+  covered.spans.any(
+    span => nights.date_of(span.first).year <= year <= nights.date_of(span.last).year
+  )
 }
 
 // A season's name and the labels of its lines aren't read, so they mustn't change what its dates

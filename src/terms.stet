@@ -118,16 +118,28 @@ fn year_in_title(lines: [Line]) -> Int? {
   if words.any(word => word.starts_with("20") and word.chars.any(c => is_link(c))) { return none }
 
   [year] = years.keys() else return none
+  if is_joined_to_next(Int(year), words.join("")) { none } else { Int(year) }
+}
+
+// Returns the year in a season's name, if there's just one.
+pub fn year_in_name(name: Str) -> Int? {
+  numbers = unicode.split_where(name, c => not c.is_digit()).filter_map(digits => digits.to_int())
+  [year] = Set.of(numbers.filter(number => 2000 <= number <= 2099)).keys() else return none
+  if is_joined_to_next(year, unicode.words(name).join("")) { none } else { year }
+}
+
+// Says whether a text with no spaces has the next year after this one, as "2027/28" does.
+fn is_joined_to_next(year: Int, text: Str) -> Bool {
   next = "{year + 1}"
-  parts = unicode.split_where(words.join("").replace("'", ""), c => is_link(c))
+  parts = unicode.split_where(text.replace("'", ""), c => is_link(c))
   for at in 1..parts.size {
     if parts[at - 1].ends_with("{year}")
         and (parts[at].starts_with(next) or parts[at].starts_with(next[2..])) {
-      return none
+      return true
     }
   }
 
-  Int(year)
+  false
 }
 
 fn is_link(c: Char) -> Bool { c is '/' | '-' | '–' | '—' }
