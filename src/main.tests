@@ -892,6 +892,33 @@ test "a season isn't priced in another year than its name gives" with scenarios 
   })
 }
 
+test "a listed room is unclear on the list's nights outside its own marked seasons" with scenarios {
+  page = """
+    Year: 2027
+    Room   | Apr  | May
+    Single | 90*  | 100
+    Double | 120* | 130*
+
+    * 29 Apr - 2 May: Single 190, Double 240
+    """
+  stdout = """
+    Year: 2027
+
+    Room    First night  Last night     Rate  Source
+    Single  2027-04-01   2027-04-28    90.00  90 on line 3 (Single / Apr)
+    Single  2027-04-29   2027-04-30   190.00  190 on line 6 (footnote *)
+    Single  2027-05-01   2027-05-02  UNCLEAR  dates outside the marked seasons on line 6 (footnote *)
+    Single  2027-05-03   2027-05-31   100.00  100 on line 3 (Single / May)
+    Double  2027-04-01   2027-04-28   120.00  120 on line 4 (Double / Apr)
+    Double  2027-04-29   2027-05-02   240.00  240 on line 6 (footnote *)
+    Double  2027-05-03   2027-05-31   130.00  130 on line 4 (Double / May)
+
+    """
+  with_tool(() => {
+    expect run_command("rates -", input: page) == CommandResult { exit_code: 1, stdout }
+  })
+}
+
 // A line below the table. Its first piece is apart from the rest so that it always has one.
 type Below = empty | rule | footnote | closure | loose(Piece, List<Piece>)
 type Piece = Int where 0 <= it < words.size + signs.size
