@@ -452,30 +452,49 @@ fn Saying.has_unknown_words(self) -> Bool {
   self is :minimum(_) | :list(_, _) | :misspelled_list(_)
 }
 
-// A list's dates reach what any clause's would, and each entry takes its own room's part of that.
+// Each entry is a footnote for its room alone. For the rooms that it leaves out, a list's dates
+// reach what any clause's would.
 fn Draft.clause_effects(self, index: Int, clause: Clause, line: Int) -> List<Effect> {
   entries = clause.saying.entries()
   if entries.is_empty() or clause.dates is none or @marked(index).is_empty() {
     return [@effect(index, clause, line)]
   }
 
-  whole = @effect(index, Clause { ..clause, saying: :closed }, line)
+  closure = Clause { ..clause, saying: :closed }
+  whole = @effect(index, closure, line)
+  listed = entries.map(entry => Int(entry.room))
   bare = Effect { note: index, citation: whole.citation, marked: whole.marked }
-  left_out = whole.reached.filter(((room, _)) => not entries.any(entry => entry.room == room))
-  entry_effects = entries.map(entry => {
-    value: Value = if entry.price is some(price) { :price(price) } else { :closed }
-    is_marked = whole.marked.any(((room, _)) => room == entry.room)
-    is_changed = whole.reached.union(whole.doubted).any(((room, _)) => room == entry.room)
+  var all: List<Effect> = [
+    Effect {
+      ..whole,
+      reached: Set(),
+      doubted: whole.doubted.filter(((room, _)) => not listed.has(room)),
+    },
     Effect {
       ..bare,
-      citation: Citation { ..whole.citation, value },
-      reached: whole.reached.filter(((room, _)) => room == entry.room),
-      is_idle_entry: not is_marked or not (is_changed or whole.names_no_nights),
-    }
-  })
+      doubted: whole.reached.filter(((room, _)) => not listed.has(room)),
+      is_omission: true,
+    },
+  ]
 
-  [Effect { ..whole, reached: Set() }, Effect { ..bare, doubted: left_out, is_omission: true }]
-    + entry_effects
+  for at, entry in entries {
+    if not whole.marked.any(((room, _)) => room == entry.room) {
+      all.push(Effect { ..bare, is_idle_entry: true })
+      continue
+    }
+
+    value: Value = if entry.price is some(price) { :price(price) } else { :closed }
+    alone = @effect(index, closure, line, only_room: entry.room)
+    all.push(Effect {
+      ..bare,
+      citation: Citation { ..whole.citation, value },
+      reached: alone.reached,
+      doubted: if listed[..at].has(entry.room) { Set() } else { alone.doubted },
+      is_idle_entry: alone.names_no_nights and not whole.names_no_nights,
+    })
+  }
+
+  all
 }
 
 // A footnote that's missing or can't be read puts all its marked nights in doubt.
@@ -493,9 +512,16 @@ fn Draft.doubt(self, index: Int, line: Int, origin: Str) -> Effect {
   effect
 }
 
-fn Draft.effect(self, index: Int, clause: Clause, line: Int, is_in_note: Bool = false) -> Effect {
+fn Draft.effect(
+  self,
+  index: Int,
+  clause: Clause,
+  line: Int,
+  is_in_note: Bool = false,
+  only_room: Int? = none,
+) -> Effect {
   value = @value_of(clause.saying, is_in_note)
-  marked = @marked(index)
+  marked = @marked(index).filter(((room, _)) => room == (only_room else room))
   citation = Citation { value, line, origin: "footnote {note_symbols[index]}" }
   unread = @doubt(index, line, citation.origin)
 
@@ -521,7 +547,7 @@ fn Draft.effect(self, index: Int, clause: Clause, line: Int, is_in_note: Bool = 
 
     if dates is :weekdays(_, _) and not is_picked { continue }
     effect.names_no_nights = false
-    for room in rooms {
+    for room in rooms.filter(room => room == (only_room else room)) {
       is_reached = @marks_row(index, room) or marked_today.any(((r, _)) => r == room)
       is_stray = marked.any(((r, _)) => r == room) and marked_today.is_empty()
       if is_reached and value is not :unclear {

@@ -780,6 +780,30 @@ test "an entry that changes none of its room's nights gets a warning" {
   expect warnings.map(warning => warning.message.cut(':').1?.trim() else "") == expected
 }
 
+type ListDates = Int where 0 <= it < list_dates.size
+
+// The sheet runs for thirteen months, so 2 January comes twice.
+const list_dates = ["29 Apr - 2 May", "5 May", "Sat", "Sat in Apr-May", "2 Jan", "30 Dec - 2 Jan"]
+
+// Returns a row of a sheet with three seasons. Its name or any of its cells may have the symbol.
+fn marked_row(name: Str, marks: [Bool; 4], symbol: Str) -> Text {
+  typed = marks.map(is_marked => if is_marked { symbol } else { "" })
+  "{name}{typed[0]} | 1{typed[1]} | 2{typed[2]} | 3{typed[3]}"
+}
+
+test "a list's entry reaches the same nights as a footnote for its room alone" (
+  own: [Bool; 4],
+  others: [Bool; 4],
+  dates: ListDates,
+) {
+  if not own.has(true) { return }
+  (period, entry) = (list_dates[dates], each("9", "closed"))
+  top = "Rates 2027\nRoom | Jan-Apr | May | 20 Dec - 6 Jan\n{marked_row("A", own, "*")}\n"
+  listed = Sheet.read("{top}{marked_row("B", others, "*")}\n* {period}: A {entry}, B 8")
+  alone = Sheet.read("{top}{marked_row("B", others, "")}\n* {period}: {entry}")
+  expect listed.rooms[0].periods() == alone.rooms[0].periods()
+}
+
 test "a list in a note, with a date that doesn't exist, or with no mark, prices nothing" {
   expect february_rates("* Note: 1 Feb: A 9, B 8") == "2 2 2"
   expect february_rates("* Note: fair; 1 Mar: A 9, B 8") == "unclear unclear 2"
