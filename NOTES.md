@@ -3,10 +3,9 @@
 ## Open questions
 SPEC.md doesn't settle these. Each has the answer that the program gives today.
 
-- **Should a list price a room that its footnote isn't marked on?** The ticket gives every room in a
-  list its entry, but rule 4 says that a mark changes only the rooms and nights that it reaches, and
-  the rule is kept. If only Single has the `*`, then `* 12 Apr: Single 190, Suite 400` leaves the
-  Suite at its cell's price, with a warning, and the run ends with 1.
+- **Should other rooms' marks matter outside a list's entries?** Say that the Single is marked only in
+  April, and the Double in May too. Under `* 29 Apr - 2 May: 190`, or a list that leaves the Single
+  out, the Single sells at its cell's price on 1 and 2 May. Only a listed room is unclear there.
 
 ## Rules that must always hold
 1. Every rate is a number that's printed on the sheet, and I'm told where.
@@ -30,6 +29,7 @@ SPEC.md doesn't settle these. Each has the answer that the program gives today.
 14. A sheet with no list gets the same answers as it did before lists were read.
 15. A line of the title never gives a season more nights.
 16. If a sheet's title and prices have the codes or signs of two currencies, I get no rates.
+17. A list's entry reaches the same nights as a footnote for its room alone would.
 
 ## Other rules
 - The last date of `1 Jul - 31 Aug` is a night at that rate: the one that begins on 31 August.
@@ -64,9 +64,8 @@ SPEC.md doesn't settle these. Each has the answer that the program gives today.
   priced night that it reaches, whichever season or footnote gives the price.
 - A term on nights that are in no season doesn't make the list for `rates` any longer.
 - A run that would print a cost too large to hold is refused, as one with such a total is.
-- A list's entry keeps to the seasons that are marked in its own room. It gets a warning if that
-  leaves it none of the list's nights, unless the room is unclear on some for being outside the
-  marked seasons. It opens a closed cell only as any footnote's price does.
+- A marked room's entry gets a warning if the list is for days of the week, and only other rooms'
+  marked seasons have any. An entry opens a closed cell only as any footnote's price does.
 - An entry may end with `per night`, and say `stop sale`, `n/a` or the like for `closed`. A space
   comes after its name, and the name may have commas of its own. A room that's listed twice gets
   both entries, so different ones conflict.

@@ -98,7 +98,8 @@ A footnote's clause may be a *list*, with or without `--terms`:
 That's dates, a colon, and entries that are parted by a comma and a space. An entry is a room's
 whole name, in any case and spacing, and then a price or `closed`.
 - **Each entry counts as a footnote for its one room.** So it beats a price for all rooms on the
-  same dates.
+  same dates. On any of the list's nights that are outside that room's own marked seasons, the room
+  is unclear, whatever is marked on other rooms.
 - **A marked room that's left out is unclear on those dates,** with the source `no price for this
   room`, except on a night when another clause of the same footnote prices or closes it.
 - **A listed room needs the footnote's mark,** as it does for any price. Without one it keeps its

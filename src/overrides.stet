@@ -257,8 +257,8 @@ fn Table.add_list(
     }
   }
 
-  named = @check_dates(edit all, coverage, clause, list.when) else return
-  are_dates_sound = not named.is_empty() and named.is_within(coverage.nights)
+  named = @read_dates(edit all, coverage, clause, list.when) else return
+  var listed = Set<Int>()
   for entry in list.entries {
     invariant every row in 0..all.offers.size {
       every offer in all.offers[row] {
@@ -267,18 +267,24 @@ fn Table.add_list(
       }
     }
 
+    // An entry is a footnote for its room alone, so other rooms' marks have no say in its nights.
     own = coverage.only(entry.row)
-    all.add(own, coverage.source(clause, entry.content), room => room.share_of(named))
+    own_named = @named_nights(list.when, own) else panic("the dates exist, whatever is marked")
+    all.add(own, coverage.source(clause, entry.content), room => room.share_of(own_named))
+    if not listed.has(entry.row) { all.add_strays(own, clause, own_named) }
+    listed.add(entry.row)
 
-    // If the dates themselves are at fault, a marked room has been told already.
-    if own.rooms.all(room => are_dates_sound and room.share_of(named).is_empty()) {
+    // If the list names no nights at all, a marked room has been told already.
+    if own.rooms.is_empty() or (own_named.is_empty() and not named.is_empty()) {
       all.warnings.push(unreached(clause, entry))
     }
   }
 
   // The hotel may have forgotten a room that it left out.
-  left_out = coverage.source(clause, :unclear("no price for this room"))
-  all.add(coverage, left_out, room => room.share_of(named).without(stated[room.row]))
+  left_out = Coverage { ..coverage, rooms: coverage.rooms.filter(room => not listed.has(room.row)) }
+  forgotten = coverage.source(clause, :unclear("no price for this room"))
+  all.add_strays(left_out, clause, named)
+  all.add(left_out, forgotten, room => room.share_of(named).without(stated[room.row]))
 }
 
 // Returns the nights for which a footnote prices or closes each marked row. Only a list needs
@@ -343,18 +349,33 @@ fn Table.check_dates(
   clause: Clause,
   when: When?,
 ) -> Nights? {
+  named = try @read_dates(edit all, coverage, clause, when)
+  all.add_strays(coverage, clause, named)
+  named
+}
+
+// Returns the nights that a clause names. Reports dates that can't be read, or that name none.
+fn Table.read_dates(
+  self,
+  edit all: Overrides,
+  coverage: Coverage,
+  clause: Clause,
+  when: When?,
+) -> Nights? {
   named = @named_nights(when, coverage) else {
     all.add(coverage, coverage.source(clause, clause.unreadable()), room => room.nights)
     return none
   }
 
   if named.is_empty() { all.warnings.push(no_nights(clause)) }
+  named
+}
 
-  // The footnote's dates say that these nights differ, and its marks say that they don't.
+// Outside the marked seasons, a footnote's dates say that a night differs, and its marks say not.
+fn Overrides.add_strays(edit self, coverage: Coverage, clause: Clause, named: Nights) {
   stray = named.without(coverage.nights)
   outside = coverage.source(clause, :unclear("dates outside the marked seasons"))
-  all.add(coverage, outside, room => if room.is_whole_row { Nights.empty() } else { stray })
-  named
+  @add(coverage, outside, room => if room.is_whole_row { Nights.empty() } else { stray })
 }
 
 fn MarkedRoom.share_of(self, named: Nights) -> Nights {

@@ -760,10 +760,10 @@ test "an entry opens a closed cell only if the mark is on that cell" {
   expect unfolded_rows(body) == ["1 9 3 4", "1 conflict 3 4"]
 }
 
-test "an entry changes no room or season that its footnote isn't marked on" {
+test "an entry prices no room or season that its footnote isn't marked on" {
   expect february_rates("* 1 Feb: A 9, B 8, C 7") == "9 8 2"
   body = "A | 1* | 2 | 3 | 4\nB | 1* | 2* | 3 | 4\n* Jan-Mar: A 9, B 8"
-  expect unfolded_rows(body) == ["9 2 unclear 4", "8 8 unclear 4"]
+  expect unfolded_rows(body) == ["9 unclear unclear 4", "8 8 unclear 4"]
 }
 
 test "an entry that changes none of its room's nights gets a warning" {
@@ -771,7 +771,7 @@ test "an entry that changes none of its room's nights gets a warning" {
   (list, expected): (Str, List<Str>) = each(
     ("1 Jan: A 9, B 8", []),
     ("1 Jan: A 9, C 7, B 8", ["C 7"]),
-    ("1 Feb: A 9, B 8, C closed", ["A 9", "C closed"]),
+    ("1 Feb: A 9, B 8, C closed", ["C closed"]),
     ("31 Jan - 1 Feb: A 9, B 8", []),
     ("1 Mar: A 9, B 8, C 7", ["C 7"]),
     ("Sat in 3-5 Jan: A 9, B 8", ["Sat in 3-5 Jan: A 9, B 8"]),
@@ -802,6 +802,11 @@ test "a list's entry reaches the same nights as a footnote for its room alone" (
   listed = Sheet.read("{top}{marked_row("B", others, "*")}\n* {period}: A {entry}, B 8")
   alone = Sheet.read("{top}{marked_row("B", others, "")}\n* {period}: {entry}")
   expect listed.rooms[0].periods() == alone.rooms[0].periods()
+}
+
+test "an entry gets a warning if only another room's marks have its days of the week" {
+  page = "Room | 4-5 Jan 2027 | Feb 2027\nA | 1* | 2\nB | 1 | 2*\n* Sat: A 9, B 8"
+  expect Sheet.read(page).warnings.map(warning => warning.message.ends_with(": A 9")) == [true]
 }
 
 test "a list in a note, with a date that doesn't exist, or with no mark, prices nothing" {
