@@ -919,6 +919,24 @@ test "a listed room is unclear on the list's nights outside its own marked seaso
   })
 }
 
+test "a supplement after four nights' minimum isn't charged all month" with scenarios {
+  page =
+    "Rates 2027\nRoom | 1-31 Aug\nTwin | 150*\n\n* 13-16 Aug: minimum 3 nights; +25 per night\n"
+  stdout = """
+    Rates 2027
+
+    Night              Rate  Supplement  Cost  Min stay  Source
+    Mon 2027-08-02  UNCLEAR                              can't read "+25 per night" on line 5 (footnote *)
+    Tue 2027-08-03  UNCLEAR                              can't read "+25 per night" on line 5 (footnote *)
+    Total                                none            2 nights in Twin, with 2 left unpriced
+
+    """
+  command = "stay - --terms --room Twin --arrive 2027-08-02 --depart 2027-08-04"
+  with_tool(() => {
+    expect run_command(command, input: page) == CommandResult { exit_code: 1, stdout }
+  })
+}
+
 // A line below the table. Its first piece is apart from the rest so that it always has one.
 type Below = empty | rule | footnote | closure | loose(Piece, List<Piece>)
 type Piece = Int where 0 <= it < words.size + signs.size
