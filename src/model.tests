@@ -425,6 +425,10 @@ fn Draft.effects(self, index: Int) -> List<Effect> {
   symbol = note_symbols[index]
   var all: List<Effect> = match @notes[index].words {
     :clause(only) => @clause_effects(index, only, line)
+
+    // After a dated clause on its line, a term with no dates may be meant for those dates alone.
+    :one_line(a, b) if a.dates is not none and b.dates is none =>
+      @clause_effects(index, a, line) + [@doubt(index, line, "footnote {symbol}")]
     :one_line(a, b) => @clause_effects(index, a, line) + @clause_effects(index, b, line)
     :two_lines(a, b) => @clause_effects(index, a, line) + @clause_effects(index, b, line + 1)
     :in_note(only) if only.dates is not none and not only.saying.has_unknown_words() => [

@@ -678,6 +678,36 @@ test "a term reaches its dates, or else all of its marked seasons" {
     == ["01-01 1 []", "02-01 2 [3]", "02-10 2 [4, 3]", "02-13 2 [3]", "03-01 3 []", "04-01 4 []"]
 }
 
+type ClauseIndex = Int where 0 <= it < clauses.size
+
+// Each comes with whether it has dates.
+const clauses = [
+  ("5 Feb: min 2 nights", true),
+  ("+7 ON SAT", true),
+  ("5 Feb: 8", true),
+  ("closed 5 Feb", true),
+  ("5 Feb: A 8", true),
+  ("5 Feb: 10% off", true),
+  ("min 4 nights", false),
+]
+
+test "a term with no dates is read unless a dated clause comes before it on its line" (
+  earlier: List<ClauseIndex>,
+  later: ClauseIndex,
+) {
+  before = earlier.first_items(3).map(index => clauses[index])
+  (term, link) = (each("+9", "Minimum stay 3 nights"), each("; ", "\n  ", "\n* "))
+  footnote = "* {before.map(((text, _)) => text).join("; ")}{link}{term}; {clauses[later].0}"
+  page = "{header}A | 1 | 2* | 3 | 4\n{footnote}"
+  room = Sheet.read(page, reads_terms: true).rooms[0]
+
+  // 1 February is a Monday, which no clause names.
+  verdict = room.verdict((time.Date.of(2027, 2, 1) else panic("a date")).day_number())
+  is_unread = verdict.sources.any(source => source.content == :unclear("can't read \"{term}\""))
+  expect is_unread == (link == "; " and before.any(((_, is_dated)) => is_dated))
+  expect is_unread or room.terms.any(each => each.term.demand is :supplement(_) | :minimum(3))
+}
+
 test "a term's dates are reported as a price's are" {
   row = "A | 1 | 2* | 3 | 4\n"
   term = each("+9", "min 3 nights")
