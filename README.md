@@ -116,9 +116,12 @@ term is a footnote's clause, in any case:
   or `nights`.
 
 It may have dates, as a price does: `13-16 Aug: +25` or `+25 on Fri, Sat`. With none, it reaches
-every night of its marked seasons. All else is read as it is without the option, including `+10%`,
-`-10`, `+25 per person`, plain words beside a term, a clause in a note, and one that no mark points
-to.
+every night of its marked seasons, unless a clause with dates comes before it on the same line. Then
+it can't be read, and its marked nights are unclear, as under `13-16 Aug: min 3 nights; +25`. On a
+line of its own it's for all of them, even if it's indented under those dates.
+
+All else is read as it is without the option, including `+10%`, `-10`, `+25 per person`, plain words
+beside a term, a clause in a note, and one that no mark points to.
 
 A night's rate is settled first, and an unpriced night has no terms. One supplement is charged on
 top of a cell's price. The night is a conflict if two reach it, or if one does and any source of the

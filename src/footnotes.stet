@@ -12,7 +12,8 @@ import ./words { is_closure, words_of }
 pub data Clause {
   line: Int,
   text: Text,
-  is_in_note: Bool = false,  // "Note:" begins it, or an earlier clause of its footnote.
+  is_in_note: Bool = false,     // "Note:" begins it, or an earlier clause of its footnote.
+  follows_dates: Bool = false,  // An earlier clause on its line has dates.
 }
 
 pub data Footer {
@@ -71,7 +72,10 @@ fn Footer.add(edit self, symbol: Str, line: Int, words: Str) {
     edit clauses = @footnotes.get_or_insert(symbol, [])
     is_in_note =
       after_note(text) is not none or (clauses.last() is some(previous) and previous.is_in_note)
-    clauses.push(Clause { line, text, is_in_note })
+    follows_dates = clauses.last() is some(previous)
+      and previous.line == line
+      and (previous.follows_dates or dates.mentions_date(previous.text))
+    clauses.push(Clause { line, text, is_in_note, follows_dates })
   }
 }
 
@@ -157,9 +161,11 @@ fn is_adverse_change(text: Str) -> Bool {
 // Reads a supplement or a minimum stay, and its dates if it has any.
 pub fn Clause.term(self) -> (When?, Demand)? {
   if @is_in_note { return none }
-  (when, said) =
-    split_in_any_case(@text) else return (none, try read_demand(@text.trim_suffix(".")))
-  (when, try read_demand(said))
+  if split_in_any_case(@text) is some((when, said)) { return (when, try read_demand(said)) }
+
+  // In "13-16 Aug: min 3 nights; +25", the supplement may be for those nights or for all.
+  if @follows_dates { return none }
+  (none, try read_demand(@text.trim_suffix(".")))
 }
 
 fn read_demand(text: Str) -> Demand? {

@@ -772,7 +772,7 @@ test "a room that's left out is unclear unless the same footnote prices or close
 }
 
 test "a room that's left out isn't priced by another footnote, or by a term" {
-  page = "{header}A* | 1 | 2 | 3 | 4\nB*† | 1 | 2 | 3 | 4\n* 1-2 Feb: A 9; min 2 nights\n† 1 Feb: 8"
+  page = "{header}A* | 1 | 2 | 3 | 4\nB*† | 1 | 2 | 3 | 4\n* min 2 nights; 1-2 Feb: A 9\n† 1 Feb: 8"
   periods = Sheet.read(page, reads_terms: true).rooms[1].periods()
   expect periods[1].span.last == periods[1].span.first + 1
   expect periods[1].verdict.sources.map(source => source.content)
