@@ -937,6 +937,26 @@ test "a supplement after four nights' minimum isn't charged all month" with scen
   })
 }
 
+test "a list above the table reaches whoever reads the CSV" with scenarios {
+  page = """
+    Year: 2027
+    12-16 Apr: Single 190, Double 240
+    Room   | Apr
+    Single | 90
+    Double | 120
+    """
+  stdout = csv_headings
+    + "Single,2027-04-01,2027-04-30,priced,90.00,,90 on line 4 (Single / Apr),\n"
+    + "Double,2027-04-01,2027-04-30,priced,120.00,,120 on line 5 (Double / Apr),\n"
+  with_tool(() => {
+    expect run_command("rates - --csv", input: page) == CommandResult {
+      exit_code: 1,
+      stdout,
+      stderr: warning(2, "12-16 Apr: Single 190, Double 240"),
+    }
+  })
+}
+
 // A line below the table. Its first piece is apart from the rest so that it always has one.
 type Below = empty | rule | footnote | closure | loose(Piece, List<Piece>)
 type Piece = Int where 0 <= it < words.size + signs.size
