@@ -839,6 +839,35 @@ test "an entry gets a warning if only another room's marks have its days of the 
   expect Sheet.read(page).warnings.map(warning => warning.message.ends_with(": A 9")) == [true]
 }
 
+type ListedEntry = Int where 0 <= it < listed_entries.size
+
+const listed_entries = ["A 9", "b  €8", "C closed", "Twin, garden 7 per night"]
+
+test "a list above the table gets the warning that it gets below, and changes no rate" (
+  first: ListedEntry,
+  more: List<ListedEntry>,
+  dates: ListDates,
+) {
+  entries = ([first] + more.first_items(3)).map(entry => listed_entries[entry]).join(", ")
+  line = each("@", "  @.", "Note: @", "Fair, @", "@, Doble 9", "Sea view; @; 1 Mar: A 5")
+    .replace("@", "{list_dates[dates]}: {entries}")
+  table = "{header}{three_rooms}Twin, garden | 1 | 2 | 3 | 4\n".replace("*", "")
+  (above, below) = (Sheet.read("{line}\n{table}"), Sheet.read(table + line))
+  expect above.warnings == [Fault { line: 1, message: below.warnings[0].message }]
+  expect above.rooms == Sheet.read("Title\n{table}").rooms
+}
+
+test "a list above the table may have a symbol, or be in two cells" {
+  line = each("* 1 Feb: A 9", "1 Feb: | A 9 | | |")
+  expect Sheet.read("{line}\n{header}A | 1 | 2 | 3 | 4").warnings
+    == [layout.unapplied(1, "1 Feb: A 9")]
+}
+
+test "other dated lines above the table are only titles" {
+  line = each("1 Feb: Trade fair", "1 Feb: Hall 9", "Contact: A 9", "1 Feb: A")
+  expect Sheet.read("{line}\n{header}A | 1 | 2 | 3 | 4").warnings.is_empty()
+}
+
 test "a list in a note, with a date that doesn't exist, or with no mark, prices nothing" {
   expect february_rates("* Note: 1 Feb: A 9, B 8") == "2 2 2"
   expect february_rates("* Note: fair; 1 Mar: A 9, B 8") == "unclear unclear 2"
