@@ -152,9 +152,10 @@ but dashes or other signs, get none. The rule has limits:
   you sell. Only a line that's just dates with a price or a closure, such as `Closed 10-20 Nov`,
   also makes its nights unclear.
 - **Above the table, only some conditions get that warning:** a line that says `closed`, `stop sale`
-  or `per person`, or is just dates with a price or a closure. The corner cell gets it if it says
-  one of those three. Any other line is only repeated with the title, which CSV leaves out, and
-  other words in the corner aren't printed.
+  or `per person`, is just dates with a price or a closure, or has a list. A list there is dates, a
+  colon, and at least one entry that can be read, so `Easter: Single 190` isn't one. The corner cell
+  gets the warning if it says one of those three. Any other line is only repeated with the title,
+  which CSV leaves out, and other words in the corner aren't printed.
 - **A line that's typed like a row is read as one.** If it has bars, or it or a later row has
   anything under a season, it gets no warning. Under a table that's lined up with spaces, leave an
   empty line, and put no wide gaps in the lines after it.

@@ -79,15 +79,18 @@ fn Footer.add(edit self, symbol: Str, line: Int, words: Str) {
   }
 }
 
-// Returns a line that isn't among the footnotes as a clause, if it reads just like one.
-pub fn loose_clause(line: Line) -> Clause? {
-  text = if symbols.begins_footnote(line.text) is some((_, words)) {
+// Returns a line's words, without any footnote's symbol before them.
+pub fn loose_words(line: Line) -> Str {
+  if symbols.begins_footnote(line.text) is some((_, words)) {
     words
   } else {
     unicode.trim(line.text)
   }
+}
 
-  clause = Clause { line: line.number, text }
+// Returns a line that isn't among the footnotes as a clause, if it reads just like one.
+pub fn loose_clause(line: Line) -> Clause? {
+  clause = Clause { line: line.number, text: loose_words(line) }
   if clause.meaning().content is :unclear(_) { none } else { clause }
 }
 

@@ -8,7 +8,7 @@ import ./layout { Fault, Layout, Line, unapplied }
 import ./night_terms { RoomTerm }
 import ./nights { Nights, Span }
 import ./offers { Content, Demand, Kind, Marked, Offer, Source, Term }
-import ./room_lists { Entry, RoomList }
+import ./room_lists { Entry, RoomList, mentions_list }
 import ./room_names { RoomNames }
 import ./seasons { Season }
 import ./symbols
@@ -123,6 +123,8 @@ pub fn Table.overrides(
       @add_unmarked(edit all, clause, "above the table")
     } else if states_condition(line.text) {
       all.warnings.push(unapplied(line.number, line.text))
+    } else if mentions_list(line.text, @names) {
+      all.warnings.push(unapplied(line.number, footnotes.loose_words(line)))
     }
   }
 

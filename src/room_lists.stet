@@ -29,18 +29,36 @@ pub fn RoomList.read(clause: Clause, names: RoomNames) -> RoomList? {
   if clause.is_in_note { return none }
   (period, some(listed)) = clause.text.trim_suffix(".").cut(':') else return none
   when = try When.read(period)
-  var entries = List<Entry>(), text = ""
+  var entries = List<Entry>()
+  for text in entry_texts(listed, names) { entries.push(try Entry.read(text, names)) }
+  RoomList { when, entries }
+}
+
+// Says whether a line has dates, a colon, and then at least one entry that can be read.
+pub fn mentions_list(line: Str, names: RoomNames) -> Bool {
+  line.split(';').any(clause => {
+    parts = unicode.trim(clause).trim_suffix(".").split(':').list()
+    at = parts.find_where(part => dates.mentions_date(part)) else return false
+    entry_texts(parts[at + 1..].join(":"), names).any(text => Entry.read(text, names) is not none)
+  })
+}
+
+// Parts a list at each comma and space that isn't inside a room's name.
+fn entry_texts(listed: Str, names: RoomNames) -> List<Text> {
+  var texts = List<Text>(), text = ""
   for part in listed.split_text(", ") {
     text.add(part)
     if names.has_comma_after(text) {
       text.add(", ")
     } else {
-      entries.push(try Entry.read(unicode.trim(text), names))
+      texts.push(unicode.trim(text))
       text.clear()
     }
   }
 
-  if text.is_empty() { RoomList { when, entries } } else { none }
+  // The start of a name is left with its comma, so it can't pass for an entry.
+  if not text.is_empty() { texts.push(text) }
+  texts
 }
 
 // A name may end with a number or a currency, so the entry has to have just one reading.
