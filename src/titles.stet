@@ -82,7 +82,7 @@ fn find_heading(cuts: [Cut], margin: Int) -> Int? {
   for at, cut in cuts {
     is_pair = cut.is_pair(margin)
     if cut.filled.size > 1 and not is_pair { return at }
-    if is_pair and found is not none and cut.is_room() { break }
+    if is_pair and found is some(heading) and cut.is_room_under(cuts[heading]) { break }
     if is_pair and is_corner(cut.filled[0]) { corner = at }
     if (is_pair or cut.indent > margin)
         and cut.filled.last() is some(cell)
@@ -94,13 +94,16 @@ fn find_heading(cuts: [Cut], margin: Int) -> Int? {
   found
 }
 
-// Says whether a pair is a room and its price.
-fn Cut.is_room(self) -> Bool {
+// Says whether a pair is a room and its price. Under "Valid:", one such as "Stars: 4" isn't.
+fn Cut.is_room_under(self, heading: Cut) -> Bool {
   var text = copy @filled[1]
   _ = symbols.extract(edit text, _ => true)
-  not @filled[0].ends_with(":")
-    and owner_of(@filled[0]) is not :title
-    and cells.read_row([text])[0].entry is :stated(:price(_) | :withheld(_))
+  is_priced = cells.read_row([text])[0].entry is :stated(:price(_) | :withheld(_))
+  if owner_of(heading.filled[0]) is :title {
+    is_priced and not @filled[0].ends_with(":") and owner_of(@filled[0]) is not :title
+  } else {
+    is_priced or (words_of(text).is_empty() and not dates.mentions_date(text))
+  }
 }
 
 // Says whether a pair is in the title. Fails if it may be either, and that could change the nights.

@@ -160,8 +160,8 @@ test "with spaces, a title's dates don't become seasons" {
 }
 
 test "a table of one season isn't taken for the title of another" {
-  rows = "Events|24-26 Dec/Twin|{each("300", "€300*", "closed")}//{tables[each(0, 5)]}"
-  expect Sheet.read("Rates 2027\n" + each(Typing.tabs, Typing.bars).rows(2, rows)) fails Fault {
-    ..,
-  }
+  row = "{each("Twin", "Twin:", "Hotel room")}|{each("300", "€300*", "1.200", "closed")}"
+  rows = "Events|24-26 Dec/{row}//{tables[each(0, 5)]}"
+  page = each(Typing.tabs, Typing.bars).rows(2, rows)
+  expect Sheet.read("Rates 2027\n{page}") fails Fault { .. }
 }
