@@ -49,7 +49,7 @@ printf '* Aug: +5\n(a) Min 3 nights\n' >> tall
 [ "$(grep -c '"5.00","105.00","3"$' out)" = 5000 ]
 
 # The endless season with terms, and a stay of 400 years that's one night too short.
-printf 'Room | 2027-01-01 - 9999-12-31\nTwin | 1*\n* Sat: +1; min 146098 nights\n' > endless
+printf 'Room | 2027-01-01 - 9999-12-31\nTwin | 1*\n* Min 146098 nights; Sat: +1\n' > endless
 "$PROGRAM" rates endless --terms | tail -n 1 | grep -q '9999-12-26 *9999-12-31 *1.00 *1.00 *146098'
 "$PROGRAM" stay endless --terms --room Twin --arrive 2027-01-01 --depart 2427-01-02 > out
 tail -n 1 out | grep -q '166969.00 *146,098 nights'
@@ -80,3 +80,20 @@ code=0
 "$PROGRAM" rates rambling --csv > out || code=$?
 [ "$code" = 1 ]
 [ "$(grep -c "unclear.*can't read" out)" = 1 ]
+
+# 100,000 lines of a spreadsheet's title, each in two cells, of which none gives July more nights.
+{
+  seq 100000 | awk '{ printf "Note:\tHotel closed in November\t\n" }'
+  printf 'Room\tJul 2027*\tAug 2027\n'
+  seq 5000 | awk '{ printf "R%d\t1\t2\n", $1 }'
+
+  # And a list that takes each of 5,000 rooms past its marked season.
+  printf '* 31 Jul - 1 Aug: '
+  seq 5000 | sed 's/.*/R& €&/' | paste -s -d ';' | sed 's/;/, /g'
+} > titled
+code=0
+"$PROGRAM" rates titled --csv > out 2> err || code=$?
+[ "$code" = 1 ]
+[ "$(grep -c 'sets no rate: Note: Hotel closed in November$' err)" = 100000 ]
+[ "$(grep -c '2027-08-01,2027-08-01,unclear,.*outside the marked seasons' out)" = 5000 ]
+[ "$(grep -c 2027-11 out)" = 0 ]
