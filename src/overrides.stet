@@ -38,6 +38,7 @@ pub data Table {
   grid: read Grid,
   names: RoomNames,
   seasons: [Season],
+  in_season: Nights,  // All the seasons' nights.
   start: time.Date,
   reads_terms: Bool,
 }
@@ -427,8 +428,7 @@ fn unreached(clause: Clause, entry: Entry) -> Fault {
 }
 
 fn Table.named_nights(self, when: When?, coverage: Coverage) -> Nights? {
-  in_season = Nights.of(@seasons.flat_map(season => season.nights.spans))
-  (try when).nights_near(coverage.nights, in_season, @start)
+  (try when).nights_near(coverage.nights, @in_season, @start)
 }
 
 // Gives each room an offer for the nights that `reach` picks for it.

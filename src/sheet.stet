@@ -1,5 +1,4 @@
 // Turns a typed page into rooms, each with all the offers that reach it.
-import time
 import unicode
 import ./figures
 import ./footnotes { Clause, Footer }
@@ -45,12 +44,14 @@ pub fn Sheet.read(page: Str, reads_terms: Bool = false) -> Sheet {
   body = Table { rows: parts.body, seasons: all_seasons, grid: cells }
   body.check_names()
 
-  start = sheet_terms.start else first_night(all_seasons)
+  in_season = Nights.of(all_seasons.flat_map(season => season.nights.spans))
+  start = sheet_terms.start else nights.date_of(in_season.spans[0].first)
   names = RoomNames.of(body.grid.names)
   notes = overrides.Table {
     grid: body.grid,
     names,
     seasons: all_seasons,
+    in_season,
     start,
     reads_terms,
   }.overrides(marks, parts.above, footer)
@@ -77,11 +78,6 @@ pub fn Sheet.read(page: Str, reads_terms: Bool = false) -> Sheet {
     reads_terms,
     warnings: warnings.sorted_by(warning => warning.line),
   }
-}
-
-fn first_night(all_seasons: [Season]) -> time.Date {
-  firsts = all_seasons.flat_map(season => season.nights.spans).map(span => span.first)
-  nights.date_of(firsts.min() else panic("a season has nights"))
 }
 
 fn Table.add_cell_offers(self, edit rooms: List<Room>) {
