@@ -3,9 +3,11 @@
 ## Open questions
 SPEC.md doesn't settle these. Each has the answer that the program gives today.
 
-- **Should other rooms' marks matter outside a list's entries?** Say that the Single is marked only in
-  April, and the Double in May too. Under `* 29 Apr - 2 May: 190`, or a list that leaves the Single
-  out, the Single sells at its cell's price on 1 and 2 May. Only a listed room is unclear there.
+- **Should other rooms' marks matter outside a list's entries?** Say that the Single is marked only
+  in April, and the Double in May too. Under `* 29 Apr - 2 May: 190`, or a list that leaves the
+  Single out, it sells at its cell's price on 1 and 2 May. Only a listed room is unclear there.
+- **Is `Closed` on a line of its own, over `Nov`, a season's name?** It's read as one, as
+  `Pool closed` has to be, so a price in that column sells November.
 
 ## Rules that must always hold
 1. Every rate is a number that's printed on the sheet, and I'm told where.
@@ -26,7 +28,7 @@ SPEC.md doesn't settle these. Each has the answer that the program gives today.
 12. A term never changes a night's rate to another number, or prices a night that the sheet's other
     marks leave unpriced.
 13. A rate that comes from a list is the number printed after that room's own name.
-14. A sheet with no list gets the same answers as it did before lists were read.
+14. Reading lists changes none of the answers for a sheet that has no list.
 15. A line of the title never gives a season more nights.
 16. If a sheet's title and prices have the codes or signs of two currencies, I get no rates.
 17. A list's entry reaches the same nights as a footnote for its room alone would.
@@ -62,6 +64,8 @@ SPEC.md doesn't settle these. Each has the answer that the program gives today.
 - A supplement's currency counts as a price's does: it may become the sheet's, or get it refused.
 - A night whose supplements conflict is unpriced, so it has no minimum. A minimum holds on each
   priced night that it reaches, whichever season or footnote gives the price.
+- For a term with no dates, an earlier clause on its line is dated if it names a month, a day of the
+  week or a whole date.
 - A term on nights that are in no season doesn't make the list for `rates` any longer.
 - A run that would print a cost too large to hold is refused, as one with such a total is.
 - A marked room's entry gets a warning if the list is for days of the week, and only other rooms'
@@ -118,7 +122,7 @@ SPEC.md doesn't settle these. Each has the answer that the program gives today.
   `From`, `To`, `Also`, `Dates` or the like.
 - For dates that a heading leaves out, a label counts as the start of its line, unless it's the
   header's first or begins as a corner does. A line that ends with `apart from` leaves out the next.
-  A closure that's carried to a cell counts toward a column that offers no room, and a blank doesn't.
+  A closure that's carried to a cell counts toward a column that offers no room. A blank doesn't.
 - Months on a heading's first line are its name if the dates below name them too, and are more dates
   if they name none of them. Otherwise the sheet is refused.
 - In a table that's lined up with spaces, a line is a row if it touches the last row, has a wide

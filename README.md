@@ -161,18 +161,19 @@ but dashes or other signs, get none. The rule has limits:
   empty line, and put no wide gaps in the lines after it.
 
 ## The limits of the word lists
-The program knows only short lists of English words. Those below match in any case, but for
-currency codes. Other words for
-the same thing aren't noticed, and the run can end with 0, so read the title and the remarks.
+The program knows only short lists of English words. Those below match in any case, but for currency
+codes. Other words for the same thing aren't noticed, and the run can end with 0, so read the title
+and the remarks.
 - **Conditions above the table or in the corner** are the whole words `closed`, `stop sale` (or
   `stop-sale`) and `per person`. `Shut in July`, `Stop sales`, `Geschlossen` and `Rates pp` get no
   warning, and `Never closed` gets one.
 - **A label is a heading's** if it's made of words such as `Season`, `Dates`, `From`, `To`, `Period`
-  and `Nights`, or begins as a corner does, with `Room` or the like, and has no colon. Otherwise it's
-  a title's if it ends with a colon, states one of those conditions, or begins with `Note`, `Valid`,
-  `Validity`, `Year`, `Currency`, `Basis` or `Hotel`. So `Period` and `1-30 Nov`, straight above the
-  headings, are more dates of a season. So are dates there with no label, and dates over every
-  season in a line that stands where the corner would. An empty line under the title prevents that.
+  and `Nights`, or begins as a corner does, with `Room` or the like, and has no colon. Otherwise
+  it's a title's if it ends with a colon, states one of those conditions, or begins with `Note`,
+  `Valid`, `Validity`, `Year`, `Currency`, `Basis` or `Hotel`. So `Period` and `1-30 Nov`, straight
+  above the headings, are more dates of a season. So are dates there with no label, and dates over
+  every season in a line that stands where the corner would. To rule that out, leave an empty line
+  under the title, and put `Room` in the corner.
 - **A heading leaves out dates,** and gets the sheet refused, if one of its lines has dates anywhere
   after the whole words `closed`, `stop sale`, `not`, `excluding` or `apart from`. Those dates are a
   month, a day of the week, or numbers like `24/12`. So `Not refundable Jul-Aug` is refused, but
@@ -253,9 +254,10 @@ These are proved with the terms too:
 It's also proved that joining sets of nights, taking one from another, finding what they share and
 picking days of the week give exactly the right nights.
 
-The rest is only tested: reading the page, its dates and its numbers, how far each mark reaches,
-which line a source cites, which lines get a warning, which sheets and stays are refused, finding a
-stay's room by its name, and printing. Besides examples, there are four kinds of generated test:
+The rest is only tested: reading the page, telling its title from its headings, its dates and its
+numbers, how far each mark reaches, which line a source cites, which lines get a warning, which
+sheets and stays are refused, finding a stay's room by its name, and printing. Besides examples,
+there are five kinds of generated test:
 - **Sheets in all three layouts are compared with a separate model,** for each night's rate and the
   lines that it cites, and for the warnings, both commands' tables and CSV, and the exit code. They
   have overlapping seasons, dittos, arrows, braces in cells and beside names, marks in every kind of
@@ -266,8 +268,13 @@ stay's room by its name, and printing. Besides examples, there are four kinds of
   source, such as `by 2 dittos`, and the other ways to word a term or an entry.
 - **Sheets are damaged at random.** Each rate has to be a number on the line that it cites, and
   retyping a number on that line has to change it.
+- **Two ways to type one thing are compared.** A title's line in two cells has to read as it does in
+  one, and adding such lines mustn't give a season more nights. A list's entry has to reach the
+  nights that a footnote for its room does, and a list above the table has to get its warning from
+  below.
 - **Lines below the table** have to be in a footnote, or get one warning each.
-- **Single parts of a sheet are typed in many ways:** a heading's lines and labels, numbered marks,
-  unknown words in a footnote, rows with no name, currencies, a title's years, `valid from`, seasons
-  with no year, `stop sale`, conditions above the table, padded titles, hooked braces, and lists of
-  rooms whose names are alike. Each has to be followed exactly, or else be reported.
+- **Single parts of a sheet are typed in many ways:** a heading's lines and labels, the dates that
+  it leaves out, the year in its name, terms beside dated clauses, numbered marks, unknown words in
+  a footnote, rows with no name, currencies, a title's years, `valid from`, seasons with no year,
+  `stop sale`, conditions above the table, padded titles, hooked braces, and lists of rooms whose
+  names are alike. Each has to be followed exactly, or else be reported.
