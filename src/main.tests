@@ -834,6 +834,87 @@ test "a spreadsheet's labeled lines above the table are its title" with scenario
   })
 }
 
+test "a currency that's named twice on its line is one currency" with scenarios {
+  in_euros = """
+    Hotel Sol 2027
+    Currency: EUR (€)
+
+    Room  First night  Last night  Rate EUR  Source
+    Twin  2027-01-01   2027-06-30    100.00  100 on line 4 (Twin / Jan-Jun)
+    Twin  2027-07-01   2027-12-31    150.00  €150 on line 4 (Twin / Jul-Dec)
+
+    """
+  in_dollars = """
+    Hotel Sol 2027
+    Currency: US Dollars (USD)
+
+    Night           Rate USD  Source
+    Sun 2027-07-04    100.00  $100 on line 4 (Twin / Jul)
+    Mon 2027-07-05    200.00  USD 200 on line 6 (footnote *)
+    Total             300.00  2 nights in Twin
+
+    """
+  with_tool(() => {
+    expect run_command(
+      "rates -",
+      input: "Hotel Sol 2027\nCurrency: EUR (€)\nRoom | Jan-Jun | Jul-Dec\nTwin | 100     | €150\n",
+    ) == CommandResult { stdout: in_euros }
+    expect run_command(
+      "stay - --room Twin --arrive 2027-07-04 --depart 2027-07-06",
+      input: "Hotel Sol 2027\nCurrency: US Dollars (USD)\nRoom | Jul\nTwin | $100*\n\n"
+        + "* 5 Jul: USD 200\n",
+    ) == CommandResult { stdout: in_dollars }
+  })
+}
+
+test "CSV has just the currency that its line gives, or else the line's words" with scenarios {
+  (page, rows) = each(
+    (
+      "Hotel Sol 2027\t\t\nCurrency:\tEUR per room per night\t\n\t\t\n"
+        + "Room\tJan-Jun\tJul-Dec\nTwin\t100\t150\n",
+      "Twin,2027-01-01,2027-06-30,priced,100.00,EUR,100 on line 5 (Twin / Jan-Jun),\n"
+        + "Twin,2027-07-01,2027-12-31,priced,150.00,EUR,150 on line 5 (Twin / Jul-Dec),\n",
+    ),
+    (
+      "Hotel Sol 2027\nCURRENCY - EUROS\nRoom | Jul\nTwin | 100 €\n",
+      "Twin,2027-07-01,2027-07-31,priced,100.00,EUR,100 € on line 4 (Twin / Jul),\n",
+    ),
+    (
+      "Hotel Alpina 2027\nCurrency: Swiss francs (EUR accepted)\nRoom | Jul\nTwin | 100\n",
+      "Twin,2027-07-01,2027-07-31,priced,100.00,Swiss francs (EUR accepted),"
+        + "100 on line 4 (Twin / Jul),\n",
+    ),
+  )
+  with_tool(() => {
+    expect run_command("rates - --csv", input: page)
+      == CommandResult { stdout: csv_headings + rows }
+  })
+}
+
+test "a condition on the currency's line gets its warning" with scenarios {
+  page = "Lake Lodge 2027\nCurrency: $ (CAD), per person\nRoom | Jul\nTwin | 100\n"
+  stdout = """
+    Lake Lodge 2027
+    Currency: $ (CAD), per person
+
+    Room  First night  Last night  Rate CAD  Source
+    Twin  2027-07-01   2027-07-31    100.00  100 on line 4 (Twin / Jul)
+
+    """
+  with_tool(() => {
+    expect run_command("rates -", input: page)
+      == CommandResult { exit_code: 1, stdout, stderr: warning(2, "Currency: $ (CAD), per person") }
+  })
+}
+
+test "a price in dollars is refused under a line that names euros twice" with scenarios {
+  page = "Hotel Sol 2027\nCurrency: Euro (€)\nRoom | Jul\nTwin | 100*\n\n* 5 Jul: USD 200\n"
+  with_tool(() => {
+    expect run_command("rates -", input: page)
+      == refusal("line 6: this is in USD, but the sheet is in EUR")
+  })
+}
+
 test "a spreadsheet's note doesn't sell the month that it closes" with scenarios {
   page = "Rates 2027\t\t\nNote:\tHotel closed in November\t\n\t\t\n"
     + "Room\tJan-Jun\tJul-Oct\nTwin\t100\t300\n"
