@@ -665,6 +665,130 @@ test "a title with one currency keeps the sheet's, even if that's in words" {
   expect (Sheet.read("{title}\nRoom | Jul 2027\nA | 1").currency else "") == currency
 }
 
+// `label` is what's printed for the sign if the sheet has no code.
+table Tender | code: Str | sign: Str | label: Str | words: Str {
+  euro       | "EUR"     | "€"       | "EUR"      | "European euros"
+  pound      | "GBP"     | "£"       | "GBP"      | "Pounds sterling"
+  us         | "USD"     | "US$"     | "USD"      | "US Dollars"
+  canadian   | "CAD"     | "C$"      | "C$"       | "Canadian dollars"
+  mexican    | "MXN"     | "$"       | "$"        | "Pesos"
+  yen        | "JPY"     | "¥"       | "¥"        | "YEN"
+  real       | "BRL"     | "R$"      | "R$"       | "Reais"
+  rupee      | "INR"     | "₹"       | "₹"        | "Rupees"
+}
+
+type Naming = code | sign | words
+
+fn Tender.typed(self, naming: Naming) -> Str {
+  match naming {
+    :code => @code
+    :sign => @sign
+    :words => @words
+  }
+}
+
+const currency_keys = [
+  "Currency: ",
+  "CURRENCY ",
+  "currency:",
+  "Currency - ",
+  "Currency–",
+  "Currency :\u{a0}— ",
+]
+
+const brackets = [(" (", ")"), ("(", ")"), (" (net) ( ", " )")]
+const currency_tails = ["", ".", "*", "/night", " per room per night", ", per person", " (net)"]
+
+type CurrencyKey = Int where 0 <= it < currency_keys.size
+type Brackets = Int where 0 <= it < brackets.size
+type CurrencyTail = Int where 0 <= it < currency_tails.size
+
+// All of a Currency line but its names.
+type Phrasing { key: CurrencyKey, brackets: Brackets, tail: CurrencyTail }
+
+fn Phrasing.line(self, first: Str, bracketed: [Str]) -> Text {
+  (open, close) = brackets[@brackets]
+  rest = bracketed.map(name => "{open}{name}{close}").join("")
+  "{currency_keys[@key]}{first}{rest}{currency_tails[@tail]}"
+}
+
+fn currency_of(title: Str, price: Str = "1") -> Text? {
+  Sheet.read("{title}\nRoom | Jul 2027\nA | {price}").currency
+}
+
+test "a Currency line that names one currency labels the rates with it" (
+  first: Naming,
+  drawn: List<Naming>,
+  phrasing: Phrasing,
+  has_code_on_price: Bool,
+) {
+  tender = each(Tender.all)
+  bracketed = drawn.first_items(2)
+  namings = [first] + copy bracketed
+  if namings.all(naming => naming is :words) { return }
+
+  line = phrasing.line(tender.typed(first), bracketed.map(naming => tender.typed(naming)))
+  expect currency_of(line, if has_code_on_price { "{tender.code} 1" } else { "1" })
+    == if has_code_on_price or namings.has(:code) { tender.code } else { tender.label }
+}
+
+test "Euro is EUR if it comes first on a Currency line" (phrasing: Phrasing) {
+  line = phrasing.line(each("Euro", "Euros", "EURO", "euros", "eUrOs"), [])
+  expect currency_of(line, each("1", "€1", "1 EUR")) == "EUR"
+  expect currency_of("{line}\nRates {each("USD", "£")}") fails Fault { .. }
+  expect currency_of(line, "$1") fails Fault { .. }
+}
+
+test "a bare dollar sign gives way to a sign that agrees with it" {
+  expect currency_of(each("Currency: $ (C$)", "Currency: C$ ($)", "Currency: C$"), "$1") == "C$"
+  expect currency_of(each("Currency: C$ (A$)", "Currency: $ (R$)")) fails Fault { .. }
+  expect currency_of("Currency: $ (C$)", "US$1") fails Fault { .. }
+}
+
+test "no Currency line lets a second currency through" (
+  tenders: (Tender, Tender),
+  is_code: (Bool, Bool),
+  phrasing: Phrasing,
+) {
+  (own, other) = tenders
+  if own == other { return }
+
+  // A bare $ could be the other's sign too, so the peso goes by its code.
+  name = own.typed(if is_code.0 or own is :mexican { :code } else { :sign })
+  second = other.typed(if is_code.1 or other is :mexican { :code } else { :sign })
+  line =
+    each(phrasing.line(name, []), phrasing.line(name, [own.sign]), phrasing.line(own.words, [name]))
+  (title, price) = each(
+    ("{line} ({second})", "1"),
+    ("{line} or {second}", "1"),
+    ("{line}\nCurrency: {second}", "1"),
+    ("Rates {second}\n{line}", "1"),
+    (line, "{other.code} 1"),
+    (line, "1*\n* 5 Jul: {other.code} 2"),
+  )
+  expect currency_of(title, price) fails Fault { message, .. }
+    and message.contains("but the sheet is in")
+}
+
+test "any other Currency line is the name of a currency in words" (tender: Tender) {
+  name = each(tender.code, tender.sign)
+  words = each(
+    "Swiss francs ({name} accepted)",
+    "Swiss francs - {name} accepted",
+    "Swiss francs (or {name})",
+    "Swiss francs [{name}]",
+    "Swiss francs ({name}",
+    "Swiss francs (Euro)",
+    "in {name}",
+    "European money",
+    "EUROPEAN",
+    tender.code.lower_ascii(),
+  )
+  expect currency_of("Currency: {words}") == words
+  expect currency_of("Currency: {words}", "{tender.code} 1") fails Fault { .. }
+  expect currency_of("{each("Currencies:", "Local currency:")} {name} ({name})") is none
+}
+
 // Returns each run in the first room, with its first night, its rate and the lines of its terms.
 fn runs_with_terms(body: Str) -> List<Text> {
   Sheet.read(header + body, reads_terms: true).rooms[0].periods().map(period => {
