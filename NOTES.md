@@ -3,11 +3,11 @@
 ## Open questions
 SPEC.md doesn't settle these. Each has the answer that the program gives today.
 
-- **Should other rooms' marks matter outside a list's entries?** Say that the Single is marked only
-  in April, and the Double in May too. Under `* 29 Apr - 2 May: 190`, or a list that leaves the
-  Single out, it sells at its cell's price on 1 and 2 May. Only a listed room is unclear there.
-- **Is `Closed` on a line of its own, over `Nov`, a season's name?** It's read as one, as
-  `Pool closed` has to be, so a price in that column sells November.
+- **Should a bracket count on a `Currency` line that begins with another currency's name?** It does,
+  since such words can't be told from `US Dollars` or `RMB`. So `Currency: Swiss francs, or euros
+  (EUR)` is in EUR, and so is `Currency: UAH (EUR)`, whose first code the program doesn't know.
+- **Should a bracket with both a code and its sign count?** Neither stands by itself there. So
+  `Currency: US Dollars (USD/$)` is a currency in words, and is refused for differing from USD.
 
 ## Rules that must always hold
 1. Every rate is a number that's printed on the sheet, and I'm told where.
@@ -32,6 +32,7 @@ SPEC.md doesn't settle these. Each has the answer that the program gives today.
 15. A line of the title never gives a season more nights.
 16. If a sheet's title and prices have the codes or signs of two currencies, I get no rates.
 17. A list's entry reaches the same nights as a footnote for its room alone would.
+18. A currency that's named twice on its line is still one currency.
 
 ## Other rules
 - The last date of `1 Jul - 31 Aug` is a night at that rate: the one that begins on 31 August.
@@ -90,6 +91,9 @@ SPEC.md doesn't settle these. Each has the answer that the program gives today.
 - A footnote on a cell or a season keeps to that season. If it also names nights that are in no
   marked season, those are unclear for the marked rooms. One on a room or the corner can price
   nights that are in no season.
+- Outside a list's entries, other rooms' marks matter. Say that the Single is marked only in April,
+  and the Double in May too. Under `* 29 Apr - 2 May: 190`, or a list that leaves the Single out, it
+  sells at its cell's price on 1 and 2 May.
 - A footnote doesn't beat a second, overlapping season that it isn't marked on, unless its nights
   lie inside that season.
 - A footnote that's missing or can't be read makes all its marked nights unclear, as well as any
@@ -123,6 +127,7 @@ SPEC.md doesn't settle these. Each has the answer that the program gives today.
 - For dates that a heading leaves out, a label counts as the start of its line, unless it's the
   header's first or begins as a corner does. A line that ends with `apart from` leaves out the next.
   A closure that's carried to a cell counts toward a column that offers no room. A blank doesn't.
+- `Closed` on a line of its own, over `Nov`, is a season's name, as `Pool closed` is.
 - Months on a heading's first line are its name if the dates below name them too, and are more dates
   if they name none of them. Otherwise the sheet is refused.
 - In a table that's lined up with spaces, a line is a row if it touches the last row, has a wide
@@ -150,8 +155,11 @@ SPEC.md doesn't settle these. Each has the answer that the program gives today.
 - A currency in a heading, in a room's name or anywhere in the title counts toward the two that get
   a sheet refused, and so does that of a price that sets no rate. The title's is printed as the
   sheet's only after `in` or `Currency`.
-- A currency that's given in words, as in `Currency: Euro`, differs from any code or sign on a
-  price, in a heading or a room's name, or by itself in brackets in the title. It isn't compared
-  with the rest of the title.
+- A currency that's given in words, as in `Currency: Swiss francs`, differs from any code or sign on
+  a price, in a heading or a room's name, or in a bracket with no spaces in the title. It isn't
+  compared with the rest of the title.
+- After `Currency`, `€`, `£` and `US$` are printed as their codes. Other signs are printed as typed,
+  unless a code that agrees is first or alone in brackets there, is after `in` on another line of
+  the title, or is on a price. So `Currency: $ CAD` is printed as `$`.
 - Room names match without regard to case or spacing.
 - A stay's CSV has no row for the total.

@@ -67,6 +67,10 @@ heading gets the sheet refused.
   June. A season whose name has just one year, as `Early 2028` does, needs a night in that year.
 - **Prices** are like `120`, `€120`, `1,200.50` or `1.200,50 EUR`. `closed`, `n/a`, `on request` or
   a dash means that the room isn't offered. `stop sale` means `closed`, wherever it stands.
+- **The currency** may be given above the table, on a line that begins with the word `Currency`.
+  It's the code or sign that comes first, after any colon or dash, or stands by itself in round
+  brackets, as in `Currency: EUR per night` or `Currency: US Dollars (USD)`. `Euro` or `Euros` is
+  EUR if it comes first. A code wins over a sign that agrees with it, so `$ (CAD)` is CAD.
 - **A ditto** (`"`, `''`, `do.`) repeats the cell above.
 - **A brace** is a `}` on each row that it covers, with the price on any one of them. Beside the
   rooms' names, it covers every season. Part two braces by a rule, an empty line or hooks (`⎫ ⎬ ⎭`).
@@ -181,8 +185,14 @@ and the remarks.
   cells all say that the room isn't offered is exempt.
 - **Two currencies** get a sheet refused, wherever they stand in the title. A currency is one of
   about forty codes, as a whole word in capitals, or a common sign such as `€`, `£`, `$`, `R$` or
-  `₹`. So `euros` and `eur` don't count, and `HOTEL DON RON` does. A bare `$` or `¥` agrees with
-  any one currency that uses it. A price that can't be read doesn't count, and nor does a remark.
+  `₹`. So `eur` doesn't count, nor `euros` unless it's first on a `Currency` line, and
+  `HOTEL DON RON` does. A bare `$` or `¥` agrees with any one currency that uses it. A price that
+  can't be read doesn't count, and nor does a remark.
+- **A `Currency` line** is read only for those codes and signs, and for `Euro` and `Euros`. If none
+  comes first, and no code or sign is by itself in round brackets, all its words label the rates,
+  and any code or sign on a price gets the sheet refused. So `Currency: Pounds` isn't in GBP, and
+  `Currency: in EUR` and `Currency: Swiss francs (EUR accepted)` aren't in EUR. Other words aren't
+  checked against a bracket, so `Currency: Swiss francs (EUR)` is in EUR.
 - **A cell isn't offered** if all that it says is `closed`, `stop sale`, `n/a`, `na`, `x`,
   `on request`, `request`, `rq`, `poa`, `sold out` or dashes. Other words make it unclear, and then
   any footnote that reaches it can price it.

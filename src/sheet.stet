@@ -203,7 +203,7 @@ fn check_named_currencies(take named: Terms, parts: Layout, priced_lines: [Line]
     for name in figures.currencies_in(row.label) { named.note_currency(name, row.line) }
   }
 
-  // "Currency: Euro" isn't a second currency beside "Rates EUR".
+  // "Currency: Swiss francs" isn't a second currency beside "Rates CHF".
   if named.currency is some(name) and not figures.is_code_or_sign(name) { named.currency = none }
   for line in parts.above + priced_lines {
     for name in figures.currencies_in(line.text) { named.note_currency(name, line.number) }

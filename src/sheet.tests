@@ -657,8 +657,9 @@ test "a title with one currency keeps the sheet's, even if that's in words" {
   (title, currency) = each(
     ("Rates EUR", ""),
     ("EUROPA HOTEL, AUDIO TOURS\nCurrency: USD", "USD"),
-    ("Currency: EUR per night", "EUR per night"),
-    ("Rates €\nCurrency: Euro", "Euro"),
+    ("Currency: EUR per night", "EUR"),
+    ("Rates €\nCurrency: Euro", "EUR"),
+    ("Rates CHF\nCurrency: Swiss francs", "Swiss francs"),
     ("Rates (₹)\nCurrency: ₹", "₹"),
     ("Rates C$\nCurrency: $", "$"),
   )

@@ -20,8 +20,8 @@ pub fn Terms.read(lines: [Line]) -> Terms {
     text = unicode.trim(line.text)
     periods = periods_valid_from(text)
     for period in periods { terms.note_validity(When.read_leading(period), line.number) }
-    if value_of("currency", text) is some(name) and not name.is_empty() {
-      terms.note_currency(figures.read_currency(name) else name, line.number)
+    if value_of("currency", text) is some(value) and not value.is_empty() {
+      for name in stated_currencies(value) { terms.note_currency(name, line.number) }
     } else if value_of("year", text) is some(year) and year.to_int() is not none {
       terms.note_validity(When.read("1 Jan {year}"), line.number)
     } else if periods.is_empty()
@@ -52,10 +52,11 @@ pub fn Terms.note_currency(edit self, name: Str, line: Int) {
 }
 
 fn can_mean(sign: Str, currency: Str) -> Bool {
+  code = figures.read_sign(currency) else currency
   sign == currency or match sign {
-    "$" => "ARS AUD CAD CLP COP FJD HKD MXN NZD SGD TWD USD".words().has(currency)
-    "¥" => currency == "JPY" or currency == "CNY"
-    else => false
+    "$" => "ARS AUD CAD CLP COP FJD HKD MXN NZD SGD TWD USD".words().has(code)
+    "¥" => code == "JPY" or code == "CNY"
+    else => figures.read_sign(sign) == code
   }
 }
 
@@ -94,6 +95,32 @@ fn value_of(key: Str, text: Str) -> Str? {
   (word, rest) = unicode.split_prefix_where(text, c => unicode.is_letter(c))
   if not word.equals_no_case_ascii(key) { return none }
   unicode.trim(unicode.trim(rest).trim_prefix(":"))
+}
+
+// Takes what follows "Currency", and returns the currency that comes first and each that's alone in
+// round brackets. If there's none, all of it is the name of one, as "Swiss francs" is.
+fn stated_currencies(value: Str) -> List<Text> {
+  var names = List<Text>()
+  if leading_currency(value) is some(name) { names.push(name) }
+  for part in value.split('(').list()[1..] {
+    (inside, some(_)) = part.cut(')') else continue
+    if label_of(unicode.trim(inside)) is some(name) { names.push(name) }
+  }
+
+  if names.is_empty() { [value] } else { names }
+}
+
+// Finds the currency in "EUR per night", "- Euros" or "US$/night".
+fn leading_currency(value: Str) -> Text? {
+  (_, text) = unicode.split_prefix_where(value, c => c.is_space() or c is ':' | '-' | '–' | '—')
+  (word, after) = unicode.split_prefix_where(text, c => unicode.is_letter(c))
+  if word.lower_ascii() is "euro" | "euros" { return "EUR" }
+  label_of(word) else label_of(text[..word.size + (after.chars.first()?.utf8_size() else 0)])
+}
+
+// Returns what's printed for a known code or sign. One that no price may have stays as it's typed.
+fn label_of(name: Str) -> Text? {
+  figures.read_currency(name) else figures.read_sign(name).map(_ => Text(name))
 }
 
 // Finds the currency in "Net rates in EUR".
