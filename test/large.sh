@@ -97,3 +97,13 @@ code=0
 [ "$(grep -c 'sets no rate: Note: Hotel closed in November$' err)" = 100000 ]
 [ "$(grep -c '2027-08-01,2027-08-01,unclear,.*outside the marked seasons' out)" = 5000 ]
 [ "$(grep -c 2027-11 out)" = 0 ]
+
+# A line that names one currency 200,000 times, and then opens as many brackets.
+{
+  printf 'Currency: $'
+  seq 100000 | sed 's/.*/ (CAD) (C$)/' | tr -d '\n'
+  seq 200000 | sed 's/.*/(/' | tr -d '\n'
+  printf '\nRoom | Jul 2027\nTwin | $1\n'
+} > bracketed
+"$PROGRAM" rates bracketed --csv > out
+tail -n 1 out | grep -qF '"priced","1.00","CAD",'
