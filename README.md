@@ -288,3 +288,4 @@ there are five kinds of generated test:
   a footnote, rows with no name, currencies, a title's years, `valid from`, seasons with no year,
   `stop sale`, conditions above the table, padded titles, hooked braces, and lists of rooms whose
   names are alike. Each has to be followed exactly, or else be reported.
+  A `Currency` line has to give the one currency that it names, and never let a second through.
