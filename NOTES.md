@@ -1,14 +1,5 @@
 # Notes
 
-## Open questions
-SPEC.md doesn't settle these. Each has the answer that the program gives today.
-
-- **Should a bracket count on a `Currency` line that begins with another currency's name?** It does,
-  since such words can't be told from `US Dollars` or `RMB`. So `Currency: Swiss francs, or euros
-  (EUR)` is in EUR, and so is `Currency: UAH (EUR)`, whose first code the program doesn't know.
-- **Should a bracket with both a code and its sign count?** Neither stands by itself there. So
-  `Currency: US Dollars (USD/$)` is a currency in words, and is refused for differing from USD.
-
 ## Rules that must always hold
 1. Every rate is a number that's printed on the sheet, and I'm told where.
 2. A blank is never taken as free, or as the same as its neighbor.
@@ -28,11 +19,10 @@ SPEC.md doesn't settle these. Each has the answer that the program gives today.
 12. A term never changes a night's rate to another number, or prices a night that the sheet's other
     marks leave unpriced.
 13. A rate that comes from a list is the number printed after that room's own name.
-14. Reading lists changes none of the answers for a sheet that has no list.
-15. A line of the title never gives a season more nights.
-16. If a sheet's title and prices have the codes or signs of two currencies, I get no rates.
-17. A list's entry reaches the same nights as a footnote for its room alone would.
-18. A currency that's named twice on its line is still one currency.
+14. A line of the title never gives a season more nights.
+15. If a sheet's title and prices have the codes or signs of two currencies, I get no rates.
+16. A list's entry reaches the same nights as a footnote for its room alone would.
+17. A currency that's named twice on its line is still one currency.
 
 ## Other rules
 - The last date of `1 Jul - 31 Aug` is a night at that rate: the one that begins on 31 August.
@@ -161,5 +151,9 @@ SPEC.md doesn't settle these. Each has the answer that the program gives today.
 - After `Currency`, `€`, `£` and `US$` are printed as their codes. Other signs are printed as typed,
   unless a code that agrees is first or alone in brackets there, is after `in` on another line of
   the title, or is on a price. So `Currency: $ CAD` is printed as `$`.
+- On a `Currency` line, a code alone in brackets counts whatever words come before it. So
+  `Currency: UAH (EUR)` is in EUR, since the program doesn't know the first code.
+- A bracket with both a code and its sign doesn't count. So `Currency: US Dollars (USD/$)` is a
+  currency in words, and is refused for differing from USD.
 - Room names match without regard to case or spacing.
 - A stay's CSV has no row for the total.
