@@ -1038,6 +1038,160 @@ test "a list above the table reaches whoever reads the CSV" with scenarios {
   })
 }
 
+test "an arrow and a brace carry their prices, and the blank between them gets none"
+    with scenarios {
+  page = """
+    Hotel Lago 2027, net rates in EUR
+    Room type   Low       High
+                Apr-Jun   Jul-Aug
+    -----------------------------
+    Single      70 --------->
+    Double      95
+    Junior   }
+    Suite    }  180       320
+    """
+  stdout = """
+    Hotel Lago 2027, net rates in EUR
+
+    Room    First night  Last night  Rate EUR  Source
+    Single  2027-04-01   2027-06-30     70.00  70 on line 5 (Single / Low)
+    Single  2027-07-01   2027-08-31     70.00  70 on line 5 (Single / Low, by arrow)
+    Double  2027-04-01   2027-06-30     95.00  95 on line 6 (Double / Low)
+    Double  2027-07-01   2027-08-31     BLANK  no price on line 6 (Double / High)
+    Junior  2027-04-01   2027-06-30    180.00  180 on line 8 (Suite / Low, by brace)
+    Junior  2027-07-01   2027-08-31    320.00  320 on line 8 (Suite / High, by brace)
+    Suite   2027-04-01   2027-06-30    180.00  180 on line 8 (Suite / Low)
+    Suite   2027-07-01   2027-08-31    320.00  320 on line 8 (Suite / High)
+
+    """
+  with_tool(() => {
+    expect run_command("rates -", input: page) == CommandResult { exit_code: 1, stdout }
+  })
+}
+
+test "a boxed table's From and To lines give each season its dates" with scenarios {
+  page = """
+    Year: 2027
+    │ Room │ Low    │ High   │
+    │ From │ 1 Apr  │ 1 Jul  │
+    │ To   │ 30 Jun │ 31 Aug │
+    ├──────┼────────┼────────┤
+    │ Twin │ £100   │ £150   │
+    """
+  stdout = """
+    room,first_night,last_night,status,rate,currency,source,remarks
+    Twin,2027-06-30,2027-06-30,priced,100.00,GBP,£100 on line 6 (Twin / Low),
+    Twin,2027-07-01,2027-07-01,priced,150.00,GBP,£150 on line 6 (Twin / High),
+
+    """
+  with_tool(() => {
+    expect run_command(
+      "stay - --room twin --arrive 2027-06-30 --depart 2027-07-02 --csv",
+      input: page,
+    ) == CommandResult { stdout }
+  })
+}
+
+test "a Currency line's sign is printed as it's typed" with scenarios {
+  page = """
+    Lake Lodge 2027
+    Currency: C$
+    Room | Jul
+    Twin | $100
+    """
+  stdout = """
+    Lake Lodge 2027
+    Currency: C$
+
+    Room  First night  Last night  Rate C$  Source
+    Twin  2027-07-01   2027-07-31   100.00  $100 on line 4 (Twin / Jul)
+
+    """
+  with_tool(() => {
+    expect run_command("rates -", input: page) == CommandResult { stdout }
+  })
+}
+
+test "a currency in words stands beside a code in the title" with scenarios {
+  page = """
+    Rates 2027 CHF
+    Currency: Swiss francs
+    Room | Jul
+    Twin | 100
+    """
+  stdout = """
+    room,first_night,last_night,status,rate,currency,source,remarks
+    Twin,2027-07-01,2027-07-31,priced,100.00,Swiss francs,100 on line 4 (Twin / Jul),
+
+    """
+  with_tool(() => {
+    expect run_command("rates - --csv", input: page) == CommandResult { stdout }
+  })
+}
+
+test "a currency in words differs from a code in a heading" with scenarios {
+  page = "Rates 2027\nCurrency: Swiss francs\nRoom | High (CHF)\n     | Jul\nTwin | 100\n"
+  with_tool(() => {
+    expect run_command("rates -", input: page)
+      == refusal("line 3: this is in CHF, but the sheet is in Swiss francs")
+  })
+}
+
+test "a spreadsheet's unknown label with dates gets the sheet refused" with scenarios {
+  page = "Rates 2027\t\t\nFestival\t1-30 Nov\t\nRoom\tJan-Jun\tJul-Oct\nTwin\t100\t300\n"
+  with_tool(() => {
+    expect run_command("rates -", input: page) == refusal(
+      "line 2: can't tell whether this is a title or a heading: type a title in one cell"
+    )
+  })
+}
+
+test "a closed column's heading may say so" with scenarios {
+  page = """
+    Year: 2027
+    Room | Apr-Oct | Closed Nov
+    Twin | 100     | closed
+    """
+  stdout = """
+    Year: 2027
+
+    Room  First night  Last night         Rate  Source
+    Twin  2027-04-01   2027-10-31       100.00  100 on line 3 (Twin / Apr-Oct)
+    Twin  2027-11-01   2027-11-30  not offered  closed on line 3 (Twin / Closed)
+
+    """
+  with_tool(() => {
+    expect run_command("rates -", input: page) == CommandResult { stdout }
+  })
+}
+
+test "a mark with no footnote and a footnote with no mark are both reported" with scenarios {
+  page = """
+    Year: 2027
+    Room   | Jul
+    Single | 80†
+    Twin   | 100
+
+    * 5 Jul: 200
+    """
+  stdout = """
+    Year: 2027
+
+    Room    First night  Last night     Rate  Source
+    Single  2027-07-01   2027-07-04  UNCLEAR  a mark with no footnote on line 3 (†)
+    Single  2027-07-05   2027-07-05  UNCLEAR  a mark with no footnote on line 3 (†); against nothing points to "5 Jul: 200" on line 6 (footnote *)
+    Single  2027-07-06   2027-07-31  UNCLEAR  a mark with no footnote on line 3 (†)
+    Twin    2027-07-01   2027-07-04   100.00  100 on line 4 (Twin / Jul)
+    Twin    2027-07-05   2027-07-05  UNCLEAR  nothing points to "5 Jul: 200" on line 6 (footnote *)
+    Twin    2027-07-06   2027-07-31   100.00  100 on line 4 (Twin / Jul)
+
+    """
+  stderr = warning(6, "5 Jul: 200")
+  with_tool(() => {
+    expect run_command("rates -", input: page) == CommandResult { exit_code: 1, stdout, stderr }
+  })
+}
+
 // A line below the table. Its first piece is apart from the rest so that it always has one.
 type Below = empty | rule | footnote | closure | loose(Piece, List<Piece>)
 type Piece = Int where 0 <= it < words.size + signs.size
