@@ -3,7 +3,7 @@ import unicode
 import ./braces
 import ./cells
 import ./dates
-import ./layout { Fault, Line }
+import ./page { Fault, Line }
 
 // Places on the line, as they look on a screen. `end` isn't included.
 type Extent { start: Int, end: Int }

@@ -4,7 +4,8 @@ import printf
 import ./nights { Span, date_of }
 import ./offers { Verdict }
 import ./report { RateLine }
-import ./sheet { Room, Sheet }
+import ./rooms { Room }
+import ./sheet { Sheet }
 import ./stay { Quote }
 
 const headings: List<Text> = [

@@ -3,8 +3,8 @@ import unicode
 import ./cells
 import ./dates { When }
 import ./figures { Figure }
-import ./layout { Line }
 import ./offers { Content, Demand, StayLength }
+import ./page { Line }
 import ./symbols
 import ./words { is_closure, words_of }
 

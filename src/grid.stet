@@ -1,7 +1,7 @@
 // Works out how far the marks in the table carry each cell.
 import ./braces { Brace }
 import ./cells { Cell }
-import ./layout { Fault, Row }
+import ./page { Fault, Row }
 
 pub data Spot { row: Int, column: Int }
 

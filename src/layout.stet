@@ -4,18 +4,10 @@ import ./aligned
 import ./braces
 import ./dates
 import ./figures
+import ./page { Fault, Line, Row, unapplied }
 import ./symbols
 import ./titles { Cut }
 import ./words { states_condition, words_of }
-
-pub data Line { number: Int, text: Text }
-
-pub data Row {
-  line: Int,
-  label: Text,
-  cells: List<Text>,
-  follows_break: Bool = false,  // A rule or an empty line comes before it.
-}
 
 // Every row of the header and the body has the same number of cells. A line that may be either a
 // last room or a condition is in both `body` and `below`.
@@ -25,14 +17,6 @@ pub data Layout {
   body: List<Row>,
   below: List<Line>,
   warnings: List<Fault>,
-}
-
-// Something wrong with the sheet, in words for its reader.
-pub data Fault { line: Int, message: Text }
-
-// The warning for words that may bear on a price, but that nothing ties to a room.
-pub fn unapplied(line: Int, text: Str) -> Fault {
-  Fault { line, message: "no mark points to this, so it sets no rate: {unicode.trim(text)}" }
 }
 
 type Style = bars | tabs | spaces
@@ -49,7 +33,7 @@ pub fn Layout.read(page: Str) -> Layout {
   style = style_of(lines)
   start = table_start(style, lines)
   rows = split_rows(style, lines[start..table_end(style, lines, start)])
-  body_start = 1 + (rows[1..].find_where(row => not row.continues_header())
+  body_start = 1 + (rows[1..].find_where(row => not continues_header(row))
     else fail Fault { line: rows[0].line, message: "the table has no rooms" })
 
   check_one_header(rows[0], rows[body_start..])
@@ -128,12 +112,10 @@ fn check_one_header(header: Row, body: [Row]) {
   }
 }
 
-pub fn Line.indent(self) -> Int { @text.size - @text.trim_start().size }
-
 fn written(lines: [Line]) -> List<Line> { lines.filter(line => not is_break(line.text)) }
 
-fn Row.continues_header(self) -> Bool {
-  @label.is_empty() or @cells.any(cell => dates.mentions_date(cell))
+fn continues_header(row: Row) -> Bool {
+  row.label.is_empty() or row.cells.any(cell => dates.mentions_date(cell))
 }
 
 fn is_bar(c: Char) -> Bool { c is '|' | '│' | '┃' | '║' }
@@ -188,18 +170,18 @@ fn table_start(style: Style, lines: [Line]) -> Int {
 // with words in just that season's column.
 fn top_of_headings(lines: [Line], first: Int) -> Int {
   rows = lines[first..].filter(line => Style.tabs.can_begin(line.text))
-  margin = rows.map(line => line.empty_cells()).min() else panic("a line has columns")
+  margin = rows.map(line => empty_cells(line)).min() else panic("a line has columns")
   above = lines[..first].find_last_where(
     line => not Style.tabs.has_columns(line.text)
       or line.text.count("\t") != lines[first].text.count("\t")
-      or line.empty_cells() <= margin
+      or empty_cells(line) <= margin
       or reads_like_title(line.text)
   )
   if above is some(at) { at + 1 } else { 0 }
 }
 
 // Counts the cells before the first that has anything in it, in a table of tabs.
-fn Line.empty_cells(self) -> Int { @text[..@indent()].count("\t") }
+fn empty_cells(line: Line) -> Int { line.text[..line.indent()].count("\t") }
 
 fn reads_like_title(text: Str) -> Bool {
   dates.When.read(text) is none

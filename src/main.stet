@@ -3,9 +3,9 @@ import io
 import system
 import time
 import ./export
-import ./layout { Fault }
 import ./nights { Night }
 import ./offers { Rate }
+import ./page { Fault }
 import ./report
 import ./sheet { Sheet }
 import ./stay { CostTooLarge, TotalTooLarge }

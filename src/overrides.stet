@@ -4,10 +4,11 @@ import unicode
 import ./dates { When }
 import ./footnotes { Clause, Footer, Meaning }
 import ./grid { Grid, Spot }
-import ./layout { Fault, Layout, Line, unapplied }
+import ./layout { Layout }
 import ./night_terms { RoomTerm }
 import ./nights { Nights, Span }
 import ./offers { Content, Demand, Kind, Marked, Offer, Source, Term }
+import ./page { Fault, Line, unapplied }
 import ./room_lists { Entry, RoomList, mentions_list }
 import ./room_names { RoomNames }
 import ./seasons { Season }

@@ -3,7 +3,8 @@ import unicode
 import ./dates
 import ./nights { date_of }
 import ./offers { Rate, Source, Term, Verdict }
-import ./sheet { Period, Room, Sheet }
+import ./rooms { Period, Room }
+import ./sheet { Sheet }
 import ./stay { Quote }
 
 pub data RateLine { room: read Room, period: Period }

@@ -2,8 +2,8 @@
 import unicode
 import ./aligned
 import ./dates { When }
-import ./layout { Fault, Row }
 import ./nights { Nights }
+import ./page { Fault, Row }
 import ./terms { Terms, year_in_name }
 import ./words { after_phrase, words_of }
 

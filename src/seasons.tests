@@ -1,5 +1,6 @@
 import time
 import ./layout { Layout }
+import ./page { Line }
 
 const year_2027 = Terms { start: time.Date.of(2027, 1, 1) }
 
@@ -214,7 +215,7 @@ test "a winter's spring is never put before its autumn" (first: Month, more: Lis
     ("Winter rates valid from 1 Jan 2027", false),
   )
 
-  given = Terms.read(title.lines().map(text => layout.Line { number: 1, text }))
+  given = Terms.read(title.lines().map(text => Line { number: 1, text }))
   if is_winter and months.any(month => month <= 6) and months.any(month => month >= 7) {
     expect read(parts.header, given) fails Fault { message, .. } and message.contains("Valid from")
   } else {

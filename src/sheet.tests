@@ -1,5 +1,7 @@
 import time
 import ./figures { Money }
+import ./offers { Verdict }
+import ./page { unapplied }
 
 const sample: [u8] = embed "../examples/miramar.txt"
 const header = "Room | Jan 2027 | Feb 2027 | Mar 2027 | Apr 2027\n"
@@ -984,8 +986,7 @@ test "a list above the table gets the warning that it gets below, and changes no
 
 test "a list above the table may have a symbol, or be in two cells" {
   line = each("* 1 Feb: A 9", "1 Feb: | A 9 | | |")
-  expect Sheet.read("{line}\n{header}A | 1 | 2 | 3 | 4").warnings
-    == [layout.unapplied(1, "1 Feb: A 9")]
+  expect Sheet.read("{line}\n{header}A | 1 | 2 | 3 | 4").warnings == [unapplied(1, "1 Feb: A 9")]
 }
 
 test "other dated lines above the table are only titles" {

@@ -3,7 +3,7 @@ import ./figures { Money }
 import ./night_terms
 import ./nights { Night }
 import ./offers { StayLength, Term, Verdict }
-import ./sheet { Room }
+import ./rooms { Room }
 
 // `verdicts` has one for each night, from `arrival` on.
 pub data Quote { arrival: Night, verdicts: List<Verdict>, shortfall: Shortfall?, total: Money? }

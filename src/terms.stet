@@ -3,8 +3,8 @@ import time
 import unicode
 import ./dates { When }
 import ./figures
-import ./layout { Fault, Line }
 import ./nights
+import ./page { Fault, Line }
 import ./words { words_of }
 
 pub data Terms {

@@ -2,7 +2,7 @@
 import ./aligned
 import ./cells
 import ./dates { When }
-import ./layout { Fault, Row }
+import ./page { Fault, Row }
 import ./symbols
 import ./words { states_condition, words_of }
 

@@ -1,5 +1,5 @@
-import ./layout { Fault }
 import ./nights { Nights }
+import ./page { Fault }
 import ./sheet { Sheet }
 
 type Typing = tabs | tabs_with_margin | bars | box | spaces
