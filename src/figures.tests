@@ -1,6 +1,6 @@
 fn read(text: Str) -> Text {
   figure = Figure.read(text) else return "none"
-  "{figure.amount} {figure.currency else ""}".trim()
+  "{figure.amount} {figure.currency?.label() else ""}".trim()
 }
 
 test "an amount is read in either convention" {

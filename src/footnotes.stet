@@ -1,6 +1,7 @@
 // Reads the footnotes below the table.
 import unicode
 import ./cells
+import ./currencies { Currency, currencies_in }
 import ./dates { When }
 import ./figures { Figure }
 import ./offers { Content, Demand, StayLength }
@@ -114,7 +115,7 @@ fn after_note(text: Str) -> Str? {
 pub fn is_plain_remark(text: Str) -> Bool {
   not text.chars.any(c => unicode.is_digit(c))
     and not dates.mentions_date(text)
-    and figures.currencies_in(text).is_empty()
+    and currencies_in(text).is_empty()
     and not words_of(text).any(word => pricing_stems.words().any(stem => word.starts_with(stem)))
 }
 
@@ -148,7 +149,7 @@ pub fn read_stated(text: Str) -> Content? {
 // Says whether the text is one change of price, such as "+30" or "10% off", and nothing more.
 fn is_just_a_change(text: Str) -> Bool {
   typed = unicode.split_where(text, c => not unicode.is_letter(c))
-  words = words_of(typed.filter(word => figures.read_currency(word) is none).join(" "))
+  words = words_of(typed.filter(word => Currency.read_on_price(word) is none).join(" "))
   (text.chars.any(c => c.is_digit()) or words.any(word => change_words.words().has(word)))
     and words.all(word => change_words.words().has(word) or filler_words.words().has(word))
     and not text.chars.any(c => c is ',' | ':' | '=' | '&' | '/')

@@ -2,8 +2,8 @@
 import unicode
 import ./aligned
 import ./braces
+import ./currencies { currencies_in }
 import ./dates
-import ./figures
 import ./page { Fault, Line, Row, unapplied }
 import ./symbols
 import ./titles { Cut }
@@ -186,7 +186,7 @@ fn empty_cells(line: Line) -> Int { line.text[..line.indent()].count("\t") }
 fn reads_like_title(text: Str) -> Bool {
   dates.When.read(text) is none
     and (dates.mentions_year(text)
-      or not figures.currencies_in(text).is_empty()
+      or not currencies_in(text).is_empty()
       or states_condition(text)
       or words_of(text).any(word => title_words.words().has(word)))
 }

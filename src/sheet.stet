@@ -1,6 +1,6 @@
 // Turns a typed page into rooms, each with all the offers that reach it.
 import unicode
-import ./figures
+import ./currencies { currencies_in }
 import ./footnotes { Clause, Footer }
 import ./grid { Grid, Spot }
 import ./layout { Layout }
@@ -65,7 +65,7 @@ pub fn Sheet.read(page: Str, reads_terms: Bool = false) -> Sheet {
   warnings = parts.warnings + body.unused_entries() + notes.warnings
   Sheet {
     title: parts.above.map(line => Text(unicode.trim(line.text))),
-    currency: sheet_terms.currency,
+    currency: sheet_terms.currency?.label(),
     rooms,
     reads_terms,
     warnings: warnings.sorted_by(warning => warning.line),
@@ -166,7 +166,7 @@ fn Table.priced_lines(self, footer: Footer, names: RoomNames) -> List<Line> {
   loose =
     footer.other_lines.map(line => Clause { line: line.number, text: unicode.trim(line.text) })
   for clause in footer.footnotes.values().join([]) + loose {
-    if not figures.currencies_in(clause.text).is_empty()
+    if not currencies_in(clause.text).is_empty()
         and (clause.states_price() or RoomList.read(clause, names) is not none) {
       lines.push(Line { number: clause.line, text: clause.text })
     }
@@ -178,27 +178,25 @@ fn Table.priced_lines(self, footer: Footer, names: RoomNames) -> List<Line> {
 // A currency in a name or the title may hold for only part of the table, so it has to agree with
 // the others, but doesn't become the sheet's. Nor does that of a price that sets no rate.
 fn check_named_currencies(take named: Terms, parts: Layout, priced_lines: [Line]) {
-  named.currency = named.currency.map(name => figures.read_sign(name) else name)
+  named.currency = named.currency.map(currency => currency.by_code())
   for line in parts.above {
     bracketed = unicode.words(line.text).filter(word => word.starts_with("(") and word.has(')'))
-    for name in figures.currencies_in(bracketed.join(" ")) {
-      named.note_currency(name, line.number)
-    }
+    for name in currencies_in(bracketed.join(" ")) { named.note_currency(name, line.number) }
   }
 
   for row in parts.header {
     text = "{row.label} {row.cells.join(" ")}"
-    for name in figures.currencies_in(text) { named.note_currency(name, row.line) }
+    for name in currencies_in(text) { named.note_currency(name, row.line) }
   }
 
   for row in parts.body {
-    for name in figures.currencies_in(row.label) { named.note_currency(name, row.line) }
+    for name in currencies_in(row.label) { named.note_currency(name, row.line) }
   }
 
   // "Currency: Swiss francs" isn't a second currency beside "Rates CHF".
-  if named.currency is some(name) and not figures.is_code_or_sign(name) { named.currency = none }
+  if named.currency is some(:words(_)) { named.currency = none }
   for line in parts.above + priced_lines {
-    for name in figures.currencies_in(line.text) { named.note_currency(name, line.number) }
+    for name in currencies_in(line.text) { named.note_currency(name, line.number) }
   }
 }
 

@@ -1,8 +1,8 @@
 // What the lines above the table say about the whole sheet: when it's valid, and its currency.
 import time
 import unicode
+import ./currencies { Currency }
 import ./dates { When }
-import ./figures
 import ./nights
 import ./page { Fault, Line }
 import ./words { words_of }
@@ -10,7 +10,7 @@ import ./words { words_of }
 pub data Terms {
   start: time.Date? = none,
   end: time.Date? = none,
-  currency: Text? = none,
+  currency: Currency? = none,
   is_winter_year: Bool = false,  // The year comes only from a title with the word "winter".
 }
 
@@ -42,22 +42,13 @@ pub fn Terms.read(lines: [Line]) -> Terms {
 }
 
 // Fails if the sheet has already named another currency, since a stay's total would mix them.
-pub fn Terms.note_currency(edit self, name: Str, line: Int) {
-  if @currency is some(known) and not can_mean(known, name) {
-    if can_mean(name, known) { return }
-    fail Fault { line, message: "this is in {name}, but the sheet is in {known}" }
+pub fn Terms.note_currency(edit self, named: Currency, line: Int) {
+  if @currency is some(known) and not known.can_mean(named) {
+    if named.can_mean(known) { return }
+    fail Fault { line, message: "this is in {named.label()}, but the sheet is in {known.label()}" }
   }
 
-  @currency = name
-}
-
-fn can_mean(sign: Str, currency: Str) -> Bool {
-  code = figures.read_sign(currency) else currency
-  sign == currency or match sign {
-    "$" => "ARS AUD CAD CLP COP FJD HKD MXN NZD SGD TWD USD".words().has(code)
-    "¥" => code == "JPY" or code == "CNY"
-    else => figures.read_sign(sign) == code
-  }
+  @currency = named
 }
 
 fn Terms.note_validity(edit self, period: When?, line: Int) {
@@ -99,36 +90,32 @@ fn value_of(key: Str, text: Str) -> Str? {
 
 // Takes what follows "Currency", and returns the currency that comes first and each that's alone in
 // round brackets. If there's none, all of it is the name of one, as "Swiss francs" is.
-fn stated_currencies(value: Str) -> List<Text> {
-  var names = List<Text>()
+fn stated_currencies(value: Str) -> List<Currency> {
+  var names = List<Currency>()
   if leading_currency(value) is some(name) { names.push(name) }
   for part in value.split('(').list()[1..] {
     (inside, some(_)) = part.cut(')') else continue
-    if label_of(unicode.trim(inside)) is some(name) { names.push(name) }
+    if Currency.read(unicode.trim(inside)) is some(name) { names.push(name) }
   }
 
-  if names.is_empty() { [value] } else { names }
+  if names.is_empty() { [Currency.declared(value)] } else { names }
 }
 
 // Finds the currency in "EUR per night", "- Euros" or "US$/night".
-fn leading_currency(value: Str) -> Text? {
+fn leading_currency(value: Str) -> Currency? {
   (_, text) = unicode.split_prefix_where(value, c => c.is_space() or c is ':' | '-' | '–' | '—')
   (word, after) = unicode.split_prefix_where(text, c => unicode.is_letter(c))
-  if word.lower_ascii() is "euro" | "euros" { return "EUR" }
-  label_of(word) else label_of(text[..word.size + (after.chars.first()?.utf8_size() else 0)])
-}
-
-// Returns what's printed for a known code or sign. One that no price may have stays as it's typed.
-fn label_of(name: Str) -> Text? {
-  figures.read_currency(name) else figures.read_sign(name).map(_ => Text(name))
+  if word.lower_ascii() is "euro" | "euros" { return currencies.euro }
+  Currency.read(word)
+    else Currency.read(text[..word.size + (after.chars.first()?.utf8_size() else 0)])
 }
 
 // Finds the currency in "Net rates in EUR".
-fn currency_in_title(text: Str) -> Text? {
+fn currency_in_title(text: Str) -> Currency? {
   words = unicode.words(text)
   for at in 1..words.size {
     if not words[at - 1].equals_no_case_ascii("in") { continue }
-    if figures.read_currency(words[at].trim_chars(punctuation)) is some(name) { return name }
+    if Currency.read_on_price(words[at].trim_chars(punctuation)) is some(name) { return name }
   }
 
   none

@@ -38,7 +38,7 @@ test "dates of validity have to be readable, and given once" {
 
 test "a line with \"valid from\" may give the currency too" {
   page = each("Rates in EUR valid from 1 Nov 2027", "Valid from 1 Nov 2027, in EUR")
-  expect terms_of(page) == Terms { start: date("2027-11-01"), currency: "EUR" }
+  expect terms_of(page) == Terms { start: date("2027-11-01"), currency: currencies.euro }
 }
 
 test "inside a line, \"valid from\" needs a date with a year, and no denial" {
@@ -90,10 +90,11 @@ test "\"valid from\" gives the same dates whatever words are around it" (
 }
 
 test "a sheet has one currency" {
-  expect terms_of(each("Currency: EUR", "Currency: €", "Net rates in EUR.")).currency == "EUR"
-  expect terms_of(each("Rates in $\nCurrency: CAD", "Currency: CAD\nRates in $")).currency == "CAD"
-  expect terms_of("Rates in ¥\nCurrency: {each("JPY", "CNY")}").currency is some(code)
-    and code != "¥"
+  expect terms_of(each("Currency: EUR", "Currency: €", "Net rates in EUR.")).currency?.label()
+    == "EUR"
+  expect terms_of(each("Rates in $\nCurrency: CAD", "Currency: CAD\nRates in $")).currency?.label()
+    == "CAD"
+  expect terms_of("Rates in ¥\nCurrency: {each("JPY", "CNY")}").currency is some(:code(_))
   expect terms_of("Rates in ¥\nCurrency: EUR") fails Fault { .. }
   expect terms_of("HOTEL DON RON").currency is none
   expect terms_of("Currency: EUR\nRates in $") fails Fault {
