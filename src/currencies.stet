@@ -72,8 +72,8 @@ fn read_code(text: Str) -> Currency? {
 }
 
 fn read_sign(text: Str) -> Currency? {
-  // Most texts that get here are plain words, and the only sign in ASCII is the dollar.
-  if text.bytes.last() is not some('$' | 0x80..=0xff) { return none }
+  // Most texts that get here are plain words, and every sign ends with a currency symbol.
+  if text.chars.last() is not some('$' | '£' | '¥' | '฿' | '\u{20a0}'..='\u{20cf}') { return none }
   match text {
     "€" => euro
     "£" => pound

@@ -1,17 +1,16 @@
 // Turns a typed page into rooms, each with all the offers that reach it.
 import unicode
-import ./currencies { currencies_in }
-import ./footnotes { Clause, Footer }
+import ./footnotes { Footer }
 import ./grid { Grid, Spot }
 import ./layout { Layout }
 import ./nights { Nights }
 import ./offers { Content, Offer, Source }
 import ./overrides
-import ./page { Fault, Line, Row }
-import ./room_lists { RoomList }
+import ./page { Fault, Row }
 import ./room_names { RoomNames, name_key }
 import ./rooms { Room }
 import ./seasons { Season }
+import ./sheet_currency { Mentions }
 import ./terms { Terms }
 
 pub data Sheet {
@@ -29,7 +28,7 @@ pub fn Sheet.read(page: Str, reads_terms: Bool = false) -> Sheet {
   var parts = Layout.read(page)
   footer = Footer.read(parts.below)
   marks = overrides.take_marks(edit parts, footer)
-  var sheet_terms = Terms.read(parts.above)
+  sheet_terms = Terms.read(parts.above)
   cells = Grid.read(parts.body)
   all_seasons = seasons.read(parts.header, sheet_terms, cells.withheld_columns())
 
@@ -60,12 +59,12 @@ pub fn Sheet.read(page: Str, reads_terms: Bool = false) -> Sheet {
 
   body.add_cell_offers(edit rooms)
   rooms.retain(room => not room.name.is_empty())
-  note_currencies(edit sheet_terms, rooms)
-  check_named_currencies(sheet_terms, parts, body.priced_lines(footer, names))
+  mentions = Mentions.find(parts, body.grid, footer, names)
+  currency = sheet_currency.settle(sheet_terms.currency, rooms, mentions)
   warnings = parts.warnings + body.unused_entries() + notes.warnings
   Sheet {
     title: parts.above.map(line => Text(unicode.trim(line.text))),
-    currency: sheet_terms.currency?.label(),
+    currency: currency?.label(),
     rooms,
     reads_terms,
     warnings: warnings.sorted_by(warning => warning.line),
@@ -131,72 +130,6 @@ fn Table.check_names(self) {
     if first_line != row.line {
       fail Fault { line: row.line, message: "\"{name}\" is also on line {first_line}" }
     }
-  }
-}
-
-fn note_currencies(edit sheet_terms: Terms, rooms: [Room]) {
-  for room in rooms {
-    for offer in room.offers {
-      if offer.source.content is :price(figure) and figure.currency is some(currency) {
-        sheet_terms.note_currency(currency, offer.source.line)
-      }
-    }
-
-    for each in room.terms {
-      if each.term.demand is :supplement(figure) and figure.currency is some(currency) {
-        sheet_terms.note_currency(currency, each.term.line)
-      }
-    }
-  }
-}
-
-// Returns the prices in a currency that may be in no offer: those below the table, and those on a
-// row with no name.
-fn Table.priced_lines(self, footer: Footer, names: RoomNames) -> List<Line> {
-  var lines = List<Line>()
-  for row, name in @grid.names {
-    if not name.is_empty() { continue }
-    for column in 0..@seasons.size {
-      if @grid.cell(Spot { row, column }).entry is :stated(:price(figure)) {
-        lines.push(Line { number: @rows[row].line, text: figure.printed })
-      }
-    }
-  }
-
-  loose =
-    footer.other_lines.map(line => Clause { line: line.number, text: unicode.trim(line.text) })
-  for clause in footer.footnotes.values().join([]) + loose {
-    if not currencies_in(clause.text).is_empty()
-        and (clause.states_price() or RoomList.read(clause, names) is not none) {
-      lines.push(Line { number: clause.line, text: clause.text })
-    }
-  }
-
-  lines
-}
-
-// A currency in a name or the title may hold for only part of the table, so it has to agree with
-// the others, but doesn't become the sheet's. Nor does that of a price that sets no rate.
-fn check_named_currencies(take named: Terms, parts: Layout, priced_lines: [Line]) {
-  named.currency = named.currency.map(currency => currency.by_code())
-  for line in parts.above {
-    bracketed = unicode.words(line.text).filter(word => word.starts_with("(") and word.has(')'))
-    for name in currencies_in(bracketed.join(" ")) { named.note_currency(name, line.number) }
-  }
-
-  for row in parts.header {
-    text = "{row.label} {row.cells.join(" ")}"
-    for name in currencies_in(text) { named.note_currency(name, row.line) }
-  }
-
-  for row in parts.body {
-    for name in currencies_in(row.label) { named.note_currency(name, row.line) }
-  }
-
-  // "Currency: Swiss francs" isn't a second currency beside "Rates CHF".
-  if named.currency is some(:words(_)) { named.currency = none }
-  for line in parts.above + priced_lines {
-    for name in currencies_in(line.text) { named.note_currency(name, line.number) }
   }
 }
 

@@ -655,6 +655,18 @@ test "a title can't have two currencies by itself" {
   expect Sheet.read("{title}\nRoom | Jul 2027\nA | 1") fails Fault { .. }
 }
 
+test "a refusal names the first clash, and the title's brackets come before its other words" {
+  (title, line, message) = each(
+    ("Deposits USD\nRates (EUR)", 1, "this is in USD, but the sheet is in EUR"),
+    ("Currency: C$\nRates EUR", 2, "this is in EUR, but the sheet is in CAD"),
+    ("Currency: C$\nRates in EUR\nValid 31 Feb", 2, "this is in EUR, but the sheet is in C$"),
+    ("Currency: UAH\nRates EUR", 2, "this is in EUR, but the sheet is in UAH"),
+  )
+  expect Sheet.read("{title}\nRoom | Jul 2027\nA | 1") fails Fault { line: at, message: said }
+    and at == line
+    and said == message
+}
+
 test "a title with one currency keeps the sheet's, even if that's in words" {
   (title, currency) = each(
     ("Rates EUR", ""),

@@ -5,12 +5,13 @@ import ./currencies { Currency }
 import ./dates { When }
 import ./nights
 import ./page { Fault, Line }
-import ./words { words_of }
+import ./sheet_currency
+import ./words { punctuation, value_of, words_of }
 
 pub data Terms {
   start: time.Date? = none,
   end: time.Date? = none,
-  currency: Currency? = none,
+  currency: Currency? = none,    // The one that they declare. A price may still give the sheet one.
   is_winter_year: Bool = false,  // The year comes only from a title with the word "winter".
 }
 
@@ -20,17 +21,15 @@ pub fn Terms.read(lines: [Line]) -> Terms {
     text = unicode.trim(line.text)
     periods = periods_valid_from(text)
     for period in periods { terms.note_validity(When.read_leading(period), line.number) }
-    if value_of("currency", text) is some(value) and not value.is_empty() {
-      for name in stated_currencies(value) { terms.note_currency(name, line.number) }
-    } else if value_of("year", text) is some(year) and year.to_int() is not none {
+    if value_of("year", text) is some(year) and year.to_int() is not none {
       terms.note_validity(When.read("1 Jan {year}"), line.number)
     } else if periods.is_empty()
         and value_of("valid", text) is some(period)
         and period.bytes.any(b => b.is_digit()) {
       terms.note_validity(When.read(value_of("from", period) else period), line.number)
-    } else if currency_in_title(text) is some(name) {
-      terms.note_currency(name, line.number)
     }
+
+    sheet_currency.note_title_line(edit terms.currency, line)
   }
 
   if terms.start is none and year_in_title(lines) is some(year) {
@@ -39,16 +38,6 @@ pub fn Terms.read(lines: [Line]) -> Terms {
   }
 
   terms
-}
-
-// Fails if the sheet has already named another currency, since a stay's total would mix them.
-pub fn Terms.note_currency(edit self, named: Currency, line: Int) {
-  if @currency is some(known) and not known.can_mean(named) {
-    if named.can_mean(known) { return }
-    fail Fault { line, message: "this is in {named.label()}, but the sheet is in {known.label()}" }
-  }
-
-  @currency = named
 }
 
 fn Terms.note_validity(edit self, period: When?, line: Int) {
@@ -80,48 +69,6 @@ fn periods_valid_from(text: Str) -> List<Text> {
 
   periods
 }
-
-// Returns what follows the key in "Key: value" or "Key value".
-fn value_of(key: Str, text: Str) -> Str? {
-  (word, rest) = unicode.split_prefix_where(text, c => unicode.is_letter(c))
-  if not word.equals_no_case_ascii(key) { return none }
-  unicode.trim(unicode.trim(rest).trim_prefix(":"))
-}
-
-// Takes what follows "Currency", and returns the currency that comes first and each that's alone in
-// round brackets. If there's none, all of it is the name of one, as "Swiss francs" is.
-fn stated_currencies(value: Str) -> List<Currency> {
-  var names = List<Currency>()
-  if leading_currency(value) is some(name) { names.push(name) }
-  for part in value.split('(').list()[1..] {
-    (inside, some(_)) = part.cut(')') else continue
-    if Currency.read(unicode.trim(inside)) is some(name) { names.push(name) }
-  }
-
-  if names.is_empty() { [Currency.declared(value)] } else { names }
-}
-
-// Finds the currency in "EUR per night", "- Euros" or "US$/night".
-fn leading_currency(value: Str) -> Currency? {
-  (_, text) = unicode.split_prefix_where(value, c => c.is_space() or c is ':' | '-' | '–' | '—')
-  (word, after) = unicode.split_prefix_where(text, c => unicode.is_letter(c))
-  if word.lower_ascii() is "euro" | "euros" { return currencies.euro }
-  Currency.read(word)
-    else Currency.read(text[..word.size + (after.chars.first()?.utf8_size() else 0)])
-}
-
-// Finds the currency in "Net rates in EUR".
-fn currency_in_title(text: Str) -> Currency? {
-  words = unicode.words(text)
-  for at in 1..words.size {
-    if not words[at - 1].equals_no_case_ascii("in") { continue }
-    if Currency.read_on_price(words[at].trim_chars(punctuation)) is some(name) { return name }
-  }
-
-  none
-}
-
-const punctuation = ascii_set("().,:;*")
 
 // Returns the year that the lines name, if there's just one. "2027/28" doesn't count, since it
 // doesn't say where the year turns.

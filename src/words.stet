@@ -1,6 +1,9 @@
 // Finds the words in a text, whatever their case. "Stop sale" is just another way to say "closed".
 import unicode
 
+// What may cling to a word in a title.
+pub const punctuation = ascii_set("().,:;*")
+
 // Returns the text in lower case, with single spaces and one spelling for a closure.
 fn plain(text: Str) -> Text {
   spaced = unicode.words(text.lower_ascii()).join(" ")
@@ -35,4 +38,11 @@ pub fn after_phrase(text: Str, phrase: Str) -> Text? {
   }
 
   none
+}
+
+// Returns what follows the key in "Key: value" or "Key value".
+pub fn value_of(key: Str, text: Str) -> Str? {
+  (word, rest) = unicode.split_prefix_where(text, c => unicode.is_letter(c))
+  if not word.equals_no_case_ascii(key) { return none }
+  unicode.trim(unicode.trim(rest).trim_prefix(":"))
 }
