@@ -28,6 +28,11 @@ test "with tabs, a title may stand over the rooms' column where that isn't the f
   expect layout.above.size == 1 and shown(layout.header) == ["Room:Mar"]
 }
 
+test "a title that has the page's only tabs may stand above a table of spaces" {
+  layout = Layout.read("Note:\tSea view\n\tRates for Jul 2027\nRoom    Jul\nTwin    100")
+  expect layout.above.size == 2 and shown(layout.body) == ["Twin:100"]
+}
+
 test "a labeled line of dates is part of the header" {
   layout = Layout.read("Season | Low\nDates | 1-31 Jan\nSingle | 80\n\nTwin | 90")
   expect shown(layout.header) == ["Season:Low", "Dates:1-31 Jan"]

@@ -1,13 +1,20 @@
-// Tells the title's lines from the headings', where a spreadsheet has cut both into cells.
+// Tells the title's lines from the headings'. Layout.read takes these steps, in this order:
+// - `join_cells` puts a title's line back together where a spreadsheet has cut it into cells.
+// - `table_start` finds the headings' top line.
+// - `check_first_dates` refuses a header that may still have a title's dates in it.
+// - `last_line_warnings` warns of a title that may still have a heading's dates in it.
+import unicode
 import ./aligned
 import ./cells
+import ./currencies { currencies_in }
 import ./dates { When }
-import ./page { Fault, Row }
+import ./page { Fault, Line, Row }
+import ./styles { Style, is_break, is_empty, is_footnote }
 import ./symbols
 import ./words { states_condition, words_of }
 
 // A line's cells that have anything in them. `indent` counts the empty ones before the first.
-pub data Cut { line: Int, indent: Int, filled: List<Text> }
+type Cut { line: Int, indent: Int, filled: List<Text> }
 
 // Whose line a label belongs on.
 type Owner = heading | title | unknown
@@ -18,21 +25,28 @@ type Place =
   | touching
   | corner  // It touches one season's heading, which has no label of its own.
 
-const heading_words = "also and date dates day days end from month months name night nights of "
-  + "period periods start stay to until week weekday weekdays weekend weekends"
+// A heading's label is made of these words, and a title's label begins with one of the next.
+const heading_label_words =
+  "also and date dates day days end from month months name night nights of "
+    + "period periods start stay to until week weekday weekdays weekend weekends"
 
-const title_words = "basis currency hotel note notes valid validity year"
+const title_label_words = "basis currency hotel note notes valid validity year"
+
+// In a line with no label, any of these words shows that it's a title.
+const unlabeled_title_words = "hotel prices rates tariff"
 
 fn owner_of(take label: Text) -> Owner {
   _ = symbols.extract(edit label, _ => true)
   words = words_of(label)
   first = words.first() else return :unknown
   if is_corner(label)
-      or words.all(word => heading_words.words().has(word) or aligned.corner_words.has(word)) {
+      or words.all(
+        word => heading_label_words.words().has(word) or aligned.corner_words.has(word)
+      ) {
     return :heading
   }
 
-  if label.ends_with(":") or title_words.words().has(first) or states_condition(label) {
+  if label.ends_with(":") or title_label_words.words().has(first) or states_condition(label) {
     :title
   } else {
     :unknown
@@ -50,8 +64,28 @@ fn doubt(line: Int) -> Fault {
   }
 }
 
+// A line of the title may be a label and one more cell. With those joined, it can't begin the
+// table.
+pub fn join_cells(edit lines: List<Line>, style: Style) {
+  if style is :spaces { return }
+  cuts = lines.filter_map(line => Cut.of(line, style))
+  last = last_labeled_line(cuts) else return
+  for cut in cuts {
+    if cut.line <= last { lines[cut.line - 1].text = cut.filled.join(" ") }
+  }
+}
+
+// Returns none for a rule, which may run through the headings.
+fn Cut.of(line: Line, style: Style) -> Cut? {
+  if is_break(line.text) and not is_empty(line.text) { return none }
+  is_whole = style is :tabs and is_footnote(line.text)
+  parts: List<Text> = if is_whole { [unicode.trim(line.text)] } else { style.cells(line.text) }
+  indent = parts.find_where(cell => not cell.is_empty()) else 0
+  Cut { line: line.number, indent, filled: parts.filter(cell => not cell.is_empty()) }
+}
+
 // Returns the number of the title's last line that's a label and one more cell, if there is one.
-pub fn last_labeled_line(cuts: [Cut]) -> Int? {
+fn last_labeled_line(cuts: [Cut]) -> Int? {
   margin = try cuts.filter_map(cut => if cut.filled.size > 1 { cut.indent } else { none }).min()
   top = try find_heading(cuts, margin)
   var place: Place = if cuts[top].filled.size == 1 { :corner } else { :touching }
@@ -124,6 +158,51 @@ fn Cut.is_title(self, place: Place) -> Bool {
   }
 }
 
+// Returns the position of the table's first line.
+pub fn table_start(style: Style, lines: [Line]) -> Int {
+  first = lines.find_where(line => style.can_begin(line.text)) else panic("a line has columns")
+  if style is :bars { return first }
+  if style is :tabs { return top_of_headings(lines, first) }
+
+  // A letterhead has wide gaps too, so look for the corner, and any headings that stand above it.
+  corner = lines.find_where(
+    line => style.has_columns(line.text) and aligned.begins_with_corner(line.text)
+  ) else return first
+  var start: Int = corner
+  while start > 0
+      and style.has_columns(lines[start - 1].text)
+      and lines[start - 1].indent() > lines[corner].indent() {
+    start -= 1
+  }
+
+  start
+}
+
+// In a spreadsheet, one season's heading may be taller than the rest. Its top line is a whole row,
+// with words in just that season's column.
+fn top_of_headings(lines: [Line], first: Int) -> Int {
+  rows = lines[first..].filter(line => Style.tabs.can_begin(line.text))
+  margin = rows.map(line => empty_cells(line)).min() else panic("a line has columns")
+  above = lines[..first].find_last_where(
+    line => not Style.tabs.has_columns(line.text)
+      or line.text.count("\t") != lines[first].text.count("\t")
+      or empty_cells(line) <= margin
+      or reads_like_title(line.text)
+  )
+  if above is some(at) { at + 1 } else { 0 }
+}
+
+// Counts the cells before the first that has anything in it, in a table of tabs.
+fn empty_cells(line: Line) -> Int { line.text[..line.indent()].count("\t") }
+
+fn reads_like_title(text: Str) -> Bool {
+  When.read(text) is none
+    and (dates.mentions_year(text)
+      or not currencies_in(text).is_empty()
+      or states_condition(text)
+      or words_of(text).any(word => unlabeled_title_words.words().has(word)))
+}
+
 // If the seasons have their dates further down, the header's first dates only add nights, so they
 // mustn't look like a title's. `empty_lines` has the numbers of the header's empty lines.
 pub fn check_first_dates(header: [Row], empty_lines: [Int]) {
@@ -154,3 +233,13 @@ pub fn check_first_dates(header: [Row], empty_lines: [Int]) {
 fn names_month(text: Str) -> Bool { not dates.months_in(text).is_empty() }
 
 fn has_year(row: Row) -> Bool { row.cells.any(cell => dates.mentions_year(cell)) }
+
+// Without bars, a top line that only one heading has looks just like a centered title.
+pub fn last_line_warnings(style: Style, above: [Line]) -> List<Fault> {
+  last = above.last() else return []
+  text = unicode.trim(last.text)
+  is_dated = When.read(text) is not none or dates.mentions_weekdays(text)
+  if style is :bars or last.indent() == 0 or not is_dated { return [] }
+  if states_condition(text) { return [] }  // It gets a condition's warning instead.
+  [Fault { line: last.number, message: "this is read as a title, and not as a heading: {text}" }]
+}
