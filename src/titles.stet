@@ -216,18 +216,31 @@ pub fn check_first_dates(header: [Row], empty_lines: [Int]) {
 
   is_apart = empty_lines.any(line => first.line < line < main.line)
   is_above_corner = rest.any(row => aligned.begins_with_corner(row.label))
+
+  // Under the corner, and touching the seasons' dates, a line is well inside the table.
   if header[..at].any(row => is_corner(row.label)) and not (is_apart or is_above_corner) { return }
 
+  if signs_of_title(first, main, is_apart, is_above_corner) >= signs_for_doubt {
+    fail doubt(first.line)
+  }
+}
+
+// Any one sign is also found in real headings, which may have an empty line in them, or a corner in
+// another language, so one can't be enough. Asking for more than two would let more titles through,
+// and a title's dates that are read as a season's sell nights that the hotel never priced.
+const signs_for_doubt = 2
+
+// Counts the ways in which the header's first dates look like a title's, beside the `main` ones.
+fn signs_of_title(first: Row, main: Row, is_apart: Bool, is_above_corner: Bool) -> Int {
   is_labeled = not first.label.is_empty()
-  signs_of_title = [
+  is_lone = first.cells.size > 1 and first.cells.count(cell => not cell.is_empty()) == 1
+  [
+    is_above_corner or is_lone,  // One season's taller heading is both, so they're one sign.
     is_apart,
     is_labeled and owner_of(first.label) is not :heading,
     is_labeled and has_year(first) and not has_year(main),
     first.label.ends_with(":") and not main.label.ends_with(":"),
   ].count(sign => sign)
-
-  is_lone = first.cells.size > 1 and first.cells.count(cell => not cell.is_empty()) == 1
-  if signs_of_title >= (if is_above_corner or is_lone { 1 } else { 2 }) { fail doubt(first.line) }
 }
 
 fn names_month(text: Str) -> Bool { not dates.months_in(text).is_empty() }
