@@ -5,12 +5,12 @@ import ./figures { Figure }
 import ./offers { Content }
 import ./words { is_closure }
 
-pub type Entry = empty | ditto | stated(Content)
+pub type CellEntry = empty | ditto | stated(Content)
 
 // An incoming arrow stands alone or points at the entry, and carries the cell behind it into this
 // one. An outgoing arrow points away from the entry, and carries it into the next cell.
 pub data Cell {
-  entry: Entry,
+  entry: CellEntry,
   incoming: Arrow = Arrow {},
   outgoing: Arrow = Arrow {},
   brace: Piece? = none,
@@ -119,7 +119,7 @@ pub fn read_statement(text: Str) -> Content? {
   none
 }
 
-fn read_entry(text: Str) -> Entry {
+fn read_entry(text: Str) -> CellEntry {
   if text.is_empty() { return :empty }
   if ditto_marks.any(mark => text.equals_no_case_ascii(mark)) { return :ditto }
   if text.chars.all(c => is_dash(c)) { return :stated(:withheld(text)) }

@@ -5,13 +5,13 @@ import ./footnotes { Clause, read_stated }
 import ./offers { Content }
 import ./room_names { RoomNames }
 
-pub data RoomList { when: When, entries: List<Entry> }
+pub data RoomList { when: When, entries: List<ListEntry> }
 
 // A room's price or closure. `text` is the whole entry, as it was typed.
-pub data Entry { row: Int, content: Content, text: Text }
+pub data ListEntry { row: Int, content: Content, text: Text }
 
 // Says whether the entry's text is its own room's name, and then just its price or its closure.
-spec fn Entry.is_as_typed(self, names: RoomNames) -> Bool {
+spec fn ListEntry.is_as_typed(self, names: RoomNames) -> Bool {
   any at in 0..=@text.size {
     @text.slice(0, at) is some(name)
       and @text.slice(at, @text.size) is some(rest)
@@ -29,8 +29,8 @@ pub fn RoomList.read(clause: Clause, names: RoomNames) -> RoomList? {
   if clause.is_in_note { return none }
   (period, some(listed)) = clause.text.trim_suffix(".").cut(':') else return none
   when = try When.read(period)
-  var entries = List<Entry>()
-  for text in entry_texts(listed, names) { entries.push(try Entry.read(text, names)) }
+  var entries = List<ListEntry>()
+  for text in entry_texts(listed, names) { entries.push(try ListEntry.read(text, names)) }
   RoomList { when, entries }
 }
 
@@ -39,7 +39,8 @@ pub fn mentions_list(line: Str, names: RoomNames) -> Bool {
   line.split(';').any(clause => {
     parts = unicode.trim(clause).trim_suffix(".").split(':').list()
     at = parts.find_where(part => dates.mentions_date(part)) else return false
-    entry_texts(parts[at + 1..].join(":"), names).any(text => Entry.read(text, names) is not none)
+    entry_texts(parts[at + 1..].join(":"), names)
+      .any(text => ListEntry.read(text, names) is not none)
   })
 }
 
@@ -62,22 +63,22 @@ fn entry_texts(listed: Str, names: RoomNames) -> List<Text> {
 }
 
 // A name may end with a number or a currency, so the entry has to have just one reading.
-fn Entry.read(text: Str, names: RoomNames) -> Entry? {
+fn ListEntry.read(text: Str, names: RoomNames) -> ListEntry? {
   claim if result is some(entry) { entry.text == text and entry.is_as_typed(names) }
 
   // "Suite 2" may be that room with its price missing, and not the Suite's price.
   if names.row_of(text) is not none { return none }
   readings =
-    word_ends(text).first_items(names.most_words).filter_map(at => Entry.split(text, at, names))
+    word_ends(text).first_items(names.most_words).filter_map(at => ListEntry.split(text, at, names))
   [only] = readings else return none
   only
 }
 
-fn Entry.split(text: Str, at: Int, names: RoomNames) -> Entry? {
+fn ListEntry.split(text: Str, at: Int, names: RoomNames) -> ListEntry? {
   claim if result is some(entry) { entry.text == text and entry.is_as_typed(names) }
 
   row = try names.row_of(text[..at])
-  Entry { row, content: try read_stated(unicode.trim(text[at..])), text }
+  ListEntry { row, content: try read_stated(unicode.trim(text[at..])), text }
 }
 
 // Returns where each word but the last ends.

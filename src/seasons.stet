@@ -4,7 +4,7 @@ import ./aligned
 import ./dates { When }
 import ./nights { Nights }
 import ./page { Fault, Row }
-import ./terms { Terms, year_in_name }
+import ./title_facts { TitleFacts, year_in_name }
 import ./words { after_phrase, words_of }
 
 pub data Season { name: Text, nights: Nights }
@@ -25,17 +25,17 @@ const longest_weekend = 4  // In nights, as at Easter.
 const july = 7
 
 // No room is offered in the `withheld` columns, so their headings may say so.
-pub fn read(header: [Row], terms: Terms, withheld: Set<Int> = Set()) -> List<Season> {
+pub fn read(header: [Row], facts: TitleFacts, withheld: Set<Int> = Set()) -> List<Season> {
   var seasons = List<Season>(), yearless_months = List<Int>()
   for column in 0..header[0].cells.size {
     if not withheld.has(column) { check_exclusions(header, column) }
-    (season, when) = read_season(header, column, terms)
+    (season, when) = read_season(header, column, facts)
     seasons.push(season)
     yearless_months.extend(when.yearless_months())
   }
 
   // "Winter 2027" may begin in 2027, or end in it.
-  if terms.is_winter_year
+  if facts.is_winter_year
       and yearless_months.any(month => month < july)
       and yearless_months.any(month => month >= july) {
     message = "can't tell which year each of this winter's seasons is in: "
@@ -111,7 +111,7 @@ fn excludes_dates(text: Str, line: Int) -> Fault {
   Fault { line, message: "can't read \"{text}\": list the dates that are in the season" }
 }
 
-fn read_season(header: [Row], column: Int, terms: Terms) -> (Season, When) {
+fn read_season(header: [Row], column: Int, facts: TitleFacts) -> (Season, When) {
   (lines, line) = (heading_lines(header, column), header[0].line)
   if lines.is_empty() { fail Fault { line, message: "a column has no heading" } }
   (name, period) = split_heading(lines, line)
@@ -124,21 +124,21 @@ fn read_season(header: [Row], column: Int, terms: Terms) -> (Season, When) {
     fail Fault { line, message: "the season \"{period}\" has no dates" }
   }
 
-  if when.needs_year() and terms.start is none {
+  if when.needs_year() and facts.start is none {
     message = "\"{period}\" has no year: add a line such as \"Year: 2027\" above the table"
     fail Fault { line, message }
   }
 
   // It would be put a year late. From 1 January, though, "20 Dec - 6 Jan" ends the sheet's year.
-  if terms.start is some(start) and (start.month > 1 or start.day > 1) and when.straddles(start) {
+  if facts.start is some(start) and (start.month > 1 or start.day > 1) and when.straddles(start) {
     message = "\"{period}\" includes both the Valid day and the day before it: give its year"
     fail Fault { line, message }
   }
 
-  covered = when.nights(terms.start)
+  covered = when.nights(facts.start)
     else fail Fault { line, message: "\"{period}\" runs backwards, or isn't in the calendar" }
   if covered.is_empty() { fail Fault { line, message: "\"{period}\" has no nights" } }
-  if terms.end is some(end) and covered.spans.any(span => span.last > end.day_number()) {
+  if facts.end is some(end) and covered.spans.any(span => span.last > end.day_number()) {
     fail Fault { line, message: "\"{period}\" goes past {end}, when the sheet ends" }
   }
 

@@ -2,11 +2,11 @@ import time
 import ./layout { Layout }
 import ./page { Line }
 
-const year_2027 = Terms { start: time.Date.of(2027, 1, 1) }
+const year_2027 = TitleFacts { start: time.Date.of(2027, 1, 1) }
 
-fn season_of(header: Str, terms: Terms = year_2027) -> Text {
+fn season_of(header: Str, facts: TitleFacts = year_2027) -> Text {
   prices = " | 80".repeat(header.lines()[0].count("|"))
-  season = read(Layout.read("{header}\nSingle{prices}").header, terms)[0]
+  season = read(Layout.read("{header}\nSingle{prices}").header, facts)[0]
   spans =
     season.nights.spans.map(span => "{nights.date_of(span.first)}/{nights.date_of(span.last)}")
   "{season.name}: {spans.join(" ")}"
@@ -40,9 +40,9 @@ test "no line of a heading's dates is lost" {
 test "a year at one end of a range is enough, but not for another range" {
   expect season_of(
     each("Room | Xmas 20 Dec 2027 - 6 Jan", "Room | Xmas 20 Dec - 6 Jan 2028"),
-    Terms {},
+    TitleFacts {},
   ) == "Xmas: 2027-12-20/2028-01-06"
-  expect season_of("Room | Jul 2027, Sep", Terms {}) fails Fault {
+  expect season_of("Room | Jul 2027, Sep", TitleFacts {}) fails Fault {
     line: 1,
     message: `"Jul 2027, Sep" has no year: add a line such as "Year: 2027" above the table`,
   }
@@ -78,8 +78,8 @@ test "a season's dates are never guessed" {
     )
   ) fails Fault { line: 1, .. }
   expect season_of("Room | | Jul") fails Fault { message: "a column has no heading", .. }
-  expect season_of("Room | Jul", Terms {}) fails Fault { .. }
-  expect season_of("Room | Jul 2028", Terms {}) == "Jul 2028: 2028-07-01/2028-07-31"
+  expect season_of("Room | Jul", TitleFacts {}) fails Fault { .. }
+  expect season_of("Room | Jul 2028", TitleFacts {}) == "Jul 2028: 2028-07-01/2028-07-31"
 }
 
 test "whole months on a heading's first line are dates, and not its name" {
@@ -156,18 +156,18 @@ test "a heading is refused, or has just the nights that all its lines and labels
 }
 
 test "a season has to end while the sheet is valid" {
-  summer = Terms { start: time.Date.of(2027, 4, 1), end: time.Date.of(2027, 10, 31) }
+  summer = TitleFacts { start: time.Date.of(2027, 4, 1), end: time.Date.of(2027, 10, 31) }
   expect season_of("Room | 1 Jan - 30 Apr", summer) fails Fault { .. }
   expect season_of("Room | 1-30 Apr, 1 Oct - 1 Nov", summer) fails Fault { .. }
   expect season_of("Room | Oct", summer) == "Oct: 2027-10-01/2027-10-31"
 }
 
 test "a season may fill the twelve months from the Valid day, or cross a Valid 1 January" {
-  november = Terms { start: time.Date.of(2027, 11, 1) }
+  november = TitleFacts { start: time.Date.of(2027, 11, 1) }
   expect season_of("Room | All Nov-Oct", november) == "All: 2027-11-01/2028-10-31"
   expect season_of("Room | Xmas 20 Dec - 6 Jan") == "Xmas: 2027-12-20/2028-01-06"
   expect season_of("Room | Jan, 1 Oct - 1 Nov", november) fails Fault { .. }
-  expect season_of("Room | Feb", Terms { start: time.Date.of(2028, 2, 29) }) fails Fault { .. }
+  expect season_of("Room | Feb", TitleFacts { start: time.Date.of(2028, 2, 29) }) fails Fault { .. }
 }
 
 type Day = Int where 0 <= it < 365
@@ -188,7 +188,7 @@ test "a season that runs on the Valid day is placed there, or else refused" (
   first = start - each(0, nights_before % length)
   last = first + length - 1
   period = "{day_and_month(first)} - {day_and_month(last)}"
-  from = Terms { start: nights.date_of(start) }
+  from = TitleFacts { start: nights.date_of(start) }
   if first == start {
     expect season_of("Room | Low {period}", from)
       == "Low: {nights.date_of(first)}/{nights.date_of(last)}"
@@ -215,7 +215,7 @@ test "a winter's spring is never put before its autumn" (first: Month, more: Lis
     ("Winter rates valid from 1 Jan 2027", false),
   )
 
-  given = Terms.read(title.lines().map(text => Line { number: 1, text }))
+  given = TitleFacts.read(title.lines().map(text => Line { number: 1, text }))
   if is_winter and months.any(month => month <= 6) and months.any(month => month >= 7) {
     expect read(parts.header, given) fails Fault { message, .. } and message.contains("Valid from")
   } else {
@@ -230,9 +230,9 @@ test "a season has a night in its name's one year, or else is refused" (
   months: (Month, Month),
   valid: Month,
 ) {
-  terms = Terms { start: time.Date.of(2027, each(1, valid), 1) }
+  facts = TitleFacts { start: time.Date.of(2027, each(1, valid), 1) }
   period = "{time.month_names[months.0 - 1]} - {time.month_names[months.1 - 1]}"
-  unnamed = season_of("Room | Low\n | {period}", terms) catch _ { return }
+  unnamed = season_of("Room | Low\n | {period}", facts) catch _ { return }
 
   next = year + 1
   (name, has_one_year) = each(
@@ -248,9 +248,9 @@ test "a season has a night in its name's one year, or else is refused" (
 
   header = "Room | {name}\n | {period}"
   if has_one_year and not unnamed.contains("{year}-") {
-    expect season_of(header, terms) fails Fault { message, .. }
+    expect season_of(header, facts) fails Fault { message, .. }
       and message.ends_with("give its year")
   } else {
-    expect season_of(header, terms) == unnamed.replace("Low", name)
+    expect season_of(header, facts) == unnamed.replace("Low", name)
   }
 }

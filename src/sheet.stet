@@ -1,17 +1,17 @@
 // Turns a typed page into rooms, each with all the offers that reach it.
 import unicode
+import ./footnote_effects { Resolver }
 import ./footnotes { Footer }
 import ./grid { Grid, Spot }
 import ./layout { Layout }
 import ./nights { Nights }
 import ./offers { Content, Offer, Source }
-import ./overrides
 import ./page { Fault, Row }
 import ./room_names { RoomNames, name_key }
 import ./rooms { Room }
 import ./seasons { Season }
 import ./sheet_currency { Mentions }
-import ./terms { Terms }
+import ./title_facts { TitleFacts }
 
 pub data Sheet {
   title: List<Text>,
@@ -27,41 +27,41 @@ type Table { rows: List<Row>, seasons: List<Season>, grid: Grid }
 pub fn Sheet.read(page: Str, reads_terms: Bool = false) -> Sheet {
   var parts = Layout.read(page)
   footer = Footer.read(parts.below)
-  marks = overrides.take_marks(edit parts, footer)
-  sheet_terms = Terms.read(parts.above)
+  marks = footnote_effects.take_marks(edit parts, footer)
+  facts = TitleFacts.read(parts.above)
   cells = Grid.read(parts.body)
-  all_seasons = seasons.read(parts.header, sheet_terms, cells.withheld_columns())
+  all_seasons = seasons.read(parts.header, facts, cells.withheld_columns())
 
   body = Table { rows: parts.body, seasons: all_seasons, grid: cells }
   body.check_names()
 
   in_season = Nights.of(all_seasons.flat_map(season => season.nights.spans))
-  start = sheet_terms.start else nights.date_of(in_season.spans[0].first)
+  start = facts.start else nights.date_of(in_season.spans[0].first)
   names = RoomNames.of(body.grid.names)
-  notes = overrides.Table {
+  effects = Resolver {
     grid: body.grid,
     names,
     seasons: all_seasons,
     in_season,
     start,
     reads_terms,
-  }.overrides(marks, parts.above, footer)
+  }.resolve(marks, parts.above, footer)
 
   var rooms = List<Room>()
   for row, name in body.grid.names {
     rooms.push(Room {
       name,
-      offers: notes.offers[row],
-      terms: notes.terms[row],
-      remarks: notes.remarks[row],
+      offers: effects.offers[row],
+      terms: effects.terms[row],
+      remarks: effects.remarks[row],
     })
   }
 
   body.add_cell_offers(edit rooms)
   rooms.retain(room => not room.name.is_empty())
   mentions = Mentions.find(parts, body.grid, footer, names)
-  currency = sheet_currency.settle(sheet_terms.currency, rooms, mentions)
-  warnings = parts.warnings + body.unused_entries() + notes.warnings
+  currency = sheet_currency.settle(facts.currency, rooms, mentions)
+  warnings = parts.warnings + body.unused_entries() + effects.warnings
   Sheet {
     title: parts.above.map(line => Text(unicode.trim(line.text))),
     currency: currency?.label(),

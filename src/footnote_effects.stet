@@ -9,7 +9,7 @@ import ./night_terms { RoomTerm }
 import ./nights { Nights, Span }
 import ./offers { Content, Demand, Kind, Marked, Offer, Source, Term }
 import ./page { Fault, Line, unapplied }
-import ./room_lists { Entry, RoomList, mentions_list }
+import ./room_lists { ListEntry, RoomList, mentions_list }
 import ./room_names { RoomNames }
 import ./seasons { Season }
 import ./symbols
@@ -20,8 +20,9 @@ type Target = every_cell | room(Int) | season(Int) | cell(Spot)
 // One place where a footnote's symbol is typed.
 pub type Mark { target: Target, line: Int }
 
-// The lists of lists have an item for each row of the table's body.
-pub data Overrides {
+// What the footnotes do to the rooms. The lists of lists have an item for each row of the table's
+// body.
+pub data Effects {
   offers: List<List<Offer>>,
   terms: List<List<RoomTerm>>,
   remarks: List<List<Text>>,
@@ -34,8 +35,8 @@ type MarkedRoom { row: Int, marked: Marked, nights: Nights, is_whole_row: Bool }
 // All that a symbol's marks reach.
 type Coverage { symbol: Text, rooms: List<MarkedRoom>, nights: Nights }
 
-// `start` is the first day of the sheet's twelve months.
-pub data Table {
+// What the footnotes are resolved against. `start` is the first day of the sheet's twelve months.
+pub data Resolver {
   grid: read Grid,
   names: RoomNames,
   seasons: [Season],
@@ -72,14 +73,14 @@ fn take_from(edit text: Text, mark: Mark, footer: Footer, edit marks: Map<Text, 
   for symbol in found { marks.get_or_insert(symbol, []).push(mark) }
 }
 
-pub fn Table.overrides(
+pub fn Resolver.resolve(
   self,
   marks: Map<Text, List<Mark>>,
   above: [Line],
   footer: Footer,
-) -> Overrides {
+) -> Effects {
   rows = @grid.names.size
-  var all = Overrides {
+  var all = Effects {
     offers: List.filled(rows, []),
     terms: List.filled(rows, []),
     remarks: List.filled(rows, []),
@@ -146,7 +147,7 @@ pub fn Table.overrides(
 }
 
 // A mark may be on a row that has no name, such as the middle of a brace.
-fn Table.reaches_a_room(self, mark: Mark) -> Bool {
+fn Resolver.reaches_a_room(self, mark: Mark) -> Bool {
   match mark.target {
     :every_cell | :season(_) => @grid.names.any(name => not name.is_empty())
     :room(row) => not @grid.names[row].is_empty()
@@ -154,7 +155,7 @@ fn Table.reaches_a_room(self, mark: Mark) -> Bool {
   }
 }
 
-fn Table.coverage(self, symbol: Str, marks: [Mark]) -> Coverage {
+fn Resolver.coverage(self, symbol: Str, marks: [Mark]) -> Coverage {
   var spots = Set<Spot>(), whole_rows = Set<Int>(), whole_columns = Set<Int>()
   for mark in marks {
     match mark.target {
@@ -189,7 +190,7 @@ fn Table.coverage(self, symbol: Str, marks: [Mark]) -> Coverage {
   Coverage { symbol, nights: Nights.of(rooms.flat_map(room => room.nights.spans)), rooms }
 }
 
-fn Table.add_footnote(self, edit all: Overrides, coverage: Coverage, clauses: [Clause]) {
+fn Resolver.add_footnote(self, edit all: Effects, coverage: Coverage, clauses: [Clause]) {
   // Plain words beside a price may qualify it, as in "14 Jul: 30; on top".
   is_remark =
     clauses.all(clause => clause.is_declared_remark() or footnotes.is_plain_remark(clause.text))
@@ -225,7 +226,7 @@ fn Table.add_footnote(self, edit all: Overrides, coverage: Coverage, clauses: [C
   }
 }
 
-fn Table.add_clause(self, edit all: Overrides, coverage: Coverage, clause: Clause) {
+fn Resolver.add_clause(self, edit all: Effects, coverage: Coverage, clause: Clause) {
   Meaning { when, content, may_go_on } = clause.meaning()
   named = @check_dates(edit all, coverage, clause, when) else return
   all.add(coverage, coverage.source(clause, content), room => {
@@ -244,9 +245,9 @@ spec fn is_own_or_unclear(source: Source, row: Int, list: RoomList) -> Bool {
 }
 
 // `stated` has the nights on which the list's footnote prices or closes each row.
-fn Table.add_list(
+fn Resolver.add_list(
   self,
-  edit all: Overrides,
+  edit all: Effects,
   coverage: Coverage,
   clause: Clause,
   list: RoomList,
@@ -293,7 +294,7 @@ fn Table.add_list(
 
 // Returns the nights for which a footnote prices or closes each marked row. Only a list needs
 // them, so there are no rows if it has none.
-fn Table.stated_nights(
+fn Resolver.stated_nights(
   self,
   coverage: Coverage,
   clauses: [Clause],
@@ -317,9 +318,9 @@ fn Table.stated_nights(
   by_row.map(own => Nights.of(own))
 }
 
-fn Table.add_term(
+fn Resolver.add_term(
   self,
-  edit all: Overrides,
+  edit all: Effects,
   coverage: Coverage,
   clause: Clause,
   when: When?,
@@ -346,9 +347,9 @@ fn Table.add_term(
 }
 
 // Returns the nights that a clause names, if they can be read, and reports what's wrong with them.
-fn Table.check_dates(
+fn Resolver.check_dates(
   self,
-  edit all: Overrides,
+  edit all: Effects,
   coverage: Coverage,
   clause: Clause,
   when: When?,
@@ -359,9 +360,9 @@ fn Table.check_dates(
 }
 
 // Returns the nights that a clause names. Reports dates that can't be read, or that name none.
-fn Table.read_dates(
+fn Resolver.read_dates(
   self,
-  edit all: Overrides,
+  edit all: Effects,
   coverage: Coverage,
   clause: Clause,
   when: When?,
@@ -376,7 +377,7 @@ fn Table.read_dates(
 }
 
 // Outside the marked seasons, a footnote's dates say that a night differs, and its marks say not.
-fn Overrides.add_strays(edit self, coverage: Coverage, clause: Clause, named: Nights) {
+fn Effects.add_strays(edit self, coverage: Coverage, clause: Clause, named: Nights) {
   stray = named.without(coverage.nights)
   outside = coverage.source(clause, :unclear("dates outside the marked seasons"))
   @add(coverage, outside, room => if room.is_whole_row { Nights.empty() } else { stray })
@@ -401,9 +402,9 @@ fn Coverage.source(self, clause: Clause, content: Content) -> Source {
 }
 
 // A clause that nothing points to may be meant for any room, so its nights are in doubt in all.
-fn Table.add_unmarked(
+fn Resolver.add_unmarked(
   self,
-  edit all: Overrides,
+  edit all: Effects,
   clause: Clause,
   place: Str,
   is_footnote: Bool = false,
@@ -421,19 +422,19 @@ fn no_nights(clause: Clause) -> Fault {
   Fault { line: clause.line, message: "this names no nights, so it sets no rate: {clause.text}" }
 }
 
-fn unreached(clause: Clause, entry: Entry) -> Fault {
+fn unreached(clause: Clause, entry: ListEntry) -> Fault {
   Fault {
     line: clause.line,
     message: "no mark reaches this room on these dates, so it sets no rate: {entry.text}",
   }
 }
 
-fn Table.named_nights(self, when: When?, coverage: Coverage) -> Nights? {
+fn Resolver.named_nights(self, when: When?, coverage: Coverage) -> Nights? {
   (try when).nights_near(coverage.nights, @in_season, @start)
 }
 
 // Gives each room an offer for the nights that `reach` picks for it.
-fn Overrides.add(edit self, coverage: Coverage, source: Source, reach: fn(MarkedRoom) -> Nights) {
+fn Effects.add(edit self, coverage: Coverage, source: Source, reach: fn(MarkedRoom) -> Nights) {
   claim @offers.size == (old @offers).size
   claim every row in 0..@offers.size {
     every offer in @offers[row] {

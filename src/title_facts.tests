@@ -1,24 +1,25 @@
-fn terms_of(page: Str) -> Terms {
-  Terms.read(page.lines().map(text => Line { number: 1, text }))
+fn facts_of(page: Str) -> TitleFacts {
+  TitleFacts.read(page.lines().map(text => Line { number: 1, text }))
 }
 
 fn date(text: Str) -> time.Date? { time.Date.parse(text) }
 
 test "the sheet's year comes from a line of its own, or else from the title" {
   page = each("Rates 2027", "Rates (2027)\nTel. 555 0100", "Issued 2026\nYear: 2027", "Year 2027")
-  expect terms_of(page) == Terms { start: date("2027-01-01") }
-  expect terms_of("Winter 2027/28\nValid from 1 Nov 2027") == Terms { start: date("2027-11-01") }
-  expect terms_of("Valid: 1 Apr - 31 Oct 2027")
-    == Terms { start: date("2027-04-01"), end: date("2027-10-31") }
+  expect facts_of(page) == TitleFacts { start: date("2027-01-01") }
+  expect facts_of("Winter 2027/28\nValid from 1 Nov 2027")
+    == TitleFacts { start: date("2027-11-01") }
+  expect facts_of("Valid: 1 Apr - 31 Oct 2027")
+    == TitleFacts { start: date("2027-04-01"), end: date("2027-10-31") }
 }
 
 test "a title that could mean two years gives none" {
   page = each("Winter 2027/28", "Winter 2027 - 2028", "Issued 2026\nRates 2027-28", "Rates")
-  expect terms_of(page).start is none
+  expect facts_of(page).start is none
 }
 
 test "two years with spaces between them give none" {
-  expect terms_of("Winter 2027 / 28").start is none
+  expect facts_of("Winter 2027 / 28").start is none
 }
 
 type Year = Int where 2000 <= it <= 2098
@@ -26,19 +27,19 @@ type Year = Int where 2000 <= it <= 2098
 test "a title gives its year just when the next year isn't joined to it" (year: Year) {
   link = "{each("", " ")}{each("/", "-", "–", "—")}{each("", " ")}"
   short = ((year + 1) % 100).zero_pad(2)
-  expect terms_of("Winter {year}{link}{each("{year + 1}", short, "'{short}")}").start is none
-  expect terms_of("Rates {year} {each("-", "/")} Hotel Alba").start == time.Date.of(year, 1, 1)
+  expect facts_of("Winter {year}{link}{each("{year + 1}", short, "'{short}")}").start is none
+  expect facts_of("Rates {year} {each("-", "/")} Hotel Alba").start == time.Date.of(year, 1, 1)
 }
 
 test "dates of validity have to be readable, and given once" {
-  expect terms_of(
+  expect facts_of(
     each("Valid until 31 Oct 2027", "Valid from 1 Nov", "Year: 2027\nYear: 2028")
   ) fails Fault { .. }
 }
 
 test "a line with \"valid from\" may give the currency too" {
   page = each("Rates in EUR valid from 1 Nov 2027", "Valid from 1 Nov 2027, in EUR")
-  expect terms_of(page) == Terms { start: date("2027-11-01"), currency: currencies.euro }
+  expect facts_of(page) == TitleFacts { start: date("2027-11-01"), currency: currencies.euro }
 }
 
 test "inside a line, \"valid from\" needs a date with a year, and no denial" {
@@ -49,7 +50,7 @@ test "inside a line, \"valid from\" needs a date with a year, and no denial" {
     "Not valid from 24 Dec 2027",
     "Invalid from 24 Dec 2027",
   )
-  expect terms_of("Rates 2027\n{words}") == Terms { start: date("2027-01-01") }
+  expect facts_of("Rates 2027\n{words}") == TitleFacts { start: date("2027-01-01") }
 }
 
 test "inside a line, dates of validity still have to be readable, and given once" {
@@ -61,7 +62,7 @@ test "inside a line, dates of validity still have to be readable, and given once
     "1 Nov 2027, and valid from 1 Dec 2027",
     "1 Nov 2027\nYear: 2027",
   )
-  expect terms_of("Rates valid from {period}") fails Fault { .. }
+  expect facts_of("Rates valid from {period}") fails Fault { .. }
 }
 
 type Offset = Int where 0 <= it <= 800
@@ -86,18 +87,18 @@ test "\"valid from\" gives the same dates whatever words are around it" (
     ("Valid for 2 adults, valid from", " - 4 star hotel"),
     ("Rates, Valid From", ", issued 5 Oct 2026"),
   )
-  expect terms_of("{lead} {period}{trail}") == Terms { start: first, end }
+  expect facts_of("{lead} {period}{trail}") == TitleFacts { start: first, end }
 }
 
 test "a sheet has one currency" {
-  expect terms_of(each("Currency: EUR", "Currency: €", "Net rates in EUR.")).currency?.label()
+  expect facts_of(each("Currency: EUR", "Currency: €", "Net rates in EUR.")).currency?.label()
     == "EUR"
-  expect terms_of(each("Rates in $\nCurrency: CAD", "Currency: CAD\nRates in $")).currency?.label()
+  expect facts_of(each("Rates in $\nCurrency: CAD", "Currency: CAD\nRates in $")).currency?.label()
     == "CAD"
-  expect terms_of("Rates in ¥\nCurrency: {each("JPY", "CNY")}").currency is some(:code(_))
-  expect terms_of("Rates in ¥\nCurrency: EUR") fails Fault { .. }
-  expect terms_of("HOTEL DON RON").currency is none
-  expect terms_of("Currency: EUR\nRates in $") fails Fault {
+  expect facts_of("Rates in ¥\nCurrency: {each("JPY", "CNY")}").currency is some(:code(_))
+  expect facts_of("Rates in ¥\nCurrency: EUR") fails Fault { .. }
+  expect facts_of("HOTEL DON RON").currency is none
+  expect facts_of("Currency: EUR\nRates in $") fails Fault {
     message: "this is in $, but the sheet is in EUR",
     ..,
   }

@@ -8,39 +8,39 @@ import ./page { Fault, Line }
 import ./sheet_currency
 import ./words { punctuation, value_of, words_of }
 
-pub data Terms {
+pub data TitleFacts {
   start: time.Date? = none,
   end: time.Date? = none,
   currency: Currency? = none,    // The one that they declare. A price may still give the sheet one.
   is_winter_year: Bool = false,  // The year comes only from a title with the word "winter".
 }
 
-pub fn Terms.read(lines: [Line]) -> Terms {
-  var terms = Terms {}
+pub fn TitleFacts.read(lines: [Line]) -> TitleFacts {
+  var facts = TitleFacts {}
   for line in lines {
     text = unicode.trim(line.text)
     periods = periods_valid_from(text)
-    for period in periods { terms.note_validity(When.read_leading(period), line.number) }
+    for period in periods { facts.note_validity(When.read_leading(period), line.number) }
     if value_of("year", text) is some(year) and year.to_int() is not none {
-      terms.note_validity(When.read("1 Jan {year}"), line.number)
+      facts.note_validity(When.read("1 Jan {year}"), line.number)
     } else if periods.is_empty()
         and value_of("valid", text) is some(period)
         and period.bytes.any(b => b.is_digit()) {
-      terms.note_validity(When.read(value_of("from", period) else period), line.number)
+      facts.note_validity(When.read(value_of("from", period) else period), line.number)
     }
 
-    sheet_currency.note_title_line(edit terms.currency, line)
+    sheet_currency.note_title_line(edit facts.currency, line)
   }
 
-  if terms.start is none and year_in_title(lines) is some(year) {
-    terms.start = time.Date.of(year, 1, 1)
-    terms.is_winter_year = lines.any(line => words_of(line.text).has("winter"))
+  if facts.start is none and year_in_title(lines) is some(year) {
+    facts.start = time.Date.of(year, 1, 1)
+    facts.is_winter_year = lines.any(line => words_of(line.text).has("winter"))
   }
 
-  terms
+  facts
 }
 
-fn Terms.note_validity(edit self, period: When?, line: Int) {
+fn TitleFacts.note_validity(edit self, period: When?, line: Int) {
   if @start is not none {
     fail Fault { line, message: "the sheet's dates are given twice" }
   }
