@@ -2,6 +2,7 @@
 import time
 import unicode
 import ./nights { Nights, Span, date_of }
+import ./years
 
 // Some ranges of dates, some days of the week, or those days within those ranges.
 pub type When { weekdays: List<Int>, ranges: List<Range> }
@@ -67,8 +68,10 @@ pub fn When.read_leading(text: Str) -> When? {
   none
 }
 
+fn Token.is_likely_year(self) -> Bool { self is :number(number) and years.is_likely(number) }
+
 pub fn mentions_year(text: Str) -> Bool {
-  tokenize(text).any(token => token is :number(2000..=2099) | :date(_))
+  tokenize(text).any(token => token is :date(_) or token.is_likely_year())
 }
 
 // Says whether the text has what looks like a date with a year, even one such as "01/11/2027".
@@ -77,7 +80,7 @@ pub fn mentions_date_with_year(text: Str) -> Bool { has_date_with_year(tokenize(
 fn has_date_with_year(tokens: [Token]) -> Bool {
   for at, token in tokens {
     if token is :date(_) { return true }
-    if token is :number(2000..=2099)
+    if token.is_likely_year()
         and tokens[..at].last_items(2).any(before => before is :month(_) | :number(1..=31)) {
       return true
     }

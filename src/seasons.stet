@@ -4,8 +4,9 @@ import ./aligned
 import ./dates { When }
 import ./nights { Nights }
 import ./page { Fault, Row }
-import ./title_facts { TitleFacts, year_in_name }
+import ./title_facts { TitleFacts }
 import ./words { after_phrase, words_of }
+import ./years
 
 pub data Season { name: Text, nights: Nights }
 
@@ -142,7 +143,7 @@ fn read_season(header: [Row], column: Int, facts: TitleFacts) -> (Season, When) 
     fail Fault { line, message: "\"{period}\" goes past {end}, when the sheet ends" }
   }
 
-  if year_in_name(name) is some(year) and not has_night_in(covered, year) {
+  if years.in_name(name) is some(year) and not has_night_in(covered, year) {
     fail Fault { line, message: "\"{name}\" has no night in {year}: give its year" }
   }
 

@@ -6,7 +6,8 @@ import ./dates { When }
 import ./nights
 import ./page { Fault, Line }
 import ./sheet_currency
-import ./words { punctuation, value_of, words_of }
+import ./words { value_of, words_of }
+import ./years
 
 pub data TitleFacts {
   start: time.Date? = none,
@@ -32,7 +33,7 @@ pub fn TitleFacts.read(lines: [Line]) -> TitleFacts {
     sheet_currency.note_title_line(edit facts.currency, line)
   }
 
-  if facts.start is none and year_in_title(lines) is some(year) {
+  if facts.start is none and years.in_title(lines) is some(year) {
     facts.start = time.Date.of(year, 1, 1)
     facts.is_winter_year = lines.any(line => words_of(line.text).has("winter"))
   }
@@ -69,38 +70,3 @@ fn periods_valid_from(text: Str) -> List<Text> {
 
   periods
 }
-
-// Returns the year that the lines name, if there's just one. "2027/28" doesn't count, since it
-// doesn't say where the year turns.
-fn year_in_title(lines: [Line]) -> Int? {
-  words = lines.flat_map(line => unicode.words(line.text))
-  years = Set.of(words.filter_map(word => word.trim_chars(punctuation).parse_digits(10)))
-    .filter(number => 2000 <= number <= 2099)
-  if words.any(word => word.starts_with("20") and word.chars.any(c => is_link(c))) { return none }
-
-  [year] = years.keys() else return none
-  if is_joined_to_next(Int(year), words.join("")) { none } else { Int(year) }
-}
-
-// Returns the year in a season's name, if there's just one.
-pub fn year_in_name(name: Str) -> Int? {
-  numbers = unicode.split_where(name, c => not c.is_digit()).filter_map(digits => digits.to_int())
-  [year] = Set.of(numbers.filter(number => 2000 <= number <= 2099)).keys() else return none
-  if is_joined_to_next(year, unicode.words(name).join("")) { none } else { year }
-}
-
-// Says whether a text with no spaces has the next year after this one, as "2027/28" does.
-fn is_joined_to_next(year: Int, text: Str) -> Bool {
-  next = "{year + 1}"
-  parts = unicode.split_where(text.replace("'", ""), c => is_link(c))
-  for at in 1..parts.size {
-    if parts[at - 1].ends_with("{year}")
-        and (parts[at].starts_with(next) or parts[at].starts_with(next[2..])) {
-      return true
-    }
-  }
-
-  false
-}
-
-fn is_link(c: Char) -> Bool { c is '/' | '-' | '–' | '—' }
