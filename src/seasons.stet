@@ -2,10 +2,11 @@
 import unicode
 import ./aligned
 import ./dates { When }
+import ./exclusions
 import ./nights { Nights }
 import ./page { Fault, Row }
 import ./title_facts { TitleFacts }
-import ./words { after_phrase, words_of }
+import ./words { words_of }
 import ./years
 
 pub data Season { name: Text, nights: Nights }
@@ -13,14 +14,9 @@ pub data Season { name: Text, nights: Nights }
 // The labels of a line whose dates add to those above it.
 const adding_labels = "also and date dates from period to valid validity"
 
-// Words that make the date after them one end of a range, and words that take it out of the season.
+// Words that make the date after them one end of a range.
 const end_words =
   "after before between end ends from since start starting starts through till to until"
-
-const excluding_words = "but except excl excluding not outside"
-
-// These take out any dates that come later in their line. "Stop sale" is read as "closed".
-const excluding_phrases = ["apart from", "closed", "excluding", "not"]
 
 const longest_weekend = 4  // In nights, as at Easter.
 const july = 7
@@ -29,7 +25,7 @@ const july = 7
 pub fn read(header: [Row], facts: TitleFacts, withheld: Set<Int> = Set()) -> List<Season> {
   var seasons = List<Season>(), yearless_months = List<Int>()
   for column in 0..header[0].cells.size {
-    if not withheld.has(column) { check_exclusions(header, column) }
+    if not withheld.has(column) { check_lines(header, column) }
     (season, when) = read_season(header, column, facts)
     seasons.push(season)
     yearless_months.extend(when.yearless_months())
@@ -82,34 +78,18 @@ fn adds_dates(label: Str) -> Bool {
   words_of(label).all(word => adding_labels.words().has(word) or aligned.corner_words.has(word))
 }
 
-// All of a heading's dates are taken to be in its season, so it mustn't name any that aren't.
-fn check_exclusions(header: [Row], column: Int) {
-  var lines = heading_lines(header, column)
+// Checks each line of a heading for dates that it leaves out, by itself and then after its label.
+fn check_lines(header: [Row], column: Int) {
+  for text in heading_lines(header, column) { exclusions.check_line(text, header[0].line) }
 
   // The first label is the corner, which is about the whole sheet.
   for index, row in header.filter(row => not row.label.is_empty()) {
     if index > 0
         and not aligned.begins_with_corner(row.label)
         and not row.cells[column].is_empty() {
-      lines.push("{row.label} {row.cells[column]}")
+      exclusions.check_line("{row.label} {row.cells[column]}", header[0].line)
     }
   }
-
-  if lines.first_where(text => leaves_out_dates(text)) is some(text) {
-    fail excludes_dates(text, header[0].line)
-  }
-}
-
-fn leaves_out_dates(text: Str) -> Bool {
-  words_of(text) is [.., "apart", "from"]
-    or excluding_phrases.any(
-      phrase => after_phrase(text, phrase) is some(rest)
-        and (dates.mentions_date(rest) or dates.mentions_numeric_date(rest))
-    )
-}
-
-fn excludes_dates(text: Str, line: Int) -> Fault {
-  Fault { line, message: "can't read \"{text}\": list the dates that are in the season" }
 }
 
 fn read_season(header: [Row], column: Int, facts: TitleFacts) -> (Season, When) {
@@ -166,7 +146,7 @@ fn has_night_in(covered: Nights, year: Int) -> Bool {
 fn check_lead(lead: Str, line: Int, when: When, covered: Nights) {
   words = words_of(lead).filter(word => word != "date")
   last = words.last() else return
-  if words.has("except") or excluding_words.words().has(last) { fail excludes_dates(lead, line) }
+  exclusions.check_lead(lead, words, line)
 
   if end_words.words().has(last) and when.has_lone_date() {
     fail Fault { line, message: "can't read \"{lead}\": give both ends, as in \"1 Jul - 31 Aug\"" }
