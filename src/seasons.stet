@@ -1,4 +1,5 @@
 // Reads the seasons from the table's header.
+import time
 import unicode
 import ./aligned
 import ./dates { When }
@@ -10,6 +11,10 @@ import ./words { words_of }
 import ./years
 
 pub data Season { name: Text, nights: Nights }
+
+// A heading as it's read, before its dates are given a year. `period` is those dates as they were
+// typed, and `name` may be empty.
+type Heading { line: Int, name: Text, period: Text, when: When }
 
 // The labels of a line whose dates add to those above it.
 const adding_labels = "also and date dates from period to valid validity"
@@ -25,10 +30,13 @@ const july = 7
 pub fn read(header: [Row], facts: TitleFacts, withheld: Set<Int> = Set()) -> List<Season> {
   var seasons = List<Season>(), yearless_months = List<Int>()
   for column in 0..header[0].cells.size {
-    if not withheld.has(column) { check_lines(header, column) }
-    (season, when) = read_season(header, column, facts)
+    lines = heading_lines(header, column)
+    if not withheld.has(column) { check_lines(lines, header, column) }
+    heading = Heading.read(lines, header[0].line)
+    season = heading.season(facts)
+    heading.check_leads(header, column, season.nights)
     seasons.push(season)
-    yearless_months.extend(when.yearless_months())
+    yearless_months.extend(heading.when.yearless_months())
   }
 
   // "Winter 2027" may begin in 2027, or end in it.
@@ -79,8 +87,8 @@ fn adds_dates(label: Str) -> Bool {
 }
 
 // Checks each line of a heading for dates that it leaves out, by itself and then after its label.
-fn check_lines(header: [Row], column: Int) {
-  for text in heading_lines(header, column) { exclusions.check_line(text, header[0].line) }
+fn check_lines(lines: [Text], header: [Row], column: Int) {
+  for text in lines { exclusions.check_line(text, header[0].line) }
 
   // The first label is the corner, which is about the whole sheet.
   for index, row in header.filter(row => not row.label.is_empty()) {
@@ -92,47 +100,51 @@ fn check_lines(header: [Row], column: Int) {
   }
 }
 
-fn read_season(header: [Row], column: Int, facts: TitleFacts) -> (Season, When) {
-  (lines, line) = (heading_lines(header, column), header[0].line)
+fn Heading.read(lines: [Text], line: Int) -> Heading {
   if lines.is_empty() { fail Fault { line, message: "a column has no heading" } }
   (name, period) = split_heading(lines, line)
-  if period.is_empty() {
-    fail Fault { line, message: "the season \"{name}\" has no dates" }
-  }
-
+  if period.is_empty() { fail no_dates(name, line) }
   when = When.read(period) else fail Fault { line, message: "can't read the dates \"{period}\"" }
-  if not when.has_dates() {
-    fail Fault { line, message: "the season \"{period}\" has no dates" }
-  }
+  if not when.has_dates() { fail no_dates(period, line) }
+  Heading { line, name, period, when }
+}
 
-  if when.needs_year() and facts.start is none {
-    message = "\"{period}\" has no year: add a line such as \"Year: 2027\" above the table"
-    fail Fault { line, message }
+fn no_dates(season: Str, line: Int) -> Fault {
+  Fault { line, message: "the season \"{season}\" has no dates" }
+}
+
+// Places the heading's dates in the sheet's twelve months.
+fn Heading.season(self, facts: TitleFacts) -> Season {
+  @check_year_is_known(facts.start)
+  covered = @when.nights(facts.start) else fail @fault("runs backwards, or isn't in the calendar")
+  @check_nights(covered, facts.end)
+  Season { name: if @name.is_empty() { @period } else { @name }, nights: covered }
+}
+
+fn Heading.fault(self, problem: Str) -> Fault {
+  Fault { line: @line, message: "\"{@period}\" {problem}" }
+}
+
+fn Heading.check_year_is_known(self, start: time.Date?) {
+  if @when.needs_year() and start is none {
+    fail @fault("has no year: add a line such as \"Year: 2027\" above the table")
   }
 
   // It would be put a year late. From 1 January, though, "20 Dec - 6 Jan" ends the sheet's year.
-  if facts.start is some(start) and (start.month > 1 or start.day > 1) and when.straddles(start) {
-    message = "\"{period}\" includes both the Valid day and the day before it: give its year"
-    fail Fault { line, message }
+  if start is some(day) and (day.month > 1 or day.day > 1) and @when.straddles(day) {
+    fail @fault("includes both the Valid day and the day before it: give its year")
+  }
+}
+
+fn Heading.check_nights(self, covered: Nights, sheet_end: time.Date?) {
+  if covered.is_empty() { fail @fault("has no nights") }
+  if sheet_end is some(end) and covered.spans.any(span => span.last > end.day_number()) {
+    fail @fault("goes past {end}, when the sheet ends")
   }
 
-  covered = when.nights(facts.start)
-    else fail Fault { line, message: "\"{period}\" runs backwards, or isn't in the calendar" }
-  if covered.is_empty() { fail Fault { line, message: "\"{period}\" has no nights" } }
-  if facts.end is some(end) and covered.spans.any(span => span.last > end.day_number()) {
-    fail Fault { line, message: "\"{period}\" goes past {end}, when the sheet ends" }
+  if years.in_name(@name) is some(year) and not has_night_in(covered, year) {
+    fail Fault { line: @line, message: "\"{@name}\" has no night in {year}: give its year" }
   }
-
-  if years.in_name(name) is some(year) and not has_night_in(covered, year) {
-    fail Fault { line, message: "\"{name}\" has no night in {year}: give its year" }
-  }
-
-  check_lead(name, line, when, covered)
-  for row in header {
-    if not row.cells[column].is_empty() { check_lead(row.label, row.line, when, covered) }
-  }
-
-  (Season { name: if name.is_empty() { period } else { name }, nights: covered }, when)
 }
 
 fn has_night_in(covered: Nights, year: Int) -> Bool {
@@ -143,6 +155,13 @@ fn has_night_in(covered: Nights, year: Int) -> Bool {
 
 // A season's name and the labels of its lines aren't read, so they mustn't change what its dates
 // mean.
+fn Heading.check_leads(self, header: [Row], column: Int, covered: Nights) {
+  check_lead(@name, @line, @when, covered)
+  for row in header {
+    if not row.cells[column].is_empty() { check_lead(row.label, row.line, @when, covered) }
+  }
+}
+
 fn check_lead(lead: Str, line: Int, when: When, covered: Nights) {
   words = words_of(lead).filter(word => word != "date")
   last = words.last() else return
