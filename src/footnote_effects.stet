@@ -91,59 +91,69 @@ pub fn Resolver.resolve(
   for symbol, its_marks in marks {
     coverage = @coverage(symbol, its_marks)
     if not coverage.rooms.is_empty() { used.add(symbol) }
-
-    // If none of its marks reaches a room, the footnote itself gets the warning.
-    if used.has(symbol) or not footer.footnotes.has(symbol) {
-      for mark in its_marks {
-        if @reaches_a_room(mark) { continue }
-        message = "the mark {symbol} reaches no room, so it sets no rate"
-        all.warnings.push(Fault { line: mark.line, message })
-      }
-    }
-
-    if footer.footnotes.get(symbol) is some(clauses) {
-      @add_footnote(edit all, coverage, clauses)
-    } else {
-      source = Source {
-        content: :unclear("a mark with no footnote"),
-        line: its_marks[0].line,
-        place: symbol,
-      }
-
-      all.add(coverage, source, room => room.nights)
-    }
+    @add_marked(edit all, coverage, its_marks, footer)
   }
 
   for symbol, clauses in footer.footnotes {
-    if used.has(symbol) { continue }
-    for clause in clauses {
-      @add_unmarked(edit all, clause, "footnote {symbol}", is_footnote: true)
-    }
+    if not used.has(symbol) { @add_unused_footnote(edit all, symbol, clauses) }
   }
 
-  for line in above {
-    if footnotes.loose_clause(line) is some(clause) {
-      @add_unmarked(edit all, clause, "above the table")
-    } else if states_condition(line.text) {
-      all.warnings.push(unapplied(line.number, line.text))
-    } else if mentions_list(line.text, @names) {
-      all.warnings.push(unapplied(line.number, footnotes.loose_words(line)))
-    }
-  }
-
-  for line in footer.other_lines {
-    if footnotes.loose_clause(line) is some(clause) {
-      @add_unmarked(edit all, clause, "below the table")
-    } else if line.text.chars.any(c => unicode.is_letter(c) or unicode.is_digit(c)) {
-      // Its words alone can't show whether it matters, so even a harmless line is warned of.
-      all.warnings.push(unapplied(line.number, line.text))
-    }
-  }
+  for line in above { @add_line_above(edit all, line) }
+  for line in footer.other_lines { @add_line_below(edit all, line) }
 
   // A line is in one footnote, whose clauses were added in order.
   for edit room_terms in all.terms { room_terms.sort_by(each => each.term.line) }
 
   all
+}
+
+// Follows one symbol's marks to its footnote, which may be missing.
+fn Resolver.add_marked(self, edit all: Effects, coverage: Coverage, marks: [Mark], footer: Footer) {
+  clauses = footer.footnotes.get(coverage.symbol) else {
+    @warn_of_idle_marks(edit all, coverage.symbol, marks)
+    content: Content = :unclear("a mark with no footnote")
+    source = Source { content, line: marks[0].line, place: coverage.symbol }
+    all.add(coverage, source, room => room.nights)
+    return
+  }
+
+  // If none of its marks reaches a room, the footnote gets the warning instead, as an unused one.
+  if not coverage.rooms.is_empty() { @warn_of_idle_marks(edit all, coverage.symbol, marks) }
+  @add_footnote(edit all, coverage, clauses)
+}
+
+fn Resolver.warn_of_idle_marks(self, edit all: Effects, symbol: Str, marks: [Mark]) {
+  for mark in marks {
+    if @reaches_a_room(mark) { continue }
+    message = "the mark {symbol} reaches no room, so it sets no rate"
+    all.warnings.push(Fault { line: mark.line, message })
+  }
+}
+
+fn Resolver.add_unused_footnote(self, edit all: Effects, symbol: Str, clauses: [Clause]) {
+  for clause in clauses {
+    @add_unmarked(edit all, clause, "footnote {symbol}", is_footnote: true)
+  }
+}
+
+// Most lines above the table are only a title, so just some conditions are warned of.
+fn Resolver.add_line_above(self, edit all: Effects, line: Line) {
+  if footnotes.loose_clause(line) is some(clause) {
+    @add_unmarked(edit all, clause, "above the table")
+  } else if states_condition(line.text) {
+    all.warnings.push(unapplied(line.number, line.text))
+  } else if mentions_list(line.text, @names) {
+    all.warnings.push(unapplied(line.number, footnotes.loose_words(line)))
+  }
+}
+
+// A line's words alone can't show whether it matters, so even a harmless one is warned of.
+fn Resolver.add_line_below(self, edit all: Effects, line: Line) {
+  if footnotes.loose_clause(line) is some(clause) {
+    @add_unmarked(edit all, clause, "below the table")
+  } else if line.text.chars.any(c => unicode.is_letter(c) or unicode.is_digit(c)) {
+    all.warnings.push(unapplied(line.number, line.text))
+  }
 }
 
 // A mark may be on a row that has no name, such as the middle of a brace.
@@ -228,7 +238,8 @@ fn Resolver.add_footnote(self, edit all: Effects, coverage: Coverage, clauses: [
 
 fn Resolver.add_clause(self, edit all: Effects, coverage: Coverage, clause: Clause) {
   Meaning { when, content, may_go_on } = clause.meaning()
-  named = @check_dates(edit all, coverage, clause, when) else return
+  named = @read_dates(edit all, coverage, clause, when) else return
+  all.add_strays(coverage, clause, named)
   all.add(coverage, coverage.source(clause, content), room => {
     own = room.share_of(named)
     if may_go_on { Nights.of(own.spans + room.nights.spans) } else { own }
@@ -329,8 +340,10 @@ fn Resolver.add_term(
   named: Nights? = if when is none {
     none
   } else {
-    @check_dates(edit all, coverage, clause, when) else return
+    @read_dates(edit all, coverage, clause, when) else return
   }
+
+  if named is some(dated) { all.add_strays(coverage, clause, dated) }
 
   term = Term { demand, line: clause.line, place: coverage.place() }
   coverage.spread(
@@ -344,19 +357,6 @@ fn Resolver.add_term(
       })
     },
   )
-}
-
-// Returns the nights that a clause names, if they can be read, and reports what's wrong with them.
-fn Resolver.check_dates(
-  self,
-  edit all: Effects,
-  coverage: Coverage,
-  clause: Clause,
-  when: When?,
-) -> Nights? {
-  named = try @read_dates(edit all, coverage, clause, when)
-  all.add_strays(coverage, clause, named)
-  named
 }
 
 // Returns the nights that a clause names. Reports dates that can't be read, or that name none.
@@ -376,7 +376,8 @@ fn Resolver.read_dates(
   named
 }
 
-// Outside the marked seasons, a footnote's dates say that a night differs, and its marks say not.
+// Makes the named nights unclear where they're outside the marked seasons. There a footnote's dates
+// say that a night differs, and its marks say not.
 fn Effects.add_strays(edit self, coverage: Coverage, clause: Clause, named: Nights) {
   stray = named.without(coverage.nights)
   outside = coverage.source(clause, :unclear("dates outside the marked seasons"))
