@@ -101,6 +101,8 @@ pub fn currencies_in(text: Str) -> List<Currency> {
   found
 }
 
+pub fn has_currency(text: Str) -> Bool { not currencies_in(text).is_empty() }
+
 // Returns what's printed for it.
 pub fn Currency.label(self) -> Text {
   match self {

@@ -1,7 +1,7 @@
 // Reads the footnotes below the table.
 import unicode
 import ./cells
-import ./currencies { Currency, currencies_in }
+import ./currencies { Currency, has_currency }
 import ./dates { When }
 import ./figures { Figure }
 import ./offers { Content, Demand, StayLength }
@@ -9,13 +9,19 @@ import ./page { Line }
 import ./symbols
 import ./words { is_closure, words_of }
 
-// One line of a footnote, or one part of a line between semicolons.
-pub data Clause {
-  line: Int,
-  text: Text,
-  is_in_note: Bool = false,     // "Note:" begins it, or an earlier clause of its footnote.
-  follows_dates: Bool = false,  // An earlier clause on its line has dates.
+// One line of a footnote, or one part of a line between semicolons. It's split from its dates once,
+// as it's made. There "on", "in" and "from" count only in lower case, so "200 ON 5 JUL" has no
+// dates. Just `term` and `is_binding_note` ignore their case, by `dated_in_any_case`.
+pub type Clause {
+  pub readonly line: Int,
+  pub readonly text: Text,
+  pub readonly is_in_note: Bool,  // "Note:" begins it, or an earlier clause of its footnote.
+  follows_dates: Bool,            // An earlier clause on its line has dates.
+  dated: Dated?,
 }
+
+// A clause's dates, and what it says of those nights, without any "Note:".
+type Dated { when: When, said: Text }
 
 pub data Footer {
   footnotes: Map<Text, List<Clause>>,  // The key is the footnote's symbol.
@@ -42,6 +48,27 @@ const change_words =
 const adverse_words = "add closed extra plus supplement surcharge"
 
 const filler_words = "a breakfast dinner gala hotel night of per person pp price rate room"
+
+// "350 for 24-26 Dec" isn't read, since it may be the price of all three nights.
+const link_words = [" on ", " in ", " from "]
+
+pub fn Clause.new(
+  line: Int,
+  text: Str,
+  is_in_note: Bool = false,
+  follows_dates: Bool = false,
+) -> Clause {
+  words = after_note(text) else text
+  Clause { line, text, is_in_note, follows_dates, dated: split(words, words) }
+}
+
+// Reads "+25 EUR ON FRI" too. Only a clause with capitals in its link has to be split again.
+fn Clause.dated_in_any_case(self) -> Dated? {
+  words = after_note(@text) else @text
+  lower = words.lower_ascii()
+  is_same = link_words.all(link => lower.find_bytes(link) == words.find_bytes(link))
+  if is_same { @dated } else { split(words, lower) }
+}
 
 pub fn Footer.read(lines: [Line]) -> Footer {
   var footer = Footer { footnotes: Map(), other_lines: [] }
@@ -76,7 +103,7 @@ fn Footer.add(edit self, symbol: Str, line: Int, words: Str) {
     follows_dates = clauses.last() is some(previous)
       and previous.line == line
       and (previous.follows_dates or dates.mentions_date(previous.text))
-    clauses.push(Clause { line, text, is_in_note, follows_dates })
+    clauses.push(Clause(line, text, is_in_note, follows_dates))
   }
 }
 
@@ -91,8 +118,9 @@ pub fn loose_words(line: Line) -> Str {
 
 // Returns a line that isn't among the footnotes as a clause, if it reads just like one.
 pub fn loose_clause(line: Line) -> Clause? {
-  clause = Clause { line: line.number, text: loose_words(line) }
-  if clause.meaning().content is :unclear(_) { none } else { clause }
+  clause = Clause(line.number, loose_words(line))
+  dated = try clause.dated
+  if clause.is_declared_remark() or read_stated(dated.said) is none { none } else { clause }
 }
 
 // A person can vouch that a clause is a remark by beginning it with "Note:".
@@ -101,8 +129,8 @@ pub fn Clause.is_declared_remark(self) -> Bool { after_note(@text) is not none }
 // But that doesn't excuse a footnote's dated closure or supplement.
 pub fn Clause.is_binding_note(self) -> Bool {
   @is_in_note
-    and after_note(@text) is some(rest)
-    and split_in_any_case(rest) is some((_, said))
+    and @is_declared_remark()
+    and @dated_in_any_case() is some(Dated { said, .. })
     and (read_stated(said) is some(:withheld(_)) or is_adverse_change(said))
 }
 
@@ -115,7 +143,7 @@ fn after_note(text: Str) -> Str? {
 pub fn is_plain_remark(text: Str) -> Bool {
   not text.chars.any(c => unicode.is_digit(c))
     and not dates.mentions_date(text)
-    and currencies_in(text).is_empty()
+    and not has_currency(text)
     and not words_of(text).any(word => pricing_stems.words().any(stem => word.starts_with(stem)))
 }
 
@@ -125,7 +153,7 @@ pub fn Clause.unreadable(self) -> Content { :unclear("can't read \"{@text}\"") }
 pub fn Clause.meaning(self) -> Meaning {
   unclear = @unreadable()
   no_nights = Meaning { when: none, content: unclear }
-  (when, said) = split_clause(after_note(@text) else @text) else return no_nights
+  Dated { when, said } = @dated else return no_nights
   stated = read_stated(said)
 
   // A price in a note may be the room's, or that of something else, such as a dinner.
@@ -137,8 +165,7 @@ pub fn Clause.meaning(self) -> Meaning {
 
 // Says whether the clause is dates and a price, even if it's in a note.
 pub fn Clause.states_price(self) -> Bool {
-  split_clause(after_note(@text) else @text) is some((_, said))
-    and read_stated(said) is some(:price(_))
+  @dated is some(dated) and read_stated(dated.said) is some(:price(_))
 }
 
 // Reads a price or a closure.
@@ -165,7 +192,7 @@ fn is_adverse_change(text: Str) -> Bool {
 // Reads a supplement or a minimum stay, and its dates if it has any.
 pub fn Clause.term(self) -> (When?, Demand)? {
   if @is_in_note { return none }
-  if split_in_any_case(@text) is some((when, said)) { return (when, try read_demand(said)) }
+  if @dated_in_any_case() is some(dated) { return (dated.when, try read_demand(dated.said)) }
 
   // In "13-16 Aug: min 3 nights; +25", the supplement may be for those nights or for all.
   if @follows_dates { return none }
@@ -199,21 +226,12 @@ fn read_supplement(text: Str) -> Figure? {
   Figure.read(spaced[lead.size..lead.size + amount.size].trim())
 }
 
-// Splits "+25 EUR ON FRI" too, and returns what's said as it was typed.
-fn split_in_any_case(clause: Str) -> (When, Text)? {
-  lower = clause.lower_ascii()
-  (when, said) = try split_clause(lower)
-
-  // A closure of two words comes back with a single space, however it was typed.
-  at = lower.find_bytes(said) else return (when, said)
-  (when, clause[at..at + said.size])
-}
-
-fn split_clause(clause: Str) -> (When, Text)? {
+// Looks for the link words in `searched`, which is the clause itself or the clause in lower case.
+fn split(clause: Str, searched: Str) -> Dated? {
   text = clause.trim_suffix(".")
   for link in [":", "="] {
     if text.cut_text(link) is (period, some(said)) {
-      return (try When.read(period), unicode.trim(said))
+      return Dated { when: try When.read(period), said: unicode.trim(said) }
     }
   }
 
@@ -221,14 +239,15 @@ fn split_clause(clause: Str) -> (When, Text)? {
   words = unicode.words(text)
   for size in 1..min(words.size, 3) {
     said = words[..size].join(" ")
-    if is_closure(said) and When.read(words[size..].join(" ")) is some(when) { return (when, said) }
+    if is_closure(said) and When.read(words[size..].join(" ")) is some(when) {
+      return Dated { when, said }
+    }
   }
 
-  // "350 for 24-26 Dec" isn't read, since it may be the price of all three nights.
-  for link in [" on ", " in ", " from "] {
-    at = text.find_bytes(link) else continue
-    if When.read(text[at..].trim_prefix(" on ")) is some(when) {
-      return (when, unicode.trim(text[..at]))
+  for link in link_words {
+    at = searched.find_bytes(link) else continue
+    if When.read(searched[at..text.size].trim_prefix(" on ")) is some(when) {
+      return Dated { when, said: unicode.trim(text[..at]) }
     }
   }
 

@@ -1,4 +1,4 @@
-fn meaning_of(text: Str) -> Meaning { Clause { line: 1, text }.meaning() }
+fn meaning_of(text: Str) -> Meaning { Clause(1, text).meaning() }
 
 test "a footnote can have several clauses, and run over several lines" {
   var lines = List<Line>()
@@ -58,7 +58,7 @@ test "a remark has no number, date or talk of prices" {
 
 // Returns a term's dates, and what it asks for.
 fn term_of(text: Str) -> (When?, Text)? {
-  (when, demand) = try Clause { line: 1, text }.term()
+  (when, demand) = try Clause(1, text).term()
   match demand {
     :supplement(figure) => (when, "+{figure.printed}")
     :minimum(length) => (when, "min {length}")
@@ -116,5 +116,5 @@ test "nothing else is a term" {
     "+25 on Easter",
   )
   expect term_of(each(Text(words), "5 Jul: {words}", "{words} on 5 Jul")) is none
-  expect Clause { line: 1, text: "5 Jul: +25", is_in_note: true }.term() is none
+  expect Clause(1, "5 Jul: +25", is_in_note: true).term() is none
 }

@@ -5,7 +5,7 @@ const hotel: List<Text> = [
 
 // Returns each entry's room, and its price or its closure as printed.
 fn entries_of(text: Str) -> List<Text>? {
-  list = try RoomList.read(Clause { line: 1, text }, RoomNames.of(hotel))
+  list = try RoomList.read(Clause(1, text), RoomNames.of(hotel))
   list.entries.map(entry => match entry.content {
     :price(figure) => "{hotel[entry.row]}={figure.printed}"
     :withheld(words) => "{hotel[entry.row]}={words}"
@@ -15,7 +15,7 @@ fn entries_of(text: Str) -> List<Text>? {
 
 test "a list has dates, a colon and its entries" {
   period = each("12-16 Apr", "24, 25 & 31 Dec", "Fri, Sat")
-  clause = Clause { line: 1, text: "{period}: Single 190, Double 240" }
+  clause = Clause(1, "{period}: Single 190, Double 240")
   expect RoomList.read(clause, RoomNames.of(hotel))?.when == When.read(period)
   expect entries_of(clause.text) == ["Single=190", "Double=240"]
   expect entries_of("{period}:Double 240.") == ["Double=240"]
@@ -82,6 +82,6 @@ test "a list in a note, or with no dates or no colon, isn't read" {
     "Single 190 on 5 Jul",
   )
   expect entries_of(text) is none
-  in_note = Clause { line: 1, text: "5 Jul: Single 190", is_in_note: true }
+  in_note = Clause(1, "5 Jul: Single 190", is_in_note: true)
   expect RoomList.read(in_note, RoomNames.of(hotel)) is none
 }

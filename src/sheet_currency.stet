@@ -2,7 +2,7 @@
 // The title may declare it, and then the rooms' prices may. Any other currency that the sheet
 // mentions has to agree, but doesn't become the sheet's.
 import unicode
-import ./currencies { Currency, currencies_in }
+import ./currencies { Currency, currencies_in, has_currency }
 import ./footnotes { Clause, Footer }
 import ./grid { Grid, Spot }
 import ./layout { Layout }
@@ -131,11 +131,15 @@ pub fn Mentions.find(parts: Layout, cells: Grid, footer: Footer, names: RoomName
   }
 
   for _, clauses in footer.footnotes {
-    for clause in clauses { all.add_if_priced(clause, names) }
+    for clause in clauses {
+      if has_currency(clause.text) { all.add_if_priced(clause, names) }
+    }
   }
 
   for line in footer.other_lines {
-    all.add_if_priced(Clause { line: line.number, text: unicode.trim(line.text) }, names)
+    if has_currency(line.text) {
+      all.add_if_priced(Clause(line.number, unicode.trim(line.text)), names)
+    }
   }
 
   all
@@ -143,8 +147,7 @@ pub fn Mentions.find(parts: Layout, cells: Grid, footer: Footer, names: RoomName
 
 // A currency in a remark doesn't count.
 fn Mentions.add_if_priced(edit self, clause: Clause, names: RoomNames) {
-  if not currencies_in(clause.text).is_empty()
-      and (clause.states_price() or RoomList.read(clause, names) is not none) {
+  if clause.states_price() or RoomList.read(clause, names) is not none {
     add_mentions(edit @others, clause.text, clause.line)
   }
 }

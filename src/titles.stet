@@ -6,7 +6,7 @@
 import unicode
 import ./aligned
 import ./cells
-import ./currencies { currencies_in }
+import ./currencies { has_currency }
 import ./dates { When }
 import ./page { Fault, Line, Row }
 import ./styles { Style, is_break, is_empty, is_footnote }
@@ -198,7 +198,7 @@ fn empty_cells(line: Line) -> Int { line.text[..line.indent()].count("\t") }
 fn reads_like_title(text: Str) -> Bool {
   When.read(text) is none
     and (dates.mentions_year(text)
-      or not currencies_in(text).is_empty()
+      or has_currency(text)
       or states_condition(text)
       or words_of(text).any(word => unlabeled_title_words.words().has(word)))
 }
