@@ -2,7 +2,8 @@
 import csv
 import server/scenarios { CommandResult, run_command, start_command }
 import ./figures { Money }
-import ./model { Citation, Draft, RoomIndex, Style, Value }
+import ./model { Citation, Draft, RoomIndex, Value }
+import ./typing { Style }
 
 const plain = """
   Hotel Alba, 2027
@@ -1342,14 +1343,6 @@ test "tabs after the lines above the table change nothing" (
     expect run_command("rates -", input: padded + small_table(style))
       == run_command("rates -", input: bare + small_table(style))
   })
-}
-
-fn Style.row(self, cells: [Str]) -> Text {
-  match self {
-    :bars => cells.join(" | ")
-    :tabs => cells.join("\t")
-    :spaces => cells.map(cell => cell.pad_end(36)).join("")
-  }
 }
 
 // Its seasons are too short for "weekends" in the corner to get it refused.

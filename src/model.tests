@@ -5,6 +5,7 @@ import ./figures { Money }
 import ./offers { Rate, Verdict }
 import ./sheet { Sheet }
 import ./stay
+import ./typing { Style }
 
 // Every date is one of 1 to 9 January 2027, so that seasons and footnotes often overlap.
 const room_count = 4
@@ -86,9 +87,8 @@ pub data Draft {
   reads_terms: Bool,
 }
 
-pub type Style = bars | tabs | spaces
-
 const note_symbols = ["*", "†"]
+const column_width = 22  // The longest heading just fits.
 
 fn Square.text(self, piece: Str) -> Text {
   var text: Text = match @typed {
@@ -207,7 +207,7 @@ fn Draft.has_rule_above(self, room: Int) -> Bool {
 pub fn Draft.page(self, style: Style) -> Text {
   var lines = @title()
   headings = seasons.map(season => @season(season).text() + @symbols_on(:season(season)))
-  lines.push(style.line(["Room{@symbols_on(:corner)}"] + headings))
+  lines.push(style.row(["Room{@symbols_on(:corner)}"] + headings, column_width))
   for room, row in @rows {
     if @has_rule_above(room) { lines.push("-----") }
     piece = match @margin(room).parting {
@@ -218,19 +218,11 @@ pub fn Draft.page(self, style: Style) -> Text {
 
     var name = "R{room}{@symbols_on(:room(room))}"
     if @margin(room).has_brace { name.add(" {piece}") }
-    lines.push(style.line([name] + row.map(square => square.text(piece))))
+    lines.push(style.row([name] + row.map(square => square.text(piece)), column_width))
   }
 
   for index, note in @notes { lines.extend(note.words.lines(note_symbols[index])) }
   lines.join("\n")
-}
-
-fn Style.line(self, cells: [Text]) -> Text {
-  match self {
-    :bars => cells.join(" | ")
-    :tabs => cells.join("\t")
-    :spaces => cells.map(cell => cell + " ".repeat(22 - cell.char_count())).join("")
-  }
 }
 
 fn Draft.header_line(self) -> Int { @title().size + 1 }

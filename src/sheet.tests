@@ -2,6 +2,7 @@ import time
 import ./figures { Money }
 import ./offers { Verdict }
 import ./page { unapplied }
+import ./typing { Style }
 
 const sample: [u8] = embed "../examples/miramar.txt"
 const header = "Room | Jan 2027 | Feb 2027 | Mar 2027 | Apr 2027\n"
@@ -1095,17 +1096,15 @@ test "each line of a heading is in its season, or else there's a warning" (
   heights: (Label, Label),
 ) {
   months = [["Jan", "Mar", "May"], ["Jul", "Sep", "Nov"]]
-  (has_tabs, line_count) = (each(true, false), max(heights.0, heights.1))
+  (style, line_count) = (each(Style.tabs, Style.spaces), max(heights.0, heights.1))
   var page = "Rates 2027\n"
   for line in reverse 0..line_count {
     low = if line < heights.0 { "1-9 {months[0][line]}" } else { "" }
     high = if line < heights.1 { "1-9 {months[1][line]}" } else { "" }
-    cells = [if line == 0 { "Room" } else { "" }, low, high]
-    page.add(if has_tabs { cells.join("\t") } else { cells.map(cell => cell.pad_end(12)).join("") })
-    page.add("\n")
+    page.add(style.row([if line == 0 { "Room" } else { "" }, low, high], column_width: 12) + "\n")
   }
 
-  unfolded = Sheet.read(page + (if has_tabs { "A\t1\t2" } else { "A           1           2" }))
+  unfolded = Sheet.read(page + style.row(["A", "1", "2"], column_width: 12))
   has_all =
     unfolded.rooms[0].offers.map(offer => offer.nights.size) == [9 * heights.0, 9 * heights.1]
   expect has_all == unfolded.warnings.is_empty()

@@ -1,25 +1,7 @@
 import ./nights { Nights }
 import ./page { Fault }
 import ./sheet { Sheet }
-
-type Typing = tabs | tabs_with_margin | bars | box | spaces
-
-// Types a row, with empty cells after these until it's as wide as the table.
-fn Typing.row(self, width: Int, filled: [Text]) -> Text {
-  cells = filled + List.filled(max(width - filled.size, 0), Text(""))
-  match self {
-    :tabs => cells.join("\t")
-    :tabs_with_margin => "\t" + cells.join("\t")
-    :bars => cells.join(" | ")
-    :box => "| {cells.join(" | ")} |"
-    :spaces => cells.map(cell => cell.pad_end(32)).join("")
-  }
-}
-
-// Types some rows that are parted by "/", and whose cells are parted by "|".
-fn Typing.rows(self, width: Int, rows: Str) -> Text {
-  rows.split('/').map(row => @row(width, row.split('|').map(cell => Text(cell))) + "\n").join("")
-}
+import ./typing { Typing }
 
 fn width_of(rows: Str) -> Int { rows.cut('/').0.count("|") + 1 }
 
