@@ -1,38 +1,12 @@
 import time
 import ./figures { Money }
-import ./offers { Verdict }
 import ./page { unapplied }
+import ./readings {
+  Letter, OneToThree, header, outcome_of, shown, sources, unfolded_rows, verdict_on, warned_lines,
+}
 import ./typing { Style }
 
 const sample: [u8] = embed "../examples/miramar.txt"
-const header = "Room | Jan 2027 | Feb 2027 | Mar 2027 | Apr 2027\n"
-
-fn verdict_on(page: Str, room: Str, date: Str) -> Verdict {
-  unfolded = Sheet.read(page)
-  found = unfolded.find_room(room) else panic("no such room")
-  offers.decide(found.offers, (time.Date.parse(date) else panic("not a date")).day_number())
-}
-
-fn shown(verdict: Verdict) -> Text {
-  match verdict.rate {
-    :priced(amount) => amount.text().without_trailing_zeros()
-    :unpriced(problem) => problem.name
-  }
-}
-
-// Returns a line for each room, with its rate at the start of each of the header's four months.
-fn unfolded_rows(body: Str) -> List<Text> {
-  page = header + body
-  Sheet.read(page).rooms.map(room => {
-    ["01", "02", "03", "04"]
-      .map(month => shown(verdict_on(page, room.name, "2027-{month}-01")))
-      .join(" ")
-  })
-}
-
-fn sources(body: Str, room: Str, date: Str) -> List<Text> {
-  verdict_on(header + body, room, date).sources.map(source => "{source.line}: {source.place}")
-}
 
 test "a ditto repeats the cell above, however it's typed" {
   ditto = each("\"", "''", "\u{3003}", "”", "„", "do.", "-do-", "Ditto")
@@ -163,8 +137,8 @@ test "a hooked brace gives a row all its prices, and a plain one just the neares
 }
 
 test "a hooked brace prices a row with no entry only if all its prices agree" (
-  first: Label,
-  more: List<Label?>,
+  first: OneToThree,
+  more: List<OneToThree?>,
   shift: u8,
 ) {
   // A price may be typed in the brace, or be brought there by an arrow.
@@ -172,7 +146,7 @@ test "a hooked brace prices a row with no entry only if all its prices agree" (
   (top, middle, bottom) =
     each(("⎫", "⎬", "⎭"), ("⎧", "⎪", "⎩"), ("⎫", "}", "}"), ("}", "}", "⎭"), ("⎬", "⎬", "⎬"))
   is_beside_names = each(false, true)
-  var prices: List<Label?> = copy more.first_items(5)
+  var prices: List<OneToThree?> = copy more.first_items(5)
   prices.push(none)
   prices.insert(Int(shift) % (prices.size + 1), first)
 
@@ -289,11 +263,9 @@ test "a numbered mark on a name isn't lost with its footnote, or in a list" {
   expect unfolded_rows("{each("A (1,2)", "A [1, 2]")} | 1 | 2 | 3 | 4\n{others}")[0] == "9 8 3 4"
 }
 
-type Label = Int where 1 <= it <= 3
-
 test "a mark means the same however it's spelled, and whatever it follows" (
   letters: List<Letter>,
-  labels: (Label, Label?),
+  labels: (OneToThree, OneToThree?),
   has_third_footnote: Bool,
 ) {
   var name = "The"
@@ -401,7 +373,6 @@ test "a footnote that can't be read may be about the nights that it doesn't name
   expect unfolded_rows("A | 1 | 2* | 3 | 4\n* {words}") == ["1 unclear 3 4"]
 }
 
-type Letter = u8 where 'a' <= it <= 'z'
 type ChangeWord = Int where 0 <= it < change_words.size
 
 const change_words = ["+30", "10% off", "supplement", "half price", "€9 per person", "free"]
@@ -520,17 +491,6 @@ test "a bus stop, or a sale of something else, is a remark" {
   expect unfolded_rows("A | 1* | 2 | 3 | 4\n* {remark}") == ["1 2 3 4"]
 }
 
-// Returns all that a sheet comes to, apart from the words that it quotes.
-fn effect_of(page: Str) -> List<Text> {
-  unfolded = Sheet.read(page) catch fault { return ["refused at line {fault.line}"] }
-  runs = unfolded.rooms.flat_map(room => room.periods().map(period => {
-    lines = period.verdict.sources.map(source => source.line)
-    "{room.name} {period.span} {shown(period.verdict)} {lines} {room.remarks.size}"
-  }))
-
-  runs + ["warned of {warned_lines(unfolded)}"]
-}
-
 type Wording = Int where 0 <= it < wordings.size
 
 // The words before and after a closure.
@@ -570,8 +530,8 @@ test "\"stop sale\" does what \"closed\" does, in any place, wording and case" (
     "{header}A | 1 | 2 | 3 | 4\n@",
   )
   (before, after) = wordings[wording]
-  expect effect_of(page.replace("@", before + typed + after))
-    == effect_of(page.replace("@", before + "closed" + after))
+  expect outcome_of(page.replace("@", before + typed + after)).replace(typed, "closed")
+    == outcome_of(page.replace("@", before + "closed" + after))
 }
 
 test "a second currency is noticed outside the prices too" {
@@ -626,7 +586,7 @@ test "a title's currency counts however it's typed, against a price wherever tha
   titled: Currency,
   priced: Currency,
   around: (Neighbor, Neighbor),
-  forms: (Label, Bool),
+  forms: (OneToThree, Bool),
 ) {
   name = "{neighbors[around.0]}{spellings[titled][forms.0 - 1]}{neighbors[around.1]}"
   price = "{spellings[priced][if forms.1 { 1 } else { 0 }]} 9"
@@ -1073,8 +1033,6 @@ test "a footnote may follow a table of tabs" {
   expect shown(verdict_on("Room\tJan 2027\nA\t1*\n*\t1 Jan: 9", "A", "2027-01-01")) == "9"
 }
 
-fn warned_lines(unfolded: Sheet) -> List<Int> { unfolded.warnings.map(warning => warning.line) }
-
 test "each line after the last price is warned of, however near it is to the table" (
   drawn: List<(List<Letter>, Bool)>,
 ) {
@@ -1093,7 +1051,7 @@ test "each line after the last price is warned of, however near it is to the tab
 }
 
 test "each line of a heading is in its season, or else there's a warning" (
-  heights: (Label, Label),
+  heights: (OneToThree, OneToThree),
 ) {
   months = [["Jan", "Mar", "May"], ["Jul", "Sep", "Nov"]]
   (style, line_count) = (each(Style.tabs, Style.spaces), max(heights.0, heights.1))

@@ -1,5 +1,6 @@
 import ./nights { Nights }
 import ./page { Fault }
+import ./readings { outcome_of }
 import ./sheet { Sheet }
 import ./typing { Typing }
 
@@ -39,15 +40,6 @@ const facts = [
   ("Printed:", "5 Jan 2027"),
   ("Closed", "10-20 Jul"),
 ]
-
-// Returns all that's printed of a sheet.
-fn outcome_of(page: Str) -> Text {
-  unfolded = Sheet.read(page) catch fault { return "refused: {fault}" }
-  runs = unfolded.rooms
-    .flat_map(room => room.periods())
-    .map(period => "{period.span} {period.verdict.rate} {period.verdict.sources.map(s => s.place)}")
-  "{unfolded.title} {unfolded.currency else ""} {unfolded.warnings} {runs}"
-}
 
 test "a label and one more cell above the headings are read as one cell" (
   drawn: List<(Fact, Bool)>,
