@@ -569,27 +569,33 @@ test "a sheet is refused just when it names two currencies, wherever they stand"
   }
 }
 
-// The ways to name each currency. Only the first two of each can stand beside a price.
-const spellings = [
-  ["EUR", "€", "€"],
-  ["USD", "US$", "$"],
-  ["BRL", "BRL", "R$"],
-  ["INR", "INR", "₹"],
-]
+// `label` is what's printed for the sign if the sheet has no code. `bare` is the sign without its
+// letters, if that may mean this currency. A price that can't have the sign has the code.
+table Tender | code: Str | sign: Str | label: Str | bare: Str | on_price: Str | words: Str {
+  euro       | "EUR"     | "€"       | "EUR"      | "€"       | "€"           | "European euros"
+  pound      | "GBP"     | "£"       | "GBP"      | "£"       | "£"           | "Pounds sterling"
+  us         | "USD"     | "US$"     | "USD"      | "$"       | "US$"         | "US Dollars"
+  canadian   | "CAD"     | "C$"      | "C$"       | "$"       | "CAD"         | "Canadian dollars"
+  mexican    | "MXN"     | "$"       | "$"        | "$"       | "MXN"         | "Pesos"
+  yen        | "JPY"     | "¥"       | "¥"        | "¥"       | "¥"           | "YEN"
+  real       | "BRL"     | "R$"      | "R$"       | "R$"      | "BRL"         | "Reais"
+  rupee      | "INR"     | "₹"       | "₹"        | "₹"       | "INR"         | "Rupees"
+}
 
 const neighbors = ["", " ", "(", ")", "[", "/", "-", ";", "*", "'", "=", "5", "\u{a0}", " é "]
 
-type Currency = Int where 0 <= it < spellings.size
 type Neighbor = Int where 0 <= it < neighbors.size
 
 test "a title's currency counts however it's typed, against a price wherever that stands" (
-  titled: Currency,
-  priced: Currency,
+  titled: Tender,
+  other: Tender,
   around: (Neighbor, Neighbor),
   forms: (OneToThree, Bool),
 ) {
-  name = "{neighbors[around.0]}{spellings[titled][forms.0 - 1]}{neighbors[around.1]}"
-  price = "{spellings[priced][if forms.1 { 1 } else { 0 }]} 9"
+  priced = each(titled, other)
+  typed = [titled.code, titled.sign, titled.bare][forms.0 - 1]
+  name = "{neighbors[around.0]}{typed}{neighbors[around.1]}"
+  price = "{if forms.1 { priced.on_price } else { priced.code }} 9"
   rest = each(
     "A | {price}",
     "A | 1*\n* 5 Jul: {price}",
@@ -604,7 +610,7 @@ test "a title's currency counts however it's typed, against a price wherever tha
 
   table = "Year: 2027\nRoom | Jul\n{rest}"
   page = "Rates {name} per night\n{table}"
-  if titled == priced {
+  if titled == priced or typed == priced.bare {
     expect Sheet.read(page).currency == Sheet.read(table).currency
   } else {
     expect Sheet.read(page) fails Fault { message, .. } and message.contains("but the sheet is in")
@@ -639,18 +645,6 @@ test "a title with one currency keeps the sheet's, even if that's in words" {
     ("Rates C$\nCurrency: $", "$"),
   )
   expect (Sheet.read("{title}\nRoom | Jul 2027\nA | 1").currency else "") == currency
-}
-
-// `label` is what's printed for the sign if the sheet has no code.
-table Tender | code: Str | sign: Str | label: Str | words: Str {
-  euro       | "EUR"     | "€"       | "EUR"      | "European euros"
-  pound      | "GBP"     | "£"       | "GBP"      | "Pounds sterling"
-  us         | "USD"     | "US$"     | "USD"      | "US Dollars"
-  canadian   | "CAD"     | "C$"      | "C$"       | "Canadian dollars"
-  mexican    | "MXN"     | "$"       | "$"        | "Pesos"
-  yen        | "JPY"     | "¥"       | "¥"        | "YEN"
-  real       | "BRL"     | "R$"      | "R$"       | "Reais"
-  rupee      | "INR"     | "₹"       | "₹"        | "Rupees"
 }
 
 type Naming = code | sign | words
