@@ -1,4 +1,4 @@
-// These tests run the real main on a simulated machine.
+// These tests run the real main on a simulated machine. Other files do too, by `with_tool`.
 import csv
 import server/scenarios { CommandResult, run_command, start_command }
 import ./figures { Money }
@@ -14,15 +14,15 @@ const plain = """
 
 const sample: [u8] = embed "../examples/miramar.txt"
 
-fn with_tool(scene: fn()) {
+pub fn with_tool(scene: fn()) {
   scenarios.run(main, autostart: false, files: [("plain", plain)], scene)
 }
 
-fn refusal(message: Str) -> CommandResult {
+pub fn refusal(message: Str) -> CommandResult {
   CommandResult { exit_code: 2, stderr: "unfold: {message}\n" }
 }
 
-fn warning(line: Int, text: Str) -> Text {
+pub fn warning(line: Int, text: Str) -> Text {
   "unfold: line {line}: no mark points to this, so it sets no rate: {text}\n"
 }
 
@@ -58,9 +58,9 @@ test "a blank, a misprint or a line that wasn't applied ends with 1" with scenar
   })
 }
 
-const two_seasons = "Rates 2027\nRoom | Jan-Jun | Jul-Dec\nSingle | 80 | 90"
-const november_stay = "stay - --room Single --arrive 2027-11-15 --depart 2027-11-16"
-const csv_headings = "room,first_night,last_night,status,rate,currency,source,remarks\n"
+pub const two_seasons = "Rates 2027\nRoom | Jan-Jun | Jul-Dec\nSingle | 80 | 90"
+pub const november_stay = "stay - --room Single --arrive 2027-11-15 --depart 2027-11-16"
+pub const csv_headings = "room,first_night,last_night,status,rate,currency,source,remarks\n"
 
 const two_seasons_listed = """
   Rates 2027
@@ -835,87 +835,6 @@ test "a spreadsheet's labeled lines above the table are its title" with scenario
   })
 }
 
-test "a currency that's named twice on its line is one currency" with scenarios {
-  in_euros = """
-    Hotel Sol 2027
-    Currency: EUR (€)
-
-    Room  First night  Last night  Rate EUR  Source
-    Twin  2027-01-01   2027-06-30    100.00  100 on line 4 (Twin / Jan-Jun)
-    Twin  2027-07-01   2027-12-31    150.00  €150 on line 4 (Twin / Jul-Dec)
-
-    """
-  in_dollars = """
-    Hotel Sol 2027
-    Currency: US Dollars (USD)
-
-    Night           Rate USD  Source
-    Sun 2027-07-04    100.00  $100 on line 4 (Twin / Jul)
-    Mon 2027-07-05    200.00  USD 200 on line 6 (footnote *)
-    Total             300.00  2 nights in Twin
-
-    """
-  with_tool(() => {
-    expect run_command(
-      "rates -",
-      input: "Hotel Sol 2027\nCurrency: EUR (€)\nRoom | Jan-Jun | Jul-Dec\nTwin | 100     | €150\n",
-    ) == CommandResult { stdout: in_euros }
-    expect run_command(
-      "stay - --room Twin --arrive 2027-07-04 --depart 2027-07-06",
-      input: "Hotel Sol 2027\nCurrency: US Dollars (USD)\nRoom | Jul\nTwin | $100*\n\n"
-        + "* 5 Jul: USD 200\n",
-    ) == CommandResult { stdout: in_dollars }
-  })
-}
-
-test "CSV has just the currency that its line gives, or else the line's words" with scenarios {
-  (page, rows) = each(
-    (
-      "Hotel Sol 2027\t\t\nCurrency:\tEUR per room per night\t\n\t\t\n"
-        + "Room\tJan-Jun\tJul-Dec\nTwin\t100\t150\n",
-      "Twin,2027-01-01,2027-06-30,priced,100.00,EUR,100 on line 5 (Twin / Jan-Jun),\n"
-        + "Twin,2027-07-01,2027-12-31,priced,150.00,EUR,150 on line 5 (Twin / Jul-Dec),\n",
-    ),
-    (
-      "Hotel Sol 2027\nCURRENCY - EUROS\nRoom | Jul\nTwin | 100 €\n",
-      "Twin,2027-07-01,2027-07-31,priced,100.00,EUR,100 € on line 4 (Twin / Jul),\n",
-    ),
-    (
-      "Hotel Alpina 2027\nCurrency: Swiss francs (EUR accepted)\nRoom | Jul\nTwin | 100\n",
-      "Twin,2027-07-01,2027-07-31,priced,100.00,Swiss francs (EUR accepted),"
-        + "100 on line 4 (Twin / Jul),\n",
-    ),
-  )
-  with_tool(() => {
-    expect run_command("rates - --csv", input: page)
-      == CommandResult { stdout: csv_headings + rows }
-  })
-}
-
-test "a condition on the currency's line gets its warning" with scenarios {
-  page = "Lake Lodge 2027\nCurrency: $ (CAD), per person\nRoom | Jul\nTwin | 100\n"
-  stdout = """
-    Lake Lodge 2027
-    Currency: $ (CAD), per person
-
-    Room  First night  Last night  Rate CAD  Source
-    Twin  2027-07-01   2027-07-31    100.00  100 on line 4 (Twin / Jul)
-
-    """
-  with_tool(() => {
-    expect run_command("rates -", input: page)
-      == CommandResult { exit_code: 1, stdout, stderr: warning(2, "Currency: $ (CAD), per person") }
-  })
-}
-
-test "a price in dollars is refused under a line that names euros twice" with scenarios {
-  page = "Hotel Sol 2027\nCurrency: Euro (€)\nRoom | Jul\nTwin | 100*\n\n* 5 Jul: USD 200\n"
-  with_tool(() => {
-    expect run_command("rates -", input: page)
-      == refusal("line 6: this is in USD, but the sheet is in EUR")
-  })
-}
-
 test "a spreadsheet's note doesn't sell the month that it closes" with scenarios {
   page = "Rates 2027\t\t\nNote:\tHotel closed in November\t\n\t\t\n"
     + "Room\tJan-Jun\tJul-Oct\nTwin\t100\t300\n"
@@ -949,15 +868,6 @@ test "a heading that closes some nights doesn't sell them" with scenarios {
   with_tool(() => {
     expect run_command("rates -", input: page)
       == refusal(`line 2: can't read "Winter (closed Nov)": list the dates that are in the season`)
-  })
-}
-
-test "a title's euros aren't added to a footnote's dollars" with scenarios {
-  title = each("Rates 2027 (EUR per night)", "Rates 2027 EUR", "Rates 2027 in €/night")
-  page = "{title}\nRoom | Jul\nTwin | 100*\n\n* 5 Jul: USD 200\n"
-  with_tool(() => {
-    expect run_command("stay - --room Twin --arrive 2027-07-04 --depart 2027-07-06", input: page)
-      == refusal("line 1: this is in EUR, but the sheet is in USD")
   })
 }
 
@@ -1090,51 +1000,6 @@ test "a boxed table's From and To lines give each season its dates" with scenari
       "stay - --room twin --arrive 2027-06-30 --depart 2027-07-02 --csv",
       input: page,
     ) == CommandResult { stdout }
-  })
-}
-
-test "a Currency line's sign is printed as it's typed" with scenarios {
-  page = """
-    Lake Lodge 2027
-    Currency: C$
-    Room | Jul
-    Twin | $100
-    """
-  stdout = """
-    Lake Lodge 2027
-    Currency: C$
-
-    Room  First night  Last night  Rate C$  Source
-    Twin  2027-07-01   2027-07-31   100.00  $100 on line 4 (Twin / Jul)
-
-    """
-  with_tool(() => {
-    expect run_command("rates -", input: page) == CommandResult { stdout }
-  })
-}
-
-test "a currency in words stands beside a code in the title" with scenarios {
-  page = """
-    Rates 2027 CHF
-    Currency: Swiss francs
-    Room | Jul
-    Twin | 100
-    """
-  stdout = """
-    room,first_night,last_night,status,rate,currency,source,remarks
-    Twin,2027-07-01,2027-07-31,priced,100.00,Swiss francs,100 on line 4 (Twin / Jul),
-
-    """
-  with_tool(() => {
-    expect run_command("rates - --csv", input: page) == CommandResult { stdout }
-  })
-}
-
-test "a currency in words differs from a code in a heading" with scenarios {
-  page = "Rates 2027\nCurrency: Swiss francs\nRoom | High (CHF)\n     | Jul\nTwin | 100\n"
-  with_tool(() => {
-    expect run_command("rates -", input: page)
-      == refusal("line 3: this is in CHF, but the sheet is in Swiss francs")
   })
 }
 

@@ -534,231 +534,6 @@ test "\"stop sale\" does what \"closed\" does, in any place, wording and case" (
     == outcome_of(page.replace("@", before + "closed" + after))
 }
 
-test "a second currency is noticed outside the prices too" {
-  page = each(
-    "Room | Low (EUR) Jan 2027 | High (USD) Feb 2027\nA | 80 | 90",
-    "Rates 2027 (EUR)\nRoom | Jan | Feb\nA | 80 | $90",
-  )
-  expect Sheet.read(page) fails Fault { .. }
-  expect unfolded_rows("A | €1 | 2* | 3 | 4\n* In USD") == ["1 unclear 3 4"]
-}
-
-type CurrencyPlace = title | corner | season | room | cell | footnote
-
-test "a sheet is refused just when it names two currencies, wherever they stand" (
-  euros: CurrencyPlace,
-  other: CurrencyPlace,
-) {
-  if euros == other { return }
-  (second, is_same) = each(("EUR", true), ("€", true), ("USD", false), ("£", false))
-  names = CurrencyPlace.all.map(place => {
-    name = if place == euros { "EUR" } else if place == other { second } else { "" }
-    if name.is_empty() or place is :cell | :footnote { Text(name) } else { "({name})" }
-  })
-
-  page = """
-    Rates 2027 {names[0]}
-    Room {names[1]} | Low {names[2]} Jan
-    Twin* {names[3]} | 80 {names[4]}
-    * 5 Jan: 90 {names[5]}
-    """
-  if is_same {
-    expect Sheet.read(page).warnings.is_empty()
-  } else {
-    expect Sheet.read(page) fails Fault { .. }
-  }
-}
-
-// `label` is what's printed for the sign if the sheet has no code. `bare` is the sign without its
-// letters, if that may mean this currency. A price that can't have the sign has the code.
-table Tender | code: Str | sign: Str | label: Str | bare: Str | on_price: Str | words: Str {
-  euro       | "EUR"     | "€"       | "EUR"      | "€"       | "€"           | "European euros"
-  pound      | "GBP"     | "£"       | "GBP"      | "£"       | "£"           | "Pounds sterling"
-  us         | "USD"     | "US$"     | "USD"      | "$"       | "US$"         | "US Dollars"
-  canadian   | "CAD"     | "C$"      | "C$"       | "$"       | "CAD"         | "Canadian dollars"
-  mexican    | "MXN"     | "$"       | "$"        | "$"       | "MXN"         | "Pesos"
-  yen        | "JPY"     | "¥"       | "¥"        | "¥"       | "¥"           | "YEN"
-  real       | "BRL"     | "R$"      | "R$"       | "R$"      | "BRL"         | "Reais"
-  rupee      | "INR"     | "₹"       | "₹"        | "₹"       | "INR"         | "Rupees"
-}
-
-const neighbors = ["", " ", "(", ")", "[", "/", "-", ";", "*", "'", "=", "5", "\u{a0}", " é "]
-
-type Neighbor = Int where 0 <= it < neighbors.size
-
-test "a title's currency counts however it's typed, against a price wherever that stands" (
-  titled: Tender,
-  other: Tender,
-  around: (Neighbor, Neighbor),
-  forms: (OneToThree, Bool),
-) {
-  priced = each(titled, other)
-  typed = [titled.code, titled.sign, titled.bare][forms.0 - 1]
-  name = "{neighbors[around.0]}{typed}{neighbors[around.1]}"
-  price = "{if forms.1 { priced.on_price } else { priced.code }} 9"
-  rest = each(
-    "A | {price}",
-    "A | 1*\n* 5 Jul: {price}",
-    "A | 1*\n* 5 Jul: A {price}",
-    "A | 1*\nB | 1\n* 5 Jul: A 2, B {price}",
-    "A | 1*\n* Sat in 5-6 Jul: {price}",
-    "A | 1*\n* Note: {price} on 5 Jul",
-    "A | 1\n* 5 Jul: {price}",
-    "A | 1\n5 Jul: {price}",
-    "A | 1\n | } {price}",
-  )
-
-  table = "Year: 2027\nRoom | Jul\n{rest}"
-  page = "Rates {name} per night\n{table}"
-  if titled == priced or typed == priced.bare {
-    expect Sheet.read(page).currency == Sheet.read(table).currency
-  } else {
-    expect Sheet.read(page) fails Fault { message, .. } and message.contains("but the sheet is in")
-  }
-}
-
-test "a title can't have two currencies by itself" {
-  title = each("Deposits in USD, rates in EUR", "Currency: EUR/USD", "EUR\n£", "Rates A$, US$")
-  expect Sheet.read("{title}\nRoom | Jul 2027\nA | 1") fails Fault { .. }
-}
-
-test "a refusal names the first clash, and the title's brackets come before its other words" {
-  (title, line, message) = each(
-    ("Deposits USD\nRates (EUR)", 1, "this is in USD, but the sheet is in EUR"),
-    ("Currency: C$\nRates EUR", 2, "this is in EUR, but the sheet is in CAD"),
-    ("Currency: C$\nRates in EUR\nValid 31 Feb", 2, "this is in EUR, but the sheet is in C$"),
-    ("Currency: UAH\nRates EUR", 2, "this is in EUR, but the sheet is in UAH"),
-  )
-  expect Sheet.read("{title}\nRoom | Jul 2027\nA | 1") fails Fault { line: at, message: said }
-    and at == line
-    and said == message
-}
-
-test "a title with one currency keeps the sheet's, even if that's in words" {
-  (title, currency) = each(
-    ("Rates EUR", ""),
-    ("EUROPA HOTEL, AUDIO TOURS\nCurrency: USD", "USD"),
-    ("Currency: EUR per night", "EUR"),
-    ("Rates €\nCurrency: Euro", "EUR"),
-    ("Rates CHF\nCurrency: Swiss francs", "Swiss francs"),
-    ("Rates (₹)\nCurrency: ₹", "₹"),
-    ("Rates C$\nCurrency: $", "$"),
-  )
-  expect (Sheet.read("{title}\nRoom | Jul 2027\nA | 1").currency else "") == currency
-}
-
-type Naming = code | sign | words
-
-fn Tender.typed(self, naming: Naming) -> Str {
-  match naming {
-    :code => @code
-    :sign => @sign
-    :words => @words
-  }
-}
-
-const currency_keys = [
-  "Currency: ",
-  "CURRENCY ",
-  "currency:",
-  "Currency - ",
-  "Currency–",
-  "Currency :\u{a0}— ",
-]
-
-const brackets = [(" (", ")"), ("(", ")"), (" (net) ( ", " )")]
-const currency_tails = ["", ".", "*", "/night", " per room per night", ", per person", " (net)"]
-
-type CurrencyKey = Int where 0 <= it < currency_keys.size
-type Brackets = Int where 0 <= it < brackets.size
-type CurrencyTail = Int where 0 <= it < currency_tails.size
-
-// All of a Currency line but its names.
-type Phrasing { key: CurrencyKey, brackets: Brackets, tail: CurrencyTail }
-
-fn Phrasing.line(self, first: Str, bracketed: [Str]) -> Text {
-  (open, close) = brackets[@brackets]
-  rest = bracketed.map(name => "{open}{name}{close}").join("")
-  "{currency_keys[@key]}{first}{rest}{currency_tails[@tail]}"
-}
-
-fn currency_of(title: Str, price: Str = "1") -> Text? {
-  Sheet.read("{title}\nRoom | Jul 2027\nA | {price}").currency
-}
-
-test "a Currency line that names one currency labels the rates with it" (
-  first: Naming,
-  drawn: List<Naming>,
-  phrasing: Phrasing,
-  has_code_on_price: Bool,
-) {
-  tender = each(Tender.all)
-  bracketed = drawn.first_items(2)
-  namings = [first] + copy bracketed
-  if namings.all(naming => naming is :words) { return }
-
-  line = phrasing.line(tender.typed(first), bracketed.map(naming => tender.typed(naming)))
-  expect currency_of(line, if has_code_on_price { "{tender.code} 1" } else { "1" })
-    == if has_code_on_price or namings.has(:code) { tender.code } else { tender.label }
-}
-
-test "Euro is EUR if it comes first on a Currency line" (phrasing: Phrasing) {
-  line = phrasing.line(each("Euro", "Euros", "EURO", "euros", "eUrOs"), [])
-  expect currency_of(line, each("1", "€1", "1 EUR")) == "EUR"
-  expect currency_of("{line}\nRates {each("USD", "£")}") fails Fault { .. }
-  expect currency_of(line, "$1") fails Fault { .. }
-}
-
-test "a bare dollar sign gives way to a sign that agrees with it" {
-  expect currency_of(each("Currency: $ (C$)", "Currency: C$ ($)", "Currency: C$"), "$1") == "C$"
-  expect currency_of(each("Currency: C$ (A$)", "Currency: $ (R$)")) fails Fault { .. }
-  expect currency_of("Currency: $ (C$)", "US$1") fails Fault { .. }
-}
-
-test "no Currency line lets a second currency through" (
-  tenders: (Tender, Tender),
-  is_code: (Bool, Bool),
-  phrasing: Phrasing,
-) {
-  (own, other) = tenders
-  if own == other { return }
-
-  // A bare $ could be the other's sign too, so the peso goes by its code.
-  name = own.typed(if is_code.0 or own is :mexican { :code } else { :sign })
-  second = other.typed(if is_code.1 or other is :mexican { :code } else { :sign })
-  line =
-    each(phrasing.line(name, []), phrasing.line(name, [own.sign]), phrasing.line(own.words, [name]))
-  (title, price) = each(
-    ("{line} ({second})", "1"),
-    ("{line} or {second}", "1"),
-    ("{line}\nCurrency: {second}", "1"),
-    ("Rates {second}\n{line}", "1"),
-    (line, "{other.code} 1"),
-    (line, "1*\n* 5 Jul: {other.code} 2"),
-  )
-  expect currency_of(title, price) fails Fault { message, .. }
-    and message.contains("but the sheet is in")
-}
-
-test "any other Currency line is the name of a currency in words" (tender: Tender) {
-  name = each(tender.code, tender.sign)
-  words = each(
-    "Swiss francs ({name} accepted)",
-    "Swiss francs - {name} accepted",
-    "Swiss francs (or {name})",
-    "Swiss francs [{name}]",
-    "Swiss francs ({name}",
-    "Swiss francs (Euro)",
-    "in {name}",
-    "European money",
-    "EUROPEAN",
-    tender.code.lower_ascii(),
-  )
-  expect currency_of("Currency: {words}") == words
-  expect currency_of("Currency: {words}", "{tender.code} 1") fails Fault { .. }
-  expect currency_of("{each("Currencies:", "Local currency:")} {name} ({name})") is none
-}
-
 // Returns each run in the first room, with its first night, its rate and the lines of its terms.
 fn runs_with_terms(body: Str) -> List<Text> {
   Sheet.read(header + body, reads_terms: true).rooms[0].periods().map(period => {
@@ -836,12 +611,6 @@ test "what isn't a term is read as it is without terms" {
   expect with_terms.rooms[0].periods().all(period => period.verdict.terms.is_empty())
   expect with_terms.rooms[0].periods().map(period => (period.span, period.verdict.rate))
     == without.rooms[0].periods().map(period => (period.span, period.verdict.rate))
-}
-
-test "a supplement's currency counts as a price's does" {
-  page = "{header}A | 1 | 2* | 3 | 4\n* +€9"
-  expect Sheet.read(page, reads_terms: true).currency == "EUR"
-  expect Sheet.read("Rates in USD\n{page}", reads_terms: true) fails Fault { line: 4, .. }
 }
 
 const three_rooms = "A* | 1 | 2 | 3 | 4\nB* | 1 | 2 | 3 | 4\nC | 1 | 2 | 3 | 4\n"
