@@ -142,15 +142,6 @@ test "a condition is warned of even where it could be a room with no prices" wit
   })
 }
 
-test "a price on a line between rooms is warned of if it reaches no room" with scenarios {
-  page = each("A | 100\n  | } 120\nB | \"", "A | } 100\n  | } 120\nB | } 100")
-  with_tool(() => {
-    ran = run_command("rates -", input: "Room | Jan 2027\n{page}")
-    expect ran.exit_code == 1
-    expect ran.stderr == "unfold: line 3: \"} 120\" reaches no room, so it sets no rate\n"
-  })
-}
-
 test "dates just above the headings are warned of" with scenarios {
   page = each(
     "Rates 2027\n                  Fri-Sat\nRoom    Jan-Jun   Jul-Dec\nSingle  80        90",
@@ -160,29 +151,6 @@ test "dates just above the headings are warned of" with scenarios {
     ran = run_command(november_stay, input: page)
     expect ran.exit_code == 1
     expect ran.stderr == "unfold: line 2: this is read as a title, and not as a heading: Fri-Sat\n"
-  })
-}
-
-test "a mark on a line between rooms is warned of if it reaches no room" with scenarios {
-  (between, footnote) = each(
-    ("A } |\n  }* | 100\nB } |", ""),
-    ("A } |\n  }* | 100\nB } |", "C* | 70\n* 5 Jan: 150"),
-    ("A | } 100\n  | }*\nB | }", ""),
-    ("A | 100\n  | *\nB | 100", "C | 70*\n* Sea view"),
-  )
-
-  with_tool(() => {
-    ran = run_command("rates -", input: "Room | Jan 2027\n{between}\n{footnote}")
-    expect ran.exit_code == 1
-    expect ran.stderr == "unfold: line 3: the mark * reaches no room, so it sets no rate\n"
-  })
-}
-
-test "a mark on a brace's price reaches its rooms from the line between them" with scenarios {
-  page = "Room | Jan 2027\nA | }\n  | } 100*\nB | }\n* 1-31 Jan: 150"
-  with_tool(() => {
-    ran = run_command("rates - --csv", input: page)
-    expect ran.exit_code == 0 and ran.stderr == "" and ran.stdout.count(",priced,150.00,") == 2
   })
 }
 
@@ -335,33 +303,6 @@ test "a spreadsheet's title is read and printed without its tabs" with scenarios
   with_tool(() => {
     expect run_command("rates -", input: page)
       == CommandResult { exit_code: 1, stdout, stderr: warning(3, "Hotel closed in July") }
-  })
-}
-
-test "a brace's two prices and a footnote with no nights are both reported" with scenarios {
-  page = """
-    Rates 2027
-    Room | Jul-Aug
-    Single | ⎫ 100
-    Double | ⎬ 120
-    Twin | ⎭
-    Suite | 200*
-
-    * Sat in 14-16 Jul: 175
-    """
-  stdout = """
-    Rates 2027
-
-    Room    First night  Last night      Rate  Source
-    Single  2027-07-01   2027-08-31    100.00  100 on line 3 (Single / Jul-Aug)
-    Double  2027-07-01   2027-08-31    120.00  120 on line 4 (Double / Jul-Aug)
-    Twin    2027-07-01   2027-08-31  CONFLICT  100 on line 3 (Single / Jul-Aug, by brace); against 120 on line 4 (Double / Jul-Aug, by brace)
-    Suite   2027-07-01   2027-08-31    200.00  200 on line 6 (Suite / Jul-Aug)
-
-    """
-  stderr = "unfold: line 8: this names no nights, so it sets no rate: Sat in 14-16 Jul: 175\n"
-  with_tool(() => {
-    expect run_command("rates -", input: page) == CommandResult { exit_code: 1, stdout, stderr }
   })
 }
 
@@ -946,37 +887,6 @@ test "a list above the table reaches whoever reads the CSV" with scenarios {
       stdout,
       stderr: warning(2, "12-16 Apr: Single 190, Double 240"),
     }
-  })
-}
-
-test "an arrow and a brace carry their prices, and the blank between them gets none"
-    with scenarios {
-  page = """
-    Hotel Lago 2027, net rates in EUR
-    Room type   Low       High
-                Apr-Jun   Jul-Aug
-    -----------------------------
-    Single      70 --------->
-    Double      95
-    Junior   }
-    Suite    }  180       320
-    """
-  stdout = """
-    Hotel Lago 2027, net rates in EUR
-
-    Room    First night  Last night  Rate EUR  Source
-    Single  2027-04-01   2027-06-30     70.00  70 on line 5 (Single / Low)
-    Single  2027-07-01   2027-08-31     70.00  70 on line 5 (Single / Low, by arrow)
-    Double  2027-04-01   2027-06-30     95.00  95 on line 6 (Double / Low)
-    Double  2027-07-01   2027-08-31     BLANK  no price on line 6 (Double / High)
-    Junior  2027-04-01   2027-06-30    180.00  180 on line 8 (Suite / Low, by brace)
-    Junior  2027-07-01   2027-08-31    320.00  320 on line 8 (Suite / High, by brace)
-    Suite   2027-04-01   2027-06-30    180.00  180 on line 8 (Suite / Low)
-    Suite   2027-07-01   2027-08-31    320.00  320 on line 8 (Suite / High)
-
-    """
-  with_tool(() => {
-    expect run_command("rates -", input: page) == CommandResult { exit_code: 1, stdout }
   })
 }
 

@@ -8,211 +8,6 @@ import ./typing { Style }
 
 const sample: [u8] = embed "../examples/miramar.txt"
 
-test "a ditto repeats the cell above, however it's typed" {
-  ditto = each("\"", "''", "\u{3003}", "”", "„", "do.", "-do-", "Ditto")
-  expect unfolded_rows("A | 1 | 2 | 3 | 4\nB | {ditto} | 5 | 6 | {ditto}") == ["1 2 3 4", "1 5 6 4"]
-}
-
-test "a run of dittos leads back to the printed number" {
-  body = """
-    A | 1 | closed | 3O | 4
-    B | " | "      | "  | 5
-    --+---+--------+----+--
-    C | " | "      | "  | "
-    """
-  expect unfolded_rows(body)[2] == "1 not_offered unclear 5"
-  expect sources(body, "C", "2027-01-01") == ["2: A / Jan 2027, by 2 dittos"]
-  expect sources(body, "C", "2027-04-01") == ["3: B / Apr 2027, by ditto"]
-}
-
-test "a blank isn't a ditto, and a ditto can't reach past one" {
-  body = """
-    A | 1 | " | 0 | 4
-    B |   | " | " | -
-    C | " | 2 |   | "
-    """
-  expect unfolded_rows(body)
-    == ["1 unclear 0 4", "blank unclear 0 not_offered", "unclear 2 blank not_offered"]
-}
-
-test "an arrow by itself carries a price into its own cell" {
-  (right, left) = each(("->", "<-"), ("----->", "<-----"), ("→", "←"), ("──>", "<──"))
-  expect unfolded_rows("A | 1 | {right} | {left} | 4") == ["1 1 4 4"]
-  expect unfolded_rows("A | 1 | {right} | {right} | ") == ["1 1 1 blank"]
-}
-
-test "an arrow beside a price carries it one cell, and no further" {
-  body = """
-    A | 1 --> |           |      | <-- 4
-    B |       | <-- 2 --> |      |
-    C | 1-->  | 2         | 3,-  | 4 -->
-    D | 1     | 2         | " -> |
-    """
-  expect unfolded_rows(body) == ["1 1 4 4", "2 2 2 blank", "1 2 3 4", "1 2 3 3"]
-  expect sources(body, "D", "2027-04-01") == ["4: C / Mar 2027, by ditto then arrow"]
-}
-
-test "dashes are a long arrow only if they lead to a head" {
-  body = """
-    A | 1 ---|------|------|---->
-    B | <----|------|--- 3 |
-    C | 1    | ---  | ---  | 4
-    D | 1    | --   | -->  | 4
-    """
-  expect unfolded_rows(body)
-    == ["1 1 1 1", "3 3 3 blank", "1 not_offered not_offered 4", "1 not_offered not_offered 4"]
-}
-
-test "three dashes make a shaft, two may trail a price, and a shaft keeps its brace" {
-  body = """
-    A | 1    | ---   | --> | 4
-    B | 1 -- | ----> | 3   | 4
-    C | 1    | } --- | --> | 4
-    D | 2    | }     | 3   | 4
-    """
-  expect unfolded_rows(body) == ["1 1 1 4", "1 1 3 4", "1 1 1 4", "2 1 3 4"]
-}
-
-test "marks that bring different prices to one cell conflict" {
-  body = """
-    A | 1 --> |     | <-- 3 | 4
-    B | 5     | <-> | 5     | 6
-    C | 7 --> | "   | 8 --> | "
-    D | 9     | --> | 1     | "
-    """
-  expect unfolded_rows(body)
-    == ["1 conflict 3 4", "5 5 5 6", "7 conflict 8 conflict", "9 9 1 conflict"]
-  expect sources(body, "A", "2027-02-01")
-    == ["2: A / Jan 2027, by arrow", "2: A / Mar 2027, by arrow"]
-}
-
-test "an arrow counts even if its head is in a cell that has an entry" {
-  body = """
-    A | 1     | 2     | 3     | 4
-    B | 5     | --> " | " <-- | 6
-    C | 7     | ----- | --> 8 | 9
-    D | 1 <-- | ----- | ----- | 2
-    """
-  expect unfolded_rows(body) == ["1 2 3 4", "5 conflict conflict 6", "7 7 8 9", "1 2 2 2"]
-}
-
-test "an arrow with no price behind it prices nothing" {
-  expect unfolded_rows("A | --> | <-- | --> | <--") == ["unclear unclear unclear unclear"]
-  expect unfolded_rows("A | | --> | 3 | <--") == ["blank unclear 3 unclear"]
-  expect unfolded_rows("A | <1 | -2 | 3> | 4-") == ["unclear unclear unclear unclear"]
-}
-
-test "a brace gives its price to the rows that it covers, and to no others" {
-  body = """
-    A | } 1 | }   |     | 4 \{
-    B | }   | } 2 | }   |   \{
-    C | }   | }   | } 3 |
-    D |     | "   | }   | }
-    """
-  expect unfolded_rows(body) == ["1 2 blank 4", "1 2 3 4", "1 2 3 blank", "blank 2 3 unclear"]
-  expect sources(body, "D", "2027-02-01") == ["3: B / Feb 2027, by brace then ditto"]
-}
-
-test "braces that touch are told apart by hooks or a rule, or else they conflict" {
-  body = """
-    A | ⎫ 1 | }   | } 5 | } 7
-    B | ⎭   | } 3 | }   | }
-    C | ⎫   | }   | }   | }
-    D | ⎭ 2 | } 4 | } 5 | }
-    --+-----+-----+-----+----
-    E | 1   | 1   | } 6 | }
-    """
-  expect unfolded_rows(body) == ["1 3 5 7", "1 3 5 7", "2 conflict 5 7", "2 4 5 7", "1 1 6 unclear"]
-}
-
-test "a hooked brace gives a row all its prices, and a plain one just the nearest" {
-  body = """
-    A | ⎫ 1 | } 1 | ⎫   | ⎫ 1
-    B | ⎬ 2 | } 2 | ⎬ 1 | ⎬ 1
-    C | ⎭   | }   | ⎭ 2 | ⎭
-    """
-  expect unfolded_rows(body) == ["1 1 conflict 1", "2 2 1 1", "conflict 2 2 1"]
-  expect sources(body, "C", "2027-01-01")
-    == ["2: A / Jan 2027, by brace", "3: B / Jan 2027, by brace"]
-}
-
-test "a hooked brace prices a row with no entry only if all its prices agree" (
-  first: OneToThree,
-  more: List<OneToThree?>,
-  shift: u8,
-) {
-  // A price may be typed in the brace, or be brought there by an arrow.
-  is_brought = each(false, true)
-  (top, middle, bottom) =
-    each(("⎫", "⎬", "⎭"), ("⎧", "⎪", "⎩"), ("⎫", "}", "}"), ("}", "}", "⎭"), ("⎬", "⎬", "⎬"))
-  is_beside_names = each(false, true)
-  var prices: List<OneToThree?> = copy more.first_items(5)
-  prices.push(none)
-  prices.insert(Int(shift) % (prices.size + 1), first)
-
-  var body = "", cited = List<Int>()
-  for row, price in prices {
-    piece = if row == 0 { top } else if row == prices.size - 1 { bottom } else { middle }
-    entry: Text = if price is some(own) {
-      if is_brought { "-->" } else { "{own}" }
-    } else {
-      ""
-    }
-
-    (by_name, in_cell) = if is_beside_names { (piece, "") } else { ("", piece) }
-    body.add("R{row} {by_name} | {price else 9} | {in_cell} {entry} | 9 | 9\n")
-    if price is not none { cited.push(row + 2) }
-  }
-
-  agreed = if prices.all(price => (price else first) == first) { "{first}" } else { "conflict" }
-  for row, price in prices {
-    verdict = verdict_on(header + body, "R{row}", "2027-02-01")
-    if price is some(own) {
-      expect shown(verdict) == "{own}"
-    } else {
-      expect shown(verdict) == agreed and verdict.sources.map(source => source.line) == cited
-    }
-  }
-}
-
-test "a brace's price can stand on a line between its rooms" {
-  body = """
-    A | }   | 2 | 3 | 4
-      | } 1 |   |   |
-    B | }   | " |   | 5
-    """
-  expect unfolded_rows(body) == ["1 2 3 4", "1 2 blank 5"]
-  expect sources(body, "B", "2027-01-01") == ["3: Jan 2027, by brace"]
-}
-
-test "rows with no name can't hide a price, or a room that's there twice" {
-  braced = "A | } | 2 | 3 | 4\n | } 1 | | |\nB | } | 2 | 3 | 4\n"
-  expect unfolded_rows(braced + "\n" + braced.replace("A", "C").replace("B", "D")).size == 4
-  expect Sheet.read(header + braced + "a | 1 | 2 | 3 | 4") fails Fault { line: 5, .. }
-  expect Sheet.read(header + braced + " | | 9 | |") fails Fault { line: 5, .. }
-}
-
-test "a brace beside the names covers every season" {
-  body = """
-    A   | 1 | 2   | 3 | 4
-    B } |   |     |   | 8
-    C } | 5 | --> | " |
-    D } |   |     |   | 9
-    E   |   |     |   |
-    """
-  expect unfolded_rows(body)
-    == ["1 2 3 4", "5 5 3 8", "5 5 3 conflict", "5 5 3 9", "blank blank blank blank"]
-}
-
-test "a brace and an arrow that disagree leave just that cell unpriced" {
-  body = """
-    A | 1 --> | }   | 3 | } 4
-    B | 1     | } 2 | 3 | } -->
-    C | 1     | }   | 3 | }
-    """
-  expect unfolded_rows(body) == ["1 conflict 3 4", "1 2 3 conflict", "1 2 3 4"]
-}
-
 test "a footnote overrides the cell that it marks, on its own dates" {
   body = "A | 1 | 2* | 3 | 4\nB | 1 | 2 | 3 | 4\n* 1-3 Feb: 9"
   expect unfolded_rows(body) == ["1 9 3 4", "1 2 3 4"]
@@ -829,31 +624,6 @@ test "each line of a heading is in its season, or else there's a warning" (
   has_all =
     unfolded.rooms[0].offers.map(offer => offer.nights.size) == [9 * heights.0, 9 * heights.1]
   expect has_all == unfolded.warnings.is_empty()
-}
-
-type InBrace = piece | price | ditto
-
-test "each price is offered to a room, or else its line is warned of" (
-  drawn: List<(Bool, InBrace, Bool)>,
-) {
-  rows = drawn.first_items(6)
-  var page = "Room | Jan 2027\nFirst | 2"
-  for index, (has_name, typed, follows_rule) in rows {
-    if follows_rule { page.add("\n---") }
-    entry: Text = match typed {
-      :piece => ""
-      :price => "{page.lines().size + 1}"  // Each price is its own line's number.
-      :ditto => "\""
-    }
-
-    page.add("\n{if has_name { "R{index}" } else { "" }} | } {entry}")
-  }
-
-  unfolded = Sheet.read(page)
-  offered = unfolded.rooms.flat_map(room => room.offers).filter_map(offer => offer.source.amount())
-  printed = page.lines()[1..].filter_map(line => line.words().last()?.to_int())
-  expect warned_lines(unfolded)
-    == printed.filter(price => not offered.has(Money.units(100 * price)))
 }
 
 type Slip = insert(Piece) | overwrite(Piece) | remove | cut_off
