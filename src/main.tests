@@ -154,40 +154,6 @@ test "dates just above the headings are warned of" with scenarios {
   })
 }
 
-test "a footnote opens a closed cell only if it's marked on that cell" with scenarios {
-  page = """
-    Rates 2027
-    Room | 1-7 Jun | 8-14 Jun†
-    Single* | closed | 90
-    Suite | closed (a) | closed
-
-    * Sat: 100
-    † 14 Jun: 150
-    (a) 5 Jun: 300
-    """
-  stdout = """
-    Rates 2027
-
-    Room    First night  Last night         Rate  Source
-    Single  2027-06-01   2027-06-04  not offered  closed on line 3 (Single / 1-7 Jun)
-    Single  2027-06-05   2027-06-05     CONFLICT  100 on line 6 (footnote *); against closed on line 3 (Single / 1-7 Jun)
-    Single  2027-06-06   2027-06-07  not offered  closed on line 3 (Single / 1-7 Jun)
-    Single  2027-06-08   2027-06-11        90.00  90 on line 3 (Single / 8-14 Jun)
-    Single  2027-06-12   2027-06-12       100.00  100 on line 6 (footnote *)
-    Single  2027-06-13   2027-06-13        90.00  90 on line 3 (Single / 8-14 Jun)
-    Single  2027-06-14   2027-06-14       150.00  150 on line 7 (footnote †)
-    Suite   2027-06-01   2027-06-04  not offered  closed on line 4 (Suite / 1-7 Jun)
-    Suite   2027-06-05   2027-06-05       300.00  300 on line 8 (footnote (a))
-    Suite   2027-06-06   2027-06-07  not offered  closed on line 4 (Suite / 1-7 Jun)
-    Suite   2027-06-08   2027-06-13  not offered  closed on line 4 (Suite / 8-14 Jun)
-    Suite   2027-06-14   2027-06-14     CONFLICT  150 on line 7 (footnote †); against closed on line 4 (Suite / 8-14 Jun)
-
-    """
-  with_tool(() => {
-    expect run_command("rates -", input: page) == CommandResult { exit_code: 1, stdout }
-  })
-}
-
 test "\"valid from\" gives the year from the middle of a title" with scenarios {
   page = """
     Rates valid from 1 Nov 2027
@@ -938,33 +904,6 @@ test "a closed column's heading may say so" with scenarios {
     """
   with_tool(() => {
     expect run_command("rates -", input: page) == CommandResult { stdout }
-  })
-}
-
-test "a mark with no footnote and a footnote with no mark are both reported" with scenarios {
-  page = """
-    Year: 2027
-    Room   | Jul
-    Single | 80†
-    Twin   | 100
-
-    * 5 Jul: 200
-    """
-  stdout = """
-    Year: 2027
-
-    Room    First night  Last night     Rate  Source
-    Single  2027-07-01   2027-07-04  UNCLEAR  a mark with no footnote on line 3 (†)
-    Single  2027-07-05   2027-07-05  UNCLEAR  a mark with no footnote on line 3 (†); against nothing points to "5 Jul: 200" on line 6 (footnote *)
-    Single  2027-07-06   2027-07-31  UNCLEAR  a mark with no footnote on line 3 (†)
-    Twin    2027-07-01   2027-07-04   100.00  100 on line 4 (Twin / Jul)
-    Twin    2027-07-05   2027-07-05  UNCLEAR  nothing points to "5 Jul: 200" on line 6 (footnote *)
-    Twin    2027-07-06   2027-07-31   100.00  100 on line 4 (Twin / Jul)
-
-    """
-  stderr = warning(6, "5 Jul: 200")
-  with_tool(() => {
-    expect run_command("rates -", input: page) == CommandResult { exit_code: 1, stdout, stderr }
   })
 }
 

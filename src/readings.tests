@@ -32,6 +32,12 @@ pub fn sources(body: Str, room: Str, date: Str) -> List<Text> {
   verdict_on(header + body, room, date).sources.map(source => "{source.line}: {source.place}")
 }
 
+// Returns the rate before a marked February, on its first night and on its twentieth.
+pub fn rates_around(footnote: Str) -> List<Text> {
+  page = "{header}A | 1 | 2* | 3 | 4\n* {footnote}"
+  ["01-31", "02-01", "02-20"].map(day => shown(verdict_on(page, "A", "2027-{day}")))
+}
+
 pub fn warned_lines(unfolded: Sheet) -> List<Int> { unfolded.warnings.map(warning => warning.line) }
 
 // Returns all that a sheet comes to, or else why it's refused.
