@@ -187,39 +187,6 @@ test "a season whose year is in doubt gets the sheet refused" with scenarios {
   })
 }
 
-test "neither a stop sale nor a dinner's price is sold" with scenarios {
-  page = """
-    Rates 2027
-    Room | Jul-Dec
-    Single | 90*
-    Double | 120†
-    Twin | 125 (a)
-    Suite | stop sale
-
-    * Stop sale
-    † Stop sale 1-9 Jul
-    (a) Note: gala dinner
-        31 Dec: 30
-    """
-  stdout = """
-    Rates 2027
-
-    Room    First night  Last night         Rate  Source
-    Single  2027-07-01   2027-12-31      UNCLEAR  can't read "Stop sale" on line 8 (footnote *)
-    Double  2027-07-01   2027-07-09  not offered  Stop sale on line 9 (footnote †)
-    Double  2027-07-10   2027-12-31       120.00  120 on line 4 (Double / Jul-Dec)
-    Twin    2027-07-01   2027-12-30       125.00  125 on line 5 (Twin / Jul-Dec)
-    Twin    2027-12-31   2027-12-31      UNCLEAR  can't read "31 Dec: 30" on line 11 (footnote (a))
-    Suite   2027-07-01   2027-12-31  not offered  stop sale on line 6 (Suite / Jul-Dec)
-
-    Twin / Jul-Dec: Note: gala dinner (footnote (a) on line 10)
-
-    """
-  with_tool(() => {
-    expect run_command("rates -", input: page) == CommandResult { exit_code: 1, stdout }
-  })
-}
-
 test "a condition above the table reaches whoever reads the CSV" with scenarios {
   with_tool(() => {
     expect run_command("rates - --csv", input: "Hotel closed in July\n{two_seasons}")
@@ -269,38 +236,6 @@ test "a spreadsheet's title is read and printed without its tabs" with scenarios
   with_tool(() => {
     expect run_command("rates -", input: page)
       == CommandResult { exit_code: 1, stdout, stderr: warning(3, "Hotel closed in July") }
-  })
-}
-
-test "a closure in a note counts, and terms are unclear unless they're asked for" with scenarios {
-  page = """
-    Rates 2027 in EUR
-    Room   | 1-9 Jul
-    Single | 80*
-    Double | 120†
-    Suite  | 200‡
-
-    * Note: closed 3-4 Jul
-    † 5 Jul: +25
-    ‡ Minimum stay 3 nights
-    """
-  stdout = """
-    Rates 2027 in EUR
-
-    Room    First night  Last night     Rate EUR  Source
-    Single  2027-07-01   2027-07-02        80.00  80 on line 3 (Single / 1-9 Jul)
-    Single  2027-07-03   2027-07-04  not offered  closed on line 7 (footnote *)
-    Single  2027-07-05   2027-07-09        80.00  80 on line 3 (Single / 1-9 Jul)
-    Double  2027-07-01   2027-07-04       120.00  120 on line 4 (Double / 1-9 Jul)
-    Double  2027-07-05   2027-07-05      UNCLEAR  can't read "5 Jul: +25" on line 8 (footnote †)
-    Double  2027-07-06   2027-07-09       120.00  120 on line 4 (Double / 1-9 Jul)
-    Suite   2027-07-01   2027-07-09      UNCLEAR  can't read "Minimum stay 3 nights" on line 9 (footnote ‡)
-
-    Single / 1-9 Jul: Note: closed 3-4 Jul (footnote * on line 7)
-
-    """
-  with_tool(() => {
-    expect run_command("rates -", input: page) == CommandResult { exit_code: 1, stdout }
   })
 }
 

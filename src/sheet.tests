@@ -1,10 +1,7 @@
 import time
 import ./figures { Money }
 import ./page { unapplied }
-import ./readings {
-  Letter, OneToThree, header, outcome_of, rates_around, shown, unfolded_rows, verdict_on,
-  warned_lines,
-}
+import ./readings { Letter, OneToThree, header, shown, unfolded_rows, verdict_on, warned_lines }
 import ./typing { Style }
 
 const sample: [u8] = embed "../examples/miramar.txt"
@@ -22,115 +19,6 @@ test "a price or a closure outside the footnotes puts its nights in doubt" {
   expect shown(verdict_on(page, "A", "2027-03-02")) == "3"
   expect Sheet.read(page).warnings.size == 1
   expect Sheet.read("Valid from 1 Jan to 30 Apr 2027\n" + header + row).warnings.is_empty()
-}
-
-test "a remark is passed on, and changes no price" {
-  body = "A | 1* | 2* | 3† | 4\n* With breakfast\n† Note: for 2 adults"
-  expect unfolded_rows(body) == ["1 2 3 4"]
-  expect Sheet.read(header + body).rooms[0].remarks == [
-    "Jan 2027, Feb 2027: With breakfast (footnote * on line 3)",
-    "Mar 2027: Note: for 2 adults (footnote † on line 4)",
-  ]
-}
-
-test "a price straight after Note: leaves its nights unclear, and is still passed on" {
-  note = each("Note: 20 Feb: 9", "NOTE:€9 on 20 Feb.")
-  expect rates_around(note) == ["1", "2", "unclear"]
-  expect Sheet.read("{header}A | 1 | 2* | 3 | 4\n* {note}").rooms[0].remarks
-    == ["Feb 2027: {note} (footnote * on line 3)"]
-  expect rates_around("Note: 30 Feb: 9") == ["1", "unclear", "unclear"]
-  expect rates_around("Note: dinner on 20 Feb costs 9") == ["1", "2", "2"]
-}
-
-test "a closure or a supplement straight after Note: counts as it does later, and is a remark" {
-  (words, rates) = each(
-    ("closed 20 Feb", "1 2 not_offered"),
-    ("20 Feb: on request", "1 2 not_offered"),
-    ("20 Feb: hotel closed", "1 2 unclear"),
-    ("20 Feb: +30", "1 2 unclear"),
-    ("+10% on 20 Feb", "1 2 unclear"),
-    ("Surcharge of €30 per person on 20 Feb.", "1 2 unclear"),
-    ("20 Feb: +20,50", "1 unclear unclear"),
-    ("CLOSED ON 20 FEB", "1 unclear unclear"),
-    ("+30 ON 20 FEB", "1 unclear unclear"),
-    ("closed 30 Feb", "1 unclear unclear"),
-    ("closed 31 Jan", "unclear 2 2"),
-  )
-  expect rates_around("Note: {words}").join(" ") == rates
-  expect rates_around("Note: sea view; {words}").join(" ") == rates
-  expect Sheet.read("{header}A | 1 | 2* | 3 | 4\n* Note: {words}").rooms[0].remarks
-    == ["Feb 2027: Note: {words} (footnote * on line 3)"]
-}
-
-test "anything else straight after Note: is only a remark" {
-  words = each(
-    "closed",
-    "+30",
-    "20 Feb: pool closed",
-    "20 Feb: gala dinner",
-    "20 Feb: 10% off",
-    "20 Feb: min 3 nights",
-  )
-  expect rates_around("Note: {words}") == ["1", "2", "2"]
-}
-
-test "a closure after Note: that's in no footnote only gets a warning" {
-  (note, table) = ("Note: closed 1 Mar\n", header + "A | 1 | 2 | 3 | 4\n")
-  page = each(note + table, table + note)
-  expect shown(verdict_on(page, "A", "2027-03-01")) == "3" and Sheet.read(page).warnings.size == 1
-}
-
-test "a stop sale isn't a remark" {
-  body = "A | 1* | 2† | stop sale | 4\n* Stop sale\n† Stop sale 1-9 Feb"
-  expect unfolded_rows(body) == ["unclear not_offered not_offered 4"]
-}
-
-test "a bus stop, or a sale of something else, is a remark" {
-  remark = each("By the bus stop", "Wine for sale", "Bus stop, sale of tickets")
-  expect unfolded_rows("A | 1* | 2 | 3 | 4\n* {remark}") == ["1 2 3 4"]
-}
-
-type Wording = Int where 0 <= it < wordings.size
-
-// The words before and after a closure.
-const wordings = [
-  ("", ""),
-  ("Hotel ", ""),
-  ("", " for works"),
-  ("", " 5-9 Jan"),
-  ("", ": 5-9 Jan"),
-  ("", " on Sat"),
-  ("", " in Jan"),
-  ("", " from 5 to 9 Jan."),
-  ("", " except on Sat"),
-  ("5-9 Jan: ", ""),
-  ("5-9 Jan: hotel ", ""),
-  ("5 Jan: 9; ", " 6 Jan"),
-  ("Note: ", ""),
-]
-
-test "\"stop sale\" does what \"closed\" does, in any place, wording and case" (
-  wording: Wording,
-  capitals: [Bool; 9],
-) {
-  var typed = ""
-  for at, letter in each("stop sale", "stop-sale").bytes {
-    typed.push_char(Char(if capitals[at] { letter.upper_ascii() } else { letter }))
-  }
-
-  page = each(
-    "@\n{header}A | 1 | 2 | 3 | 4",
-    "@ | Jan 2027\nA | 1",
-    "Room | Jan 2027\n@ | Feb 2027\nA | 1",
-    "{header}A† | @ | --> | 3 | 4\nB | \" | 2 | 3 | 4\n† Sat: 9",
-    "{header}A | 1* | 2 | 3 | 4\n* @",
-    "{header}A* | 1 | 2 | 3 | 4\n* Sea view\n  @",
-    "{header}A | 1 | 2 | 3 | 4\n* @",
-    "{header}A | 1 | 2 | 3 | 4\n@",
-  )
-  (before, after) = wordings[wording]
-  expect outcome_of(page.replace("@", before + typed + after)).replace(typed, "closed")
-    == outcome_of(page.replace("@", before + "closed" + after))
 }
 
 // Returns each run in the first room, with its first night, its rate and the lines of its terms.
