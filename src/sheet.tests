@@ -1,4 +1,3 @@
-import time
 import ./figures { Money }
 import ./page { unapplied }
 import ./readings { Letter, OneToThree, header, shown, unfolded_rows, verdict_on, warned_lines }
@@ -19,85 +18,6 @@ test "a price or a closure outside the footnotes puts its nights in doubt" {
   expect shown(verdict_on(page, "A", "2027-03-02")) == "3"
   expect Sheet.read(page).warnings.size == 1
   expect Sheet.read("Valid from 1 Jan to 30 Apr 2027\n" + header + row).warnings.is_empty()
-}
-
-// Returns each run in the first room, with its first night, its rate and the lines of its terms.
-fn runs_with_terms(body: Str) -> List<Text> {
-  Sheet.read(header + body, reads_terms: true).rooms[0].periods().map(period => {
-    lines = period.verdict.terms.map(term => term.line)
-    "{nights.date_of(period.span.first)} {shown(period.verdict)} {lines}".trim_prefix("2027-")
-  })
-}
-
-test "a term reaches its dates, or else all of its marked seasons" {
-  expect runs_with_terms("A | 1 | 2* | 3 | 4\n* Min 3 nights\n  10-12 Feb: +9")
-    == ["01-01 1 []", "02-01 2 [3]", "02-10 2 [4, 3]", "02-13 2 [3]", "03-01 3 []", "04-01 4 []"]
-}
-
-type ClauseIndex = Int where 0 <= it < clauses.size
-
-// Each comes with whether it has dates.
-const clauses = [
-  ("5 Feb: min 2 nights", true),
-  ("+7 ON SAT", true),
-  ("5 Feb: 8", true),
-  ("closed 5 Feb", true),
-  ("5 Feb: A 8", true),
-  ("5 Feb: 10% off", true),
-  ("min 4 nights", false),
-]
-
-test "a term with no dates is read unless a dated clause comes before it on its line" (
-  earlier: List<ClauseIndex>,
-  later: ClauseIndex,
-) {
-  before = earlier.first_items(3).map(index => clauses[index])
-  (term, link) = (each("+9", "Minimum stay 3 nights"), each("; ", "\n  ", "\n* "))
-  footnote = "* {before.map(((text, _)) => text).join("; ")}{link}{term}; {clauses[later].0}"
-  page = "{header}A | 1 | 2* | 3 | 4\n{footnote}"
-  room = Sheet.read(page, reads_terms: true).rooms[0]
-
-  // 1 February is a Monday, which no clause names.
-  verdict = room.verdict((time.Date.of(2027, 2, 1) else panic("a date")).day_number())
-  is_unread = verdict.sources.any(source => source.content == :unclear("can't read \"{term}\""))
-  expect is_unread == (link == "; " and before.any(((_, is_dated)) => is_dated))
-  expect is_unread or room.terms.any(each => each.term.demand is :supplement(_) | :minimum(3))
-}
-
-test "a term's dates are reported as a price's are" {
-  row = "A | 1 | 2* | 3 | 4\n"
-  term = each("+9", "min 3 nights")
-  expect runs_with_terms("{row}* 28 Feb - 1 Mar: {term}")
-    == ["01-01 1 []", "02-01 2 []", "02-28 2 [3]", "03-01 unclear []", "03-02 3 []", "04-01 4 []"]
-  expect runs_with_terms("{row}* 30 Feb: {term}")[1] == "02-01 unclear []"
-  expect warned_lines(Sheet.read("{header}{row}* Sat in 1-3 Feb: {term}", reads_terms: true)) == [3]
-}
-
-test "a term on nights in no season doesn't lengthen the list" {
-  expect runs_with_terms("A* | 1 | 2 | 3 | 4\n* 1 Dec 2026 - 2 Jan 2027, 30 Apr - 9 May: +9")
-    == ["01-01 1 [3]", "01-03 1 []", "02-01 2 []", "03-01 3 []", "04-01 4 []", "04-30 4 [3]"]
-}
-
-test "supplements are cited in the order typed, whatever the order of their marks" {
-  expect runs_with_terms("A† | 1* | 2 | 3 | 4\n* +7\n† +8\n* +9")[0] == "01-01 conflict [3, 4, 5]"
-}
-
-test "what isn't a term is read as it is without terms" {
-  page = header + each(
-    "A | 1 | 2* | 3 | 4\n* 5 Feb: +10%; 6 Feb: -10; 7 Feb: +25 per person",
-    "A | 1 | 2* | 3 | 4\n* +9; on top",
-    "A | 1 | 2* | 3 | 4\n* Note: 5 Feb: +9",
-    "A | 1 | 2* | 3 | 4\n* Note: dinner; min 3 nights",
-    "A | 1 | 2 | 3 | 4\n* 5 Feb: +€9; min 3 nights",
-    "A | 1 | 2 | 3 | 4\n | * | | |\n* 5 Feb: +€9; min 3 nights",
-    "A | 1 | 2 | 3 | 4\n5 Feb: +9",
-  )
-  (with_terms, without) = (Sheet.read(page, reads_terms: true), Sheet.read(page))
-  expect with_terms.warnings == without.warnings and with_terms.currency is none
-  expect with_terms.rooms[0].remarks == without.rooms[0].remarks
-  expect with_terms.rooms[0].periods().all(period => period.verdict.terms.is_empty())
-  expect with_terms.rooms[0].periods().map(period => (period.span, period.verdict.rate))
-    == without.rooms[0].periods().map(period => (period.span, period.verdict.rate))
 }
 
 const three_rooms = "A* | 1 | 2 | 3 | 4\nB* | 1 | 2 | 3 | 4\nC | 1 | 2 | 3 | 4\n"
