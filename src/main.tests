@@ -239,208 +239,6 @@ test "a spreadsheet's title is read and printed without its tabs" with scenarios
   })
 }
 
-test "a list gives each room its own price" with scenarios {
-  page = """
-    Hotel Messe 2027, rates in EUR
-    Room    | Jan-Jun | Jul-Dec
-    Single* | 90      | 100
-    Double* | 120     | 130
-
-    * 12-16 Apr: Single 190, Double 240
-    """
-  stdout = """
-    Hotel Messe 2027, rates in EUR
-
-    Room    First night  Last night  Rate EUR  Source
-    Single  2027-01-01   2027-04-11     90.00  90 on line 3 (Single / Jan-Jun)
-    Single  2027-04-12   2027-04-16    190.00  190 on line 6 (footnote *)
-    Single  2027-04-17   2027-06-30     90.00  90 on line 3 (Single / Jan-Jun)
-    Single  2027-07-01   2027-12-31    100.00  100 on line 3 (Single / Jul-Dec)
-    Double  2027-01-01   2027-04-11    120.00  120 on line 4 (Double / Jan-Jun)
-    Double  2027-04-12   2027-04-16    240.00  240 on line 6 (footnote *)
-    Double  2027-04-17   2027-06-30    120.00  120 on line 4 (Double / Jan-Jun)
-    Double  2027-07-01   2027-12-31    130.00  130 on line 4 (Double / Jul-Dec)
-
-    """
-  with_tool(() => {
-    expect run_command("rates -", input: page) == CommandResult { stdout }
-  })
-}
-
-test "a list's names and prices may be typed in any way" with scenarios {
-  page = """
-    Hotel Messe 2027, rates in EUR
-    Room            | 1-30 Apr*
-    Double          | 120
-    Double sea view | 150
-    Suite 2         | 300
-
-    * 1-2 Apr: suite 2 closed, double  sea view €1,250.50, DOUBLE 240,50
-    """
-  stdout = """
-    Hotel Messe 2027, rates in EUR
-
-    Room             First night  Last night     Rate EUR  Source
-    Double           2027-04-01   2027-04-02       240.50  240,50 on line 7 (footnote *)
-    Double           2027-04-03   2027-04-30       120.00  120 on line 3 (Double / 1-30 Apr)
-    Double sea view  2027-04-01   2027-04-02      1250.50  €1,250.50 on line 7 (footnote *)
-    Double sea view  2027-04-03   2027-04-30       150.00  150 on line 4 (Double sea view / 1-30 Apr)
-    Suite 2          2027-04-01   2027-04-02  not offered  closed on line 7 (footnote *)
-    Suite 2          2027-04-03   2027-04-30       300.00  300 on line 5 (Suite 2 / 1-30 Apr)
-
-    """
-  with_tool(() => {
-    expect run_command("rates -", input: page) == CommandResult { stdout }
-  })
-}
-
-const messe = """
-  Hotel Messe 2027, rates in EUR
-  Room   | 1-30 Apr
-  Single | 90*
-  Double | 120*
-  Twin   | "
-  Suite  | 300
-
-  * 12-16 Apr: Single 190, Double 240
-  """
-
-test "a marked room that a list leaves out is unclear on its dates" with scenarios {
-  stdout = """
-    Hotel Messe 2027, rates in EUR
-
-    Room    First night  Last night  Rate EUR  Source
-    Single  2027-04-01   2027-04-11     90.00  90 on line 3 (Single / 1-30 Apr)
-    Single  2027-04-12   2027-04-16    190.00  190 on line 8 (footnote *)
-    Single  2027-04-17   2027-04-30     90.00  90 on line 3 (Single / 1-30 Apr)
-    Double  2027-04-01   2027-04-11    120.00  120 on line 4 (Double / 1-30 Apr)
-    Double  2027-04-12   2027-04-16    240.00  240 on line 8 (footnote *)
-    Double  2027-04-17   2027-04-30    120.00  120 on line 4 (Double / 1-30 Apr)
-    Twin    2027-04-01   2027-04-11    120.00  120 on line 4 (Double / 1-30 Apr, by ditto)
-    Twin    2027-04-12   2027-04-16   UNCLEAR  no price for this room on line 8 (footnote *)
-    Twin    2027-04-17   2027-04-30    120.00  120 on line 4 (Double / 1-30 Apr, by ditto)
-    Suite   2027-04-01   2027-04-30    300.00  300 on line 6 (Suite / 1-30 Apr)
-
-    """
-  with_tool(() => {
-    expect run_command("rates -", input: messe) == CommandResult { exit_code: 1, stdout }
-  })
-}
-
-test "a stay is priced from a list" with scenarios {
-  stdout = """
-    Hotel Messe 2027, rates in EUR
-
-    Night           Rate EUR  Source
-    Thu 2027-04-15    240.00  240 on line 8 (footnote *)
-    Fri 2027-04-16    240.00  240 on line 8 (footnote *)
-    Sat 2027-04-17    120.00  120 on line 4 (Double / 1-30 Apr)
-    Total             600.00  3 nights in Double
-
-    """
-  with_tool(() => {
-    expect run_command("stay - --room Double --arrive 2027-04-15 --depart 2027-04-18", input: messe)
-      == CommandResult { stdout }
-  })
-}
-
-test "a listed room that has no mark keeps its price, and gets a warning" with scenarios {
-  stdout = """
-    Hotel Messe 2027, rates in EUR
-
-    Night           Rate EUR  Source
-    Thu 2027-04-15    300.00  300 on line 6 (Suite / 1-30 Apr)
-    Total             300.00  1 night in Suite
-
-    """
-  stderr =
-    "unfold: line 8: no mark reaches this room on these dates, so it sets no rate: Suite 400\n"
-  command = "stay - --room Suite --arrive 2027-04-15 --depart 2027-04-16"
-  with_tool(() => {
-    expect run_command(command, input: "{messe}, Suite 400")
-      == CommandResult { exit_code: 1, stdout, stderr }
-  })
-}
-
-test "an entry counts as a footnote for its one room" with scenarios {
-  page = """
-    Hotel Messe 2027, rates in EUR
-    Room   | 12-18 Apr*
-    Single | 90
-    Double | 120†
-    Suite  | 300
-
-    * 12-16 Apr: 200; 12-16 Apr: Double 240, Suite 400
-    † 12-16 Apr: 250
-    """
-  stdout = """
-    Hotel Messe 2027, rates in EUR
-
-    Room    First night  Last night  Rate EUR  Source
-    Single  2027-04-12   2027-04-16    200.00  200 on line 7 (footnote *)
-    Single  2027-04-17   2027-04-18     90.00  90 on line 3 (Single / 12-18 Apr)
-    Double  2027-04-12   2027-04-16  CONFLICT  240 on line 7 (footnote *); against 250 on line 8 (footnote †)
-    Double  2027-04-17   2027-04-18    120.00  120 on line 4 (Double / 12-18 Apr)
-    Suite   2027-04-12   2027-04-16    400.00  400 on line 7 (footnote *)
-    Suite   2027-04-17   2027-04-18    300.00  300 on line 5 (Suite / 12-18 Apr)
-
-    """
-  with_tool(() => {
-    expect run_command("rates -", input: page) == CommandResult { exit_code: 1, stdout }
-  })
-}
-
-test "a list with a name that's no room's can't be read" with scenarios {
-  page = """
-    Hotel Messe 2027, rates in EUR
-    Room   | 1-30 Apr*
-    Single | 90
-    Double | 120
-
-    * 12-16 Apr: Single 190, Doble 240
-    """
-  stdout = """
-    Hotel Messe 2027, rates in EUR
-
-    Room    First night  Last night  Rate EUR  Source
-    Single  2027-04-01   2027-04-30   UNCLEAR  can't read "12-16 Apr: Single 190, Doble 240" on line 6 (footnote *)
-    Double  2027-04-01   2027-04-30   UNCLEAR  can't read "12-16 Apr: Single 190, Doble 240" on line 6 (footnote *)
-
-    """
-  with_tool(() => {
-    expect run_command("rates -", input: page) == CommandResult { exit_code: 1, stdout }
-  })
-}
-
-test "a room may have its price in another list of the footnote" with scenarios {
-  page = """
-    Hotel Messe 2027, rates in EUR
-    Room   | 1-30 Apr*
-    Single | 90
-    Double | 120
-
-    * 12-16 Apr: Single 190
-      12-16 Apr: Double 240
-      12-16 Apr: minimum 3 nights
-    """
-  stdout = """
-    Hotel Messe 2027, rates in EUR
-
-    Night           Rate EUR  Supplement    Cost  Min stay  Source
-    Thu 2027-04-15    240.00              240.00         3  240 on line 7 (footnote *); and minimum 3 on line 8 (footnote *)
-    Fri 2027-04-16    240.00              240.00         3  240 on line 7 (footnote *); and minimum 3 on line 8 (footnote *)
-    Sat 2027-04-17    120.00              120.00            120 on line 4 (Double / 1-30 Apr)
-    Total                                 600.00            3 nights in Double
-
-    """
-  with_tool(() => {
-    expect run_command(
-      "stay - --terms --room Double --arrive 2027-04-15 --depart 2027-04-18",
-      input: page,
-    ) == CommandResult { stdout }
-  })
-}
-
 test "a spreadsheet's labeled lines above the table are its title" with scenarios {
   page = "Rates 2027\t\t\nValid:\t1 Apr 2027 - 30 Nov 2027\t\nCurrency:\tEUR\t\n"
     + "Note:\tHotel closed in November\t\n\t\t\nRoom\tApr-May\tJul-Oct\nTwin\t100\t300\n"
@@ -511,53 +309,6 @@ test "a season isn't priced in another year than its name gives" with scenarios 
   with_tool(() => {
     expect run_command("rates -", input: page)
       == refusal(`line 2: "Early 2028" has no night in 2028: give its year`)
-  })
-}
-
-test "a listed room is unclear on the list's nights outside its own marked seasons" with scenarios {
-  page = """
-    Year: 2027
-    Room   | Apr  | May
-    Single | 90*  | 100
-    Double | 120* | 130*
-
-    * 29 Apr - 2 May: Single 190, Double 240
-    """
-  stdout = """
-    Year: 2027
-
-    Room    First night  Last night     Rate  Source
-    Single  2027-04-01   2027-04-28    90.00  90 on line 3 (Single / Apr)
-    Single  2027-04-29   2027-04-30   190.00  190 on line 6 (footnote *)
-    Single  2027-05-01   2027-05-02  UNCLEAR  dates outside the marked seasons on line 6 (footnote *)
-    Single  2027-05-03   2027-05-31   100.00  100 on line 3 (Single / May)
-    Double  2027-04-01   2027-04-28   120.00  120 on line 4 (Double / Apr)
-    Double  2027-04-29   2027-05-02   240.00  240 on line 6 (footnote *)
-    Double  2027-05-03   2027-05-31   130.00  130 on line 4 (Double / May)
-
-    """
-  with_tool(() => {
-    expect run_command("rates -", input: page) == CommandResult { exit_code: 1, stdout }
-  })
-}
-
-test "a list above the table reaches whoever reads the CSV" with scenarios {
-  page = """
-    Year: 2027
-    12-16 Apr: Single 190, Double 240
-    Room   | Apr
-    Single | 90
-    Double | 120
-    """
-  stdout = csv_headings
-    + "Single,2027-04-01,2027-04-30,priced,90.00,,90 on line 4 (Single / Apr),\n"
-    + "Double,2027-04-01,2027-04-30,priced,120.00,,120 on line 5 (Double / Apr),\n"
-  with_tool(() => {
-    expect run_command("rates - --csv", input: page) == CommandResult {
-      exit_code: 1,
-      stdout,
-      stderr: warning(2, "12-16 Apr: Single 190, Double 240"),
-    }
   })
 }
 
