@@ -3,7 +3,7 @@ import csv
 import server/scenarios { CommandResult, run_command, start_command }
 import ./figures { Money }
 import ./model { Citation, Draft, RoomIndex, Value }
-import ./typing { Style }
+import ./typing { Style, small_table }
 
 const plain = """
   Hotel Alba, 2027
@@ -142,37 +142,6 @@ test "a condition is warned of even where it could be a room with no prices" wit
   })
 }
 
-test "dates just above the headings are warned of" with scenarios {
-  page = each(
-    "Rates 2027\n                  Fri-Sat\nRoom    Jan-Jun   Jul-Dec\nSingle  80        90",
-    "Rates 2027\n\t\tFri-Sat\nRoom\tJan-Jun\tJul-Dec\nSingle\t80\t90",
-  )
-  with_tool(() => {
-    ran = run_command(november_stay, input: page)
-    expect ran.exit_code == 1
-    expect ran.stderr == "unfold: line 2: this is read as a title, and not as a heading: Fri-Sat\n"
-  })
-}
-
-test "\"valid from\" gives the year from the middle of a title" with scenarios {
-  page = """
-    Rates valid from 1 Nov 2027
-    Room | Nov-Dec | Jan-Mar
-    Single | 80 | 90
-    """
-  stdout = """
-    Rates valid from 1 Nov 2027
-
-    Room    First night  Last night   Rate  Source
-    Single  2027-11-01   2027-12-31  80.00  80 on line 3 (Single / Nov-Dec)
-    Single  2028-01-01   2028-03-31  90.00  90 on line 3 (Single / Jan-Mar)
-
-    """
-  with_tool(() => {
-    expect run_command("rates -", input: page) == CommandResult { stdout }
-  })
-}
-
 test "a season whose year is in doubt gets the sheet refused" with scenarios {
   straddling = "Valid from 15 Nov 2027\nRoom | Nov-Dec | Jan-Mar\nSingle | 80 | 90\n"
   winter = "Winter rates 2027\nRoom | Dec | Jan-Mar\nSingle | 80 | 90\n"
@@ -217,72 +186,6 @@ test "a condition in the corner is warned of, and the stay keeps its price" with
   with_tool(() => {
     expect run_command(november_stay.replace("Single", "Double"), input: page)
       == CommandResult { exit_code: 1, stdout, stderr: warning(2, "Room (per person)") }
-  })
-}
-
-test "a spreadsheet's title is read and printed without its tabs" with scenarios {
-  page = "Hotel Sol\t\t\nRates 2027 in EUR\t\t\nHotel closed in July\t\t\n\t\t\n"
-    + "Room\tJan-Jun\tJul-Dec\nSingle\t80\t90\n"
-  stdout = """
-    Hotel Sol
-    Rates 2027 in EUR
-    Hotel closed in July
-
-    Room    First night  Last night  Rate EUR  Source
-    Single  2027-01-01   2027-06-30     80.00  80 on line 6 (Single / Jan-Jun)
-    Single  2027-07-01   2027-12-31     90.00  90 on line 6 (Single / Jul-Dec)
-
-    """
-  with_tool(() => {
-    expect run_command("rates -", input: page)
-      == CommandResult { exit_code: 1, stdout, stderr: warning(3, "Hotel closed in July") }
-  })
-}
-
-test "a spreadsheet's labeled lines above the table are its title" with scenarios {
-  page = "Rates 2027\t\t\nValid:\t1 Apr 2027 - 30 Nov 2027\t\nCurrency:\tEUR\t\n"
-    + "Note:\tHotel closed in November\t\n\t\t\nRoom\tApr-May\tJul-Oct\nTwin\t100\t300\n"
-  stdout = """
-    Rates 2027
-    Valid: 1 Apr 2027 - 30 Nov 2027
-    Currency: EUR
-    Note: Hotel closed in November
-
-    Room  First night  Last night   Rate EUR  Source
-    Twin  2027-04-01   2027-05-31     100.00  100 on line 7 (Twin / Apr-May)
-    Twin  2027-06-01   2027-06-30  no season
-    Twin  2027-07-01   2027-10-31     300.00  300 on line 7 (Twin / Jul-Oct)
-
-    """
-  with_tool(() => {
-    expect run_command("rates -", input: page) == CommandResult {
-      exit_code: 1,
-      stdout,
-      stderr: warning(4, "Note: Hotel closed in November"),
-    }
-  })
-}
-
-test "a spreadsheet's note doesn't sell the month that it closes" with scenarios {
-  page = "Rates 2027\t\t\nNote:\tHotel closed in November\t\n\t\t\n"
-    + "Room\tJan-Jun\tJul-Oct\nTwin\t100\t300\n"
-  stdout = """
-    Rates 2027
-    Note: Hotel closed in November
-
-    Night                Rate  Source
-    Sun 2027-10-31     300.00  300 on line 5 (Twin / Jul-Oct)
-    Mon 2027-11-01  no season
-    Total                none  2 nights in Twin, with 1 left unpriced
-
-    """
-  with_tool(() => {
-    expect run_command("stay - --room Twin --arrive 2027-10-31 --depart 2027-11-02", input: page)
-      == CommandResult {
-        exit_code: 1,
-        stdout,
-        stderr: warning(2, "Note: Hotel closed in November"),
-      }
   })
 }
 
@@ -332,15 +235,6 @@ test "a boxed table's From and To lines give each season its dates" with scenari
       "stay - --room twin --arrive 2027-06-30 --depart 2027-07-02 --csv",
       input: page,
     ) == CommandResult { stdout }
-  })
-}
-
-test "a spreadsheet's unknown label with dates gets the sheet refused" with scenarios {
-  page = "Rates 2027\t\t\nFestival\t1-30 Nov\t\nRoom\tJan-Jun\tJul-Oct\nTwin\t100\t300\n"
-  with_tool(() => {
-    expect run_command("rates -", input: page) == refusal(
-      "line 2: can't tell whether this is a title or a heading: type a title in one cell"
-    )
   })
 }
 
@@ -482,42 +376,6 @@ test "a line or a corner gets one warning just when it states a condition" (
     expect ran.stderr == if is_stated { warning(line, text) } else { "" }
     expect ran.exit_code == if is_stated { 1 } else { 0 }
   })
-}
-
-type Title = Int where 0 <= it < titles.size
-type Padding = Int where 0 <= it <= 3
-
-const titles = [
-  "",
-  "Alba",
-  "   Room rates",
-  "\tHotel del Mar",
-  "\tSummer 2027",
-  "Currency: EUR",
-  "\tAll in USD",
-  "Valid from 1 Aug 2027",
-  "\tClosed 1 Jul",
-  "   Fri-Sat",
-  "-----",
-]
-
-test "tabs after the lines above the table change nothing" (
-  drawn: List<(Title, Padding)>,
-  style: Style,
-) with scenarios {
-  lines = [(Text("Rates 2027"), each(0, 2))]
-    + drawn.first_items(3).map(((title, tabs)) => (Text(titles[title]), Int(tabs)))
-  bare = lines.map(((text, _)) => "{text}\n").join("")
-  padded = lines.map(((text, tabs)) => "{text}{"\t".repeat(tabs)}\n").join("")
-  with_tool(() => {
-    expect run_command("rates -", input: padded + small_table(style))
-      == run_command("rates -", input: bare + small_table(style))
-  })
-}
-
-// Its seasons are too short for "weekends" in the corner to get it refused.
-fn small_table(style: Style, corner: Str = "Room") -> Text {
-  "{style.row([corner, "1-3 Jul", "14-16 Nov"])}\n{style.row(["Single", "80", "90"])}"
 }
 
 test "a sheet that can't be read is refused with its line" with scenarios {

@@ -1,6 +1,5 @@
 import ./figures { Money }
-import ./readings { Letter, OneToThree, header, shown, verdict_on, warned_lines }
-import ./typing { Style }
+import ./readings { Letter, header, shown, verdict_on, warned_lines }
 
 const sample: [u8] = embed "../examples/miramar.txt"
 
@@ -34,24 +33,6 @@ test "each line after the last price is warned of, however near it is to the tab
   }
 
   expect warned_lines(Sheet.read(page)) == expected
-}
-
-test "each line of a heading is in its season, or else there's a warning" (
-  heights: (OneToThree, OneToThree),
-) {
-  months = [["Jan", "Mar", "May"], ["Jul", "Sep", "Nov"]]
-  (style, line_count) = (each(Style.tabs, Style.spaces), max(heights.0, heights.1))
-  var page = "Rates 2027\n"
-  for line in reverse 0..line_count {
-    low = if line < heights.0 { "1-9 {months[0][line]}" } else { "" }
-    high = if line < heights.1 { "1-9 {months[1][line]}" } else { "" }
-    page.add(style.row([if line == 0 { "Room" } else { "" }, low, high], column_width: 12) + "\n")
-  }
-
-  unfolded = Sheet.read(page + style.row(["A", "1", "2"], column_width: 12))
-  has_all =
-    unfolded.rooms[0].offers.map(offer => offer.nights.size) == [9 * heights.0, 9 * heights.1]
-  expect has_all == unfolded.warnings.is_empty()
 }
 
 type Slip = insert(Piece) | overwrite(Piece) | remove | cut_off

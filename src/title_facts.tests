@@ -1,3 +1,6 @@
+import server/scenarios { CommandResult, run_command }
+import ./main { with_tool }
+
 fn facts_of(page: Str) -> TitleFacts {
   TitleFacts.read(page.lines().map(text => Line { number: 1, text }))
 }
@@ -102,4 +105,23 @@ test "a sheet has one currency" {
     message: "this is in $, but the sheet is in EUR",
     ..,
   }
+}
+
+test "\"valid from\" gives the year from the middle of a title" with scenarios {
+  page = """
+    Rates valid from 1 Nov 2027
+    Room | Nov-Dec | Jan-Mar
+    Single | 80 | 90
+    """
+  stdout = """
+    Rates valid from 1 Nov 2027
+
+    Room    First night  Last night   Rate  Source
+    Single  2027-11-01   2027-12-31  80.00  80 on line 3 (Single / Nov-Dec)
+    Single  2028-01-01   2028-03-31  90.00  90 on line 3 (Single / Jan-Mar)
+
+    """
+  with_tool(() => {
+    expect run_command("rates -", input: page) == CommandResult { stdout }
+  })
 }

@@ -1,8 +1,9 @@
+import server/scenarios { CommandResult, run_command }
+import ./main { november_stay, refusal, warning, with_tool }
 import ./nights { Nights }
-import ./page { Fault }
-import ./readings { outcome_of }
+import ./readings { OneToThree, outcome_of }
 import ./sheet { Sheet }
-import ./typing { Typing }
+import ./typing { Typing, small_table }
 
 fn width_of(rows: Str) -> Int { rows.cut('/').0.count("|") + 1 }
 
@@ -138,4 +139,140 @@ test "a table of one season isn't taken for the title of another" {
   rows = "Events|24-26 Dec/{row}//{tables[each(0, 5)]}"
   page = each(Typing.tabs, Typing.bars).rows(2, rows)
   expect Sheet.read("Rates 2027\n{page}") fails Fault { .. }
+}
+
+test "each line of a heading is in its season, or else there's a warning" (
+  heights: (OneToThree, OneToThree),
+) {
+  months = [["Jan", "Mar", "May"], ["Jul", "Sep", "Nov"]]
+  (style, line_count) = (each(typing.Style.tabs, typing.Style.spaces), max(heights.0, heights.1))
+  var page = "Rates 2027\n"
+  for line in reverse 0..line_count {
+    low = if line < heights.0 { "1-9 {months[0][line]}" } else { "" }
+    high = if line < heights.1 { "1-9 {months[1][line]}" } else { "" }
+    page.add(style.row([if line == 0 { "Room" } else { "" }, low, high], column_width: 12) + "\n")
+  }
+
+  unfolded = Sheet.read(page + style.row(["A", "1", "2"], column_width: 12))
+  has_all =
+    unfolded.rooms[0].offers.map(offer => offer.nights.size) == [9 * heights.0, 9 * heights.1]
+  expect has_all == unfolded.warnings.is_empty()
+}
+
+test "dates just above the headings are warned of" with scenarios {
+  page = each(
+    "Rates 2027\n                  Fri-Sat\nRoom    Jan-Jun   Jul-Dec\nSingle  80        90",
+    "Rates 2027\n\t\tFri-Sat\nRoom\tJan-Jun\tJul-Dec\nSingle\t80\t90",
+  )
+  with_tool(() => {
+    ran = run_command(november_stay, input: page)
+    expect ran.exit_code == 1
+    expect ran.stderr == "unfold: line 2: this is read as a title, and not as a heading: Fri-Sat\n"
+  })
+}
+
+test "a spreadsheet's title is read and printed without its tabs" with scenarios {
+  page = "Hotel Sol\t\t\nRates 2027 in EUR\t\t\nHotel closed in July\t\t\n\t\t\n"
+    + "Room\tJan-Jun\tJul-Dec\nSingle\t80\t90\n"
+  stdout = """
+    Hotel Sol
+    Rates 2027 in EUR
+    Hotel closed in July
+
+    Room    First night  Last night  Rate EUR  Source
+    Single  2027-01-01   2027-06-30     80.00  80 on line 6 (Single / Jan-Jun)
+    Single  2027-07-01   2027-12-31     90.00  90 on line 6 (Single / Jul-Dec)
+
+    """
+  with_tool(() => {
+    expect run_command("rates -", input: page)
+      == CommandResult { exit_code: 1, stdout, stderr: warning(3, "Hotel closed in July") }
+  })
+}
+
+test "a spreadsheet's labeled lines above the table are its title" with scenarios {
+  page = "Rates 2027\t\t\nValid:\t1 Apr 2027 - 30 Nov 2027\t\nCurrency:\tEUR\t\n"
+    + "Note:\tHotel closed in November\t\n\t\t\nRoom\tApr-May\tJul-Oct\nTwin\t100\t300\n"
+  stdout = """
+    Rates 2027
+    Valid: 1 Apr 2027 - 30 Nov 2027
+    Currency: EUR
+    Note: Hotel closed in November
+
+    Room  First night  Last night   Rate EUR  Source
+    Twin  2027-04-01   2027-05-31     100.00  100 on line 7 (Twin / Apr-May)
+    Twin  2027-06-01   2027-06-30  no season
+    Twin  2027-07-01   2027-10-31     300.00  300 on line 7 (Twin / Jul-Oct)
+
+    """
+  with_tool(() => {
+    expect run_command("rates -", input: page) == CommandResult {
+      exit_code: 1,
+      stdout,
+      stderr: warning(4, "Note: Hotel closed in November"),
+    }
+  })
+}
+
+test "a spreadsheet's note doesn't sell the month that it closes" with scenarios {
+  page = "Rates 2027\t\t\nNote:\tHotel closed in November\t\n\t\t\n"
+    + "Room\tJan-Jun\tJul-Oct\nTwin\t100\t300\n"
+  stdout = """
+    Rates 2027
+    Note: Hotel closed in November
+
+    Night                Rate  Source
+    Sun 2027-10-31     300.00  300 on line 5 (Twin / Jul-Oct)
+    Mon 2027-11-01  no season
+    Total                none  2 nights in Twin, with 1 left unpriced
+
+    """
+  with_tool(() => {
+    expect run_command("stay - --room Twin --arrive 2027-10-31 --depart 2027-11-02", input: page)
+      == CommandResult {
+        exit_code: 1,
+        stdout,
+        stderr: warning(2, "Note: Hotel closed in November"),
+      }
+  })
+}
+
+test "a spreadsheet's unknown label with dates gets the sheet refused" with scenarios {
+  page = "Rates 2027\t\t\nFestival\t1-30 Nov\t\nRoom\tJan-Jun\tJul-Oct\nTwin\t100\t300\n"
+  with_tool(() => {
+    expect run_command("rates -", input: page) == refusal(
+      "line 2: can't tell whether this is a title or a heading: type a title in one cell"
+    )
+  })
+}
+
+type Title = Int where 0 <= it < title_lines.size
+type Padding = Int where 0 <= it <= 3
+
+const title_lines = [
+  "",
+  "Alba",
+  "   Room rates",
+  "\tHotel del Mar",
+  "\tSummer 2027",
+  "Currency: EUR",
+  "\tAll in USD",
+  "Valid from 1 Aug 2027",
+  "\tClosed 1 Jul",
+  "   Fri-Sat",
+  "-----",
+]
+
+test "tabs after the lines above the table change nothing" (
+  drawn: List<(Title, Padding)>,
+  style: typing.Style,
+) with scenarios {
+  lines = [(Text("Rates 2027"), each(0, 2))]
+    + drawn.first_items(3).map(((title, tabs)) => (Text(title_lines[title]), Int(tabs)))
+  bare = lines.map(((text, _)) => "{text}\n").join("")
+  padded = lines.map(((text, tabs)) => "{text}{"\t".repeat(tabs)}\n").join("")
+  with_tool(() => {
+    expect run_command("rates -", input: padded + small_table(style))
+      == run_command("rates -", input: bare + small_table(style))
+  })
 }

@@ -31,3 +31,8 @@ pub fn Typing.rows(self, width: Int, rows: Str) -> Text {
     })
     .join("")
 }
+
+// Its seasons are too short for "weekends" in the corner to get it refused.
+pub fn small_table(style: Style, corner: Str = "Room") -> Text {
+  "{style.row([corner, "1-3 Jul", "14-16 Nov"])}\n{style.row(["Single", "80", "90"])}"
+}
