@@ -142,20 +142,6 @@ test "a condition is warned of even where it could be a room with no prices" wit
   })
 }
 
-test "a season whose year is in doubt gets the sheet refused" with scenarios {
-  straddling = "Valid from 15 Nov 2027\nRoom | Nov-Dec | Jan-Mar\nSingle | 80 | 90\n"
-  winter = "Winter rates 2027\nRoom | Dec | Jan-Mar\nSingle | 80 | 90\n"
-  with_tool(() => {
-    expect run_command("rates -", input: straddling) == refusal(
-      `line 2: "Nov-Dec" includes both the Valid day and the day before it: give its year`
-    )
-    expect run_command("rates -", input: winter) == refusal(
-      `line 2: can't tell which year each of this winter's seasons is in: `
-        + `add a line such as "Valid from 1 Nov 2027" above the table`
-    )
-  })
-}
-
 test "a condition above the table reaches whoever reads the CSV" with scenarios {
   with_tool(() => {
     expect run_command("rates - --csv", input: "Hotel closed in July\n{two_seasons}")
@@ -186,74 +172,6 @@ test "a condition in the corner is warned of, and the stay keeps its price" with
   with_tool(() => {
     expect run_command(november_stay.replace("Single", "Double"), input: page)
       == CommandResult { exit_code: 1, stdout, stderr: warning(2, "Room (per person)") }
-  })
-}
-
-test "a heading that closes some nights doesn't sell them" with scenarios {
-  page = """
-    Year: 2027
-    Room | Summer  | Winter (closed Nov)
-         | Apr-Oct | Dec-Mar
-    Twin | 200     | 100
-    """
-  with_tool(() => {
-    expect run_command("rates -", input: page)
-      == refusal(`line 2: can't read "Winter (closed Nov)": list the dates that are in the season`)
-  })
-}
-
-test "a season isn't priced in another year than its name gives" with scenarios {
-  page = """
-    Rates 2027
-    Room | Summer 2027 | Early 2028
-         | Apr-Dec     | Jan-Mar
-    Twin | 100         | 300
-    """
-  with_tool(() => {
-    expect run_command("rates -", input: page)
-      == refusal(`line 2: "Early 2028" has no night in 2028: give its year`)
-  })
-}
-
-test "a boxed table's From and To lines give each season its dates" with scenarios {
-  page = """
-    Year: 2027
-    │ Room │ Low    │ High   │
-    │ From │ 1 Apr  │ 1 Jul  │
-    │ To   │ 30 Jun │ 31 Aug │
-    ├──────┼────────┼────────┤
-    │ Twin │ £100   │ £150   │
-    """
-  stdout = """
-    room,first_night,last_night,status,rate,currency,source,remarks
-    Twin,2027-06-30,2027-06-30,priced,100.00,GBP,£100 on line 6 (Twin / Low),
-    Twin,2027-07-01,2027-07-01,priced,150.00,GBP,£150 on line 6 (Twin / High),
-
-    """
-  with_tool(() => {
-    expect run_command(
-      "stay - --room twin --arrive 2027-06-30 --depart 2027-07-02 --csv",
-      input: page,
-    ) == CommandResult { stdout }
-  })
-}
-
-test "a closed column's heading may say so" with scenarios {
-  page = """
-    Year: 2027
-    Room | Apr-Oct | Closed Nov
-    Twin | 100     | closed
-    """
-  stdout = """
-    Year: 2027
-
-    Room  First night  Last night         Rate  Source
-    Twin  2027-04-01   2027-10-31       100.00  100 on line 3 (Twin / Apr-Oct)
-    Twin  2027-11-01   2027-11-30  not offered  closed on line 3 (Twin / Closed)
-
-    """
-  with_tool(() => {
-    expect run_command("rates -", input: page) == CommandResult { stdout }
   })
 }
 

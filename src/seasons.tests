@@ -1,5 +1,6 @@
-import time
+import server/scenarios { CommandResult, run_command }
 import ./layout { Layout }
+import ./main { refusal, with_tool }
 import ./page { Line }
 
 const year_2027 = TitleFacts { start: time.Date.of(2027, 1, 1) }
@@ -253,4 +254,54 @@ test "a season has a night in its name's one year, or else is refused" (
   } else {
     expect season_of(header, facts) == unnamed.replace("Low", name)
   }
+}
+
+test "a season whose year is in doubt gets the sheet refused" with scenarios {
+  straddling = "Valid from 15 Nov 2027\nRoom | Nov-Dec | Jan-Mar\nSingle | 80 | 90\n"
+  winter = "Winter rates 2027\nRoom | Dec | Jan-Mar\nSingle | 80 | 90\n"
+  with_tool(() => {
+    expect run_command("rates -", input: straddling) == refusal(
+      `line 2: "Nov-Dec" includes both the Valid day and the day before it: give its year`
+    )
+    expect run_command("rates -", input: winter) == refusal(
+      `line 2: can't tell which year each of this winter's seasons is in: `
+        + `add a line such as "Valid from 1 Nov 2027" above the table`
+    )
+  })
+}
+
+test "a season isn't priced in another year than its name gives" with scenarios {
+  page = """
+    Rates 2027
+    Room | Summer 2027 | Early 2028
+         | Apr-Dec     | Jan-Mar
+    Twin | 100         | 300
+    """
+  with_tool(() => {
+    expect run_command("rates -", input: page)
+      == refusal(`line 2: "Early 2028" has no night in 2028: give its year`)
+  })
+}
+
+test "a boxed table's From and To lines give each season its dates" with scenarios {
+  page = """
+    Year: 2027
+    │ Room │ Low    │ High   │
+    │ From │ 1 Apr  │ 1 Jul  │
+    │ To   │ 30 Jun │ 31 Aug │
+    ├──────┼────────┼────────┤
+    │ Twin │ £100   │ £150   │
+    """
+  stdout = """
+    room,first_night,last_night,status,rate,currency,source,remarks
+    Twin,2027-06-30,2027-06-30,priced,100.00,GBP,£100 on line 6 (Twin / Low),
+    Twin,2027-07-01,2027-07-01,priced,150.00,GBP,£150 on line 6 (Twin / High),
+
+    """
+  with_tool(() => {
+    expect run_command(
+      "stay - --room twin --arrive 2027-06-30 --depart 2027-07-02 --csv",
+      input: page,
+    ) == CommandResult { stdout }
+  })
 }
