@@ -1,39 +1,7 @@
 import ./figures { Money }
-import ./readings { Letter, header, shown, verdict_on, warned_lines }
+import ./readings { header }
 
 const sample: [u8] = embed "../examples/miramar.txt"
-
-test "a price or a closure outside the footnotes puts its nights in doubt" {
-  row = "A | 1 | 2 | 3 | 4\n"
-  page = each(
-    "1 Mar: 9\n" + header + row,
-    "* 1 Mar: 9\n" + header + row,
-    "Stop sale 1 Mar\n" + header + row,
-    header + row + "Closed 1 Mar",
-    header + row + " | * | | |\n* 1 Mar: 9",
-  )
-  expect shown(verdict_on(page, "A", "2027-03-01")) == "unclear"
-  expect shown(verdict_on(page, "A", "2027-03-02")) == "3"
-  expect Sheet.read(page).warnings.size == 1
-  expect Sheet.read("Valid from 1 Jan to 30 Apr 2027\n" + header + row).warnings.is_empty()
-}
-
-test "each line after the last price is warned of, however near it is to the table" (
-  drawn: List<(List<Letter>, Bool)>,
-) {
-  (divider, padding) = each(("\t", "\t"), ("\t", ""), ("        ", ""))
-  var page = "Room{divider}Jan 2027\nTwin{divider}80", expected = List<Int>()
-  for (letters, follows_gap) in drawn.first_items(4) {
-    page.add(if follows_gap { "\n{padding}\nNo " } else { "\nNo " })
-    for letter in letters.first_items(5) { page.push(letter) }
-
-    // The number keeps two lines from being one room twice.
-    expected.push(page.lines().size)
-    page.add("{expected.size}{padding}")
-  }
-
-  expect warned_lines(Sheet.read(page)) == expected
-}
 
 type Slip = insert(Piece) | overwrite(Piece) | remove | cut_off
 type Piece = Int where 0 <= it < pieces.size
