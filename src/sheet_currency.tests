@@ -2,6 +2,7 @@ import server/scenarios { CommandResult, run_command }
 import ./main { csv_headings, refusal, warning, with_tool }
 import ./readings { OneToThree, header, unfolded_rows }
 import ./sheet { Sheet }
+import ./title_facts { facts_of }
 
 test "a second currency is noticed outside the prices too" {
   page = each(
@@ -367,4 +368,18 @@ test "a currency in words differs from a code in a heading" with scenarios {
     expect run_command("rates -", input: page)
       == refusal("line 3: this is in CHF, but the sheet is in Swiss francs")
   })
+}
+
+test "a sheet has one currency" {
+  expect facts_of(each("Currency: EUR", "Currency: €", "Net rates in EUR.")).currency?.label()
+    == "EUR"
+  expect facts_of(each("Rates in $\nCurrency: CAD", "Currency: CAD\nRates in $")).currency?.label()
+    == "CAD"
+  expect facts_of("Rates in ¥\nCurrency: {each("JPY", "CNY")}").currency is some(:code(_))
+  expect facts_of("Rates in ¥\nCurrency: EUR") fails Fault { .. }
+  expect facts_of("HOTEL DON RON").currency is none
+  expect facts_of("Currency: EUR\nRates in $") fails Fault {
+    message: "this is in $, but the sheet is in EUR",
+    ..,
+  }
 }

@@ -1,7 +1,7 @@
 import server/scenarios { CommandResult, run_command }
 import ./main { with_tool }
 
-fn facts_of(page: Str) -> TitleFacts {
+pub fn facts_of(page: Str) -> TitleFacts {
   TitleFacts.read(page.lines().map(text => Line { number: 1, text }))
 }
 
@@ -91,20 +91,6 @@ test "\"valid from\" gives the same dates whatever words are around it" (
     ("Rates, Valid From", ", issued 5 Oct 2026"),
   )
   expect facts_of("{lead} {period}{trail}") == TitleFacts { start: first, end }
-}
-
-test "a sheet has one currency" {
-  expect facts_of(each("Currency: EUR", "Currency: €", "Net rates in EUR.")).currency?.label()
-    == "EUR"
-  expect facts_of(each("Rates in $\nCurrency: CAD", "Currency: CAD\nRates in $")).currency?.label()
-    == "CAD"
-  expect facts_of("Rates in ¥\nCurrency: {each("JPY", "CNY")}").currency is some(:code(_))
-  expect facts_of("Rates in ¥\nCurrency: EUR") fails Fault { .. }
-  expect facts_of("HOTEL DON RON").currency is none
-  expect facts_of("Currency: EUR\nRates in $") fails Fault {
-    message: "this is in $, but the sheet is in EUR",
-    ..,
-  }
 }
 
 test "\"valid from\" gives the year from the middle of a title" with scenarios {
