@@ -2,6 +2,8 @@
 # Runs sheets and stays that are far larger than any hotel's through the built program.
 set -eu
 
+. "$(dirname "$0")/helpers.sh"
+
 # 5,000 rooms by 12 seasons. One number is carried to every cell, and two footnotes go with it.
 {
   echo 'Year: 2027'
@@ -11,14 +13,15 @@ set -eu
   echo '* 1-20 Jul: 150'
   echo '(a) 14 Jul: 175'
 } > tall
-"$PROGRAM" rates tall --csv > out
+expect_exit 0 "$PROGRAM" rates tall --csv
 [ "$(grep -c ',priced,' out)" = 75000 ]
 tail -n 1 out | grep -qF '100 on line 3 (R1 / Jan, by 11 arrows then 4999 dittos)'
 
 # A season that never ends, with a footnote on every Saturday, and a stay of 400 years.
 printf 'Room | 2027-01-01 - 9999-12-31\nTwin | 1*\n* Sat: 2\n' > endless
-"$PROGRAM" rates endless | tail -n 1 | grep -q '9999-12-26 *9999-12-31 *1.00'
-"$PROGRAM" stay endless --room Twin --arrive 2027-01-01 --depart 2427-01-01 > out
+expect_exit 0 "$PROGRAM" rates endless
+tail -n 1 out | grep -q '9999-12-26 *9999-12-31 *1.00'
+expect_exit 0 "$PROGRAM" stay endless --room Twin --arrive 2027-01-01 --depart 2427-01-01
 tail -n 1 out | grep -q '166968.00  146,097 nights'
 
 # 100,000 lines below the table, each of which gets its warning.
@@ -26,9 +29,7 @@ tail -n 1 out | grep -q '166968.00  146,097 nights'
   printf 'Room | Jul 2027\nTwin | 1\n'
   seq 100000 | sed 's/.*/Hotel closed in November/'
 } > wordy
-code=0
-"$PROGRAM" rates wordy > out 2> err || code=$?
-[ "$code" = 1 ]
+expect_exit 1 "$PROGRAM" rates wordy
 [ "$(grep -c 'sets no rate: Hotel closed in November$' err)" = 100000 ]
 tail -n 1 err | grep -qF 'line 100002:'
 
@@ -37,26 +38,23 @@ tail -n 1 err | grep -qF 'line 100002:'
   echo 'Room | Jul 2027'
   seq 300 | sed 's/.*/R& | ⎬ &\nS& | ⎬/'
 } > hooked
-code=0
-"$PROGRAM" rates hooked --csv > out || code=$?
-[ "$code" = 1 ]
+expect_exit 1 "$PROGRAM" rates hooked --csv
 [ "$(grep -c '"conflict","","","1 on line 2 .*against 300 on line 600 ' out)" = 300 ]
 
 # The tall sheet, where a supplement and a minimum go with the number too.
 printf '* Aug: +5\n(a) Min 3 nights\n' >> tall
-"$PROGRAM" rates tall --terms --csv > out
+expect_exit 0 "$PROGRAM" rates tall --terms --csv
 [ "$(grep -c 'priced.*"3"$' out)" = 75000 ]
 [ "$(grep -c '"5.00","105.00","3"$' out)" = 5000 ]
 
 # The endless season with terms, and a stay of 400 years that's one night too short.
 printf 'Room | 2027-01-01 - 9999-12-31\nTwin | 1*\n* Min 146098 nights; Sat: +1\n' > endless
-"$PROGRAM" rates endless --terms | tail -n 1 | grep -q '9999-12-26 *9999-12-31 *1.00 *1.00 *146098'
-"$PROGRAM" stay endless --terms --room Twin --arrive 2027-01-01 --depart 2427-01-02 > out
+expect_exit 0 "$PROGRAM" rates endless --terms
+tail -n 1 out | grep -q '9999-12-26 *9999-12-31 *1.00 *1.00 *146098'
+expect_exit 0 "$PROGRAM" stay endless --terms --room Twin --arrive 2027-01-01 --depart 2427-01-02
 tail -n 1 out | grep -q '166969.00 *146,098 nights'
-code=0
-"$PROGRAM" stay endless --terms --room Twin --arrive 2027-01-01 --depart 2427-01-01 > out 2> err || code=$?
-[ "$code" = 1 ]
-grep -qF 'line 3: the minimum stay is 146098 nights, and this stay has 146097' err
+expect_exit 1 "$PROGRAM" stay endless --terms --room Twin --arrive 2027-01-01 --depart 2427-01-01
+expect_text err 'line 3: the minimum stay is 146098 nights, and this stay has 146097'
 
 # 5,000 rooms, of which one list prices all but the last.
 {
@@ -65,9 +63,7 @@ grep -qF 'line 3: the minimum stay is 146098 nights, and this stay has 146097' e
   printf '* 14 Jul: '
   seq 4999 | sed 's/.*/room, no & &/' | paste -s -d ';' | sed 's/;/, /g'
 } > listed
-code=0
-"$PROGRAM" rates listed --csv > out || code=$?
-[ "$code" = 1 ]
+expect_exit 1 "$PROGRAM" rates listed --csv
 [ "$(grep -c 'no \([0-9]*\)",.*,\1 on line 5002 (footnote \*),' out)" = 4999 ]
 grep 'no price for this room on line 5002' out | grep -qF 'no 5000"'
 
@@ -76,9 +72,7 @@ grep 'no price for this room on line 5002' out | grep -qF 'no 5000"'
   printf 'Room | Jul 2027*\nTwin | 1\n* 14 Jul: '
   seq 200000 | sed 's/.*/Twin/' | paste -s -d ' '
 } > rambling
-code=0
-"$PROGRAM" rates rambling --csv > out || code=$?
-[ "$code" = 1 ]
+expect_exit 1 "$PROGRAM" rates rambling --csv
 [ "$(grep -c "unclear.*can't read" out)" = 1 ]
 
 # 100,000 lines of a spreadsheet's title, each in two cells, of which none gives July more nights.
@@ -91,9 +85,7 @@ code=0
   printf '* 31 Jul - 1 Aug: '
   seq 5000 | sed 's/.*/R& €&/' | paste -s -d ';' | sed 's/;/, /g'
 } > titled
-code=0
-"$PROGRAM" rates titled --csv > out 2> err || code=$?
-[ "$code" = 1 ]
+expect_exit 1 "$PROGRAM" rates titled --csv
 [ "$(grep -c 'sets no rate: Note: Hotel closed in November$' err)" = 100000 ]
 [ "$(grep -c '2027-08-01,2027-08-01,unclear,.*outside the marked seasons' out)" = 5000 ]
 [ "$(grep -c 2027-11 out)" = 0 ]
@@ -105,5 +97,5 @@ code=0
   seq 200000 | sed 's/.*/(/' | tr -d '\n'
   printf '\nRoom | Jul 2027\nTwin | $1\n'
 } > bracketed
-"$PROGRAM" rates bracketed --csv > out
+expect_exit 0 "$PROGRAM" rates bracketed --csv
 tail -n 1 out | grep -qF '"priced","1.00","CAD",'
