@@ -5,8 +5,8 @@ top. To save typing, they use ditto marks, braces, arrows and footnotes. `unfold
 each of those marks reaches, and writes each room's rate for each night, with the line that the rate
 came from. It also prices a stay.
 
-Where it finds a blank, two marks that disagree or words that it can't read, it says so and leaves
-the night unpriced. It can still misread a sheet without noticing, so read the
+Where it finds a blank, two marks that disagree or a price that it can't read, it says so and
+leaves the night unpriced. It can still misread a sheet without noticing, so read the
 [known limits](#known-limits) before you sell from its rates.
 
 ## How to run it
@@ -82,8 +82,8 @@ The program works in two steps. First it reads the sheet into terms and *offers*
 one cell or footnote says to one room on some nights, which is a price, a closure, a blank or
 something unclear. Then it settles each night from those.
 
-**Reading is only tested, and settling is proved.** The proofs start from what was read, so a sheet
-that's misread can get a wrong rate, and still end with 0.
+**Settling is proved, but nearly all of reading is only tested.** The proofs start from what was
+read, so a sheet that's misread can get a wrong rate, and still end with 0.
 
 These are proved of a night's rate, before any terms:
 - One offer overrides another just when it's the more specific, by the rules below and in NOTES.md
@@ -364,7 +364,7 @@ and the remarks.
 that must always hold. To follow the code, begin at `Sheet.read` in src/sheet.stet, which takes each
 step of reading in turn. Then src/offers.stet and src/night_terms.stet settle a night.
 
-The tests of each subject are in one .tests file, whether they call a function or run the command.
+The tests are grouped in files by subject, whether they call a function or run the command.
 They share the helpers in readings.tests, typing.tests and main.tests. Besides examples, there are
 five kinds of generated test:
 - **Sheets in all three layouts are compared with a separate model,** for each night's rate and the
