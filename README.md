@@ -203,8 +203,8 @@ headings with gaps of two spaces or more. Each heading has dates, and may have a
 dates give its nights, so `Weekend Jul-Aug` is refused, and `Weekend Fri-Sat in Jul-Aug` is read.
 The tabs that a spreadsheet puts after a title, or on an empty line, are ignored. With tabs or
 bars, a line above the headings that's just a label and one more cell, such as `Note:` and
-`Hotel closed in November`, is read as one cell of the title. If such a line may be either a title or
-a heading, the sheet is refused.
+`Hotel closed in November`, is read as one cell of the title. If such a line may be either a title
+or a heading, the sheet is refused.
 
 - **Dates** name their month: `1 Jul - 31 Aug`, `Jul 14-16`, `24, 25 & 31 Dec`, `Jul-Aug`,
   `2027-07-14`, `Fri, Sat in Jul-Aug`. The year comes from the title, or from a line above the table
